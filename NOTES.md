@@ -1,0 +1,41 @@
+# Notes
+
+## Open questions for the owner
+The brief is silent on these. Each says what the app does for now.
+- **Can a confirmed shipment be canceled or weighed again?** No. It's final, so that no load is ever in a second one. A correction has to be settled outside the app.
+- **Is there a minimum charge, or are weights rounded up to whole kilograms?** Neither. The billed weight is exact, and the charge is rounded up to a cent.
+- **Which currency and time zone?** US dollars, and a shipping day ends at midnight UTC.
+- **Is there one freight agency?** Yes. All agents share the same routes and the same desk.
+
+## Rules that always hold
+
+### Who may see and do what
+- A **visitor** sees how the app works, and can join as a seller. They see no routes, loads or people.
+- A **seller** sees the routes and their own loads, updates and shipments. Of another seller's load they see its goods, size, dates and seller's name, and only while it could be a partner of one of theirs, or once they share a shipment. They never see another seller's email address or pickup details.
+- Only its seller can post or edit a load, or accept a partner for it.
+- An **agent** enters routes, rates and volume conversions, sees every load and shipment, confirms or turns down what two sellers have accepted, and can take a load down. Agents don't post loads, and can't accept for a seller.
+- An **admin** is an agent who also gives out roles.
+
+### Money
+- A load, or two billed as one, is charged for its actual weight or its volume weight, whichever is greater.
+- Neither seller ever pays more than they would alone.
+- The two shares add up exactly to the combined charge.
+- The saving is divided equally, to the cent.
+- Partners are ranked by the money saved, with the most first.
+
+### Shipments
+- A shipment needs both sellers' acceptance, and then an agent's confirmation.
+- Nobody is held to figures that they didn't accept.
+- A load can join only one shipment.
+- Editing a load's size cancels every acceptance that was made on the old figures, whether its seller's or a partner's. Changing it back doesn't restore them.
+- A shipment leaves on a day that suits both sellers, and that hasn't passed.
+- A confirmed shipment and its loads never change.
+
+## Other rules that a user would notice
+- Partners are a heavy load and a bulky one, from different sellers, on the same open route, with a shipping day in common and at least a cent to save.
+- If the saving has an odd cent, the seller of the bulky load gets it. Of two partners that save the same, the one that was posted first ranks higher.
+- A seller may accept several partners for one load. The first to accept too gets it: both loads are then held for the agent, and their other offers are closed.
+- Either seller can back out until the agent confirms. That cancels both acceptances.
+- Acceptances are also canceled when a load moves to another route, drops one of the accepted days or is withdrawn, when the route's rate or conversion changes or it closes, and when the last accepted day has passed. Editing the goods' name or the pickup details, or adding days, cancels nothing.
+- A route's places and mode can't be changed once a load has been posted on it.
+- A seller who is disabled, or made an agent, has their unshipped loads withdrawn.
