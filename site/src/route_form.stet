@@ -1,0 +1,85 @@
+// The dialog in which an agent adds a route or edits one.
+import editing { Draft }
+import widgets/dialog
+import ../../src/rates { ListedRoute, RouteDetails }
+import ../../src/records { Mode }
+import ./layout { Field }
+
+pub view RouteDialog(route: ListedRoute?, on.close) {
+  live title = if route is none { "Add a route" } else { "Edit this route" }
+
+  <dialog.Dialog aria-label={@title} on.close={on.close()}>
+    <h2>{@title}</h2>
+    if route is some(saved) {
+      <EditRouteForm route={saved} on.close={on.close()}/>
+    } else {
+      <NewRouteForm on.close={on.close()}/>
+    }
+  </dialog.Dialog>
+}
+
+view NewRouteForm(on.close) {
+  var draft = Draft<RouteDetails>.blank().preset((edit new) => new.lane.mode.set(:air))
+
+  <form
+    edits={edit @draft}
+    key={1}
+    on.submit={
+      _ = await Server.rates.add(form)
+      form.reset()
+      on.close()
+    }
+  >
+    <RouteFields route={edit @draft}/>
+    <footer>
+      <button type="button" on.click={on.close()}>"Cancel"</button>
+      <button class="primary">"Add route"</button>
+    </footer>
+  </form>
+}
+
+view EditRouteForm(route: ListedRoute, on.close) {
+  var draft = Draft.of(route.details)
+
+  <form
+    edits={edit @draft}
+    key={route.id}
+    on.submit={
+      await Server.rates.update(route.id, form)
+      on.close()
+    }
+  >
+    <RouteFields route={edit @draft}/>
+    <label>
+      <input type="checkbox" role="switch" checked={edit @draft.is_open}/>"Open for loads"
+    </label>
+    <footer>
+      <button type="button" on.click={on.close()}>"Cancel"</button>
+      <button class="primary">"Save route"</button>
+    </footer>
+  </form>
+}
+
+view RouteFields(edit route: Draft<RouteDetails>) {
+  <div class="field-pair">
+    <Field label="From" value={edit @route.lane.origin} required/>
+    <Field label="To" value={edit @route.lane.destination} required/>
+    <label>
+      "By"
+      <select value={edit @route.lane.mode}>
+        for mode in Mode.all { <option value={mode.name}>{mode.name}</option> }
+      </select>
+    </label>
+    <Field label="Days in transit" inputmode="numeric" value={edit @route.transit_days} required/>
+    <Field label="Rate ($ per kg)" inputmode="decimal" value={edit @route.tariff.rate} required/>
+    <Field
+      label="Conversion (kg per m³)"
+      inputmode="numeric"
+      value={edit @route.tariff.conversion}
+      required
+    />
+  </div>
+  <small class="muted">
+    "Usual conversions are 167 by air, 200 by express courier, 333 by road and 1000 by sea."
+  </small>
+}

@@ -1,0 +1,51 @@
+// The freight routes and their rates, which agents enter and everyone can look up.
+import calls { Edit }
+import server/backend { Staff, Tx, User }
+import ../share/freight { Tariff }
+import ./access
+import ./records { Lane, Route, TransitDays }
+import ./state { State }
+
+pub data RouteDetails {
+  lane: Lane,
+  tariff: Tariff,
+  transit_days: TransitDays,
+  is_open: Bool = true,
+}
+
+pub data ListedRoute { key id: Text, details: RouteDetails }
+
+pub fn RouteDetails.new(route: Route) -> RouteDetails {
+  Route { lane, tariff, transit_days, is_open } = route
+  RouteDetails { lane, tariff, transit_days, is_open }
+}
+
+fn RouteDetails.to_route(self) -> Route {
+  Route { lane: @lane, tariff: @tariff, transit_days: @transit_days, is_open: @is_open }
+}
+
+// Open routes come first.
+export query list(_: User, db: State) -> List<ListedRoute> {
+  db.routes.all()
+    .map(row => ListedRoute { id: row.key(), details: RouteDetails(row.value()) })
+    .sorted_by(
+      it => (not it.details.is_open, it.details.lane.origin[..], it.details.lane.destination[..])
+    )
+}
+
+export mutation add(_: Staff, edit db: State, edit tx: Tx, details: RouteDetails) -> Text {
+  id = tx.new_id()
+  db.routes.insert(id, details.to_route())
+  id
+}
+
+export mutation update(
+  _: Staff,
+  edit db: State,
+  id: Text,
+  change: Edit<RouteDetails>,
+) -> RouteDetails {
+  details = change.over(RouteDetails(access.route(db, id)))
+  db.routes.put(id, details.to_route())
+  details
+}
