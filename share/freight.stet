@@ -6,8 +6,8 @@ must not panic
 pub type Money = Decimal(2)
 pub type Kilograms = Decimal(3)
 
-type Tenths = Decimal(1)
-type CubicMeters = Decimal(3)
+pub type Tenths = Decimal(1)
+pub type CubicMeters = Decimal(3)
 
 // The limits are far above what one seller ships, and keep a slip of the keys out of the rankings.
 pub type Weight = Tenths where 0.1 <= it <= 100_000, "Enter a weight from 0.1 to 100,000 kg."

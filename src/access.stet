@@ -1,10 +1,43 @@
 // Who may see and do what. Queries and mutations get their rows from these functions, and don't
 // test the user themselves. An export that takes `Staff` is for agents alone.
 import calls
-import ./records { Route }
+import server/backend { User }
+import server/private_rows
+import ./records { Load, Note, Route }
+import ./roles { Role }
 import ./state { State }
+
+pub fn is_agent(user: User) -> Bool { user.role >= Role.agent.rank() }
+
+// Agents decide on sellers' shipments, so they have none of their own.
+pub fn require_seller(user: User) {
+  if is_agent(user) { fail calls.forbidden("Only a seller can do that.") }
+}
 
 // Everyone who is signed in may see every route.
 pub fn route(db: State, id: Str) -> Route {
   db.routes.get(id) else fail calls.not_found("There's no such route.")
+}
+
+// Someone else's load gets the same answer as one that doesn't exist.
+pub fn own_load(db: State, user: User, id: Str) -> Load {
+  claim if succeeds { result.seller_id == user.id }
+
+  if db.loads.get(id) is some(load) and load.seller_id == user.id { return load }
+  fail calls.not_found("You have no such load.")
+}
+
+pub fn own_loads(db: State, user: User) -> List<(Text, Load)> {
+  db.loads.all_with_key(it => it.seller, user.id).to_list()
+}
+
+// A load's pickup details are for its seller and the agents. Anyone else gets none.
+pub fn pickup(db: State, user: User, load_id: Str) -> Note? {
+  claim if result is not none {
+    user.role >= Role.agent.rank() or db.pickups.row(load_id)?.owner == user.id
+  }
+
+  stored = try db.pickups.get(load_id)
+  reader = private_rows.read_as(if is_agent(user) { stored.owner } else { user.id })
+  stored.read(reader)?.details
 }

@@ -2,8 +2,10 @@ import server/access_test { Customer }
 import server/scenarios { anonymous }
 import server/two_worlds
 import ./account { joined, signed_in }
+import ./loads { pans, post }
 import ./main { play }
 import ./people { invited }
+import ./rates { air }
 
 // This fails if a user can see or change what's another's, or use what's only for staff. It finds
 // each export by itself. What the app is meant to share is listed here.
@@ -12,7 +14,10 @@ test "each route keeps users apart" with scenarios {
   access_test.run(play, set_up_users, [
     :shared("/_calls/account/join"),
     :shared("/_calls/reset/*"),
+
+    // Routes are a catalog that every seller chooses from.
     :shared("/_calls/rates/list"),
+    :shared_input("POST /_calls/loads/add", "route_id"),
   ])
 }
 
@@ -44,6 +49,7 @@ fn set_up_users(name: Str) -> Customer {
   expect signed_out.post("/_calls/sign_out", "").status() == 204
   ((clerk, _), (leaver, leaver_id)) =
     (invited("clerk-{name}", :agent), invited("left-{name}", :agent))
+  _ = post(user, admin.send(Server.rates.add(air)), "{name}'s pans", pans)
   Customer {
     people: [user],
     staff: [copy admin, copy clerk],  // They may see every user's data.

@@ -45,7 +45,14 @@ export mutation update(
   id: Text,
   change: Edit<RouteDetails>,
 ) -> RouteDetails {
-  details = change.over(RouteDetails(access.route(db, id)))
+  saved = access.route(db, id)
+  details = change.over(RouteDetails(saved))
+  if details.lane != saved.lane and db.loads.count_by(it => it.route, id) > 0 {
+    fail calls.invalid(
+      "Sellers have posted loads on this route, so its places and mode have to stay. Add another route instead."
+    )
+  }
+
   db.routes.put(id, details.to_route())
   details
 }

@@ -1,5 +1,6 @@
 // The rows that the server saves. A form shows the message that follows each `where`.
-import ../share/freight { Tariff }
+import ../share/calendar { Days }
+import ../share/freight { Cargo, Tariff }
 
 pub type UserName = Text
   where not it.is_blank() and it.char_count() <= 100, "Enter a name of up to 100 characters."
@@ -16,3 +17,25 @@ pub type TransitDays = Int where 1 <= it <= 120, "Enter from 1 to 120 days."
 pub data Lane { origin: Place, destination: Place, mode: Mode }
 
 pub data Route { lane: Lane, tariff: Tariff, transit_days: TransitDays, is_open: Bool = true }
+
+// ## Loads
+
+pub type Goods = Text
+  where not it.is_blank() and it.char_count() <= 80,
+    "Say what the goods are, in up to 80 characters."
+
+pub type Note = Text where it.char_count() <= 500, "Keep this to 500 characters."
+
+pub type LoadStatus = open | withdrawn
+
+pub data Load {
+  seller_id: Text,
+  goods: Goods,
+  route_id: Text,
+  cargo: Cargo,
+  days: Days,
+  status: LoadStatus = :open,
+}
+
+// Where the agent collects a load, and whom to call.
+pub data Pickup { details: Note }

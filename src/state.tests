@@ -1,6 +1,7 @@
 // These tests break each rule on purpose. The mutations never do, so nothing else would notice if a
 // rule were weakened or removed.
-import ../share/freight { Tariff }
+import ../share/calendar { Days }
+import ../share/freight { Cargo, Tariff }
 import ./records { Lane }
 
 const air = Route {
@@ -9,9 +10,31 @@ const air = Route {
   transit_days: 5,
 }
 
+fn march(day: Int) -> Date { Date.of(2027, 3, day) else panic("that's a day in March") }
+
+fn load_of(seller_id: Str, cargo: Cargo) -> Load {
+  Load {
+    seller_id,
+    goods: "Goods",
+    route_id: "air",
+    cargo,
+    days: Days { first: march(1), last: march(9) },
+  }
+}
+
+const pans = load_of("ann", Cargo { weight: 500, volume: 0.6 })
+const pillows = load_of("bo", Cargo { weight: 80, volume: 3 })
+
 fn with_route() -> State {
   var db = State {}
   db.routes.insert("air", air)
+  db
+}
+
+fn with_loads() -> State {
+  var db = with_route()
+  db.loads.insert("pans", pans)
+  db.loads.insert("pillows", pillows)
   db
 }
 
@@ -35,4 +58,31 @@ test "only an agent can add or edit a route, and none is removed" {
   expect objection(with_route(), "gil", db => db.routes.put(id, closed)) == ""
   expect objection(with_route(), "ann", db => db.routes.put(id, closed)).contains("edit a route")
   expect objection(with_route(), "gil", db => db.routes.remove("air")).contains("edit a route")
+}
+
+test "a route that has loads keeps its places and its mode" {
+  by_sea = Route { ..air, lane: Lane { ..air.lane, mode: :sea } }
+  expect objection(with_route(), "gil", db => db.routes.put("air", by_sea)) == ""
+  expect objection(with_loads(), "gil", db => db.routes.put("air", by_sea)).contains("its places")
+}
+
+test "only its seller posts or edits a load" {
+  (id, woks, rule) = (each("pans", "new"), Load { ..pans, goods: "Woks" }, "edits a load")
+  expect objection(with_loads(), "ann", db => db.loads.put(id, woks)) == ""
+  expect objection(with_loads(), each("bo", "gil"), db => db.loads.put(id, woks)).contains(rule)
+  expect objection(with_loads(), "bo", db => db.loads.put("pans", pillows)).contains(rule)
+  expect objection(with_loads(), "ann", db => db.loads.remove("pans")).contains(rule)
+}
+
+test "an agent can withdraw a load, but can't post one" {
+  (withdrawn, own) = (Load { ..pans, status: :withdrawn }, Load { ..pans, seller_id: "gil" })
+  expect objection(with_loads(), "gil", db => db.loads.put("pans", withdrawn)) == ""
+  expect objection(with_loads(), "gil", db => db.loads.put("new", own)).contains("edits a load")
+}
+
+test "only its seller gives a load's pickup details" {
+  pickup = Private("ann", Pickup { details: "Dock 4" })
+  expect objection(with_loads(), "ann", db => db.pickups.put("pans", pickup)) == ""
+  expect objection(with_loads(), "ann", db => db.pickups.put("pillows", pickup)).contains("pickup")
+  expect objection(with_loads(), "gil", db => db.pickups.put("pans", pickup)).contains("pickup")
 }

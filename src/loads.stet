@@ -1,0 +1,108 @@
+// A seller's own loads.
+import calls { Edit, Seen }
+import time { Date }
+import server/backend { Now, Tx, User }
+import server/private_rows { Private }
+import ../share/calendar { Days, today }
+import ../share/freight { Cargo }
+import ./access
+import ./rates { RouteDetails }
+import ./records { Goods, Load, Note, Pickup }
+import ./state { State }
+
+pub data LoadDetails { goods: Goods, route_id: Text, cargo: Cargo, days: Days, pickup: Note = "" }
+
+// How far a load has got.
+pub type Progress = looking | route_closed | expired | withdrawn
+
+pub data OwnLoad { key id: Text, details: LoadDetails, route: RouteDetails, progress: Progress }
+
+const max_days_ahead = 365
+
+fn details_of(db: State, user: User, id: Str, load: Load) -> LoadDetails {
+  Load { goods, route_id, cargo, days, .. } = load
+  pickup = access.pickup(db, user, id) else panic("a load is posted with its pickup details")
+  LoadDetails { goods, route_id, cargo, days, pickup }
+}
+
+fn progress_of(db: State, load: Load, day: Date) -> Progress {
+  if load.status is :withdrawn { return :withdrawn }
+  if load.days.last < day { return :expired }
+  if access.route(db, load.route_id).is_open { :looking } else { :route_closed }
+}
+
+fn shown(db: State, user: User, id: Str, load: Load, day: Date) -> OwnLoad {
+  OwnLoad {
+    id,
+    details: details_of(db, user, id, load),
+    route: RouteDetails(access.route(db, load.route_id)),
+    progress: progress_of(db, load, day),
+  }
+}
+
+// Gives the newest first.
+export query mine(user: User, db: State, now: Now) -> List<OwnLoad> {
+  access.own_loads(db, user).reversed().map(((id, load)) => shown(db, user, id, load, today(now)))
+}
+
+export query one(user: User, db: State, now: Now, id: Text) -> OwnLoad {
+  shown(db, user, id, access.own_load(db, user, id), today(now))
+}
+
+export mutation add(user: User, edit db: State, edit tx: Tx, details: LoadDetails) -> Text {
+  access.require_seller(user)
+  id = tx.new_id()
+  save(edit db, edit tx, id, details)
+  id
+}
+
+export mutation update(
+  user: User,
+  edit db: State,
+  edit tx: Tx,
+  id: Text,
+  change: Edit<LoadDetails>,
+) -> LoadDetails {
+  access.require_seller(user)
+  saved = access.own_load(db, user, id)
+  require_open(saved)
+  details = change.over(details_of(db, user, id, saved))
+  save(edit db, edit tx, id, details)
+  details
+}
+
+export mutation withdraw(user: User, edit db: State, id: Text, seen: Seen<LoadDetails>) {
+  saved = access.own_load(db, user, id)
+  require_open(saved)
+  seen.check_unchanged(details_of(db, user, id, saved))
+  db.loads.put(id, Load { ..saved, status: :withdrawn })
+}
+
+fn require_open(load: Load) {
+  match load.status {
+    :open => {}
+    :withdrawn => fail calls.invalid("This load has been withdrawn.")
+  }
+}
+
+fn save(edit db: State, edit tx: Tx, id: Str, details: LoadDetails) {
+  LoadDetails { goods, route_id, cargo, days, pickup } = details
+  if not access.route(db, route_id).is_open {
+    fail calls.invalid("That route is closed. Choose another.", field: "route_id")
+  }
+
+  check_days(days, today(tx.now))
+  db.loads.put(id, Load { seller_id: tx.user_id, goods, route_id, cargo, days })
+  db.pickups.put(id, Private(tx.user_id, Pickup { details: pickup }))
+}
+
+// The first day may have passed, as it has whenever a load is edited partway through its days.
+fn check_days(days: Days, day: Date) {
+  if days.last < day {
+    fail calls.invalid("That day has passed.", field: "days.last")
+  }
+
+  if time.days_between(day, days.last) > max_days_ahead {
+    fail calls.invalid("Choose a day within the next year.", field: "days.last")
+  }
+}

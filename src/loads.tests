@@ -1,0 +1,116 @@
+import server/scenarios { TestClient, kill, start, wait }
+import ./account { joined, signed_in }
+import ./main { play }
+import ./rates { air, change_route }
+
+with scenarios
+
+// By air these cost $2,000.00 and $2,004.00 alone, and $2,404.80 together.
+pub const pans = Cargo { weight: 500, volume: 0.6 }
+pub const pillows = Cargo { weight: 80, volume: 3 }
+
+// A scene starts on March 1.
+pub fn march(day: Int) -> Date { Date.of(2027, 3, day) else panic("that's a day in March") }
+
+pub fn from_to(first: Int, last: Int) -> Days { Days { first: march(first), last: march(last) } }
+
+pub fn post(
+  seller: TestClient,
+  route_id: Str,
+  goods: Str,
+  cargo: Cargo,
+  days: Days = from_to(1, 9),
+) -> Text {
+  seller.send(Server.loads.add(LoadDetails { goods, route_id, cargo, days }))
+}
+
+pub fn change_load(seller: TestClient, id: Str, make_edit: fn(edit LoadDetails)) {
+  saved = seller.send(Server.loads.one(id)).details
+  var details = copy saved
+  make_edit(edit details)
+  _ = seller.send(Server.loads.update(id, Edit.of(saved, details)))
+}
+
+pub fn withdraw_load(seller: TestClient, id: Str) {
+  seller.send(Server.loads.withdraw(id, Seen.of(seller.send(Server.loads.one(id)).details)))
+}
+
+pub fn progress(seller: TestClient, id: Str) -> Progress {
+  seller.send(Server.loads.one(id)).progress
+}
+
+fn with_route() -> (TestClient, Text) {
+  agent = signed_in("admin")
+  route = agent.send(Server.rates.add(air))
+  (agent, route)
+}
+
+test "a load is posted once, even if it's sent again after the server is killed" {
+  play(() => {
+    ((_, route), ann) = (with_route(), joined("ann"))
+    same_call = ann.with_header("idempotency-key", "k1")
+    id = post(same_call, route, "Pans", pans)
+    kill()
+    start([])
+    expect post(same_call, route, "Pans", pans) == id
+    expect ann.send(Server.loads.mine()).size == 1
+  })
+}
+
+test "a load needs a seller, an open route and a day that's still to come" {
+  play(() => {
+    ((agent, route), ann) = (with_route(), joined("ann"))
+    expect post(agent, route, "Pans", pans) fails e and e.message == "Only a seller can do that."
+    expect post(ann, "nowhere", "Pans", pans) fails e and e.message == "There's no such route."
+    far_off = Days { first: march(1), last: march(1).plus_days(366) else never }
+    expect post(ann, route, "Pans", pans, far_off) fails e and e.message.contains("next year")
+
+    wait(24h)
+    expect post(ann, route, "Pans", pans, from_to(1, 1)) fails e
+      and e.message == "That day has passed."
+    id = post(ann, route, "Pans", pans, from_to(1, 2))
+    change_route(agent, route, RouteDetails { ..air, is_open: false })
+    expect progress(ann, id) is :route_closed
+    expect post(ann, route, "Pans", pans) fails e and e.message.contains("route is closed")
+  })
+}
+
+test "a load expires after its last day, and new days bring it back" {
+  play(() => {
+    ((_, route), ann) = (with_route(), joined("ann"))
+    id = post(ann, route, "Pans", pans, from_to(1, 1))
+    wait(14h)
+    expect progress(ann, id) is :looking
+    wait(1h)
+    expect progress(ann, id) is :expired
+    change_load(ann, id, load => load.days = from_to(1, 5))
+    expect progress(ann, id) is :looking
+  })
+}
+
+test "only its seller can open, edit or withdraw a load, and a withdrawn one stays so" {
+  play(() => {
+    ((_, route), ann, bo) = (with_route(), joined("ann"), joined("bo"))
+    id = post(ann, route, "Pans", pans)
+    details = ann.send(Server.loads.one(id)).details
+    expect bo.send(Server.loads.mine()).is_empty()
+    expect bo.send(Server.loads.one(id)) fails e and e.kind is :not_found
+    expect bo.send(Server.loads.update(id, Edit.of(details, details))) fails e
+      and e.kind is :not_found
+    expect bo.send(Server.loads.withdraw(id, Seen.of(details))) fails e and e.kind is :not_found
+
+    withdraw_load(ann, id)
+    expect change_load(ann, id, load => load.goods = "Woks") fails e
+      and e.message == "This load has been withdrawn."
+  })
+}
+
+test "a route can't be moved from under a load" {
+  play(() => {
+    (agent, route) = with_route()
+    _ = post(joined("ann"), route, "Pans", pans)
+    var moved = air
+    moved.lane.destination = "Denver"
+    expect change_route(agent, route, moved) fails e and e.message.contains("Add another route")
+  })
+}
