@@ -19,6 +19,7 @@
 .tiles { display: grid; grid-template-columns: repeat(auto-fill, minmax(min(100%, 20rem), 1fr)); gap: 1rem; padding: 0; list-style: none }
 .with-icon { display: inline-flex; align-items: center; gap: .4em }
 .with-icon svg { flex: none }
+.note { white-space: pre-line; overflow-wrap: anywhere }
 .field-pair { display: grid; grid-template-columns: 1fr 1fr; gap: 1rem; align-items: start }
 .facts { display: flex; flex-wrap: wrap; gap: .75rem 2rem; margin: 0 }
 .facts dt { color: var(--muted-foreground); font-size: .85em; font-weight: 400 }
@@ -29,6 +30,41 @@
 .route-title { display: flex; align-items: center; gap: .75rem }
 .route-title > div { flex: 1; min-width: 0 }
 .mode { display: grid; place-items: center; flex: none; width: 2.5rem; height: 2.5rem; border-radius: var(--radius); background: var(--muted); color: var(--primary-text); font-size: 1.2rem }
+
+/* Loads */
+.badge.heavy { background: color-mix(in srgb, var(--heavy) 16%, transparent); color: var(--heavy) }
+.badge.bulky { background: color-mix(in srgb, var(--bulky) 24%, transparent); color: light-dark(#744a06, #f0c684) }
+.load-card { position: relative; --gap: .6rem }
+.load-card:hover { border-color: var(--primary) }
+.load-card h3 a { color: inherit; text-decoration: none }
+.load-card h3 a::after { content: ""; position: absolute; inset: 0 }
+.load-card .outlook { margin-top: auto; padding-top: .75rem; border-top: 1px solid var(--border) }
+.title-row { display: flex; align-items: start; justify-content: space-between; gap: .75rem }
+.title-row .badge { flex: none }
+.meta { display: flex; flex-wrap: wrap; gap: .25rem 1.25rem; margin: 0; color: var(--muted-foreground); font-size: .92em }
+.with-aside { display: grid; grid-template-columns: minmax(0, 1fr) 22rem; gap: 1.5rem; align-items: start }
+.with-aside > aside { position: sticky; top: 5rem }
+.cartons .field-pair { grid-template-columns: repeat(auto-fit, minmax(6.5rem, 1fr)); align-items: end; margin-block: .75rem }
+.price { font-size: 1.75rem; font-weight: 650; letter-spacing: -.02em; line-height: 1.15; font-variant-numeric: tabular-nums }
+h1, .alert { overflow-wrap: anywhere }
+@media (max-width: 60rem) {
+  .with-aside { grid-template-columns: minmax(0, 1fr) }
+  .with-aside > aside { position: static }
+}
+
+/* Bars that compare weights. Stripes are weight that's paid for and not used, or that's saved. */
+.bars { display: grid; gap: .6rem; margin: 0; font-size: .875rem }
+.bar-row { display: grid; grid-template-columns: 1fr auto; gap: .2rem 1rem }
+.bar-row dt { color: var(--muted-foreground); font-weight: 400 }
+.bar-row dd { margin: 0; font-variant-numeric: tabular-nums }
+.bar-row.billed :is(dt, dd) { color: var(--foreground); font-weight: 600 }
+.bar { grid-column: 1 / -1; display: flex; height: .8rem; border-radius: 3px; overflow: hidden }
+.bar > span { transition: width .25s }
+.bar .heavy { background: var(--heavy) }
+.bar .bulky { background: var(--bulky) }
+.bar .balanced { background: var(--muted-foreground) }
+.bar .unused { background: repeating-linear-gradient(135deg, var(--border) 0 3px, transparent 3px 6px) }
+.bar, .swatch { print-color-adjust: exact }
 
 /* Signing in */
 .sign-in { width: 100%; max-width: 24rem; margin-inline: auto }

@@ -1,3 +1,4 @@
+import test_tabs { BrowserTab, css }
 import server/scenarios { TestClient, kill, start, wait }
 import ./account { joined, signed_in }
 import ./main { play }
@@ -112,5 +113,65 @@ test "a route can't be moved from under a load" {
     var moved = air
     moved.lane.destination = "Denver"
     expect change_route(agent, route, moved) fails e and e.message.contains("Add another route")
+  })
+}
+
+// ## Through the page
+
+pub fn bar_widths(tab: BrowserTab, within: Literal) -> List<Text> {
+  List.filled_by(tab.count(css("{within} .bar")), i => {
+    tab.attribute(css("{within} .bar-row:nth-child({i + 1}) .bar span:first-child"), "style")
+      else ""
+  })
+}
+
+test "a seller sees a load's price as they type, and is told of their mistakes" with test_tabs {
+  play(() => {
+    _ = with_route()
+    tab = joined("ann").open_tab("/")
+    expect tab.is_visible("You have nothing waiting to ship. Post a load to see its partners.")
+    tab.click("Post a load")
+    tab.type("Goods", "Pillows")
+    tab.type("Route", "Shenzhen → Chicago by air, $4.00 per kg")
+    tab.type("Weight (kg)", "80")
+    tab.type("Volume (m³)", "3")
+    expect tab.texts(css(".price, .working")) == ["$2,004.00", "501 kg at $4.00 per kg"]
+    expect tab.is_visible("Bulky") and tab.is_visible("Volume weight (billed)")
+    expect bar_widths(tab, "aside") == ["width: 15%;", "width: 100%;"]
+
+    tab.type("First day it can ship", "2027-02-20")
+    tab.type("Last day it can ship", "2027-02-10")
+    tab.click("Post and find partners")
+    expect tab.has_text(css("form"), "The last day can't be before the first.")
+    tab.type("Last day it can ship", "2027-02-28")
+    tab.click("Post and find partners")
+    expect tab.is_visible("That day has passed.")
+    tab.type("Last day it can ship", "2027-03-09")
+    tab.click("Post and find partners")
+    expect tab.texts(css("h1")) == ["Pillows"] and tab.is_visible("Feb 20 to Mar 9")
+  })
+}
+
+test "a seller edits a load, and then withdraws it" with test_tabs {
+  play(() => {
+    ((_, route), ann) = (with_route(), joined("ann"))
+    _ = post(ann, route, "Pans", pans)
+    tab = ann.open_tab("/")
+    expect tab.is_visible("$2,000.00 alone") and tab.is_visible("500 kg, 0.6 m³")
+    tab.click("Pans")
+    tab.click("Edit")
+    tab.type("Weight (kg)", "0")
+    tab.click("Save")
+    expect tab.is_visible("Enter a weight from 0.1 to 100,000 kg.")
+    tab.type("Weight (kg)", "250.5")
+    tab.type("Pickup details", "Dock 4")
+    tab.click("Save")
+    expect tab.texts(css(".price")) == ["$1,002.00"] and tab.is_visible("Dock 4")
+
+    tab.click("Withdraw")
+    tab.click("Withdraw it")
+    expect tab.is_visible("This load has been withdrawn.") and not tab.is_visible("Edit")
+    tab.click("My loads")
+    expect tab.texts(css(".earlier h3")) == ["Pans"] and tab.count(css(".current li")) == 0
   })
 }

@@ -18,7 +18,7 @@ pub fn change_route(agent: TestClient, id: Str, details: RouteDetails) {
 
 test "an agent adds a route and edits it, and a seller sees its figures" with test_tabs {
   play(() => {
-    (desk, shop) = (signed_in("admin").open_tab("/"), joined("ann").open_tab("/"))
+    (desk, shop) = (signed_in("admin").open_tab("/routes"), joined("ann").open_tab("/routes"))
     expect shop.is_visible("The freight agent hasn't entered any routes yet.")
     desk.click("Add a route")
     desk.type("From", "Ningbo")

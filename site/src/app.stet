@@ -3,6 +3,9 @@ import calls { CallError }
 import site
 import ./layout { Layout }
 import ./account_screen
+import ./home_screen
+import ./load_form
+import ./load_screen
 import ./people_screen
 import ./reset_screens
 import ./routes_screen

@@ -34,9 +34,10 @@ pub view Shell(children: view()) in Layout {
     <header>
       <a class="brand" href="/"><Logo/>"Heavy Meets Bulky"</a>
       <nav>
-        <NavLink to="/" section=""><Icon name={icons.route}/>"Routes"</NavLink>
+        <NavLink to="/" sections={["", "loads"]}><Icon name={icons.package}/>"My loads"</NavLink>
+        <NavLink to="/routes" sections={["routes"]}><Icon name={icons.route}/>"Routes"</NavLink>
         if @is_agent {
-          <NavLink to="/people" section="people"><Icon name={icons.users}/>"People"</NavLink>
+          <NavLink to="/people" sections={["people"]}><Icon name={icons.users}/>"People"</NavLink>
         }
       </nav>
       <div class="row">
@@ -58,9 +59,9 @@ pub view Shell(children: view()) in Layout {
   </div>
 }
 
-// `section` is the first segment of the addresses that this link stands for.
-view NavLink(to: Href, section: Str, children: view()) {
-  <a href={to} aria-current={if (router.segments().first() else "") == section { "page" }}>
+// `sections` are the first segments of the addresses that this link stands for.
+view NavLink(to: Href, sections: List<Text>, children: view()) {
+  <a href={to} aria-current={if sections.has(router.segments().first() else "") { "page" }}>
     children()
   </a>
 }

@@ -7,7 +7,7 @@ import ./lanes { ModeIcon, lane_name }
 import ./layout { Shell }
 import ./route_form { RouteDialog }
 
-view RoutesScreen() at "/" in Shell {
+view RoutesScreen() at "/routes" in Shell {
   live routes = await Server.rates.list()
   live is_agent = await Server.account.is_agent()
   var is_adding = false

@@ -1,0 +1,58 @@
+// A seller's first screen, which has all their loads.
+import icons { Icon }
+import ../../src/loads { OwnLoad }
+import ./figures { dollars }
+import ./lanes { LaneLabel }
+import ./layout { Shell }
+import ./load_parts { DaysLabel, KindBadge, ProgressStatus, SizeLabel }
+
+view HomeScreen() at "/" in Shell {
+  live loads = await Server.loads.mine()
+  live current = @loads.filter(load => not is_over(load))
+  live earlier = @loads.filter(is_over)
+
+  <title>"My loads"</title>
+  <main class="flow">
+    <header>
+      <hgroup>
+        <h1>"My loads"</h1>
+        <p>"Post what you have to ship, and see who would make it cheaper."</p>
+      </hgroup>
+      <a class="button primary" href="/loads/new"><Icon name={icons.plus}/>"Post a load"</a>
+    </header>
+    if @current.is_empty() {
+      <p class="empty">"You have nothing waiting to ship. Post a load to see its partners."</p>
+    }
+    <ul class="tiles current">
+      for load in @current { <LoadCard load={load}/> }
+    </ul>
+    if not @earlier.is_empty() {
+      <h2>"Earlier loads"</h2>
+      <ul class="tiles earlier">
+        for load in @earlier { <LoadCard load={load}/> }
+      </ul>
+    }
+  </main>
+}
+
+fn is_over(load: OwnLoad) -> Bool { load.progress is :expired | :withdrawn }
+
+view LoadCard(load: OwnLoad) {
+  live cargo = load.details.cargo
+
+  <li class="card stack load-card">
+    <div class="title-row">
+      <h3><a href="/loads/{load.id}">{load.details.goods}</a></h3>
+      <KindBadge kind={load.route.tariff.kind(@cargo)}/>
+    </div>
+    <p class="meta">
+      <LaneLabel lane={load.route.lane}/>
+      <SizeLabel cargo={@cargo}/>
+      <DaysLabel days={load.details.days}/>
+    </p>
+    <div class="title-row outlook">
+      <ProgressStatus progress={load.progress}/>
+      <span class="number">"{dollars(load.route.tariff.charge_alone(@cargo))} alone"</span>
+    </div>
+  </li>
+}

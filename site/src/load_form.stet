@@ -1,0 +1,114 @@
+// The screens on which a seller posts a load or edits one. Both price it as it's typed.
+import editing { Draft }
+import router
+import ../../src/loads { LoadDetails }
+import ../../src/rates { ListedRoute }
+import ./figures { dollars }
+import ./lanes { lane_name }
+import ./layout { Field, Shell }
+import ./load_parts { SoloQuote }
+
+view NewLoadScreen() at "/loads/new" in Shell {
+  live routes = await Server.rates.list()
+  var draft = Draft<LoadDetails>.blank()
+
+  <title>"Post a load"</title>
+  <main class="flow">
+    <h1>"Post a load"</h1>
+    if not @routes.any(route => route.details.is_open) {
+      <p class="alert warning">"The freight agent has no open routes yet, so loads can't be posted."</p>
+    }
+    <div class="with-aside">
+      <form
+        class="card"
+        edits={edit @draft}
+        key={1}
+        on.submit={
+          id = await Server.loads.add(form)
+          form.reset()
+          router.push("/loads/{id}")
+        }
+      >
+        <LoadFields load={edit @draft} routes={@routes}/>
+        <footer>
+          <button type="button" on.click={router.push("/")}>"Cancel"</button>
+          <button class="primary">"Post and find partners"</button>
+        </footer>
+      </form>
+      <Preview load={@draft} routes={@routes}/>
+    </div>
+  </main>
+}
+
+view EditLoadScreen(id: Text) at "/loads/{id}/edit" in Shell {
+  live routes = await Server.rates.list()
+  live load = await Server.loads.one(id)
+  var draft = Draft.of(@load.details)
+
+  <title>"Edit a load"</title>
+  <main class="flow">
+    <h1>"Edit a load"</h1>
+    <div class="with-aside">
+      <form
+        class="card"
+        edits={edit @draft}
+        key={id}
+        on.submit={
+          await Server.loads.update(id, form)
+          router.push("/loads/{id}")
+        }
+      >
+        <LoadFields load={edit @draft} routes={@routes}/>
+        <footer>
+          <button type="button" on.click={router.push("/loads/{id}")}>"Cancel"</button>
+          <button class="primary">"Save"</button>
+        </footer>
+      </form>
+      <Preview load={@draft} routes={@routes}/>
+    </div>
+  </main>
+}
+
+view LoadFields(edit load: Draft<LoadDetails>, routes: List<ListedRoute>) {
+  <Field label="Goods" placeholder="Cast-iron pans" value={edit @load.goods} required/>
+  <div>
+    <label>
+      "Route"
+      <select value={edit @load.route_id} required>
+        <option value="">"Choose a route"</option>
+        for route in routes if route.details.is_open or route.id == @load.route_id.text() {
+          <option value={route.id}>
+            "{lane_name(route.details.lane)}, {dollars(route.details.tariff.rate)} per kg"
+          </option>
+        }
+      </select>
+    </label>
+  </div>
+  <div class="field-pair">
+    <Field label="Weight (kg)" inputmode="decimal" value={edit @load.cargo.weight} required/>
+    <Field label="Volume (m³)" inputmode="decimal" value={edit @load.cargo.volume} required/>
+  </div>
+  <div class="field-pair">
+    <Field label="First day it can ship" type="date" value={edit @load.days.first} required/>
+    <Field label="Last day it can ship" type="date" value={edit @load.days.last} required/>
+  </div>
+  <div>
+    <label>
+      "Pickup details"
+      <textarea value={edit @load.pickup} placeholder="An address, and whom to call. Only the agent sees this."></textarea>
+    </label>
+  </div>
+}
+
+view Preview(load: Draft<LoadDetails>, routes: List<ListedRoute>) {
+  live route = routes.first_where(it => it.id == load.route_id.text())
+
+  <aside class="card stack">
+    if @route is some(route) and load.cargo.value() is some(cargo) {
+      <SoloQuote tariff={route.details.tariff} cargo={cargo}/>
+    } else {
+      <h2>"Heavy or bulky?"</h2>
+      <p class="muted">"Choose a route and enter the weight and volume, and you'll see what this load costs alone."</p>
+    }
+  </aside>
+}

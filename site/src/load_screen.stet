@@ -1,0 +1,68 @@
+// One of a seller's loads.
+import calls
+import icons { Icon }
+import widgets/dialog
+import ../../src/loads { OwnLoad }
+import ./lanes { LaneLabel }
+import ./layout { Shell }
+import ./load_parts { DaysLabel, ProgressStatus, SizeLabel, SoloQuote }
+
+view LoadScreen(id: Text) at "/loads/{id}" in Shell {
+  live load = await Server.loads.one(id)
+
+  <title>{@load.details.goods}</title>
+  <main class="flow">
+    <LoadHeader load={@load}/>
+    <div class="with-aside">
+      <div class="stack"><Outlook load={@load}/></div>
+      <aside class="stack">
+        <div class="card stack"><SoloQuote tariff={@load.route.tariff} cargo={@load.details.cargo}/></div>
+        if not @load.details.pickup.is_blank() {
+          <div class="card stack">
+            <h2>"Pickup details"</h2>
+            <p class="note">{@load.details.pickup}</p>
+            <small class="muted">"Only you and the agent can see these."</small>
+          </div>
+        }
+      </aside>
+    </div>
+  </main>
+}
+
+view LoadHeader(load: OwnLoad) {
+  live decision = calls.deciding_on(load.details)
+
+  <header>
+    <hgroup>
+      <h1>{load.details.goods}</h1>
+      <p class="meta">
+        <ProgressStatus progress={load.progress}/>
+        <LaneLabel lane={load.route.lane}/>
+        <SizeLabel cargo={load.details.cargo}/>
+        <DaysLabel days={load.details.days}/>
+      </p>
+    </hgroup>
+    if load.progress is not :withdrawn {
+      <a class="button" href="/loads/{load.id}/edit"><Icon name={icons.pencil}/>"Edit"</a>
+      <button
+        class="ghost"
+        on.click={
+          if await dialog.confirm("Withdraw this load?", detail: "It won't be offered to anyone again.", accept: "Withdraw it", is_destructive: true) {
+            await Server.loads.withdraw(load.id, @decision.seen)
+          }
+        }
+      >
+        "Withdraw"
+      </button>
+    }
+  </header>
+}
+
+view Outlook(load: OwnLoad) {
+  match load.progress {
+    :looking => <p class="empty">"No partners yet."</p>
+    :route_closed => <p class="empty">"The agent has closed this route. Edit the load to choose another."</p>
+    :expired => <p class="empty">"This load's days have passed. Give it new ones to look for a partner again."</p>
+    :withdrawn => <p class="empty">"This load has been withdrawn."</p>
+  }
+}
