@@ -9,3 +9,13 @@ pub data Days { first: Date, last: Date }
 pub fn today(now: Moment) -> Date { time.date(now) }
 
 pub fn Days.has(self, day: Date) -> Bool { @first <= day and day <= @last }
+
+pub fn Days.shared_with(self, other: Days) -> Days? {
+  claim every day: Date {
+    (result is some(shared) and shared.has(day)) == (@has(day) and other.has(day))
+  }
+
+  first = if @first < other.first { other.first } else { @first }
+  last = if @last < other.last { @last } else { other.last }
+  if first <= last { Days { first, last } } else { none }
+}

@@ -6,6 +6,7 @@
 :root {
   --heavy: light-dark(#24507f, #7fb0e6);
   --bulky: light-dark(#e3a13b, #e0a851);
+  --saved: light-dark(#2f9461, #5cc48e);
 }
 
 /* The frame */
@@ -38,7 +39,9 @@
 .load-card:hover { border-color: var(--primary) }
 .load-card h3 a { color: inherit; text-decoration: none }
 .load-card h3 a::after { content: ""; position: absolute; inset: 0 }
-.load-card .outlook { margin-top: auto; padding-top: .75rem; border-top: 1px solid var(--border) }
+.outlook > div, .amounts { display: grid; align-content: start; gap: .1rem }
+.amounts { text-align: end; font-variant-numeric: tabular-nums }
+.outlook { display: flex; justify-content: space-between; gap: 1rem; margin-top: auto; padding-top: .75rem; border-top: 1px solid var(--border) }
 .title-row { display: flex; align-items: start; justify-content: space-between; gap: .75rem }
 .title-row .badge { flex: none }
 .meta { display: flex; flex-wrap: wrap; gap: .25rem 1.25rem; margin: 0; color: var(--muted-foreground); font-size: .92em }
@@ -64,7 +67,28 @@ h1, .alert { overflow-wrap: anywhere }
 .bar .bulky { background: var(--bulky) }
 .bar .balanced { background: var(--muted-foreground) }
 .bar .unused { background: repeating-linear-gradient(135deg, var(--border) 0 3px, transparent 3px 6px) }
+.bar .saved { background: repeating-linear-gradient(135deg, var(--saved) 0 2px, transparent 2px 5px) }
 .bar, .swatch { print-color-adjust: exact }
+
+/* Partners and bills */
+.cards { display: grid; gap: 1rem; margin: 0; padding: 0; list-style: none }
+.partner-top { display: grid; grid-template-columns: auto minmax(0, 1fr) auto; gap: .5rem 1rem; align-items: start }
+.partner-top .about { display: grid; gap: .3rem }
+.rank { display: grid; place-items: center; min-width: 2rem; height: 2rem; border-radius: 1rem; background: var(--muted); font-weight: 650 }
+.workings { display: grid; gap: 1.25rem; padding-top: .5rem }
+.bill { width: 100%; font-variant-numeric: tabular-nums }
+.bill :is(th, td):not(:first-child) { text-align: end; white-space: nowrap }
+.bill tbody th { color: inherit; font-weight: 400; white-space: normal; overflow-wrap: anywhere }
+.bill tfoot :is(th, td) { color: inherit; font-weight: 650 }
+.swatch { display: inline-block; width: .7em; height: .7em; margin-inline-end: .5em; border-radius: 2px }
+.swatch.heavy { background: var(--heavy) }
+.swatch.bulky { background: var(--bulky) }
+@media (max-width: 40rem) {
+  .partner-top { grid-template-columns: auto minmax(0, 1fr) }
+  .partner-top .amounts { grid-column: 2; text-align: start }
+  .bill { font-size: .8rem }
+  .bill :is(th, td) { padding-inline: .25rem }
+}
 
 /* Signing in */
 .sign-in { width: 100%; max-width: 24rem; margin-inline: auto }

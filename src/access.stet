@@ -1,6 +1,7 @@
 // Who may see and do what. Queries and mutations get their rows from these functions, and don't
 // test the user themselves. An export that takes `Staff` is for agents alone.
 import calls
+import time { Date }
 import server/backend { User }
 import server/private_rows
 import ./records { Load, Note, Route }
@@ -29,6 +30,16 @@ pub fn own_load(db: State, user: User, id: Str) -> Load {
 
 pub fn own_loads(db: State, user: User) -> List<(Text, Load)> {
   db.loads.all_with_key(it => it.seller, user.id).to_list()
+}
+
+// The loads on a route that are still looking for a partner. A seller is only shown those that
+// could pair with one of theirs.
+pub fn market(db: State, route_id: Str, day: Date) -> List<(Text, Load)> {
+  db.loads
+    .all_by(it => it.market)
+    .under(route_id)
+    .from((route_id, day))
+    .map(row => (row.key(), row.value()))
 }
 
 // A load's pickup details are for its seller and the agents. Anyone else gets none.

@@ -2,7 +2,7 @@ import server/access_test { Customer }
 import server/scenarios { anonymous }
 import server/two_worlds
 import ./account { joined, signed_in }
-import ./loads { pans, post }
+import ./loads { pans, pillows, post }
 import ./main { play }
 import ./people { invited }
 import ./rates { air }
@@ -49,7 +49,9 @@ fn set_up_users(name: Str) -> Customer {
   expect signed_out.post("/_calls/sign_out", "").status() == 204
   ((clerk, _), (leaver, leaver_id)) =
     (invited("clerk-{name}", :agent), invited("left-{name}", :agent))
-  _ = post(user, admin.send(Server.rates.add(air)), "{name}'s pans", pans)
+  route = admin.send(Server.rates.add(air))
+  _ = post(user, route, "{name}'s pans", pans)
+  _ = post(joined("pal-{name}"), route, "Pillows", pillows)
   Customer {
     people: [user],
     staff: [copy admin, copy clerk],  // They may see every user's data.

@@ -4,8 +4,9 @@ import time { Date }
 import server/backend { Now, Tx, User }
 import server/private_rows { Private }
 import ../share/calendar { Days, today }
-import ../share/freight { Cargo }
+import ../share/freight { Cargo, Money }
 import ./access
+import ./matching
 import ./rates { RouteDetails }
 import ./records { Goods, Load, Note, Pickup }
 import ./state { State }
@@ -15,7 +16,15 @@ pub data LoadDetails { goods: Goods, route_id: Text, cargo: Cargo, days: Days, p
 // How far a load has got.
 pub type Progress = looking | route_closed | expired | withdrawn
 
-pub data OwnLoad { key id: Text, details: LoadDetails, route: RouteDetails, progress: Progress }
+// `saving` is the seller's own, with the best partner.
+pub data OwnLoad {
+  key id: Text,
+  details: LoadDetails,
+  route: RouteDetails,
+  progress: Progress,
+  partner_count: Int,
+  saving: Money?,
+}
 
 const max_days_ahead = 365
 
@@ -32,11 +41,14 @@ fn progress_of(db: State, load: Load, day: Date) -> Progress {
 }
 
 fn shown(db: State, user: User, id: Str, load: Load, day: Date) -> OwnLoad {
+  options = matching.options(db, id, load, day)
   OwnLoad {
     id,
     details: details_of(db, user, id, load),
     route: RouteDetails(access.route(db, load.route_id)),
     progress: progress_of(db, load, day),
+    partner_count: options.size,
+    saving: options.first().map(terms => terms.share_of(id).saving()),
   }
 }
 

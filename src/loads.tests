@@ -118,10 +118,15 @@ test "a route can't be moved from under a load" {
 
 // ## Through the page
 
-pub fn bar_widths(tab: BrowserTab, within: Literal) -> List<Text> {
-  List.filled_by(tab.count(css("{within} .bar")), i => {
-    tab.attribute(css("{within} .bar-row:nth-child({i + 1}) .bar span:first-child"), "style")
-      else ""
+// The width of each segment of each bar, to the nearest percent.
+pub fn bar_widths(tab: BrowserTab, within: Literal) -> List<List<Int>> {
+  List.filled_by(tab.count(css("{within} .bar")), row => {
+    segments: Text = "{within} .bar-row:nth-child({row + 1}) .bar span"
+    List.filled_by(tab.count(css(segments)), i => {
+      style = tab.attribute(css("{segments}:nth-child({i + 1})"), "style") else never
+      percent = style.replace("width: ", "").replace("%;", "").to_float() else never
+      percent.round().to_int() else never
+    })
   })
 }
 
@@ -137,7 +142,7 @@ test "a seller sees a load's price as they type, and is told of their mistakes" 
     tab.type("Volume (m³)", "3")
     expect tab.texts(css(".price, .working")) == ["$2,004.00", "501 kg at $4.00 per kg"]
     expect tab.is_visible("Bulky") and tab.is_visible("Volume weight (billed)")
-    expect bar_widths(tab, "aside") == ["width: 15%;", "width: 100%;"]
+    expect bar_widths(tab, "aside") == [[16, 84], [100, 0]]
 
     tab.type("First day it can ship", "2027-02-20")
     tab.type("Last day it can ship", "2027-02-10")

@@ -1,6 +1,6 @@
 // The rows that the server saves. A form shows the message that follows each `where`.
 import ../share/calendar { Days }
-import ../share/freight { Cargo, Tariff }
+import ../share/freight { Bill, Cargo, Share, Tariff }
 
 pub type UserName = Text
   where not it.is_blank() and it.char_count() <= 100, "Enter a name of up to 100 characters."
@@ -39,3 +39,31 @@ pub data Load {
 
 // Where the agent collects a load, and whom to call.
 pub data Pickup { details: Note }
+
+// ## Pairs of loads
+
+// A load, at the size that it had when a pair was priced.
+pub data Party { load_id: Text, seller_id: Text, cargo: Cargo }
+
+// All the figures that two sellers are asked to accept.
+pub data Terms {
+  heavy: Party,
+  bulky: Party,
+  route_id: Text,
+  tariff: Tariff,
+  days: Days,
+  bill: Bill,
+} where heavy.load_id != bulky.load_id and heavy.seller_id != bulky.seller_id
+
+// These three take the id of one of the pair's loads.
+pub fn Terms.party(self, load_id: Str) -> Party {
+  if @heavy.load_id == load_id { @heavy } else { @bulky }
+}
+
+pub fn Terms.partner_of(self, load_id: Str) -> Party {
+  if @heavy.load_id == load_id { @bulky } else { @heavy }
+}
+
+pub fn Terms.share_of(self, load_id: Str) -> Share {
+  if @heavy.load_id == load_id { @bill.heavy } else { @bill.bulky }
+}

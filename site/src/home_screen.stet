@@ -50,9 +50,17 @@ view LoadCard(load: OwnLoad) {
       <SizeLabel cargo={@cargo}/>
       <DaysLabel days={load.details.days}/>
     </p>
-    <div class="title-row outlook">
-      <ProgressStatus progress={load.progress}/>
-      <span class="number">"{dollars(load.route.tariff.charge_alone(@cargo))} alone"</span>
+    <div class="outlook">
+      <div>
+        <ProgressStatus progress={load.progress}/>
+        if load.progress is :looking {
+          <small class="muted">"{load.partner_count.with_noun("match", "matches")} so far"</small>
+        }
+      </div>
+      <div class="amounts">
+        if load.saving is some(saving) { <strong class="success">"Save {dollars(saving)}"</strong> }
+        <small class="muted">"{dollars(load.route.tariff.charge_alone(@cargo))} alone"</small>
+      </div>
     </div>
   </li>
 }

@@ -16,7 +16,9 @@ view NewLoadScreen() at "/loads/new" in Shell {
   <main class="flow">
     <h1>"Post a load"</h1>
     if not @routes.any(route => route.details.is_open) {
-      <p class="alert warning">"The freight agent has no open routes yet, so loads can't be posted."</p>
+      <p class="alert warning">
+        "The freight agent has no open routes yet, so loads can't be posted."
+      </p>
     }
     <div class="with-aside">
       <form
@@ -95,7 +97,10 @@ view LoadFields(edit load: Draft<LoadDetails>, routes: List<ListedRoute>) {
   <div>
     <label>
       "Pickup details"
-      <textarea value={edit @load.pickup} placeholder="An address, and whom to call. Only the agent sees this."></textarea>
+      <textarea
+        value={edit @load.pickup}
+        placeholder="An address, and whom to call. Only the agent sees this."
+      ></textarea>
     </label>
   </div>
 }
@@ -108,7 +113,9 @@ view Preview(load: Draft<LoadDetails>, routes: List<ListedRoute>) {
       <SoloQuote tariff={route.details.tariff} cargo={cargo}/>
     } else {
       <h2>"Heavy or bulky?"</h2>
-      <p class="muted">"Choose a route and enter the weight and volume, and you'll see what this load costs alone."</p>
+      <p class="muted">
+        "Choose a route and enter the weight and volume, and you'll see what this load costs alone."
+      </p>
     }
   </aside>
 }

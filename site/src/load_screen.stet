@@ -1,22 +1,27 @@
-// One of a seller's loads.
+// One of a seller's loads, and its partners.
 import calls
 import icons { Icon }
 import widgets/dialog
 import ../../src/loads { OwnLoad }
+import ../../src/partners { Ranking }
 import ./lanes { LaneLabel }
 import ./layout { Shell }
 import ./load_parts { DaysLabel, ProgressStatus, SizeLabel, SoloQuote }
+import ./partner_list { PartnerList }
 
 view LoadScreen(id: Text) at "/loads/{id}" in Shell {
   live load = await Server.loads.one(id)
+  live ranking = await Server.partners.ranking(id)
 
   <title>{@load.details.goods}</title>
   <main class="flow">
     <LoadHeader load={@load}/>
     <div class="with-aside">
-      <div class="stack"><Outlook load={@load}/></div>
+      <div class="stack"><Outlook load={@load} ranking={@ranking}/></div>
       <aside class="stack">
-        <div class="card stack"><SoloQuote tariff={@load.route.tariff} cargo={@load.details.cargo}/></div>
+        <div class="card stack">
+          <SoloQuote tariff={@load.route.tariff} cargo={@load.details.cargo}/>
+        </div>
         if not @load.details.pickup.is_blank() {
           <div class="card stack">
             <h2>"Pickup details"</h2>
@@ -47,7 +52,12 @@ view LoadHeader(load: OwnLoad) {
       <button
         class="ghost"
         on.click={
-          if await dialog.confirm("Withdraw this load?", detail: "It won't be offered to anyone again.", accept: "Withdraw it", is_destructive: true) {
+          if await dialog.confirm(
+            "Withdraw this load?",
+            detail: "It won't be offered to anyone again.",
+            accept: "Withdraw it",
+            is_destructive: true,
+          ) {
             await Server.loads.withdraw(load.id, @decision.seen)
           }
         }
@@ -58,11 +68,15 @@ view LoadHeader(load: OwnLoad) {
   </header>
 }
 
-view Outlook(load: OwnLoad) {
+view Outlook(load: OwnLoad, ranking: Ranking) {
   match load.progress {
-    :looking => <p class="empty">"No partners yet."</p>
-    :route_closed => <p class="empty">"The agent has closed this route. Edit the load to choose another."</p>
-    :expired => <p class="empty">"This load's days have passed. Give it new ones to look for a partner again."</p>
+    :looking => <PartnerList ranking={ranking}/>
+    :route_closed => <p class="empty">
+      "The agent has closed this route. Edit the load to choose another."
+    </p>
+    :expired => <p class="empty">
+      "This load's days have passed. Give it new ones to look for a partner again."
+    </p>
     :withdrawn => <p class="empty">"This load has been withdrawn."</p>
   }
 }
