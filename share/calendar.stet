@@ -10,6 +10,8 @@ pub fn today(now: Moment) -> Date { time.date(now) }
 
 pub fn Days.has(self, day: Date) -> Bool { @first <= day and day <= @last }
 
+pub fn Days.covers(self, other: Days) -> Bool { @has(other.first) and @has(other.last) }
+
 pub fn Days.shared_with(self, other: Days) -> Days? {
   claim every day: Date {
     (result is some(shared) and shared.has(day)) == (@has(day) and other.has(day))

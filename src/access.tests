@@ -1,9 +1,11 @@
+import calls { Edit }
 import server/access_test { Customer }
 import server/scenarios { anonymous }
 import server/two_worlds
 import ./account { joined, signed_in }
-import ./loads { pans, pillows, post }
+import ./loads { LoadDetails, pans, pillows, post }
 import ./main { play }
+import ./partners { accept_partner, open_market }
 import ./people { invited }
 import ./rates { air }
 
@@ -18,6 +20,10 @@ test "each route keeps users apart" with scenarios {
     // Routes are a catalog that every seller chooses from.
     :shared("/_calls/rates/list"),
     :shared_input("POST /_calls/loads/add", "route_id"),
+    :shared_input("POST /_calls/loads/update", "route_id"),
+
+    // Showing other sellers' loads is what a ranking is for. The tests below check its limits.
+    :shared_reply("POST /_calls/partners/ranking"),
   ])
 }
 
@@ -36,6 +42,27 @@ test "only staff can tell what a member's email address is" with scenarios {
   })
 }
 
+test "a partner can't tell what a load's pickup details are" with scenarios {
+  set_time_limit(5m)
+  two_worlds.run(play, worlds => {
+    m = open_market()
+    saved = m.ann.send(Server.loads.one(m.pans)).details
+    accept_partner(m.bo, m.pillows, m.pans)
+    _ = worlds.secretly_either(
+      owner: m.ann,
+      outsiders: [copy m.bo, anonymous()],
+      () => m.ann.post_call(Server.loads.update(m.pans, Edit.of(saved, LoadDetails {
+        ..saved,
+        pickup: "Dock 4",
+      }))),
+      () => m.ann.post_call(Server.loads.update(m.pans, Edit.of(saved, LoadDetails {
+        ..saved,
+        pickup: "Gate 7",
+      }))),
+    )
+  })
+}
+
 // List what a lower role may use after `except`, so that a route that's added later is refused too.
 const only_for_admins = """
   /_calls/people/* except /_calls/people/list /_calls/people/invite /_calls/people/withdraw
@@ -50,8 +77,8 @@ fn set_up_users(name: Str) -> Customer {
   ((clerk, _), (leaver, leaver_id)) =
     (invited("clerk-{name}", :agent), invited("left-{name}", :agent))
   route = admin.send(Server.rates.add(air))
-  _ = post(user, route, "{name}'s pans", pans)
-  _ = post(joined("pal-{name}"), route, "Pillows", pillows)
+  pans_id = post(user, route, "{name}'s pans", pans)
+  accept_partner(user, pans_id, post(joined("pal-{name}"), route, "Pillows", pillows))
   Customer {
     people: [user],
     staff: [copy admin, copy clerk],  // They may see every user's data.

@@ -7,14 +7,16 @@ import ../share/calendar { Days, today }
 import ../share/freight { Cargo, Money }
 import ./access
 import ./matching
+import ./pairing
 import ./rates { RouteDetails }
 import ./records { Goods, Load, Note, Pickup }
 import ./state { State }
 
 pub data LoadDetails { goods: Goods, route_id: Text, cargo: Cargo, days: Days, pickup: Note = "" }
 
-// How far a load has got.
-pub type Progress = looking | route_closed | expired | withdrawn
+// How far a load has got. `has_offer` means that a partner is waiting for this seller to accept,
+// and `offered` that this seller is waiting for a partner.
+pub type Progress = looking | has_offer | offered | agreed | route_closed | expired | withdrawn
 
 // `saving` is the seller's own, with the best partner.
 pub data OwnLoad {
@@ -34,10 +36,14 @@ fn details_of(db: State, user: User, id: Str, load: Load) -> LoadDetails {
   LoadDetails { goods, route_id, cargo, days, pickup }
 }
 
-fn progress_of(db: State, load: Load, day: Date) -> Progress {
+fn progress_of(db: State, id: Str, load: Load, day: Date) -> Progress {
   if load.status is :withdrawn { return :withdrawn }
   if load.days.last < day { return :expired }
-  if access.route(db, load.route_id).is_open { :looking } else { :route_closed }
+  if not access.route(db, load.route_id).is_open { return :route_closed }
+  if db.agreement_for(id) is not none { return :agreed }
+  pairings = db.pairings_of(id)
+  if pairings.is_empty() { return :looking }
+  if pairings.all(it => it.is_accepted_for(id)) { :offered } else { :has_offer }
 }
 
 fn shown(db: State, user: User, id: Str, load: Load, day: Date) -> OwnLoad {
@@ -46,7 +52,7 @@ fn shown(db: State, user: User, id: Str, load: Load, day: Date) -> OwnLoad {
     id,
     details: details_of(db, user, id, load),
     route: RouteDetails(access.route(db, load.route_id)),
-    progress: progress_of(db, load, day),
+    progress: progress_of(db, id, load, day),
     partner_count: options.size,
     saving: options.first().map(terms => terms.share_of(id).saving()),
   }
@@ -80,6 +86,7 @@ export mutation update(
   require_open(saved)
   details = change.over(details_of(db, user, id, saved))
   save(edit db, edit tx, id, details)
+  pairing.cancel_outdated_for_load(edit db, id)
   details
 }
 
@@ -88,9 +95,10 @@ export mutation withdraw(user: User, edit db: State, id: Text, seen: Seen<LoadDe
   require_open(saved)
   seen.check_unchanged(details_of(db, user, id, saved))
   db.loads.put(id, Load { ..saved, status: :withdrawn })
+  pairing.cancel_outdated_for_load(edit db, id)
 }
 
-fn require_open(load: Load) {
+pub fn require_open(load: Load) {
   match load.status {
     :open => {}
     :withdrawn => fail calls.invalid("This load has been withdrawn.")

@@ -41,7 +41,8 @@ fn terms_for(
   }
 }
 
-// The same, for two loads in either order.
+// The terms on offer for two loads, in either order. Once a seller has accepted some, those stand,
+// even if a load has since gained days.
 pub fn terms_between(
   db: State,
   id: Str,
@@ -50,17 +51,22 @@ pub fn terms_between(
   other: Load,
   day: Date,
 ) -> Terms? {
+  if db.agreement_for(id) is not none or db.agreement_for(other_id) is not none { return none }
   route = access.route(db, load.route_id)
-  if route.tariff.kind(load.cargo) is :heavy {
+  fresh = try if route.tariff.kind(load.cargo) is :heavy {
     terms_for(id, load, other_id, other, route, day)
   } else {
     terms_for(other_id, other, id, load, route, day)
   }
+
+  terms = db.pairings.get(fresh.key())?.terms else fresh
+  if terms.days.last < day { none } else { terms }
 }
 
-// The terms for each of a load's partners, with the best first.
+// The terms for each of a load's partners, with the best first. A load that's held has only one.
 pub fn options(db: State, id: Str, load: Load, day: Date) -> List<Terms> {
   if load.status is not :open or load.days.last < day { return [] }
+  if db.agreement_for(id) is some(agreed) { return [agreed.terms] }
 
   // Ids sort in the order that loads were posted, which settles a tie.
   others = access.market(db, load.route_id, day).sorted_by(((other_id, _)) => other_id[..])

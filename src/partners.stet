@@ -1,32 +1,74 @@
-// The partners that a seller can choose from for a load.
-import server/backend { Now, User }
+// The partners that a seller can choose from for a load, and accepting or declining one.
+import calls { Seen }
+import server/backend { Now, Tx, User }
 import ../share/calendar { today }
 import ../share/freight { Share }
 import ./access
+import ./loads
 import ./matching
+import ./pairing
 import ./quotes { Quote, quote_for }
+import ./records { Terms }
 import ./state { State }
 
+// Who has accepted, as the seller who asks sees it.
+pub type AcceptedBy = nobody | you | them | both
+
 // `id` is the partner's load, and `share` is what the seller who asks would pay.
-pub data Partner { key id: Text, rank: Int, quote: Quote, share: Share }
+pub data Partner { key id: Text, rank: Int, quote: Quote, share: Share, accepted_by: AcceptedBy }
 
 // `count` includes the partners that are too far down to be listed.
 pub data Ranking { partners: List<Partner>, count: Int }
 
+// A partner that's further down is listed only if someone has accepted.
 const max_listed = 20
 
 export query ranking(user: User, db: State, now: Now, load_id: Text) -> Ranking {
   options = matching.options(db, load_id, access.own_load(db, user, load_id), today(now))
   var partners = List<Partner>()
   for i, terms in options {
-    if i >= max_listed { continue }
+    accepted_by = who_accepted(db, terms, load_id)
+    if i >= max_listed and accepted_by is :nobody { continue }
     partners.push(Partner {
       id: terms.partner_of(load_id).load_id,
       rank: i + 1,
       quote: quote_for(db, terms),
       share: terms.share_of(load_id),
+      accepted_by,
     })
   }
 
   Ranking { partners, count: options.size }
+}
+
+fn who_accepted(db: State, terms: Terms, load_id: Str) -> AcceptedBy {
+  saved = db.pairings.get(terms.key()) else return :nobody
+  if saved.is_agreed() { :both } else if saved.is_accepted_for(load_id) { :you } else { :them }
+}
+
+const has_changed = "The figures have changed since you saw them. Check the new ones first."
+
+// The terms are worked out afresh. `seen` only says which partner it is, and what was on the
+// screen.
+export mutation accept(user: User, edit db: State, edit tx: Tx, load_id: Text, seen: Seen<Quote>) {
+  access.require_seller(user)
+  load = access.own_load(db, user, load_id)
+  loads.require_open(load)
+  if db.agreement_for(load_id) is some(agreed) and agreed.terms.key() != seen.value.key() {
+    fail calls.invalid("You've already agreed on another partner for this load.")
+  }
+
+  terms = matching.options(db, load_id, load, today(tx.now))
+      .first_where(it => it.key() == seen.value.key())
+    else fail calls.invalid("That partner is no longer available for this load.")
+  seen.check_unchanged(quote_for(db, terms), message: has_changed)
+  pairing.accept(edit db, terms, load_id)
+}
+
+// Declines a partner's offer, takes back the seller's own, or backs out after both have accepted.
+export mutation decline(user: User, edit db: State, load_id: Text, seen: Seen<Quote>) {
+  loads.require_open(access.own_load(db, user, load_id))
+  saved = db.pairings_of(load_id).first_where(it => it.terms.key() == seen.value.key()) else return
+  seen.check_unchanged(quote_for(db, saved.terms), message: has_changed)
+  pairing.cancel(edit db, saved)
 }

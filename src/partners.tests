@@ -1,10 +1,11 @@
+import tasks
 import test_tabs { css }
 import server/scenarios { TestClient }
-import ../share/freight { Cargo }
+import ../share/freight { Cargo, Tariff }
 import ./account { joined, signed_in }
-import ./loads { bar_widths, from_to, pans, pillows, post, withdraw_load }
+import ./loads { bar_widths, change_load, from_to, pans, pillows, post, progress, withdraw_load }
 import ./main { play }
-import ./rates { air }
+import ./rates { RouteDetails, air, change_route }
 
 with scenarios
 
@@ -28,6 +29,24 @@ pub fn open_market() -> Market {
 
 // With the pans, these save $468.00 in all.
 pub const lampshades = Cargo { weight: 50, volume: 1 }
+
+pub fn partner(seller: TestClient, load_id: Str, partner_id: Str) -> Partner {
+  seller.send(Server.partners.ranking(load_id)).partners.first_where(it => it.id == partner_id)
+    else panic("that isn't a partner")
+}
+
+pub fn accept_partner(seller: TestClient, load_id: Str, partner_id: Str) {
+  seller.send(Server.partners.accept(load_id, Seen.of(partner(seller, load_id, partner_id).quote)))
+}
+
+// Both sellers accept, and this returns what they saw.
+pub fn Market.agree(self) -> Quote {
+  accept_partner(@ann, @pans, @pillows)
+  accept_partner(@bo, @pillows, @pans)
+  partner(@ann, @pans, @pillows).quote
+}
+
+fn Market.accepted_by(self) -> AcceptedBy { partner(@ann, @pans, @pillows).accepted_by }
 
 test "partners are ranked by the money saved, and loads that don't fit are left out"
     with test_tabs {
@@ -71,9 +90,135 @@ test "the bill and its drawing show how a saving is worked out" with test_tabs {
   })
 }
 
-test "a seller can't see the partners of someone else's load" {
+test "a seller can't see, accept or decline partners for someone else's load" {
+  play(() => {
+    (m, mal) = (open_market(), joined("mal"))
+    accept_partner(m.ann, m.pans, m.pillows)
+    seen = Seen.of(partner(m.ann, m.pans, m.pillows).quote)
+    for stranger in [copy m.ann, copy mal, copy m.agent] {
+      expect stranger.send(Server.partners.ranking(m.pillows)) fails e and e.kind is :not_found
+      expect stranger.send(Server.partners.accept(m.pillows, seen)) fails e
+        and e.kind is :not_found | :forbidden
+      expect stranger.send(Server.partners.decline(m.pillows, seen)) fails e
+        and e.kind is :not_found
+    }
+
+    // Nor can they reach another pair by way of a load of their own.
+    own = post(mal, m.route, "Foam", pillows)
+    expect mal.send(Server.partners.accept(own, seen)) fails e
+      and e.message.contains("no longer available")
+    mal.send(Server.partners.decline(own, seen))
+    expect m.accepted_by() is :you
+  })
+}
+
+test "figures that a seller has made up aren't accepted" {
   play(() => {
     m = open_market()
-    expect m.bo.send(Server.partners.ranking(m.pans)) fails e and e.kind is :not_found
+    var forged = partner(m.ann, m.pans, m.pillows).quote
+    forged.bill = Tariff { rate: 0.01, conversion: 167 }.split(pans, pillows)
+    expect m.ann.send(Server.partners.accept(m.pans, Seen.of(forged))) fails e
+      and e.message == has_changed
+  })
+}
+
+test "the first partner to accept gets the load, and backing out frees it" {
+  play(() => {
+    (m, cy) = (open_market(), joined("cy"))
+    shades = post(cy, m.route, "Lampshades", lampshades)
+    accept_partner(m.ann, m.pans, shades)
+    expect progress(m.ann, m.pans) is :offered and progress(cy, shades) is :has_offer
+    with_shades = Seen.of(partner(cy, shades, m.pans).quote)
+
+    quote = m.agree()
+    expect progress(m.ann, m.pans) is :agreed and progress(cy, shades) is :looking
+    expect cy.send(Server.partners.ranking(shades)).count == 0
+    expect cy.send(Server.partners.accept(shades, with_shades)) fails e
+      and e.message.contains("no longer available")
+    expect m.ann.send(Server.partners.accept(m.pans, with_shades)) fails e
+      and e.message.contains("already agreed")
+
+    m.bo.send(Server.partners.decline(m.pillows, Seen.of(quote)))
+    expect m.accepted_by() is :nobody and partner(cy, shades, m.pans).accepted_by is :nobody
+  })
+}
+
+test "of four sellers who take up one load's offers at once, exactly one gets it" {
+  play(() => {
+    simulate(only: [], () => {
+      m = open_market()
+      sellers = ["cy", "di", "ed", "flo"].map(name => joined(name))
+      ids = sellers.map(seller => post(seller, m.route, "Foam", pillows))
+      for id in ids { accept_partner(m.ann, m.pans, id) }
+      seen = ids.map(id => Seen.of(partner(m.ann, m.pans, id).quote))
+      replies =
+        tasks.map_index(4, i => sellers[i].post_call(Server.partners.accept(ids[i], seen[i])))
+      expect replies.count(reply => reply.status() == 200) == 1
+      expect replies.count(reply => reply.contains("no longer available")) == 3
+    })
+  })
+}
+
+test "editing a load's size cancels both acceptances, and changing it back doesn't restore them" {
+  play(() => {
+    m = open_market()
+    old_quote = Seen.of(m.agree())
+    resized = each(Cargo { weight: 80.1, volume: 3 }, Cargo { weight: 80, volume: 3.001 })
+    change_load(m.bo, m.pillows, load => load.cargo = resized)
+    expect m.accepted_by() is :nobody
+    expect m.ann.send(Server.partners.accept(m.pans, old_quote)) fails e
+      and e.message == has_changed
+    change_load(m.bo, m.pillows, load => load.cargo = pillows)
+    expect m.accepted_by() is :nobody
+  })
+}
+
+test "editing a load's size cancels every offer for it, whoever made it" {
+  play(() => {
+    (m, cy) = (open_market(), joined("cy"))
+    shades = post(cy, m.route, "Lampshades", lampshades)
+    accept_partner(cy, shades, m.pans)
+    accept_partner(m.ann, m.pans, m.pillows)
+    change_load(m.ann, m.pans, load => load.cargo.weight = 600)
+    expect m.accepted_by() is :nobody and partner(cy, shades, m.pans).accepted_by is :nobody
+  })
+}
+
+test "a new name or more days keep an acceptance, but losing an accepted day cancels it" {
+  play(() => {
+    m = open_market()
+    accept_partner(m.bo, m.pillows, m.pans)
+    change_load(m.ann, m.pans, load => {
+      load.goods = "Woks"
+      load.pickup = "Dock 4"
+      load.days = from_to(3, 20)
+    })
+
+    expect m.accepted_by() is :them
+      and partner(m.ann, m.pans, m.pillows).quote.days == from_to(3, 9)
+    change_load(m.ann, m.pans, load => load.days = from_to(4, 20))
+    expect m.accepted_by() is :nobody
+  })
+}
+
+test "a new rate or conversion cancels acceptances, but a new transit time doesn't" {
+  play(() => {
+    m = open_market()
+    _ = m.agree()
+    change_route(m.agent, m.route, RouteDetails { ..air, transit_days: 9 })
+    expect m.accepted_by() is :both
+    tariff = each(Tariff { rate: 4.01, conversion: 167 }, Tariff { rate: 4, conversion: 200 })
+    change_route(m.agent, m.route, RouteDetails { ..air, tariff })
+    expect m.accepted_by() is :nobody
+  })
+}
+
+test "a long ranking is cut short, but an offer from far down it is still shown" {
+  play(() => {
+    (m, cy) = (open_market(), joined("cy"))
+    for _ in 0..21 { _ = post(m.bo, m.route, "Foam", pillows) }
+    accept_partner(cy, post(cy, m.route, "Lampshades", lampshades), m.pans)
+    found = m.ann.send(Server.partners.ranking(m.pans))
+    expect found.count == 23 and found.partners.size == 21 and found.partners[20].rank == 23
   })
 }

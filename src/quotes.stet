@@ -2,7 +2,7 @@
 import ../share/calendar { Days }
 import ../share/freight { Bill, Cargo, Tariff }
 import ./account
-import ./records { Party, Terms }
+import ./records { PairKey, Party, Terms }
 import ./state { State }
 
 // This is all that a seller learns of a partner's load.
@@ -10,6 +10,8 @@ pub data QuotedLoad { id: Text, goods: Text, seller: Text, cargo: Cargo }
 
 // A decision sends this back, so that it's refused if any of these has changed since it was shown.
 pub data Quote { heavy: QuotedLoad, bulky: QuotedLoad, tariff: Tariff, days: Days, bill: Bill }
+
+pub fn Quote.key(self) -> PairKey { (@heavy.id, @bulky.id) }
 
 pub fn quote_for(db: State, terms: Terms) -> Quote {
   Terms { heavy, bulky, tariff, days, bill, .. } = terms

@@ -3,6 +3,7 @@ import calls { Edit }
 import server/backend { Staff, Tx, User }
 import ../share/freight { Tariff }
 import ./access
+import ./pairing
 import ./records { Lane, Route, TransitDays }
 import ./state { State }
 
@@ -54,5 +55,6 @@ export mutation update(
   }
 
   db.routes.put(id, details.to_route())
+  pairing.cancel_outdated_on_route(edit db, id)
   details
 }

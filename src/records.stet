@@ -67,3 +67,17 @@ pub fn Terms.partner_of(self, load_id: Str) -> Party {
 pub fn Terms.share_of(self, load_id: Str) -> Share {
   if @heavy.load_id == load_id { @bill.heavy } else { @bill.bulky }
 }
+
+// The ids of the heavy load and the bulky one.
+pub type PairKey = (Text, Text)
+
+pub fn Terms.key(self) -> PairKey { (@heavy.load_id, @bulky.load_id) }
+
+// Terms that one seller has accepted, or both have. Canceling an acceptance removes the row.
+pub data Pairing { terms: Terms, heavy_accepted: Bool = false, bulky_accepted: Bool = false }
+
+pub fn Pairing.is_agreed(self) -> Bool { @heavy_accepted and @bulky_accepted }
+
+pub fn Pairing.is_accepted_for(self, load_id: Str) -> Bool {
+  if @terms.heavy.load_id == load_id { @heavy_accepted } else { @bulky_accepted }
+}

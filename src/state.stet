@@ -4,7 +4,7 @@ import server/members
 import server/private_rows { Private }
 import server/saved_state
 import server/store
-import ./records { Load, Pickup, Route, UserName }
+import ./records { Load, PairKey, Pairing, Party, Pickup, Route, Terms, UserName }
 import ./roles { Role }
 
 pub type State {
@@ -13,6 +13,7 @@ pub type State {
   pub routes: store.Table<Text, Route> = store.Table(),
   pub loads: store.Table<Text, Load, store.InMemory, LoadIndexes> = store.Table(),
   pub pickups: store.Table<Text, Private<Pickup>> = store.Table(),  // by load id
+  pub pairings: store.Table<PairKey, Pairing, store.InMemory, PairingIndexes> = store.Table(),
 }
 
 pub State is store.Tables
@@ -31,6 +32,58 @@ pub LoadIndexes is store.Indexes<Text, Load> {
     @route.add(load.route_id)
     if load.status is :open { @market.add((load.route_id, load.days.last)) }
   }
+}
+
+pub data PairingIndexes {
+  load: store.Index<Text>,
+  route: store.Index<Text>,
+
+  // The loads that both sellers have agreed to pair. The store lets each be in just one such row.
+  held: store.Index<Text>,
+}
+
+pub PairingIndexes is store.Indexes<PairKey, Pairing> {
+  fn add_keys(edit self, _key: PairKey, pairing: Pairing) {
+    Terms { heavy, bulky, route_id, .. } = pairing.terms
+    @load.add(heavy.load_id)
+    @load.add(bulky.load_id)
+    @route.add(route_id)
+    if pairing.is_agreed() {
+      @held.add_unique(heavy.load_id)
+      @held.add_unique(bulky.load_id)
+    }
+  }
+}
+
+pub fn State.pairings_of(self, load_id: Str) -> List<Pairing> {
+  @pairings.all_with_key(it => it.load, load_id).values()
+}
+
+pub fn State.pairings_on(self, route_id: Str) -> List<Pairing> {
+  @pairings.all_with_key(it => it.route, route_id).values()
+}
+
+// The pairing that holds a load while it waits for the agent.
+pub fn State.agreement_for(self, load_id: Str) -> Pairing? {
+  @pairings.find(it => it.held, load_id).map(((_, pairing)) => pairing)
+}
+
+// Whether both loads and their route are still as these terms describe them.
+pub fn State.fits(self, terms: Terms) -> Bool {
+  route = @routes.get(terms.route_id) else return false
+  route.is_open
+    and route.tariff == terms.tariff
+    and @party_fits(terms.heavy, terms)
+    and @party_fits(terms.bulky, terms)
+}
+
+fn State.party_fits(self, party: Party, terms: Terms) -> Bool {
+  load = @loads.get(party.load_id) else return false
+  load.status is :open
+    and load.seller_id == party.seller_id
+    and load.cargo == party.cargo
+    and load.route_id == terms.route_id
+    and load.days.covers(terms.days)
 }
 
 pub const database = saved_state.Database<State>.new()
@@ -53,7 +106,7 @@ pub State is saved_state.Stored {
   // nothing is saved. state.tests breaks each one on purpose.
   fn rules(before: State, after: State, edit tx: saved_state.Tx) {
     // A new table won't compile until it's listed here.
-    State { names, routes, loads, pickups } = after
+    State { names, routes, loads, pickups, pairings } = after
     is_agent = tx.role >= Role.agent.rank()
 
     only_own_name = names.all_changes(before.names, (member_id, _, _) => member_id == tx.user_id)
@@ -80,6 +133,43 @@ pub State is saved_state.Stored {
     })
 
     tx.guard_rule("only its seller gives a load's pickup details", own_pickups)
+
+    own_acceptances = pairings.all_changes(before.pairings, (_, was, changed) => {
+      pairing = changed else return true
+      accepts_only_for(tx.user_id, was, pairing)
+    })
+
+    tx.guard_rule("only its seller accepts terms for a load", own_acceptances)
+
+    rightly_billed = pairings.all_new_values(
+      before.pairings,
+      it => it.terms,
+      terms => {
+        terms.bill == terms.tariff.split(terms.heavy.cargo, terms.bulky.cargo)
+      },
+    )
+    tx.guard_rule("a pair is billed by its sizes and its rate", rightly_billed)
+  }
+
+  // This runs after every change too, and on all the rows when a new release starts.
+  fn invariants(before: State, after: State, edit checks: saved_state.Checks) {
+    State { routes, loads, pairings, .. } = after
+
+    // It can be broken by a change to a pairing, to one of its loads or to its route.
+    figures_are_current = pairings.all_new_values(
+      before.pairings,
+      it => it.terms,
+      terms => after.fits(terms),
+    )
+      and loads.all_changes(
+        before.loads,
+        (id, _, _) => after.pairings_of(id).all(it => after.fits(it.terms)),
+      )
+      and routes.all_changes(
+        before.routes,
+        (id, _, _) => after.pairings_on(id).all(it => after.fits(it.terms)),
+      )
+    checks.guard_rule("no acceptance outlives the figures that it was made on", figures_are_current)
   }
 }
 
@@ -93,4 +183,13 @@ fn may_change_load(user_id: Str, is_agent: Bool, was: Load?, changed: Load?) -> 
   } else {
     load.seller_id == user_id
   }
+}
+
+// Each acceptance is this user's own, or was there already, on the same terms.
+fn accepts_only_for(user_id: Str, was: Pairing?, pairing: Pairing) -> Bool {
+  terms = pairing.terms
+  has_same_terms = was?.terms == terms
+  heavy_may = terms.heavy.seller_id == user_id or (has_same_terms and was?.heavy_accepted == true)
+  bulky_may = terms.bulky.seller_id == user_id or (has_same_terms and was?.bulky_accepted == true)
+  (heavy_may or not pairing.heavy_accepted) and (bulky_may or not pairing.bulky_accepted)
 }

@@ -38,6 +38,29 @@ fn with_loads() -> State {
   db
 }
 
+fn terms_with(bulky_id: Str, bulky: Load) -> Terms {
+  Terms {
+    heavy: Party { load_id: "pans", seller_id: "ann", cargo: pans.cargo },
+    bulky: Party { load_id: bulky_id, seller_id: bulky.seller_id, cargo: bulky.cargo },
+    route_id: "air",
+    tariff: air.tariff,
+    days: pans.days,
+    bill: air.tariff.split(pans.cargo, bulky.cargo),
+  }
+}
+
+const terms = terms_with("pillows", pillows)
+const anns_offer = Pairing { terms, heavy_accepted: true }
+const agreed = Pairing { terms, heavy_accepted: true, bulky_accepted: true }
+
+fn save(edit db: State, pairing: Pairing) { db.pairings.put(pairing.terms.key(), pairing) }
+
+fn with_pairing(pairing: Pairing) -> State {
+  var db = with_loads()
+  save(edit db, pairing)
+  db
+}
+
 // Returns the name of the rule that stops `user_id` from making this edit, or "" if none does. The
 // agent is "gil".
 fn objection(before: State, user_id: Str, make_edit: fn(edit State)) -> Text {
@@ -85,4 +108,50 @@ test "only its seller gives a load's pickup details" {
   expect objection(with_loads(), "ann", db => db.pickups.put("pans", pickup)) == ""
   expect objection(with_loads(), "ann", db => db.pickups.put("pillows", pickup)).contains("pickup")
   expect objection(with_loads(), "gil", db => db.pickups.put("pans", pickup)).contains("pickup")
+}
+
+test "only its seller accepts terms for a load" {
+  rule = "accepts terms"
+  expect objection(with_loads(), "ann", db => save(edit db, anns_offer)) == ""
+  expect objection(with_pairing(anns_offer), "bo", db => save(edit db, agreed)) == ""
+  expect objection(with_loads(), each("bo", "gil"), db => save(edit db, anns_offer)).contains(rule)
+  expect objection(with_pairing(anns_offer), "ann", db => save(edit db, agreed)).contains(rule)
+}
+
+test "an acceptance can't be carried over to other terms" {
+  shorter = Pairing {
+    ..agreed,
+    terms: Terms { ..terms, days: Days { first: march(2), last: march(2) } },
+  }
+
+  expect objection(with_pairing(anns_offer), "bo", db => save(edit db, shorter))
+    .contains("accepts terms")
+}
+
+test "a pair is billed by its sizes and its rate" {
+  var unequal = anns_offer
+  unequal.terms.bill = air.tariff.split(pillows.cargo, pans.cargo)
+  expect objection(with_loads(), "ann", db => save(edit db, unequal)).contains("billed by")
+}
+
+test "no acceptance outlives the figures that it was made on" {
+  (offered, rule) = (with_pairing(anns_offer), "outlives")
+  edited = each(
+    Load { ..pillows, cargo: Cargo { weight: 81, volume: 3 } },
+    Load { ..pillows, cargo: Cargo { weight: 80, volume: 4 } },
+    Load { ..pillows, days: Days { first: march(2), last: march(9) } },
+    Load { ..pillows, route_id: "sea" },
+    Load { ..pillows, status: :withdrawn },
+  )
+  expect objection(offered, "bo", db => db.loads.put("pillows", edited)).contains(rule)
+
+  var changed_first = with_loads()
+  changed_first.loads.put("pillows", edited)
+  expect objection(changed_first, "ann", db => save(edit db, anns_offer)).contains(rule)
+
+  route = each(
+    Route { ..air, is_open: false },
+    Route { ..air, tariff: Tariff { rate: 5, conversion: 167 } },
+  )
+  expect objection(offered, "gil", db => db.routes.put("air", route)).contains(rule)
 }

@@ -53,7 +53,7 @@ view LoadCard(load: OwnLoad) {
     <div class="outlook">
       <div>
         <ProgressStatus progress={load.progress}/>
-        if load.progress is :looking {
+        if load.progress is :looking | :has_offer | :offered {
           <small class="muted">"{load.partner_count.with_noun("match", "matches")} so far"</small>
         }
       </div>

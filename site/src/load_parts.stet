@@ -17,6 +17,9 @@ pub view KindBadge(kind: Kind) {
 pub view ProgressStatus(progress: Progress) {
   match progress {
     :looking => <span class="status primary">"Looking for a partner"</span>
+    :has_offer => <span class="status warning">"An offer is waiting for you"</span>
+    :offered => <span class="status primary">"Waiting for a partner to accept"</span>
+    :agreed => <span class="status success">"Waiting for the agent"</span>
     :route_closed => <span class="status danger">"Route closed"</span>
     :expired => <span class="status">"Days have passed"</span>
     :withdrawn => <span class="status">"Withdrawn"</span>

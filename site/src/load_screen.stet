@@ -70,7 +70,7 @@ view LoadHeader(load: OwnLoad) {
 
 view Outlook(load: OwnLoad, ranking: Ranking) {
   match load.progress {
-    :looking => <PartnerList ranking={ranking}/>
+    :looking | :has_offer | :offered | :agreed => <PartnerList ranking={ranking}/>
     :route_closed => <p class="empty">
       "The agent has closed this route. Edit the load to choose another."
     </p>
