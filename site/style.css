@@ -75,6 +75,9 @@ h1, .alert { overflow-wrap: anywhere }
 .partner-top { display: grid; grid-template-columns: auto minmax(0, 1fr) auto; gap: .5rem 1rem; align-items: start }
 .partner-top .about { display: grid; gap: .3rem }
 .rank { display: grid; place-items: center; min-width: 2rem; height: 2rem; border-radius: 1rem; background: var(--muted); font-weight: 650 }
+.partner.has-offer { border-color: var(--bulky); box-shadow: 0 0 0 1px var(--bulky) }
+.decision { display: flex; flex-wrap: wrap; align-items: center; justify-content: end; gap: .5rem }
+.decision p { flex: 1 1 14rem; margin: 0; white-space: normal }
 .workings { display: grid; gap: 1.25rem; padding-top: .5rem }
 .bill { width: 100%; font-variant-numeric: tabular-nums }
 .bill :is(th, td):not(:first-child) { text-align: end; white-space: nowrap }

@@ -1,6 +1,6 @@
 import tasks
 import test_tabs { css }
-import server/scenarios { TestClient }
+import server/scenarios { TestClient, becomes_true, wait }
 import ../share/freight { Cargo, Tariff }
 import ./account { joined, signed_in }
 import ./loads { bar_widths, change_load, from_to, pans, pillows, post, progress, withdraw_load }
@@ -220,5 +220,56 @@ test "a long ranking is cut short, but an offer from far down it is still shown"
     accept_partner(cy, post(cy, m.route, "Lampshades", lampshades), m.pans)
     found = m.ann.send(Server.partners.ranking(m.pans))
     expect found.count == 23 and found.partners.size == 21 and found.partners[20].rank == 23
+  })
+}
+
+test "two sellers accept on their own screens, and one backs out" with test_tabs {
+  play(() => {
+    m = open_market()
+    (ann, bo) = (m.ann.open_tab("/loads/{m.pans}"), m.bo.open_tab("/"))
+    ann.click("Accept Pillows")
+    expect ann.is_visible("You've accepted. Waiting for bo.")
+    expect becomes_true(15s, () => bo.is_visible("An offer is waiting for you"))
+    bo.click("Pillows")
+    bo.click("Decline Pans")
+    expect m.accepted_by() is :nobody
+    bo.click("Accept Pans")
+    bo.click("Take back Pans")
+    expect m.accepted_by() is :nobody
+
+    bo.click("Accept Pans")
+    expect becomes_true(15s, () => ann.is_visible("bo has accepted, and is waiting for you."))
+    ann.click("Accept Pillows")
+    expect ann.is_visible("You've both accepted. The agent confirms next.")
+    ann.click("Back out")
+    ann.click("Yes, back out")
+    expect m.accepted_by() is :nobody
+  })
+}
+
+test "an acceptance that's overtaken by an edit is refused, and the new price is shown"
+    with test_tabs {
+  play(() => {
+    m = open_market()
+    tab = m.ann.open_tab("/loads/{m.pans}")
+    tab.set_network(:late_request(2s))
+    tab.click("Accept Pillows")
+    change_load(m.bo, m.pillows, load => load.cargo = lampshades)
+    expect becomes_true(
+      15s,
+      () => tab.has_text(css("body"), has_changed) and tab.is_visible("Save $234.00"),
+    )
+    expect m.accepted_by() is :nobody
+  })
+}
+
+test "an acceptance is saved whatever the network does" with test_tabs {
+  play(() => {
+    m = open_market()
+    tab = m.ann.open_tab("/loads/{m.pans}")
+    tab.set_network(each(:lost_request(1), :lost_reply(1), :repeat(5s)))
+    tab.click("Accept Pillows")
+    wait(45s)
+    expect m.accepted_by() is :you and tab.is_visible("You've accepted. Waiting for bo.")
   })
 }

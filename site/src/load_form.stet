@@ -50,6 +50,11 @@ view EditLoadScreen(id: Text) at "/loads/{id}/edit" in Shell {
   <title>"Edit a load"</title>
   <main class="flow">
     <h1>"Edit a load"</h1>
+    if @load.progress is :has_offer | :offered | :agreed {
+      <p class="alert warning">
+        "Changing the weight, volume or route, or dropping an accepted day, cancels the acceptances for this load."
+      </p>
+    }
     <div class="with-aside">
       <form
         class="card"

@@ -54,7 +54,7 @@ view LoadHeader(load: OwnLoad) {
         on.click={
           if await dialog.confirm(
             "Withdraw this load?",
-            detail: "It won't be offered to anyone again.",
+            detail: "This cancels any acceptances, and it won't be offered to anyone again.",
             accept: "Withdraw it",
             is_destructive: true,
           ) {
@@ -70,7 +70,7 @@ view LoadHeader(load: OwnLoad) {
 
 view Outlook(load: OwnLoad, ranking: Ranking) {
   match load.progress {
-    :looking | :has_offer | :offered | :agreed => <PartnerList ranking={ranking}/>
+    :looking | :has_offer | :offered | :agreed => <PartnerList load_id={load.id} ranking={ranking}/>
     :route_closed => <p class="empty">
       "The agent has closed this route. Edit the load to choose another."
     </p>

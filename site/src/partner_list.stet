@@ -1,19 +1,26 @@
 // A load's partners, with the one that saves most first.
+import calls
 import icons { Icon }
+import widgets/dialog
 import ../../src/partners { Partner, Ranking }
+import ../../src/quotes { QuotedLoad }
 import ./bill { Workings }
 import ./figures { dollars }
 import ./load_parts { DaysLabel, SizeLabel }
 
-pub view PartnerList(ranking: Ranking) {
+pub view PartnerList(load_id: Text, ranking: Ranking) {
   if ranking.count == 0 {
     <p class="empty">
       "No load on this route fits yours yet. Partners appear here as they're posted, and a wider range of days finds more."
     </p>
   } else {
-    <h2>"{ranking.count.with_noun("partner", "partners")}, best saving first"</h2>
+    <h2>
+      if ranking.partners.any(it => it.accepted_by is :both) { "Your partner" } else {
+        "{ranking.count.with_noun("partner", "partners")}, best saving first"
+      }
+    </h2>
     <ol class="cards">
-      for partner in ranking.partners { <PartnerCard partner={partner}/> }
+      for partner in ranking.partners { <PartnerCard load_id={load_id} partner={partner}/> }
     </ol>
     if ranking.partners.size < ranking.count {
       <p class="muted">
@@ -23,11 +30,11 @@ pub view PartnerList(ranking: Ranking) {
   }
 }
 
-view PartnerCard(partner: Partner) {
+view PartnerCard(load_id: Text, partner: Partner) {
   live quote = partner.quote
   live theirs = if @quote.heavy.id == partner.id { @quote.heavy } else { @quote.bulky }
 
-  <li class="card stack partner">
+  <li class="card stack partner" class.has-offer={partner.accepted_by is :them}>
     <div class="partner-top">
       <span class="rank">"{partner.rank}"</span>
       <div class="about">
@@ -49,5 +56,44 @@ view PartnerCard(partner: Partner) {
       <summary>"How it adds up"</summary>
       <Workings quote={@quote}/>
     </details>
+    <Decision load_id={load_id} partner={partner} theirs={@theirs}/>
   </li>
+}
+
+// Who has accepted so far, and what this seller can do about it.
+view Decision(load_id: Text, partner: Partner, theirs: QuotedLoad) {
+  live decision = calls.deciding_on(partner.quote)
+  live accepted_by = partner.accepted_by
+
+  fn back_out() {
+    detail = "This cancels both acceptances, and {theirs.seller} will be told."
+    if await dialog.confirm("Back out of this pair?", detail: detail, accept: "Yes, back out", is_destructive: true) {
+      await Server.partners.decline(load_id, @decision.seen)
+    }
+  }
+
+  <div class="decision">
+    match @accepted_by {
+      :nobody => <p class="muted">"Nothing ships until you both accept and the agent confirms."</p>
+      :you => <p class="status primary">"You've accepted. Waiting for {theirs.seller}."</p>
+      :them => <p class="status warning">"{theirs.seller} has accepted, and is waiting for you."</p>
+      :both => <p class="status success">"You've both accepted. The agent confirms next."</p>
+    }
+    if @accepted_by is :you | :them {
+      verb = if @accepted_by is :you { "Take back" } else { "Decline" }
+      <button class="ghost" aria-label="{verb} {theirs.goods}" on.click={await Server.partners.decline(load_id, @decision.seen)}>
+        {verb}
+      </button>
+    }
+    if @accepted_by is :nobody | :them {
+      <button
+        class.primary={@accepted_by is :them or partner.rank == 1}
+        aria-label="Accept {theirs.goods}"
+        on.click={await Server.partners.accept(load_id, @decision.seen)}
+      >
+        "Accept"
+      </button>
+    }
+    if @accepted_by is :both { <button class="ghost" on.click={await back_out()}>"Back out"</button> }
+  </div>
 }

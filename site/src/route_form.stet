@@ -53,6 +53,9 @@ view EditRouteForm(route: ListedRoute, on.close) {
     <label>
       <input type="checkbox" role="switch" checked={edit @draft.is_open}/>"Open for loads"
     </label>
+    <p class="alert">
+      "Changing the rate or the conversion, or closing the route, cancels the acceptances on it. Confirmed shipments keep their prices."
+    </p>
     <footer>
       <button type="button" on.click={on.close()}>"Cancel"</button>
       <button class="primary">"Save route"</button>
