@@ -4,7 +4,7 @@ import calls
 import time { Date }
 import server/backend { User }
 import server/private_rows
-import ./records { Load, Note, Route }
+import ./records { Load, Note, Pairing, Route, Shipment }
 import ./roles { Role }
 import ./state { State }
 
@@ -13,6 +13,10 @@ pub fn is_agent(user: User) -> Bool { user.role >= Role.agent.rank() }
 // Agents decide on sellers' shipments, so they have none of their own.
 pub fn require_seller(user: User) {
   if is_agent(user) { fail calls.forbidden("Only a seller can do that.") }
+}
+
+fn require_agent(user: User) {
+  if not is_agent(user) { fail calls.forbidden("Only an agent can do that.") }
 }
 
 // Everyone who is signed in may see every route.
@@ -51,4 +55,29 @@ pub fn pickup(db: State, user: User, load_id: Str) -> Note? {
   stored = try db.pickups.get(load_id)
   reader = private_rows.read_as(if is_agent(user) { stored.owner } else { user.id })
   stored.read(reader)?.details
+}
+
+// What both sellers have accepted, with the most urgent first.
+pub fn agreed_pairings(db: State, user: User, day: Date) -> List<Pairing> {
+  require_agent(user)
+  db.pairings.all_by(it => it.agreed).from(day).values()
+}
+
+// A shipment is for its two sellers and the agents.
+pub fn shipment(db: State, user: User, number: Int) -> Shipment {
+  claim if succeeds {
+    user.role >= Role.agent.rank()
+      or result.terms.heavy.seller_id == user.id
+      or result.terms.bulky.seller_id == user.id
+  }
+
+  if db.shipments.get(number) is some(found) {
+    if is_agent(user)
+        or user.id == found.terms.heavy.seller_id
+        or user.id == found.terms.bulky.seller_id {
+      return found
+    }
+  }
+
+  fail calls.not_found("You have no such shipment.")
 }

@@ -16,9 +16,17 @@ pub data LoadDetails { goods: Goods, route_id: Text, cargo: Cargo, days: Days, p
 
 // How far a load has got. `has_offer` means that a partner is waiting for this seller to accept,
 // and `offered` that this seller is waiting for a partner.
-pub type Progress = looking | has_offer | offered | agreed | route_closed | expired | withdrawn
+pub type Progress =
+  | looking
+  | has_offer
+  | offered
+  | agreed
+  | shipped(number: Int)
+  | route_closed
+  | expired
+  | withdrawn
 
-// `saving` is the seller's own, with the best partner.
+// `saving` is the seller's own, in its shipment or else with the best partner.
 pub data OwnLoad {
   key id: Text,
   details: LoadDetails,
@@ -37,6 +45,7 @@ fn details_of(db: State, user: User, id: Str, load: Load) -> LoadDetails {
 }
 
 fn progress_of(db: State, id: Str, load: Load, day: Date) -> Progress {
+  if load.status is :shipped(number) { return :shipped(number) }
   if load.status is :withdrawn { return :withdrawn }
   if load.days.last < day { return :expired }
   if not access.route(db, load.route_id).is_open { return :route_closed }
@@ -48,13 +57,19 @@ fn progress_of(db: State, id: Str, load: Load, day: Date) -> Progress {
 
 fn shown(db: State, user: User, id: Str, load: Load, day: Date) -> OwnLoad {
   options = matching.options(db, id, load, day)
+  terms = if load.status is :shipped(number) {
+    some(access.shipment(db, user, number).terms)
+  } else {
+    options.first()
+  }
+
   OwnLoad {
     id,
     details: details_of(db, user, id, load),
     route: RouteDetails(access.route(db, load.route_id)),
     progress: progress_of(db, id, load, day),
     partner_count: options.size,
-    saving: options.first().map(terms => terms.share_of(id).saving()),
+    saving: terms.map(it => it.share_of(id).saving()),
   }
 }
 
@@ -102,6 +117,9 @@ pub fn require_open(load: Load) {
   match load.status {
     :open => {}
     :withdrawn => fail calls.invalid("This load has been withdrawn.")
+    :shipped(number) => fail calls.invalid(
+      "The agent has confirmed this load in shipment {number}, so it can't be changed."
+    )
   }
 }
 

@@ -1,4 +1,5 @@
 // The rows that the server saves. A form shows the message that follows each `where`.
+import time { Date }
 import ../share/calendar { Days }
 import ../share/freight { Bill, Cargo, Share, Tariff }
 
@@ -26,7 +27,7 @@ pub type Goods = Text
 
 pub type Note = Text where it.char_count() <= 500, "Keep this to 500 characters."
 
-pub type LoadStatus = open | withdrawn
+pub type LoadStatus = open | withdrawn | shipped(number: Int)
 
 pub data Load {
   seller_id: Text,
@@ -81,3 +82,12 @@ pub fn Pairing.is_agreed(self) -> Bool { @heavy_accepted and @bulky_accepted }
 pub fn Pairing.is_accepted_for(self, load_id: Str) -> Bool {
   if @terms.heavy.load_id == load_id { @heavy_accepted } else { @bulky_accepted }
 }
+
+// What an agent has confirmed. It keeps its own figures, so a later rate doesn't change it.
+pub data Shipment {
+  terms: Terms,
+  departs: Date,
+  transit_days: TransitDays,
+  instructions: Note,
+  agent_id: Text,
+} where terms.days.has(departs)

@@ -4,6 +4,7 @@ import server/http
 import ./account
 import ./account_mail
 import ./rates
+import ./desk
 import ./loads
 import ./partners
 import ./people
@@ -21,6 +22,7 @@ pub fn config() -> http.Config {
 pub fn add(edit router: backend.Router) {
   account.add_routes(edit router)
   rates.add_routes(edit router)
+  desk.add_routes(edit router)
   loads.add_routes(edit router)
   partners.add_routes(edit router)
   people.add_routes(edit router)

@@ -4,7 +4,8 @@ import server/members
 import server/private_rows { Private }
 import server/saved_state
 import server/store
-import ./records { Load, PairKey, Pairing, Party, Pickup, Route, Terms, UserName }
+import ../share/calendar { today }
+import ./records { Load, PairKey, Pairing, Party, Pickup, Route, Shipment, Terms, UserName }
 import ./roles { Role }
 
 pub type State {
@@ -14,6 +15,8 @@ pub type State {
   pub loads: store.Table<Text, Load, store.InMemory, LoadIndexes> = store.Table(),
   pub pickups: store.Table<Text, Private<Pickup>> = store.Table(),  // by load id
   pub pairings: store.Table<PairKey, Pairing, store.InMemory, PairingIndexes> = store.Table(),
+  // by number
+  pub shipments: store.Table<Int, Shipment, store.InMemory, ShipmentIndexes> = store.Table(),
 }
 
 pub State is store.Tables
@@ -40,6 +43,9 @@ pub data PairingIndexes {
 
   // The loads that both sellers have agreed to pair. The store lets each be in just one such row.
   held: store.Index<Text>,
+
+  // The same rows, by their last day.
+  agreed: store.Index<Date>,
 }
 
 pub PairingIndexes is store.Indexes<PairKey, Pairing> {
@@ -51,7 +57,17 @@ pub PairingIndexes is store.Indexes<PairKey, Pairing> {
     if pairing.is_agreed() {
       @held.add_unique(heavy.load_id)
       @held.add_unique(bulky.load_id)
+      @agreed.add(pairing.terms.days.last)
     }
+  }
+}
+
+pub data ShipmentIndexes { seller: store.Index<Text> }
+
+pub ShipmentIndexes is store.Indexes<Int, Shipment> {
+  fn add_keys(edit self, _number: Int, shipment: Shipment) {
+    @seller.add(shipment.terms.heavy.seller_id)
+    @seller.add(shipment.terms.bulky.seller_id)
   }
 }
 
@@ -106,7 +122,7 @@ pub State is saved_state.Stored {
   // nothing is saved. state.tests breaks each one on purpose.
   fn rules(before: State, after: State, edit tx: saved_state.Tx) {
     // A new table won't compile until it's listed here.
-    State { names, routes, loads, pickups, pairings } = after
+    State { names, routes, loads, pickups, pairings, shipments } = after
     is_agent = tx.role >= Role.agent.rank()
 
     only_own_name = names.all_changes(before.names, (member_id, _, _) => member_id == tx.user_id)
@@ -149,11 +165,22 @@ pub State is saved_state.Stored {
       },
     )
     tx.guard_rule("a pair is billed by its sizes and its rate", rightly_billed)
+
+    all_agreed = shipments.all_changes(before.shipments, (_, _, added) => {
+      shipment = added else return true
+      is_agent and before.may_ship(shipment, today(tx.now))
+    })
+
+    tx.guard_rule("an agent confirms only what both sellers accepted", all_agreed)
+
+    shipments_stay = shipments.all_old_rows(before.shipments, _ => false)
+      and loads.all_old_rows(before.loads, load => load.status is not :shipped(_))
+    tx.guard_rule("a shipment and its loads never change", shipments_stay)
   }
 
   // This runs after every change too, and on all the rows when a new release starts.
   fn invariants(before: State, after: State, edit checks: saved_state.Checks) {
-    State { routes, loads, pairings, .. } = after
+    State { routes, loads, pairings, shipments, .. } = after
 
     // It can be broken by a change to a pairing, to one of its loads or to its route.
     figures_are_current = pairings.all_new_values(
@@ -170,6 +197,15 @@ pub State is saved_state.Stored {
         (id, _, _) => after.pairings_on(id).all(it => after.fits(it.terms)),
       )
     checks.guard_rule("no acceptance outlives the figures that it was made on", figures_are_current)
+
+    // A load has room for one number, so no two shipments can both pass this.
+    one_shipment_each = shipments.all_changes(before.shipments, (number, _, added) => {
+      shipment = added else return true
+      after.is_shipped_in(shipment.terms.heavy, number)
+        and after.is_shipped_in(shipment.terms.bulky, number)
+    })
+
+    checks.guard_rule("a load joins only one shipment", one_shipment_each)
   }
 }
 
@@ -192,4 +228,18 @@ fn accepts_only_for(user_id: Str, was: Pairing?, pairing: Pairing) -> Bool {
   heavy_may = terms.heavy.seller_id == user_id or (has_same_terms and was?.heavy_accepted == true)
   bulky_may = terms.bulky.seller_id == user_id or (has_same_terms and was?.bulky_accepted == true)
   (heavy_may or not pairing.heavy_accepted) and (bulky_may or not pairing.bulky_accepted)
+}
+
+// Both sellers have accepted exactly these terms, they still fit, and the day hasn't passed.
+fn State.may_ship(self, shipment: Shipment, day: Date) -> Bool {
+  pairing = @pairings.get(shipment.terms.key()) else return false
+  pairing.heavy_accepted
+    and pairing.bulky_accepted
+    and pairing.terms == shipment.terms
+    and @fits(shipment.terms)
+    and day <= shipment.departs
+}
+
+fn State.is_shipped_in(self, party: Party, number: Int) -> Bool {
+  @loads.get(party.load_id)?.status == some(:shipped(number))
 }

@@ -62,10 +62,10 @@ fn with_pairing(pairing: Pairing) -> State {
 }
 
 // Returns the name of the rule that stops `user_id` from making this edit, or "" if none does. The
-// agent is "gil".
+// agent is "gil", and the day is March 2.
 fn objection(before: State, user_id: Str, make_edit: fn(edit State)) -> Text {
   role = if user_id == "gil" { Role.agent } else { Role.seller }
-  var after = copy before, tx = saved_state.fake_tx(user_id, Moment.epoch(), role.rank())
+  var after = copy before, tx = saved_state.fake_tx(user_id, march(2).start_of_day(), role.rank())
   make_edit(edit after)
   saved_state.run_rules(before, after, edit tx)
   if tx.broken_rule is some(rule) { "{rule.text()}" } else { "" }
@@ -154,4 +154,55 @@ test "no acceptance outlives the figures that it was made on" {
     Route { ..air, tariff: Tariff { rate: 5, conversion: 167 } },
   )
   expect objection(offered, "gil", db => db.routes.put("air", route)).contains(rule)
+}
+
+// Ships the pans and the pillows as the desk would, but with none of its checks.
+fn ship(edit db: State, number: Int, departs: Date = march(5)) {
+  db.shipments.put(number, Shipment {
+    terms,
+    departs,
+    transit_days: 5,
+    instructions: "",
+    agent_id: "gil",
+  })
+
+  db.loads.put("pans", Load { ..pans, status: :shipped(number) })
+  db.loads.put("pillows", Load { ..pillows, status: :shipped(number) })
+  db.pairings.remove(terms.key())
+}
+
+test "an agent confirms only what both sellers accepted" {
+  expect objection(with_pairing(agreed), "gil", db => ship(edit db, 1)) == ""
+  expect objection(with_pairing(agreed), "ann", db => ship(edit db, 1)) != ""
+
+  other_days = Pairing {
+    ..agreed,
+    terms: Terms { ..terms, days: Days { first: march(5), last: march(6) } },
+  }
+
+  bos_offer = Pairing { terms, bulky_accepted: true }
+  before =
+    each(with_loads(), with_pairing(anns_offer), with_pairing(bos_offer), with_pairing(other_days))
+  expect objection(before, "gil", db => ship(edit db, 1)).contains("both sellers accepted")
+}
+
+test "a shipment can't leave on a day that has passed" {
+  expect objection(with_pairing(agreed), "gil", db => ship(edit db, 1, march(2))) == ""
+  expect objection(with_pairing(agreed), "gil", db => ship(edit db, 1, march(1))) != ""
+}
+
+test "a load joins only one shipment" {
+  twice = objection(with_pairing(agreed), "gil", db => {
+    ship(edit db, 1)
+    ship(edit db, 2)
+  })
+
+  expect twice.contains("only one shipment")
+}
+
+test "a shipment and its loads never change" {
+  var shipped = with_pairing(agreed)
+  ship(edit shipped, 1)
+  expect objection(shipped, "gil", db => db.shipments.remove(1)).contains("never change")
+  expect objection(shipped, each("ann", "gil"), db => db.loads.put("pans", pans)) != ""
 }

@@ -35,7 +35,7 @@ view HomeScreen() at "/" in Shell {
   </main>
 }
 
-fn is_over(load: OwnLoad) -> Bool { load.progress is :expired | :withdrawn }
+fn is_over(load: OwnLoad) -> Bool { load.progress is :shipped(_) | :expired | :withdrawn }
 
 view LoadCard(load: OwnLoad) {
   live cargo = load.details.cargo

@@ -20,6 +20,7 @@ pub view ProgressStatus(progress: Progress) {
     :has_offer => <span class="status warning">"An offer is waiting for you"</span>
     :offered => <span class="status primary">"Waiting for a partner to accept"</span>
     :agreed => <span class="status success">"Waiting for the agent"</span>
+    :shipped(number) => <span class="status success">"In shipment {number}"</span>
     :route_closed => <span class="status danger">"Route closed"</span>
     :expired => <span class="status">"Days have passed"</span>
     :withdrawn => <span class="status">"Withdrawn"</span>

@@ -47,7 +47,7 @@ view LoadHeader(load: OwnLoad) {
         <DaysLabel days={load.details.days}/>
       </p>
     </hgroup>
-    if load.progress is not :withdrawn {
+    if load.progress is not :withdrawn | :shipped(_) {
       <a class="button" href="/loads/{load.id}/edit"><Icon name={icons.pencil}/>"Edit"</a>
       <button
         class="ghost"
@@ -71,6 +71,9 @@ view LoadHeader(load: OwnLoad) {
 view Outlook(load: OwnLoad, ranking: Ranking) {
   match load.progress {
     :looking | :has_offer | :offered | :agreed => <PartnerList load_id={load.id} ranking={ranking}/>
+    :shipped(number) => <p class="empty">
+      "The agent has confirmed this load in shipment {number}."
+    </p>
     :route_closed => <p class="empty">
       "The agent has closed this route. Edit the load to choose another."
     </p>

@@ -15,7 +15,9 @@ pub view PartnerList(load_id: Text, ranking: Ranking) {
     </p>
   } else {
     <h2>
-      if ranking.partners.any(it => it.accepted_by is :both) { "Your partner" } else {
+      if ranking.partners.any(it => it.accepted_by is :both) {
+        "Your partner"
+      } else {
         "{ranking.count.with_noun("partner", "partners")}, best saving first"
       }
     </h2>
@@ -67,7 +69,12 @@ view Decision(load_id: Text, partner: Partner, theirs: QuotedLoad) {
 
   fn back_out() {
     detail = "This cancels both acceptances, and {theirs.seller} will be told."
-    if await dialog.confirm("Back out of this pair?", detail: detail, accept: "Yes, back out", is_destructive: true) {
+    if await dialog.confirm(
+      "Back out of this pair?",
+      detail: detail,
+      accept: "Yes, back out",
+      is_destructive: true,
+    ) {
       await Server.partners.decline(load_id, @decision.seen)
     }
   }
@@ -81,7 +88,11 @@ view Decision(load_id: Text, partner: Partner, theirs: QuotedLoad) {
     }
     if @accepted_by is :you | :them {
       verb = if @accepted_by is :you { "Take back" } else { "Decline" }
-      <button class="ghost" aria-label="{verb} {theirs.goods}" on.click={await Server.partners.decline(load_id, @decision.seen)}>
+      <button
+        class="ghost"
+        aria-label="{verb} {theirs.goods}"
+        on.click={await Server.partners.decline(load_id, @decision.seen)}
+      >
         {verb}
       </button>
     }
@@ -94,6 +105,8 @@ view Decision(load_id: Text, partner: Partner, theirs: QuotedLoad) {
         "Accept"
       </button>
     }
-    if @accepted_by is :both { <button class="ghost" on.click={await back_out()}>"Back out"</button> }
+    if @accepted_by is :both {
+      <button class="ghost" on.click={await back_out()}>"Back out"</button>
+    }
   </div>
 }

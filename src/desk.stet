@@ -1,0 +1,87 @@
+// The agents' desk, where pairs that both sellers have accepted become shipments.
+import calls { Seen }
+import time { Date }
+import server/backend { Now, Staff, Tx, User }
+import ../share/calendar { today }
+import ./access
+import ./quotes { Quote, quote_for }
+import ./records { Lane, Load, Note, Pairing, Party, Shipment }
+import ./state { State }
+
+// `earliest` is the first accepted day that hasn't passed.
+pub data Request {
+  quote: Quote,
+  lane: Lane,
+  earliest: Date,
+  heavy_pickup: Text,
+  bulky_pickup: Text,
+}
+
+const first_number = 1001
+
+export query requests(user: User, db: State, now: Now) -> List<Request> {
+  day = today(now)
+  access.agreed_pairings(db, user, day).map(agreed => {
+    terms = agreed.terms
+    Request {
+      quote: quote_for(db, terms),
+      lane: access.route(db, terms.route_id).lane,
+      earliest: if terms.days.first < day { day } else { terms.days.first },
+      heavy_pickup: access.pickup(db, user, terms.heavy.load_id) else "",
+      bulky_pickup: access.pickup(db, user, terms.bulky.load_id) else "",
+    }
+  })
+}
+
+// Returns the shipment's number.
+export mutation confirm(
+  _: Staff,
+  edit db: State,
+  edit tx: Tx,
+  seen: Seen<Quote>,
+  departs: Date,
+  instructions: Note,
+) -> Int {
+  terms = agreement(db, seen).terms
+  if departs < today(tx.now) { fail calls.invalid("That day has passed.", field: "departs") }
+  if not terms.days.has(departs) {
+    fail calls.invalid("Choose one of the days that both sellers accepted.", field: "departs")
+  }
+
+  number = first_number + db.shipments.size()
+  transit_days = access.route(db, terms.route_id).transit_days
+  db.shipments.insert(number, Shipment {
+    terms,
+    departs,
+    transit_days,
+    instructions,
+    agent_id: tx.user_id,
+  })
+
+  db.pairings.remove(terms.key())
+  mark_shipped(edit db, terms.heavy, number)
+  mark_shipped(edit db, terms.bulky, number)
+  number
+}
+
+// The pairing that the agent saw, if it still stands.
+fn agreement(db: State, seen: Seen<Quote>) -> Pairing {
+  if db.pairings.get(seen.value.key()) is some(saved) and saved.is_agreed() {
+    seen.check_unchanged(
+      quote_for(db, saved.terms),
+      message: "This pair has changed since you saw it. Check it again first.",
+    )
+    return saved
+  }
+
+  if db.loads.get(seen.value.heavy.id)?.status is some(:shipped(number)) {
+    fail calls.invalid("“{seen.value.heavy.goods}” is already in shipment {number}.")
+  }
+
+  fail calls.invalid("These sellers no longer both accept this pair.")
+}
+
+fn mark_shipped(edit db: State, party: Party, number: Int) {
+  load = db.loads.get(party.load_id) else panic("loads are never removed")
+  db.loads.put(party.load_id, Load { ..load, status: :shipped(number) })
+}

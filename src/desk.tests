@@ -1,0 +1,127 @@
+import tasks
+import server/scenarios { kill, start, wait }
+import ../share/freight { Tariff }
+import ./account { joined }
+import ./loads { change_load, march, pillows, post, progress, withdraw_load }
+import ./main { play }
+import ./partners { Market, accept_partner, lampshades, open_market, partner }
+import ./people { invited }
+import ./rates { RouteDetails, air, change_route }
+
+with scenarios
+
+pub fn confirming(quote: Quote, day: Int = 5) -> calls.ExportCall<Int> {
+  Server.desk.confirm(Seen.of(quote), march(day), "Deliver to dock 2.")
+}
+
+test "an agent confirms a pair once both sellers have accepted, and no sooner" {
+  play(() => {
+    m = open_market()
+    quote = partner(m.ann, m.pans, m.pillows).quote
+    expect m.agent.send(confirming(quote)) fails e and e.message.contains("no longer both accept")
+    accept_partner(m.ann, m.pans, m.pillows)
+    expect m.agent.send(confirming(quote)) fails e and e.message.contains("no longer both accept")
+    expect m.agent.send(Server.desk.requests()).is_empty()
+
+    accept_partner(m.bo, m.pillows, m.pans)
+    expect m.ann.send(confirming(quote)) fails e and e.kind is :forbidden
+    expect m.ann.send(Server.desk.requests()) fails e and e.kind is :forbidden
+    expect m.agent.send(confirming(quote)) == 1001
+    expect progress(m.ann, m.pans) == :shipped(1001) and progress(m.bo, m.pillows) == :shipped(1001)
+    expect m.agent.send(Server.desk.requests()).is_empty()
+  })
+}
+
+test "a shipment leaves on a day that both accepted, and that hasn't passed" {
+  play(() => {
+    m = open_market()
+    quote = m.agree()
+    for day in [2, 10] {
+      expect m.agent.send(confirming(quote, day)) fails e
+        and e.message.contains("both sellers accepted")
+    }
+
+    wait(96h)
+    expect m.agent.send(Server.desk.requests())[0].earliest == march(5)
+    expect m.agent.send(confirming(quote, 4)) fails e and e.message == "That day has passed."
+    _ = m.agent.send(confirming(quote, each(5, 9)))
+  })
+}
+
+test "an agent can't confirm old figures, even after both sellers accept the new ones" {
+  play(() => {
+    m = open_market()
+    old_quote = m.agree()
+    change_load(m.bo, m.pillows, load => load.cargo = lampshades)
+    expect m.agent.send(confirming(old_quote)) fails e
+      and e.message.contains("no longer both accept")
+    new_quote = m.agree()
+    expect m.agent.send(confirming(old_quote)) fails e and e.message.contains("has changed")
+    _ = m.agent.send(confirming(new_quote))
+  })
+}
+
+test "a load that's in a shipment can't be changed or paired again" {
+  play(() => {
+    (m, cy) = (open_market(), joined("cy"))
+    foam = post(cy, m.route, "Foam", pillows)
+    with_foam = Seen.of(partner(cy, foam, m.pans).quote)
+    quote = m.agree()
+    _ = m.agent.send(confirming(quote))
+
+    reason = "The agent has confirmed this load in shipment 1001, so it can't be changed."
+    expect change_load(m.ann, m.pans, load => load.cargo.weight = 1) fails e and e.message == reason
+    expect withdraw_load(m.ann, m.pans) fails e and e.message == reason
+    expect m.ann.send(Server.partners.decline(m.pans, Seen.of(quote))) fails e
+      and e.message == reason
+    expect m.ann.send(Server.partners.accept(m.pans, with_foam)) fails e and e.message == reason
+    expect cy.send(Server.partners.accept(foam, with_foam)) fails e
+      and e.message.contains("no longer available")
+
+    change_route(m.agent, m.route, RouteDetails {
+      ..air,
+      tariff: Tariff { rate: 9, conversion: 200 },
+    })
+
+    kill()
+    start([])
+    expect m.ann.send(Server.loads.one(m.pans)).saving == some(799.60)
+  })
+}
+
+test "when two agents confirm as a seller edits, one of the three wins" {
+  play(() => {
+    simulate(only: [], () => {
+      (m, (gil, _)) = (open_market(), invited("gil", :agent))
+      quote = m.agree()
+      was = m.bo.send(Server.loads.one(m.pillows)).details
+      resize = Server.loads.update(m.pillows, calls.Edit.of(was, loads.LoadDetails {
+        ..was,
+        cargo: lampshades,
+      }))
+
+      first = each(0, 1, 2)
+      statuses = tasks.map_index(3, i => match (first + i) % 3 {
+        0 => m.agent.post_call(confirming(quote)).status()
+        1 => gil.post_call(confirming(quote)).status()
+        else => m.bo.post_call(resize).status()
+      })
+
+      expect statuses.count(status => status == 200) == 1 and statuses.all(status => status < 500)
+      after = m.bo.send(Server.loads.one(m.pillows))
+      expect (after.progress is :shipped(_)) == (after.details.cargo == pillows)
+    })
+  })
+}
+
+test "a shipment is saved once, even if the server crashes or its disk fails" {
+  play(() => {
+    m = open_market()
+    (quote, same_call) = (m.agree(), m.agent.with_header("idempotency-key", "k1"))
+    _ = simulate(() => same_call.post_call(confirming(quote)))
+    expect same_call.send(confirming(quote)) == 1001
+    expect m.agent.send(confirming(quote)) fails e
+      and e.message == "“Pans” is already in shipment 1001."
+    expect progress(m.bo, m.pillows) == :shipped(1001)
+  })
+}
