@@ -53,6 +53,7 @@ h1, .alert { overflow-wrap: anywhere }
 @media (max-width: 60rem) {
   .with-aside { grid-template-columns: minmax(0, 1fr) }
   .with-aside > aside { position: static }
+  .summary-first > aside { order: -1 }
 }
 
 /* Bars that compare weights. Stripes are weight that's paid for and not used, or that's saved. */
@@ -92,6 +93,12 @@ h1, .alert { overflow-wrap: anywhere }
   .bill { font-size: .8rem }
   .bill :is(th, td) { padding-inline: .25rem }
 }
+
+/* Shipments and the desk */
+.parties { display: grid; grid-template-columns: repeat(auto-fit, minmax(min(100%, 15rem), 1fr)); gap: 1rem }
+.party { display: grid; align-content: start; gap: .3rem; padding: .25rem 0 .25rem .9rem; border-inline-start: 4px solid var(--heavy) }
+.party.bulky { border-color: var(--bulky) }
+.party p { margin: 0 }
 
 /* Signing in */
 .sign-in { width: 100%; max-width: 24rem; margin-inline: auto }

@@ -81,3 +81,9 @@ pub fn shipment(db: State, user: User, number: Int) -> Shipment {
 
   fail calls.not_found("You have no such shipment.")
 }
+
+// Gives the newest first.
+pub fn shipments(db: State, user: User) -> List<(Int, Shipment)> {
+  if is_agent(user) { return db.shipments.all().reversed().to_list() }
+  db.shipments.all_with_key(it => it.seller, user.id).reversed().to_list()
+}

@@ -3,9 +3,10 @@ import server/access_test { Customer }
 import server/scenarios { anonymous }
 import server/two_worlds
 import ./account { joined, signed_in }
+import ./desk { confirming }
 import ./loads { LoadDetails, pans, pillows, post }
 import ./main { play }
-import ./partners { accept_partner, open_market }
+import ./partners { Market, accept_partner, open_market }
 import ./people { invited }
 import ./rates { air }
 
@@ -78,7 +79,20 @@ fn set_up_users(name: Str) -> Customer {
     (invited("clerk-{name}", :agent), invited("left-{name}", :agent))
   route = admin.send(Server.rates.add(air))
   pans_id = post(user, route, "{name}'s pans", pans)
-  accept_partner(user, pans_id, post(joined("pal-{name}"), route, "Pillows", pillows))
+  pal = joined("pal-{name}")
+  accept_partner(user, pans_id, post(pal, route, "Pillows", pillows))
+  _ = admin.send(
+    confirming(
+      Market {
+        agent: admin,
+        ann: user,
+        bo: pal,
+        route,
+        pans: post(user, route, "{name}'s woks", pans),
+        pillows: post(pal, route, "Foam", pillows),
+      }.agree()
+    )
+  )
   Customer {
     people: [user],
     staff: [copy admin, copy clerk],  // They may see every user's data.

@@ -1,4 +1,5 @@
 // The rows that the server saves. A form shows the message that follows each `where`.
+import fields
 import time { Date }
 import ../share/calendar { Days }
 import ../share/freight { Bill, Cargo, Share, Tariff }
@@ -16,6 +17,8 @@ pub type TransitDays = Int where 1 <= it <= 120, "Enter from 1 to 120 days."
 
 // Where a route goes, and how.
 pub data Lane { origin: Place, destination: Place, mode: Mode }
+
+pub Lane is fields.Fields
 
 pub data Route { lane: Lane, tariff: Tariff, transit_days: TransitDays, is_open: Bool = true }
 

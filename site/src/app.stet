@@ -9,6 +9,8 @@ import ./load_screen
 import ./people_screen
 import ./reset_screens
 import ./routes_screen
+import ./shipment_screen
+import ./shipments_screen
 import ./sign_in { SignInForm }
 
 const config = site.Config {}

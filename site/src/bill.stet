@@ -1,8 +1,24 @@
-// How a pair's charge and shares are worked out.
+// Who is in a pair, and how its charge and shares are worked out.
 import ../../share/freight { Share }
-import ../../src/quotes { Quote }
+import ../../src/quotes { Quote, QuotedLoad }
 import ./figures { dollars, kilograms }
+import ./load_parts { SellerLabel, SizeLabel }
 import ./weight_bars { PairBars }
+
+pub view Parties(quote: Quote, heavy_pickup: Str, bulky_pickup: Str) {
+  <div class="parties">
+    <Party look="heavy" load={quote.heavy} pickup={heavy_pickup}/>
+    <Party look="bulky" load={quote.bulky} pickup={bulky_pickup}/>
+  </div>
+}
+
+view Party(look: Literal, load: QuotedLoad, pickup: Str) {
+  <div class="party {look}">
+    <h3>{load.goods}</h3>
+    <p class="meta"><SellerLabel name={load.seller}/><SizeLabel cargo={load.cargo}/></p>
+    if not pickup.is_blank() { <p class="note muted">"Pickup: {pickup}"</p> }
+  </div>
+}
 
 pub view Workings(quote: Quote) {
   live billed = quote.tariff.billed_weight_together(quote.heavy.cargo, quote.bulky.cargo)

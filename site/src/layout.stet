@@ -35,6 +35,9 @@ pub view Shell(children: view()) in Layout {
       <a class="brand" href="/"><Logo/>"Heavy Meets Bulky"</a>
       <nav>
         <NavLink to="/" sections={["", "loads"]}><Icon name={icons.package}/>"My loads"</NavLink>
+        <NavLink to="/shipments" sections={["shipments"]}>
+          <Icon name={icons.container}/>"Shipments"
+        </NavLink>
         <NavLink to="/routes" sections={["routes"]}><Icon name={icons.route}/>"Routes"</NavLink>
         if @is_agent {
           <NavLink to="/people" sections={["people"]}><Icon name={icons.users}/>"People"</NavLink>

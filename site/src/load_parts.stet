@@ -27,6 +27,10 @@ pub view ProgressStatus(progress: Progress) {
   }
 }
 
+pub view SellerLabel(name: Str) {
+  <span class="with-icon"><Icon name={icons.store}/>{name}</span>
+}
+
 pub view SizeLabel(cargo: Cargo) {
   <span class="with-icon"><Icon name={icons.package}/>{size_text(cargo)}</span>
 }

@@ -71,9 +71,10 @@ view LoadHeader(load: OwnLoad) {
 view Outlook(load: OwnLoad, ranking: Ranking) {
   match load.progress {
     :looking | :has_offer | :offered | :agreed => <PartnerList load_id={load.id} ranking={ranking}/>
-    :shipped(number) => <p class="empty">
-      "The agent has confirmed this load in shipment {number}."
-    </p>
+    :shipped(number) => <div class="empty">
+      <p>"The agent has confirmed this load in shipment {number}."</p>
+      <a class="button primary" href="/shipments/{number}">"See the shipment"</a>
+    </div>
     :route_closed => <p class="empty">
       "The agent has closed this route. Edit the load to choose another."
     </p>

@@ -1,12 +1,11 @@
 // A load's partners, with the one that saves most first.
 import calls
-import icons { Icon }
 import widgets/dialog
 import ../../src/partners { Partner, Ranking }
 import ../../src/quotes { QuotedLoad }
 import ./bill { Workings }
 import ./figures { dollars }
-import ./load_parts { DaysLabel, SizeLabel }
+import ./load_parts { DaysLabel, SellerLabel, SizeLabel }
 
 pub view PartnerList(load_id: Text, ranking: Ranking) {
   if ranking.count == 0 {
@@ -42,7 +41,7 @@ view PartnerCard(load_id: Text, partner: Partner) {
       <div class="about">
         <h3>{@theirs.goods}</h3>
         <p class="meta">
-          <span class="with-icon"><Icon name={icons.store}/>{@theirs.seller}</span>
+          <SellerLabel name={@theirs.seller}/>
           <SizeLabel cargo={@theirs.cargo}/>
           <DaysLabel days={@quote.days}/>
         </p>

@@ -1,0 +1,74 @@
+// Confirmed shipments, for their sellers and the agents.
+import fields
+import time { Date }
+import server/backend { User }
+import ../share/freight { Money, Share }
+import ./access
+import ./account
+import ./quotes { Quote, quote_for }
+import ./records { Lane, Shipment, Terms }
+import ./state { State }
+
+// `charge` and `saving` are a seller's own, or else those of the whole shipment.
+pub data ListedShipment {
+  number: Int,
+  departs: Date,
+  lane: Lane,
+  heavy_goods: Text,
+  bulky_goods: Text,
+  charge: Money,
+  saving: Money,
+}
+
+pub ListedShipment is fields.Fields
+
+// A load's pickup details are blank unless the user may see them.
+pub data Statement {
+  quote: Quote,
+  lane: Lane,
+  departs: Date,
+  arrives: Date,
+  instructions: Text,
+  agent: Text,
+  own_share: Share?,
+  heavy_pickup: Text,
+  bulky_pickup: Text,
+}
+
+export query list(user: User, db: State) -> List<ListedShipment> {
+  access.shipments(db, user).map(((number, shipment)) => listed(db, user, number, shipment))
+}
+
+fn listed(db: State, user: User, number: Int, shipment: Shipment) -> ListedShipment {
+  (quote, share) = (quote_for(db, shipment.terms), own_share(shipment.terms, user))
+  ListedShipment {
+    number,
+    departs: shipment.departs,
+    lane: access.route(db, shipment.terms.route_id).lane,
+    heavy_goods: quote.heavy.goods,
+    bulky_goods: quote.bulky.goods,
+    charge: share?.pays else quote.bill.total,
+    saving: share?.saving() else quote.bill.saving(),
+  }
+}
+
+export query one(user: User, db: State, number: Int) -> Statement {
+  Shipment { terms, departs, transit_days, instructions, agent_id } =
+    access.shipment(db, user, number)
+  Statement {
+    quote: quote_for(db, terms),
+    lane: access.route(db, terms.route_id).lane,
+    departs,
+    arrives: departs.plus_days(transit_days) else panic("a shipment leaves within a year"),
+    instructions,
+    agent: account.name_of(db, agent_id),
+    own_share: own_share(terms, user),
+    heavy_pickup: access.pickup(db, user, terms.heavy.load_id) else "",
+    bulky_pickup: access.pickup(db, user, terms.bulky.load_id) else "",
+  }
+}
+
+fn own_share(terms: Terms, user: User) -> Share? {
+  if access.is_agent(user) { return none }
+  if terms.heavy.seller_id == user.id { terms.bill.heavy } else { terms.bill.bulky }
+}

@@ -1,0 +1,63 @@
+import test_tabs { css }
+import server/scenarios
+import ./account { joined }
+import ./desk { confirming }
+import ./loads { change_load, pans, post }
+import ./main { play }
+import ./partners { Market, lampshades, open_market }
+
+with scenarios
+
+// Ann's pans go with Bo's pillows in 1001. Her lampshades go with Cy's woks in 1002, for $2,200.00.
+fn two_shipments() -> Market {
+  (m, cy) = (open_market(), joined("cy"))
+  change_load(m.ann, m.pans, load => load.pickup = "Dock 4")
+  _ = m.agent.send(confirming(m.agree()))
+  (woks, shades) = (post(cy, m.route, "Woks", pans), post(m.ann, m.route, "Lampshades", lampshades))
+  _ = m.agent.send(
+    confirming(Market { ..m, ann: cy, bo: m.ann, pans: woks, pillows: shades }.agree(), 8)
+  )
+  m
+}
+
+test "a seller's list has their own shares, and an agent's has the whole charges" with test_tabs {
+  play(() => {
+    m = two_shipments()
+    ann = m.ann.open_tab("/shipments")
+    expect ann.texts(css(".stats dd")) == ["2", "$1,634.40", "$1,033.60"]
+    expect ann.texts(css("tbody tr:first-child td")) == [
+      "1002",
+      "Mar 8, 2027",
+      "Shenzhen → Chicago by air",
+      "Woks + Lampshades",
+      "$434.00",
+      "$234.00",
+    ]
+    expect m.bo.open_tab("/shipments").texts(css(".stats dd")) == ["1", "$1,204.40", "$799.60"]
+    expect m.agent.open_tab("/shipments").texts(css(".stats dd")) == ["2", "$4,604.80", "$2,067.20"]
+  })
+}
+
+test "a statement has the dates and the reader's share, but not a partner's pickup" with test_tabs {
+  play(() => {
+    m = two_shipments()
+    bo = m.bo.open_tab("/loads/{m.pillows}")
+    bo.click("See the shipment")
+    expect bo.texts(css(".price")) == ["$1,204.40"]
+      and bo.is_visible("$799.60 less than shipping alone")
+    expect bo.texts(css(".facts dd")) == ["Mar 5, 2027", "Mar 10, 2027"]
+    expect bo.is_visible("Deliver to dock 2.") and not bo.screen().contains("Dock 4")
+
+    (ann, agent) = (m.ann.open_tab("/shipments/1001"), m.agent.open_tab("/shipments/1001"))
+    expect ann.texts(css(".price")) == ["$1,200.40"] and ann.is_visible("Pickup: Dock 4")
+    expect agent.texts(css(".price")) == ["$2,404.80"] and agent.is_visible("Pickup: Dock 4")
+  })
+}
+
+test "someone else's shipment looks like one that doesn't exist" {
+  play(() => {
+    m = two_shipments()
+    expect m.bo.send(Server.shipments.one(each(1002, 1003))) fails e
+      and e.message == "You have no such shipment."
+  })
+}
