@@ -1,5 +1,6 @@
 import tasks
-import server/scenarios { kill, start, wait }
+import test_tabs { css }
+import server/scenarios { becomes_true, kill, start, wait }
 import ../share/freight { Tariff }
 import ./account { joined }
 import ./loads { change_load, march, pillows, post, progress, withdraw_load }
@@ -7,6 +8,7 @@ import ./main { play }
 import ./partners { Market, accept_partner, lampshades, open_market, partner }
 import ./people { invited }
 import ./rates { RouteDetails, air, change_route }
+import ./shipments
 
 with scenarios
 
@@ -123,5 +125,46 @@ test "a shipment is saved once, even if the server crashes or its disk fails" {
     expect m.agent.send(confirming(quote)) fails e
       and e.message == "“Pans” is already in shipment 1001."
     expect progress(m.bo, m.pillows) == :shipped(1001)
+  })
+}
+
+// ## Through the page
+
+test "an agent sees a pair arrive at the desk, and confirms it" with test_tabs {
+  play(() => {
+    m = open_market()
+    change_load(m.bo, m.pillows, load => load.pickup = "Gate 7")
+    tab = m.agent.open_tab("/")
+    expect tab.address() == "/desk" and tab.has_text(css("main"), "Nothing is waiting.")
+    _ = m.agree()
+    expect becomes_true(15s, () => tab.texts(css(".request .price")) == ["$2,404.80"])
+    expect tab.texts(css(".party.bulky .note")) == ["Pickup: Gate 7"]
+
+    tab.click("Confirm Pans and Pillows")
+    expect tab.value("Leaves on") == "2027-03-03"
+    tab.type("Leaves on", "2027-03-06")
+    tab.type("Instructions for both sellers", "Ready by noon.")
+    tab.set_network(each(:ok, :lost_reply(1)))
+    tab.click("Confirm shipment")
+    wait(45s)
+    expect tab.count(css(".request")) == 0 and m.agent.send(Server.shipments.list()).size == 1
+    statement = m.ann.send(Server.shipments.one(1001))
+    expect statement.departs == march(6) and statement.instructions == "Ready by noon."
+  })
+}
+
+test "an agent whose confirmation is overtaken by a seller backing out is told so" with test_tabs {
+  play(() => {
+    m = open_market()
+    (quote, tab) = (m.agree(), m.agent.open_tab("/desk"))
+    tab.click("Confirm Pans and Pillows")
+    tab.set_network(:late_request(2s))
+    tab.click("Confirm shipment")
+    m.bo.send(Server.partners.decline(m.pillows, Seen.of(quote)))
+    expect becomes_true(
+      15s,
+      () => tab.has_text(css("body"), "These sellers no longer both accept this pair."),
+    )
+    expect m.agent.send(Server.shipments.list()).is_empty()
   })
 }

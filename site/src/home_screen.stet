@@ -1,5 +1,7 @@
 // A seller's first screen, which has all their loads.
 import icons { Icon }
+import router
+import ../../src/account
 import ../../src/loads { OwnLoad }
 import ./figures { dollars }
 import ./lanes { LaneLabel }
@@ -8,8 +10,20 @@ import ./load_parts { DaysLabel, KindBadge, ProgressStatus, SizeLabel }
 
 view HomeScreen() at "/" in Shell {
   live loads = await Server.loads.mine()
-  live current = @loads.filter(load => not is_over(load))
-  live earlier = @loads.filter(is_over)
+  live is_agent = await Server.account.is_agent()
+
+  task send_agent_to_desk {
+    run while @is_agent
+
+    router.replace("/desk")
+  }
+
+  if not @is_agent { <MyLoads loads={@loads}/> }
+}
+
+view MyLoads(loads: List<OwnLoad>) {
+  live current = loads.filter(load => not is_over(load))
+  live earlier = loads.filter(is_over)
 
   <title>"My loads"</title>
   <main class="flow">

@@ -34,7 +34,11 @@ pub view Shell(children: view()) in Layout {
     <header>
       <a class="brand" href="/"><Logo/>"Heavy Meets Bulky"</a>
       <nav>
-        <NavLink to="/" sections={["", "loads"]}><Icon name={icons.package}/>"My loads"</NavLink>
+        if @is_agent {
+          <NavLink to="/desk" sections={["desk"]}><Icon name={icons.clipboard_check}/>"Desk"</NavLink>
+        } else {
+          <NavLink to="/" sections={["", "loads"]}><Icon name={icons.package}/>"My loads"</NavLink>
+        }
         <NavLink to="/shipments" sections={["shipments"]}>
           <Icon name={icons.container}/>"Shipments"
         </NavLink>

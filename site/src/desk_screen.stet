@@ -1,0 +1,87 @@
+// An agent's first screen, with the pairs that are waiting to be confirmed.
+import calls
+import widgets/dialog
+import widgets/toasts
+import ../../src/desk { Request }
+import ./bill { Parties, Workings }
+import ./figures { dollars }
+import ./lanes { LaneLabel }
+import ./layout { Field, Shell }
+import ./load_parts { DaysLabel }
+
+view DeskScreen() at "/desk" in Shell {
+  live requests = await Server.desk.requests()
+
+  <title>"Desk"</title>
+  <main class="flow">
+    <hgroup>
+      <h1>"Ready to confirm"</h1>
+      <p>"Both sellers have accepted each of these. The most urgent comes first."</p>
+    </hgroup>
+    if @requests.is_empty() {
+      <div class="empty">
+        <p>"Nothing is waiting. A pair appears here once both of its sellers accept."</p>
+        <a href="/routes">"Check your routes and rates"</a>
+      </div>
+    }
+    <ul class="cards">
+      for request in @requests key "{request.quote.heavy.id} {request.quote.bulky.id}" { <RequestCard request={request}/> }
+    </ul>
+  </main>
+}
+
+view RequestCard(request: Request) {
+  live quote = request.quote
+  live pair_name = "{@quote.heavy.goods} and {@quote.bulky.goods}"
+  live decision = calls.deciding_on(@quote)
+  var is_confirming = false
+
+  <li class="card stack request">
+    <div class="title-row">
+      <div>
+        <h2><LaneLabel lane={request.lane}/></h2>
+        <p class="meta"><DaysLabel days={@quote.days}/></p>
+      </div>
+      <div class="amounts">
+        <strong class="price">{dollars(@quote.bill.total)}</strong>
+        <small class="muted">"Combined charge"</small>
+      </div>
+    </div>
+    <Parties quote={@quote} heavy_pickup={request.heavy_pickup} bulky_pickup={request.bulky_pickup}/>
+    <details>
+      <summary>"How it adds up"</summary>
+      <Workings quote={@quote}/>
+    </details>
+    <div class="decision">
+      <button class="primary" aria-label="Confirm {@pair_name}" on.click={@is_confirming = true}>"Confirm…"</button>
+    </div>
+    if @is_confirming {
+      <dialog.Dialog aria-label="Confirm this shipment" on.close={@is_confirming = false}>
+        <h2>"Confirm this shipment"</h2>
+        <form
+          on.submit={
+            number = await Server.desk.confirm(@decision.seen, form)
+            toasts.show("Shipment {number} is confirmed.", kind: :success)
+          }
+        >
+          <p>"{@pair_name} will be billed as one, for {dollars(@quote.bill.total)}. This can't be undone."</p>
+          <ConfirmFields request={request}/>
+          <footer>
+            <button type="button" on.click={@is_confirming = false}>"Cancel"</button>
+            <button class="primary">"Confirm shipment"</button>
+          </footer>
+        </form>
+      </dialog.Dialog>
+    }
+  </li>
+}
+
+view ConfirmFields(request: Request) {
+  <Field label="Leaves on" name="departs" type="date" value="{request.earliest}" min="{request.earliest}" max="{request.quote.days.last}" required/>
+  <div>
+    <label>
+      "Instructions for both sellers"
+      <textarea name="instructions" placeholder="Where and when to have the goods ready"></textarea>
+    </label>
+  </div>
+}
