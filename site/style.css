@@ -100,6 +100,13 @@ h1, .alert { overflow-wrap: anywhere }
 .party.bulky { border-color: var(--bulky) }
 .party p { margin: 0 }
 
+/* Updates */
+nav a:has(.count) { position: relative }
+.count { min-width: 1.25rem; padding-inline: .3rem; border-radius: 1rem; background: var(--bulky); color: #241703; font-size: .75rem; font-weight: 700; line-height: 1.25rem; text-align: center }
+.update a { color: inherit; text-decoration: none; overflow-wrap: anywhere }
+.update a:hover { text-decoration: underline }
+.update.unread a { font-weight: 600 }
+
 /* Signing in */
 .sign-in { width: 100%; max-width: 24rem; margin-inline: auto }
 .signed-out { visibility: hidden }

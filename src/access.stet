@@ -3,8 +3,8 @@
 import calls
 import time { Date }
 import server/backend { User }
-import server/private_rows
-import ./records { Load, Note, Pairing, Route, Shipment }
+import server/private_rows { Private }
+import ./records { Load, Note, Pairing, Route, Shipment, Update }
 import ./roles { Role }
 import ./state { State }
 
@@ -86,4 +86,11 @@ pub fn shipment(db: State, user: User, number: Int) -> Shipment {
 pub fn shipments(db: State, user: User) -> List<(Int, Shipment)> {
   if is_agent(user) { return db.shipments.all().reversed().to_list() }
   db.shipments.all_with_key(it => it.seller, user.id).reversed().to_list()
+}
+
+// Returns none if the update is someone else's.
+pub fn own_update(user: User, stored: Private<Update>) -> Update? {
+  claim if result is not none { stored.owner == user.id }
+
+  stored.read(private_rows.read_as(user.id))
 }

@@ -4,8 +4,10 @@ import time { Date }
 import server/backend { Now, Staff, Tx, User }
 import ../share/calendar { today }
 import ./access
+import ./news
+import ./pairing
 import ./quotes { Quote, quote_for }
-import ./records { Lane, Load, Note, Pairing, Party, Shipment }
+import ./records { Lane, Load, Note, Pairing, Party, Reason, Shipment }
 import ./state { State }
 
 // `earliest` is the first accepted day that hasn't passed.
@@ -61,7 +63,19 @@ export mutation confirm(
   db.pairings.remove(terms.key())
   mark_shipped(edit db, terms.heavy, number)
   mark_shipped(edit db, terms.bulky, number)
+  news.confirmed(edit db, edit tx, terms, number, departs)
   number
+}
+
+// Cancels both acceptances, and tells the sellers why. Their loads go back to looking for partners.
+export mutation turn_down(
+  _: Staff,
+  edit db: State,
+  edit tx: Tx,
+  seen: Seen<Quote>,
+  reason: Reason,
+) {
+  pairing.cancel(edit db, edit tx, agreement(db, seen), "The agent turned it down: {reason}")
 }
 
 // The pairing that the agent saw, if it still stands.

@@ -101,16 +101,35 @@ export mutation update(
   require_open(saved)
   details = change.over(details_of(db, user, id, saved))
   save(edit db, edit tx, id, details)
-  pairing.cancel_outdated_for_load(edit db, id)
+  what = if details.cargo != saved.cargo {
+    "size"
+  } else if details.route_id != saved.route_id {
+    "route"
+  } else {
+    "shipping days"
+  }
+
+  pairing.cancel_outdated_for_load(
+    edit db,
+    edit tx,
+    id,
+    "The seller changed the {what} of “{details.goods}”.",
+  )
   details
 }
 
-export mutation withdraw(user: User, edit db: State, id: Text, seen: Seen<LoadDetails>) {
+export mutation withdraw(
+  user: User,
+  edit db: State,
+  edit tx: Tx,
+  id: Text,
+  seen: Seen<LoadDetails>,
+) {
   saved = access.own_load(db, user, id)
   require_open(saved)
   seen.check_unchanged(details_of(db, user, id, saved))
   db.loads.put(id, Load { ..saved, status: :withdrawn })
-  pairing.cancel_outdated_for_load(edit db, id)
+  pairing.cancel_outdated_for_load(edit db, edit tx, id, "“{saved.goods}” was withdrawn.")
 }
 
 pub fn require_open(load: Load) {

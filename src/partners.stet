@@ -4,6 +4,7 @@ import server/backend { Now, Tx, User }
 import ../share/calendar { today }
 import ../share/freight { Share }
 import ./access
+import ./account
 import ./loads
 import ./matching
 import ./pairing
@@ -62,13 +63,14 @@ export mutation accept(user: User, edit db: State, edit tx: Tx, load_id: Text, s
       .first_where(it => it.key() == seen.value.key())
     else fail calls.invalid("That partner is no longer available for this load.")
   seen.check_unchanged(quote_for(db, terms), message: has_changed)
-  pairing.accept(edit db, terms, load_id)
+  pairing.accept(edit db, edit tx, terms, load_id)
 }
 
 // Declines a partner's offer, takes back the seller's own, or backs out after both have accepted.
-export mutation decline(user: User, edit db: State, load_id: Text, seen: Seen<Quote>) {
+export mutation decline(user: User, edit db: State, edit tx: Tx, load_id: Text, seen: Seen<Quote>) {
   loads.require_open(access.own_load(db, user, load_id))
   saved = db.pairings_of(load_id).first_where(it => it.terms.key() == seen.value.key()) else return
   seen.check_unchanged(quote_for(db, saved.terms), message: has_changed)
-  pairing.cancel(edit db, saved)
+  verb = if saved.is_accepted_for(load_id) { "backed out" } else { "declined" }
+  pairing.cancel(edit db, edit tx, saved, "{account.name_of(db, user.id)} {verb}.")
 }

@@ -18,7 +18,7 @@ pub fn quote_for(db: State, terms: Terms) -> Quote {
   Quote { heavy: quoted(db, heavy), bulky: quoted(db, bulky), tariff, days, bill }
 }
 
-fn quoted(db: State, party: Party) -> QuotedLoad {
+pub fn quoted(db: State, party: Party) -> QuotedLoad {
   QuotedLoad {
     id: party.load_id,
     goods: db.loads.get(party.load_id)?.goods else panic("loads are never removed"),

@@ -43,6 +43,7 @@ export mutation add(_: Staff, edit db: State, edit tx: Tx, details: RouteDetails
 export mutation update(
   _: Staff,
   edit db: State,
+  edit tx: Tx,
   id: Text,
   change: Edit<RouteDetails>,
 ) -> RouteDetails {
@@ -55,6 +56,12 @@ export mutation update(
   }
 
   db.routes.put(id, details.to_route())
-  pairing.cancel_outdated_on_route(edit db, id)
+  reason = if details.is_open {
+    "The agent changed the route's prices."
+  } else {
+    "The agent closed the route."
+  }
+
+  pairing.cancel_outdated_on_route(edit db, edit tx, id, reason)
   details
 }

@@ -30,6 +30,9 @@ pub type Goods = Text
 
 pub type Note = Text where it.char_count() <= 500, "Keep this to 500 characters."
 
+pub type Reason = Text
+  where not it.is_blank() and it.char_count() <= 500, "Give a reason, in up to 500 characters."
+
 pub type LoadStatus = open | withdrawn | shipped(number: Int)
 
 pub data Load {
@@ -94,3 +97,10 @@ pub data Shipment {
   instructions: Note,
   agent_id: Text,
 } where terms.days.has(departs)
+
+// ## Updates
+
+pub type News = offered | agreed | confirmed | canceled
+
+// Something that has happened to one of a seller's loads, in the words that they're shown.
+pub data Update { at: Moment, load_id: Text, news: News, text: Text }

@@ -5,7 +5,7 @@ import server/private_rows { Private }
 import server/saved_state
 import server/store
 import ../share/calendar { today }
-import ./records { Load, PairKey, Pairing, Party, Pickup, Route, Shipment, Terms, UserName }
+import ./records { Load, PairKey, Pairing, Party, Pickup, Route, Shipment, Terms, Update, UserName }
 import ./roles { Role }
 
 pub type State {
@@ -17,6 +17,10 @@ pub type State {
   pub pairings: store.Table<PairKey, Pairing, store.InMemory, PairingIndexes> = store.Table(),
   // by number
   pub shipments: store.Table<Int, Shipment, store.InMemory, ShipmentIndexes> = store.Table(),
+
+  // By seller and id, which sorts by age. `last_read` has the id of the newest that each has seen.
+  pub updates: store.Table<(Text, Text), Private<Update>> = store.Table(),
+  pub last_read: store.Table<Text, Text> = store.Table(),
 }
 
 pub State is store.Tables
@@ -122,11 +126,14 @@ pub State is saved_state.Stored {
   // nothing is saved. state.tests breaks each one on purpose.
   fn rules(before: State, after: State, edit tx: saved_state.Tx) {
     // A new table won't compile until it's listed here.
-    State { names, routes, loads, pickups, pairings, shipments } = after
+    State { names, routes, loads, pickups, pairings, shipments, updates: _, last_read } = after
     is_agent = tx.role >= Role.agent.rank()
 
     only_own_name = names.all_changes(before.names, (member_id, _, _) => member_id == tx.user_id)
     tx.guard_rule("only an agent can set someone else's name", only_own_name or is_agent)
+
+    own_reading = last_read.all_changes(before.last_read, (id, _, _) => id == tx.user_id)
+    tx.guard_rule("nobody marks someone else's updates as read", own_reading)
 
     agents_set_routes =
       routes.all_changes(before.routes, (_, _, route) => { is_agent and route is not none })

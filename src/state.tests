@@ -76,6 +76,12 @@ test "only an agent can set someone else's name" {
   expect objection(State {}, "bo", db => db.names.put("ann", "Ann")).contains("else's name")
 }
 
+test "nobody marks someone else's updates as read" {
+  expect objection(State {}, "ann", db => db.last_read.put("ann", "1")) == ""
+  expect objection(State {}, each("bo", "gil"), db => db.last_read.put("ann", "1"))
+    .contains("as read")
+}
+
 test "only an agent can add or edit a route, and none is removed" {
   (id, closed) = (each("air", "new"), Route { ..air, is_open: false })
   expect objection(with_route(), "gil", db => db.routes.put(id, closed)) == ""

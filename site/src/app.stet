@@ -13,6 +13,7 @@ import ./routes_screen
 import ./shipment_screen
 import ./shipments_screen
 import ./sign_in { SignInForm }
+import ./updates_screen
 
 const config = site.Config {}
 

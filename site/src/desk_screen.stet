@@ -8,6 +8,7 @@ import ./figures { dollars }
 import ./lanes { LaneLabel }
 import ./layout { Field, Shell }
 import ./load_parts { DaysLabel }
+import ./reason_dialog { ReasonDialog }
 
 view DeskScreen() at "/desk" in Shell {
   live requests = await Server.desk.requests()
@@ -25,7 +26,9 @@ view DeskScreen() at "/desk" in Shell {
       </div>
     }
     <ul class="cards">
-      for request in @requests key "{request.quote.heavy.id} {request.quote.bulky.id}" { <RequestCard request={request}/> }
+      for request in @requests key "{request.quote.heavy.id} {request.quote.bulky.id}" {
+        <RequestCard request={request}/>
+      }
     </ul>
   </main>
 }
@@ -35,6 +38,7 @@ view RequestCard(request: Request) {
   live pair_name = "{@quote.heavy.goods} and {@quote.bulky.goods}"
   live decision = calls.deciding_on(@quote)
   var is_confirming = false
+  var is_turning_down = false
 
   <li class="card stack request">
     <div class="title-row">
@@ -47,13 +51,22 @@ view RequestCard(request: Request) {
         <small class="muted">"Combined charge"</small>
       </div>
     </div>
-    <Parties quote={@quote} heavy_pickup={request.heavy_pickup} bulky_pickup={request.bulky_pickup}/>
+    <Parties
+      quote={@quote}
+      heavy_pickup={request.heavy_pickup}
+      bulky_pickup={request.bulky_pickup}
+    />
     <details>
       <summary>"How it adds up"</summary>
       <Workings quote={@quote}/>
     </details>
     <div class="decision">
-      <button class="primary" aria-label="Confirm {@pair_name}" on.click={@is_confirming = true}>"Confirm…"</button>
+      <button class="ghost" aria-label="Turn down {@pair_name}" on.click={@is_turning_down = true}>
+        "Turn down…"
+      </button>
+      <button class="primary" aria-label="Confirm {@pair_name}" on.click={@is_confirming = true}>
+        "Confirm…"
+      </button>
     </div>
     if @is_confirming {
       <dialog.Dialog aria-label="Confirm this shipment" on.close={@is_confirming = false}>
@@ -64,7 +77,9 @@ view RequestCard(request: Request) {
             toasts.show("Shipment {number} is confirmed.", kind: :success)
           }
         >
-          <p>"{@pair_name} will be billed as one, for {dollars(@quote.bill.total)}. This can't be undone."</p>
+          <p>
+            "{@pair_name} will be billed as one, for {dollars(@quote.bill.total)}. This can't be undone."
+          </p>
           <ConfirmFields request={request}/>
           <footer>
             <button type="button" on.click={@is_confirming = false}>"Cancel"</button>
@@ -73,11 +88,28 @@ view RequestCard(request: Request) {
         </form>
       </dialog.Dialog>
     }
+    if @is_turning_down {
+      <ReasonDialog
+        title="Turn down this pair"
+        detail="Both sellers will see your reason, and can look for other partners."
+        verb="Turn it down"
+        on.give={await Server.desk.turn_down(@decision.seen, value)}
+        on.close={@is_turning_down = false}
+      />
+    }
   </li>
 }
 
 view ConfirmFields(request: Request) {
-  <Field label="Leaves on" name="departs" type="date" value="{request.earliest}" min="{request.earliest}" max="{request.quote.days.last}" required/>
+  <Field
+    label="Leaves on"
+    name="departs"
+    type="date"
+    value="{request.earliest}"
+    min="{request.earliest}"
+    max="{request.quote.days.last}"
+    required
+  />
   <div>
     <label>
       "Instructions for both sellers"

@@ -5,6 +5,7 @@ import router
 import widgets/dialog
 import widgets/toasts
 import ../../src/account
+import ../../src/updates
 import ./sign_in { SignInAgain }
 
 // Goes around every screen, including a visitor's.
@@ -27,6 +28,7 @@ pub view Layout(children: view()) {
 pub view Shell(children: view()) in Layout {
   live name = await Server.account.my_name()
   live is_agent = await Server.account.is_agent()
+  live unread = await Server.updates.unread_count()
 
   task live { await Server.follow_changes() }
 
@@ -35,7 +37,9 @@ pub view Shell(children: view()) in Layout {
       <a class="brand" href="/"><Logo/>"Heavy Meets Bulky"</a>
       <nav>
         if @is_agent {
-          <NavLink to="/desk" sections={["desk"]}><Icon name={icons.clipboard_check}/>"Desk"</NavLink>
+          <NavLink to="/desk" sections={["desk"]}>
+            <Icon name={icons.clipboard_check}/>"Desk"
+          </NavLink>
         } else {
           <NavLink to="/" sections={["", "loads"]}><Icon name={icons.package}/>"My loads"</NavLink>
         }
@@ -45,6 +49,11 @@ pub view Shell(children: view()) in Layout {
         <NavLink to="/routes" sections={["routes"]}><Icon name={icons.route}/>"Routes"</NavLink>
         if @is_agent {
           <NavLink to="/people" sections={["people"]}><Icon name={icons.users}/>"People"</NavLink>
+        } else {
+          <NavLink to="/updates" sections={["updates"]}>
+            <Icon name={icons.bell}/>"Updates"
+            if @unread > 0 { <span class="count" title="Unread">"{@unread}"</span> }
+          </NavLink>
         }
       </nav>
       <div class="row">

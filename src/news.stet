@@ -1,0 +1,71 @@
+// What sellers are told when someone else does something that affects their load.
+import time { Date }
+import server/backend { Tx }
+import server/private_rows { Private }
+import ../share/freight { Money }
+import ./quotes { quoted }
+import ./records { News, Pairing, Party, Terms, Update }
+import ./state { State }
+
+const max_updates_kept = 100
+
+// The seller of `load_id` has just accepted.
+pub fn accepted(edit db: State, edit tx: Tx, pairing: Pairing, load_id: Str) {
+  partner = pairing.terms.partner_of(load_id)
+  (theirs, yours) = (quoted(db, pairing.terms.party(load_id)), quoted(db, partner))
+  pair = "“{theirs.goods}” with your “{yours.goods}”"
+  if pairing.is_agreed() {
+    tell(
+      edit db,
+      edit tx,
+      partner,
+      :agreed,
+      "{theirs.seller} agreed to ship {pair}. The agent confirms next.",
+    )
+  } else {
+    saving = dollars(pairing.terms.share_of(partner.load_id).saving())
+    tell(
+      edit db,
+      edit tx,
+      partner,
+      :offered,
+      "{theirs.seller} wants to ship {pair}. You'd save {saving}.",
+    )
+  }
+}
+
+pub fn canceled(edit db: State, edit tx: Tx, pairing: Pairing, reason: Str) {
+  Terms { heavy, bulky, .. } = pairing.terms
+  text =
+    "The plan to ship “{quoted(db, heavy).goods}” with “{quoted(db, bulky).goods}” is off. {reason}"
+  for party in [heavy, bulky] { tell(edit db, edit tx, party, :canceled, text) }
+}
+
+pub fn confirmed(edit db: State, edit tx: Tx, terms: Terms, number: Int, departs: Date) {
+  day = "{time.month_names[departs.month - 1]} {departs.day}"
+  for party in [copy terms.heavy, copy terms.bulky] {
+    (goods, share) = (quoted(db, party).goods, dollars(terms.share_of(party.load_id).pays))
+    text = "“{goods}” leaves on {day} in shipment {number}. Your share is {share}."
+    tell(edit db, edit tx, party, :confirmed, text)
+  }
+}
+
+// Nobody is told of what they did themselves.
+fn tell(edit db: State, edit tx: Tx, party: Party, news: News, text: Str) {
+  Party { seller_id, load_id, .. } = party
+  if seller_id == tx.user_id { return }
+  db.updates.insert((seller_id, tx.new_id()), Private(seller_id, Update {
+    at: tx.now,
+    load_id,
+    news,
+    text,
+  }))
+
+  if db.updates.count_under(seller_id) > max_updates_kept {
+    for oldest in db.updates.all().under(seller_id).limit(1).keys() { db.updates.remove(oldest) }
+  }
+}
+
+fn dollars(amount: Money) -> Text {
+  "${(amount.units / 100).with_commas()}.{(amount.units % 100).zero_pad(2)}"
+}
