@@ -13,7 +13,7 @@ The brief is silent on these. Each says what the app does for now.
 - A **visitor** sees how the app works, and can join as a seller. They see no routes, loads or people.
 - A **seller** sees the routes and their own loads, updates and shipments. Of another seller's load they see its goods, size, dates and seller's name, and only while it could be a partner of one of theirs, or once they share a shipment. They never see another seller's email address or pickup details.
 - Only its seller can post or edit a load, or accept a partner for it.
-- An **agent** enters routes, rates and volume conversions, sees every load and shipment, confirms or turns down what two sellers have accepted, and can take a load down. Agents don't post loads, and can't accept for a seller.
+- An **agent** enters routes, rates and volume conversions, sees every waiting load and every shipment, confirms or turns down what two sellers have accepted, and can take a load down. Agents don't post loads, and can't accept for a seller.
 - An **admin** is an agent who also gives out roles.
 
 ### Money
@@ -37,5 +37,7 @@ The brief is silent on these. Each says what the app does for now.
 - A seller may accept several partners for one load. The first to accept too gets it: both loads are then held for the agent, and their other offers are closed.
 - Either seller can back out until the agent confirms. That cancels both acceptances.
 - Acceptances are also canceled when a load moves to another route, drops one of the accepted days or is withdrawn, when the route's rate or conversion changes or it closes, and when the last accepted day has passed. Editing the goods' name or the pickup details, or adding days, cancels nothing.
+- A load's last day has to be within a year. A ranking lists the best 20 partners, and any other for which someone has accepted.
+- A seller's newest 100 updates are kept.
 - A route's places and mode can't be changed once a load has been posted on it.
 - A seller who is disabled, or made an agent, has their unshipped loads withdrawn.

@@ -1,12 +1,17 @@
 // The days on which a load can leave.
+import fields
 import time { Date }
 
 // Both ends are included.
 pub data Days { first: Date, last: Date }
   where first <= last, "The last day can't be before the first."
 
+pub Days is fields.Fields
+
 // A shipping day ends at midnight UTC, for everyone.
 pub fn today(now: Moment) -> Date { time.date(now) }
+
+pub fn Days.end(self) -> Moment { @last.start_of_day() + 24h }
 
 pub fn Days.has(self, day: Date) -> Bool { @first <= day and day <= @last }
 

@@ -3,6 +3,8 @@
 // This has the prover show that every bill meets the `where` lines on Share and Bill.
 must not panic
 
+import fields
+
 pub type Money = Decimal(2)
 pub type Kilograms = Decimal(3)
 
@@ -20,6 +22,8 @@ type BilledWeight = Kilograms where 0 <= it <= 4_000_000
 pub type Charge = Money where 0 <= it <= 4_000_000_000
 
 pub data Cargo { weight: Weight, volume: Volume }
+
+pub Cargo is fields.Fields
 
 // `rate` is the price of a kilogram, and `conversion` is how many kilograms a cubic meter counts
 // as.

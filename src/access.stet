@@ -57,6 +57,12 @@ pub fn pickup(db: State, user: User, load_id: Str) -> Note? {
   stored.read(reader)?.details
 }
 
+// The whole market, which only agents see.
+pub fn waiting_loads(db: State, user: User, day: Date) -> List<(Text, Load)> {
+  require_agent(user)
+  db.routes.all().keys().flat_map(route_id => market(db, route_id, day))
+}
+
 // What both sellers have accepted, with the most urgent first.
 pub fn agreed_pairings(db: State, user: User, day: Date) -> List<Pairing> {
   require_agent(user)

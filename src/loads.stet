@@ -128,8 +128,22 @@ export mutation withdraw(
   saved = access.own_load(db, user, id)
   require_open(saved)
   seen.check_unchanged(details_of(db, user, id, saved))
-  db.loads.put(id, Load { ..saved, status: :withdrawn })
-  pairing.cancel_outdated_for_load(edit db, edit tx, id, "“{saved.goods}” was withdrawn.")
+  mark_withdrawn(edit db, edit tx, id)
+}
+
+// For a seller who is leaving the market, and so can't answer an offer.
+pub fn withdraw_all(edit db: State, edit tx: Tx, seller_id: Str) {
+  for id in db.loads.all_with_key(it => it.seller, seller_id).keys() {
+    mark_withdrawn(edit db, edit tx, id)
+  }
+}
+
+// This leaves a load alone unless it's open.
+pub fn mark_withdrawn(edit db: State, edit tx: Tx, id: Str) {
+  load = db.loads.get(id) else return
+  if load.status is not :open { return }
+  db.loads.put(id, Load { ..load, status: :withdrawn })
+  pairing.cancel_outdated_for_load(edit db, edit tx, id, "“{load.goods}” was withdrawn.")
 }
 
 pub fn require_open(load: Load) {

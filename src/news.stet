@@ -4,7 +4,7 @@ import server/backend { Tx }
 import server/private_rows { Private }
 import ../share/freight { Money }
 import ./quotes { quoted }
-import ./records { News, Pairing, Party, Terms, Update }
+import ./records { Load, News, Pairing, Party, Terms, Update }
 import ./state { State }
 
 const max_updates_kept = 100
@@ -48,6 +48,11 @@ pub fn confirmed(edit db: State, edit tx: Tx, terms: Terms, number: Int, departs
     text = "“{goods}” leaves on {day} in shipment {number}. Your share is {share}."
     tell(edit db, edit tx, party, :confirmed, text)
   }
+}
+
+pub fn taken_down(edit db: State, edit tx: Tx, load_id: Str, load: Load, reason: Str) {
+  party = Party { load_id, seller_id: load.seller_id, cargo: load.cargo }
+  tell(edit db, edit tx, party, :canceled, "The agent took down “{load.goods}”: {reason}")
 }
 
 // Nobody is told of what they did themselves.

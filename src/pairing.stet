@@ -1,7 +1,7 @@
 // Recording acceptances, and canceling them. Each `reason` is a sentence for the sellers.
 import server/backend { Tx }
 import ./news
-import ./records { Pairing, Terms }
+import ./records { PairKey, Pairing, Terms }
 import ./state { State }
 
 pub fn accept(edit db: State, edit tx: Tx, terms: Terms, load_id: Str) {
@@ -44,4 +44,10 @@ pub fn cancel_outdated_on_route(edit db: State, edit tx: Tx, route_id: Str, reas
   for pairing in db.pairings_on(route_id) {
     if not db.fits(pairing.terms) { cancel(edit db, edit tx, pairing, reason) }
   }
+}
+
+// The server runs this when a pairing's last day ends, which frees a load that has days left.
+pub fn expire(edit db: State, edit tx: Tx, key: PairKey) {
+  pairing = db.pairings.get(key) else panic("a row that's due is there")
+  cancel(edit db, edit tx, pairing, "The last day that suited both has passed.")
 }

@@ -1,11 +1,14 @@
 // The server's routes.
 import server/backend
 import server/http
+import server/jobs
 import ./account
 import ./account_mail
 import ./rates
+import ./board
 import ./desk
 import ./loads
+import ./pairing
 import ./partners
 import ./people
 import ./reset
@@ -24,6 +27,7 @@ pub fn config() -> http.Config {
 pub fn add(edit router: backend.Router) {
   account.add_routes(edit router)
   rates.add_routes(edit router)
+  board.add_routes(edit router)
   desk.add_routes(edit router)
   loads.add_routes(edit router)
   partners.add_routes(edit router)
@@ -34,6 +38,9 @@ pub fn add(edit router: backend.Router) {
   backend.add_sign_out(edit router, database)
   router.background(() => account_mail.send_codes(database))
   router.background(() => account_mail.send_links(database))
+  router.background(
+    () => jobs.when_due(database, db => db.pairings.times(it => it.expires), pairing.expire)
+  )
 }
 
 // Says who sent each request.

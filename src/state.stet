@@ -50,6 +50,7 @@ pub data PairingIndexes {
 
   // The same rows, by their last day.
   agreed: store.Index<Date>,
+  expires: store.Due,
 }
 
 pub PairingIndexes is store.Indexes<PairKey, Pairing> {
@@ -58,6 +59,7 @@ pub PairingIndexes is store.Indexes<PairKey, Pairing> {
     @load.add(heavy.load_id)
     @load.add(bulky.load_id)
     @route.add(route_id)
+    @expires.add(pairing.terms.days.end())
     if pairing.is_agreed() {
       @held.add_unique(heavy.load_id)
       @held.add_unique(bulky.load_id)

@@ -37,21 +37,18 @@ pub view Shell(children: view()) in Layout {
       <a class="brand" href="/"><Logo/>"Heavy Meets Bulky"</a>
       <nav>
         if @is_agent {
-          <NavLink to="/desk" sections={["desk"]}>
-            <Icon name={icons.clipboard_check}/>"Desk"
-          </NavLink>
+          <NavLink to="/desk" icon={icons.clipboard_check}>"Desk"</NavLink>
+          <NavLink to="/board" icon={icons.package}>"Loads"</NavLink>
         } else {
-          <NavLink to="/" sections={["", "loads"]}><Icon name={icons.package}/>"My loads"</NavLink>
+          <NavLink to="/" icon={icons.package}>"My loads"</NavLink>
         }
-        <NavLink to="/shipments" sections={["shipments"]}>
-          <Icon name={icons.container}/>"Shipments"
-        </NavLink>
-        <NavLink to="/routes" sections={["routes"]}><Icon name={icons.route}/>"Routes"</NavLink>
+        <NavLink to="/shipments" icon={icons.container}>"Shipments"</NavLink>
+        <NavLink to="/routes" icon={icons.route}>"Routes"</NavLink>
         if @is_agent {
-          <NavLink to="/people" sections={["people"]}><Icon name={icons.users}/>"People"</NavLink>
+          <NavLink to="/people" icon={icons.users}>"People"</NavLink>
         } else {
-          <NavLink to="/updates" sections={["updates"]}>
-            <Icon name={icons.bell}/>"Updates"
+          <NavLink to="/updates" icon={icons.bell}>
+            "Updates"
             if @unread > 0 { <span class="count" title="Unread">"{@unread}"</span> }
           </NavLink>
         }
@@ -75,10 +72,12 @@ pub view Shell(children: view()) in Layout {
   </div>
 }
 
-// `sections` are the first segments of the addresses that this link stands for.
-view NavLink(to: Href, sections: List<Text>, children: view()) {
-  <a href={to} aria-current={if sections.has(router.segments().first() else "") { "page" }}>
-    children()
+view NavLink(to: Href, icon: icons.Drawing, children: view()) {
+  live segment = router.segments().first() else ""
+  live section: Text = if @segment == "loads" { "/" } else { "/{@segment}" }
+
+  <a href={to} aria-current={if "{to}" == @section { "page" }}>
+    <Icon name={icon}/>children()
   </a>
 }
 

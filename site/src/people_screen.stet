@@ -11,6 +11,9 @@ view PeopleScreen() at "/people" in Shell {
   <title>"People"</title>
   <main class="flow">
     <h1>"People"</h1>
+    <p class="muted">
+      "Disabling a seller, or making them an agent, withdraws their unshipped loads."
+    </p>
     <ul class="list">
       for person in @everyone { <PersonRow person={person} is_admin={@is_admin}/> }
     </ul>

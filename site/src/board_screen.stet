@@ -1,0 +1,76 @@
+// The agents' list of every load that's waiting to ship.
+import calls
+import icons { Icon }
+import locale
+import extra/data_table { DataTable }
+import ../../src/board { BoardRow, PostedLoad }
+import ./figures { days_text, kilograms }
+import ./lanes { LaneLabel }
+import ./layout { Shell }
+import ./load_parts { KindBadge }
+import ./reason_dialog { ReasonDialog }
+
+view BoardScreen() at "/board" in Shell {
+  live rows = await Server.board.list()
+  live columns = [
+    data_table.column("load.goods", "Goods", cell_class: "wrap"),
+    data_table.column("seller", "Seller", cell_class: "wrap"),
+    data_table.column("lane.origin", "Route", also_shows: ["lane.destination"]),
+    data_table.column("kind", "Kind", filter: true),
+    data_table.column("load.cargo.weight", "Weight"),
+    data_table.column("load.cargo.volume", "Volume"),
+    data_table.column("load.days.last", "Can ship"),
+    data_table.actions_column("Take down"),
+  ]
+  live table = data_table.table(@rows, row => row.load.id, @columns, default_sort: "load.days.last")
+
+  <title>"Loads"</title>
+  <main class="flow">
+    <hgroup>
+      <h1>"Loads"</h1>
+      <p>"Everything that sellers are waiting to ship."</p>
+    </hgroup>
+    <DataTable table={@table} label="Loads" empty="No seller has a load waiting.">
+      view cell(row, field) { <BoardCell row={row} field={field}/> }
+    </DataTable>
+  </main>
+}
+
+view BoardCell(row: BoardRow, field: Text) {
+  match field {
+    "load.goods" => {
+      "{row.load.goods} "
+      if row.is_held { <span class="badge success">"Paired"</span> }
+    }
+    "seller" => "{row.seller}"
+    "lane.origin" => <LaneLabel lane={row.lane}/>
+    "kind" => <KindBadge kind={row.kind}/>
+    "load.cargo.weight" => "{kilograms(row.load.cargo.actual_weight())}"
+    "load.cargo.volume" => "{locale.number(row.load.cargo.volume)} m³"
+    "load.days.last" => "{days_text(row.load.days)}"
+    else => <TakeDownButton load={row.load}/>
+  }
+}
+
+view TakeDownButton(load: PostedLoad) {
+  live decision = calls.deciding_on(load)
+  var is_asking = false
+
+  <button
+    class="ghost icon small"
+    aria-label="Take down {load.goods}"
+    title="Take down"
+    on.click={@is_asking = true}
+  >
+    <Icon name={icons.ban}/>
+  </button>
+  if @is_asking {
+    <ReasonDialog
+      title="Take down “{load.goods}”"
+      detail="This withdraws the load and cancels its acceptances. Only its seller will see your reason."
+      verb="Take it down"
+      on.give={await Server.board.take_down(@decision.seen, value)}
+      on.close={@is_asking = false}
+    />
+  }
+}

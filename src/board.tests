@@ -1,0 +1,74 @@
+import test_tabs { css }
+import server/scenarios
+import ./account { joined }
+import ./desk { confirming }
+import ./loads { post, progress }
+import ./main { play }
+import ./partners { lampshades, open_market }
+import ./people { id_of }
+import ./updates { is_off, told }
+import ./shipments
+
+with scenarios
+
+test "an agent takes a load down, and only its seller is given the reason" with test_tabs {
+  play(() => {
+    m = open_market()
+    _ = m.agree()
+    tab = m.agent.open_tab("/board")
+    expect tab.texts(css("tbody tr:last-child td")) == [
+      "Pillows Paired",
+      "bo",
+      "Shenzhen → Chicago by air",
+      "Bulky",
+      "80 kg",
+      "3 m³",
+      "Mar 3 to Mar 12",
+      "",
+    ]
+    tab.click("Take down Pillows")
+    tab.type("Reason", "We can't fly feathers.")
+    tab.click("Take it down")
+    expect tab.texts(css("tbody td:first-child")) == ["Pans"]
+    expect told(m.bo)[0] == "The agent took down “Pillows”: We can't fly feathers."
+    expect told(m.ann)[0] == "{is_off} “Pillows” was withdrawn."
+  })
+}
+
+test "a seller can't use the board, and a shipped load can't be taken down" {
+  play(() => {
+    m = open_market()
+    taking_down = Server.board.take_down(Seen.of(m.agent.send(Server.board.list())[0].load), "No.")
+    expect m.bo.send(Server.board.list()) fails e and e.kind is :forbidden
+    expect m.bo.send(taking_down) fails e and e.kind is :forbidden
+    _ = m.agent.send(confirming(m.agree()))
+    expect m.agent.send(taking_down) fails e and e.message.contains("in shipment 1001")
+    expect m.agent.send(Server.board.list()).is_empty()
+  })
+}
+
+test "a seller who is disabled or made an agent leaves the market, but their shipments stay" {
+  play(() => {
+    (m, cy) = (open_market(), joined("cy"))
+    _ = m.agent.send(confirming(m.agree()))
+    woks = post(cy, m.route, "Woks", loads.pans)
+    quote = partners.Market {
+      ..m,
+      ann: cy,
+      pans: woks,
+      pillows: post(m.bo, m.route, "Shades", lampshades),
+    }.agree()
+
+    bo_id = id_of(m.agent, "bo")
+    m.agent.send(
+      if each(true, false) {
+        Server.people.set_disabled(bo_id, true)
+      } else {
+        Server.people.set_role(bo_id, :agent)
+      }
+    )
+    expect progress(cy, woks) is :looking and cy.send(Server.partners.ranking(woks)).count == 0
+    expect m.agent.send(confirming(quote)) fails e and e.message.contains("no longer both accept")
+    expect m.ann.send(Server.shipments.one(1001)).quote.bulky.seller == "bo"
+  })
+}
