@@ -38,6 +38,6 @@ The brief is silent on these. Each says what the app does for now.
 - Either seller can back out until the agent confirms. That cancels both acceptances.
 - Acceptances are also canceled when a load moves to another route, drops one of the accepted days or is withdrawn, when the route's rate or conversion changes or it closes, and when the last accepted day has passed. Editing the goods' name or the pickup details, or adding days, cancels nothing.
 - A load's last day has to be within a year. A ranking lists the best 20 partners, and any other for which someone has accepted.
-- A seller's newest 100 updates are kept.
+- A seller's newest 100 updates are kept. Each is also mailed, except that news of a mere offer isn't mailed within an hour of other mail about that load. Agents are mailed when a pair is ready to confirm.
 - A route's places and mode can't be changed once a load has been posted on it.
 - A seller who is disabled, or made an agent, has their unshipped loads withdrawn.

@@ -3,11 +3,15 @@ import time { Date }
 import server/backend { Tx }
 import server/private_rows { Private }
 import ../share/freight { Money }
+import ./news_mail
 import ./quotes { quoted }
 import ./records { Load, News, Pairing, Party, Terms, Update }
 import ./state { State }
 
 const max_updates_kept = 100
+
+// Offers can come and go as fast as someone clicks, so mail about a load's offers is spaced out.
+const offer_mail_gap = 1h
 
 // The seller of `load_id` has just accepted.
 pub fn accepted(edit db: State, edit tx: Tx, pairing: Pairing, load_id: Str) {
@@ -15,22 +19,13 @@ pub fn accepted(edit db: State, edit tx: Tx, pairing: Pairing, load_id: Str) {
   (theirs, yours) = (quoted(db, pairing.terms.party(load_id)), quoted(db, partner))
   pair = "“{theirs.goods}” with your “{yours.goods}”"
   if pairing.is_agreed() {
-    tell(
-      edit db,
-      edit tx,
-      partner,
-      :agreed,
-      "{theirs.seller} agreed to ship {pair}. The agent confirms next.",
-    )
+    text = "{theirs.seller} agreed to ship {pair}. The agent confirms next."
+    tell(edit db, edit tx, partner, :agreed, text)
+    news_mail.to_agents(edit tx)
   } else {
     saving = dollars(pairing.terms.share_of(partner.load_id).saving())
-    tell(
-      edit db,
-      edit tx,
-      partner,
-      :offered,
-      "{theirs.seller} wants to ship {pair}. You'd save {saving}.",
-    )
+    text = "{theirs.seller} wants to ship {pair}. You'd save {saving}."
+    tell(edit db, edit tx, partner, :offered, text, is_about_offer: true)
   }
 }
 
@@ -38,7 +33,9 @@ pub fn canceled(edit db: State, edit tx: Tx, pairing: Pairing, reason: Str) {
   Terms { heavy, bulky, .. } = pairing.terms
   text =
     "The plan to ship “{quoted(db, heavy).goods}” with “{quoted(db, bulky).goods}” is off. {reason}"
-  for party in [heavy, bulky] { tell(edit db, edit tx, party, :canceled, text) }
+  for party in [heavy, bulky] {
+    tell(edit db, edit tx, party, :canceled, text, is_about_offer: not pairing.is_agreed())
+  }
 }
 
 pub fn confirmed(edit db: State, edit tx: Tx, terms: Terms, number: Int, departs: Date) {
@@ -56,16 +53,26 @@ pub fn taken_down(edit db: State, edit tx: Tx, load_id: Str, load: Load, reason:
 }
 
 // Nobody is told of what they did themselves.
-fn tell(edit db: State, edit tx: Tx, party: Party, news: News, text: Str) {
+fn tell(
+  edit db: State,
+  edit tx: Tx,
+  party: Party,
+  news: News,
+  text: Str,
+  is_about_offer: Bool = false,
+) {
   Party { seller_id, load_id, .. } = party
   if seller_id == tx.user_id { return }
-  db.updates.insert((seller_id, tx.new_id()), Private(seller_id, Update {
-    at: tx.now,
-    load_id,
-    news,
-    text,
-  }))
+  add_update(edit db, edit tx, seller_id, Update { at: tx.now, load_id, news, text })
 
+  was_just_mailed = db.last_mailed.get(load_id) is some(at) and tx.now - at < offer_mail_gap
+  if is_about_offer and was_just_mailed { return }
+  db.last_mailed.put(load_id, tx.now)
+  news_mail.to_seller(edit tx, seller_id, load_id, news, text)
+}
+
+fn add_update(edit db: State, edit tx: Tx, seller_id: Str, update: Update) {
+  db.updates.insert((seller_id, tx.new_id()), Private(seller_id, update))
   if db.updates.count_under(seller_id) > max_updates_kept {
     for oldest in db.updates.all().under(seller_id).limit(1).keys() { db.updates.remove(oldest) }
   }

@@ -8,6 +8,7 @@ import ./rates
 import ./board
 import ./desk
 import ./loads
+import ./news_mail
 import ./pairing
 import ./partners
 import ./people
@@ -38,6 +39,7 @@ pub fn add(edit router: backend.Router) {
   backend.add_sign_out(edit router, database)
   router.background(() => account_mail.send_codes(database))
   router.background(() => account_mail.send_links(database))
+  router.background(() => news_mail.send_queued())
   router.background(
     () => jobs.when_due(database, db => db.pairings.times(it => it.expires), pairing.expire)
   )

@@ -21,6 +21,7 @@ pub type State {
   // By seller and id, which sorts by age. `last_read` has the id of the newest that each has seen.
   pub updates: store.Table<(Text, Text), Private<Update>> = store.Table(),
   pub last_read: store.Table<Text, Text> = store.Table(),
+  pub last_mailed: store.Table<Text, Moment> = store.Table(),  // by load id
 }
 
 pub State is store.Tables
@@ -128,7 +129,18 @@ pub State is saved_state.Stored {
   // nothing is saved. state.tests breaks each one on purpose.
   fn rules(before: State, after: State, edit tx: saved_state.Tx) {
     // A new table won't compile until it's listed here.
-    State { names, routes, loads, pickups, pairings, shipments, updates: _, last_read } = after
+    State {
+      names,
+      routes,
+      loads,
+      pickups,
+      pairings,
+      shipments,
+      updates: _,
+      last_read,
+      last_mailed: _,
+    } = after
+
     is_agent = tx.role >= Role.agent.rank()
 
     only_own_name = names.all_changes(before.names, (member_id, _, _) => member_id == tx.user_id)

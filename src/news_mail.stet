@@ -1,0 +1,69 @@
+// Email about loads. It's queued in the change that causes it, so a crash can't lose one.
+import error
+import json { Json }
+import smtp
+import server/backend { Tx }
+import server/jobs
+import server/mail
+import ./mail_settings { Mailer }
+import ./records { News }
+import ./roles { Role }
+import ./state { database }
+
+// `load_id` is none for mail to an agent, which links to the desk.
+data Letter { to_id: Text, subject: Text, text: Text, load_id: Text? }
+
+Letter is Json { is_saved = true }
+
+data Letters {}
+
+Letters is jobs.Queue {
+  name = "news"
+  Value = Letter
+}
+
+table subject_for(news: News) -> Str {
+  :offered   => "A seller wants to ship with you"
+  :agreed    => "Your partner has accepted"
+  :confirmed => "Your shipment is confirmed"
+  :canceled  => "Your shipping plans have changed"
+}
+
+pub fn to_seller(edit tx: Tx, seller_id: Str, load_id: Str, news: News, text: Str) {
+  letter = Letter { to_id: seller_id, subject: subject_for(news), text, load_id: Text(load_id) }
+  Letters {}.add(edit tx, seller_id, letter)
+}
+
+// This names no seller or load, since the desk has those, as they are when it's opened.
+pub fn to_agents(edit tx: Tx) {
+  text = "Two sellers have agreed to ship together, and are waiting for you to confirm it."
+  agents = tx.members.list().items.filter(member => member.role >= Role.agent.rank())
+  for agent in agents {
+    letter = Letter { to_id: agent.id, subject: "A pair is ready to confirm", text, load_id: none }
+    Letters {}.add(edit tx, agent.id, letter)
+  }
+}
+
+// Sends the queue until the server stops. account_mail logs what's wrong with the settings.
+pub fn send_queued() {
+  (mailer, site_url) = (mail_settings.mailer(), mail_settings.site_url()) catch _ { return }
+  Letters {}.run_calls(database, :one_peer, job => send(mailer, site_url, job))
+}
+
+fn send(mailer: Mailer, site_url: Href, job: jobs.Job<Letter>) {
+  letter = job.value
+  member = database.members().get(letter.to_id) else return
+  if member.disabled or member.invited { return }
+
+  address =
+    smtp.Address.parse_international(member.name) else fail jobs.give_up(error.other("bad address"))
+  link: Href = if letter.load_id is some(id) { "{site_url}/loads/{id}" } else { "{site_url}/desk" }
+  message = smtp.Mail {
+    sender: smtp.Mailbox { name: "Heavy Meets Bulky", address: mailer.sender },
+    to: [smtp.Mailbox { name: "", address }],
+    subject: letter.subject,
+    text: "{letter.text}\n\n{link}\n",
+  }
+
+  jobs.require_sent(mail.try_send_smtp(mailer.relay, job.idempotency_key, message))
+}
