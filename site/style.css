@@ -47,7 +47,10 @@
 .meta { display: flex; flex-wrap: wrap; gap: .25rem 1.25rem; margin: 0; color: var(--muted-foreground); font-size: .92em }
 .with-aside { display: grid; grid-template-columns: minmax(0, 1fr) 22rem; gap: 1.5rem; align-items: start }
 .with-aside > aside { position: sticky; top: 5rem }
-.cartons .field-pair { grid-template-columns: repeat(auto-fit, minmax(6.5rem, 1fr)); align-items: end; margin-block: .75rem }
+.cartons { padding-block: .25rem }
+.cartons[open] { padding-bottom: 1rem }
+.cartons .field-pair { gap: .5rem; margin-bottom: .75rem }
+.cartons .three { grid-template-columns: repeat(3, 1fr) }
 .price { font-size: 1.75rem; font-weight: 650; letter-spacing: -.02em; line-height: 1.15; font-variant-numeric: tabular-nums }
 h1, .alert { overflow-wrap: anywhere }
 @media (max-width: 60rem) {

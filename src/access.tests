@@ -25,6 +25,7 @@ test "each route keeps users apart" with scenarios {
 
     // Showing other sellers' loads is what a ranking is for. The tests below check its limits.
     :shared_reply("POST /_calls/partners/ranking"),
+    :shared("/_calls/partners/forecast"),
   ])
 }
 

@@ -1,15 +1,15 @@
 // The partners that a seller can choose from for a load, and accepting or declining one.
 import calls { Seen }
 import server/backend { Now, Tx, User }
-import ../share/calendar { today }
-import ../share/freight { Share }
+import ../share/calendar { Days, today }
+import ../share/freight { Cargo, Money, Share }
 import ./access
 import ./account
 import ./loads
 import ./matching
 import ./pairing
 import ./quotes { Quote, quote_for }
-import ./records { Terms }
+import ./records { Load, Terms }
 import ./state { State }
 
 // Who has accepted, as the seller who asks sees it.
@@ -45,6 +45,25 @@ export query ranking(user: User, db: State, now: Now, load_id: Text) -> Ranking 
 fn who_accepted(db: State, terms: Terms, load_id: Str) -> AcceptedBy {
   saved = db.pairings.get(terms.key()) else return :nobody
   if saved.is_agreed() { :both } else if saved.is_accepted_for(load_id) { :you } else { :them }
+}
+
+pub data Forecast { partner_count: Int, best_saving: Money? }
+
+// What a load would find if it were posted. It names nobody.
+export query forecast(
+  user: User,
+  db: State,
+  now: Now,
+  route_id: Text,
+  cargo: Cargo,
+  days: Days,
+) -> Forecast {
+  (id, load) = ("unposted", Load { seller_id: user.id, goods: "Unposted", route_id, cargo, days })
+  options = matching.options(db, id, load, today(now))
+  Forecast {
+    partner_count: options.size,
+    best_saving: options.first().map(terms => terms.share_of(id).saving()),
+  }
 }
 
 const has_changed = "The figures have changed since you saw them. Check the new ones first."

@@ -273,3 +273,26 @@ test "an acceptance is saved whatever the network does" with test_tabs {
     expect m.accepted_by() is :you and tab.is_visible("You've accepted. Waiting for bo.")
   })
 }
+
+test "a seller sizes a load from its cartons, and sees what they'd save before posting"
+    with test_tabs {
+  play(() => {
+    _ = open_market()
+    tab = joined("cy").open_tab("/loads/new")
+    tab.type("Route", "Shenzhen → Chicago by air, $4.00 per kg")
+    tab.click("Work out the size from cartons")
+    tab.type("Cartons", "10")
+    tab.type("Each weighs (kg)", "5")
+    tab.type("Length (cm)", "50")
+    tab.type("Width (cm)", "50")
+    tab.type("Height (cm)", "40")
+    tab.click("Use 50 kg, 1 m³")
+    expect tab.value("Weight (kg)") == "50.0" and tab.texts(css(".price")) == ["$668.00"]
+
+    tab.type("First day it can ship", "2027-03-09")
+    tab.type("Last day it can ship", "2027-03-20")
+    expect tab.texts(css(".forecast")) == ["You could save $234.00, with 1 partner to choose from."]
+    tab.type("First day it can ship", "2027-03-10")
+    expect tab.has_text(css(".forecast"), "No partner fits yet.")
+  })
+}

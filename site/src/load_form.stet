@@ -1,8 +1,12 @@
 // The screens on which a seller posts a load or edits one. Both price it as it's typed.
 import editing { Draft }
 import router
+import ../../share/calendar { Days }
+import ../../share/freight { Cargo }
 import ../../src/loads { LoadDetails }
+import ../../src/partners
 import ../../src/rates { ListedRoute }
+import ./cartons { CartonCalculator }
 import ./figures { dollars }
 import ./lanes { lane_name }
 import ./layout { Field, Shell }
@@ -37,7 +41,16 @@ view NewLoadScreen() at "/loads/new" in Shell {
           <button class="primary">"Post and find partners"</button>
         </footer>
       </form>
-      <Preview load={@draft} routes={@routes}/>
+      <aside class="stack">
+        <Preview load={@draft} routes={@routes}/>
+        if @draft.route_id.value() is some(route_id)
+            and not route_id.is_empty()
+            and @draft.cargo.value() is some(cargo)
+            and @draft.days.value() is some(days) {
+          <Forecast route_id={route_id} cargo={cargo} days={days}/>
+        }
+        <CartonCalculator on.apply={@draft.cargo.set(value)}/>
+      </aside>
     </div>
   </main>
 }
@@ -71,7 +84,10 @@ view EditLoadScreen(id: Text) at "/loads/{id}/edit" in Shell {
           <button class="primary">"Save"</button>
         </footer>
       </form>
-      <Preview load={@draft} routes={@routes}/>
+      <aside class="stack">
+        <Preview load={@draft} routes={@routes}/>
+        <CartonCalculator on.apply={@draft.cargo.set(value)}/>
+      </aside>
     </div>
   </main>
 }
@@ -113,7 +129,7 @@ view LoadFields(edit load: Draft<LoadDetails>, routes: List<ListedRoute>) {
 view Preview(load: Draft<LoadDetails>, routes: List<ListedRoute>) {
   live route = routes.first_where(it => it.id == load.route_id.text())
 
-  <aside class="card stack">
+  <div class="card stack">
     if @route is some(route) and load.cargo.value() is some(cargo) {
       <SoloQuote tariff={route.details.tariff} cargo={cargo}/>
     } else {
@@ -122,5 +138,19 @@ view Preview(load: Draft<LoadDetails>, routes: List<ListedRoute>) {
         "Choose a route and enter the weight and volume, and you'll see what this load costs alone."
       </p>
     }
-  </aside>
+  </div>
+}
+
+view Forecast(route_id: Text, cargo: Cargo, days: Days) {
+  live forecast = Server.partners.forecast(route_id, cargo, days)
+
+  if @forecast is some(forecast) {
+    <p class="alert forecast" class.success={forecast.partner_count > 0} role="status">
+      if forecast.best_saving is some(saving) {
+        "You could save {dollars(saving)}, with {forecast.partner_count.with_noun("partner", "partners")} to choose from."
+      } else {
+        "No partner fits yet. Post it, and sellers who come later can find you."
+      }
+    </p>
+  }
 }
