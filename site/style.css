@@ -110,6 +110,23 @@ nav a:has(.count) { position: relative }
 .update a:hover { text-decoration: underline }
 .update.unread a { font-weight: 600 }
 
+/* A visitor's page */
+.welcome { display: grid; grid-template-columns: minmax(0, 1fr) 23rem; gap: 2rem 3rem; align-items: start; max-width: 72rem; margin-inline: auto; padding: 2.5rem 1.5rem }
+.welcome .sign-in { grid-area: 1 / 2 / 3; margin-top: 3rem }
+.welcome .example { grid-area: 2 / 1 / 4 }
+.welcome .steps { grid-area: 3 / 2 }
+.pitch .brand { display: flex; align-items: center; gap: .6rem; font-size: 1.1rem; font-weight: 700 }
+.pitch h1 { margin-block: 1.5rem .75rem; font-size: clamp(1.9rem, 4vw, 2.75rem); line-height: 1.1 }
+.lead { color: var(--muted-foreground); font-size: 1.1rem }
+.example .title-row { flex-wrap: wrap; align-items: center }
+.example input.bulky { accent-color: var(--bulky) }
+.steps { display: grid; gap: 1rem; margin: 0; color: var(--muted-foreground) }
+.steps strong { display: block; color: var(--foreground) }
+@media (max-width: 60rem) {
+  .welcome { display: flex; flex-direction: column; align-items: stretch; padding: 1.5rem 1rem }
+  .welcome .sign-in { max-width: none; margin-top: 0 }
+}
+
 /* Signing in */
 .sign-in { width: 100%; max-width: 24rem; margin-inline: auto }
 .signed-out { visibility: hidden }

@@ -25,7 +25,8 @@ test "each route keeps users apart" with scenarios {
 
     // Showing other sellers' loads is what a ranking is for. The tests below check its limits.
     :shared_reply("POST /_calls/partners/ranking"),
-    :shared("/_calls/partners/forecast"),
+    :shared_reply("POST /_calls/partners/forecast"),
+    :shared_input("POST /_calls/partners/forecast", "route_id"),
   ])
 }
 

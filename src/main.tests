@@ -1,6 +1,8 @@
 // Scenes run the real main on a simulated network, disk and clock.
+import test_tabs { css, open_tab }
 import server/scenarios
 import ./account { joined }  // so that stet eval has it
+import ./partners { open_market }
 
 // Starts the server and runs a scene. Put any settings that the server needs here, as in "LIMIT=5".
 pub fn play(scene: fn()) {
@@ -13,4 +15,17 @@ pub fn play(scene: fn()) {
   ]
 
   scenarios.run(main, settings: settings, scene)
+}
+
+test "a visitor can try the example, and sees nobody's data" with scenarios, test_tabs {
+  play(() => {
+    m = open_market()
+    tab = open_tab("/loads/{m.pans}")
+    expect tab.is_visible("Sign in") and tab.is_visible("$1,599.20 saved")
+    expect not tab.screen().contains("Shenzhen")
+
+    // One carton of pillows weighs 4 kg and counts as 25.05, and the pans have room for all of it.
+    tab.type("Cartons of pillows", "1")
+    expect tab.texts(css(".bill tfoot td")) == ["$2,100.20", "$84.20", "$2,016.00"]
+  })
 }

@@ -13,8 +13,8 @@ import ./reset_screens
 import ./routes_screen
 import ./shipment_screen
 import ./shipments_screen
-import ./sign_in { SignInForm }
 import ./updates_screen
+import ./welcome { Welcome }
 
 const config = site.Config {}
 
@@ -23,7 +23,7 @@ const config = site.Config {}
 view ErrorPage(error: CallError) at else in Layout {
   // If a session has just ended, the layout is already offering a sign-in.
   if error.kind is :signed_out and not Server.session_ended {
-    <main class="flow narrow"><SignInForm/></main>
+    <Welcome/>
   } else {
     <main class="flow narrow">
       <h1>{error.message}</h1>

@@ -1,5 +1,5 @@
 // Who is in a pair, and how its charge and shares are worked out.
-import ../../share/freight { Share }
+import ../../share/freight { Bill, Share, Tariff }
 import ../../src/quotes { Quote, QuotedLoad }
 import ./figures { dollars, kilograms }
 import ./load_parts { SellerLabel, SizeLabel }
@@ -20,30 +20,34 @@ view Party(look: Literal, load: QuotedLoad, pickup: Str) {
   </div>
 }
 
-pub view Workings(quote: Quote) {
-  live billed = quote.tariff.billed_weight_together(quote.heavy.cargo, quote.bulky.cargo)
+pub view QuoteWorkings(quote: Quote) {
+  <Workings tariff={quote.tariff} bill={quote.bill} heavy={quote.heavy} bulky={quote.bulky}/>
+}
+
+pub view Workings(tariff: Tariff, bill: Bill, heavy: QuotedLoad, bulky: QuotedLoad) {
+  live billed = tariff.billed_weight_together(heavy.cargo, bulky.cargo)
 
   <div class="workings">
-    <PairBars tariff={quote.tariff} heavy={quote.heavy.cargo} bulky={quote.bulky.cargo}/>
+    <PairBars tariff={tariff} heavy={heavy.cargo} bulky={bulky.cargo}/>
     <table class="bill">
       <thead>
         <tr><th>"Load"</th><th>"Alone"</th><th>"Saves"</th><th>"Pays"</th></tr>
       </thead>
       <tbody>
-        <ShareRow look="heavy" goods={quote.heavy.goods} share={quote.bill.heavy}/>
-        <ShareRow look="bulky" goods={quote.bulky.goods} share={quote.bill.bulky}/>
+        <ShareRow look="heavy" goods={heavy.goods} share={bill.heavy}/>
+        <ShareRow look="bulky" goods={bulky.goods} share={bill.bulky}/>
       </tbody>
       <tfoot>
         <tr>
           <th scope="row">"Both"</th>
-          <td>{dollars(quote.bill.heavy.alone + quote.bill.bulky.alone)}</td>
-          <td>{dollars(quote.bill.saving())}</td>
-          <td>{dollars(quote.bill.total)}</td>
+          <td>{dollars(bill.heavy.alone + bill.bulky.alone)}</td>
+          <td>{dollars(bill.saving())}</td>
+          <td>{dollars(bill.total)}</td>
         </tr>
       </tfoot>
     </table>
     <small class="muted combined">
-      "Billed as one: {kilograms(@billed)} at {dollars(quote.tariff.rate)} per kg, with 1 m³ counted as {quote.tariff.conversion.with_commas()} kg."
+      "Billed as one: {kilograms(@billed)} at {dollars(tariff.rate)} per kg, with 1 m³ counted as {tariff.conversion.with_commas()} kg."
     </small>
   </div>
 }

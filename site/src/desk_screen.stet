@@ -3,7 +3,7 @@ import calls
 import widgets/dialog
 import widgets/toasts
 import ../../src/desk { Request }
-import ./bill { Parties, Workings }
+import ./bill { Parties, QuoteWorkings }
 import ./figures { dollars }
 import ./lanes { LaneLabel }
 import ./layout { Field, Shell }
@@ -58,7 +58,7 @@ view RequestCard(request: Request) {
     />
     <details>
       <summary>"How it adds up"</summary>
-      <Workings quote={@quote}/>
+      <QuoteWorkings quote={@quote}/>
     </details>
     <div class="decision">
       <button class="ghost" aria-label="Turn down {@pair_name}" on.click={@is_turning_down = true}>

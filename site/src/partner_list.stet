@@ -3,7 +3,7 @@ import calls
 import widgets/dialog
 import ../../src/partners { Partner, Ranking }
 import ../../src/quotes { QuotedLoad }
-import ./bill { Workings }
+import ./bill { QuoteWorkings }
 import ./figures { dollars }
 import ./load_parts { DaysLabel, SellerLabel, SizeLabel }
 
@@ -55,7 +55,7 @@ view PartnerCard(load_id: Text, partner: Partner) {
     </div>
     <details open={partner.rank == 1}>
       <summary>"How it adds up"</summary>
-      <Workings quote={@quote}/>
+      <QuoteWorkings quote={@quote}/>
     </details>
     <Decision load_id={load_id} partner={partner} theirs={@theirs}/>
   </li>

@@ -1,7 +1,7 @@
 // One shipment's statement, which prints as it is.
 import locale
 import ../../src/shipments { Statement }
-import ./bill { Parties, Workings }
+import ./bill { Parties, QuoteWorkings }
 import ./figures { dollars }
 import ./lanes { LaneLabel }
 import ./layout { Shell }
@@ -25,7 +25,7 @@ view ShipmentScreen(number: Int) at "/shipments/{number}" in Shell {
           heavy_pickup={@shipment.heavy_pickup}
           bulky_pickup={@shipment.bulky_pickup}
         />
-        <Workings quote={@shipment.quote}/>
+        <QuoteWorkings quote={@shipment.quote}/>
       </div>
       <aside class="stack">
         <Summary shipment={@shipment}/>
