@@ -1,13 +1,29 @@
 // A user's own account.
+import editing { Draft }
+import widgets/toasts
 import ../../src/account
 import ./layout { Field, Shell }
 
 view AccountScreen() at "/account" in Shell {
+  live name = await Server.account.my_name()
+  var draft = Draft.of(@name)
   var is_changed = false
 
   <title>"Your account"</title>
   <main class="flow narrow">
     <h1>"Your account"</h1>
+    <form
+      class="card"
+      edits={edit @draft}
+      key={1}
+      on.submit={
+        await Server.account.rename(form)
+        toasts.show("Your name has been changed.", kind: :success)
+      }
+    >
+      <Field label="The name that others see" value={edit @draft} required/>
+      <button>"Change name"</button>
+    </form>
     <form
       class="card"
       on.submit={
