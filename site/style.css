@@ -18,7 +18,7 @@
 
 /* Parts that several screens use */
 .tiles { display: grid; grid-template-columns: repeat(auto-fill, minmax(min(100%, 20rem), 1fr)); gap: 1rem; padding: 0; list-style: none }
-.with-icon { display: inline-flex; align-items: center; gap: .4em }
+.with-icon { display: inline-flex; align-items: center; gap: .4em; vertical-align: top }
 .with-icon svg { flex: none }
 .note { white-space: pre-line; overflow-wrap: anywhere }
 .field-pair { display: grid; grid-template-columns: 1fr 1fr; gap: 1rem; align-items: start }
@@ -26,6 +26,9 @@
 .facts dt { color: var(--muted-foreground); font-size: .85em; font-weight: 400 }
 .facts dd { margin: 0; font-weight: 600; font-variant-numeric: tabular-nums }
 .card h2, .card h3 { margin: 0; font-size: 1.05rem; overflow-wrap: anywhere }
+dialog > h2:has(+ form), .card dialog > h2:has(+ form) { margin-bottom: 1rem; font-size: 1.15rem }
+.stats { margin-bottom: 2rem }
+.badge.paired { margin-inline-start: .25rem }
 
 /* Routes */
 .route-title { display: flex; align-items: center; gap: .75rem }
@@ -36,6 +39,7 @@
 .badge.heavy { background: color-mix(in srgb, var(--heavy) 16%, transparent); color: var(--heavy) }
 .badge.bulky { background: color-mix(in srgb, var(--bulky) 24%, transparent); color: light-dark(#744a06, #f0c684) }
 .load-card { position: relative; --gap: .6rem }
+.load-card .meta > :first-child { flex-basis: 100% }
 .load-card:hover { border-color: var(--primary) }
 .load-card h3 a { color: inherit; text-decoration: none }
 .load-card h3 a::after { content: ""; position: absolute; inset: 0 }
@@ -44,6 +48,7 @@
 .outlook { display: flex; justify-content: space-between; gap: 1rem; margin-top: auto; padding-top: .75rem; border-top: 1px solid var(--border) }
 .title-row { display: flex; align-items: start; justify-content: space-between; gap: .75rem }
 .title-row .badge { flex: none }
+hgroup .meta { max-width: none; margin-top: .5rem }
 .meta { display: flex; flex-wrap: wrap; gap: .25rem 1.25rem; margin: 0; color: var(--muted-foreground); font-size: .92em }
 .with-aside { display: grid; grid-template-columns: minmax(0, 1fr) 22rem; gap: 1.5rem; align-items: start }
 .with-aside > aside { position: sticky; top: 5rem }
@@ -51,7 +56,8 @@
 .cartons[open] { padding-bottom: 1rem }
 .cartons .field-pair { gap: .5rem; margin-bottom: .75rem }
 .cartons .three { grid-template-columns: repeat(3, 1fr) }
-.price { font-size: 1.75rem; font-weight: 650; letter-spacing: -.02em; line-height: 1.15; font-variant-numeric: tabular-nums }
+.price { margin: 0; font-size: 1.75rem; font-weight: 650; letter-spacing: -.02em; line-height: 1.15; font-variant-numeric: tabular-nums }
+p.alert { max-width: none }
 h1, .alert { overflow-wrap: anywhere }
 @media (max-width: 60rem) {
   .with-aside { grid-template-columns: minmax(0, 1fr) }
@@ -79,11 +85,11 @@ h1, .alert { overflow-wrap: anywhere }
 .partner-top { display: grid; grid-template-columns: auto minmax(0, 1fr) auto; gap: .5rem 1rem; align-items: start }
 .partner-top .about { display: grid; gap: .3rem }
 .rank { display: grid; place-items: center; min-width: 2rem; height: 2rem; border-radius: 1rem; background: var(--muted); font-weight: 650 }
-.partner.has-offer { border-color: var(--bulky); box-shadow: 0 0 0 1px var(--bulky) }
+.card.has-offer { border-color: var(--bulky); box-shadow: 0 0 0 1px var(--bulky) }
 .decision { display: flex; flex-wrap: wrap; align-items: center; justify-content: end; gap: .5rem }
-.decision p { flex: 1 1 14rem; margin: 0; white-space: normal }
-.workings { display: grid; gap: 1.25rem; padding-top: .5rem }
-.bill { width: 100%; font-variant-numeric: tabular-nums }
+.decision p { flex: 1 1 14rem; max-width: none; margin: 0; white-space: normal }
+.workings { display: grid; gap: .9rem; padding-top: .5rem }
+.bill { width: 100%; margin: 0; font-variant-numeric: tabular-nums }
 .bill :is(th, td):not(:first-child) { text-align: end; white-space: nowrap }
 .bill tbody th { color: inherit; font-weight: 400; white-space: normal; overflow-wrap: anywhere }
 .bill tfoot :is(th, td) { color: inherit; font-weight: 650 }
@@ -93,6 +99,7 @@ h1, .alert { overflow-wrap: anywhere }
 @media (max-width: 40rem) {
   .partner-top { grid-template-columns: auto minmax(0, 1fr) }
   .partner-top .amounts { grid-column: 2; text-align: start }
+  .decision p.status { flex-basis: 100% }
   .bill { font-size: .8rem }
   .bill :is(th, td) { padding-inline: .25rem }
 }
@@ -106,12 +113,13 @@ h1, .alert { overflow-wrap: anywhere }
 /* Updates */
 nav a:has(.count) { position: relative }
 .count { min-width: 1.25rem; padding-inline: .3rem; border-radius: 1rem; background: var(--bulky); color: #241703; font-size: .75rem; font-weight: 700; line-height: 1.25rem; text-align: center }
+@media (max-width: 40rem) { nav .count { position: absolute; top: 0; inset-inline-start: 55% } }
 .update a { color: inherit; text-decoration: none; overflow-wrap: anywhere }
 .update a:hover { text-decoration: underline }
 .update.unread a { font-weight: 600 }
 
 /* A visitor's page */
-.welcome { display: grid; grid-template-columns: minmax(0, 1fr) 23rem; gap: 2rem 3rem; align-items: start; max-width: 72rem; margin-inline: auto; padding: 2.5rem 1.5rem }
+.welcome { display: grid; grid-template-columns: minmax(0, 1fr) 23rem; grid-template-rows: auto auto 1fr; gap: 2rem 3rem; align-items: start; max-width: 72rem; margin-inline: auto; padding: 2.5rem 1.5rem }
 .welcome .sign-in { grid-area: 1 / 2 / 3; margin-top: 3rem }
 .welcome .example { grid-area: 2 / 1 / 4 }
 .welcome .steps { grid-area: 3 / 2 }
@@ -119,7 +127,6 @@ nav a:has(.count) { position: relative }
 .pitch h1 { margin-block: 1.5rem .75rem; font-size: clamp(1.9rem, 4vw, 2.75rem); line-height: 1.1 }
 .lead { color: var(--muted-foreground); font-size: 1.1rem }
 .example .title-row { flex-wrap: wrap; align-items: center }
-.example input.bulky { accent-color: var(--bulky) }
 .steps { display: grid; gap: 1rem; margin: 0; color: var(--muted-foreground) }
 .steps strong { display: block; color: var(--foreground) }
 @media (max-width: 60rem) {

@@ -68,7 +68,7 @@ test "partners are ranked by the money saved, and loads that don't fit are left 
     expect tab.is_visible("Mar 3 to Mar 9") and tab.is_visible("Mar 9")
 
     tab.click("My loads")
-    expect tab.is_visible("3 matches so far") and tab.is_visible("Save $799.60")
+    expect tab.is_visible("3 partners to choose from") and tab.is_visible("Save up to $799.60")
   })
 }
 

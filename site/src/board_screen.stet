@@ -40,7 +40,7 @@ view BoardCell(row: BoardRow, field: Text) {
   match field {
     "load.goods" => {
       "{row.load.goods} "
-      if row.is_held { <span class="badge success">"Paired"</span> }
+      if row.is_held { <span class="badge success paired">"Paired"</span> }
     }
     "seller" => "{row.seller}"
     "lane.origin" => <LaneLabel lane={row.lane}/>

@@ -2,7 +2,7 @@
 import icons { Icon }
 import router
 import ../../src/account
-import ../../src/loads { OwnLoad }
+import ../../src/loads { OwnLoad, Progress }
 import ./figures { dollars }
 import ./lanes { LaneLabel }
 import ./layout { Shell }
@@ -22,7 +22,8 @@ view HomeScreen() at "/" in Shell {
 }
 
 view MyLoads(loads: List<OwnLoad>) {
-  live current = loads.filter(load => not is_over(load))
+  live current =
+    loads.filter(load => not is_over(load)).sorted_by(load => load.progress is not :has_offer)
   live earlier = loads.filter(is_over)
 
   <title>"My loads"</title>
@@ -51,10 +52,16 @@ view MyLoads(loads: List<OwnLoad>) {
 
 fn is_over(load: OwnLoad) -> Bool { load.progress is :shipped(_) | :expired | :withdrawn }
 
+table saving_words(progress: Progress) -> Str {
+  :shipped(_) => "Saved"
+  :agreed     => "Saving"
+  else        => "Save up to"
+}
+
 view LoadCard(load: OwnLoad) {
   live cargo = load.details.cargo
 
-  <li class="card stack load-card">
+  <li class="card stack load-card" class.has-offer={load.progress is :has_offer}>
     <div class="title-row">
       <h3><a href="/loads/{load.id}">{load.details.goods}</a></h3>
       <KindBadge kind={load.route.tariff.kind(@cargo)}/>
@@ -68,11 +75,19 @@ view LoadCard(load: OwnLoad) {
       <div>
         <ProgressStatus progress={load.progress}/>
         if load.progress is :looking | :has_offer | :offered {
-          <small class="muted">"{load.partner_count.with_noun("match", "matches")} so far"</small>
+          <small class="muted">
+            if load.partner_count == 0 {
+              "None fits yet"
+            } else {
+              "{load.partner_count.with_noun("partner", "partners")} to choose from"
+            }
+          </small>
         }
       </div>
       <div class="amounts">
-        if load.saving is some(saving) { <strong class="success">"Save {dollars(saving)}"</strong> }
+        if load.saving is some(saving) {
+          <strong class="success">"{saving_words(load.progress)} {dollars(saving)}"</strong>
+        }
         <small class="muted">"{dollars(load.route.tariff.charge_alone(@cargo))} alone"</small>
       </div>
     </div>

@@ -18,7 +18,7 @@ pub view ProgressStatus(progress: Progress) {
   match progress {
     :looking => <span class="status primary">"Looking for a partner"</span>
     :has_offer => <span class="status warning">"An offer is waiting for you"</span>
-    :offered => <span class="status primary">"Waiting for a partner to accept"</span>
+    :offered => <span class="status primary">"Waiting for a partner"</span>
     :agreed => <span class="status success">"Waiting for the agent"</span>
     :shipped(number) => <span class="status success">"In shipment {number}"</span>
     :route_closed => <span class="status danger">"Route closed"</span>
@@ -43,7 +43,7 @@ pub view DaysLabel(days: Days) {
 pub view SoloQuote(tariff: Tariff, cargo: Cargo) {
   live kind = tariff.kind(cargo)
 
-  <div class="title-row"><h2>"Shipped alone"</h2><KindBadge kind={@kind}/></div>
+  <div class="title-row"><h2>"Its cost alone"</h2><KindBadge kind={@kind}/></div>
   <div>
     <p class="price alone">{dollars(tariff.charge_alone(cargo))}</p>
     <small class="muted working">

@@ -65,7 +65,6 @@ view Example() {
       <label>
         "{@pillow_cartons.with_noun("carton", "cartons")} of pillows"
         <input
-          class="bulky"
           type="range"
           aria-label="Cartons of pillows"
           min="1"
