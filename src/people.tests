@@ -35,6 +35,8 @@ test "an admin invites someone as an agent, demotes them, and disables them"
     office.click("Make ann@example.com seller")
     expect ann.send(Server.people.list()) fails e and e.kind is :forbidden
     office.click("Disable ann@example.com")
+    expect office.is_visible("Take ann out of the market?")
+    office.click("Go ahead")
     expect ann.send(Server.people.list()) fails e and e.kind is :signed_out
   })
 }
