@@ -87,7 +87,8 @@ test "a load that's in a shipment can't be changed or paired again" {
 
     kill()
     start([])
-    expect m.ann.send(Server.loads.one(m.pans)).saving == some(799.60)
+    shipped = m.ann.send(Server.loads.one(m.pans))
+    expect shipped.saving == some(799.60) and shipped.route.tariff == air.tariff
   })
 }
 

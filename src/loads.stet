@@ -63,10 +63,14 @@ fn shown(db: State, user: User, id: Str, load: Load, day: Date) -> OwnLoad {
     options.first()
   }
 
+  // A shipped load keeps the prices that it was confirmed at.
+  var route = RouteDetails(access.route(db, load.route_id))
+  if terms is some(priced) { route.tariff = priced.tariff }
+
   OwnLoad {
     id,
     details: details_of(db, user, id, load),
-    route: RouteDetails(access.route(db, load.route_id)),
+    route,
     progress: progress_of(db, id, load, day),
     partner_count: options.size,
     saving: terms.map(it => it.share_of(id).saving()),
