@@ -7,6 +7,7 @@ import server/store
 import ../share/calendar { today }
 import ./records { Load, PairKey, Pairing, Party, Pickup, Route, Shipment, Terms, Update, UserName }
 import ./roles { Role }
+import ./rules
 
 pub type State {
   // By user id. Show these to others, and not email addresses.
@@ -131,136 +132,49 @@ pub State is saved_state.Stored {
     // A new table won't compile until it's listed here.
     State {
       names,
-      routes,
-      loads,
-      pickups,
-      pairings,
-      shipments,
-      updates: _,
       last_read,
+      routes: _,
+      loads: _,
+      pickups: _,
+      pairings: _,
+      shipments: _,
+      updates: _,
       last_mailed: _,
     } = after
 
-    is_agent = tx.role >= Role.agent.rank()
+    (user_id, is_agent) = (copy tx.user_id, tx.role >= Role.agent.rank())
 
-    only_own_name = names.all_changes(before.names, (member_id, _, _) => member_id == tx.user_id)
-    tx.guard_rule("only an agent can set someone else's name", only_own_name or is_agent)
-
-    own_reading = last_read.all_changes(before.last_read, (id, _, _) => id == tx.user_id)
+    own_name = names.all_changes(before.names, (id, _, _) => id == user_id)
+    tx.guard_rule("only an agent can set someone else's name", own_name or is_agent)
+    own_reading = last_read.all_changes(before.last_read, (id, _, _) => id == user_id)
     tx.guard_rule("nobody marks someone else's updates as read", own_reading)
 
-    agents_set_routes =
-      routes.all_changes(before.routes, (_, _, route) => { is_agent and route is not none })
+    agents_set_routes = rules.agents_set_routes(before, after, is_agent)
     tx.guard_rule("only an agent can add or edit a route, and none is removed", agents_set_routes)
-
-    lanes_stay = routes.all_changes(before.routes, (id, was, route) => {
-      was?.lane == route?.lane or before.loads.count_by(it => it.route, id) == 0
-    })
-
+    lanes_stay = rules.lanes_stay(before, after)
     tx.guard_rule("a route that has loads keeps its places and its mode", lanes_stay)
 
-    own_loads = loads.all_changes(before.loads, (_, was, load) => {
-      may_change_load(tx.user_id, is_agent, was, load)
-    })
-
+    own_loads = rules.own_loads(before, after, user_id, is_agent)
     tx.guard_rule("only its seller posts or edits a load", own_loads)
-
-    own_pickups = pickups.all_changes(before.pickups, (id, _, pickup) => {
-      pickup?.owner == tx.user_id and loads.get(id)?.seller_id == tx.user_id
-    })
-
+    own_pickups = rules.own_pickups(before, after, user_id)
     tx.guard_rule("only its seller gives a load's pickup details", own_pickups)
 
-    own_acceptances = pairings.all_changes(before.pairings, (_, was, changed) => {
-      pairing = changed else return true
-      accepts_only_for(tx.user_id, was, pairing)
-    })
-
+    own_acceptances = rules.own_acceptances(before, after, user_id)
     tx.guard_rule("only its seller accepts terms for a load", own_acceptances)
-
-    rightly_billed = pairings.all_new_values(
-      before.pairings,
-      it => it.terms,
-      terms => {
-        terms.bill == terms.tariff.split(terms.heavy.cargo, terms.bulky.cargo)
-      },
-    )
+    rightly_billed = rules.rightly_billed(before, after)
     tx.guard_rule("a pair is billed by its sizes and its rate", rightly_billed)
 
-    all_agreed = shipments.all_changes(before.shipments, (_, _, added) => {
-      shipment = added else return true
-      is_agent and before.may_ship(shipment, today(tx.now))
-    })
-
+    all_agreed = rules.all_agreed(before, after, is_agent, today(tx.now))
     tx.guard_rule("an agent confirms only what both sellers accepted", all_agreed)
-
-    shipments_stay = shipments.all_old_rows(before.shipments, _ => false)
-      and loads.all_old_rows(before.loads, load => load.status is not :shipped(_))
+    shipments_stay = rules.shipments_stay(before, after)
     tx.guard_rule("a shipment and its loads never change", shipments_stay)
   }
 
   // This runs after every change too, and on all the rows when a new release starts.
   fn invariants(before: State, after: State, edit checks: saved_state.Checks) {
-    State { routes, loads, pairings, shipments, .. } = after
-
-    // It can be broken by a change to a pairing, to one of its loads or to its route.
-    figures_are_current = pairings.all_new_values(
-      before.pairings,
-      it => it.terms,
-      terms => after.fits(terms),
-    )
-      and loads.all_changes(
-        before.loads,
-        (id, _, _) => after.pairings_of(id).all(it => after.fits(it.terms)),
-      )
-      and routes.all_changes(
-        before.routes,
-        (id, _, _) => after.pairings_on(id).all(it => after.fits(it.terms)),
-      )
-    checks.guard_rule("no acceptance outlives the figures that it was made on", figures_are_current)
-
-    // A load has room for one number, so no two shipments can both pass this.
-    one_shipment_each = shipments.all_changes(before.shipments, (number, _, added) => {
-      shipment = added else return true
-      after.is_shipped_in(shipment.terms.heavy, number)
-        and after.is_shipped_in(shipment.terms.bulky, number)
-    })
-
+    are_current = rules.figures_are_current(before, after)
+    checks.guard_rule("no acceptance outlives the figures that it was made on", are_current)
+    one_shipment_each = rules.one_shipment_each(before, after)
     checks.guard_rule("a load joins only one shipment", one_shipment_each)
   }
-}
-
-// `was` is none for a new load. An agent can only change an open load's status.
-fn may_change_load(user_id: Str, is_agent: Bool, was: Load?, changed: Load?) -> Bool {
-  load = changed else return false
-  previous = was else return load.seller_id == user_id and not is_agent and load.status is :open
-  if previous.status is not :open or load.seller_id != previous.seller_id { return false }
-  if is_agent {
-    load == Load { ..previous, status: load.status }
-  } else {
-    load.seller_id == user_id
-  }
-}
-
-// Each acceptance is this user's own, or was there already, on the same terms.
-fn accepts_only_for(user_id: Str, was: Pairing?, pairing: Pairing) -> Bool {
-  terms = pairing.terms
-  has_same_terms = was?.terms == terms
-  heavy_may = terms.heavy.seller_id == user_id or (has_same_terms and was?.heavy_accepted == true)
-  bulky_may = terms.bulky.seller_id == user_id or (has_same_terms and was?.bulky_accepted == true)
-  (heavy_may or not pairing.heavy_accepted) and (bulky_may or not pairing.bulky_accepted)
-}
-
-// Both sellers have accepted exactly these terms, they still fit, and the day hasn't passed.
-fn State.may_ship(self, shipment: Shipment, day: Date) -> Bool {
-  pairing = @pairings.get(shipment.terms.key()) else return false
-  pairing.heavy_accepted
-    and pairing.bulky_accepted
-    and pairing.terms == shipment.terms
-    and @fits(shipment.terms)
-    and day <= shipment.departs
-}
-
-fn State.is_shipped_in(self, party: Party, number: Int) -> Bool {
-  @loads.get(party.load_id)?.status == some(:shipped(number))
 }

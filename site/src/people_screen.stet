@@ -51,7 +51,12 @@ view InviteForm(is_admin: Bool) {
 // Disabling a seller or making them an agent withdraws their loads, which can't be undone.
 fn may_go_ahead(person: Person) -> Bool {
   if person.role is not :seller or person.is_disabled or person.is_invited { return true }
-  await dialog.confirm("Take {person.name} out of the market?", detail: "This withdraws their unshipped loads for good, and cancels their acceptances.", accept: "Go ahead", is_destructive: true)
+  await dialog.confirm(
+    "Take {person.name} out of the market?",
+    detail: "This withdraws their unshipped loads for good, and cancels their acceptances.",
+    accept: "Go ahead",
+    is_destructive: true,
+  )
 }
 
 view PersonRow(person: Person, is_admin: Bool) {
@@ -78,7 +83,11 @@ view PersonRow(person: Person, is_admin: Bool) {
       <button
         class="ghost small"
         aria-label="{verb} {person.email}"
-        on.click={if await may_go_ahead(person) { await Server.people.set_disabled(person.id, not person.is_disabled) }}
+        on.click={
+          if await may_go_ahead(person) {
+            await Server.people.set_disabled(person.id, not person.is_disabled)
+          }
+        }
       >
         {verb}
       </button>

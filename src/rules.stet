@@ -1,0 +1,116 @@
+// What each rule in state.stet means. Most compare the State before a change with the one after.
+import time { Date }
+import ./records { Load, Pairing, Party, Shipment }
+import ./state { State }
+
+// ## Routes
+
+pub fn agents_set_routes(before: State, after: State, is_agent: Bool) -> Bool {
+  after.routes.all_changes(before.routes, (_, _, route) => is_agent and route is not none)
+}
+
+pub fn lanes_stay(before: State, after: State) -> Bool {
+  after.routes.all_changes(before.routes, (id, was, route) => {
+    was is none or was?.lane == route?.lane or before.loads.count_by(it => it.route, id) == 0
+  })
+}
+
+// ## Loads
+
+pub fn own_loads(before: State, after: State, user_id: Str, is_agent: Bool) -> Bool {
+  after.loads.all_changes(
+    before.loads,
+    (_, was, load) => may_change_load(user_id, is_agent, was, load),
+  )
+}
+
+// `was` is none for a new load. An agent can only change an open load's status.
+fn may_change_load(user_id: Str, is_agent: Bool, was: Load?, changed: Load?) -> Bool {
+  load = changed else return false
+  previous = was else return load.seller_id == user_id and not is_agent and load.status is :open
+  if previous.status is not :open or load.seller_id != previous.seller_id { return false }
+  if is_agent {
+    load == Load { ..previous, status: load.status }
+  } else {
+    load.seller_id == user_id
+  }
+}
+
+pub fn own_pickups(before: State, after: State, user_id: Str) -> Bool {
+  after.pickups.all_changes(before.pickups, (id, _, pickup) => {
+    pickup?.owner == user_id and after.loads.get(id)?.seller_id == user_id
+  })
+}
+
+// ## Acceptances
+
+pub fn own_acceptances(before: State, after: State, user_id: Str) -> Bool {
+  after.pairings.all_changes(before.pairings, (_, was, changed) => {
+    pairing = changed else return true
+    accepts_only_for(user_id, was, pairing)
+  })
+}
+
+// Each acceptance is this user's own, or was there already, on the same terms.
+fn accepts_only_for(user_id: Str, was: Pairing?, pairing: Pairing) -> Bool {
+  terms = pairing.terms
+  has_same_terms = was?.terms == terms
+  heavy_may = terms.heavy.seller_id == user_id or (has_same_terms and was?.heavy_accepted == true)
+  bulky_may = terms.bulky.seller_id == user_id or (has_same_terms and was?.bulky_accepted == true)
+  (heavy_may or not pairing.heavy_accepted) and (bulky_may or not pairing.bulky_accepted)
+}
+
+pub fn rightly_billed(before: State, after: State) -> Bool {
+  after.pairings.all_new_values(
+    before.pairings,
+    it => it.terms,
+    terms => {
+      terms.bill == terms.tariff.split(terms.heavy.cargo, terms.bulky.cargo)
+    },
+  )
+}
+
+// A change to a pairing could break this, and so could one to its loads or its route.
+pub fn figures_are_current(before: State, after: State) -> Bool {
+  after.pairings.all_new_values(before.pairings, it => it.terms, terms => after.fits(terms))
+    and after.loads.all_changes(before.loads, (id, _, _) => all_fit(after, after.pairings_of(id)))
+    and after.routes.all_changes(before.routes, (id, _, _) => all_fit(after, after.pairings_on(id)))
+}
+
+fn all_fit(db: State, pairings: [Pairing]) -> Bool { pairings.all(it => db.fits(it.terms)) }
+
+// ## Shipments
+
+pub fn all_agreed(before: State, after: State, is_agent: Bool, day: Date) -> Bool {
+  after.shipments.all_changes(before.shipments, (_, _, added) => {
+    shipment = added else return true
+    is_agent and may_ship(before, shipment, day)
+  })
+}
+
+// Both sellers have accepted exactly these terms, they still fit, and the day hasn't passed.
+fn may_ship(db: State, shipment: Shipment, day: Date) -> Bool {
+  pairing = db.pairings.get(shipment.terms.key()) else return false
+  pairing.heavy_accepted
+    and pairing.bulky_accepted
+    and pairing.terms == shipment.terms
+    and db.fits(shipment.terms)
+    and day <= shipment.departs
+}
+
+pub fn shipments_stay(before: State, after: State) -> Bool {
+  after.shipments.all_old_rows(before.shipments, _ => false)
+    and after.loads.all_old_rows(before.loads, load => load.status is not :shipped(_))
+}
+
+// A load has room for one number, and keeps it, so no two shipments can both pass this.
+pub fn one_shipment_each(before: State, after: State) -> Bool {
+  after.shipments.all_changes(before.shipments, (number, _, added) => {
+    terms = added?.terms else return true
+    is_shipped_in(after, terms.heavy, number) and is_shipped_in(after, terms.bulky, number)
+  })
+}
+
+fn is_shipped_in(db: State, party: Party, number: Int) -> Bool {
+  db.loads.get(party.load_id)?.status == some(:shipped(number))
+}
