@@ -80,7 +80,7 @@ export mutation turn_down(
 
 // The pairing that the agent saw, if it still stands.
 fn agreement(db: State, seen: Seen<Quote>) -> Pairing {
-  if db.pairings.get(seen.value.key()) is some(saved) and saved.is_agreed() {
+  if db.pairing(seen.value.key()) is some(saved) and saved.is_agreed() and db.fits(saved.terms) {
     seen.check_unchanged(
       quote_for(db, saved.terms),
       message: "This pair has changed since you saw it. Check it again first.",

@@ -9,7 +9,7 @@ import ./access
 import ./matching
 import ./pairing
 import ./rates { RouteDetails }
-import ./records { Goods, Load, Note, Pickup }
+import ./records { Goods, Load, Note, PairKey, Pickup }
 import ./state { State }
 
 pub data LoadDetails { goods: Goods, route_id: Text, cargo: Cargo, days: Days, pickup: Note = "" }
@@ -89,7 +89,8 @@ export query one(user: User, db: State, now: Now, id: Text) -> OwnLoad {
 export mutation add(user: User, edit db: State, edit tx: Tx, details: LoadDetails) -> Text {
   access.require_seller(user)
   id = tx.new_id()
-  save(edit db, edit tx, id, details)
+  db.loads.insert(id, checked_load(db, tx, details))
+  db.pickups.insert(id, Private(tx.user_id, Pickup { details: details.pickup }))
   id
 }
 
@@ -100,11 +101,20 @@ export mutation update(
   id: Text,
   change: Edit<LoadDetails>,
 ) -> LoadDetails {
+  // Whoever made it, no acceptance is left that gives this load any size but its new one.
+  claim every key: PairKey {
+    if succeeds and db.pairings.row(key) is some(left) {
+      (left.terms.heavy.load_id != id or left.terms.heavy.cargo == result.cargo)
+        and (left.terms.bulky.load_id != id or left.terms.bulky.cargo == result.cargo)
+    }
+  }
+
   access.require_seller(user)
   saved = access.own_load(db, user, id)
   require_open(saved)
   details = change.over(details_of(db, user, id, saved))
-  save(edit db, edit tx, id, details)
+  db.loads.put(id, checked_load(db, tx, details))
+  db.pickups.put(id, Private(tx.user_id, Pickup { details: details.pickup }))
   what = if details.cargo != saved.cargo {
     "size"
   } else if details.route_id != saved.route_id {
@@ -160,15 +170,14 @@ pub fn require_open(load: Load) {
   }
 }
 
-fn save(edit db: State, edit tx: Tx, id: Str, details: LoadDetails) {
-  LoadDetails { goods, route_id, cargo, days, pickup } = details
+fn checked_load(db: State, tx: Tx, details: LoadDetails) -> Load {
+  LoadDetails { goods, route_id, cargo, days, .. } = details
   if not access.route(db, route_id).is_open {
     fail calls.invalid("That route is closed. Choose another.", field: "route_id")
   }
 
   check_days(days, today(tx.now))
-  db.loads.put(id, Load { seller_id: tx.user_id, goods, route_id, cargo, days })
-  db.pickups.put(id, Private(tx.user_id, Pickup { details: pickup }))
+  Load { seller_id: tx.user_id, goods, route_id, cargo, days }
 }
 
 // The first day may have passed, as it has whenever a load is edited partway through its days.

@@ -59,7 +59,7 @@ pub fn terms_between(
     terms_for(other_id, other, id, load, route, day)
   }
 
-  terms = db.pairings.get(fresh.key())?.terms else fresh
+  terms = db.pairing(fresh.key())?.terms else fresh
   if terms.days.last < day { none } else { terms }
 }
 

@@ -13,10 +13,11 @@ const max_updates_kept = 100
 // Offers can come and go as fast as someone clicks, so mail about a load's offers is spaced out.
 const offer_mail_gap = 1h
 
-// The seller of `load_id` has just accepted.
-pub fn accepted(edit db: State, edit tx: Tx, pairing: Pairing, load_id: Str) {
-  partner = pairing.terms.partner_of(load_id)
-  (theirs, yours) = (quoted(db, pairing.terms.party(load_id)), quoted(db, partner))
+// The seller who is making this change has just accepted.
+pub fn accepted(edit db: State, edit tx: Tx, pairing: Pairing) {
+  Terms { heavy, bulky, .. } = pairing.terms
+  (own, partner) = if heavy.seller_id == tx.user_id { (heavy, bulky) } else { (bulky, heavy) }
+  (theirs, yours) = (quoted(db, own), quoted(db, partner))
   pair = "“{theirs.goods}” with your “{yours.goods}”"
   if pairing.is_agreed() {
     text = "{theirs.seller} agreed to ship {pair}. The agent confirms next."

@@ -4,18 +4,17 @@ import ./news
 import ./records { PairKey, Pairing, Terms }
 import ./state { State }
 
-pub fn accept(edit db: State, edit tx: Tx, terms: Terms, load_id: Str) {
-  var pairing = db.pairings.get(terms.key()) else Pairing { terms }
-  if pairing.is_accepted_for(load_id) { return }
-  if load_id == terms.heavy.load_id {
-    pairing.heavy_accepted = true
-  } else {
-    pairing.bulky_accepted = true
-  }
+// Accepts for the seller who is making this change.
+pub fn accept(edit db: State, edit tx: Tx, terms: Terms) {
+  var pairing = db.pairing(terms.key()) else Pairing { terms }
+  before = copy pairing
+  if pairing.terms.heavy.seller_id == tx.user_id { pairing.heavy_accepted = true }
+  if pairing.terms.bulky.seller_id == tx.user_id { pairing.bulky_accepted = true }
+  if pairing == before { return }
 
   db.pairings.put(terms.key(), pairing)
   if pairing.is_agreed() { close_other_offers(edit db, edit tx, terms) }
-  news.accepted(edit db, edit tx, pairing, load_id)
+  news.accepted(edit db, edit tx, pairing)
 }
 
 // Once both sellers have accepted, their loads are held for the agent.
@@ -34,16 +33,64 @@ pub fn cancel(edit db: State, edit tx: Tx, pairing: Pairing, reason: Str) {
 
 // Call this after any change to a load.
 pub fn cancel_outdated_for_load(edit db: State, edit tx: Tx, load_id: Str, reason: Str) {
-  for pairing in db.pairings_of(load_id) {
-    if not db.fits(pairing.terms) { cancel(edit db, edit tx, pairing, reason) }
+  // No acceptance is left on figures that this load no longer has.
+  claim every key: PairKey {
+    if db.pairings.row(key) is some(left)
+        and (left.terms.heavy.load_id == load_id or left.terms.bulky.load_id == load_id) {
+      db.fits(left.terms)
+    }
   }
+
+  cancel_outdated(edit db, edit tx, db.pairings.all_with_key(it => it.load, load_id).keys(), reason)
 }
 
 // Call this after any change to a route.
 pub fn cancel_outdated_on_route(edit db: State, edit tx: Tx, route_id: Str, reason: Str) {
-  for pairing in db.pairings_on(route_id) {
-    if not db.fits(pairing.terms) { cancel(edit db, edit tx, pairing, reason) }
+  claim every key: PairKey {
+    if db.pairings.row(key) is some(left) and left.terms.route_id == route_id {
+      db.fits(left.terms)
+    }
   }
+
+  cancel_outdated(
+    edit db,
+    edit tx,
+    db.pairings.all_with_key(it => it.route, route_id).keys(),
+    reason,
+  )
+}
+
+fn cancel_outdated(edit db: State, edit tx: Tx, keys: [PairKey], reason: Str) {
+  claim has_only_lost_pairings(old db, db)
+  claim every key in keys { is_gone_or_fits(db, key) }
+
+  for done, key in keys {
+    invariant has_only_lost_pairings(old db, db)
+    invariant every i in 0..done { is_gone_or_fits(db, keys[i]) }
+
+    if db.pairing(key) is some(pairing) and not db.fits(pairing.terms) {
+      cancel(edit db, edit tx, pairing, reason)
+    }
+  }
+}
+
+spec fn has_only_lost_pairings(before: State, after: State) -> Bool {
+  identical(
+    State {
+      ..before,
+      pairings: after.pairings,
+      updates: after.updates,
+      last_mailed: after.last_mailed,
+    },
+    after,
+  )
+    and every key: PairKey {
+      after.pairings.row(key) is none or after.pairings.row(key) == before.pairings.row(key)
+    }
+}
+
+spec fn is_gone_or_fits(db: State, key: PairKey) -> Bool {
+  if db.pairings.row(key) is some(left) { db.fits(left.terms) } else { true }
 }
 
 // The server runs this when a pairing's last day ends, which frees a load that has days left.

@@ -1,5 +1,6 @@
 // The partners that a seller can choose from for a load, and accepting or declining one.
 import calls { Seen }
+import time { Date }
 import server/backend { Now, Tx, User }
 import ../share/calendar { Days, today }
 import ../share/freight { Cargo, Money, Share }
@@ -74,15 +75,25 @@ export mutation accept(user: User, edit db: State, edit tx: Tx, load_id: Text, s
   access.require_seller(user)
   load = access.own_load(db, user, load_id)
   loads.require_open(load)
-  if db.agreement_for(load_id) is some(agreed) and agreed.terms.key() != seen.value.key() {
-    fail calls.invalid("You've already agreed on another partner for this load.")
+  if db.agreement_for(load_id) is some(agreed) {
+    if agreed.terms.key() != seen.value.key() {
+      fail calls.invalid("You've already agreed on another partner for this load.")
+    }
+
+    return seen.check_unchanged(quote_for(db, agreed.terms), message: has_changed)
   }
 
-  terms = matching.options(db, load_id, load, today(tx.now))
-      .first_where(it => it.key() == seen.value.key())
+  terms = offered_terms(db, load_id, load, seen.value, today(tx.now))
     else fail calls.invalid("That partner is no longer available for this load.")
   seen.check_unchanged(quote_for(db, terms), message: has_changed)
-  pairing.accept(edit db, edit tx, terms, load_id)
+  pairing.accept(edit db, edit tx, terms)
+}
+
+// What's on offer now for the pair in `quote`, if this load is one of them.
+fn offered_terms(db: State, load_id: Str, load: Load, quote: Quote, day: Date) -> Terms? {
+  if load_id != quote.heavy.id and load_id != quote.bulky.id { return none }
+  partner_id = if load_id == quote.heavy.id { quote.bulky.id } else { quote.heavy.id }
+  matching.terms_between(db, load_id, load, partner_id, try db.loads.get(partner_id), day)
 }
 
 // Declines a partner's offer, takes back the seller's own, or backs out after both have accepted.

@@ -62,11 +62,7 @@ pub data Terms {
   bill: Bill,
 } where heavy.load_id != bulky.load_id and heavy.seller_id != bulky.seller_id
 
-// These three take the id of one of the pair's loads.
-pub fn Terms.party(self, load_id: Str) -> Party {
-  if @heavy.load_id == load_id { @heavy } else { @bulky }
-}
-
+// These two take the id of one of the pair's loads.
 pub fn Terms.partner_of(self, load_id: Str) -> Party {
   if @heavy.load_id == load_id { @bulky } else { @heavy }
 }

@@ -79,6 +79,13 @@ pub ShipmentIndexes is store.Indexes<Int, Shipment> {
   }
 }
 
+// A proof starts from any rows at all, so this tests what no change would get wrong.
+pub fn State.pairing(self, key: PairKey) -> Pairing? {
+  saved = try @pairings.get(key)
+  if saved.terms.key() != key { panic("a pairing is saved under its loads' ids") }
+  saved
+}
+
 pub fn State.pairings_of(self, load_id: Str) -> List<Pairing> {
   @pairings.all_with_key(it => it.load, load_id).values()
 }
@@ -94,6 +101,13 @@ pub fn State.agreement_for(self, load_id: Str) -> Pairing? {
 
 // Whether both loads and their route are still as these terms describe them.
 pub fn State.fits(self, terms: Terms) -> Bool {
+  // The rules and the code both call this, so only this claim would notice a slip in it.
+  claim if result {
+    @routes.row(terms.route_id)?.tariff == terms.tariff
+      and @loads.row(terms.heavy.load_id)?.cargo == terms.heavy.cargo
+      and @loads.row(terms.bulky.load_id)?.cargo == terms.bulky.cargo
+  }
+
   route = @routes.get(terms.route_id) else return false
   route.is_open
     and route.tariff == terms.tariff
@@ -150,7 +164,9 @@ pub State is saved_state.Stored {
     tx.guard_rule("nobody marks someone else's updates as read", own_reading)
 
     agents_set_routes = rules.agents_set_routes(before, after, is_agent)
-    tx.guard_rule("only an agent can add or edit a route, and none is removed", agents_set_routes)
+    kept_agents_set_routes =
+      tx.keeps_rule("only an agent can add or edit a route, and none is removed", agents_set_routes)
+    proved require kept_agents_set_routes
     lanes_stay = rules.lanes_stay(before, after)
     tx.guard_rule("a route that has loads keeps its places and its mode", lanes_stay)
 
@@ -160,14 +176,20 @@ pub State is saved_state.Stored {
     tx.guard_rule("only its seller gives a load's pickup details", own_pickups)
 
     own_acceptances = rules.own_acceptances(before, after, user_id)
-    tx.guard_rule("only its seller accepts terms for a load", own_acceptances)
+    kept_own_acceptances =
+      tx.keeps_rule("only its seller accepts terms for a load", own_acceptances)
+    proved require kept_own_acceptances
     rightly_billed = rules.rightly_billed(before, after)
-    tx.guard_rule("a pair is billed by its sizes and its rate", rightly_billed)
+    kept_rightly_billed =
+      tx.keeps_rule("a pair is billed by its sizes and its rate", rightly_billed)
+    proved require kept_rightly_billed
 
     all_agreed = rules.all_agreed(before, after, is_agent, today(tx.now))
-    tx.guard_rule("an agent confirms only what both sellers accepted", all_agreed)
+    kept_all_agreed = tx.keeps_rule("an agent confirms only what both sellers accepted", all_agreed)
+    proved require kept_all_agreed
     shipments_stay = rules.shipments_stay(before, after)
-    tx.guard_rule("a shipment and its loads never change", shipments_stay)
+    kept_shipments_stay = tx.keeps_rule("a shipment and its loads never change", shipments_stay)
+    proved require kept_shipments_stay
   }
 
   // This runs after every change too, and on all the rows when a new release starts.
@@ -175,6 +197,7 @@ pub State is saved_state.Stored {
     are_current = rules.figures_are_current(before, after)
     checks.guard_rule("no acceptance outlives the figures that it was made on", are_current)
     one_shipment_each = rules.one_shipment_each(before, after)
-    checks.guard_rule("a load joins only one shipment", one_shipment_each)
+    kept_one_shipment_each = checks.keeps_rule("a load joins only one shipment", one_shipment_each)
+    proved require kept_one_shipment_each
   }
 }
