@@ -1,14 +1,15 @@
-import calls { Edit }
+import calls { Edit, Seen }
 import server/access_test { Customer }
 import server/scenarios { anonymous }
 import server/two_worlds
 import ./account { joined, signed_in }
 import ./desk { confirming }
-import ./loads { LoadDetails, pans, pillows, post }
+import ./loads { LoadDetails, march, pans, pillows, post }
 import ./main { play }
 import ./partners { Market, accept_partner, open_market }
 import ./people { invited }
 import ./rates { air }
+import ./shipments
 
 // This fails if a user can see or change what's another's, or use what's only for staff. It finds
 // each export by itself. What the app is meant to share is listed here.
@@ -32,7 +33,7 @@ test "each route keeps users apart" with scenarios {
 
 // The test above lets a `:shared` route send anything. This one plays a scene twice, changing only
 // a secret, and fails if any route then sends an outsider something different.
-test "only staff can tell what a member's email address is" with scenarios {
+test "only agents can tell what a seller's email address is" with scenarios {
   set_time_limit(5m)
   two_worlds.run(play, worlds => {
     (admin, (bo, _)) = (signed_in("admin"), invited("bo"))
@@ -63,6 +64,22 @@ test "a partner can't tell what a load's pickup details are" with scenarios {
         pickup: "Gate 7",
       }))),
     )
+  })
+}
+
+test "a third seller can't tell when a shipment leaves, or what the agent wrote" with scenarios {
+  set_time_limit(5m)
+  two_worlds.run(play, worlds => {
+    (m, cy) = (open_market(), joined("cy"))
+    _ = post(cy, m.route, "Foam", pillows)
+    seen = Seen.of(m.agree())
+    _ = worlds.secretly_either(
+      owner: m.agent,
+      outsiders: [copy cy, anonymous()],
+      () => m.agent.post_call(Server.desk.confirm(seen, march(5), "Dock 2")),
+      () => m.agent.post_call(Server.desk.confirm(seen, march(6), "Gate 9")),
+    )
+    expect cy.send(Server.shipments.one(1001)) fails e and e.kind is :not_found
   })
 }
 

@@ -263,6 +263,20 @@ test "an acceptance that's overtaken by an edit is refused, and the new price is
   })
 }
 
+test "Accept is stopped once if the price changed while the tab was hidden" with test_tabs {
+  play(() => {
+    m = open_market()
+    tab = m.ann.open_tab("/loads/{m.pans}")
+    tab.hide()
+    change_load(m.bo, m.pillows, load => load.cargo = lampshades)
+    tab.show()
+    tab.click("Accept Pillows")
+    expect tab.has_text(css("body"), "changed since") and m.accepted_by() is :nobody
+    tab.click("Accept Pillows")
+    expect tab.is_visible("Save $234.00") and m.accepted_by() is :you
+  })
+}
+
 test "an acceptance is saved whatever the network does" with test_tabs {
   play(() => {
     m = open_market()
