@@ -1,6 +1,6 @@
 import calls { Edit, Seen }
 import server/access_test { Customer }
-import server/scenarios { anonymous }
+import server/scenarios { TestClient, anonymous }
 import server/two_worlds
 import ./account { joined, signed_in }
 import ./desk { confirming }
@@ -8,8 +8,10 @@ import ./loads { LoadDetails, march, pans, pillows, post }
 import ./main { play }
 import ./partners { Market, accept_partner, open_market }
 import ./people { invited }
+import ./quotes { Quote }
 import ./rates { air }
 import ./shipments
+import ./reset
 
 // This fails if a user can see or change what's another's, or use what's only for staff. It finds
 // each export by itself. What the app is meant to share is listed here.
@@ -36,13 +38,15 @@ test "each route keeps users apart" with scenarios {
 test "only agents can tell what a seller's email address is" with scenarios {
   set_time_limit(5m)
   two_worlds.run(play, worlds => {
-    (admin, (bo, _)) = (signed_in("admin"), invited("bo"))
+    m = open_market()
+    (admin, quote) = (copy m.agent, m.agree())
     _ = worlds.secretly_either(
       owner: admin,
-      outsiders: [bo, anonymous()],
-      () => admin.post_call(Server.people.invite("Ann", "ann@example.com", :seller)),
-      () => admin.post_call(Server.people.invite("Ann", "amy@example.com", :seller)),
+      outsiders: [copy m.bo, anonymous()],
+      () => admin.post_call(Server.people.invite("Cy", "cy@example.com", :seller)),
+      () => admin.post_call(Server.people.invite("Cy", "di@example.com", :seller)),
     )
+    try_decisions(m.bo, m.pillows, quote)
   })
 }
 
@@ -51,7 +55,7 @@ test "a partner can't tell what a load's pickup details are" with scenarios {
   two_worlds.run(play, worlds => {
     m = open_market()
     saved = m.ann.send(Server.loads.one(m.pans)).details
-    accept_partner(m.bo, m.pillows, m.pans)
+    quote = m.agree()
     _ = worlds.secretly_either(
       owner: m.ann,
       outsiders: [copy m.bo, anonymous()],
@@ -64,6 +68,7 @@ test "a partner can't tell what a load's pickup details are" with scenarios {
         pickup: "Gate 7",
       }))),
     )
+    try_decisions(m.bo, m.pillows, quote)
   })
 }
 
@@ -71,7 +76,7 @@ test "a third seller can't tell when a shipment leaves, or what the agent wrote"
   set_time_limit(5m)
   two_worlds.run(play, worlds => {
     (m, cy) = (open_market(), joined("cy"))
-    _ = post(cy, m.route, "Foam", pillows)
+    foam = post(cy, m.route, "Foam", pillows)
     seen = Seen.of(m.agree())
     _ = worlds.secretly_either(
       owner: m.agent,
@@ -80,7 +85,18 @@ test "a third seller can't tell when a shipment leaves, or what the agent wrote"
       () => m.agent.post_call(Server.desk.confirm(seen, march(6), "Gate 9")),
     )
     expect cy.send(Server.shipments.one(1001)) fails e and e.kind is :not_found
+    try_decisions(cy, foam, seen.value)
   })
+}
+
+// two_worlds can't make up arguments for these by itself.
+fn try_decisions(seller: TestClient, load_id: Str, quote: Quote) {
+  for outsider in [copy seller, anonymous()] {
+    _ = outsider.post_call(confirming(quote))
+    _ = outsider.post_call(Server.desk.turn_down(Seen.of(quote), "No."))
+    _ = outsider.post_call(Server.partners.decline(load_id, Seen.of(quote)))
+    _ = outsider.post_call(Server.reset.set_password("a-guess", "a-password"))
+  }
 }
 
 // List what a lower role may use after `except`, so that a route that's added later is refused too.
@@ -96,22 +112,7 @@ fn set_up_users(name: Str) -> Customer {
   expect signed_out.post("/_calls/sign_out", "").status() == 204
   ((clerk, _), (leaver, leaver_id)) =
     (invited("clerk-{name}", :agent), invited("left-{name}", :agent))
-  route = admin.send(Server.rates.add(air))
-  pans_id = post(user, route, "{name}'s pans", pans)
-  pal = joined("pal-{name}")
-  accept_partner(user, pans_id, post(pal, route, "Pillows", pillows))
-  _ = admin.send(
-    confirming(
-      Market {
-        agent: admin,
-        ann: user,
-        bo: pal,
-        route,
-        pans: post(user, route, "{name}'s woks", pans),
-        pillows: post(pal, route, "Foam", pillows),
-      }.agree()
-    )
-  )
+  add_freight(name, user, admin)
   Customer {
     people: [user],
     staff: [copy admin, copy clerk],  // They may see every user's data.
@@ -122,4 +123,14 @@ fn set_up_users(name: Str) -> Customer {
     refused: [(signed_out, "/_calls/account/my_name"), (clerk, only_for_admins)],
     leavers: [(leaver, admin.new_call(Server.people.set_disabled(leaver_id, true)))],
   }
+}
+
+// Gives a seller a shipment, and a load for which they've accepted a partner.
+fn add_freight(name: Str, seller: TestClient, agent: TestClient) {
+  (route, pal) = (agent.send(Server.rates.add(air)), joined("pal-{name}"))
+  (woks, foam) = (post(seller, route, "{name}'s woks", pans), post(pal, route, "Foam", pillows))
+  market = Market { agent, ann: seller, bo: pal, route, pans: woks, pillows: foam }
+  _ = agent.send(confirming(market.agree()))
+  pans_id = post(seller, route, "{name}'s pans", pans)
+  accept_partner(seller, pans_id, post(pal, route, "Pillows", pillows))
 }
