@@ -106,6 +106,8 @@ pub fn State.fits(self, terms: Terms) -> Bool {
     @routes.row(terms.route_id)?.tariff == terms.tariff
       and @loads.row(terms.heavy.load_id)?.cargo == terms.heavy.cargo
       and @loads.row(terms.bulky.load_id)?.cargo == terms.bulky.cargo
+      and @loads.row(terms.heavy.load_id)?.seller_id == terms.heavy.seller_id
+      and @loads.row(terms.bulky.load_id)?.seller_id == terms.bulky.seller_id
   }
 
   route = @routes.get(terms.route_id) else return false
