@@ -45,6 +45,8 @@ dialog > h2:has(+ form), .card dialog > h2:has(+ form) { margin-bottom: 1rem; fo
 .load-card h3 a::after { content: ""; position: absolute; inset: 0 }
 .outlook > div, .amounts { display: grid; align-content: start; gap: .1rem }
 .amounts { text-align: end; font-variant-numeric: tabular-nums }
+.outlook .status { white-space: normal }
+.outlook .amounts { white-space: nowrap }
 .outlook { display: flex; justify-content: space-between; gap: 1rem; margin-top: auto; padding-top: .75rem; border-top: 1px solid var(--border) }
 .title-row { display: flex; align-items: start; justify-content: space-between; gap: .75rem }
 .title-row .badge { flex: none }

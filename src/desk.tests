@@ -142,6 +142,7 @@ test "an agent sees a pair arrive at the desk, and confirms it" with test_tabs {
     expect tab.texts(css(".party.bulky .note")) == ["Pickup: Gate 7"]
 
     tab.click("Confirm Pans and Pillows")
+    expect tab.has_text(css("dialog"), "will be billed as one, for $2,404.80.")
     expect tab.value("Leaves on") == "2027-03-03"
     tab.type("Leaves on", "2027-03-06")
     tab.type("Instructions for both sellers", "Ready by noon.")
@@ -151,6 +152,18 @@ test "an agent sees a pair arrive at the desk, and confirms it" with test_tabs {
     expect tab.count(css(".request")) == 0 and m.agent.send(Server.shipments.list()).size == 1
     statement = m.ann.send(Server.shipments.one(1001))
     expect statement.departs == march(6) and statement.instructions == "Ready by noon."
+  })
+}
+
+test "the desk has the most urgent pair first" with test_tabs {
+  play(() => {
+    m = open_market()
+    _ = m.agree()
+    woks = post(m.ann, m.route, "Woks", loads.pans, loads.from_to(1, 4))
+    _ = Market { ..m, pans: woks, pillows: post(m.bo, m.route, "Shades", lampshades) }.agree()
+    tab = m.agent.open_tab("/desk")
+    expect tab.texts(css(".party h3")) == ["Woks", "Shades", "Pans", "Pillows"]
+    expect tab.texts(css(".request .price")) == ["$2,200.00", "$2,404.80"]
   })
 }
 

@@ -86,6 +86,7 @@ test "the bill and its drawing show how a saving is worked out" with test_tabs {
     expect tab.texts(css(".workings dt"))
       == ["Billed if shipped apart", "Actual weight together", "Volume weight together (billed)"]
     expect tab.texts(css(".workings dd:not(.bar)")) == ["1,001 kg", "580 kg", "601.2 kg"]
+    expect tab.is_visible("Billed as one: 601.2 kg at $4.00 per kg, with 1 m³ counted as 167 kg.")
     expect bar_widths(tab, ".workings") == [[50, 50], [50, 8], [10, 50, 40]]
   })
 }

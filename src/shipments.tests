@@ -38,6 +38,15 @@ test "a seller's list has their own shares, and an agent's has the whole charges
   })
 }
 
+test "shipped loads move down a seller's first screen, with what each saved" with test_tabs {
+  play(() => {
+    tab = two_shipments().ann.open_tab("/")
+    expect tab.texts(css(".earlier .status")) == ["In shipment 1002", "In shipment 1001"]
+    expect tab.texts(css(".earlier strong")) == ["Saved $234.00", "Saved $799.60"]
+    expect tab.count(css(".current li")) == 0
+  })
+}
+
 test "a statement has the dates and the reader's share, but not a partner's pickup" with test_tabs {
   play(() => {
     m = two_shipments()
