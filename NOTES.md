@@ -5,6 +5,7 @@ The brief is silent on these. Each says what the app does for now.
 - **Can a confirmed shipment be canceled or weighed again?** No. It's final, so that no load is ever in a second one. A correction has to be settled outside the app.
 - **Is there a minimum charge, or are weights rounded up to whole kilograms?** Neither. The billed weight is exact, and the charge is rounded up to a cent.
 - **Which currency and time zone?** US dollars, and a shipping day ends at midnight UTC.
+- **Can a route's places change after all its loads have moved to other routes?** Yes. A quote that was shown for the old places can then no longer be accepted or confirmed.
 - **Is there one freight agency?** Yes. All agents share the same routes and the same desk.
 
 ## Rules that always hold
@@ -39,5 +40,6 @@ The brief is silent on these. Each says what the app does for now.
 - Acceptances are also canceled when a load moves to another route, drops one of the accepted days or is withdrawn, when the route's rate or conversion changes or it closes, and when the last accepted day has passed. Editing the goods' name or the pickup details, or adding days, cancels nothing.
 - A load's last day has to be within a year. A ranking lists the best 20 partners, and any other for which someone has accepted.
 - A seller's newest 100 updates are kept. Each is also mailed, except that news of a mere offer isn't mailed within an hour of other mail about that load. Agents are mailed when a pair is ready to confirm.
-- A route's places and mode can't be changed once a load has been posted on it.
+- A route's places and mode can't be changed while any load is on it, even one that's shipped or withdrawn.
+- An acceptance or a confirmation is refused if the pair's route, figures, goods or sellers' names have changed since they were shown.
 - A seller who is disabled, or made an agent, has their unshipped loads withdrawn.

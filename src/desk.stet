@@ -7,17 +7,11 @@ import ./access
 import ./news
 import ./pairing
 import ./quotes { Quote, quote_for }
-import ./records { Lane, Load, Note, Pairing, Party, Reason, Shipment }
+import ./records { Load, Note, Pairing, Party, Reason, Shipment }
 import ./state { State }
 
 // `earliest` is the first accepted day that hasn't passed.
-pub data Request {
-  quote: Quote,
-  lane: Lane,
-  earliest: Date,
-  heavy_pickup: Text,
-  bulky_pickup: Text,
-}
+pub data Request { quote: Quote, earliest: Date, heavy_pickup: Text, bulky_pickup: Text }
 
 const first_number = 1001
 
@@ -27,7 +21,6 @@ export query requests(user: User, db: State, now: Now) -> List<Request> {
     terms = agreed.terms
     Request {
       quote: quote_for(db, terms),
-      lane: access.route(db, terms.route_id).lane,
       earliest: if terms.days.first < day { day } else { terms.days.first },
       heavy_pickup: access.pickup(db, user, terms.heavy.load_id) else "",
       bulky_pickup: access.pickup(db, user, terms.bulky.load_id) else "",

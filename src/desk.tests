@@ -7,7 +7,7 @@ import ./loads { change_load, march, pillows, post, progress, withdraw_load }
 import ./main { play }
 import ./partners { Market, accept_partner, lampshades, open_market, partner }
 import ./people { invited }
-import ./rates { RouteDetails, air, change_route }
+import ./rates { RouteDetails, air, change_route, to_denver }
 import ./shipments
 
 with scenarios
@@ -60,6 +60,24 @@ test "an agent can't confirm old figures, even after both sellers accept the new
     new_quote = m.agree()
     expect m.agent.send(confirming(old_quote)) fails e and e.message.contains("has changed")
     _ = m.agent.send(confirming(new_quote))
+  })
+}
+
+test "an agent who saw a pair bound for Chicago can't confirm it to Denver" {
+  play(() => {
+    m = open_market()
+    to_chicago = m.agree()
+    m.move_loads(m.agent.send(Server.rates.add(to_denver)))
+    if each(false, true) {
+      // With no load on it, the first route can be sent to Denver too.
+      change_route(m.agent, m.route, to_denver)
+      m.move_loads(m.route)
+    }
+
+    new_quote = m.agree()
+    expect m.agent.send(confirming(to_chicago)) fails e and e.message.contains("has changed")
+    _ = m.agent.send(confirming(new_quote))
+    expect m.ann.send(Server.shipments.list()).map(it => it.lane) == [to_denver.lane]
   })
 }
 

@@ -5,7 +5,8 @@ import ../share/freight { Cargo, Tariff }
 import ./account { joined, signed_in }
 import ./loads { bar_widths, change_load, from_to, pans, pillows, post, progress, withdraw_load }
 import ./main { play }
-import ./rates { RouteDetails, air, change_route }
+import ./rates { RouteDetails, air, change_route, to_denver }
+import ./desk
 
 with scenarios
 
@@ -44,6 +45,11 @@ pub fn Market.agree(self) -> Quote {
   accept_partner(@ann, @pans, @pillows)
   accept_partner(@bo, @pillows, @pans)
   partner(@ann, @pans, @pillows).quote
+}
+
+pub fn Market.move_loads(self, route: Str) {
+  change_load(@ann, @pans, load => load.route_id = route)
+  change_load(@bo, @pillows, load => load.route_id = route)
 }
 
 fn Market.accepted_by(self) -> AcceptedBy { partner(@ann, @pans, @pillows).accepted_by }
@@ -198,6 +204,33 @@ test "a new name or more days keep an acceptance, but losing an accepted day can
     expect m.accepted_by() is :them
       and partner(m.ann, m.pans, m.pillows).quote.days == from_to(3, 9)
     change_load(m.ann, m.pans, load => load.days = from_to(4, 20))
+    expect m.accepted_by() is :nobody
+  })
+}
+
+test "a load that moves to another route loses its acceptances, and finds that route's partners" {
+  play(() => {
+    (m, cy) = (open_market(), joined("cy"))
+    denver = m.agent.send(Server.rates.add(to_denver))
+    shades = post(cy, denver, "Lampshades", lampshades)
+    _ = m.agree()
+    change_load(m.ann, m.pans, load => load.route_id = denver)
+    expect m.ann.send(Server.partners.ranking(m.pans)).partners.map(it => it.id) == [shades]
+    expect m.bo.send(Server.partners.ranking(m.pillows)).count == 0
+    expect m.agent.send(Server.desk.requests()).is_empty()
+
+    change_load(m.ann, m.pans, load => load.route_id = m.route)
+    expect m.accepted_by() is :nobody
+  })
+}
+
+test "a quote for one route isn't accepted on another, even at the same price" {
+  play(() => {
+    m = open_market()
+    to_chicago = Seen.of(partner(m.ann, m.pans, m.pillows).quote)
+    m.move_loads(m.agent.send(Server.rates.add(each(to_denver, air))))
+    expect m.ann.send(Server.partners.accept(m.pans, to_chicago)) fails e
+      and e.message == has_changed
     expect m.accepted_by() is :nobody
   })
 }

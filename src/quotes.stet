@@ -2,20 +2,30 @@
 import ../share/calendar { Days }
 import ../share/freight { Bill, Cargo, Tariff }
 import ./account
-import ./records { PairKey, Party, Terms }
+import ./records { Lane, PairKey, Party, Terms }
 import ./state { State }
 
 // This is all that a seller learns of a partner's load.
 pub data QuotedLoad { id: Text, goods: Text, seller: Text, cargo: Cargo }
 
 // A decision sends this back, so that it's refused if any of these has changed since it was shown.
-pub data Quote { heavy: QuotedLoad, bulky: QuotedLoad, tariff: Tariff, days: Days, bill: Bill }
+// It has the lane as well as the route, since a route that its loads have left can be redirected.
+pub data Quote {
+  heavy: QuotedLoad,
+  bulky: QuotedLoad,
+  route_id: Text,
+  lane: Lane,
+  tariff: Tariff,
+  days: Days,
+  bill: Bill,
+}
 
 pub fn Quote.key(self) -> PairKey { (@heavy.id, @bulky.id) }
 
 pub fn quote_for(db: State, terms: Terms) -> Quote {
-  Terms { heavy, bulky, tariff, days, bill, .. } = terms
-  Quote { heavy: quoted(db, heavy), bulky: quoted(db, bulky), tariff, days, bill }
+  Terms { heavy, bulky, route_id, tariff, days, bill } = terms
+  lane = db.routes.get(route_id)?.lane else panic("routes are never removed")
+  Quote { heavy: quoted(db, heavy), bulky: quoted(db, bulky), route_id, lane, tariff, days, bill }
 }
 
 pub fn quoted(db: State, party: Party) -> QuotedLoad {

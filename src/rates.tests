@@ -11,6 +11,9 @@ pub const air = RouteDetails {
   transit_days: 5,
 }
 
+// Only its destination tells this from `air`.
+pub const to_denver = RouteDetails { ..air, lane: Lane { ..air.lane, destination: "Denver" } }
+
 pub fn change_route(agent: TestClient, id: Str, details: RouteDetails) {
   saved = agent.send(Server.rates.list()).first_where(route => route.id == id) else never
   _ = agent.send(Server.rates.update(id, Edit.of(saved.details, details)))

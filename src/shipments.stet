@@ -25,7 +25,6 @@ pub ListedShipment is fields.Fields
 // A load's pickup details are blank unless the user may see them.
 pub data Statement {
   quote: Quote,
-  lane: Lane,
   departs: Date,
   arrives: Date,
   instructions: Text,
@@ -44,7 +43,7 @@ fn listed(db: State, user: User, number: Int, shipment: Shipment) -> ListedShipm
   ListedShipment {
     number,
     departs: shipment.departs,
-    lane: access.route(db, shipment.terms.route_id).lane,
+    lane: quote.lane,
     heavy_goods: quote.heavy.goods,
     bulky_goods: quote.bulky.goods,
     charge: share?.pays else quote.bill.total,
@@ -57,7 +56,6 @@ export query one(user: User, db: State, number: Int) -> Statement {
     access.shipment(db, user, number)
   Statement {
     quote: quote_for(db, terms),
-    lane: access.route(db, terms.route_id).lane,
     departs,
     arrives: departs.plus_days(transit_days) else panic("a shipment leaves within a year"),
     instructions,

@@ -40,6 +40,7 @@ test "a seller is told why their acceptance was canceled" {
       "bo declined.",
       "The seller changed the size of “Pillows”.",
       "The seller changed the shipping days of “Pillows”.",
+      "The seller changed the route of “Pillows”.",
       "“Pillows” was withdrawn.",
       "The agent closed the route.",
       "One of them has found another partner.",
@@ -54,6 +55,11 @@ test "a seller is told why their acceptance was canceled" {
 
     if reason.contains("days") {
       change_load(m.bo, m.pillows, load => load.days = from_to(20, 21))
+    }
+
+    if reason.contains("route of") {
+      other_route = m.agent.send(Server.rates.add(air))
+      change_load(m.bo, m.pillows, load => load.route_id = other_route)
     }
 
     if reason.contains("withdrawn") { withdraw_load(m.bo, m.pillows) }

@@ -43,7 +43,7 @@ view RequestCard(request: Request) {
   <li class="card stack request">
     <div class="title-row">
       <div>
-        <h2><LaneLabel lane={request.lane}/></h2>
+        <h2><LaneLabel lane={@quote.lane}/></h2>
         <p class="meta"><DaysLabel days={@quote.days}/></p>
       </div>
       <div class="amounts">

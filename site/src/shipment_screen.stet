@@ -15,7 +15,7 @@ view ShipmentScreen(number: Int) at "/shipments/{number}" in Shell {
       <h1>"Shipment {number}"</h1>
       <p class="meta">
         <span class="status success">"Confirmed by {@shipment.agent}"</span>
-        <LaneLabel lane={@shipment.lane}/>
+        <LaneLabel lane={@shipment.quote.lane}/>
       </p>
     </hgroup>
     <div class="with-aside summary-first">
