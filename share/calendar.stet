@@ -13,9 +13,20 @@ pub fn today(now: Moment) -> Date { time.date(now) }
 
 pub fn Days.end(self) -> Moment { @last.start_of_day() + 24h }
 
-pub fn Days.has(self, day: Date) -> Bool { @first <= day and day <= @last }
+pub fn Days.has(self, day: Date) -> Bool {
+  // The claims about days call this, so it needs one of its own.
+  claim result == not (day < @first or @last < day)
 
-pub fn Days.covers(self, other: Days) -> Bool { @has(other.first) and @has(other.last) }
+  @first <= day and day <= @last
+}
+
+pub fn Days.covers(self, other: Days) -> Bool {
+  claim result == every day: Date {
+    if other.has(day) { @has(day) }
+  }
+
+  @has(other.first) and @has(other.last)
+}
 
 pub fn Days.shared_with(self, other: Days) -> Days? {
   claim every day: Date {

@@ -102,13 +102,7 @@ pub fn State.agreement_for(self, load_id: Str) -> Pairing? {
 // Whether both loads and their route are still as these terms describe them.
 pub fn State.fits(self, terms: Terms) -> Bool {
   // The rules and the code both call this, so only this claim would notice a slip in it.
-  claim if result {
-    @routes.row(terms.route_id)?.tariff == terms.tariff
-      and @loads.row(terms.heavy.load_id)?.cargo == terms.heavy.cargo
-      and @loads.row(terms.bulky.load_id)?.cargo == terms.bulky.cargo
-      and @loads.row(terms.heavy.load_id)?.seller_id == terms.heavy.seller_id
-      and @loads.row(terms.bulky.load_id)?.seller_id == terms.bulky.seller_id
-  }
+  claim result == still_stand(self, terms)
 
   route = @routes.get(terms.route_id) else return false
   route.is_open
@@ -124,6 +118,25 @@ fn State.party_fits(self, party: Party, terms: Terms) -> Bool {
     and load.cargo == party.cargo
     and load.route_id == terms.route_id
     and load.days.covers(terms.days)
+}
+
+// What NOTES.md says that an acceptance rests on, without the helpers that `fits` uses.
+pub spec fn still_stand(db: State, terms: Terms) -> Bool {
+  db.routes.row(terms.route_id) is some(route)
+    and route.is_open
+    and route.tariff == terms.tariff
+    and is_as_described(db, terms.heavy, terms)
+    and is_as_described(db, terms.bulky, terms)
+}
+
+spec fn is_as_described(db: State, party: Party, terms: Terms) -> Bool {
+  db.loads.row(party.load_id) is some(load)
+    and load.status == :open
+    and load.seller_id == party.seller_id
+    and load.cargo == party.cargo
+    and load.route_id == terms.route_id
+    and load.days.first <= terms.days.first
+    and terms.days.last <= load.days.last
 }
 
 pub const database = saved_state.Database<State>.new()

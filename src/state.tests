@@ -146,6 +146,7 @@ test "no acceptance outlives the figures that it was made on" {
     Load { ..pillows, cargo: Cargo { weight: 81, volume: 3 } },
     Load { ..pillows, cargo: Cargo { weight: 80, volume: 4 } },
     Load { ..pillows, days: Days { first: march(2), last: march(9) } },
+    Load { ..pillows, days: Days { first: march(1), last: march(8) } },
     Load { ..pillows, route_id: "sea" },
     Load { ..pillows, status: :withdrawn },
   )
@@ -158,6 +159,7 @@ test "no acceptance outlives the figures that it was made on" {
   route = each(
     Route { ..air, is_open: false },
     Route { ..air, tariff: Tariff { rate: 5, conversion: 167 } },
+    Route { ..air, tariff: Tariff { rate: 4, conversion: 168 } },
   )
   expect objection(offered, "gil", db => db.routes.put("air", route)).contains(rule)
 }
