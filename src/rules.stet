@@ -114,3 +114,12 @@ pub fn one_shipment_each(before: State, after: State) -> Bool {
 fn is_shipped_in(db: State, party: Party, number: Int) -> Bool {
   db.loads.get(party.load_id)?.status == some(:shipped(number))
 }
+
+// A load that was marked as shipped with no shipment would never leave, and could never be changed.
+pub fn shipped_loads_have_shipments(before: State, after: State) -> Bool {
+  after.loads.all_changes(before.loads, (id, _, load) => {
+    some(:shipped(number)) = load?.status else return true
+    terms = after.shipments.get(number)?.terms else return false
+    terms.heavy.load_id == id or terms.bulky.load_id == id
+  })
+}

@@ -214,5 +214,8 @@ pub State is saved_state.Stored {
     one_shipment_each = rules.one_shipment_each(before, after)
     kept_one_shipment_each = checks.keeps_rule("a load joins only one shipment", one_shipment_each)
     proved require kept_one_shipment_each
+    none_stranded = rules.shipped_loads_have_shipments(before, after)
+    kept_none_stranded = checks.keeps_rule("a shipped load is in its shipment", none_stranded)
+    proved require kept_none_stranded
   }
 }

@@ -208,6 +208,18 @@ test "a load joins only one shipment" {
   expect twice.contains("only one shipment")
 }
 
+test "a shipped load is in its shipment" {
+  (user_id, rule) = (each("ann", "gil"), "in its shipment")
+  marked = Load { ..pans, status: :shipped(1) }
+  expect objection(with_loads(), user_id, db => db.loads.put("pans", marked)).contains(rule)
+
+  // Nor can a third load be slipped into a shipment that exists.
+  var shipped = with_pairing(agreed)
+  ship(edit shipped, 1)
+  shipped.loads.insert("woks", pans)
+  expect objection(shipped, user_id, db => db.loads.put("woks", marked)).contains(rule)
+}
+
 test "a shipment and its loads never change" {
   var shipped = with_pairing(agreed)
   ship(edit shipped, 1)
