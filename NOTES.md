@@ -27,7 +27,8 @@ The brief is silent on these. Each says what the app does for now.
 ### Shipments
 - A shipment needs both sellers' acceptance, and then an agent's confirmation.
 - Nobody is held to figures that they didn't accept.
-- A load can join only one shipment.
+- An acceptance is canceled only by one of the pair's sellers, by an agent once both have accepted, or for one of the causes below.
+- A load can join only one shipment, and is marked as shipped only if it's in one.
 - Editing a load's size cancels every acceptance that was made on the old figures, whether its seller's or a partner's. Changing it back doesn't restore them.
 - A shipment leaves on a day that suits both sellers, and that hasn't passed.
 - A confirmed shipment and its loads never change.

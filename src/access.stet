@@ -2,9 +2,9 @@
 // test the user themselves. An export that takes `Staff` is for agents alone.
 import calls
 import time { Date }
-import server/backend { User }
+import server/backend { Tx, User }
 import server/private_rows { Private }
-import ./records { Load, Note, Pairing, Route, Shipment, Update }
+import ./records { Load, Note, PairKey, Pairing, Route, Shipment, Update }
 import ./roles { Role }
 import ./state { State }
 
@@ -34,6 +34,16 @@ pub fn own_load(db: State, user: User, id: Str) -> Load {
 
 pub fn own_loads(db: State, user: User) -> List<(Text, Load)> {
   db.loads.all_with_key(it => it.seller, user.id).to_list()
+}
+
+// What has been accepted for a pair, if the seller who is making this change is one of its two.
+pub fn own_pairing(db: State, tx: Tx, key: PairKey) -> Pairing? {
+  saved = try db.pairing(key)
+  if tx.user_id == saved.terms.heavy.seller_id or tx.user_id == saved.terms.bulky.seller_id {
+    saved
+  } else {
+    none
+  }
 }
 
 // The loads on a route that are still looking for a partner. A seller is only shown those that

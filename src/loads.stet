@@ -9,8 +9,8 @@ import ./access
 import ./matching
 import ./pairing
 import ./rates { RouteDetails }
-import ./records { Goods, Load, Note, PairKey, Pickup }
-import ./state { State }
+import ./records { Goods, Load, Note, PairKey, Pickup, Terms }
+import ./state { State, still_stand }
 
 pub data LoadDetails { goods: Goods, route_id: Text, cargo: Cargo, days: Days, pickup: Note = "" }
 
@@ -148,12 +148,19 @@ export mutation withdraw(
 // For a seller who is leaving the market, and so can't answer an offer.
 pub fn withdraw_all(edit db: State, edit tx: Tx, seller_id: Str) {
   for id in db.loads.all_with_key(it => it.seller, seller_id).keys() {
+    invariant pairing.keeps_what_stands(old db, db)
+
     mark_withdrawn(edit db, edit tx, id)
   }
 }
 
 // This leaves a load alone unless it's open.
 pub fn mark_withdrawn(edit db: State, edit tx: Tx, id: Str) {
+  claim pairing.keeps_what_stands(old db, db)
+  claim every terms: Terms {
+    if still_stand(db, terms) { still_stand(old db, terms) }
+  }
+
   load = db.loads.get(id) else return
   if load.status is not :open { return }
   db.loads.put(id, Load { ..load, status: :withdrawn })

@@ -1,8 +1,9 @@
 // Recording acceptances, and canceling them. Each `reason` is a sentence for the sellers.
 import server/backend { Tx }
+import ../share/calendar { today }
 import ./news
 import ./records { PairKey, Pairing, Terms }
-import ./state { State }
+import ./state { State, still_stand }
 
 // Accepts for the seller who is making this change.
 pub fn accept(edit db: State, edit tx: Tx, terms: Terms) {
@@ -13,15 +14,34 @@ pub fn accept(edit db: State, edit tx: Tx, terms: Terms) {
   if pairing == before { return }
 
   db.pairings.put(terms.key(), pairing)
-  if pairing.is_agreed() { close_other_offers(edit db, edit tx, terms) }
+  if pairing.is_agreed() {
+    close_offers(edit db, edit tx, terms.heavy.load_id)
+    close_offers(edit db, edit tx, terms.bulky.load_id)
+  }
+
   news.accepted(edit db, edit tx, pairing)
 }
 
 // Once both sellers have accepted, their loads are held for the agent.
-fn close_other_offers(edit db: State, edit tx: Tx, terms: Terms) {
-  for other in db.pairings_of(terms.heavy.load_id) + db.pairings_of(terms.bulky.load_id) {
-    if not other.is_agreed() {
-      cancel(edit db, edit tx, other, "One of them has found another partner.")
+fn close_offers(edit db: State, edit tx: Tx, load_id: Str) {
+  claim has_only_lost_pairings(old db, db)
+  claim every key: PairKey {
+    if (old db).pairings.row(key) is some(was) {
+      (db.pairings.row(key) is none) == (not was.is_agreed() and was.terms.has_load(load_id))
+    }
+  }
+
+  keys = db.pairings.all_with_key(it => it.load, load_id).keys()
+  for done, key in keys {
+    invariant has_only_lost_pairings(old db, db)
+    invariant every other: PairKey {
+      if (old db).pairings.row(other) is some(was) {
+        (db.pairings.row(other) is none) == (not was.is_agreed() and keys[..done].has(other))
+      }
+    }
+
+    if db.pairing(key) is some(offer) and not offer.is_agreed() {
+      cancel(edit db, edit tx, offer, "One of them has found another partner.")
     }
   }
 }
@@ -61,11 +81,11 @@ pub fn cancel_outdated_on_route(edit db: State, edit tx: Tx, route_id: Str, reas
 }
 
 fn cancel_outdated(edit db: State, edit tx: Tx, keys: [PairKey], reason: Str) {
-  claim has_only_lost_pairings(old db, db)
+  claim has_only_lost_pairings(old db, db) and keeps_what_stands(old db, db)
   claim every key in keys { is_gone_or_fits(db, key) }
 
   for done, key in keys {
-    invariant has_only_lost_pairings(old db, db)
+    invariant has_only_lost_pairings(old db, db) and keeps_what_stands(old db, db)
     invariant every i in 0..done { is_gone_or_fits(db, keys[i]) }
 
     if db.pairing(key) is some(pairing) and not db.fits(pairing.terms) {
@@ -89,12 +109,22 @@ spec fn has_only_lost_pairings(before: State, after: State) -> Bool {
     }
 }
 
+// An edit cancels no acceptance that it leaves true, so renaming goods or adding days cancels none.
+pub spec fn keeps_what_stands(before: State, after: State) -> Bool {
+  every key: PairKey {
+    if before.pairings.row(key) is some(was) and still_stand(after, was.terms) {
+      after.pairings.row(key) == was
+    }
+  }
+}
+
 spec fn is_gone_or_fits(db: State, key: PairKey) -> Bool {
   if db.pairings.row(key) is some(left) { db.fits(left.terms) } else { true }
 }
 
 // The server runs this when a pairing's last day ends, which frees a load that has days left.
 pub fn expire(edit db: State, edit tx: Tx, key: PairKey) {
-  pairing = db.pairings.get(key) else panic("a row that's due is there")
+  pairing = db.pairing(key) else panic("a row that's due is there")
+  if today(tx.now) <= pairing.terms.days.last { panic("a row is due once its last day is over") }
   cancel(edit db, edit tx, pairing, "The last day that suited both has passed.")
 }

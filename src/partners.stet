@@ -99,7 +99,8 @@ fn offered_terms(db: State, load_id: Str, load: Load, quote: Quote, day: Date) -
 // Declines a partner's offer, takes back the seller's own, or backs out after both have accepted.
 export mutation decline(user: User, edit db: State, edit tx: Tx, load_id: Text, seen: Seen<Quote>) {
   loads.require_open(access.own_load(db, user, load_id))
-  saved = db.pairings_of(load_id).first_where(it => it.terms.key() == seen.value.key()) else return
+  saved = access.own_pairing(db, tx, seen.value.key()) else return
+  if not saved.terms.has_load(load_id) { return }
   seen.check_unchanged(quote_for(db, saved.terms), message: has_changed)
   verb = if saved.is_accepted_for(load_id) { "backed out" } else { "declined" }
   pairing.cancel(edit db, edit tx, saved, "{account.name_of(db, user.id)} {verb}.")

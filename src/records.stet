@@ -62,6 +62,10 @@ pub data Terms {
   bill: Bill,
 } where heavy.load_id != bulky.load_id and heavy.seller_id != bulky.seller_id
 
+pub fn Terms.has_load(self, load_id: Str) -> Bool {
+  @heavy.load_id == load_id or @bulky.load_id == load_id
+}
+
 // These two take the id of one of the pair's loads.
 pub fn Terms.partner_of(self, load_id: Str) -> Party {
   if @heavy.load_id == load_id { @bulky } else { @heavy }

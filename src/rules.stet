@@ -1,6 +1,6 @@
 // What each rule in state.stet means. Most compare the State before a change with the one after.
 import time { Date }
-import ./records { Load, Pairing, Party, Shipment }
+import ./records { Load, PairKey, Pairing, Party, Shipment, Terms }
 import ./state { State }
 
 // ## Routes
@@ -58,6 +58,44 @@ fn accepts_only_for(user_id: Str, was: Pairing?, pairing: Pairing) -> Bool {
   heavy_may = terms.heavy.seller_id == user_id or (has_same_terms and was?.heavy_accepted == true)
   bulky_may = terms.bulky.seller_id == user_id or (has_same_terms and was?.bulky_accepted == true)
   (heavy_may or not pairing.heavy_accepted) and (bulky_may or not pairing.bulky_accepted)
+}
+
+pub fn cancels_for_cause(
+  before: State,
+  after: State,
+  user_id: Str,
+  is_agent: Bool,
+  day: Date,
+) -> Bool {
+  after.pairings.all_changes(before.pairings, (_, saved, changed) => {
+    was = saved else return true
+    keeps_acceptances(was, changed) or may_cancel(after, was, user_id, is_agent, day)
+  })
+}
+
+// Overwriting a row can cancel an acceptance, just as removing it does.
+fn keeps_acceptances(was: Pairing, changed: Pairing?) -> Bool {
+  pairing = changed else return false
+  pairing.terms == was.terms
+    and (pairing.heavy_accepted or not was.heavy_accepted)
+    and (pairing.bulky_accepted or not was.bulky_accepted)
+}
+
+// Either seller can call a pair off, and an agent can decide on one that both have accepted. Anyone
+// else's change has to find it out of date, or a mere offer for a load that has found its partner.
+fn may_cancel(after: State, was: Pairing, user_id: Str, is_agent: Bool, day: Date) -> Bool {
+  Terms { heavy, bulky, days, .. } = was.terms
+  if heavy.seller_id == user_id or bulky.seller_id == user_id { return true }
+  if days.last < day or not after.fits(was.terms) { return true }
+  if was.is_agreed() { is_agent } else { is_held(after, heavy) or is_held(after, bulky) }
+}
+
+fn is_held(db: State, party: Party) -> Bool {
+  claim result == any key: PairKey {
+    db.pairings.row(key) is some(row) and row.is_agreed() and row.terms.has_load(party.load_id)
+  }
+
+  db.pairings_of(party.load_id).any(it => it.is_agreed())
 }
 
 pub fn rightly_billed(before: State, after: State) -> Bool {

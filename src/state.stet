@@ -194,6 +194,9 @@ pub State is saved_state.Stored {
     kept_own_acceptances =
       tx.keeps_rule("only its seller accepts terms for a load", own_acceptances)
     proved require kept_own_acceptances
+    has_cause = rules.cancels_for_cause(before, after, user_id, is_agent, today(tx.now))
+    kept_has_cause = tx.keeps_rule("an acceptance is only canceled for cause", has_cause)
+    proved require kept_has_cause
     rightly_billed = rules.rightly_billed(before, after)
     kept_rightly_billed =
       tx.keeps_rule("a pair is billed by its sizes and its rate", rightly_billed)

@@ -134,6 +134,60 @@ test "an acceptance can't be carried over to other terms" {
     .contains("accepts terms")
 }
 
+const for_cause = "canceled for cause"
+
+fn call_off(edit db: State) { db.pairings.remove(terms.key()) }
+
+test "only its sellers can cancel an offer that still stands" {
+  offered = with_pairing(anns_offer)
+  expect objection(offered, each("ann", "bo"), call_off) == ""
+
+  outsider = each("cy", "gil", "")  // A job is made for nobody.
+  expect objection(offered, outsider, call_off).contains(for_cause)
+  expect objection(offered, outsider, db => save(edit db, Pairing { terms })).contains(for_cause)
+}
+
+test "only its sellers or an agent can cancel what both have accepted, or half of it" {
+  held = with_pairing(agreed)
+  expect objection(held, each("ann", "bo", "gil"), call_off) == ""
+  expect objection(held, each("cy", ""), call_off).contains(for_cause)
+  half = each(anns_offer, Pairing { terms, bulky_accepted: true })
+  expect objection(held, "cy", db => save(edit db, half)).contains(for_cause)
+}
+
+test "an acceptance can be cleared away once its route closes or its last day has passed" {
+  closing = objection(with_pairing(anns_offer), "gil", db => {
+    db.routes.put("air", Route { ..air, is_open: false })
+    call_off(edit db)
+  })
+
+  expect closing == ""
+
+  last = each(1, 2)
+  ending = Pairing {
+    ..agreed,
+    terms: Terms { ..terms, days: Days { first: march(1), last: march(last) } },
+  }
+
+  expect objection(with_pairing(ending), "", call_off).contains(for_cause) == (last == 2)
+}
+
+test "a third seller closes an offer only by agreeing on one of its loads" {
+  foam = load_of("cy", pillows.cargo)
+  with_foam = Pairing { terms: terms_with("foam", foam), heavy_accepted: true }
+  var offered = with_pairing(anns_offer)
+  offered.loads.insert("foam", foam)
+  save(edit offered, with_foam)
+  expect objection(offered, "cy", call_off).contains(for_cause)
+
+  agreeing = objection(offered, "cy", db => {
+    save(edit db, Pairing { ..with_foam, bulky_accepted: true })
+    call_off(edit db)
+  })
+
+  expect agreeing == ""
+}
+
 test "a pair is billed by its sizes and its rate" {
   var unequal = anns_offer
   unequal.terms.bill = air.tariff.split(pillows.cargo, pans.cargo)
