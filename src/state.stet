@@ -183,12 +183,16 @@ pub State is saved_state.Stored {
       tx.keeps_rule("only an agent can add or edit a route, and none is removed", agents_set_routes)
     proved require kept_agents_set_routes
     lanes_stay = rules.lanes_stay(before, after)
-    tx.guard_rule("a route that has loads keeps its places and its mode", lanes_stay)
+    kept_lanes_stay =
+      tx.keeps_rule("a route that has loads keeps its places and its mode", lanes_stay)
+    proved require kept_lanes_stay
 
     own_loads = rules.own_loads(before, after, user_id, is_agent)
-    tx.guard_rule("only its seller posts or edits a load", own_loads)
+    kept_own_loads = tx.keeps_rule("only its seller posts or edits a load", own_loads)
+    proved require kept_own_loads
     own_pickups = rules.own_pickups(before, after, user_id)
-    tx.guard_rule("only its seller gives a load's pickup details", own_pickups)
+    kept_own_pickups = tx.keeps_rule("only its seller gives a load's pickup details", own_pickups)
+    proved require kept_own_pickups
 
     own_acceptances = rules.own_acceptances(before, after, user_id)
     kept_own_acceptances =
