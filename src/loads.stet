@@ -10,7 +10,8 @@ import ./matching
 import ./pairing
 import ./rates { RouteDetails }
 import ./records { Goods, Load, Note, PairKey, Pickup, Terms }
-import ./state { State, still_stand }
+import ./standing { still_stand }
+import ./state { State }
 
 pub data LoadDetails { goods: Goods, route_id: Text, cargo: Cargo, days: Days, pickup: Note = "" }
 

@@ -3,10 +3,14 @@ import server/backend { Tx }
 import ../share/calendar { today }
 import ./news
 import ./records { PairKey, Pairing, Terms }
-import ./state { State, still_stand }
+import ./standing { is_free, still_stand }
+import ./state { State }
 
 // Accepts for the seller who is making this change.
 pub fn accept(edit db: State, edit tx: Tx, terms: Terms) {
+  proved require is_free(db, terms.heavy.load_id) and is_free(db, terms.bulky.load_id)
+  claim if standing.is_valid(old db) { standing.agreements_are_exclusive(db) }
+
   var pairing = db.pairing(terms.key()) else Pairing { terms }
   before = copy pairing
   if pairing.terms.heavy.seller_id == tx.user_id { pairing.heavy_accepted = true }

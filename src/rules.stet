@@ -1,6 +1,7 @@
 // What each rule in state.stet means. Most compare the State before a change with the one after.
 import time { Date }
 import ./records { Load, PairKey, Pairing, Party, Shipment, Terms }
+import ./standing
 import ./state { State }
 
 // ## Routes
@@ -116,6 +117,36 @@ pub fn figures_are_current(before: State, after: State) -> Bool {
 }
 
 fn all_fit(db: State, pairings: [Pairing]) -> Bool { pairings.all(it => db.fits(it.terms)) }
+
+// This reads every pairing, so it's for a start and not for each change.
+pub fn pairings_are_valid(db: State) -> Bool {
+  claim if result { standing.is_valid(db) }
+
+  db.pairings.all().to_list().all(((key, pairing)) => is_valid_pairing(db, key, pairing))
+}
+
+fn is_valid_pairing(db: State, key: PairKey, pairing: Pairing) -> Bool {
+  pairing.terms.key() == key
+    and (pairing.heavy_accepted or pairing.bulky_accepted)
+    and db.fits(pairing.terms)
+    and (not pairing.is_agreed() or (has_one_pairing(db, key.0) and has_one_pairing(db, key.1)))
+}
+
+fn has_one_pairing(db: State, load_id: Str) -> Bool {
+  claim every key: PairKey {
+    every other: PairKey {
+      if result
+          and db.pairings.row(key) is some(a)
+          and db.pairings.row(other) is some(b)
+          and a.terms.has_load(load_id)
+          and b.terms.has_load(load_id) {
+        key == other
+      }
+    }
+  }
+
+  db.pairings.all_with_key(it => it.load, load_id).keys().size == 1
+}
 
 // ## Shipments
 

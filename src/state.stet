@@ -8,6 +8,7 @@ import ../share/calendar { today }
 import ./records { Load, PairKey, Pairing, Party, Pickup, Route, Shipment, Terms, Update, UserName }
 import ./roles { Role }
 import ./rules
+import ./standing { is_free, is_valid, still_stand }
 
 pub type State {
   // By user id. Show these to others, and not email addresses.
@@ -96,6 +97,8 @@ pub fn State.pairings_on(self, route_id: Str) -> List<Pairing> {
 
 // The pairing that holds a load while it waits for the agent.
 pub fn State.agreement_for(self, load_id: Str) -> Pairing? {
+  claim (result is none) == is_free(self, load_id)
+
   @pairings.find(it => it.held, load_id).map(((_, pairing)) => pairing)
 }
 
@@ -118,25 +121,6 @@ fn State.party_fits(self, party: Party, terms: Terms) -> Bool {
     and load.cargo == party.cargo
     and load.route_id == terms.route_id
     and load.days.covers(terms.days)
-}
-
-// What NOTES.md says that an acceptance rests on, without the helpers that `fits` uses.
-pub spec fn still_stand(db: State, terms: Terms) -> Bool {
-  db.routes.row(terms.route_id) is some(route)
-    and route.is_open
-    and route.tariff == terms.tariff
-    and is_as_described(db, terms.heavy, terms)
-    and is_as_described(db, terms.bulky, terms)
-}
-
-spec fn is_as_described(db: State, party: Party, terms: Terms) -> Bool {
-  db.loads.row(party.load_id) is some(load)
-    and load.status == :open
-    and load.seller_id == party.seller_id
-    and load.cargo == party.cargo
-    and load.route_id == terms.route_id
-    and load.days.first <= terms.days.first
-    and terms.days.last <= load.days.last
 }
 
 pub const database = saved_state.Database<State>.new()
@@ -212,12 +196,24 @@ pub State is saved_state.Stored {
     shipments_stay = rules.shipments_stay(before, after)
     kept_shipments_stay = tx.keeps_rule("a shipment and its loads never change", shipments_stay)
     proved require kept_shipments_stay
+
+    // No change leaves an acceptance on old figures, or a held load with a second offer.
+    if not tx.skips_proof {
+      proved require if is_valid(before) { standing.acceptances_are_current(after) }
+      proved require if is_valid(before) { standing.agreements_are_exclusive(after) }
+    }
   }
 
   // This runs after every change too, and on all the rows when a new release starts.
   fn invariants(before: State, after: State, edit checks: saved_state.Checks) {
     are_current = rules.figures_are_current(before, after)
     checks.guard_rule("no acceptance outlives the figures that it was made on", are_current)
+
+    // The proofs in `rules` assume a valid state. `before` is empty at a start, so this tests the
+    // rows that another release saved.
+    are_valid = before.pairings.size() > 0 or rules.pairings_are_valid(after)
+    checks.guard_rule("each pairing has an acceptance, and a held load has only one", are_valid)
+
     one_shipment_each = rules.one_shipment_each(before, after)
     kept_one_shipment_each = checks.keeps_rule("a load joins only one shipment", one_shipment_each)
     proved require kept_one_shipment_each

@@ -61,6 +61,16 @@ fn with_pairing(pairing: Pairing) -> State {
   db
 }
 
+// Cy's foam is a second partner for the pans.
+const foam = load_of("cy", pillows.cargo)
+const foam_offer = Pairing { terms: terms_with("foam", foam), heavy_accepted: true }
+
+fn with_foam(pairing: Pairing) -> State {
+  var db = with_pairing(pairing)
+  db.loads.insert("foam", foam)
+  db
+}
+
 // Returns the name of the rule that stops `user_id` from making this edit, or "" if none does. The
 // agent is "gil", and the day is March 2.
 fn objection(before: State, user_id: Str, make_edit: fn(edit State)) -> Text {
@@ -173,15 +183,12 @@ test "an acceptance can be cleared away once its route closes or its last day ha
 }
 
 test "a third seller closes an offer only by agreeing on one of its loads" {
-  foam = load_of("cy", pillows.cargo)
-  with_foam = Pairing { terms: terms_with("foam", foam), heavy_accepted: true }
-  var offered = with_pairing(anns_offer)
-  offered.loads.insert("foam", foam)
-  save(edit offered, with_foam)
+  var offered = with_foam(anns_offer)
+  save(edit offered, foam_offer)
   expect objection(offered, "cy", call_off).contains(for_cause)
 
   agreeing = objection(offered, "cy", db => {
-    save(edit db, Pairing { ..with_foam, bulky_accepted: true })
+    save(edit db, Pairing { ..foam_offer, bulky_accepted: true })
     call_off(edit db)
   })
 
@@ -216,6 +223,20 @@ test "no acceptance outlives the figures that it was made on" {
     Route { ..air, tariff: Tariff { rate: 4, conversion: 168 } },
   )
   expect objection(offered, "gil", db => db.routes.put("air", route)).contains(rule)
+}
+
+test "each pairing has an acceptance, and a held load has only one" {
+  (posted, rule) = (with_loads(), "has an acceptance")
+  expect objection(posted, each("ann", "cy"), db => save(edit db, Pairing { terms })).contains(rule)
+  expect objection(posted, "ann", db => db.pairings.put(("pillows", "pans"), anns_offer))
+    .contains(rule)
+
+  // These are rows that a release might find at its start.
+  first = each(anns_offer, agreed)
+  var found = with_foam(first)
+  expect rules.pairings_are_valid(found)
+  save(edit found, foam_offer)
+  expect rules.pairings_are_valid(found) == not first.is_agreed()
 }
 
 // Ships the pans and the pillows as the desk would, but with none of its checks.
