@@ -6,7 +6,7 @@ import ../share/calendar { today }
 import ./access
 import ./news
 import ./pairing
-import ./quotes { Quote, quote_for }
+import ./quotes { Quote, quote_for, shows }
 import ./records { Load, Note, Pairing, Party, Reason, Shipment }
 import ./state { State }
 
@@ -37,6 +37,15 @@ export mutation confirm(
   departs: Date,
   instructions: Note,
 ) -> Int {
+  // The one shipment that's made has what the agent was shown, and what they entered.
+  claim if succeeds {
+    db.shipments.differs_only_at(old db.shipments, result)
+      and db.shipments.row(result) is some(made)
+      and shows(seen.value, made.terms, old db)
+      and made.departs == departs
+      and made.instructions == instructions
+  }
+
   terms = agreement(db, seen).terms
   if departs < today(tx.now) { fail calls.invalid("That day has passed.", field: "departs") }
   if not terms.days.has(departs) {

@@ -13,12 +13,17 @@ import server/http
 import server/private_rows
 import server/saved_state
 import ./access
+import ./pairing
+import ./partners
 import ./people
 import ./routes
 import ./state { database }
 
 // Only access.stet can look inside a private row.
 claim never uses private_rows.read_as except [access.pickup, access.own_update]
+
+// An acceptance is recorded only by the mutation that compares it with what the seller was shown.
+claim never uses pairing.accept except [partners.accept]
 
 fn main() {
   system.private_file_modes()  // so that this machine's other users can't read what it saves

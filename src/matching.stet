@@ -2,6 +2,7 @@
 import time { Date }
 import ./access
 import ./records { Load, Party, Route, Terms }
+import ./standing { is_free, is_valid, still_stand }
 import ./state { State }
 
 // Returns the terms on which two loads could ship as one, or none if they aren't partners.
@@ -51,6 +52,24 @@ pub fn terms_between(
   other: Load,
   day: Date,
 ) -> Terms? {
+  claim if succeeds and result is some(terms) {
+    (terms.key() == (id, other_id) or terms.key() == (other_id, id))
+      and is_free(db, id)
+      and is_free(db, other_id)
+      and match db.pairings.row(terms.key()) {
+        some(saved) => saved.terms == terms
+        none => terms.bill == terms.tariff.split(terms.heavy.cargo, terms.bulky.cargo)
+      }
+  }
+
+  claim if succeeds
+      and result is some(terms)
+      and is_valid(db)
+      and db.loads.row(id) == load
+      and db.loads.row(other_id) == other {
+    still_stand(db, terms)
+  }
+
   if db.agreement_for(id) is not none or db.agreement_for(other_id) is not none { return none }
   route = access.route(db, load.route_id)
   fresh = try if route.tariff.kind(load.cargo) is :heavy {

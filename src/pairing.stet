@@ -9,7 +9,26 @@ import ./state { State }
 // Accepts for the seller who is making this change.
 pub fn accept(edit db: State, edit tx: Tx, terms: Terms) {
   proved require is_free(db, terms.heavy.load_id) and is_free(db, terms.bulky.load_id)
+  proved require db.pairings.row(terms.key()) is none
+    or db.pairings.row(terms.key())?.terms == terms
   claim if standing.is_valid(old db) { standing.agreements_are_exclusive(db) }
+  claim if standing.is_valid(old db) and still_stand(old db, terms) {
+    standing.acceptances_are_current(db)
+  }
+
+  claim every key: PairKey {
+    key == terms.key()
+      or db.pairings.row(key) is none
+      or db.pairings.row(key) == (old db).pairings.row(key)
+  }
+
+  claim if terms.heavy.seller_id == old tx.user_id {
+    db.pairings.row(terms.key()) is some(saved) and saved.terms == terms and saved.heavy_accepted
+  }
+
+  claim if terms.bulky.seller_id == old tx.user_id {
+    db.pairings.row(terms.key()) is some(saved) and saved.terms == terms and saved.bulky_accepted
+  }
 
   var pairing = db.pairing(terms.key()) else Pairing { terms }
   before = copy pairing

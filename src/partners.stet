@@ -9,8 +9,9 @@ import ./account
 import ./loads
 import ./matching
 import ./pairing
-import ./quotes { Quote, quote_for }
-import ./records { Load, Terms }
+import ./quotes { Quote, quote_for, shows }
+import ./records { Load, PairKey, Terms }
+import ./standing { is_valid }
 import ./state { State }
 
 // Who has accepted, as the seller who asks sees it.
@@ -72,6 +73,25 @@ const has_changed = "The figures have changed since you saw them. Check the new 
 // The terms are worked out afresh. `seen` only says which partner it is, and what was on the
 // screen.
 export mutation accept(user: User, edit db: State, edit tx: Tx, load_id: Text, seen: Seen<Quote>) {
+  spec seen_key = (seen.value.heavy.id, seen.value.bulky.id)
+
+  // The seller has now accepted what they were shown. The server library makes the two ids equal.
+  claim if succeeds and is_valid(old db) and user.id == old tx.user_id {
+    db.pairings.row(seen_key) is some(saved)
+      and shows(seen.value, saved.terms, old db)
+      and ((seen_key.0 == load_id and saved.heavy_accepted)
+        or (seen_key.1 == load_id and saved.bulky_accepted))
+  }
+
+  // They've accepted nothing else with it.
+  claim every key: PairKey {
+    key == seen_key
+      or db.pairings.row(key) is none
+      or db.pairings.row(key) == (old db).pairings.row(key)
+  }
+
+  claim if is_valid(old db) { is_valid(db) }
+
   access.require_seller(user)
   load = access.own_load(db, user, load_id)
   loads.require_open(load)

@@ -23,6 +23,8 @@ pub data Quote {
 pub fn Quote.key(self) -> PairKey { (@heavy.id, @bulky.id) }
 
 pub fn quote_for(db: State, terms: Terms) -> Quote {
+  claim shows(result, terms, db)
+
   Terms { heavy, bulky, route_id, tariff, days, bill } = terms
   lane = db.routes.get(route_id)?.lane else panic("routes are never removed")
   Quote { heavy: quoted(db, heavy), bulky: quoted(db, bulky), route_id, lane, tariff, days, bill }
@@ -35,4 +37,22 @@ pub fn quoted(db: State, party: Party) -> QuotedLoad {
     seller: account.name_of(db, party.seller_id),
     cargo: party.cargo,
   }
+}
+
+// The quote has each of these terms' figures, under the right goods and the right seller's name.
+pub spec fn shows(quote: Quote, terms: Terms, db: State) -> Bool {
+  shows_party(quote.heavy, terms.heavy, db)
+    and shows_party(quote.bulky, terms.bulky, db)
+    and quote.route_id == terms.route_id
+    and db.routes.row(terms.route_id)?.lane == quote.lane
+    and quote.tariff == terms.tariff
+    and quote.days == terms.days
+    and quote.bill == terms.bill
+}
+
+spec fn shows_party(shown: QuotedLoad, party: Party, db: State) -> Bool {
+  shown.id == party.load_id
+    and shown.cargo == party.cargo
+    and db.loads.row(party.load_id)?.goods == shown.goods
+    and shown.seller == (db.names.row(party.seller_id) else "")
 }
