@@ -49,11 +49,15 @@ pub fn own_pairing(db: State, tx: Tx, key: PairKey) -> Pairing? {
 // The loads on a route that are still looking for a partner. A seller is only shown those that
 // could pair with one of theirs.
 pub fn market(db: State, route_id: Str, day: Date) -> List<(Text, Load)> {
-  db.loads
-    .all_by(it => it.market)
-    .under(route_id)
-    .from((route_id, day))
-    .map(row => (row.key(), row.value()))
+  claim every (id, load) in result { db.loads.row(id) == load }
+
+  // A proof can't follow a range of dates in an index.
+  tested claim every (id, load) in db.loads.all().to_list() {
+    result.has((id, load))
+      == (load.status == :open and load.route_id == route_id and day <= load.days.last)
+  }
+
+  db.loads.all_by(it => it.market).under(route_id).from((route_id, day)).to_list()
 }
 
 // A load's pickup details are for its seller and the agents. Anyone else gets none.

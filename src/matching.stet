@@ -1,7 +1,7 @@
 // Which loads can ship together, on what terms, and in what order they're offered.
 import time { Date }
 import ./access
-import ./records { Load, Party, Route, Terms }
+import ./records { Load, PairKey, Party, Route, Terms }
 import ./standing { is_free, is_valid, still_stand }
 import ./state { State }
 
@@ -14,6 +14,8 @@ fn terms_for(
   route: Route,
   day: Date,
 ) -> Terms? {
+  claim (result is not none) == (heavy_id != bulky_id and can_pair(heavy, bulky, route, day))
+
   // Nobody is offered a pair that saves nothing, or days that they didn't give or that are over.
   claim if result is some(terms) {
     terms.bill.saving() > 0 and day <= terms.days.last and every other: Date {
@@ -70,6 +72,10 @@ pub fn terms_between(
     still_stand(db, terms)
   }
 
+  claim if succeeds {
+    (result is not none) == is_on_offer(db, id, load, other_id, other, day)
+  }
+
   if db.agreement_for(id) is not none or db.agreement_for(other_id) is not none { return none }
   route = access.route(db, load.route_id)
   fresh = try if route.tariff.kind(load.cargo) is :heavy {
@@ -84,14 +90,46 @@ pub fn terms_between(
 
 // The terms for each of a load's partners, with the best first. A load that's held has only one.
 pub fn options(db: State, id: Str, load: Load, day: Date) -> List<Terms> {
+  claim if succeeds {
+    every i in 1..result.size { result[i - 1].bill.saving() >= result[i].bill.saving() }
+  }
+
+  claim if succeeds {
+    every terms in result { terms.has_load(id) }
+  }
+
+  // A load that isn't held is offered only partners, and every one that's in the market.
+  claim if succeeds and is_free(db, id) {
+    every terms in result { is_with_partner(db, id, load, terms, day) }
+  }
+
+  claim every (other_id, other) in access.market(db, load.route_id, day) {
+    if succeeds and is_on_offer(db, id, load, other_id, other, day) {
+      any terms in result { terms.has_load(other_id) }
+    }
+  }
+
   if load.status is not :open or load.days.last < day { return [] }
   if db.agreement_for(id) is some(agreed) { return [agreed.terms] }
 
   // Ids sort in the order that loads were posted, which settles a tie.
   others = access.market(db, load.route_id, day).sorted_by(((other_id, _)) => other_id[..])
-  ranked(
-    others.filter_map(((other_id, other)) => terms_between(db, id, load, other_id, other, day))
-  )
+  var found = List<Terms>()
+  for done, (other_id, other) in others {
+    invariant every terms in found {
+      terms.has_load(id) and is_with_partner(db, id, load, terms, day)
+    }
+
+    invariant every i in 0..done {
+      if is_on_offer(db, id, load, others[i].0, others[i].1, day) {
+        any terms in found { terms.has_load(others[i].0) }
+      }
+    }
+
+    if terms_between(db, id, load, other_id, other, day) is some(terms) { found.push(terms) }
+  }
+
+  ranked(found)
 }
 
 fn ranked(found: List<Terms>) -> List<Terms> {
@@ -99,4 +137,41 @@ fn ranked(found: List<Terms>) -> List<Terms> {
   claim every i in 1..result.size { result[i - 1].bill.saving() >= result[i].bill.saving() }
 
   found.sorted_by(terms => -terms.bill.saving().units)
+}
+
+// ## Who is a partner, as NOTES.md has it, without the helpers that the search uses
+
+spec fn is_with_partner(db: State, id: Str, load: Load, terms: Terms, day: Date) -> Bool {
+  other_id = if terms.heavy.load_id == id { terms.bulky.load_id } else { terms.heavy.load_id }
+  db.loads.row(other_id) is some(other) and is_on_offer(db, id, load, other_id, other, day)
+}
+
+spec fn is_on_offer(db: State, id: Str, load: Load, other_id: Str, other: Load, day: Date) -> Bool {
+  route = db.routes.row(load.route_id) else return false
+  id != other_id
+    and is_free(db, id)
+    and is_free(db, other_id)
+    and ((can_pair(load, other, route, day) and not is_expiring(db, (id, other_id), day))
+      or (can_pair(other, load, route, day) and not is_expiring(db, (other_id, id), day)))
+}
+
+spec fn can_pair(heavy: Load, bulky: Load, route: Route, day: Date) -> Bool {
+  conversion = route.tariff.conversion
+  route.is_open
+    and heavy.route_id == bulky.route_id
+    and heavy.status == :open
+    and bulky.status == :open
+    and heavy.seller_id != bulky.seller_id
+    and heavy.cargo.weight.units * 100 > heavy.cargo.volume.units * conversion
+    and bulky.cargo.weight.units * 100 < bulky.cargo.volume.units * conversion
+    and heavy.days.first <= bulky.days.last
+    and bulky.days.first <= heavy.days.last
+    and day <= heavy.days.last
+    and day <= bulky.days.last
+    and route.tariff.split(heavy.cargo, bulky.cargo).saving() > 0
+}
+
+// An offer whose days are over hides its pair for the moment that the server takes to cancel it.
+spec fn is_expiring(db: State, key: PairKey, day: Date) -> Bool {
+  db.pairings.row(key) is some(saved) and saved.terms.days.last < day
 }
