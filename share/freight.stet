@@ -66,12 +66,20 @@ pub fn Tariff.charge_alone(self, cargo: Cargo) -> Money {
 // One seller's part of a bill.
 pub data Share { alone: Charge, pays: Charge } where pays <= alone
 
-pub fn Share.saving(self) -> Money { @alone - @pays }
+pub fn Share.saving(self) -> Money {
+  claim @pays.units + result.units == @alone.units
+
+  @alone - @pays
+}
 
 // No bill that overcharges a seller, or that doesn't add up, can be made, saved or sent.
 pub data Bill { heavy: Share, bulky: Share, total: Charge } where heavy.pays + bulky.pays == total
 
-pub fn Bill.saving(self) -> Money { @heavy.alone + @bulky.alone - @total }
+pub fn Bill.saving(self) -> Money {
+  claim result.units == @heavy.saving().units + @bulky.saving().units
+
+  @heavy.alone + @bulky.alone - @total
+}
 
 // Bills two loads as one, and divides the saving equally. An odd cent goes to the bulky load.
 pub fn Tariff.split(self, heavy: Cargo, bulky: Cargo) -> Bill {

@@ -26,7 +26,7 @@ pub fn route(db: State, id: Str) -> Route {
 
 // Someone else's load gets the same answer as one that doesn't exist.
 pub fn own_load(db: State, user: User, id: Str) -> Load {
-  claim if succeeds { result.seller_id == user.id }
+  claim if succeeds { result.seller_id == user.id and db.loads.row(id) == result }
 
   if db.loads.get(id) is some(load) and load.seller_id == user.id { return load }
   fail calls.not_found("You have no such load.")

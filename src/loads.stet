@@ -9,7 +9,7 @@ import ./access
 import ./matching
 import ./pairing
 import ./rates { RouteDetails }
-import ./records { Goods, Load, Note, PairKey, Pickup, Terms }
+import ./records { Goods, Load, Note, PairKey, Pickup, Terms, half_for_load }
 import ./standing { still_stand }
 import ./state { State }
 
@@ -57,6 +57,19 @@ fn progress_of(db: State, id: Str, load: Load, day: Date) -> Progress {
 }
 
 fn shown(db: State, user: User, id: Str, load: Load, day: Date) -> OwnLoad {
+  claim if succeeds
+      and load.status is :shipped(number)
+      and db.shipments.row(number) is some(shipment)
+      and half_for_load(shipment.terms, id) is some(half) {
+    result.saving == half.saving()
+  }
+
+  claim if succeeds
+      and load.status is :open
+      and matching.options(db, id, load, day).first() is some(best) {
+    half_for_load(best, id) is some(half) and result.saving == half.saving()
+  }
+
   options = matching.options(db, id, load, day)
   terms = if load.status is :shipped(number) {
     some(access.shipment(db, user, number).terms)

@@ -5,7 +5,7 @@ import server/private_rows { Private }
 import ../share/freight { Money }
 import ./news_mail
 import ./quotes { quoted }
-import ./records { Load, News, Pairing, Party, Terms, Update }
+import ./records { Load, News, Pairing, Party, Terms, Update, half_for_seller }
 import ./state { State }
 
 const max_updates_kept = 100
@@ -15,6 +15,12 @@ const offer_mail_gap = 1h
 
 // The seller who is making this change has just accepted.
 pub fn accepted(edit db: State, edit tx: Tx, pairing: Pairing) {
+  claim before tell(_, _, party, news, text, _) {
+    news != :offered
+      or (half_for_seller(pairing.terms, party.seller_id) is some(half)
+        and text.ends_with("You'd save {dollars(half.saving())}."))
+  }
+
   Terms { heavy, bulky, .. } = pairing.terms
   (own, partner) = if heavy.seller_id == tx.user_id { (heavy, bulky) } else { (bulky, heavy) }
   (theirs, yours) = (quoted(db, own), quoted(db, partner))
@@ -40,6 +46,11 @@ pub fn canceled(edit db: State, edit tx: Tx, pairing: Pairing, reason: Str) {
 }
 
 pub fn confirmed(edit db: State, edit tx: Tx, terms: Terms, number: Int, departs: Date) {
+  claim before tell(_, _, party, _, text, _) {
+    half_for_seller(terms, party.seller_id) is some(half)
+      and text.ends_with("Your share is {dollars(half.pays)}.")
+  }
+
   day = "{time.month_names[departs.month - 1]} {departs.day}"
   for party in [copy terms.heavy, copy terms.bulky] {
     (goods, share) = (quoted(db, party).goods, dollars(terms.share_of(party.load_id).pays))
@@ -62,6 +73,12 @@ fn tell(
   text: Str,
   is_about_offer: Bool = false,
 ) {
+  // These words go to this party's seller, and to nobody else.
+  claim before add_update(_, _, to_id, update) { to_id == party.seller_id and update.text == text }
+  claim before news_mail.to_seller(_, to_id, _, _, mailed) {
+    to_id == party.seller_id and mailed == text
+  }
+
   Party { seller_id, load_id, .. } = party
   if seller_id == tx.user_id { return }
   add_update(edit db, edit tx, seller_id, Update { at: tx.now, load_id, news, text })
@@ -81,4 +98,12 @@ fn add_update(edit db: State, edit tx: Tx, seller_id: Str, update: Update) {
 
 fn dollars(amount: Money) -> Text {
   "${(amount.units / 100).with_commas()}.{(amount.units % 100).zero_pad(2)}"
+}
+
+test dollars {
+  0             => "$0.00"
+  0.05          => "$0.05"
+  999.99        => "$999.99"
+  1_200.40      => "$1,200.40"
+  4_000_000_000 => "$4,000,000,000.00"
 }

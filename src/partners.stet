@@ -10,7 +10,7 @@ import ./loads
 import ./matching
 import ./pairing
 import ./quotes { Quote, quote_for, shows }
-import ./records { Load, PairKey, Terms }
+import ./records { Load, PairKey, Terms, half_for_load }
 import ./standing { is_valid }
 import ./state { State }
 
@@ -27,9 +27,28 @@ pub data Ranking { partners: List<Partner>, count: Int }
 const max_listed = 20
 
 export query ranking(user: User, db: State, now: Now, load_id: Text) -> Ranking {
+  claim if succeeds { db.loads.row(load_id)?.seller_id == user.id }
+  claim if succeeds {
+    every partner in result.partners { has_own_half(partner, load_id) }
+  }
+
+  claim if succeeds {
+    every i in 1..result.partners.size {
+      result.partners[i - 1].quote.bill.saving() >= result.partners[i].quote.bill.saving()
+    }
+  }
+
   options = matching.options(db, load_id, access.own_load(db, user, load_id), today(now))
   var partners = List<Partner>()
   for i, terms in options {
+    invariant every partner in partners { has_own_half(partner, load_id) }
+    invariant every j in 1..partners.size {
+      partners[j - 1].quote.bill.saving() >= partners[j].quote.bill.saving()
+    }
+
+    invariant partners.is_empty()
+      or (i > 0 and partners[partners.size - 1].quote.bill.saving() >= options[i - 1].bill.saving())
+
     accepted_by = who_accepted(db, terms, load_id)
     if i >= max_listed and accepted_by is :nobody { continue }
     partners.push(Partner {
@@ -42,6 +61,13 @@ export query ranking(user: User, db: State, now: Now, load_id: Text) -> Ranking 
   }
 
   Ranking { partners, count: options.size }
+}
+
+// The share is this load's half of the quote's bill, and the partner is the quote's other load.
+spec fn has_own_half(partner: Partner, load_id: Str) -> Bool {
+  Quote { heavy, bulky, bill, .. } = partner.quote
+  (heavy.id == load_id and partner.share == bill.heavy and partner.id == bulky.id)
+    or (bulky.id == load_id and partner.share == bill.bulky and partner.id == heavy.id)
 }
 
 fn who_accepted(db: State, terms: Terms, load_id: Str) -> AcceptedBy {
@@ -60,6 +86,11 @@ export query forecast(
   cargo: Cargo,
   days: Days,
 ) -> Forecast {
+  spec draft = Load { seller_id: user.id, goods: "Unposted", route_id, cargo, days }
+  claim if succeeds and matching.options(db, "unposted", draft, today(now)).first() is some(best) {
+    half_for_load(best, "unposted") is some(half) and result.best_saving == half.saving()
+  }
+
   (id, load) = ("unposted", Load { seller_id: user.id, goods: "Unposted", route_id, cargo, days })
   options = matching.options(db, id, load, today(now))
   Forecast {

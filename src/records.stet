@@ -72,7 +72,20 @@ pub fn Terms.partner_of(self, load_id: Str) -> Party {
 }
 
 pub fn Terms.share_of(self, load_id: Str) -> Share {
+  claim if @has_load(load_id) { half_for_load(self, load_id) == result }
+
   if @heavy.load_id == load_id { @bill.heavy } else { @bill.bulky }
+}
+
+// Whose half of a bill is whose, for the claims about what a seller is shown or mailed.
+pub spec fn half_for_load(terms: Terms, load_id: Str) -> Share? {
+  if load_id == terms.bulky.load_id { return terms.bill.bulky }
+  if load_id == terms.heavy.load_id { terms.bill.heavy } else { none }
+}
+
+pub spec fn half_for_seller(terms: Terms, seller_id: Str) -> Share? {
+  if seller_id == terms.bulky.seller_id { return terms.bill.bulky }
+  if seller_id == terms.heavy.seller_id { terms.bill.heavy } else { none }
 }
 
 // The ids of the heavy load and the bulky one.

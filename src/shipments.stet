@@ -5,8 +5,9 @@ import server/backend { User }
 import ../share/freight { Money, Share }
 import ./access
 import ./account
-import ./quotes { Quote, quote_for }
-import ./records { Lane, Shipment, Terms }
+import ./quotes { Quote, quote_for, shows }
+import ./records { Lane, Shipment, Terms, half_for_seller }
+import ./roles { Role }
 import ./state { State }
 
 // `charge` and `saving` are a seller's own, or else those of the whole shipment.
@@ -39,6 +40,11 @@ export query list(user: User, db: State) -> List<ListedShipment> {
 }
 
 fn listed(db: State, user: User, number: Int, shipment: Shipment) -> ListedShipment {
+  claim if user.role < Role.agent.rank()
+      and half_for_seller(shipment.terms, user.id) is some(half) {
+    result.charge == half.pays and result.saving == half.saving()
+  }
+
   (quote, share) = (quote_for(db, shipment.terms), own_share(shipment.terms, user))
   ListedShipment {
     number,
@@ -52,6 +58,16 @@ fn listed(db: State, user: User, number: Int, shipment: Shipment) -> ListedShipm
 }
 
 export query one(user: User, db: State, number: Int) -> Statement {
+  claim if succeeds {
+    db.shipments.row(number) is some(shipment) and shows(result.quote, shipment.terms, db)
+  }
+
+  claim if succeeds and user.role < Role.agent.rank() {
+    db.shipments.row(number) is some(shipment)
+      and half_for_seller(shipment.terms, user.id) is some(half)
+      and result.own_share == half
+  }
+
   Shipment { terms, departs, transit_days, instructions, agent_id } =
     access.shipment(db, user, number)
   Statement {

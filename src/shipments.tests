@@ -1,10 +1,12 @@
 import test_tabs { css }
 import server/scenarios
+import ../share/freight { Cargo }
 import ./account { joined }
 import ./desk { confirming }
-import ./loads { change_load, pans, post }
+import ./loads { change_load, from_to, pans, post, withdraw_load }
 import ./main { play }
-import ./partners { Market, lampshades, open_market }
+import ./partners { Market, accept_partner, lampshades, open_market }
+import ./updates { told }
 
 with scenarios
 
@@ -60,6 +62,41 @@ test "a statement has the dates and the reader's share, but not a partner's pick
     (ann, agent) = (m.ann.open_tab("/shipments/1001"), m.agent.open_tab("/shipments/1001"))
     expect ann.texts(css(".price")) == ["$1,200.40"] and ann.is_visible("Pickup: Dock 4")
     expect agent.texts(css(".price")) == ["$2,404.80"] and agent.is_visible("Pickup: Dock 4")
+  })
+}
+
+// Elsewhere both sellers save the same, so a screen that showed the wrong one's saving would pass.
+test "with an odd cent, each seller is shown their own half at every step" with test_tabs {
+  play(() => {
+    opened = open_market()
+    withdraw_load(opened.bo, opened.pillows)
+
+    // Alone these cost $668.67, and with the pans they save $468.67.
+    cargo = Cargo { weight: 50, volume: 1.001 }
+    forecast = opened.bo.send(Server.partners.forecast(opened.route, cargo, from_to(1, 9)))
+    expect forecast.best_saving == some(234.34)
+    m = Market { ..opened, pillows: post(opened.bo, opened.route, "Shades", cargo) }
+
+    (is_heavy, saves, pays) = each((true, "$234.33", "$1,765.67"), (false, "$234.34", "$434.33"))
+    (seller, id, other, other_id) = if is_heavy {
+      (m.ann, m.pans, m.bo, m.pillows)
+    } else {
+      (m.bo, m.pillows, m.ann, m.pans)
+    }
+
+    tab = seller.open_tab("/")
+    expect tab.is_visible("Save up to {saves}")
+    tab.visit("/loads/{id}")
+    expect tab.is_visible("Save {saves}") and tab.has_text(css(".amounts"), "You pay {pays},")
+
+    accept_partner(other, other_id, id)
+    expect told(seller)[0].ends_with("You'd save {saves}.")
+    _ = m.agent.send(confirming(m.agree()))
+    expect told(seller)[0].ends_with("Your share is {pays}.")
+    tab.visit("/shipments")
+    expect tab.texts(css(".stats dd")) == ["1", pays, saves]
+    tab.visit("/shipments/1001")
+    expect tab.texts(css(".price")) == [pays] and tab.is_visible("{saves} less than shipping alone")
   })
 }
 
