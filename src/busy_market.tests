@@ -1,0 +1,269 @@
+// Three sellers and an agent act at random on two routes as the days go by, often on a quote that
+// they saw some time ago. A plain market says which requests succeed, and what everyone then sees.
+import calls { CallError, Seen }
+import random
+import time { Date }
+import server/scenarios { TestClient, kill, start, wait }
+import ../share/calendar { Days }
+import ../share/freight { Cargo, Tariff }
+import ./account { joined, signed_in }
+import ./desk
+import ./loads { LoadDetails, change_load, march, pans, pillows, withdraw_load }
+import ./main { play }
+import ./partners { lampshades }
+import ./plain_market { PlainLoad, PlainMarket }
+import ./quotes { Quote }
+import ./rates { RouteDetails, air, change_route, to_denver }
+import ./shipments
+
+with scenarios
+
+type Action =
+  | post
+  | resize
+  | move
+  | redate
+  | withdraw
+  | accept
+  | decline
+  | confirm
+  | turn_down
+  | reprice
+  | close
+  | reopen
+  | pass_time
+
+// How often each is chosen. Most pairs need a quiet spell to get as far as a shipment.
+table Action.weight(self) -> Int {
+  :accept                     => 24
+  :post                       => 12
+  :confirm                    => 8
+  :pass_time                  => 4
+  :move or :redate or :reopen => 3
+  :resize or :decline         => 2
+  else                        => 1
+}
+
+// The last of these is heavy at one conversion, and bulky at the other.
+const cargoes = [
+  pans,
+  pillows,
+  Cargo { weight: 900, volume: 1 },
+  lampshades,
+  Cargo { weight: 180, volume: 1 },
+]
+
+const tariffs = [
+  air.tariff,
+  Tariff { rate: 4.01, conversion: 167 },
+  Tariff { rate: 4, conversion: 199 },
+]
+
+data Scene {
+  agent: TestClient,
+  sellers: Map<Text, TestClient>,  // by name
+  plain: PlainMarket,
+  rng: random.Rng,
+  shown: List<Quote> = [],  // all that anyone has been shown, with the newest last
+}
+
+fn Scene.new(seed: Int) -> Scene {
+  (agent, sellers) =
+    (signed_in("admin"), Map.of(["ann", "bo", "cy"], name => (Text(name), joined(name))))
+  var plain = PlainMarket { today: march(1) }
+  for route in [air, to_denver] { plain.routes[agent.send(Server.rates.add(route))] = route }
+  Scene { agent, sellers, plain, rng: random.new(u64(seed)) }
+}
+
+fn Scene.seller(self, name: Str) -> TestClient { @sellers.get(name) else never }
+
+fn pick<T: Copy>(edit rng: random.Rng, choices: [T]) -> T { choices[rng.below(choices.size)] }
+
+fn Scene.day_near_today(edit self) -> Date { @plain.today.plus_days(@rng.below(4) - 1) else never }
+
+fn Scene.some_days(edit self) -> Days {
+  first = @day_near_today()
+  Days { first, last: first.plus_days(@rng.below(5)) else never }
+}
+
+// The first route is the busier.
+fn Scene.some_route(edit self) -> Text { @plain.routes.keys()[@rng.below(3) / 2] }
+
+// Usually what's on the screen, and otherwise one of the last few that were.
+fn Scene.some_quote(edit self, current: [Quote], is_wanted: fn(Quote) -> Bool) -> Quote? {
+  @shown.extend(current)
+  if not current.is_empty() and @rng.below(4) > 0 { return pick(edit @rng, current) }
+  @shown.filter(is_wanted).reversed().get(@rng.below(6))
+}
+
+// A broken rule would be answered with a 500, and not with a refusal.
+fn is_granted(request: fn() fails CallError) -> Bool {
+  request() catch e {
+    expect e.kind is :invalid or e.code == "changed_elsewhere"
+    return false
+  }
+
+  true
+}
+
+// Usually one that has an offer or else a partner, since little happens to the others.
+fn Scene.some_load(edit self) -> PlainLoad? {
+  all = @plain.loads.values()
+  with_offers = all.filter(it => @plain.progress(it) is :has_offer | :agreed)
+  with_partners = all.filter(it => not @plain.ranking(it.id).is_empty())
+  choices = pick(edit @rng, [
+    with_offers,
+    with_offers,
+    with_offers,
+    with_partners,
+    with_partners,
+    with_partners,
+    all,
+  ])
+  if choices.is_empty() { none } else { pick(edit @rng, choices) }
+}
+
+fn Scene.act(edit self, action: Action) {
+  match action {
+    :post => @post()
+    :confirm | :turn_down => @decide(action)
+    :reprice | :close | :reopen => @change_a_route(action)
+    :pass_time => @pass_time()
+    else => if @some_load() is some(load) { @act_on(load, action) }
+  }
+}
+
+fn Scene.post(edit self) {
+  name = pick(edit @rng, @sellers.keys())
+  seller = @seller(name)
+  details = LoadDetails {
+    goods: "Goods",
+    route_id: @some_route(),
+    cargo: pick(edit @rng, cargoes),
+    days: @some_days(),
+  }
+
+  if not @plain.may_post(details) {
+    expect seller.send(Server.loads.add(details)) fails e and e.kind is :invalid
+    return
+  }
+
+  id = seller.send(Server.loads.add(details))
+  @plain.loads[id] = PlainLoad { id, seller: name, details }
+}
+
+fn Scene.act_on(edit self, load: PlainLoad, action: Action) {
+  (id, seller) = (load.id, @seller(load.seller))
+  partners = seller.send(Server.partners.ranking(id)).partners
+  expect partners.map(it => it.quote) == @plain.ranking(id)
+  expect partners.all(it => it.accepted_by == @plain.accepted_by(id, it.quote))
+
+  if action is :withdraw {
+    expect is_granted(() => withdraw_load(seller, id)) == @plain.withdraw(id)
+  } else if action is :accept | :decline {
+    offers = partners.filter(it => it.accepted_by is :them | :both)
+    current = (if offers.is_empty() { partners } else { offers }).map(it => it.quote)
+    quote = @some_quote(current, it => it.heavy.id == id or it.bulky.id == id) else return
+    if action is :accept {
+      expect is_granted(() => seller.send(Server.partners.accept(id, Seen.of(quote))))
+        == @plain.accept(id, quote)
+    } else {
+      expect is_granted(() => seller.send(Server.partners.decline(id, Seen.of(quote))))
+        == @plain.decline(id, quote)
+    }
+  } else {
+    var details = copy load.details
+    if action is :resize { details.cargo = pick(edit @rng, cargoes) }
+    if action is :move { details.route_id = @some_route() }
+    if action is :redate { details.days = @some_days() }
+    expect is_granted(() => change_load(seller, id, it => it = copy details))
+      == @plain.change(id, details)
+  }
+}
+
+fn Scene.decide(edit self, action: Action) {
+  agent = copy @agent
+  quote = @some_quote(agent.send(Server.desk.requests()).map(it => it.quote), _ => true) else return
+  if action is :turn_down {
+    expect is_granted(() => agent.send(Server.desk.turn_down(Seen.of(quote), "No.")))
+      == @plain.turn_down(quote)
+  } else {
+    departs =
+      pick(edit @rng, [quote.days.first, quote.days.last, quote.days.last, @day_near_today()])
+    expect is_granted(() => {
+      _ = agent.send(Server.desk.confirm(Seen.of(quote), departs, ""))
+    }) == @plain.confirm(quote, departs)
+  }
+}
+
+fn Scene.change_a_route(edit self, action: Action) {
+  closed = @plain.routes.keys().first_where(it => not @plain.route(it).is_open)
+  id = if action is :reopen { closed else return } else { @some_route() }
+  var details = @plain.route(id)
+  if action is :reprice {
+    details.tariff = pick(edit @rng, tariffs)
+  } else {
+    details.is_open = action is :reopen
+  }
+
+  change_route(@agent, id, details)
+  @plain.change_route(id, details)
+}
+
+// Half a day passes, for some of which the server may be down.
+fn Scene.pass_time(edit self) {
+  is_down = @rng.below(4) == 0
+  if is_down { kill() }
+  wait(12h)
+  if is_down { start([]) }
+  wait(1m)
+  @plain.begin_day(time.date(Clock.now()))
+}
+
+fn Scene.compare_screens(self) {
+  for name, seller in @sellers {
+    expected = @plain.loads.values().filter(it => it.seller == name).reversed()
+    expect seller.send(Server.loads.mine()).map(it => (it.details, it.progress))
+      == expected.map(it => (it.details, @plain.progress(it)))
+  }
+
+  requests = @agent.send(Server.desk.requests()).map(it => it.quote)
+  agreed = @plain.deals.filter(it => it.is_agreed())
+  expect requests.size == agreed.size and agreed.all(it => requests.has(it.quote))
+}
+
+// This doesn't go by the plain market, which could share a mistake with the server.
+fn Scene.check_each_load_shipped_once(self) {
+  var shipped = Set<Text>()
+  own_loads = @sellers.values().flat_map(seller => seller.send(Server.loads.mine()))
+  for row in @agent.send(Server.shipments.list()) {
+    quote = @agent.send(Server.shipments.one(row.number)).quote
+    for billed in [quote.heavy, quote.bulky] {
+      load = own_loads.first_where(it => it.id == billed.id) else never
+      expect load.details.cargo == billed.cargo and load.progress == :shipped(row.number)
+      expect load.details.route_id == quote.route_id and load.details.days.has(row.departs)
+      shipped.add(billed.id)
+    }
+  }
+
+  expect shipped.size >= 2 and shipped.size == own_loads.count(load => load.progress is :shipped(_))
+}
+
+test "whatever order people act in, each load ships once, on the terms that were accepted" {
+  set_time_limit(5m)
+  play(() => {
+    var scene = Scene(each(1, 2, 3, 4))
+    actions = Action.all.flat_map(action => List.filled(action.weight(), action))
+    for _ in 0..10 { scene.post() }
+    for _ in 0..250 {
+      scene.act(pick(edit scene.rng, actions))
+      scene.compare_screens()
+    }
+
+    scene.check_each_load_shipped_once()
+    statements = scene.agent.send(Server.shipments.list())
+      .reversed()
+      .map(row => scene.agent.send(Server.shipments.one(row.number)))
+    expect statements.map(it => (it.quote, it.departs)) == scene.plain.shipments
+  })
+}
