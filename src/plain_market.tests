@@ -34,11 +34,17 @@ pub fn PlainMarket.route(self, id: Str) -> RouteDetails { @routes.get(id) else n
 fn PlainMarket.is_held(self, id: Str) -> Bool { @deals.any(it => it.has(id) and it.is_agreed()) }
 
 fn quoted(load: PlainLoad) -> QuotedLoad {
-  QuotedLoad { id: load.id, goods: load.details.goods, seller: load.seller, cargo: load.details.cargo }
+  QuotedLoad {
+    id: load.id,
+    goods: load.details.goods,
+    seller: load.seller,
+    cargo: load.details.cargo,
+  }
 }
 
 fn PlainMarket.quote(self, heavy: PlainLoad, bulky: PlainLoad) -> Quote? {
-  if @deals.first_where(it => it.quote.heavy.id == heavy.id and it.quote.bulky.id == bulky.id) is some(deal) {
+  if @deals.first_where(it => it.quote.heavy.id == heavy.id and it.quote.bulky.id == bulky.id)
+      is some(deal) {
     return deal.quote
   }
 
@@ -51,13 +57,25 @@ fn PlainMarket.quote(self, heavy: PlainLoad, bulky: PlainLoad) -> Quote? {
   (first, last) = (max(a.days.first, b.days.first), min(a.days.last, b.days.last))
   bill = tariff.split(a.cargo, b.cargo)
   if last < first or last < @today or bill.saving() == 0 { return none }
-  Quote { heavy: quoted(heavy), bulky: quoted(bulky), route_id: a.route_id, lane, tariff, days: Days { first, last }, bill }
+  Quote {
+    heavy: quoted(heavy),
+    bulky: quoted(bulky),
+    route_id: a.route_id,
+    lane,
+    tariff,
+    days: Days { first, last },
+    bill,
+  }
 }
 
 pub fn PlainMarket.ranking(self, id: Str) -> List<Quote> {
   own = @load(id)
   @loads.values()
-    .filter_map(other => if @quote(own, other) is some(quote) { some(quote) } else { @quote(other, own) })
+    .filter_map(other => if @quote(own, other) is some(quote) {
+      some(quote)
+    } else {
+      @quote(other, own)
+    })
     .sorted_by(quote => -quote.bill.saving().units)
 }
 
@@ -73,7 +91,13 @@ pub fn PlainMarket.progress(self, load: PlainLoad) -> Progress {
   if not @route(load.details.route_id).is_open { return :route_closed }
   accepted_by = @ranking(load.id).map(quote => @accepted_by(load.id, quote))
   if accepted_by.has(:both) { return :agreed }
-  if accepted_by.has(:them) { :has_offer } else if accepted_by.has(:you) { :offered } else { :looking }
+  if accepted_by.has(:them) {
+    :has_offer
+  } else if accepted_by.has(:you) {
+    :offered
+  } else {
+    :looking
+  }
 }
 
 // ## What sellers do
@@ -87,7 +111,8 @@ pub fn PlainMarket.change(edit self, id: Str, details: LoadDetails) -> Bool {
   if was.status != :open or not @may_post(details) { return false }
   is_same = details.cargo == was.details.cargo and details.route_id == was.details.route_id
   @deals.retain(it => {
-    has_its_days = details.days.first <= it.quote.days.first and it.quote.days.last <= details.days.last
+    has_its_days =
+      details.days.first <= it.quote.days.first and it.quote.days.last <= details.days.last
     not it.has(id) or (is_same and has_its_days)
   })
 
@@ -108,14 +133,20 @@ pub fn PlainMarket.accept(edit self, id: Str, quote: Quote) -> Bool {
   var deal = @deals.first_where(it => it.is_for(quote)) else Deal { quote, accepted_for: [] }
   if not deal.accepted_for.has(id) { deal.accepted_for.push(id) }
   @deals.retain(it => not it.is_for(quote))
-  if deal.is_agreed() { @deals.retain(it => not it.has(quote.heavy.id) and not it.has(quote.bulky.id)) }
+  if deal.is_agreed() {
+    @deals.retain(it => not it.has(quote.heavy.id) and not it.has(quote.bulky.id))
+  }
+
   @deals.push(deal)
   true
 }
 
 // Declining what's already off does nothing, and isn't an error.
 pub fn PlainMarket.decline(edit self, id: Str, quote: Quote) -> Bool {
-  if @load(id).status != :open or @deals.any(it => it.is_for(quote) and it.quote != quote) { return false }
+  if @load(id).status != :open or @deals.any(it => it.is_for(quote) and it.quote != quote) {
+    return false
+  }
+
   @deals.retain(it => not it.is_for(quote))
   true
 }
