@@ -12,6 +12,7 @@ import ./quotes { Quote }
 import ./rates { air }
 import ./shipments
 import ./reset
+import ./board
 
 // This fails if a user can see or change what's another's, or use what's only for staff. It finds
 // each export by itself. What the app is meant to share is listed here.
@@ -86,6 +87,46 @@ test "a third seller can't tell when a shipment leaves, or what the agent wrote"
     )
     expect cy.send(Server.shipments.one(1001)) fails e and e.kind is :not_found
     try_decisions(cy, foam, seen.value)
+  })
+}
+
+test "a seller can't tell what a load is if it could never be their partner" with scenarios {
+  set_time_limit(5m)
+  two_worlds.run(play, worlds => {
+    (m, cy) = (open_market(), joined("cy"))
+    quote = m.agree()
+
+    // Cy's load is bulky, as Bo's is, and only an outsider with a heavy one may see it.
+    posting = LoadDetails {
+      goods: "Foam",
+      route_id: m.route,
+      cargo: pillows,
+      days: loads.from_to(20, 25),
+    }
+
+    _ = worlds.secretly_either(
+      owner: cy,
+      outsiders: [copy m.bo, anonymous()],
+      () => cy.post_call(Server.loads.add(posting)),
+      () => cy.post_call(Server.loads.add(LoadDetails { ..posting, goods: "Wool" })),
+    )
+    try_decisions(m.bo, m.pillows, quote)
+  })
+}
+
+test "a partner can't tell why an agent took a load down" with scenarios {
+  set_time_limit(5m)
+  two_worlds.run(play, worlds => {
+    m = open_market()
+    quote = m.agree()
+    listed = m.agent.send(Server.board.list()).first_where(it => it.load.id == m.pans) else never
+    _ = worlds.secretly_either(
+      owner: m.ann,
+      outsiders: [copy m.bo, anonymous()],
+      () => m.agent.post_call(Server.board.take_down(Seen.of(listed.load), "Unpaid bills")),
+      () => m.agent.post_call(Server.board.take_down(Seen.of(listed.load), "Stolen goods")),
+    )
+    try_decisions(m.bo, m.pillows, quote)
   })
 }
 

@@ -17,6 +17,7 @@ import ./pairing
 import ./partners
 import ./people
 import ./routes
+import ./secrecy  // so that its claims are proved
 import ./state { database }
 
 // Only access.stet can look inside a private row.
