@@ -1,0 +1,146 @@
+"""A seller makes offers and posts loads until they're refused. An agent then has to be able to
+reprice the route and disable that seller, each of which undoes all of that in one change."""
+import http.client
+import json
+import os
+import re
+import socket
+import subprocess
+import sys
+import tempfile
+import time
+from concurrent.futures import ThreadPoolExecutor
+from pathlib import Path
+
+PASSWORD = "a-long-password"
+TOMORROW = time.strftime("%Y-%m-%d", time.gmtime(time.time() + 86_400))
+HEAVY, BULKY = {"weight": "500", "volume": "0.6"}, {"weight": "80", "volume": "3"}
+FLOOD = 200_000  # more than one change can undo
+THREADS = 8
+
+
+class Refused(Exception):
+    pass
+
+
+class Client:
+    cookie = ""
+
+    def call(self, export, **arguments):
+        connection = http.client.HTTPConnection("127.0.0.1", port, timeout=60)
+        headers = {
+            "content-type": "application/json",
+            "cookie": self.cookie,
+            "origin": f"http://127.0.0.1:{port}",
+        }
+        connection.request("POST", f"/_calls/{export}", json.dumps(arguments), headers)
+        reply = connection.getresponse()
+        body = reply.read().decode()
+        connection.close()
+        if reply.status == 400:
+            raise Refused(body)
+        assert reply.status == 200, f"{export}: {reply.status} {body}"
+        if cookies := reply.headers.get_all("set-cookie"):
+            self.cookie = "; ".join(cookie.split(";")[0] for cookie in cookies)
+        return json.loads(body)
+
+
+def wait_for(attempt):
+    for _ in range(300):
+        if found := attempt():
+            return found
+        time.sleep(0.1)
+    sys.exit(f"timed out:\n{log.read_text()[-2000:]}")
+
+
+def is_listening():
+    with socket.socket() as probe:
+        return probe.connect_ex(("127.0.0.1", port)) == 0
+
+
+def joined(name):
+    seller, email = Client(), f"{name}@example.com"
+    seller.call("account/join", name=name, email=email, password=PASSWORD, code=None)
+    mail = wait_for(lambda: re.search(rf'(?s)"{email}".*? (\w+-\w+-\w+)\n', log.read_text()))
+    seller.call("account/join", name=name, email=email, password=PASSWORD, code=mail[1])
+    return seller
+
+
+def route_at(rate):
+    lane = {"origin": "Shenzhen", "destination": "Chicago", "mode": "air"}
+    return {"lane": lane, "tariff": {"rate": rate, "conversion": 167}, "transit_days": 5}
+
+
+def post(seller, route, cargo):
+    days = {"first": TOMORROW, "last": TOMORROW}
+    details = {"goods": "📦" * 80, "route_id": route, "cargo": cargo, "days": days}
+    return seller.call("loads/add", details=details)
+
+
+def until_refused(request):
+    """Returns how many of the requests were granted."""
+
+    def run(first):
+        granted = 0
+        for i in range(first, FLOOD, THREADS):
+            try:
+                request(i)
+            except Refused:
+                break
+            granted += 1
+        return granted
+
+    with ThreadPoolExecutor(THREADS) as pool:
+        return sum(pool.map(run, range(THREADS)))
+
+
+def play():
+    agent, bo, mal = Client(), joined("bo"), joined("mal")
+    agent.call("account/sign_in", email="admin@example.com", password=PASSWORD)
+    route = agent.call("rates/add", details=route_at("4.00"))
+    heavy = [post(mal, route, HEAVY) for _ in range(500)]
+    bulky = [post(bo, route, BULKY) for _ in range(FLOOD // len(heavy))]
+    quotes = [bo.call("partners/ranking", load_id=id)["partners"][0]["quote"] for id in bulky]
+
+    def offer(i):
+        id, quote = heavy[i // len(quotes)], quotes[i % len(quotes)]
+        mal.call("partners/accept", load_id=id, seen=quote | {"heavy": quote["heavy"] | {"id": id}})
+
+    def expect_no_offers():
+        assert {load["progress"] for load in bo.call("loads/mine")} == {"looking"}
+
+    assert until_refused(offer) > 0
+    agent.call("rates/update", id=route, change={"was": route_at("4.00"), "now": route_at("5.00")})
+    expect_no_offers()
+
+    agent.call("rates/update", id=route, change={"was": route_at("5.00"), "now": route_at("4.00")})
+    assert until_refused(offer) > 0
+    assert until_refused(lambda _: post(mal, route, HEAVY)) > 0
+    [mal_id] = [person["id"] for person in agent.call("people/list") if person["name"] == "mal"]
+    agent.call("people/set_disabled", id=mal_id, is_disabled=True)
+    expect_no_offers()
+    assert {row["seller"] for row in agent.call("board/list")} == {"bo"}
+
+
+with socket.socket() as spare:
+    spare.bind(("127.0.0.1", 0))
+    port = spare.getsockname()[1]
+
+with tempfile.TemporaryDirectory() as folder:
+    log = Path(folder, "log")
+    settings = {
+        "PORT": str(port),
+        "DATA": f"{folder}/data",
+        "SMTP": "log",
+        "ADMIN_EMAIL": "admin@example.com",
+        "ADMIN_PASSWORD": PASSWORD,
+    }
+    server = subprocess.Popen(
+        sys.argv[1], env=os.environ | settings, stdout=log.open("w"), stderr=subprocess.STDOUT
+    )
+    try:
+        wait_for(is_listening)
+        play()
+    finally:
+        server.kill()
+        server.wait()
