@@ -98,6 +98,12 @@ pub data Pairing { terms: Terms, heavy_accepted: Bool = false, bulky_accepted: B
 
 pub fn Pairing.is_agreed(self) -> Bool { @heavy_accepted and @bulky_accepted }
 
+// The seller who is waiting for the other to accept.
+pub fn Pairing.offered_by(self) -> Text? {
+  if @heavy_accepted == @bulky_accepted { return none }
+  if @heavy_accepted { @terms.heavy.seller_id } else { @terms.bulky.seller_id }
+}
+
 pub fn Pairing.is_accepted_for(self, load_id: Str) -> Bool {
   if @terms.heavy.load_id == load_id { @heavy_accepted } else { @bulky_accepted }
 }

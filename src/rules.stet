@@ -2,7 +2,7 @@
 import time { Date }
 import ./records { Load, PairKey, Pairing, Party, Shipment, Terms }
 import ./standing
-import ./state { State }
+import ./state { State, max_offers, max_open_loads }
 
 // ## Routes
 
@@ -146,6 +146,23 @@ fn has_one_pairing(db: State, load_id: Str) -> Bool {
   }
 
   db.pairings.all_with_key(it => it.load, load_id).keys().size == 1
+}
+
+// ## Limits
+
+// This looks only at what's added, so a seller who is over a limit can still do anything else.
+pub fn within_limits(before: State, after: State) -> Bool {
+  few_loads = after.loads.all_new_values(
+    before.loads,
+    load => load.seller_id,
+    seller_id => after.open_load_count(seller_id) <= max_open_loads,
+  )
+  few_offers = after.pairings.all_new_values(
+    before.pairings,
+    pairing => pairing.offered_by(),
+    seller => if seller is some(id) { after.offer_count(id) <= max_offers } else { true },
+  )
+  few_loads and few_offers
 }
 
 // ## Shipments

@@ -28,8 +28,14 @@ pub type State {
 
 pub State is store.Tables
 
+// Disabling a seller or repricing a route has to undo all of these in one change, and the store
+// refuses a change that's too large.
+pub const max_open_loads = 1_000
+pub const max_offers = 2_000
+
 pub data LoadIndexes {
   seller: store.Index<Text>,
+  open_by_seller: store.Index<Text>,
   route: store.Index<Text>,
 
   // Open loads, by route and last day, so that a search can skip those whose days have passed.
@@ -40,13 +46,17 @@ pub LoadIndexes is store.Indexes<Text, Load> {
   fn add_keys(edit self, _id: Text, load: Load) {
     @seller.add(load.seller_id)
     @route.add(load.route_id)
-    if load.status is :open { @market.add((load.route_id, load.days.last)) }
+    if load.status is :open {
+      @open_by_seller.add(load.seller_id)
+      @market.add((load.route_id, load.days.last))
+    }
   }
 }
 
 pub data PairingIndexes {
   load: store.Index<Text>,
   route: store.Index<Text>,
+  offered_by: store.Index<Text>,
 
   // The loads that both sellers have agreed to pair. The store lets each be in just one such row.
   held: store.Index<Text>,
@@ -63,6 +73,7 @@ pub PairingIndexes is store.Indexes<PairKey, Pairing> {
     @load.add(bulky.load_id)
     @route.add(route_id)
     @expires.add(pairing.terms.days.end())
+    if pairing.offered_by() is some(seller_id) { @offered_by.add(seller_id) }
     if pairing.is_agreed() {
       @held.add_unique(heavy.load_id)
       @held.add_unique(bulky.load_id)
@@ -93,6 +104,14 @@ pub fn State.pairings_of(self, load_id: Str) -> List<Pairing> {
 
 pub fn State.pairings_on(self, route_id: Str) -> List<Pairing> {
   @pairings.all_with_key(it => it.route, route_id).values()
+}
+
+pub fn State.open_load_count(self, seller_id: Str) -> Int {
+  @loads.count_by(it => it.open_by_seller, seller_id)
+}
+
+pub fn State.offer_count(self, seller_id: Str) -> Int {
+  @pairings.count_by(it => it.offered_by, seller_id)
 }
 
 // The pairing that holds a load while it waits for the agent.
@@ -161,6 +180,9 @@ pub State is saved_state.Stored {
     tx.guard_rule("only an agent can set someone else's name", own_name or is_agent)
     own_reading = last_read.all_changes(before.last_read, (id, _, _) => id == user_id)
     tx.guard_rule("nobody marks someone else's updates as read", own_reading)
+
+    within_limits = rules.within_limits(before, after)
+    tx.guard_rule("no seller adds a load or an offer past their limit", within_limits)
 
     agents_set_routes = rules.agents_set_routes(before, after, is_agent)
     kept_agents_set_routes =

@@ -144,6 +144,30 @@ test "an acceptance can't be carried over to other terms" {
     .contains("accepts terms")
 }
 
+test "no seller adds a load past their limit, though one who is over it can still edit" {
+  var db = with_route()
+  db.loads.insert("withdrawn", Load { ..pans, status: :withdrawn })
+  db.loads.insert("pillows", pillows)
+  count = each(999, 1_000, 1_001)
+  for i in 0..count { db.loads.insert("{i}", pans) }
+  adding = objection(db, "ann", after => after.loads.put("new", pans))
+  expect if count < 1_000 { adding == "" } else { adding.contains("their limit") }
+  expect objection(db, "ann", after => after.loads.put("0", Load { ..pans, goods: "Woks" })) == ""
+}
+
+test "no seller adds an offer past their limit" {
+  (seller, count) = (each("ann", "bo"), each(1_999, 2_000))
+  var db = with_loads()
+  offer = Pairing { terms, heavy_accepted: seller == "ann", bulky_accepted: seller == "bo" }
+  for i in 0..count {
+    db.loads.insert("{i}", pillows)
+    save(edit db, Pairing { ..offer, terms: terms_with("{i}", pillows) })
+  }
+
+  adding = objection(db, seller, after => save(edit after, offer))
+  expect if count < 2_000 { adding == "" } else { adding.contains("their limit") }
+}
+
 const for_cause = "canceled for cause"
 
 fn call_off(edit db: State) { db.pairings.remove(terms.key()) }
