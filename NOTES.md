@@ -40,6 +40,7 @@ The brief is silent on these. Each says what the app does for now.
 - Either seller can back out until the agent confirms. That cancels both acceptances.
 - Acceptances are also canceled when a load moves to another route, drops one of the accepted days or is withdrawn, when the route's rate or conversion changes or it closes, and when the last accepted day has passed. Editing the goods' name or the pickup details, or adding days, cancels nothing.
 - A load's last day has to be within a year. A ranking lists the best 20 partners, and any other for which someone has accepted.
+- A seller can have 1,000 loads that are neither shipped nor withdrawn, counting those whose days have passed, and 2,000 offers waiting for an answer. They can always take up someone else's offer.
 - A seller's newest 100 updates are kept. Each is also mailed, except that news of a mere offer isn't mailed within an hour of other mail about that load. Agents are mailed when a pair is ready to confirm.
 - A route's places and mode can't be changed while any load is on it, even one that's shipped or withdrawn.
 - An acceptance or a confirmation is refused if the pair's route, figures, goods or sellers' names have changed since they were shown.

@@ -11,7 +11,7 @@ import ./pairing
 import ./rates { RouteDetails }
 import ./records { Goods, Load, Note, PairKey, Pickup, Terms, half_for_load }
 import ./standing { still_stand }
-import ./state { State }
+import ./state { State, max_open_loads }
 
 pub data LoadDetails { goods: Goods, route_id: Text, cargo: Cargo, days: Days, pickup: Note = "" }
 
@@ -102,6 +102,12 @@ export query one(user: User, db: State, now: Now, id: Text) -> OwnLoad {
 
 export mutation add(user: User, edit db: State, edit tx: Tx, details: LoadDetails) -> Text {
   access.require_seller(user)
+  if db.open_load_count(tx.user_id) >= max_open_loads {
+    fail calls.invalid(
+      "You can have up to {max_open_loads.with_commas()} unshipped loads. Withdraw one, or give an old one new days."
+    )
+  }
+
   id = tx.new_id()
   db.loads.insert(id, checked_load(db, tx, details))
   db.pickups.insert(id, Private(tx.user_id, Pickup { details: details.pickup }))

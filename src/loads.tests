@@ -76,6 +76,18 @@ test "a load needs a seller, an open route and a day that's still to come" {
   })
 }
 
+test "a seller can have a thousand open loads, and withdrawing one makes room" {
+  play(() => {
+    ((_, route), ann) = (with_route(), joined("ann"))
+    ids = List.filled_by(1_000, _ => post(ann, route, "Pans", pans))
+    expect post(ann, route, "Pans", pans) fails e and e.message.contains("up to 1,000 unshipped")
+    _ = post(joined("bo"), route, "Pans", pans)
+    change_load(ann, ids[0], load => load.goods = "Woks")
+    withdraw_load(ann, ids[0])
+    _ = post(ann, route, "Pans", pans)
+  })
+}
+
 test "a load expires after its last day, and new days bring it back" {
   play(() => {
     ((_, route), ann) = (with_route(), joined("ann"))

@@ -12,7 +12,7 @@ import ./pairing
 import ./quotes { Quote, quote_for, shows }
 import ./records { Load, PairKey, Terms, half_for_load }
 import ./standing { is_valid }
-import ./state { State }
+import ./state { State, max_offers }
 
 // Who has accepted, as the seller who asks sees it.
 pub type AcceptedBy = nobody | you | them | both
@@ -137,6 +137,13 @@ export mutation accept(user: User, edit db: State, edit tx: Tx, load_id: Text, s
   terms = offered_terms(db, load_id, load, seen.value, today(tx.now))
     else fail calls.invalid("That partner is no longer available for this load.")
   seen.check_unchanged(quote_for(db, terms), message: has_changed)
+  is_new_offer = not db.pairings.has(terms.key())
+  if is_new_offer and db.offer_count(tx.user_id) >= max_offers {
+    fail calls.invalid(
+      "You can have up to {max_offers.with_commas()} offers waiting. Take one back first."
+    )
+  }
+
   pairing.accept(edit db, edit tx, terms)
 }
 

@@ -257,6 +257,32 @@ test "a long ranking is cut short, but an offer from far down it is still shown"
   })
 }
 
+test "a seller with two thousand offers waiting can't make another, but can take one up" {
+  set_time_limit(2m)
+  play(() => {
+    m = open_market()
+    heavy = List.filled_by(100, _ => post(m.ann, m.route, "Pans", pans))
+    bulky = List.filled_by(20, _ => post(m.bo, m.route, "Pillows", pillows, from_to(3, 12)))
+    var quote = partner(m.ann, m.pans, m.pillows).quote
+    for heavy_id in heavy {
+      for bulky_id in bulky {
+        quote.heavy.id = heavy_id
+        quote.bulky.id = bulky_id
+        m.ann.send(Server.partners.accept(heavy_id, Seen.of(quote)))
+      }
+    }
+
+    expect accept_partner(m.ann, m.pans, m.pillows) fails e
+      and e.message.contains("up to 2,000 offers")
+    accept_partner(m.bo, m.pillows, m.pans)
+    accept_partner(m.ann, m.pans, m.pillows)
+    expect m.accepted_by() is :both
+
+    m.ann.send(Server.partners.decline(quote.heavy.id, Seen.of(quote)))
+    m.ann.send(Server.partners.accept(quote.heavy.id, Seen.of(quote)))
+  })
+}
+
 test "two sellers accept on their own screens, and one backs out" with test_tabs {
   play(() => {
     m = open_market()

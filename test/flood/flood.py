@@ -109,13 +109,13 @@ def play():
     def expect_no_offers():
         assert {load["progress"] for load in bo.call("loads/mine")} == {"looking"}
 
-    assert until_refused(offer) > 0
+    assert until_refused(offer) == 2_000
     agent.call("rates/update", id=route, change={"was": route_at("4.00"), "now": route_at("5.00")})
     expect_no_offers()
 
     agent.call("rates/update", id=route, change={"was": route_at("5.00"), "now": route_at("4.00")})
-    assert until_refused(offer) > 0
-    assert until_refused(lambda _: post(mal, route, HEAVY)) > 0
+    assert until_refused(offer) == 2_000
+    assert len(heavy) + until_refused(lambda _: post(mal, route, HEAVY)) == 1_000
     [mal_id] = [person["id"] for person in agent.call("people/list") if person["name"] == "mal"]
     agent.call("people/set_disabled", id=mal_id, is_disabled=True)
     expect_no_offers()
