@@ -6,7 +6,7 @@ import ./desk { confirming }
 import ./loads { change_load, from_to, post, progress, withdraw_load }
 import ./main { play }
 import ./partners { accept_partner, lampshades, open_market, partner }
-import ./rates { RouteDetails, air, change_route }
+import ./rates { RouteDetails, air, change_route, to_denver }
 
 with scenarios
 
@@ -72,6 +72,21 @@ test "a seller is told why their acceptance was canceled" {
     }
 
     expect told(m.ann) == ["{is_off} {reason}"]
+  })
+}
+
+test "a plan that's called off by an edit goes by the name that the partner knew" {
+  play(() => {
+    m = open_market()
+    _ = m.agree()
+    denver = m.agent.send(Server.rates.add(to_denver))
+    change_load(m.bo, m.pillows, load => {
+      load.goods = "Prototypes"
+      load.route_id = denver
+    })
+
+    expect told(m.ann)[0] == "{is_off} The seller changed the route of “Pillows”."
+    expect m.bo.send(Server.loads.one(m.pillows)).details.goods == "Prototypes"
   })
 }
 
