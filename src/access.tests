@@ -114,6 +114,36 @@ test "a seller can't tell what a load is if it could never be their partner" wit
   })
 }
 
+test "a former partner can't tell what a load became in the edit that parted them" with scenarios {
+  set_time_limit(5m)
+  parting = each(Parting.other_route, Parting.other_days, Parting.same_kind)
+  two_worlds.run(play, worlds => {
+    m = open_market()
+    (quote, saved) = (m.agree(), m.ann.send(Server.loads.one(m.pans)).details)
+    var one = LoadDetails { ..saved, goods: "Woks" }
+    match parting {
+      :other_route => one.route_id = m.agent.send(Server.rates.add(air))
+      :other_days => one.days = loads.from_to(20, 25)
+      :same_kind => one.cargo = pillows
+    }
+
+    // Bo may be told that the size has changed, so it changes in both worlds.
+    one.cargo.weight += 1
+    var other = LoadDetails { ..one, goods: "Pots", pickup: "Dock 4" }
+    other.cargo.weight += 1
+    other.days.last = march(26)
+    _ = worlds.secretly_either(
+      owner: m.ann,
+      outsiders: [copy m.bo],
+      () => m.ann.post_call(Server.loads.update(m.pans, Edit.of(saved, one))),
+      () => m.ann.post_call(Server.loads.update(m.pans, Edit.of(saved, other))),
+    )
+    try_decisions(m.bo, m.pillows, quote)
+  })
+}
+
+type Parting = other_route | other_days | same_kind
+
 test "a partner can't tell why an agent took a load down" with scenarios {
   set_time_limit(5m)
   two_worlds.run(play, worlds => {
