@@ -117,7 +117,10 @@ test "a seller can't tell what a load is if it could never be their partner" wit
 test "a former partner can't tell what a load became in the edit that parted them" with scenarios {
   set_time_limit(5m)
   parting = each(Parting.other_route, Parting.other_days, Parting.same_kind)
-  two_worlds.run(play, worlds => {
+
+  // With these, Bo could get a load that's a partner again, and he may then see Ann's.
+  ways_back: [Str] = ["POST /_calls/loads/add", "POST /_calls/loads/update"]
+  two_worlds.run(play, except: ways_back, worlds => {
     m = open_market()
     (quote, saved) = (m.agree(), m.ann.send(Server.loads.one(m.pans)).details)
     var one = LoadDetails { ..saved, goods: "Woks" }

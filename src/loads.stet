@@ -133,8 +133,7 @@ export mutation update(
   saved = access.own_load(db, user, id)
   require_open(saved)
   details = change.over(details_of(db, user, id, saved))
-  db.loads.put(id, checked_load(db, tx, details))
-  db.pickups.put(id, Private(tx.user_id, Pickup { details: details.pickup }))
+  edited = checked_load(db, tx, details)
   what = if details.cargo != saved.cargo {
     "size"
   } else if details.route_id != saved.route_id {
@@ -143,12 +142,17 @@ export mutation update(
     "shipping days"
   }
 
+  // The goods are renamed last, since a partner who is dropped only knows their old name, and may
+  // have no right to the new one.
+  db.loads.put(id, Load { ..edited, goods: saved.goods })
   pairing.cancel_outdated_for_load(
     edit db,
     edit tx,
     id,
-    "The seller changed the {what} of “{details.goods}”.",
+    "The seller changed the {what} of “{saved.goods}”.",
   )
+  db.loads.put(id, edited)
+  db.pickups.put(id, Private(tx.user_id, Pickup { details: details.pickup }))
   details
 }
 
