@@ -1,11 +1,12 @@
 import test_tabs { css }
-import server/scenarios
+import server/scenarios { wait }
 import ./account { joined }
 import ./desk { confirming }
-import ./loads { post, progress }
+import ./loads { change_load, post, progress }
 import ./main { play }
 import ./partners { lampshades, open_market }
 import ./people { id_of }
+import ./rates { to_denver }
 import ./updates { is_off, told }
 import ./shipments
 
@@ -32,6 +33,22 @@ test "an agent takes a load down, and only its seller is given the reason" with 
     expect tab.texts(css("tbody td:first-child")) == ["Pans"]
     expect told(m.bo)[0] == "The agent took down “Pillows”: We can't fly feathers."
     expect told(m.ann)[0] == "{is_off} “Pillows” was withdrawn."
+  })
+}
+
+test "a load isn't taken down for a route that it has just left" with test_tabs {
+  play(() => {
+    m = open_market()
+    (denver, tab) = (m.agent.send(Server.rates.add(to_denver)), m.agent.open_tab("/board"))
+    tab.click("Take down Pillows")
+    tab.type("Reason", "We can't take feathers to Chicago.")
+    change_load(m.bo, m.pillows, load => load.route_id = denver)
+    wait(15s)
+    tab.click("Take it down")
+    expect progress(m.bo, m.pillows) is :looking and tab.has_text(css("dialog"), "changed since")
+
+    tab.click("Take it down")
+    expect progress(m.bo, m.pillows) is :withdrawn
   })
 }
 
