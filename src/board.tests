@@ -2,7 +2,7 @@ import test_tabs { css }
 import server/scenarios { wait }
 import ./account { joined }
 import ./desk { confirming }
-import ./loads { change_load, post, progress }
+import ./loads { change_load, march, post, progress }
 import ./main { play }
 import ./partners { lampshades, open_market }
 import ./people { id_of }
@@ -49,6 +49,34 @@ test "a load isn't taken down for a route that it has just left" with test_tabs 
 
     tab.click("Take it down")
     expect progress(m.bo, m.pillows) is :withdrawn
+  })
+}
+
+type Meanwhile = goods | route | weight | volume | first_day | last_day | pickup | name | paired
+
+test "a take-down is refused exactly when the board's row has changed since it was shown" {
+  play(() => {
+    m = open_market()
+    denver = m.agent.send(Server.rates.add(to_denver))
+    row = m.agent.send(Server.board.list()).first_where(it => it.load.id == m.pillows) else never
+    match Meanwhile.all[each(0..Meanwhile.all.size)] {
+      :goods => change_load(m.bo, m.pillows, load => load.goods = "Foam")
+      :route => change_load(m.bo, m.pillows, load => load.route_id = denver)
+      :weight => change_load(m.bo, m.pillows, load => load.cargo.weight = 81)
+      :volume => change_load(m.bo, m.pillows, load => load.cargo.volume = 4)
+      :first_day => change_load(m.bo, m.pillows, load => load.days.first = march(4))
+      :last_day => change_load(m.bo, m.pillows, load => load.days.last = march(20))
+      :pickup => change_load(m.bo, m.pillows, load => load.pickup = "Gate 7")
+      :name => _ = m.bo.send(Server.account.rename(calls.Edit.of("bo", "Bo's Bedding")))
+      :paired => _ = m.agree()
+    }
+
+    taking_down = Server.board.take_down(Seen.of(row.load), "No.")
+    if m.agent.send(Server.board.list()).has(row) {
+      m.agent.send(taking_down)
+    } else {
+      expect m.agent.send(taking_down) fails e and e.code == "changed_elsewhere"
+    }
   })
 }
 
