@@ -43,5 +43,5 @@ The brief is silent on these. Each says what the app does for now.
 - A seller can have 1,000 loads that are neither shipped nor withdrawn, counting those whose days have passed, and 2,000 offers waiting for an answer. They can always take up someone else's offer.
 - A seller's newest 100 updates are kept. Each is also mailed, except that news of a mere offer isn't mailed within an hour of other mail about that load. Agents are mailed when a pair is ready to confirm.
 - A route's places and mode can't be changed while any load is on it, even one that's shipped or withdrawn.
-- An acceptance or a confirmation is refused if the pair's route, figures, goods or sellers' names have changed since they were shown.
+- An acceptance or a confirmation is refused if the pair's route, figures, goods or sellers' names have changed since they were shown. So is a take-down, if anything in the load's row has.
 - A seller who is disabled, or made an agent, has their unshipped loads withdrawn.

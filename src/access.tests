@@ -152,12 +152,12 @@ test "a partner can't tell why an agent took a load down" with scenarios {
   two_worlds.run(play, worlds => {
     m = open_market()
     quote = m.agree()
-    listed = m.agent.send(Server.board.list()).first_where(it => it.load.id == m.pans) else never
+    listed = m.agent.send(Server.board.list()).first_where(it => it.id == m.pans) else never
     _ = worlds.secretly_either(
       owner: m.ann,
       outsiders: [copy m.bo, anonymous()],
-      () => m.agent.post_call(Server.board.take_down(Seen.of(listed.load), "Unpaid bills")),
-      () => m.agent.post_call(Server.board.take_down(Seen.of(listed.load), "Stolen goods")),
+      () => m.agent.post_call(Server.board.take_down(Seen.of(listed), "Unpaid bills")),
+      () => m.agent.post_call(Server.board.take_down(Seen.of(listed), "Stolen goods")),
     )
     try_decisions(m.bo, m.pillows, quote)
   })

@@ -11,29 +11,36 @@ import ./news
 import ./records { Lane, Load, Reason }
 import ./state { State }
 
-// What an agent goes by in taking a load down.
-pub data PostedLoad { id: Text, goods: Text, cargo: Cargo, days: Days }
+// A take-down sends back the whole row, since the agent may have gone by any of it.
+pub data BoardRow {
+  id: Text,
+  goods: Text,
+  seller: Text,
+  lane: Lane,
+  kind: Kind,
+  cargo: Cargo,
+  days: Days,
+  is_held: Bool,
+}
 
-pub data BoardRow { load: PostedLoad, seller: Text, lane: Lane, kind: Kind, is_held: Bool }
-
-pub PostedLoad is fields.Fields
 pub BoardRow is fields.Fields
 
-fn PostedLoad.new(id: Str, load: Load) -> PostedLoad {
-  PostedLoad { id, goods: load.goods, cargo: load.cargo, days: load.days }
+fn row_for(db: State, id: Str, load: Load) -> BoardRow {
+  route = access.route(db, load.route_id)
+  BoardRow {
+    id,
+    goods: load.goods,
+    seller: account.name_of(db, load.seller_id),
+    lane: route.lane,
+    kind: route.tariff.kind(load.cargo),
+    cargo: load.cargo,
+    days: load.days,
+    is_held: db.agreement_for(id) is not none,
+  }
 }
 
 export query list(user: User, db: State, now: Now) -> List<BoardRow> {
-  access.waiting_loads(db, user, today(now)).map(((id, load)) => {
-    route = access.route(db, load.route_id)
-    BoardRow {
-      load: PostedLoad(id, load),
-      seller: account.name_of(db, load.seller_id),
-      lane: route.lane,
-      kind: route.tariff.kind(load.cargo),
-      is_held: db.agreement_for(id) is not none,
-    }
-  })
+  access.waiting_loads(db, user, today(now)).map(((id, load)) => row_for(db, id, load))
 }
 
 // For a load that the agent won't carry. Only its own seller is given the reason.
@@ -41,13 +48,13 @@ export mutation take_down(
   _: Staff,
   edit db: State,
   edit tx: Tx,
-  seen: Seen<PostedLoad>,
+  seen: Seen<BoardRow>,
   reason: Reason,
 ) {
   id = seen.value.id
   load = db.loads.get(id) else fail calls.not_found("There's no such load.")
   loads.require_open(load)
-  seen.check_unchanged(PostedLoad(id, load))
+  seen.check_unchanged(row_for(db, id, load))
   loads.mark_withdrawn(edit db, edit tx, id)
   news.taken_down(edit db, edit tx, id, load, reason)
 }

@@ -58,7 +58,7 @@ test "a take-down is refused exactly when the board's row has changed since it w
   play(() => {
     m = open_market()
     denver = m.agent.send(Server.rates.add(to_denver))
-    row = m.agent.send(Server.board.list()).first_where(it => it.load.id == m.pillows) else never
+    row = m.agent.send(Server.board.list()).first_where(it => it.id == m.pillows) else never
     match Meanwhile.all[each(0..Meanwhile.all.size)] {
       :goods => change_load(m.bo, m.pillows, load => load.goods = "Foam")
       :route => change_load(m.bo, m.pillows, load => load.route_id = denver)
@@ -71,7 +71,7 @@ test "a take-down is refused exactly when the board's row has changed since it w
       :paired => _ = m.agree()
     }
 
-    taking_down = Server.board.take_down(Seen.of(row.load), "No.")
+    taking_down = Server.board.take_down(Seen.of(row), "No.")
     if m.agent.send(Server.board.list()).has(row) {
       m.agent.send(taking_down)
     } else {
@@ -83,7 +83,7 @@ test "a take-down is refused exactly when the board's row has changed since it w
 test "a seller can't use the board, and a shipped load can't be taken down" {
   play(() => {
     m = open_market()
-    taking_down = Server.board.take_down(Seen.of(m.agent.send(Server.board.list())[0].load), "No.")
+    taking_down = Server.board.take_down(Seen.of(m.agent.send(Server.board.list())[0]), "No.")
     expect m.bo.send(Server.board.list()) fails e and e.kind is :forbidden
     expect m.bo.send(taking_down) fails e and e.kind is :forbidden
     _ = m.agent.send(confirming(m.agree()))

@@ -3,7 +3,7 @@ import calls
 import icons { Icon }
 import locale
 import extra/data_table { DataTable }
-import ../../src/board { BoardRow, PostedLoad }
+import ../../src/board { BoardRow }
 import ./figures { days_text, kilograms }
 import ./lanes { LaneLabel }
 import ./layout { Shell }
@@ -13,16 +13,16 @@ import ./reason_dialog { ReasonDialog }
 view BoardScreen() at "/board" in Shell {
   live rows = await Server.board.list()
   live columns = [
-    data_table.column("load.goods", "Goods", cell_class: "wrap"),
+    data_table.column("goods", "Goods", cell_class: "wrap"),
     data_table.column("seller", "Seller", cell_class: "wrap"),
     data_table.column("lane.origin", "Route", also_shows: ["lane.destination"]),
     data_table.column("kind", "Kind", filter: true),
-    data_table.column("load.cargo.weight", "Weight"),
-    data_table.column("load.cargo.volume", "Volume"),
-    data_table.column("load.days.last", "Can ship"),
+    data_table.column("cargo.weight", "Weight"),
+    data_table.column("cargo.volume", "Volume"),
+    data_table.column("days.last", "Can ship"),
     data_table.actions_column("Take down"),
   ]
-  live table = data_table.table(@rows, row => row.load.id, @columns, default_sort: "load.days.last")
+  live table = data_table.table(@rows, row => row.id, @columns, default_sort: "days.last")
 
   <title>"Loads"</title>
   <main class="flow">
@@ -38,27 +38,27 @@ view BoardScreen() at "/board" in Shell {
 
 view BoardCell(row: BoardRow, field: Text) {
   match field {
-    "load.goods" => {
-      "{row.load.goods} "
+    "goods" => {
+      "{row.goods} "
       if row.is_held { <span class="badge success paired">"Paired"</span> }
     }
     "seller" => "{row.seller}"
     "lane.origin" => <LaneLabel lane={row.lane}/>
     "kind" => <KindBadge kind={row.kind}/>
-    "load.cargo.weight" => "{kilograms(row.load.cargo.actual_weight())}"
-    "load.cargo.volume" => "{locale.number(row.load.cargo.volume)} m³"
-    "load.days.last" => "{days_text(row.load.days)}"
-    else => <TakeDownButton load={row.load}/>
+    "cargo.weight" => "{kilograms(row.cargo.actual_weight())}"
+    "cargo.volume" => "{locale.number(row.cargo.volume)} m³"
+    "days.last" => "{days_text(row.days)}"
+    else => <TakeDownButton row={row}/>
   }
 }
 
-view TakeDownButton(load: PostedLoad) {
-  live decision = calls.deciding_on(load)
+view TakeDownButton(row: BoardRow) {
+  live decision = calls.deciding_on(row)
   var is_asking = false
 
   <button
     class="ghost icon small"
-    aria-label="Take down {load.goods}"
+    aria-label="Take down {row.goods}"
     title="Take down"
     on.click={@is_asking = true}
   >
@@ -66,7 +66,7 @@ view TakeDownButton(load: PostedLoad) {
   </button>
   if @is_asking {
     <ReasonDialog
-      title="Take down “{load.goods}”"
+      title="Take down “{row.goods}”"
       detail="This withdraws the load and cancels its acceptances. Only its seller will see your reason."
       verb="Take it down"
       on.give={await Server.board.take_down(@decision.seen, value)}
