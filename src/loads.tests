@@ -169,6 +169,15 @@ test "a seller sees a load's price as they type, and is told of their mistakes" 
   })
 }
 
+test "days that run into next year aren't shown as a single week" with test_tabs {
+  play(() => {
+    ((_, route), ann) = (with_route(), joined("ann"))
+    days = Days { first: Date.of(2027, 2, 20) else never, last: Date.of(2028, 2, 25) else never }
+    tab = ann.open_tab("/loads/{post(ann, route, "Pans", pans, days)}")
+    expect tab.texts(css("hgroup .meta > :last-child")) == ["Feb 20, 2027 to Feb 25, 2028"]
+  })
+}
+
 test "a seller edits a load, and then withdraws it" with test_tabs {
   play(() => {
     ((_, route), ann) = (with_route(), joined("ann"))
