@@ -24,7 +24,7 @@ test "an agent takes a load down, and only its seller is given the reason" with 
       "Bulky",
       "80 kg",
       "3 m³",
-      "Mar 3 to Mar 12",
+      "Mar 3 to Mar 12, 2027",
       "",
     ]
     tab.click("Take down Pillows")

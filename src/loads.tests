@@ -165,7 +165,7 @@ test "a seller sees a load's price as they type, and is told of their mistakes" 
     expect tab.is_visible("That day has passed.")
     tab.type("Last day it can ship", "2027-03-09")
     tab.click("Post and find partners")
-    expect tab.texts(css("h1")) == ["Pillows"] and tab.is_visible("Feb 20 to Mar 9")
+    expect tab.texts(css("h1")) == ["Pillows"] and tab.is_visible("Feb 20 to Mar 9, 2027")
   })
 }
 

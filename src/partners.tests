@@ -71,7 +71,7 @@ test "partners are ranked by the money saved, and loads that don't fit are left 
     expect tab.texts(css(".partner h3")) == ["Pillows", "Foam", "Lampshades"]
     expect tab.texts(css(".partner .price")) == ["Save $799.60", "Save $799.60", "Save $234.00"]
     expect tab.is_visible("You pay $1,766.00, not $2,000.00")
-    expect tab.is_visible("Mar 3 to Mar 9") and tab.is_visible("Mar 9")
+    expect tab.is_visible("Mar 3 to Mar 9, 2027") and tab.is_visible("Mar 9, 2027")
 
     tab.click("My loads")
     expect tab.is_visible("3 partners to choose from") and tab.is_visible("Save up to $799.60")

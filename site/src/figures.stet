@@ -12,6 +12,13 @@ pub fn size_text(cargo: Cargo) -> Text {
 }
 
 pub fn days_text(days: Days) -> Text {
-  last = locale.date(days.last, :month_and_day)
-  if days.first == days.last { last } else { "{locale.date(days.first, :month_and_day)} to {last}" }
+  Days { first, last } = days
+  if first == last { return locale.date(last) }
+  start = if first.year == last.year {
+    locale.date(first, :month_and_day)
+  } else {
+    locale.date(first)
+  }
+
+  "{start} to {locale.date(last)}"
 }
