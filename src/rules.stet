@@ -187,6 +187,9 @@ fn may_ship(db: State, shipment: Shipment, day: Date) -> Bool {
 pub fn shipments_stay(before: State, after: State) -> Bool {
   after.shipments.all_old_rows(before.shipments, _ => false)
     and after.loads.all_old_rows(before.loads, load => load.status is not :shipped(_))
+    and after.pickups.all_changes(before.pickups, (id, _, _) => {
+      before.loads.get(id)?.status is not some(:shipped(_))
+    })
 }
 
 // A load has room for one number, and keeps it, so no two shipments can both pass this.

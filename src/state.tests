@@ -324,4 +324,7 @@ test "a shipment and its loads never change" {
   ship(edit shipped, 1)
   expect objection(shipped, "gil", db => db.shipments.remove(1)).contains("never change")
   expect objection(shipped, each("ann", "gil"), db => db.loads.put("pans", pans)) != ""
+
+  pickup = Private("ann", Pickup { details: "Dock 4" })
+  expect objection(shipped, "ann", db => db.pickups.put("pans", pickup)).contains("never change")
 }
