@@ -2,10 +2,18 @@
 
 ## Open questions for the owner
 The brief is silent on these. Each says what the app does for now.
+- **Should different goods cancel an acceptance?** They don't. After both accept, a seller can turn “Pillows” into “Fireworks”, and the partner isn't told, though the agent sees the new name. Canceling would be safer, but a corrected typo would then cancel too.
+- **Should a longer time in transit cancel an acceptance?** It doesn't. An agent can change 5 days to 120 and then confirm, and the sellers aren't told. It could count as one of the accepted figures.
+- **Should new pickup details stop a confirmation?** They don't. If a seller changes the address while the agent's Confirm dialog is open, the shipment has the new one, with no warning. The agent could be asked to look again, as they are for a new size.
+- **Can one seller fill a ranking?** Yes. Twenty of their loads, real or not, can hide every other partner who hasn't made an offer, until an agent steps in. The list could go on past 20, or show only a few from each seller.
+- **Do sellers' names have to be unique, or stay as they were?** No. A seller can take another's name, and even a confirmed shipment's statement shows the current one. It has no email address, so an agent can't tell which of two namesakes to bill.
+- **Can anyone join without an agent's approval?** Yes, and the limits are for each account. So two accounts can mail the agents without end by agreeing and backing out. Several dozen could make enough offers to stop a route from being repriced or closed until they're disabled. share/joining.stet can require an invitation.
+- **Are 1,000 unshipped loads and 2,000 waiting offers enough for one seller?** More are refused. Much higher limits would need an agent's changes to be made in batches.
+- **Should dropping a day that has passed cancel an acceptance?** It does, like dropping any accepted day. So a seller who moves their first day up to today loses their partner, and both have to accept again.
 - **Can a confirmed shipment be canceled or weighed again?** No. It's final, so that no load is ever in a second one. A correction has to be settled outside the app.
 - **Is there a minimum charge, or are weights rounded up to whole kilograms?** Neither. The billed weight is exact, and the charge is rounded up to a cent.
 - **Which currency and time zone?** US dollars, and a shipping day ends at midnight UTC.
-- **Can a route's places change after all its loads have moved to other routes?** Yes. A quote that was shown for the old places can then no longer be accepted or confirmed.
+- **Can a route's places change after all its loads have moved to other routes?** Yes. A quote that was shown for the old places can then no longer be accepted or confirmed. A seller who had already chosen the route in a form gets the new places with no warning, and sees them on their load.
 - **Is there one freight agency?** Yes. All agents share the same routes and the same desk.
 
 ## Rules that always hold
