@@ -13,6 +13,8 @@ pub const pillows = Cargo { weight: 80, volume: 3 }
 // A scene starts on March 1.
 pub fn march(day: Int) -> Date { Date.of(2027, 3, day) else panic("that's a day in March") }
 
+pub fn january(day: Int) -> Date { Date.of(2027, 1, day) else panic("that's a day in January") }
+
 pub fn from_to(first: Int, last: Int) -> Days { Days { first: march(first), last: march(last) } }
 
 pub fn post(

@@ -1,10 +1,12 @@
 import calls { Seen }
-import server/scenarios { kill, start, wait }
+import test_tabs { css }
+import server/scenarios { becomes_true, kill, start, wait }
 import ./desk { confirming }
-import ./loads { progress }
+import ./loads { change_load, january, progress }
 import ./main { play }
-import ./partners { open_market }
+import ./partners { accept_partner, january_market, open_market }
 import ./updates { is_off, told }
+import ./shipments
 
 with scenarios
 
@@ -30,5 +32,44 @@ test "a pair that isn't confirmed by its last day is called off, even across a r
     for seller in [m.ann, m.bo] {
       expect told(seller)[0] == "{is_off} The last day that suited both has passed."
     }
+  })
+}
+
+const goods_changed = "{is_off} The seller changed the goods that were listed as “Pillows”."
+
+test "other goods cancel both acceptances, and changing them back restores none" with test_tabs {
+  play(() => {
+    m = january_market()
+    _ = m.agree()
+    tab = m.agent.open_tab("/desk")
+    tab.click("Confirm Pans and Pillows")
+    tab.set_network(:late_request(2s))
+    tab.click("Confirm shipment")
+    change_load(m.bo, m.pillows, load => load.goods = "Fireworks")
+    expect m.agent.send(Server.desk.requests()).is_empty()
+    expect becomes_true(15s, () => tab.has_text(css("body"), "no longer both accept"))
+    expect m.agent.send(Server.shipments.list()).is_empty()
+    expect told(m.ann)[0] == goods_changed
+
+    change_load(m.bo, m.pillows, load => load.goods = "Pillows")
+    expect m.accepted_by() is :nobody
+  })
+}
+
+test "renaming goods cancels an offer for them, but saving them unchanged doesn't" with test_tabs {
+  play(() => {
+    m = january_market()
+    accept_partner(m.ann, m.pans, m.pillows)
+    tab = m.bo.open_tab("/loads/{m.pillows}/edit")
+    tab.type("Goods", "Cushions")
+    tab.click("Save")
+    expect m.accepted_by() is :nobody and told(m.ann) == [goods_changed]
+
+    accept_partner(m.ann, m.pans, m.pillows)
+    tab.click("Edit")
+    expect tab.has_text(css(".alert.warning"), "Changing the goods,")
+    tab.click("Save")
+    expect tab.address() == "/loads/{m.pillows}"
+    expect m.accepted_by() is :you and told(m.ann) == [goods_changed]
   })
 }

@@ -1,9 +1,10 @@
 import tasks
 import test_tabs { css }
-import server/scenarios { TestClient, becomes_true, wait }
+import server/scenarios { TestClient, becomes_true, move_clock, wait }
+import ../share/calendar { Days }
 import ../share/freight { Cargo, Tariff }
 import ./account { joined, signed_in }
-import ./loads { bar_widths, change_load, from_to, pans, pillows, post, progress, withdraw_load }
+import ./loads { bar_widths, change_load, from_to, january, pans, pillows, post, progress, withdraw_load }
 import ./main { play }
 import ./rates { RouteDetails, air, change_route, to_denver }
 import ./desk
@@ -27,6 +28,19 @@ pub fn open_market() -> Market {
     (post(ann, route, "Pans", pans), post(bo, route, "Pillows", pillows, from_to(3, 12)))
   Market { agent, ann, bo, route, pans: pans_id, pillows: pillows_id }
 }
+
+// The owner's cases start here. It's January 9, and both loads' days began before that.
+pub fn january_market() -> Market {
+  move_clock(-24h * 51)
+  (agent, ann, bo) = (signed_in("admin"), joined("Ann"), joined("Bo"))
+  route = agent.send(Server.rates.add(air))
+  (pans_id, pillows_id) =
+    (post(ann, route, "Pans", pans, mid_january), post(bo, route, "Pillows", pillows, mid_january))
+  change_load(bo, pillows_id, load => load.pickup = "Dock 1")
+  Market { agent, ann, bo, route, pans: pans_id, pillows: pillows_id }
+}
+
+const mid_january = Days { first: january(6), last: january(18) }
 
 // With the pans, these save $468.00 in all.
 pub const lampshades = Cargo { weight: 50, volume: 1 }
@@ -52,7 +66,7 @@ pub fn Market.move_loads(self, route: Str) {
   change_load(@bo, @pillows, load => load.route_id = route)
 }
 
-fn Market.accepted_by(self) -> AcceptedBy { partner(@ann, @pans, @pillows).accepted_by }
+pub fn Market.accepted_by(self) -> AcceptedBy { partner(@ann, @pans, @pillows).accepted_by }
 
 test "partners are ranked by the money saved, and loads that don't fit are left out"
     with test_tabs {
