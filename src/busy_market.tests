@@ -20,6 +20,7 @@ with scenarios
 
 type Action =
   | post
+  | rename
   | resize
   | move
   | redate
@@ -35,13 +36,13 @@ type Action =
 
 // How often each is chosen. Most pairs need a quiet spell to get as far as a shipment.
 table Action.weight(self) -> Int {
-  :accept                     => 24
-  :post                       => 12
-  :confirm                    => 8
-  :pass_time                  => 4
-  :move or :redate or :reopen => 3
-  :resize or :decline         => 2
-  else                        => 1
+  :accept                        => 24
+  :post                          => 12
+  :confirm                       => 8
+  :pass_time                     => 4
+  :move or :redate or :reopen    => 3
+  :rename or :resize or :decline => 2
+  else                           => 1
 }
 
 // The last of these is heavy at one conversion, and bulky at the other.
@@ -173,6 +174,10 @@ fn Scene.act_on(edit self, load: PlainLoad, action: Action) {
     }
   } else {
     var details = copy load.details
+    if action is :rename {
+      details.goods = Text(pick(edit @rng, ["Goods", "goods", "Goods "]))
+    }
+
     if action is :resize { details.cargo = pick(edit @rng, cargoes) }
     if action is :move { details.route_id = @some_route() }
     if action is :redate { details.days = @some_days() }

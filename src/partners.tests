@@ -4,7 +4,9 @@ import server/scenarios { TestClient, becomes_true, move_clock, wait }
 import ../share/calendar { Days }
 import ../share/freight { Cargo, Tariff }
 import ./account { joined, signed_in }
-import ./loads { bar_widths, change_load, from_to, january, pans, pillows, post, progress, withdraw_load }
+import ./loads {
+  bar_widths, change_load, from_to, january, pans, pillows, post, progress, withdraw_load,
+}
 import ./main { play }
 import ./rates { RouteDetails, air, change_route, to_denver }
 import ./desk

@@ -109,7 +109,9 @@ pub fn PlainMarket.may_post(self, details: LoadDetails) -> Bool {
 pub fn PlainMarket.change(edit self, id: Str, details: LoadDetails) -> Bool {
   was = @load(id)
   if was.status != :open or not @may_post(details) { return false }
-  is_same = details.cargo == was.details.cargo and details.route_id == was.details.route_id
+  is_same = details.goods == was.details.goods
+    and details.cargo == was.details.cargo
+    and details.route_id == was.details.route_id
   @deals.retain(it => {
     has_its_days =
       details.days.first <= it.quote.days.first and it.quote.days.last <= details.days.last

@@ -118,6 +118,14 @@ pub fn figures_are_current(before: State, after: State) -> Bool {
 
 fn all_fit(db: State, pairings: [Pairing]) -> Bool { pairings.all(it => db.fits(it.terms)) }
 
+// Terms don't name the goods. They needn't, since a load keeps its goods for as long as it's in
+// them.
+pub fn goods_stay_as_accepted(before: State, after: State) -> Bool {
+  after.loads.all_changes(before.loads, (id, was, load) => {
+    was is none or was?.goods == load?.goods or after.pairings_of(id).is_empty()
+  })
+}
+
 // This reads every pairing, so it's for a start and not for each change.
 pub fn pairings_are_valid(db: State) -> Bool {
   claim if result { standing.is_valid(db) }

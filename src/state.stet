@@ -211,6 +211,9 @@ pub State is saved_state.Stored {
     kept_rightly_billed =
       tx.keeps_rule("a pair is billed by its sizes and its rate", rightly_billed)
     proved require kept_rightly_billed
+    goods_stay = rules.goods_stay_as_accepted(before, after)
+    kept_goods_stay = tx.keeps_rule("no acceptance outlives a change of goods", goods_stay)
+    proved require kept_goods_stay
 
     all_agreed = rules.all_agreed(before, after, is_agent, today(tx.now))
     kept_all_agreed = tx.keeps_rule("an agent confirms only what both sellers accepted", all_agreed)

@@ -249,6 +249,18 @@ test "no acceptance outlives the figures that it was made on" {
   expect objection(offered, "gil", db => db.routes.put("air", route)).contains(rule)
 }
 
+test "no acceptance outlives a change of goods" {
+  (accepted, renamed) = (with_pairing(each(anns_offer, agreed)), Load { ..pillows, goods: "goods" })
+  expect objection(accepted, "bo", db => db.loads.put("pillows", renamed)).contains("of goods")
+
+  canceling = objection(accepted, "bo", db => {
+    db.loads.put("pillows", renamed)
+    call_off(edit db)
+  })
+
+  expect canceling == ""
+}
+
 test "each pairing has an acceptance, and a held load has only one" {
   (posted, rule) = (with_loads(), "has an acceptance")
   expect objection(posted, each("ann", "cy"), db => save(edit db, Pairing { terms })).contains(rule)
