@@ -142,16 +142,20 @@ export mutation update(
     "shipping days"
   }
 
-  // The goods are renamed last, since a partner who is dropped only knows their old name, and may
-  // have no right to the new one.
-  db.loads.put(id, Load { ..edited, goods: saved.goods })
+  // This comes before the load is saved, since a partner who is dropped only knows the goods' old
+  // name, and may have no right to the new one.
+  if edited.goods != saved.goods {
+    reason = "The seller changed the goods that were listed as “{saved.goods}”."
+    pairing.cancel_all_for_load(edit db, edit tx, id, reason)
+  }
+
+  db.loads.put(id, edited)
   pairing.cancel_outdated_for_load(
     edit db,
     edit tx,
     id,
     "The seller changed the {what} of “{saved.goods}”.",
   )
-  db.loads.put(id, edited)
   db.pickups.put(id, Private(tx.user_id, Pickup { details: details.pickup }))
   details
 }

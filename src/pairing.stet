@@ -74,6 +74,32 @@ pub fn cancel(edit db: State, edit tx: Tx, pairing: Pairing, reason: Str) {
   news.canceled(edit db, edit tx, pairing, reason)
 }
 
+// Call this before a load is given other goods.
+pub fn cancel_all_for_load(edit db: State, edit tx: Tx, load_id: Str, reason: Str) {
+  claim every key: PairKey {
+    if db.pairings.row(key) is some(left) { not left.terms.has_load(load_id) }
+  }
+
+  cancel_all(edit db, edit tx, db.pairings.all_with_key(it => it.load, load_id).keys(), reason)
+}
+
+fn cancel_all(edit db: State, edit tx: Tx, keys: [PairKey], reason: Str) {
+  claim has_only_lost_pairings(old db, db)
+  claim every key: PairKey {
+    db.pairings.row(key) == if keys.has(key) { none } else { (old db).pairings.row(key) }
+  }
+
+  for done, key in keys {
+    invariant has_only_lost_pairings(old db, db)
+    invariant every other: PairKey {
+      db.pairings.row(other)
+        == if keys[..done].has(other) { none } else { (old db).pairings.row(other) }
+    }
+
+    if db.pairing(key) is some(pairing) { cancel(edit db, edit tx, pairing, reason) }
+  }
+}
+
 // Call this after any change to a load.
 pub fn cancel_outdated_for_load(edit db: State, edit tx: Tx, load_id: Str, reason: Str) {
   // No acceptance is left on figures that this load no longer has.
@@ -132,7 +158,7 @@ spec fn has_only_lost_pairings(before: State, after: State) -> Bool {
     }
 }
 
-// An edit cancels no acceptance that it leaves true, so renaming goods or adding days cancels none.
+// Every acceptance whose terms still stand is still there, so adding days cancels none.
 pub spec fn keeps_what_stands(before: State, after: State) -> Bool {
   every key: PairKey {
     if before.pairings.row(key) is some(was) and still_stand(after, was.terms) {

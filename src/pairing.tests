@@ -5,7 +5,7 @@ import ./desk { confirming }
 import ./loads { change_load, january, progress }
 import ./main { play }
 import ./partners { accept_partner, january_market, open_market }
-import ./updates { is_off, told }
+import ./updates { goods_changed, is_off, told }
 import ./shipments
 
 with scenarios
@@ -34,8 +34,6 @@ test "a pair that isn't confirmed by its last day is called off, even across a r
     }
   })
 }
-
-const goods_changed = "{is_off} The seller changed the goods that were listed as “Pillows”."
 
 test "other goods cancel both acceptances, and changing them back restores none" with test_tabs {
   play(() => {

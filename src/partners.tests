@@ -207,12 +207,11 @@ test "editing a load's size cancels every offer for it, whoever made it" {
   })
 }
 
-test "a new name or more days keep an acceptance, but losing an accepted day cancels it" {
+test "new pickup details or more days keep an acceptance, but losing an accepted day cancels it" {
   play(() => {
     m = open_market()
     accept_partner(m.bo, m.pillows, m.pans)
     change_load(m.ann, m.pans, load => {
-      load.goods = "Woks"
       load.pickup = "Dock 4"
       load.days = from_to(3, 20)
     })

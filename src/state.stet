@@ -99,6 +99,10 @@ pub fn State.pairing(self, key: PairKey) -> Pairing? {
 }
 
 pub fn State.pairings_of(self, load_id: Str) -> List<Pairing> {
+  claim result.is_empty() == every key: PairKey {
+    if @pairings.row(key) is some(saved) { not saved.terms.has_load(load_id) }
+  }
+
   @pairings.all_with_key(it => it.load, load_id).values()
 }
 

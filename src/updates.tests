@@ -16,6 +16,7 @@ pub fn told(seller: TestClient) -> List<Text> {
 }
 
 pub const is_off = "The plan to ship “Pans” with “Pillows” is off."
+pub const goods_changed = "{is_off} The seller changed the goods that were listed as “Pillows”."
 
 test "each seller hears of the other's acceptance, and both hear of the shipment" {
   play(() => {
@@ -85,7 +86,7 @@ test "a plan that's called off by an edit goes by the name that the partner knew
       load.route_id = denver
     })
 
-    expect told(m.ann)[0] == "{is_off} The seller changed the route of “Pillows”."
+    expect told(m.ann)[0] == goods_changed
     expect m.bo.send(Server.loads.one(m.pillows)).details.goods == "Prototypes"
   })
 }
