@@ -4,7 +4,8 @@ import server/scenarios { becomes_true, kill, start, wait }
 import ./desk { confirming }
 import ./loads { change_load, january, progress }
 import ./main { play }
-import ./partners { accept_partner, january_market, open_market }
+import ./partners { Market, accept_partner, january_market, open_market, partner }
+import ./rates { RouteDetails, air, change_route }
 import ./updates { goods_changed, is_off, told }
 import ./shipments
 
@@ -69,5 +70,53 @@ test "renaming goods cancels an offer for them, but saving them unchanged doesn'
     tab.click("Save")
     expect tab.address() == "/loads/{m.pillows}"
     expect m.accepted_by() is :you and told(m.ann) == [goods_changed]
+  })
+}
+
+fn set_transit(m: Market, days: Int) {
+  change_route(m.agent, m.route, RouteDetails { ..air, transit_days: days })
+}
+
+test "a slower route cancels acceptances, and a faster one only needs a fresh look" {
+  play(() => {
+    m = january_market()
+    at_five = Seen.of(m.agree())
+    set_transit(m, 6)
+    expect m.accepted_by() is :nobody
+    for seller in [m.ann, m.bo] {
+      expect told(seller)[0] == "{is_off} The route now takes longer: 6 days in transit, not 5."
+    }
+
+    expect m.ann.send(Server.partners.accept(m.pans, at_five)) fails e
+      and e.code == "changed_elsewhere"
+
+    at_six = Seen.of(m.agree())
+    heard = (told(m.ann), told(m.bo))
+    set_transit(m, 4)
+    expect m.accepted_by() is :both and (told(m.ann), told(m.bo)) == heard
+    expect m.agent.send(Server.desk.confirm(at_six, january(10), "")) fails e
+      and e.code == "changed_elsewhere"
+
+    at_four = Seen.of(partner(m.ann, m.pans, m.pillows).quote)
+    number = m.agent.send(Server.desk.confirm(at_four, january(10), ""))
+    expect m.ann.send(Server.shipments.one(number)).arrives == january(14)
+  })
+}
+
+test "the days in transit are shown with a partner and on the desk" with test_tabs {
+  play(() => {
+    m = january_market()
+    ann = m.ann.open_tab("/loads/{m.pans}")
+    expect ann.has_text(css(".partner .meta"), "5 days in transit")
+
+    _ = m.agree()
+    agent = m.agent.open_tab("/routes")
+    agent.click("Edit Shenzhen → Chicago by air")
+    expect agent.has_text(css("dialog .alert"), "making the time in transit longer")
+    agent.type("Days in transit", "1")
+    agent.click("Save route")
+    agent.click("Desk")
+    expect agent.has_text(css(".request .title-row"), "1 day in transit")
+    expect becomes_true(15s, () => ann.has_text(css(".partner .meta"), "1 day in transit"))
   })
 }
