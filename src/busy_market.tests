@@ -30,19 +30,20 @@ type Action =
   | confirm
   | turn_down
   | reprice
+  | retime
   | close
   | reopen
   | pass_time
 
 // How often each is chosen. Most pairs need a quiet spell to get as far as a shipment.
 table Action.weight(self) -> Int {
-  :accept                        => 24
-  :post                          => 12
-  :confirm                       => 8
-  :pass_time                     => 4
-  :move or :redate or :reopen    => 3
-  :rename or :resize or :decline => 2
-  else                           => 1
+  :accept                                => 24
+  :post                                  => 12
+  :confirm                               => 8
+  :pass_time                             => 4
+  :move or :redate or :retime or :reopen => 3
+  :rename or :resize or :decline         => 2
+  else                                   => 1
 }
 
 // The last of these is heavy at one conversion, and bulky at the other.
@@ -128,7 +129,7 @@ fn Scene.act(edit self, action: Action) {
   match action {
     :post => @post()
     :confirm | :turn_down => @decide(action)
-    :reprice | :close | :reopen => @change_a_route(action)
+    :reprice | :retime | :close | :reopen => @change_a_route(action)
     :pass_time => @pass_time()
     else => if @some_load() is some(load) { @act_on(load, action) }
   }
@@ -207,6 +208,8 @@ fn Scene.change_a_route(edit self, action: Action) {
   var details = @plain.route(id)
   if action is :reprice {
     details.tariff = pick(edit @rng, tariffs)
+  } else if action is :retime {
+    details.transit_days = 4 + @rng.below(3)
   } else {
     details.is_open = action is :reopen
   }

@@ -156,7 +156,8 @@ pub fn PlainMarket.decline(edit self, id: Str, quote: Quote) -> Bool {
 // ## What agents and time do
 
 pub fn PlainMarket.change_route(edit self, id: Str, details: RouteDetails) {
-  if not details.is_open or details.tariff != @route(id).tariff {
+  was = @route(id)
+  if not details.is_open or details.tariff != was.tariff or details.transit_days > was.transit_days {
     @deals.retain(it => it.quote.route_id != id)
   }
 

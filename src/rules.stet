@@ -126,6 +126,18 @@ pub fn goods_stay_as_accepted(before: State, after: State) -> Bool {
   })
 }
 
+// Nor do they give the time in transit, which can only get shorter while any is on the route.
+pub fn transit_stays_as_accepted(before: State, after: State) -> Bool {
+  after.routes.all_changes(before.routes, (id, _, _) => {
+    not has_slowed(before, after, id) or after.pairings_on(id).is_empty()
+  })
+}
+
+fn has_slowed(before: State, after: State, route_id: Str) -> Bool {
+  was = before.routes.get(route_id) else return false
+  after.routes.get(route_id) is some(route) and route.transit_days > was.transit_days
+}
+
 // This reads every pairing, so it's for a start and not for each change.
 pub fn pairings_are_valid(db: State) -> Bool {
   claim if result { standing.is_valid(db) }
@@ -182,13 +194,15 @@ pub fn all_agreed(before: State, after: State, is_agent: Bool, day: Date) -> Boo
   })
 }
 
-// Both sellers have accepted exactly these terms, they still fit, and the day hasn't passed.
+// Both sellers have accepted exactly these terms, they still fit, the time in transit is the
+// route's, and the day hasn't passed.
 fn may_ship(db: State, shipment: Shipment, day: Date) -> Bool {
   pairing = db.pairings.get(shipment.terms.key()) else return false
   pairing.heavy_accepted
     and pairing.bulky_accepted
     and pairing.terms == shipment.terms
     and db.fits(shipment.terms)
+    and db.routes.get(shipment.terms.route_id)?.transit_days == shipment.transit_days
     and day <= shipment.departs
 }
 

@@ -218,6 +218,9 @@ pub State is saved_state.Stored {
     goods_stay = rules.goods_stay_as_accepted(before, after)
     kept_goods_stay = tx.keeps_rule("no acceptance outlives a change of goods", goods_stay)
     proved require kept_goods_stay
+    transit_stays = rules.transit_stays_as_accepted(before, after)
+    kept_transit_stays = tx.keeps_rule("no acceptance outlives a slower route", transit_stays)
+    proved require kept_transit_stays
 
     all_agreed = rules.all_agreed(before, after, is_agent, today(tx.now))
     kept_all_agreed = tx.keeps_rule("an agent confirms only what both sellers accepted", all_agreed)

@@ -261,6 +261,13 @@ test "no acceptance outlives a change of goods" {
   expect canceling == ""
 }
 
+test "no acceptance outlives a slower route" {
+  (accepted, days) = (with_pairing(each(anns_offer, agreed)), each(4, 5, 6))
+  retiming =
+    objection(accepted, "gil", db => db.routes.put("air", Route { ..air, transit_days: days }))
+  expect if days <= 5 { retiming == "" } else { retiming.contains("slower route") }
+}
+
 test "each pairing has an acceptance, and a held load has only one" {
   (posted, rule) = (with_loads(), "has an acceptance")
   expect objection(posted, each("ann", "cy"), db => save(edit db, Pairing { terms })).contains(rule)
@@ -303,6 +310,21 @@ test "an agent confirms only what both sellers accepted" {
   before =
     each(with_loads(), with_pairing(anns_offer), with_pairing(bos_offer), with_pairing(other_days))
   expect objection(before, "gil", db => ship(edit db, 1)).contains("both sellers accepted")
+}
+
+test "a shipment has the time in transit that its route had" {
+  var before = with_pairing(agreed)
+  before.routes.put("air", Route { ..air, transit_days: each(4, 6) })
+  expect objection(before, "gil", db => ship(edit db, 1)).contains("both sellers accepted")
+
+  // Nor can the route be slowed in the change that ships the pair.
+  before.routes.put("air", Route { ..air, transit_days: 4 })
+  slowing = objection(before, "gil", db => {
+    db.routes.put("air", air)
+    ship(edit db, 1)
+  })
+
+  expect slowing.contains("both sellers accepted")
 }
 
 test "a shipment can't leave on a day that has passed" {
