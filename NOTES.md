@@ -2,7 +2,6 @@
 
 ## Open questions for the owner
 The brief is silent on these. Each says what the app does for now.
-- **Should a longer time in transit cancel an acceptance?** It doesn't. An agent can change 5 days to 120 and then confirm, and the sellers aren't told. It could count as one of the accepted figures.
 - **Should new pickup details stop a confirmation?** They don't. If a seller changes the address while the agent's Confirm dialog is open, the shipment has the new one, with no warning. The agent could be asked to look again, as they are for a new size.
 - **Can one seller fill a ranking?** Yes. Twenty of their loads, real or not, can hide every other partner who hasn't made an offer, until an agent steps in. The list could go on past 20, or show only a few from each seller.
 - **Do sellers' names have to be unique, or stay as they were?** No. A seller can take another's name, and even a confirmed shipment's statement shows the current one. It has no email address, so an agent can't tell which of two namesakes to bill.
@@ -34,7 +33,7 @@ The brief is silent on these. Each says what the app does for now.
 ### Shipments
 - A shipment needs both sellers' acceptance, and then an agent's confirmation.
 - Nobody is held to figures that they didn't accept.
-- Nobody ships with goods that they didn't accept.
+- Nobody ships with goods that they didn't accept, or with a longer time in transit than they accepted.
 - An acceptance is canceled only by one of the pair's sellers, by an agent once both have accepted, or for one of the causes below.
 - A load can join only one shipment, and is marked as shipped only if it's in one.
 - Editing a load's size, or making any change to its goods, cancels every acceptance for it, whether its seller's or a partner's. Changing it back doesn't restore them.
@@ -46,11 +45,11 @@ The brief is silent on these. Each says what the app does for now.
 - If the saving has an odd cent, the seller of the bulky load gets it. Of two partners that save the same, the one that was posted first ranks higher.
 - A seller may accept several partners for one load. The first to accept too gets it: both loads are then held for the agent, and their other offers are closed.
 - Either seller can back out until the agent confirms. That cancels both acceptances.
-- Acceptances are also canceled when a load moves to another route, drops one of the accepted days or is withdrawn, when the route's rate or conversion changes or it closes, and when the last accepted day has passed. Editing the pickup details or adding days cancels nothing.
+- Acceptances are also canceled when a load moves to another route, drops one of the accepted days or is withdrawn, when the route's rate or conversion changes, its time in transit gets longer or it closes, and when the last accepted day has passed. Editing the pickup details or adding days cancels nothing, and nor does a shorter time in transit. A time that's shortened and then lengthened cancels, even if it's still below what was accepted.
 - If an edit changes the goods, that's the cause that partners are given, under the name that they knew.
 - A load's last day has to be within a year. A ranking lists the best 20 partners, and any other for which someone has accepted.
 - A seller can have 1,000 loads that are neither shipped nor withdrawn, counting those whose days have passed, and 2,000 offers waiting for an answer. They can always take up someone else's offer.
 - A seller's newest 100 updates are kept. Each is also mailed, except that news of a mere offer isn't mailed within an hour of other mail about that load. Agents are mailed when a pair is ready to confirm.
 - A route's places and mode can't be changed while any load is on it, even one that's shipped or withdrawn.
-- An acceptance or a confirmation is refused if the pair's route, figures, goods or sellers' names have changed since they were shown. So is a take-down, if anything in the load's row has.
+- An acceptance or a confirmation is refused if the pair's route, time in transit, figures, goods or sellers' names have changed since they were shown. So is a take-down, if anything in the load's row has.
 - A seller who is disabled, or made an agent, has their unshipped loads withdrawn.

@@ -42,6 +42,7 @@ export mutation confirm(
     db.shipments.differs_only_at(old db.shipments, result)
       and db.shipments.row(result) is some(made)
       and shows(seen.value, made.terms, old db)
+      and made.transit_days == seen.value.transit_days
       and made.departs == departs
       and made.instructions == instructions
   }

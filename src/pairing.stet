@@ -83,6 +83,15 @@ pub fn cancel_all_for_load(edit db: State, edit tx: Tx, load_id: Str, reason: St
   cancel_all(edit db, edit tx, db.pairings.all_with_key(it => it.load, load_id).keys(), reason)
 }
 
+// Call this when a route is made slower.
+pub fn cancel_all_on_route(edit db: State, edit tx: Tx, route_id: Str, reason: Str) {
+  claim every key: PairKey {
+    if db.pairings.row(key) is some(left) { left.terms.route_id != route_id }
+  }
+
+  cancel_all(edit db, edit tx, db.pairings.all_with_key(it => it.route, route_id).keys(), reason)
+}
+
 fn cancel_all(edit db: State, edit tx: Tx, keys: [PairKey], reason: Str) {
   claim has_only_lost_pairings(old db, db)
   claim every key: PairKey {
@@ -113,7 +122,7 @@ pub fn cancel_outdated_for_load(edit db: State, edit tx: Tx, load_id: Str, reaso
   cancel_outdated(edit db, edit tx, db.pairings.all_with_key(it => it.load, load_id).keys(), reason)
 }
 
-// Call this after any change to a route.
+// Call this after any other change to a route.
 pub fn cancel_outdated_on_route(edit db: State, edit tx: Tx, route_id: Str, reason: Str) {
   claim every key: PairKey {
     if db.pairings.row(key) is some(left) and left.terms.route_id == route_id {

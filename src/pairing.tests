@@ -1,6 +1,7 @@
 import calls { Seen }
 import test_tabs { css }
 import server/scenarios { becomes_true, kill, start, wait }
+import ../share/freight
 import ./desk { confirming }
 import ./loads { change_load, january, progress }
 import ./main { play }
@@ -100,6 +101,25 @@ test "a slower route cancels acceptances, and a faster one only needs a fresh lo
     at_four = Seen.of(partner(m.ann, m.pans, m.pillows).quote)
     number = m.agent.send(Server.desk.confirm(at_four, january(10), ""))
     expect m.ann.send(Server.shipments.one(number)).arrives == january(14)
+  })
+}
+
+test "a route that slows down again cancels an offer, even if it was made on a slower one" {
+  play(() => {
+    m = january_market()
+    accept_partner(m.ann, m.pans, m.pillows)
+    set_transit(m, 3)
+    expect m.accepted_by() is :you
+    change_route(m.agent, m.route, RouteDetails {
+      ..air,
+      transit_days: 4,
+      tariff: each(air.tariff, freight.Tariff { rate: 5, conversion: 167 }),
+    })
+
+    expect m.accepted_by() is :nobody
+    was_repriced = partner(m.ann, m.pans, m.pillows).quote.tariff != air.tariff
+    expect told(m.ann)[0].contains("prices") == was_repriced
+    expect told(m.ann)[0].ends_with("takes longer: 4 days in transit, not 3.")
   })
 }
 

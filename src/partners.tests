@@ -250,11 +250,11 @@ test "a quote for one route isn't accepted on another, even at the same price" {
   })
 }
 
-test "a new rate or conversion cancels acceptances, but a new transit time doesn't" {
+test "a new rate or conversion cancels acceptances, but a shorter time in transit doesn't" {
   play(() => {
     m = open_market()
     _ = m.agree()
-    change_route(m.agent, m.route, RouteDetails { ..air, transit_days: 9 })
+    change_route(m.agent, m.route, RouteDetails { ..air, transit_days: 4 })
     expect m.accepted_by() is :both
     tariff = each(Tariff { rate: 4.01, conversion: 167 }, Tariff { rate: 4, conversion: 200 })
     change_route(m.agent, m.route, RouteDetails { ..air, tariff })

@@ -49,7 +49,7 @@ fn PlainMarket.quote(self, heavy: PlainLoad, bulky: PlainLoad) -> Quote? {
   }
 
   (a, b) = (heavy.details, bulky.details)
-  RouteDetails { lane, tariff, is_open, .. } = @route(a.route_id)
+  RouteDetails { lane, tariff, transit_days, is_open } = @route(a.route_id)
   if not is_open or a.route_id != b.route_id or heavy.seller == bulky.seller { return none }
   if [heavy, bulky].any(it => it.status != :open or @is_held(it.id)) { return none }
   if tariff.kind(a.cargo) != :heavy or tariff.kind(b.cargo) != :bulky { return none }
@@ -62,6 +62,7 @@ fn PlainMarket.quote(self, heavy: PlainLoad, bulky: PlainLoad) -> Quote? {
     bulky: quoted(bulky),
     route_id: a.route_id,
     lane,
+    transit_days,
     tariff,
     days: Days { first, last },
     bill,
@@ -157,8 +158,14 @@ pub fn PlainMarket.decline(edit self, id: Str, quote: Quote) -> Bool {
 
 pub fn PlainMarket.change_route(edit self, id: Str, details: RouteDetails) {
   was = @route(id)
-  if not details.is_open or details.tariff != was.tariff or details.transit_days > was.transit_days {
+  if not details.is_open
+      or details.tariff != was.tariff
+      or details.transit_days > was.transit_days {
     @deals.retain(it => it.quote.route_id != id)
+  }
+
+  for edit deal in @deals {
+    if deal.quote.route_id == id { deal.quote.transit_days = details.transit_days }
   }
 
   @routes[id] = details

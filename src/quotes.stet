@@ -2,7 +2,7 @@
 import ../share/calendar { Days }
 import ../share/freight { Bill, Cargo, Tariff }
 import ./account
-import ./records { Lane, PairKey, Party, Terms }
+import ./records { Lane, PairKey, Party, Route, Terms, TransitDays }
 import ./state { State }
 
 // This is all that a seller learns of a partner's load.
@@ -15,6 +15,7 @@ pub data Quote {
   bulky: QuotedLoad,
   route_id: Text,
   lane: Lane,
+  transit_days: TransitDays,
   tariff: Tariff,
   days: Days,
   bill: Bill,
@@ -26,8 +27,17 @@ pub fn quote_for(db: State, terms: Terms) -> Quote {
   claim shows(result, terms, db)
 
   Terms { heavy, bulky, route_id, tariff, days, bill } = terms
-  lane = db.routes.get(route_id)?.lane else panic("routes are never removed")
-  Quote { heavy: quoted(db, heavy), bulky: quoted(db, bulky), route_id, lane, tariff, days, bill }
+  Route { lane, transit_days, .. } = db.routes.get(route_id) else panic("routes are never removed")
+  Quote {
+    heavy: quoted(db, heavy),
+    bulky: quoted(db, bulky),
+    route_id,
+    lane,
+    transit_days,
+    tariff,
+    days,
+    bill,
+  }
 }
 
 pub fn quoted(db: State, party: Party) -> QuotedLoad {
@@ -39,8 +49,14 @@ pub fn quoted(db: State, party: Party) -> QuotedLoad {
   }
 }
 
-// The quote has each of these terms' figures, under the right goods and the right seller's name.
+// The quote has these terms, and the time in transit that their route has now.
 pub spec fn shows(quote: Quote, terms: Terms, db: State) -> Bool {
+  shows_terms(quote, terms, db)
+    and db.routes.row(terms.route_id)?.transit_days == quote.transit_days
+}
+
+// The quote has each of these terms' figures, under the right goods and the right seller's name.
+pub spec fn shows_terms(quote: Quote, terms: Terms, db: State) -> Bool {
   shows_party(quote.heavy, terms.heavy, db)
     and shows_party(quote.bulky, terms.bulky, db)
     and quote.route_id == terms.route_id

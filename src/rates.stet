@@ -56,12 +56,21 @@ export mutation update(
   }
 
   db.routes.put(id, details.to_route())
-  reason = if details.is_open {
-    "The agent changed the route's prices."
+  reason = reason_to_cancel(saved, details)
+  if details.transit_days > saved.transit_days {
+    pairing.cancel_all_on_route(edit db, edit tx, id, reason)
   } else {
-    "The agent closed the route."
+    pairing.cancel_outdated_on_route(edit db, edit tx, id, reason)
   }
 
-  pairing.cancel_outdated_on_route(edit db, edit tx, id, reason)
   details
+}
+
+fn reason_to_cancel(was: Route, route: RouteDetails) -> Text {
+  if not route.is_open { return "The agent closed the route." }
+  repriced = "The agent changed the route's prices."
+  if route.transit_days <= was.transit_days { return repriced }
+  slower =
+    "The route now takes longer: {route.transit_days} days in transit, not {was.transit_days}."
+  if route.tariff == was.tariff { slower } else { "{repriced} {slower}" }
 }

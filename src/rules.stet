@@ -70,7 +70,7 @@ pub fn cancels_for_cause(
 ) -> Bool {
   after.pairings.all_changes(before.pairings, (_, saved, changed) => {
     was = saved else return true
-    keeps_acceptances(was, changed) or may_cancel(after, was, user_id, is_agent, day)
+    keeps_acceptances(was, changed) or may_cancel(before, after, was, user_id, is_agent, day)
   })
 }
 
@@ -84,10 +84,18 @@ fn keeps_acceptances(was: Pairing, changed: Pairing?) -> Bool {
 
 // Either seller can call a pair off, and an agent can decide on one that both have accepted. Anyone
 // else's change has to find it out of date, or a mere offer for a load that has found its partner.
-fn may_cancel(after: State, was: Pairing, user_id: Str, is_agent: Bool, day: Date) -> Bool {
+fn may_cancel(
+  before: State,
+  after: State,
+  was: Pairing,
+  user_id: Str,
+  is_agent: Bool,
+  day: Date,
+) -> Bool {
   Terms { heavy, bulky, days, .. } = was.terms
   if heavy.seller_id == user_id or bulky.seller_id == user_id { return true }
   if days.last < day or not after.fits(was.terms) { return true }
+  if has_slowed(before, after, was.terms.route_id) { return true }
   if was.is_agreed() { is_agent } else { is_held(after, heavy) or is_held(after, bulky) }
 }
 

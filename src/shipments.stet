@@ -5,7 +5,7 @@ import server/backend { User }
 import ../share/freight { Money, Share }
 import ./access
 import ./account
-import ./quotes { Quote, quote_for, shows }
+import ./quotes { Quote, quote_for, shows_terms }
 import ./records { Lane, Shipment, Terms, half_for_seller }
 import ./roles { Role }
 import ./state { State }
@@ -59,7 +59,9 @@ fn listed(db: State, user: User, number: Int, shipment: Shipment) -> ListedShipm
 
 export query one(user: User, db: State, number: Int) -> Statement {
   claim if succeeds {
-    db.shipments.row(number) is some(shipment) and shows(result.quote, shipment.terms, db)
+    db.shipments.row(number) is some(shipment)
+      and shows_terms(result.quote, shipment.terms, db)
+      and result.quote.transit_days == shipment.transit_days
   }
 
   claim if succeeds and user.role < Role.agent.rank() {
@@ -71,7 +73,7 @@ export query one(user: User, db: State, number: Int) -> Statement {
   Shipment { terms, departs, transit_days, instructions, agent_id } =
     access.shipment(db, user, number)
   Statement {
-    quote: quote_for(db, terms),
+    quote: Quote { ..quote_for(db, terms), transit_days },
     departs,
     arrives: departs.plus_days(transit_days) else panic("a shipment leaves within a year"),
     instructions,

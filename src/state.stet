@@ -107,6 +107,10 @@ pub fn State.pairings_of(self, load_id: Str) -> List<Pairing> {
 }
 
 pub fn State.pairings_on(self, route_id: Str) -> List<Pairing> {
+  claim result.is_empty() == every key: PairKey {
+    if @pairings.row(key) is some(saved) { saved.terms.route_id != route_id }
+  }
+
   @pairings.all_with_key(it => it.route, route_id).values()
 }
 

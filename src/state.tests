@@ -206,6 +206,16 @@ test "an acceptance can be cleared away once its route closes or its last day ha
   expect objection(with_pairing(ending), "", call_off).contains(for_cause) == (last == 2)
 }
 
+test "an offer can be cleared away when its route gets slower, but not when it gets faster" {
+  days = each(4, 5, 6)
+  retiming = objection(with_pairing(anns_offer), "gil", db => {
+    db.routes.put("air", Route { ..air, transit_days: days })
+    call_off(edit db)
+  })
+
+  expect if days > 5 { retiming == "" } else { retiming.contains(for_cause) }
+}
+
 test "a third seller closes an offer only by agreeing on one of its loads" {
   var offered = with_foam(anns_offer)
   save(edit offered, foam_offer)

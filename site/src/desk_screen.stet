@@ -7,7 +7,7 @@ import ./bill { Parties, QuoteWorkings }
 import ./figures { dollars }
 import ./lanes { LaneLabel }
 import ./layout { Field, Shell }
-import ./load_parts { DaysLabel }
+import ./load_parts { DaysLabel, TransitLabel }
 import ./reason_dialog { ReasonDialog }
 
 view DeskScreen() at "/desk" in Shell {
@@ -44,7 +44,9 @@ view RequestCard(request: Request) {
     <div class="title-row">
       <div>
         <h2><LaneLabel lane={@quote.lane}/></h2>
-        <p class="meta"><DaysLabel days={@quote.days}/></p>
+        <p class="meta">
+          <DaysLabel days={@quote.days}/><TransitLabel days={@quote.transit_days}/>
+        </p>
       </div>
       <div class="amounts">
         <strong class="price">{dollars(@quote.bill.total)}</strong>

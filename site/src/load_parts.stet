@@ -39,6 +39,12 @@ pub view DaysLabel(days: Days) {
   <span class="with-icon"><Icon name={icons.calendar}/>{days_text(days)}</span>
 }
 
+pub view TransitLabel(days: Int) {
+  <span class="with-icon">
+    <Icon name={icons.clock}/>"{days.with_noun("day", "days")} in transit"
+  </span>
+}
+
 // What a load costs by itself, and what sort of partner would lower that.
 pub view SoloQuote(tariff: Tariff, cargo: Cargo) {
   live kind = tariff.kind(cargo)

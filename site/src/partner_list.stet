@@ -5,7 +5,7 @@ import ../../src/partners { Partner, Ranking }
 import ../../src/quotes { QuotedLoad }
 import ./bill { QuoteWorkings }
 import ./figures { dollars }
-import ./load_parts { DaysLabel, SellerLabel, SizeLabel }
+import ./load_parts { DaysLabel, SellerLabel, SizeLabel, TransitLabel }
 
 pub view PartnerList(load_id: Text, ranking: Ranking) {
   if ranking.count == 0 {
@@ -44,6 +44,7 @@ view PartnerCard(load_id: Text, partner: Partner) {
           <SellerLabel name={@theirs.seller}/>
           <SizeLabel cargo={@theirs.cargo}/>
           <DaysLabel days={@quote.days}/>
+          <TransitLabel days={@quote.transit_days}/>
         </p>
       </div>
       <div class="amounts">

@@ -54,7 +54,7 @@ view EditRouteForm(route: ListedRoute, on.close) {
       <input type="checkbox" role="switch" checked={edit @draft.is_open}/>"Open for loads"
     </label>
     <p class="alert">
-      "Changing the rate or the conversion, or closing the route, cancels the acceptances on it. Confirmed shipments keep their prices."
+      "Changing the rate or the conversion, making the time in transit longer, or closing the route, cancels the acceptances on it. A shorter time cancels none. Confirmed shipments keep their prices and their days."
     </p>
     <footer>
       <button type="button" on.click={on.close()}>"Cancel"</button>
