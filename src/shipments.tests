@@ -1,11 +1,13 @@
+import calls { Edit }
 import test_tabs { css }
-import server/scenarios
+import server/scenarios { TestClient, kill, start }
 import ../share/freight { Cargo }
 import ./account { joined }
 import ./desk { confirming }
-import ./loads { change_load, from_to, pans, post, withdraw_load }
+import ./loads { change_load, from_to, january, pans, post, withdraw_load }
 import ./main { play }
-import ./partners { Market, accept_partner, lampshades, open_market }
+import ./partners { Market, accept_partner, january_market, lampshades, open_market }
+import ./people { invited }
 import ./updates { told }
 
 with scenarios
@@ -105,5 +107,30 @@ test "someone else's shipment looks like one that doesn't exist" {
     m = two_shipments()
     expect m.bo.send(Server.shipments.one(each(1002, 1003))) fails e
       and e.message == "You have no such shipment."
+  })
+}
+
+fn rename(person: TestClient, name: Str) {
+  _ = person.send(Server.account.rename(Edit.of(person.send(Server.account.my_name()), Text(name))))
+}
+
+test "a statement keeps the names that it was confirmed with" with test_tabs {
+  play(() => {
+    (m, (gus, _)) = (january_market(), invited("gus", :agent))
+    rename(gus, "Gus")
+    _ = gus.send(Server.desk.confirm(calls.Seen.of(m.agree()), january(10), ""))
+    rename(m.bo, "Ann")
+    rename(gus, "Hal")
+    if each(false, true) {
+      kill()
+      start([])
+    }
+
+    for reader in [m.ann, m.bo, gus] {
+      tab = reader.open_tab("/shipments/1001")
+      expect tab.texts(css(".party h3, .party .meta > :first-child"))
+        == ["Pans", "Ann", "Pillows", "Bo"]
+      expect tab.is_visible("Confirmed by Gus")
+    }
   })
 }
