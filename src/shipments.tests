@@ -1,13 +1,14 @@
 import calls { Edit }
 import test_tabs { css }
 import server/scenarios { TestClient, kill, start }
-import ../share/freight { Cargo }
+import ../share/freight { Cargo, Tariff }
 import ./account { joined }
 import ./desk { confirming }
 import ./loads { change_load, from_to, january, pans, post, withdraw_load }
 import ./main { play }
 import ./partners { Market, accept_partner, january_market, lampshades, open_market }
-import ./people { invited }
+import ./people { id_of, invited }
+import ./rates { RouteDetails, air, change_route }
 import ./updates { told }
 
 with scenarios
@@ -132,5 +133,45 @@ test "a statement keeps the names that it was confirmed with" with test_tabs {
         == ["Pans", "Ann", "Pillows", "Bo"]
       expect tab.is_visible("Confirmed by Gus")
     }
+  })
+}
+
+// Everything that a statement draws on, and that someone can still edit.
+type Afterwards =
+  | heavy_name
+  | bulky_name
+  | agent_name
+  | prices
+  | slower
+  | faster
+  | closed
+  | disabled
+  | promoted
+
+test "whatever is edited afterwards, a shipment reads the same" {
+  play(() => {
+    m = open_market()
+    number = m.agent.send(confirming(m.agree()))
+    readers = [copy m.ann, copy m.agent]
+    before =
+      readers.map(it => (it.send(Server.shipments.one(number)), it.send(Server.shipments.list())))
+    match Afterwards.all[each(0..Afterwards.all.size)] {
+      :heavy_name => rename(m.ann, "Someone")
+      :bulky_name => rename(m.bo, "Someone")
+      :agent_name => rename(m.agent, "Someone")
+      :prices => change_route(m.agent, m.route, RouteDetails {
+        ..air,
+        tariff: Tariff { rate: 9, conversion: 200 },
+      })
+      :slower => change_route(m.agent, m.route, RouteDetails { ..air, transit_days: 120 })
+      :faster => change_route(m.agent, m.route, RouteDetails { ..air, transit_days: 1 })
+      :closed => change_route(m.agent, m.route, RouteDetails { ..air, is_open: false })
+      :disabled => m.agent.send(Server.people.set_disabled(id_of(m.agent, "bo"), true))
+      :promoted => m.agent.send(Server.people.set_role(id_of(m.agent, "bo"), :agent))
+    }
+
+    expect readers.map(
+      it => (it.send(Server.shipments.one(number)), it.send(Server.shipments.list()))
+    ) == before
   })
 }
