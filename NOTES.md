@@ -4,7 +4,6 @@
 The brief is silent on these. Each says what the app does for now.
 - **Should new pickup details stop a confirmation?** They don't. If a seller changes the address while the agent's Confirm dialog is open, the shipment has the new one, with no warning. The agent could be asked to look again, as they are for a new size.
 - **Can one seller fill a ranking?** Yes. Twenty of their loads, real or not, can hide every other partner who hasn't made an offer, until an agent steps in. The list could go on past 20, or show only a few from each seller.
-- **Do sellers' names have to be unique, or stay as they were?** No. A seller can take another's name, and even a confirmed shipment's statement shows the current one. It has no email address, so an agent can't tell which of two namesakes to bill.
 - **Can anyone join without an agent's approval?** Yes, and the limits are for each account. So two accounts can mail the agents without end by agreeing and backing out. Several dozen could make enough offers to stop a route from being repriced or closed until they're disabled. share/joining.stet can require an invitation.
 - **Are 1,000 unshipped loads and 2,000 waiting offers enough for one seller?** More are refused. Much higher limits would need an agent's changes to be made in batches.
 - **Should dropping a day that has passed cancel an acceptance?** It does, like dropping any accepted day. So a seller who moves their first day up to today loses their partner, and both have to accept again.
@@ -38,7 +37,7 @@ The brief is silent on these. Each says what the app does for now.
 - A load can join only one shipment, and is marked as shipped only if it's in one.
 - Editing a load's size, or making any change to its goods, cancels every acceptance for it, whether its seller's or a partner's. Changing it back doesn't restore them.
 - A shipment leaves on a day that suits both sellers, and that hasn't passed.
-- A confirmed shipment and its loads never change.
+- A confirmed shipment and its loads never change. Nothing that anyone edits afterwards changes its names, goods, days or amounts. The one exception is a shipment that was confirmed before names were kept, which shows current names.
 
 ## Other rules that a user would notice
 - Partners are a heavy load and a bulky one, from different sellers, on the same open route, with a shipping day in common and at least a cent to save.
@@ -52,4 +51,5 @@ The brief is silent on these. Each says what the app does for now.
 - A seller's newest 100 updates are kept. Each is also mailed, except that news of a mere offer isn't mailed within an hour of other mail about that load. Agents are mailed when a pair is ready to confirm.
 - A route's places and mode can't be changed while any load is on it, even one that's shipped or withdrawn.
 - An acceptance or a confirmation is refused if the pair's route, time in transit, figures, goods or sellers' names have changed since they were shown. So is a take-down, if anything in the load's row has.
+- Names needn't be unique.
 - A seller who is disabled, or made an agent, has their unshipped loads withdrawn.

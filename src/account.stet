@@ -4,13 +4,27 @@ import server/backend { Password, Session, User }
 import ../share/joining { anyone_may_join }
 import ./access
 import ./account_mail
-import ./records
+import ./records { Names, Terms }
 import ./roles { Role }
 import ./state { database, State }
 
 pub type UserName = records.UserName
 
 pub fn name_of(db: State, user_id: Str) -> Text { db.names.get(user_id) else "" }
+
+// What a pair's sellers and an agent are called now.
+pub fn names_for(db: State, terms: Terms, agent_id: Str) -> Names {
+  // The rules and the code both call this, so only this claim would notice a slip in it.
+  claim result.heavy == (db.names.row(terms.heavy.seller_id) else "")
+    and result.bulky == (db.names.row(terms.bulky.seller_id) else "")
+    and result.agent == (db.names.row(agent_id) else "")
+
+  Names {
+    heavy: name_of(db, terms.heavy.seller_id),
+    bulky: name_of(db, terms.bulky.seller_id),
+    agent: name_of(db, agent_id),
+  }
+}
 
 export query my_name(user: User, db: State) -> UserName {
   db.names.get(user.id) else panic("every account has a name")

@@ -4,6 +4,7 @@ import time { Date }
 import server/backend { Now, Staff, Tx, User }
 import ../share/calendar { today }
 import ./access
+import ./account
 import ./news
 import ./pairing
 import ./quotes { Quote, quote_for, shows }
@@ -61,6 +62,7 @@ export mutation confirm(
     transit_days,
     instructions,
     agent_id: tx.user_id,
+    names: account.names_for(db, terms, tx.user_id),
   })
 
   db.pairings.remove(terms.key())

@@ -49,13 +49,15 @@ pub fn quoted(db: State, party: Party) -> QuotedLoad {
   }
 }
 
-// The quote has these terms, and the time in transit that their route has now.
+// The quote has these terms, with their sellers' names and their route's time as they are now.
 pub spec fn shows(quote: Quote, terms: Terms, db: State) -> Bool {
   shows_terms(quote, terms, db)
     and db.routes.row(terms.route_id)?.transit_days == quote.transit_days
+    and quote.heavy.seller == (db.names.row(terms.heavy.seller_id) else "")
+    and quote.bulky.seller == (db.names.row(terms.bulky.seller_id) else "")
 }
 
-// The quote has each of these terms' figures, under the right goods and the right seller's name.
+// The quote has each of these terms' figures, under the right goods.
 pub spec fn shows_terms(quote: Quote, terms: Terms, db: State) -> Bool {
   shows_party(quote.heavy, terms.heavy, db)
     and shows_party(quote.bulky, terms.bulky, db)
@@ -70,5 +72,4 @@ spec fn shows_party(shown: QuotedLoad, party: Party, db: State) -> Bool {
   shown.id == party.load_id
     and shown.cargo == party.cargo
     and db.loads.row(party.load_id)?.goods == shown.goods
-    and shown.seller == (db.names.row(party.seller_id) else "")
 }

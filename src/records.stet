@@ -108,6 +108,9 @@ pub fn Pairing.is_accepted_for(self, load_id: Str) -> Bool {
   if @terms.heavy.load_id == load_id { @heavy_accepted } else { @bulky_accepted }
 }
 
+// What a shipment's two sellers and its agent were called when it was confirmed.
+pub data Names { heavy: Text, bulky: Text, agent: Text }
+
 // What an agent has confirmed. It keeps its own figures, so a later rate doesn't change it.
 pub data Shipment {
   terms: Terms,
@@ -115,6 +118,7 @@ pub data Shipment {
   transit_days: TransitDays,
   instructions: Note,
   agent_id: Text,
+  names: Names? = none,  // This is none if it was confirmed before names were kept.
 } where terms.days.has(departs)
 
 // ## Updates

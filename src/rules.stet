@@ -1,5 +1,6 @@
 // What each rule in state.stet means. Most compare the State before a change with the one after.
 import time { Date }
+import ./account
 import ./records { Load, PairKey, Pairing, Party, Shipment, Terms }
 import ./standing
 import ./state { State, max_offers, max_open_loads }
@@ -212,6 +213,13 @@ fn may_ship(db: State, shipment: Shipment, day: Date) -> Bool {
     and db.fits(shipment.terms)
     and db.routes.get(shipment.terms.route_id)?.transit_days == shipment.transit_days
     and day <= shipment.departs
+}
+
+pub fn names_are_kept(before: State, after: State) -> Bool {
+  after.shipments.all_changes(before.shipments, (_, _, added) => {
+    shipment = added else return true
+    shipment.names == account.names_for(before, shipment.terms, shipment.agent_id)
+  })
 }
 
 pub fn shipments_stay(before: State, after: State) -> Bool {

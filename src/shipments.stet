@@ -6,7 +6,7 @@ import ../share/freight { Money, Share }
 import ./access
 import ./account
 import ./quotes { Quote, quote_for, shows_terms }
-import ./records { Lane, Shipment, Terms, half_for_seller }
+import ./records { Lane, Names, Shipment, Terms, half_for_seller }
 import ./roles { Role }
 import ./state { State }
 
@@ -62,6 +62,11 @@ export query one(user: User, db: State, number: Int) -> Statement {
     db.shipments.row(number) is some(shipment)
       and shows_terms(result.quote, shipment.terms, db)
       and result.quote.transit_days == shipment.transit_days
+      and Names {
+        heavy: result.quote.heavy.seller,
+        bulky: result.quote.bulky.seller,
+        agent: result.agent,
+      } == (shipment.names else account.names_for(db, shipment.terms, shipment.agent_id))
   }
 
   claim if succeeds and user.role < Role.agent.rank() {
@@ -70,14 +75,18 @@ export query one(user: User, db: State, number: Int) -> Statement {
       and result.own_share == half
   }
 
-  Shipment { terms, departs, transit_days, instructions, agent_id } =
+  Shipment { terms, departs, transit_days, instructions, agent_id, names: kept_names } =
     access.shipment(db, user, number)
+  names = kept_names else account.names_for(db, terms, agent_id)
+  var quote = Quote { ..quote_for(db, terms), transit_days }
+  quote.heavy.seller = names.heavy
+  quote.bulky.seller = names.bulky
   Statement {
-    quote: Quote { ..quote_for(db, terms), transit_days },
+    quote,
     departs,
     arrives: departs.plus_days(transit_days) else panic("a shipment leaves within a year"),
     instructions,
-    agent: account.name_of(db, agent_id),
+    agent: names.agent,
     own_share: own_share(terms, user),
     heavy_pickup: access.pickup(db, user, terms.heavy.load_id) else "",
     bulky_pickup: access.pickup(db, user, terms.bulky.load_id) else "",

@@ -232,6 +232,9 @@ pub State is saved_state.Stored {
     shipments_stay = rules.shipments_stay(before, after)
     kept_shipments_stay = tx.keeps_rule("a shipment and its loads never change", shipments_stay)
     proved require kept_shipments_stay
+    has_names = rules.names_are_kept(before, after)
+    kept_has_names = tx.keeps_rule("a shipment has the names that it was confirmed with", has_names)
+    proved require kept_has_names
 
     // No change leaves an acceptance on old figures, or a held load with a second offer.
     if not tx.skips_proof {

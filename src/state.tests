@@ -2,7 +2,7 @@
 // rule were weakened or removed.
 import ../share/calendar { Days }
 import ../share/freight { Cargo, Tariff }
-import ./records { Lane }
+import ./records { Lane, Names }
 
 const air = Route {
   lane: Lane { origin: "Shenzhen", destination: "Chicago", mode: :air },
@@ -292,14 +292,17 @@ test "each pairing has an acceptance, and a held load has only one" {
   expect rules.pairings_are_valid(found) == not first.is_agreed()
 }
 
+const nameless = Names { heavy: "", bulky: "", agent: "" }
+
 // Ships the pans and the pillows as the desk would, but with none of its checks.
-fn ship(edit db: State, number: Int, departs: Date = march(5)) {
+fn ship(edit db: State, number: Int, departs: Date = march(5), names: Names? = nameless) {
   db.shipments.put(number, Shipment {
     terms,
     departs,
     transit_days: 5,
     instructions: "",
     agent_id: "gil",
+    names,
   })
 
   db.loads.put("pans", Load { ..pans, status: :shipped(number) })
@@ -335,6 +338,14 @@ test "a shipment has the time in transit that its route had" {
   })
 
   expect slowing.contains("both sellers accepted")
+}
+
+test "a shipment has the names that it was confirmed with" {
+  var named = with_pairing(agreed)
+  named.names.put(each("ann", "bo", "gil"), "Someone")
+  expect objection(named, "gil", db => ship(edit db, 1)).contains("the names")
+  expect objection(with_pairing(agreed), "gil", db => ship(edit db, 1, names: none))
+    .contains("the names")
 }
 
 test "a shipment can't leave on a day that has passed" {
