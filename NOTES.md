@@ -19,7 +19,7 @@ The brief is silent on these. Each says what the app does for now.
 - A **visitor** sees how the app works, and can join as a seller. They see no routes, loads or people.
 - A **seller** sees the routes and their own loads, updates and shipments. Of another seller's load they see its goods, size, dates and seller's name, and only while it could be a partner of one of theirs, or once they share a shipment. Their updates keep the names that earlier partners had while they were partners. Before posting, they see how many partners a load would have, and the best saving. They never see another seller's email address or pickup details.
 - Only its seller can post or edit a load, or accept a partner for it.
-- An **agent** enters routes, rates and volume conversions, sees every waiting load and every shipment, confirms or turns down what two sellers have accepted, and can take a load down. Agents don't post loads, and can't accept for a seller.
+- An **agent** enters routes, rates and volume conversions, sees every waiting load and every shipment, sees sellers' email addresses on the desk and on statements, confirms or turns down what two sellers have accepted, and can take a load down. Agents don't post loads, and can't accept for a seller.
 - An **admin** is an agent who also gives out roles.
 
 ### Money

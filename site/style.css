@@ -111,6 +111,7 @@ h1, .alert { overflow-wrap: anywhere }
 .party { display: grid; align-content: start; gap: .3rem; padding: .25rem 0 .25rem .9rem; border-inline-start: 4px solid var(--heavy) }
 .party.bulky { border-color: var(--bulky) }
 .party p { margin: 0 }
+.party .email { overflow-wrap: anywhere }
 
 /* Updates */
 nav a:has(.count) { position: relative }

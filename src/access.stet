@@ -3,8 +3,9 @@
 import calls
 import time { Date }
 import server/backend { Tx, User }
+import server/members { Members }
 import server/private_rows { Private }
-import ./records { Load, Note, PairKey, Pairing, Route, Shipment, Update }
+import ./records { Load, Note, PairKey, Pairing, Route, Shipment, Terms, Update }
 import ./roles { Role }
 import ./state { State }
 
@@ -69,6 +70,23 @@ pub fn pickup(db: State, user: User, load_id: Str) -> Note? {
   stored = try db.pickups.get(load_id)
   reader = private_rows.read_as(if is_agent(user) { stored.owner } else { user.id })
   stored.read(reader)?.details
+}
+
+pub data Emails { heavy: Text, bulky: Text }
+
+// The addresses of a pair's sellers are for the agents. Anyone else gets none.
+pub fn emails(accounts: Members, user: User, terms: Terms) -> Emails? {
+  claim (result is not none) == (user.role >= Role.agent.rank())
+
+  if not is_agent(user) { return none }
+  Emails {
+    heavy: email(accounts, terms.heavy.seller_id),
+    bulky: email(accounts, terms.bulky.seller_id),
+  }
+}
+
+fn email(accounts: Members, seller_id: Str) -> Text {
+  accounts.get(seller_id)?.name else panic("a seller's account is never removed")
 }
 
 // The whole market, which only agents see.

@@ -1,6 +1,6 @@
 import calls { Edit, Seen }
 import server/access_test { Customer }
-import server/scenarios { TestClient, anonymous }
+import server/scenarios { Reply, TestClient, anonymous }
 import server/two_worlds
 import ./account { joined, signed_in }
 import ./desk { confirming }
@@ -49,6 +49,27 @@ test "only agents can tell what a seller's email address is" with scenarios {
     )
     try_decisions(m.bo, m.pillows, quote)
   })
+}
+
+test "a seller can't tell which of two namesakes they ship with, as an address would show"
+    with scenarios {
+  set_time_limit(5m)
+  two_worlds.run(play, worlds => {
+    (m, cy, di) = (open_market(), joined("cy"), joined("di"))
+    _ = di.send(Server.account.rename(Edit.of("di", "cy")))
+    _ = worlds.secretly_either(
+      owner: m.agent,
+      outsiders: [copy m.bo, anonymous()],
+      () => ship_with_bo(m, cy),
+      () => ship_with_bo(m, di),
+    )
+    try_decisions(m.bo, m.pillows, m.bo.send(Server.shipments.one(1001)).quote)
+  })
+}
+
+fn ship_with_bo(m: Market, seller: TestClient) -> Reply {
+  pair = Market { ..m, ann: seller, pans: post(seller, m.route, "Woks", pans) }
+  m.agent.post_call(confirming(pair.agree()))
 }
 
 test "a partner can't tell what a load's pickup details are" with scenarios {

@@ -3,21 +3,28 @@ import calls { Seen }
 import time { Date }
 import server/backend { Now, Staff, Tx, User }
 import ../share/calendar { today }
-import ./access
+import ./access { Emails }
 import ./account
 import ./news
 import ./pairing
 import ./quotes { Quote, quote_for, shows }
 import ./records { Load, Note, Pairing, Party, Reason, Shipment }
-import ./state { State }
+import ./state { State, database }
 
 // `earliest` is the first accepted day that hasn't passed.
-pub data Request { quote: Quote, earliest: Date, heavy_pickup: Text, bulky_pickup: Text }
+pub data Request {
+  quote: Quote,
+  earliest: Date,
+  heavy_pickup: Text,
+  bulky_pickup: Text,
+  emails: Emails?,
+}
 
 const first_number = 1001
 
-export query requests(user: User, db: State, now: Now) -> List<Request> {
-  day = today(now)
+// This doesn't take `db`, since a query that does can't read email addresses.
+export query requests(user: User, now: Now) -> List<Request> {
+  (db, accounts, day) = (database.state(), database.members(), today(now))
   access.agreed_pairings(db, user, day).map(agreed => {
     terms = agreed.terms
     Request {
@@ -25,6 +32,7 @@ export query requests(user: User, db: State, now: Now) -> List<Request> {
       earliest: if terms.days.first < day { day } else { terms.days.first },
       heavy_pickup: access.pickup(db, user, terms.heavy.load_id) else "",
       bulky_pickup: access.pickup(db, user, terms.bulky.load_id) else "",
+      emails: access.emails(accounts, user, terms),
     }
   })
 }

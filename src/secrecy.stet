@@ -1,6 +1,7 @@
-// Proofs that a load's pickup details make no difference to what another seller is sent. Nothing
-// calls these.
+// Proofs that a seller's pickup details and email address make no difference to what another seller
+// is sent. Nothing calls these.
 import server/backend { User }
+import server/members { Members }
 import server/private_rows { Private }
 import ./access
 import ./records { Pickup }
@@ -26,6 +27,7 @@ pub fn pickup_keeps_secret(
 // A statement is the one reply to a seller that has a place for their partner's details.
 pub fn statement_keeps_secret(
   edit db: State,
+  accounts: Members,
   user: User,
   number: Int,
   load_id: Text,
@@ -33,10 +35,25 @@ pub fn statement_keeps_secret(
 ) -> ProofOnly<Bool> fails nothing {
   claim result
 
-  before = outcome(() => shipments.one(user, db, number))
+  before = outcome(() => shipments.statement(db, accounts, user, number))
   change_hidden_pickup(edit db, user, load_id, other)
-  after = outcome(() => shipments.one(user, db, number))
+  after = outcome(() => shipments.statement(db, accounts, user, number))
   proof_only(identical(before, after))
+}
+
+// It's also the one with a place for email addresses, which are in the accounts.
+pub fn statement_hides_emails(
+  db: State,
+  accounts: Members,
+  others: Members,
+  user: User,
+  number: Int,
+) -> ProofOnly<Bool> fails nothing {
+  claim if user.role < Role.agent.rank() { result }
+
+  one = outcome(() => shipments.statement(db, accounts, user, number))
+  other = outcome(() => shipments.statement(db, others, user, number))
+  proof_only(identical(one, other))
 }
 
 // This leaves the details alone if they're the user's own, or the user is an agent.

@@ -2,13 +2,14 @@
 import fields
 import time { Date }
 import server/backend { User }
+import server/members { Members }
 import ../share/freight { Money, Share }
-import ./access
+import ./access { Emails }
 import ./account
 import ./quotes { Quote, quote_for, shows_terms }
 import ./records { Lane, Names, Shipment, Terms, half_for_seller }
 import ./roles { Role }
-import ./state { State }
+import ./state { State, database }
 
 // `charge` and `saving` are a seller's own, or else those of the whole shipment.
 pub data ListedShipment {
@@ -23,7 +24,7 @@ pub data ListedShipment {
 
 pub ListedShipment is fields.Fields
 
-// A load's pickup details are blank unless the user may see them.
+// A load's pickup details are blank unless the user may see them, and only agents get `emails`.
 pub data Statement {
   quote: Quote,
   departs: Date,
@@ -33,6 +34,7 @@ pub data Statement {
   own_share: Share?,
   heavy_pickup: Text,
   bulky_pickup: Text,
+  emails: Emails?,
 }
 
 export query list(user: User, db: State) -> List<ListedShipment> {
@@ -57,7 +59,12 @@ fn listed(db: State, user: User, number: Int, shipment: Shipment) -> ListedShipm
   }
 }
 
-export query one(user: User, db: State, number: Int) -> Statement {
+// This doesn't take `db`, since a query that does can't read email addresses.
+export query one(user: User, number: Int) -> Statement {
+  statement(database.state(), database.members(), user, number)
+}
+
+pub fn statement(db: State, accounts: Members, user: User, number: Int) -> Statement {
   claim if succeeds {
     db.shipments.row(number) is some(shipment)
       and shows_terms(result.quote, shipment.terms, db)
@@ -90,6 +97,7 @@ export query one(user: User, db: State, number: Int) -> Statement {
     own_share: own_share(terms, user),
     heavy_pickup: access.pickup(db, user, terms.heavy.load_id) else "",
     bulky_pickup: access.pickup(db, user, terms.bulky.load_id) else "",
+    emails: access.emails(accounts, user, terms),
   }
 }
 

@@ -1,6 +1,6 @@
 import calls { Edit }
 import test_tabs { css }
-import server/scenarios { TestClient, kill, start }
+import server/scenarios { TestClient, checkpoint, kill, start, wait }
 import ../share/freight { Cargo, Tariff }
 import ./account { joined }
 import ./desk { confirming }
@@ -133,6 +133,31 @@ test "a statement keeps the names that it was confirmed with" with test_tabs {
         == ["Pans", "Ann", "Pillows", "Bo"]
       expect tab.is_visible("Confirmed by Gus")
     }
+  })
+}
+
+test "an agent sees both sellers' email addresses, and neither is sent the other's" with test_tabs {
+  play(() => {
+    (m, since) = (open_market(), checkpoint())
+    (ann, bo) = (m.ann.open_tab("/loads/{m.pans}"), m.bo.open_tab("/loads/{m.pillows}"))
+    quote = m.agree()
+    both: List<Text> = ["ann@example.com", "bo@example.com"]
+    agent = m.agent.open_tab("/desk")
+    expect agent.texts(css(".party .email")) == both
+
+    wait(15s)
+    _ = m.agent.send(confirming(quote))
+    agent.visit("/shipments/1001")
+    expect agent.texts(css(".party .email")) == both
+
+    for (tab, other) in [(ann, "bo@example.com"), (bo, "ann@example.com")] {
+      for screen in ["/updates", "/shipments", "/shipments/1001"] { tab.visit(screen) }
+      expect tab.is_visible("Shipment 1001") and not tab.received_text().contains(other)
+      wait(20s)
+      expect since.places_reached(other) == [:mail(other)]
+    }
+
+    expect both.all(address => agent.received_text().contains(address))
   })
 }
 

@@ -1,21 +1,23 @@
 // Who is in a pair, and how its charge and shares are worked out.
 import ../../share/freight { Bill, Share, Tariff }
+import ../../src/access { Emails }
 import ../../src/quotes { Quote, QuotedLoad }
 import ./figures { dollars, kilograms }
 import ./load_parts { SellerLabel, SizeLabel }
 import ./weight_bars { PairBars }
 
-pub view Parties(quote: Quote, heavy_pickup: Str, bulky_pickup: Str) {
+pub view Parties(quote: Quote, heavy_pickup: Str, bulky_pickup: Str, emails: Emails?) {
   <div class="parties">
-    <Party look="heavy" load={quote.heavy} pickup={heavy_pickup}/>
-    <Party look="bulky" load={quote.bulky} pickup={bulky_pickup}/>
+    <Party look="heavy" load={quote.heavy} pickup={heavy_pickup} email={emails?.heavy}/>
+    <Party look="bulky" load={quote.bulky} pickup={bulky_pickup} email={emails?.bulky}/>
   </div>
 }
 
-view Party(look: Literal, load: QuotedLoad, pickup: Str) {
+view Party(look: Literal, load: QuotedLoad, pickup: Str, email: Text?) {
   <div class="party {look}">
     <h3>{load.goods}</h3>
     <p class="meta"><SellerLabel name={load.seller}/><SizeLabel cargo={load.cargo}/></p>
+    if email is some(address) { <p class="email muted">{address}</p> }
     if not pickup.is_blank() { <p class="note muted">"Pickup: {pickup}"</p> }
   </div>
 }

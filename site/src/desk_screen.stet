@@ -57,6 +57,7 @@ view RequestCard(request: Request) {
       quote={@quote}
       heavy_pickup={request.heavy_pickup}
       bulky_pickup={request.bulky_pickup}
+      emails={request.emails}
     />
     <details>
       <summary>"How it adds up"</summary>

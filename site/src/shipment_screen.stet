@@ -24,6 +24,7 @@ view ShipmentScreen(number: Int) at "/shipments/{number}" in Shell {
           quote={@shipment.quote}
           heavy_pickup={@shipment.heavy_pickup}
           bulky_pickup={@shipment.bulky_pickup}
+          emails={@shipment.emails}
         />
         <QuoteWorkings quote={@shipment.quote}/>
       </div>
