@@ -1,6 +1,7 @@
 import calls { Seen }
 import test_tabs { css }
 import server/scenarios { becomes_true, kill, start, wait }
+import ../share/calendar { Days }
 import ../share/freight
 import ./desk { confirming }
 import ./loads { change_load, january, progress }
@@ -138,5 +139,34 @@ test "the days in transit are shown with a partner and on the desk" with test_ta
     agent.click("Desk")
     expect agent.has_text(css(".request .title-row"), "1 day in transit")
     expect becomes_true(15s, () => ann.has_text(css(".partner .meta"), "1 day in transit"))
+  })
+}
+
+test "dropping days that have passed cancels nothing, and nobody is told" {
+  play(() => {
+    m = january_market()
+    quote = m.agree()
+    heard = told(m.ann)
+    change_load(m.bo, m.pillows, load => load.days.first = january(9))
+    expect m.agent.send(Server.desk.requests()).size == 1 and told(m.ann) == heard
+
+    kill()
+    start([])
+    expect m.agent.send(Server.desk.confirm(Seen.of(quote), january(9), "")) == 1001
+  })
+}
+
+test "dropping today, or a later day that was accepted, still cancels" {
+  play(() => {
+    m = january_market()
+    _ = m.agree()
+    (first, last) = each((10, 18), (9, 17))
+    change_load(m.bo, m.pillows, load => load.days = Days {
+      first: january(first),
+      last: january(last),
+    })
+
+    expect m.accepted_by() is :nobody
+    expect told(m.ann)[0] == "{is_off} The seller changed the shipping days of “Pillows”."
   })
 }
