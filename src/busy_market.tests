@@ -24,6 +24,7 @@ type Action =
   | resize
   | move
   | redate
+  | start_today
   | withdraw
   | accept
   | decline
@@ -40,7 +41,7 @@ table Action.weight(self) -> Int {
   :accept                                => 24
   :post                                  => 12
   :confirm                               => 8
-  :pass_time                             => 4
+  :start_today or :pass_time             => 4
   :move or :redate or :retime or :reopen => 3
   :rename or :resize or :decline         => 2
   else                                   => 1
@@ -182,6 +183,7 @@ fn Scene.act_on(edit self, load: PlainLoad, action: Action) {
     if action is :resize { details.cargo = pick(edit @rng, cargoes) }
     if action is :move { details.route_id = @some_route() }
     if action is :redate { details.days = @some_days() }
+    if action is :start_today { details.days.first = min(@plain.today, details.days.last) }
     expect is_granted(() => change_load(seller, id, it => it = copy details))
       == @plain.change(id, details)
   }

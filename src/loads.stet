@@ -10,7 +10,7 @@ import ./matching
 import ./pairing
 import ./rates { RouteDetails }
 import ./records { Goods, Load, Note, PairKey, Pickup, Terms, half_for_load }
-import ./standing { still_stand }
+import ./standing { is_valid, still_stand }
 import ./state { State, max_open_loads }
 
 pub data LoadDetails { goods: Goods, route_id: Text, cargo: Cargo, days: Days, pickup: Note = "" }
@@ -129,6 +129,16 @@ export mutation update(
     }
   }
 
+  // An acceptance is only lost over the goods, the size, the route or a day that's still to come.
+  claim every key: PairKey {
+    if succeeds and is_valid(old db) and user.id == old tx.user_id
+        and (old db).pairings.row(key) is some(was)
+        and (old db).loads.row(id) is some(load)
+        and is_harmless(load, result, was.terms, today(old tx.now)) {
+      db.pairings.row(key) == was
+    }
+  }
+
   access.require_seller(user)
   saved = access.own_load(db, user, id)
   require_open(saved)
@@ -158,6 +168,16 @@ export mutation update(
   )
   db.pickups.put(id, Private(tx.user_id, Pickup { details: details.pickup }))
   details
+}
+
+spec fn is_harmless(was: Load, edited: LoadDetails, terms: Terms, day: Date) -> Bool {
+  edited.goods == was.goods
+    and edited.cargo == was.cargo
+    and edited.route_id == was.route_id
+    and day <= terms.days.last
+    and every other: Date {
+      if day <= other and terms.days.has(other) { edited.days.has(other) }
+    }
 }
 
 export mutation withdraw(

@@ -114,8 +114,8 @@ pub fn PlainMarket.change(edit self, id: Str, details: LoadDetails) -> Bool {
     and details.cargo == was.details.cargo
     and details.route_id == was.details.route_id
   @deals.retain(it => {
-    has_its_days =
-      details.days.first <= it.quote.days.first and it.quote.days.last <= details.days.last
+    accepted = it.quote.days.first.through(it.quote.days.last)
+    has_its_days = accepted.all(day => day < @today or details.days.first <= day <= details.days.last)
     not it.has(id) or (is_same and has_its_days)
   })
 
