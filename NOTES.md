@@ -6,7 +6,6 @@ The brief is silent on these. Each says what the app does for now.
 - **Can one seller fill a ranking?** Yes. Twenty of their loads, real or not, can hide every other partner who hasn't made an offer, until an agent steps in. The list could go on past 20, or show only a few from each seller.
 - **Can anyone join without an agent's approval?** Yes, and the limits are for each account. So two accounts can mail the agents without end by agreeing and backing out. Several dozen could make enough offers to stop a route from being repriced or closed until they're disabled. share/joining.stet can require an invitation.
 - **Are 1,000 unshipped loads and 2,000 waiting offers enough for one seller?** More are refused. Much higher limits would need an agent's changes to be made in batches.
-- **Should dropping a day that has passed cancel an acceptance?** It does, like dropping any accepted day. So a seller who moves their first day up to today loses their partner, and both have to accept again.
 - **Can a confirmed shipment be canceled or weighed again?** No. It's final, so that no load is ever in a second one. A correction has to be settled outside the app.
 - **Is there a minimum charge, or are weights rounded up to whole kilograms?** Neither. The billed weight is exact, and the charge is rounded up to a cent.
 - **Which currency and time zone?** US dollars, and a shipping day ends at midnight UTC.
@@ -44,7 +43,7 @@ The brief is silent on these. Each says what the app does for now.
 - If the saving has an odd cent, the seller of the bulky load gets it. Of two partners that save the same, the one that was posted first ranks higher.
 - A seller may accept several partners for one load. The first to accept too gets it: both loads are then held for the agent, and their other offers are closed.
 - Either seller can back out until the agent confirms. That cancels both acceptances.
-- Acceptances are also canceled when a load moves to another route, drops one of the accepted days or is withdrawn, when the route's rate or conversion changes, its time in transit gets longer or it closes, and when the last accepted day has passed. Editing the pickup details or adding days cancels nothing, and nor does a shorter time in transit. A time that's shortened and then lengthened cancels, even if it's still below what was accepted.
+- Acceptances are also canceled when a load moves to another route, drops an accepted day that's today or later, or is withdrawn, when the route's rate or conversion changes, its time in transit gets longer or it closes, and when the last accepted day has passed. Editing the pickup details, adding days or dropping only days that have passed cancels nothing, and nobody is told. Nor does a shorter time in transit. A pair goes on showing the days that were accepted. A time that's shortened and then lengthened cancels, even if it's still below what was accepted.
 - If an edit changes the goods, that's the cause that partners are given, under the name that they knew.
 - A load's last day has to be within a year. A ranking lists the best 20 partners, and any other for which someone has accepted.
 - A seller can have 1,000 loads that are neither shipped nor withdrawn, counting those whose days have passed, and 2,000 offers waiting for an answer. They can always take up someone else's offer.

@@ -28,6 +28,16 @@ pub fn Days.covers(self, other: Days) -> Bool {
   @has(other.first) and @has(other.last)
 }
 
+// Leaves out the days before `day`, but never the last.
+pub fn Days.left_on(self, day: Date) -> Days {
+  claim every other: Date {
+    result.has(other) == (other == @last or (@has(other) and day <= other))
+  }
+
+  first = if day < @first { @first } else if day < @last { day } else { @last }
+  Days { first, last: @last }
+}
+
 pub fn Days.shared_with(self, other: Days) -> Days? {
   claim every day: Date {
     (result is some(shared) and shared.has(day)) == (@has(day) and other.has(day))

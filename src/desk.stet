@@ -56,7 +56,7 @@ export mutation confirm(
       and made.instructions == instructions
   }
 
-  terms = agreement(db, seen).terms
+  terms = agreement(db, seen, today(tx.now)).terms
   if departs < today(tx.now) { fail calls.invalid("That day has passed.", field: "departs") }
   if not terms.days.has(departs) {
     fail calls.invalid("Choose one of the days that both sellers accepted.", field: "departs")
@@ -88,12 +88,19 @@ export mutation turn_down(
   seen: Seen<Quote>,
   reason: Reason,
 ) {
-  pairing.cancel(edit db, edit tx, agreement(db, seen), "The agent turned it down: {reason}")
+  pairing.cancel(
+    edit db,
+    edit tx,
+    agreement(db, seen, today(tx.now)),
+    "The agent turned it down: {reason}",
+  )
 }
 
 // The pairing that the agent saw, if it still stands.
-fn agreement(db: State, seen: Seen<Quote>) -> Pairing {
-  if db.pairing(seen.value.key()) is some(saved) and saved.is_agreed() and db.fits(saved.terms) {
+fn agreement(db: State, seen: Seen<Quote>, day: Date) -> Pairing {
+  if db.pairing(seen.value.key()) is some(saved)
+      and saved.is_agreed()
+      and db.fits(saved.terms, day) {
     seen.check_unchanged(
       quote_for(db, saved.terms),
       message: "This pair has changed since you saw it. Check it again first.",

@@ -131,7 +131,9 @@ export mutation update(
 
   // An acceptance is only lost over the goods, the size, the route or a day that's still to come.
   claim every key: PairKey {
-    if succeeds and is_valid(old db) and user.id == old tx.user_id
+    if succeeds
+        and is_valid(old db, today(old tx.now))
+        and user.id == old tx.user_id
         and (old db).pairings.row(key) is some(was)
         and (old db).loads.row(id) is some(load)
         and is_harmless(load, result, was.terms, today(old tx.now)) {
@@ -196,7 +198,7 @@ export mutation withdraw(
 // For a seller who is leaving the market, and so can't answer an offer.
 pub fn withdraw_all(edit db: State, edit tx: Tx, seller_id: Str) {
   for id in db.loads.all_with_key(it => it.seller, seller_id).keys() {
-    invariant pairing.keeps_what_stands(old db, db)
+    invariant pairing.keeps_what_stands(old db, db, today(tx.now))
 
     mark_withdrawn(edit db, edit tx, id)
   }
@@ -204,9 +206,10 @@ pub fn withdraw_all(edit db: State, edit tx: Tx, seller_id: Str) {
 
 // This leaves a load alone unless it's open.
 pub fn mark_withdrawn(edit db: State, edit tx: Tx, id: Str) {
-  claim pairing.keeps_what_stands(old db, db)
+  spec day = today(old tx.now)
+  claim pairing.keeps_what_stands(old db, db, day)
   claim every terms: Terms {
-    if still_stand(db, terms) { still_stand(old db, terms) }
+    if still_stand(db, terms, day) { still_stand(old db, terms, day) }
   }
 
   load = db.loads.get(id) else return

@@ -66,10 +66,10 @@ pub fn terms_between(
 
   claim if succeeds
       and result is some(terms)
-      and is_valid(db)
+      and is_valid(db, day)
       and db.loads.row(id) == load
       and db.loads.row(other_id) == other {
-    still_stand(db, terms)
+    still_stand(db, terms, day)
   }
 
   claim if succeeds {

@@ -1,4 +1,5 @@
 // Recording acceptances, and canceling them. Each `reason` is a sentence for the sellers.
+import time { Date }
 import server/backend { Tx }
 import ../share/calendar { today }
 import ./news
@@ -11,9 +12,10 @@ pub fn accept(edit db: State, edit tx: Tx, terms: Terms) {
   proved require is_free(db, terms.heavy.load_id) and is_free(db, terms.bulky.load_id)
   proved require db.pairings.row(terms.key()) is none
     or db.pairings.row(terms.key())?.terms == terms
-  claim if standing.is_valid(old db) { standing.agreements_are_exclusive(db) }
-  claim if standing.is_valid(old db) and still_stand(old db, terms) {
-    standing.acceptances_are_current(db)
+  spec day = today(old tx.now)
+  claim if standing.is_valid(old db, day) { standing.agreements_are_exclusive(db) }
+  claim if standing.is_valid(old db, day) and still_stand(old db, terms, day) {
+    standing.acceptances_are_current(db, day)
   }
 
   claim every key: PairKey {
@@ -115,7 +117,7 @@ pub fn cancel_outdated_for_load(edit db: State, edit tx: Tx, load_id: Str, reaso
   claim every key: PairKey {
     if db.pairings.row(key) is some(left)
         and (left.terms.heavy.load_id == load_id or left.terms.bulky.load_id == load_id) {
-      db.fits(left.terms)
+      db.fits(left.terms, today(old tx.now))
     }
   }
 
@@ -126,7 +128,7 @@ pub fn cancel_outdated_for_load(edit db: State, edit tx: Tx, load_id: Str, reaso
 pub fn cancel_outdated_on_route(edit db: State, edit tx: Tx, route_id: Str, reason: Str) {
   claim every key: PairKey {
     if db.pairings.row(key) is some(left) and left.terms.route_id == route_id {
-      db.fits(left.terms)
+      db.fits(left.terms, today(old tx.now))
     }
   }
 
@@ -139,14 +141,15 @@ pub fn cancel_outdated_on_route(edit db: State, edit tx: Tx, route_id: Str, reas
 }
 
 fn cancel_outdated(edit db: State, edit tx: Tx, keys: [PairKey], reason: Str) {
-  claim has_only_lost_pairings(old db, db) and keeps_what_stands(old db, db)
-  claim every key in keys { is_gone_or_fits(db, key) }
+  claim has_only_lost_pairings(old db, db) and keeps_what_stands(old db, db, today(old tx.now))
+  claim every key in keys { is_gone_or_fits(db, key, today(old tx.now)) }
 
+  day = today(tx.now)
   for done, key in keys {
-    invariant has_only_lost_pairings(old db, db) and keeps_what_stands(old db, db)
-    invariant every i in 0..done { is_gone_or_fits(db, keys[i]) }
+    invariant has_only_lost_pairings(old db, db) and keeps_what_stands(old db, db, day)
+    invariant every i in 0..done { is_gone_or_fits(db, keys[i], day) }
 
-    if db.pairing(key) is some(pairing) and not db.fits(pairing.terms) {
+    if db.pairing(key) is some(pairing) and not db.fits(pairing.terms, day) {
       cancel(edit db, edit tx, pairing, reason)
     }
   }
@@ -168,16 +171,16 @@ spec fn has_only_lost_pairings(before: State, after: State) -> Bool {
 }
 
 // Every acceptance whose terms still stand is still there, so adding days cancels none.
-pub spec fn keeps_what_stands(before: State, after: State) -> Bool {
+pub spec fn keeps_what_stands(before: State, after: State, day: Date) -> Bool {
   every key: PairKey {
-    if before.pairings.row(key) is some(was) and still_stand(after, was.terms) {
+    if before.pairings.row(key) is some(was) and still_stand(after, was.terms, day) {
       after.pairings.row(key) == was
     }
   }
 }
 
-spec fn is_gone_or_fits(db: State, key: PairKey) -> Bool {
-  if db.pairings.row(key) is some(left) { db.fits(left.terms) } else { true }
+spec fn is_gone_or_fits(db: State, key: PairKey, day: Date) -> Bool {
+  if db.pairings.row(key) is some(left) { db.fits(left.terms, day) } else { true }
 }
 
 // The server runs this when a pairing's last day ends, which frees a load that has days left.

@@ -1,6 +1,6 @@
 import calls { Seen }
 import test_tabs { css }
-import server/scenarios { becomes_true, kill, start, wait }
+import server/scenarios { becomes_true, kill, move_clock, start, wait }
 import ../share/calendar { Days }
 import ../share/freight
 import ./desk { confirming }
@@ -153,6 +153,17 @@ test "dropping days that have passed cancels nothing, and nobody is told" {
     kill()
     start([])
     expect m.agent.send(Server.desk.confirm(Seen.of(quote), january(9), "")) == 1001
+  })
+}
+
+test "a pair doesn't leave on a day that a seller dropped, even if the clock is set back to it" {
+  play(() => {
+    m = january_market()
+    quote = m.agree()
+    change_load(m.bo, m.pillows, load => load.days.first = january(9))
+    move_clock(-24h)
+    expect m.agent.send(Server.desk.confirm(Seen.of(quote), january(8), "")) fails e
+      and e.kind is :invalid
   })
 }
 

@@ -105,9 +105,10 @@ const has_changed = "The figures have changed since you saw them. Check the new 
 // screen.
 export mutation accept(user: User, edit db: State, edit tx: Tx, load_id: Text, seen: Seen<Quote>) {
   spec seen_key = (seen.value.heavy.id, seen.value.bulky.id)
+  spec day = today(old tx.now)
 
   // The seller has now accepted what they were shown. The server library makes the two ids equal.
-  claim if succeeds and is_valid(old db) and user.id == old tx.user_id {
+  claim if succeeds and is_valid(old db, day) and user.id == old tx.user_id {
     db.pairings.row(seen_key) is some(saved)
       and shows(seen.value, saved.terms, old db)
       and ((seen_key.0 == load_id and saved.heavy_accepted)
@@ -121,7 +122,7 @@ export mutation accept(user: User, edit db: State, edit tx: Tx, load_id: Text, s
       or db.pairings.row(key) == (old db).pairings.row(key)
   }
 
-  claim if is_valid(old db) { is_valid(db) }
+  claim if is_valid(old db, day) { is_valid(db, day) }
 
   access.require_seller(user)
   load = access.own_load(db, user, load_id)

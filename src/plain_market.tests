@@ -115,7 +115,8 @@ pub fn PlainMarket.change(edit self, id: Str, details: LoadDetails) -> Bool {
     and details.route_id == was.details.route_id
   @deals.retain(it => {
     accepted = it.quote.days.first.through(it.quote.days.last)
-    has_its_days = accepted.all(day => day < @today or details.days.first <= day <= details.days.last)
+    has_its_days =
+      accepted.all(day => day < @today or details.days.first <= day <= details.days.last)
     not it.has(id) or (is_same and has_its_days)
   })
 

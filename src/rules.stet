@@ -95,7 +95,7 @@ fn may_cancel(
 ) -> Bool {
   Terms { heavy, bulky, days, .. } = was.terms
   if heavy.seller_id == user_id or bulky.seller_id == user_id { return true }
-  if days.last < day or not after.fits(was.terms) { return true }
+  if days.last < day or not after.fits(was.terms, day) { return true }
   if has_slowed(before, after, was.terms.route_id) { return true }
   if was.is_agreed() { is_agent } else { is_held(after, heavy) or is_held(after, bulky) }
 }
@@ -119,13 +119,21 @@ pub fn rightly_billed(before: State, after: State) -> Bool {
 }
 
 // A change to a pairing could break this, and so could one to its loads or its route.
-pub fn figures_are_current(before: State, after: State) -> Bool {
-  after.pairings.all_new_values(before.pairings, it => it.terms, terms => after.fits(terms))
-    and after.loads.all_changes(before.loads, (id, _, _) => all_fit(after, after.pairings_of(id)))
-    and after.routes.all_changes(before.routes, (id, _, _) => all_fit(after, after.pairings_on(id)))
+pub fn figures_are_current(before: State, after: State, day: Date) -> Bool {
+  after.pairings.all_new_values(before.pairings, it => it.terms, terms => after.fits(terms, day))
+    and after.loads.all_changes(
+      before.loads,
+      (id, _, _) => all_fit(after, after.pairings_of(id), day),
+    )
+    and after.routes.all_changes(
+      before.routes,
+      (id, _, _) => all_fit(after, after.pairings_on(id), day),
+    )
 }
 
-fn all_fit(db: State, pairings: [Pairing]) -> Bool { pairings.all(it => db.fits(it.terms)) }
+fn all_fit(db: State, pairings: [Pairing], day: Date) -> Bool {
+  pairings.all(it => db.fits(it.terms, day))
+}
 
 // Terms don't name the goods. They needn't, since a load keeps its goods for as long as it's in
 // them.
@@ -148,16 +156,16 @@ fn has_slowed(before: State, after: State, route_id: Str) -> Bool {
 }
 
 // This reads every pairing, so it's for a start and not for each change.
-pub fn pairings_are_valid(db: State) -> Bool {
-  claim if result { standing.is_valid(db) }
+pub fn pairings_are_valid(db: State, day: Date) -> Bool {
+  claim if result { standing.is_valid(db, day) }
 
-  db.pairings.all().to_list().all(((key, pairing)) => is_valid_pairing(db, key, pairing))
+  db.pairings.all().to_list().all(((key, pairing)) => is_valid_pairing(db, key, pairing, day))
 }
 
-fn is_valid_pairing(db: State, key: PairKey, pairing: Pairing) -> Bool {
+fn is_valid_pairing(db: State, key: PairKey, pairing: Pairing, day: Date) -> Bool {
   pairing.terms.key() == key
     and (pairing.heavy_accepted or pairing.bulky_accepted)
-    and db.fits(pairing.terms)
+    and db.fits(pairing.terms, day)
     and (not pairing.is_agreed() or (has_one_pairing(db, key.0) and has_one_pairing(db, key.1)))
 }
 
@@ -210,7 +218,7 @@ fn may_ship(db: State, shipment: Shipment, day: Date) -> Bool {
   pairing.heavy_accepted
     and pairing.bulky_accepted
     and pairing.terms == shipment.terms
-    and db.fits(shipment.terms)
+    and db.fits(shipment.terms, day)
     and db.routes.get(shipment.terms.route_id)?.transit_days == shipment.transit_days
     and day <= shipment.departs
 }

@@ -129,26 +129,29 @@ pub fn State.agreement_for(self, load_id: Str) -> Pairing? {
   @pairings.find(it => it.held, load_id).map(((_, pairing)) => pairing)
 }
 
-// Whether both loads and their route are still as these terms describe them.
-pub fn State.fits(self, terms: Terms) -> Bool {
+// Whether both loads and their route are still as these terms describe them. A load needn't keep
+// the days before `day`.
+pub fn State.fits(self, terms: Terms, day: Date) -> Bool {
   // The rules and the code both call this, so only this claim would notice a slip in it.
-  claim result == still_stand(self, terms)
+  claim result == still_stand(self, terms, day)
 
   route = @routes.get(terms.route_id) else return false
   route.is_open
     and route.tariff == terms.tariff
-    and @party_fits(terms.heavy, terms)
-    and @party_fits(terms.bulky, terms)
+    and @party_fits(terms.heavy, terms, day)
+    and @party_fits(terms.bulky, terms, day)
 }
 
-fn State.party_fits(self, party: Party, terms: Terms) -> Bool {
+fn State.party_fits(self, party: Party, terms: Terms, day: Date) -> Bool {
   load = @loads.get(party.load_id) else return false
   load.status is :open
     and load.seller_id == party.seller_id
     and load.cargo == party.cargo
     and load.route_id == terms.route_id
-    and load.days.covers(terms.days)
+    and load.days.covers(terms.days.left_on(day))
 }
+
+const end_of_time = Date { year: 9999, month: 12, day: 31 }
 
 pub const database = saved_state.Database<State>.new()
 
@@ -182,7 +185,7 @@ pub State is saved_state.Stored {
       last_mailed: _,
     } = after
 
-    (user_id, is_agent) = (copy tx.user_id, tx.role >= Role.agent.rank())
+    (user_id, is_agent, day) = (copy tx.user_id, tx.role >= Role.agent.rank(), today(tx.now))
 
     own_name = names.all_changes(before.names, (id, _, _) => id == user_id)
     tx.guard_rule("only an agent can set someone else's name", own_name or is_agent)
@@ -212,13 +215,18 @@ pub State is saved_state.Stored {
     kept_own_acceptances =
       tx.keeps_rule("only its seller accepts terms for a load", own_acceptances)
     proved require kept_own_acceptances
-    has_cause = rules.cancels_for_cause(before, after, user_id, is_agent, today(tx.now))
+    has_cause = rules.cancels_for_cause(before, after, user_id, is_agent, day)
     kept_has_cause = tx.keeps_rule("an acceptance is only canceled for cause", has_cause)
     proved require kept_has_cause
     rightly_billed = rules.rightly_billed(before, after)
     kept_rightly_billed =
       tx.keeps_rule("a pair is billed by its sizes and its rate", rightly_billed)
     proved require kept_rightly_billed
+    have_their_days = rules.figures_are_current(before, after, day)
+    tx.guard_rule(
+      "no acceptance outlives its figures, or a day that's still to come",
+      have_their_days,
+    )
     goods_stay = rules.goods_stay_as_accepted(before, after)
     kept_goods_stay = tx.keeps_rule("no acceptance outlives a change of goods", goods_stay)
     proved require kept_goods_stay
@@ -226,7 +234,7 @@ pub State is saved_state.Stored {
     kept_transit_stays = tx.keeps_rule("no acceptance outlives a slower route", transit_stays)
     proved require kept_transit_stays
 
-    all_agreed = rules.all_agreed(before, after, is_agent, today(tx.now))
+    all_agreed = rules.all_agreed(before, after, is_agent, day)
     kept_all_agreed = tx.keeps_rule("an agent confirms only what both sellers accepted", all_agreed)
     proved require kept_all_agreed
     shipments_stay = rules.shipments_stay(before, after)
@@ -238,19 +246,20 @@ pub State is saved_state.Stored {
 
     // No change leaves an acceptance on old figures, or a held load with a second offer.
     if not tx.skips_proof {
-      proved require if is_valid(before) { standing.acceptances_are_current(after) }
-      proved require if is_valid(before) { standing.agreements_are_exclusive(after) }
+      proved require if is_valid(before, day) { standing.acceptances_are_current(after, day) }
+      proved require if is_valid(before, day) { standing.agreements_are_exclusive(after) }
     }
   }
 
   // This runs after every change too, and on all the rows when a new release starts.
   fn invariants(before: State, after: State, edit checks: saved_state.Checks) {
-    are_current = rules.figures_are_current(before, after)
+    // There's no clock here, so a load only has to have the last of its accepted days.
+    are_current = rules.figures_are_current(before, after, end_of_time)
     checks.guard_rule("no acceptance outlives the figures that it was made on", are_current)
 
     // The proofs in `rules` assume a valid state. `before` is empty at a start, so this tests the
     // rows that another release saved.
-    are_valid = before.pairings.size() > 0 or rules.pairings_are_valid(after)
+    are_valid = before.pairings.size() > 0 or rules.pairings_are_valid(after, end_of_time)
     checks.guard_rule("each pairing has an acceptance, and a held load has only one", are_valid)
 
     one_shipment_each = rules.one_shipment_each(before, after)

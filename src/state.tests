@@ -240,7 +240,7 @@ test "no acceptance outlives the figures that it was made on" {
   edited = each(
     Load { ..pillows, cargo: Cargo { weight: 81, volume: 3 } },
     Load { ..pillows, cargo: Cargo { weight: 80, volume: 4 } },
-    Load { ..pillows, days: Days { first: march(2), last: march(9) } },
+    Load { ..pillows, days: Days { first: march(3), last: march(9) } },
     Load { ..pillows, days: Days { first: march(1), last: march(8) } },
     Load { ..pillows, route_id: "sea" },
     Load { ..pillows, status: :withdrawn },
@@ -257,6 +257,16 @@ test "no acceptance outlives the figures that it was made on" {
     Route { ..air, tariff: Tariff { rate: 4, conversion: 168 } },
   )
   expect objection(offered, "gil", db => db.routes.put("air", route)).contains(rule)
+}
+
+test "an acceptance outlives a day that has passed, and a release then starts on it" {
+  var db = with_pairing(each(anns_offer, agreed))
+  from_today = Load { ..pillows, days: Days { first: march(2), last: march(9) } }
+  expect objection(db, "bo", after => after.loads.put("pillows", from_today)) == ""
+
+  db.loads.put("pillows", from_today)
+  expect rules.pairings_are_valid(db, end_of_time)
+    and objection(db, "cy", call_off).contains(for_cause)
 }
 
 test "no acceptance outlives a change of goods" {
@@ -287,9 +297,9 @@ test "each pairing has an acceptance, and a held load has only one" {
   // These are rows that a release might find at its start.
   first = each(anns_offer, agreed)
   var found = with_foam(first)
-  expect rules.pairings_are_valid(found)
+  expect rules.pairings_are_valid(found, end_of_time)
   save(edit found, foam_offer)
-  expect rules.pairings_are_valid(found) == not first.is_agreed()
+  expect rules.pairings_are_valid(found, end_of_time) == not first.is_agreed()
 }
 
 const nameless = Names { heavy: "", bulky: "", agent: "" }

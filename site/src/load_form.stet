@@ -65,7 +65,7 @@ view EditLoadScreen(id: Text) at "/loads/{id}/edit" in Shell {
     <h1>"Edit a load"</h1>
     if @load.progress is :has_offer | :offered | :agreed {
       <p class="alert warning">
-        "Changing the goods, even to correct a typo, cancels the acceptances for this load. So does changing the weight, volume or route, or dropping an accepted day."
+        "Changing the goods, even to correct a typo, cancels the acceptances for this load. So does changing the weight, volume or route, or dropping an accepted day that is today or later."
       </p>
     }
     <div class="with-aside">
