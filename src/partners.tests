@@ -272,6 +272,26 @@ test "a long ranking is cut short, but an offer from far down it is still shown"
   })
 }
 
+test "a seller asks for more partners, and accepts the twenty-first" with test_tabs {
+  play(() => {
+    m = january_market()
+    for _ in 0..19 { _ = post(m.bo, m.route, "Pillows", pillows, mid_january) }
+    shades = post(joined("Cy"), m.route, "Lampshades", Cargo { weight: 80, volume: 2 }, mid_january)
+    tab = m.ann.open_tab("/loads/{m.pans}")
+    expect tab.is_visible("21 partners, best saving first")
+    expect tab.texts(css(".partner .price")) == List.filled(20, "Save $799.60")
+
+    tab.click("Show 1 more")
+    expect tab.texts(css(".partner:last-child :is(.rank, h3, .price)"))
+      == ["21", "Lampshades", "Save $508.00"]
+    expect tab.count(css(".partner")) == 21 and tab.count(css(".more")) == 0
+    wait(1s)
+    tab.click("Accept Lampshades")
+    expect tab.is_visible("You've accepted. Waiting for Cy.")
+      and partner(m.ann, m.pans, shades).accepted_by is :you
+  })
+}
+
 test "a seller with two thousand offers waiting can't make another, but can take one up" {
   set_time_limit(2m)
   play(() => {
