@@ -2,7 +2,7 @@ import tasks
 import test_tabs { css }
 import server/scenarios { TestClient, becomes_true, move_clock, wait }
 import ../share/calendar { Days }
-import ../share/freight { Cargo, Tariff }
+import ../share/freight { Cargo, Tariff, Tenths }
 import ./account { joined, signed_in }
 import ./loads {
   bar_widths, change_load, from_to, january, pans, pillows, post, progress, withdraw_load,
@@ -289,6 +289,39 @@ test "a seller asks for more partners, and accepts the twenty-first" with test_t
     tab.click("Accept Lampshades")
     expect tab.is_visible("You've accepted. Waiting for Cy.")
       and partner(m.ann, m.pans, shades).accepted_by is :you
+  })
+}
+
+test "however long a ranking is, asking for more lists 20 more in order, until it has them all"
+    with test_tabs {
+  set_time_limit(2m)
+  play(() => {
+    m = open_market()
+    withdraw_load(m.bo, m.pillows)
+
+    // Each of these saves more than the one that was posted before it. Some have made an offer, and
+    // so are listed from the start.
+    (count, offered) = each((20, []), (40, []), (41, [41]), (65, [3, 21, 40, 42, 64]))
+    for rank in reverse 1..=count {
+      id = post(m.bo, m.route, "Foam {rank}", Cargo { weight: Tenths.units(100 + rank), volume: 1 })
+      if offered.has(rank) { accept_partner(m.bo, id, m.pans) }
+    }
+
+    tab = m.ann.open_tab("/loads/{m.pans}")
+    ranks = List.filled_by(count, i => i + 1)
+    var unlisted = ranks.filter(rank => rank > 20 and not offered.has(rank))
+    loop {
+      listed = ranks.filter(rank => not unlisted.has(rank))
+      expect tab.texts(css(".partner :is(.rank, h3)"))
+        == listed.flat_map(rank => ["{rank}", "Foam {rank}"])
+      if unlisted.is_empty() { break }
+      more = min(20, unlisted.size)
+      wait(1s)
+      tab.click("Show {more} more")
+      unlisted.remove_range(0, more)
+    }
+
+    expect tab.count(css(".more")) == 0
   })
 }
 
