@@ -3,7 +3,6 @@
 ## Open questions for the owner
 The brief is silent on these. Each says what the app does for now.
 - **Should new pickup details stop a confirmation?** They don't. If a seller changes the address while the agent's Confirm dialog is open, the shipment has the new one, with no warning. The agent could be asked to look again, as they are for a new size.
-- **Can one seller fill a ranking?** Yes. Twenty of their loads, real or not, can hide every other partner who hasn't made an offer, until an agent steps in. The list could go on past 20, or show only a few from each seller.
 - **Can anyone join without an agent's approval?** Yes, and the limits are for each account. So two accounts can mail the agents without end by agreeing and backing out. Several dozen could make enough offers to stop a route from being repriced or closed until they're disabled. share/joining.stet can require an invitation.
 - **Are 1,000 unshipped loads and 2,000 waiting offers enough for one seller?** More are refused. Much higher limits would need an agent's changes to be made in batches.
 - **Can a confirmed shipment be canceled or weighed again?** No. It's final, so that no load is ever in a second one. A correction has to be settled outside the app.
@@ -45,7 +44,8 @@ The brief is silent on these. Each says what the app does for now.
 - Either seller can back out until the agent confirms. That cancels both acceptances.
 - Acceptances are also canceled when a load moves to another route, drops an accepted day that's today or later, or is withdrawn, when the route's rate or conversion changes, its time in transit gets longer or it closes, and when the last accepted day has passed. Editing the pickup details, adding days or dropping only days that have passed cancels nothing, and nobody is told. Nor does a shorter time in transit. A pair goes on showing the days that were accepted. A time that's shortened and then lengthened cancels, even if it's still below what was accepted.
 - If an edit changes the goods, that's the cause that partners are given, under the name that they knew.
-- A load's last day has to be within a year. A ranking lists the best 20 partners, and any other for which someone has accepted.
+- A load's last day has to be within a year.
+- A ranking opens with the best 20 partners, and any other for which someone has accepted. The seller can ask for 20 more, again and again, until all are listed.
 - A seller can have 1,000 loads that are neither shipped nor withdrawn, counting those whose days have passed, and 2,000 offers waiting for an answer. They can always take up someone else's offer.
 - A seller's newest 100 updates are kept. Each is also mailed, except that news of a mere offer isn't mailed within an hour of other mail about that load. Agents are mailed when a pair is ready to confirm.
 - A route's places and mode can't be changed while any load is on it, even one that's shipped or withdrawn.

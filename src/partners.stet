@@ -4,6 +4,7 @@ import time { Date }
 import server/backend { Now, Tx, User }
 import ../share/calendar { Days, today }
 import ../share/freight { Cargo, Money, Share }
+import ../share/ranking { partners_at_a_time }
 import ./access
 import ./account
 import ./loads
@@ -23,10 +24,14 @@ pub data Partner { key id: Text, rank: Int, quote: Quote, share: Share, accepted
 // `count` includes the partners that are too far down to be listed.
 pub data Ranking { partners: List<Partner>, count: Int }
 
-// A partner that's further down is listed only if someone has accepted.
-const max_listed = 20
-
-export query ranking(user: User, db: State, now: Now, load_id: Text) -> Ranking {
+// Lists the best `depth` partners. One that's further down is listed only if someone has accepted.
+export query ranking(
+  user: User,
+  db: State,
+  now: Now,
+  load_id: Text,
+  depth: Int = partners_at_a_time,
+) -> Ranking {
   claim if succeeds { db.loads.row(load_id)?.seller_id == user.id }
   claim if succeeds {
     every partner in result.partners { has_own_half(partner, load_id) }
@@ -38,10 +43,17 @@ export query ranking(user: User, db: State, now: Now, load_id: Text) -> Ranking 
     }
   }
 
+  // Every partner that the search finds is listed, in its place, at a great enough depth.
+  claim if succeeds and db.loads.row(load_id) is some(load) {
+    found = matching.options(db, load_id, load, today(now))
+    result.count == found.size and begins_with(result.partners, found, min(depth, found.size), db)
+  }
+
   options = matching.options(db, load_id, access.own_load(db, user, load_id), today(now))
   var partners = List<Partner>()
   for i, terms in options {
     invariant every partner in partners { has_own_half(partner, load_id) }
+    invariant begins_with(partners, options, min(depth, i), db) and partners.size <= i
     invariant every j in 1..partners.size {
       partners[j - 1].quote.bill.saving() >= partners[j].quote.bill.saving()
     }
@@ -50,7 +62,7 @@ export query ranking(user: User, db: State, now: Now, load_id: Text) -> Ranking 
       or (i > 0 and partners[partners.size - 1].quote.bill.saving() >= options[i - 1].bill.saving())
 
     accepted_by = who_accepted(db, terms, load_id)
-    if i >= max_listed and accepted_by is :nobody { continue }
+    if i >= depth and accepted_by is :nobody { continue }
     partners.push(Partner {
       id: terms.partner_of(load_id).load_id,
       rank: i + 1,
@@ -61,6 +73,12 @@ export query ranking(user: User, db: State, now: Now, load_id: Text) -> Ranking 
   }
 
   Ranking { partners, count: options.size }
+}
+
+spec fn begins_with(partners: [Partner], found: [Terms], count: Int, db: State) -> Bool {
+  count <= partners.size and every i in 0..count {
+    partners[i].rank == i + 1 and shows(partners[i].quote, found[i], db)
+  }
 }
 
 // The share is this load's half of the quote's bill, and the partner is the quote's other load.

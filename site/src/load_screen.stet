@@ -2,6 +2,7 @@
 import calls
 import icons { Icon }
 import widgets/dialog
+import ../../share/ranking { partners_at_a_time }
 import ../../src/loads { OwnLoad }
 import ../../src/partners { Ranking }
 import ./lanes { LaneLabel }
@@ -9,15 +10,15 @@ import ./layout { Shell }
 import ./load_parts { DaysLabel, ProgressStatus, SizeLabel, SoloQuote }
 import ./partner_list { PartnerList }
 
-view LoadScreen(id: Text) at "/loads/{id}" in Shell {
+view LoadScreen(id: Text, edit depth: Int = partners_at_a_time) at "/loads/{id}" in Shell {
   live load = await Server.loads.one(id)
-  live ranking = await Server.partners.ranking(id)
+  live ranking = await Server.partners.ranking(id, @depth)
 
   <title>{@load.details.goods}</title>
   <main class="flow">
     <LoadHeader load={@load}/>
     <div class="with-aside">
-      <div class="stack"><Outlook load={@load} ranking={@ranking}/></div>
+      <div class="stack"><Outlook load={@load} ranking={@ranking} depth={edit @depth}/></div>
       <aside class="stack">
         <div class="card stack">
           <SoloQuote tariff={@load.route.tariff} cargo={@load.details.cargo}/>
@@ -68,9 +69,13 @@ view LoadHeader(load: OwnLoad) {
   </header>
 }
 
-view Outlook(load: OwnLoad, ranking: Ranking) {
+view Outlook(load: OwnLoad, ranking: Ranking, edit depth: Int) {
   match load.progress {
-    :looking | :has_offer | :offered | :agreed => <PartnerList load_id={load.id} ranking={ranking}/>
+    :looking | :has_offer | :offered | :agreed => <PartnerList
+      load_id={load.id}
+      ranking={ranking}
+      depth={edit @depth}
+    />
     :shipped(number) => <div class="empty">
       <p>"The agent has confirmed this load in shipment {number}."</p>
       <a class="button primary" href="/shipments/{number}">"See the shipment"</a>

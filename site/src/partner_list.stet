@@ -1,13 +1,26 @@
 // A load's partners, with the one that saves most first.
 import calls
 import widgets/dialog
+import ../../share/ranking { partners_at_a_time }
 import ../../src/partners { Partner, Ranking }
 import ../../src/quotes { QuotedLoad }
 import ./bill { QuoteWorkings }
 import ./figures { dollars }
 import ./load_parts { DaysLabel, SellerLabel, SizeLabel, TransitLabel }
 
-pub view PartnerList(load_id: Text, ranking: Ranking) {
+pub view PartnerList(load_id: Text, ranking: Ranking, edit depth: Int) {
+  live unlisted = ranking.count - ranking.partners.size
+
+  // Partners that are listed already, because someone has accepted, don't count as more.
+  fn show_more() {
+    var end = @depth + partners_at_a_time
+    for partner in ranking.partners {
+      if @depth < partner.rank <= end { end += 1 }
+    }
+
+    @depth = end
+  }
+
   if ranking.count == 0 {
     <p class="empty">
       "No load on this route fits yours yet. Partners appear here as they're posted, and a wider range of days finds more."
@@ -23,10 +36,11 @@ pub view PartnerList(load_id: Text, ranking: Ranking) {
     <ol class="cards">
       for partner in ranking.partners { <PartnerCard load_id={load_id} partner={partner}/> }
     </ol>
-    if ranking.partners.size < ranking.count {
-      <p class="muted">
-        "The other {ranking.count - ranking.partners.size} would save you no more than these."
-      </p>
+    if @unlisted > 0 {
+      <div class="decision more">
+        <p class="muted">"The other {@unlisted} would save you no more than these."</p>
+        <button on.click={show_more()}>"Show {min(@unlisted, partners_at_a_time)} more"</button>
+      </div>
     }
   }
 }
