@@ -5,10 +5,11 @@ import ../share/freight { Tariff }
 import ./account { joined }
 import ./loads { change_load, march, pillows, post, progress, withdraw_load }
 import ./main { play }
-import ./partners { Market, accept_partner, lampshades, open_market, partner }
+import ./partners { Market, accept_partner, january_market, lampshades, open_market, partner }
 import ./people { invited }
 import ./rates { RouteDetails, air, change_route, to_denver }
 import ./shipments
+import ./updates { told }
 
 with scenarios
 
@@ -198,5 +199,35 @@ test "an agent whose confirmation is overtaken by a seller backing out is told s
       () => tab.has_text(css("body"), "These sellers no longer both accept this pair."),
     )
     expect m.agent.send(Server.shipments.list()).is_empty()
+  })
+}
+
+test "new pickup details under the Confirm dialog stop it, until the agent has seen them"
+    with test_tabs {
+  play(() => {
+    m = january_market()
+    _ = m.agree()
+    (tab, heard) = (m.agent.open_tab("/desk"), told(m.ann))
+    tab.click("Confirm Pans and Pillows")
+
+    // The change either reaches the page first, or overtakes the confirmation.
+    is_overtaken = each(false, true)
+    if is_overtaken {
+      tab.set_network(:late_request(2s))
+      tab.click("Confirm shipment")
+    }
+
+    change_load(m.bo, m.pillows, load => load.pickup = "Dock 9")
+    wait(15s)
+    tab.set_network(:ok)
+    if not is_overtaken { tab.click("Confirm shipment") }
+    expect m.agent.send(Server.shipments.list()).is_empty()
+    expect m.accepted_by() is :both and told(m.ann) == heard
+    expect tab.has_text(css("dialog"), "changed since")
+      and tab.has_text(css("dialog"), "Pickup: Dock 9")
+
+    tab.click("Confirm shipment")
+    expect m.agent.send(Server.shipments.one(1001)).bulky_pickup == "Dock 9"
+    expect m.ann.send(Server.shipments.one(1001)).bulky_pickup == ""
   })
 }
