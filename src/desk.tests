@@ -3,7 +3,7 @@ import test_tabs { css }
 import server/scenarios { becomes_true, kill, start, wait }
 import ../share/freight { Tariff }
 import ./account { joined }
-import ./loads { change_load, march, pillows, post, progress, withdraw_load }
+import ./loads { change_load, january, march, pillows, post, progress, withdraw_load }
 import ./main { play }
 import ./partners { Market, accept_partner, january_market, lampshades, open_market, partner }
 import ./people { invited }
@@ -61,6 +61,45 @@ test "an agent can't confirm old figures, even after both sellers accept the new
     new_quote = m.agree()
     expect m.agent.send(confirming(old_quote)) fails e and e.message.contains("has changed")
     _ = m.agent.send(confirming(new_quote))
+  })
+}
+
+type Meanwhile =
+  | nothing
+  | heavy_pickup
+  | bulky_pickup
+  | no_pickup
+  | name
+  | faster
+  | more_days
+  | midnight
+
+test "a confirmation is refused exactly when the desk's card has changed since it was shown" {
+  play(() => {
+    m = january_market()
+    _ = m.agree()
+    shown = m.agent.send(Server.desk.requests())[0]
+    match Meanwhile.all[each(0..Meanwhile.all.size)] {
+      :nothing => {}
+      :heavy_pickup => change_load(m.ann, m.pans, load => load.pickup = "Dock 1")
+      :bulky_pickup => change_load(m.bo, m.pillows, load => load.pickup = "Dock 9")
+      :no_pickup => change_load(m.bo, m.pillows, load => load.pickup = "")
+      :name => _ = m.bo.send(Server.account.rename(calls.Edit.of("Bo", "Bo's Bedding")))
+      :faster => change_route(m.agent, m.route, RouteDetails { ..air, transit_days: 4 })
+      :more_days => change_load(m.bo, m.pillows, load => load.days.last = january(25))
+      :midnight => wait(24h)
+    }
+
+    // The earliest day only fills in a field, which the agent's own choice replaces.
+    current = Request { ..m.agent.send(Server.desk.requests())[0], earliest: shown.earliest }
+    confirmation = Server.desk.confirm(Seen.of(shown.quote), january(12), "")
+    if current == shown {
+      made = m.agent.send(Server.shipments.one(m.agent.send(confirmation)))
+      expect (made.quote, made.heavy_pickup, made.bulky_pickup)
+        == (shown.quote, shown.heavy_pickup, shown.bulky_pickup)
+    } else {
+      expect m.agent.send(confirmation) fails e and e.code == "changed_elsewhere"
+    }
   })
 }
 
