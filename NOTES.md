@@ -2,7 +2,6 @@
 
 ## Open questions for the owner
 The brief is silent on these. Each says what the app does for now.
-- **Should new pickup details stop a confirmation?** They don't. If a seller changes the address while the agent's Confirm dialog is open, the shipment has the new one, with no warning. The agent could be asked to look again, as they are for a new size.
 - **Can anyone join without an agent's approval?** Yes, and the limits are for each account. So two accounts can mail the agents without end by agreeing and backing out. Several dozen could make enough offers to stop a route from being repriced or closed until they're disabled. share/joining.stet can require an invitation.
 - **Are 1,000 unshipped loads and 2,000 waiting offers enough for one seller?** More are refused. Much higher limits would need an agent's changes to be made in batches.
 - **Can a confirmed shipment be canceled or weighed again?** No. It's final, so that no load is ever in a second one. A correction has to be settled outside the app.
@@ -35,6 +34,7 @@ The brief is silent on these. Each says what the app does for now.
 - A load can join only one shipment, and is marked as shipped only if it's in one.
 - Editing a load's size, or making any change to its goods, cancels every acceptance for it, whether its seller's or a partner's. Changing it back doesn't restore them.
 - A shipment leaves on a day that suits both sellers, and that hasn't passed.
+- A shipment has the pickup details that the agent was shown.
 - A confirmed shipment and its loads never change. Nothing that anyone edits afterwards changes its names, goods, days or amounts. The one exception is a shipment that was confirmed before names were kept, which shows current names.
 
 ## Other rules that a user would notice
@@ -49,6 +49,6 @@ The brief is silent on these. Each says what the app does for now.
 - A seller can have 1,000 loads that are neither shipped nor withdrawn, counting those whose days have passed, and 2,000 offers waiting for an answer. They can always take up someone else's offer.
 - A seller's newest 100 updates are kept. Each is also mailed, except that news of a mere offer isn't mailed within an hour of other mail about that load. Agents are mailed when a pair is ready to confirm.
 - A route's places and mode can't be changed while any load is on it, even one that's shipped or withdrawn.
-- An acceptance or a confirmation is refused if the pair's route, time in transit, figures, goods or sellers' names have changed since they were shown. So is a take-down, if anything in the load's row has.
+- An acceptance or a confirmation is refused if the pair's route, time in transit, figures, goods or sellers' names have changed since they were shown. So is a confirmation if either load's pickup details have, which cancels nothing. So is a take-down, if anything in the load's row has.
 - Names needn't be unique.
 - A seller who is disabled, or made an agent, has their unshipped loads withdrawn.

@@ -3,7 +3,7 @@ import server/access_test { Customer }
 import server/scenarios { Reply, TestClient, anonymous }
 import server/two_worlds
 import ./account { joined, signed_in }
-import ./desk { confirming }
+import ./desk { booked, confirming }
 import ./loads { LoadDetails, march, pans, pillows, post }
 import ./main { play }
 import ./partners { Market, accept_partner, open_market }
@@ -99,7 +99,7 @@ test "a third seller can't tell when a shipment leaves, or what the agent wrote"
   two_worlds.run(play, worlds => {
     (m, cy) = (open_market(), joined("cy"))
     foam = post(cy, m.route, "Foam", pillows)
-    seen = Seen.of(m.agree())
+    seen = booked(m.agree())
     _ = worlds.secretly_either(
       owner: m.agent,
       outsiders: [copy cy, anonymous()],
@@ -107,7 +107,7 @@ test "a third seller can't tell when a shipment leaves, or what the agent wrote"
       () => m.agent.post_call(Server.desk.confirm(seen, march(6), "Gate 9")),
     )
     expect cy.send(Server.shipments.one(1001)) fails e and e.kind is :not_found
-    try_decisions(cy, foam, seen.value)
+    try_decisions(cy, foam, seen.value.quote)
   })
 }
 

@@ -7,7 +7,7 @@ import server/scenarios { TestClient, kill, start, wait }
 import ../share/calendar { Days }
 import ../share/freight { Cargo, Tariff }
 import ./account { joined, signed_in }
-import ./desk
+import ./desk { booked }
 import ./loads { LoadDetails, change_load, march, pans, pillows, withdraw_load }
 import ./main { play }
 import ./partners { lampshades }
@@ -191,7 +191,8 @@ fn Scene.act_on(edit self, load: PlainLoad, action: Action) {
 
 fn Scene.decide(edit self, action: Action) {
   agent = copy @agent
-  quote = @some_quote(agent.send(Server.desk.requests()).map(it => it.quote), _ => true) else return
+  quote = @some_quote(agent.send(Server.desk.requests()).map(it => it.booking.quote), _ => true)
+    else return
   if action is :turn_down {
     expect is_granted(() => agent.send(Server.desk.turn_down(Seen.of(quote), "No.")))
       == @plain.turn_down(quote)
@@ -199,7 +200,7 @@ fn Scene.decide(edit self, action: Action) {
     departs =
       pick(edit @rng, [quote.days.first, quote.days.last, quote.days.last, @day_near_today()])
     expect is_granted(() => {
-      _ = agent.send(Server.desk.confirm(Seen.of(quote), departs, ""))
+      _ = agent.send(Server.desk.confirm(booked(quote), departs, ""))
     }) == @plain.confirm(quote, departs)
   }
 }
@@ -237,7 +238,7 @@ fn Scene.compare_screens(self) {
       == expected.map(it => (it.details, @plain.progress(it)))
   }
 
-  requests = @agent.send(Server.desk.requests()).map(it => it.quote)
+  requests = @agent.send(Server.desk.requests()).map(it => it.booking.quote)
   agreed = @plain.deals.filter(it => it.is_agreed())
   expect requests.size == agreed.size and agreed.all(it => requests.has(it.quote))
 }

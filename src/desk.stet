@@ -8,19 +8,25 @@ import ./account
 import ./news
 import ./pairing
 import ./quotes { Quote, quote_for, shows }
-import ./records { Load, Note, Pairing, Party, Reason, Shipment }
+import ./records { Load, Note, Pairing, Party, Reason, Shipment, Terms }
 import ./state { State, database }
 
+// A confirmation sends this back, so that it's refused if any of it has changed since it was shown.
+pub data Booking { quote: Quote, heavy_pickup: Text, bulky_pickup: Text }
+
 // `earliest` is the first accepted day that hasn't passed.
-pub data Request {
-  quote: Quote,
-  earliest: Date,
-  heavy_pickup: Text,
-  bulky_pickup: Text,
-  emails: Emails?,
-}
+pub data Request { booking: Booking, earliest: Date, emails: Emails? }
 
 const first_number = 1001
+const has_changed = "This pair has changed since you saw it. Check it again first."
+
+fn booking_for(db: State, user: User, terms: Terms) -> Booking {
+  Booking {
+    quote: quote_for(db, terms),
+    heavy_pickup: access.pickup(db, user, terms.heavy.load_id) else "",
+    bulky_pickup: access.pickup(db, user, terms.bulky.load_id) else "",
+  }
+}
 
 // This doesn't take `db`, since a query that does can't read email addresses.
 export query requests(user: User, now: Now) -> List<Request> {
@@ -28,10 +34,8 @@ export query requests(user: User, now: Now) -> List<Request> {
   access.agreed_pairings(db, user, day).map(agreed => {
     terms = agreed.terms
     Request {
-      quote: quote_for(db, terms),
+      booking: booking_for(db, user, terms),
       earliest: if terms.days.first < day { day } else { terms.days.first },
-      heavy_pickup: access.pickup(db, user, terms.heavy.load_id) else "",
-      bulky_pickup: access.pickup(db, user, terms.bulky.load_id) else "",
       emails: access.emails(accounts, user, terms),
     }
   })
@@ -39,10 +43,10 @@ export query requests(user: User, now: Now) -> List<Request> {
 
 // Returns the shipment's number.
 export mutation confirm(
-  _: Staff,
+  staff: Staff,
   edit db: State,
   edit tx: Tx,
-  seen: Seen<Quote>,
+  seen: Seen<Booking>,
   departs: Date,
   instructions: Note,
 ) -> Int {
@@ -50,13 +54,18 @@ export mutation confirm(
   claim if succeeds {
     db.shipments.differs_only_at(old db.shipments, result)
       and db.shipments.row(result) is some(made)
-      and shows(seen.value, made.terms, old db)
-      and made.transit_days == seen.value.transit_days
+      and shows(seen.value.quote, made.terms, old db)
+      and made.transit_days == seen.value.quote.transit_days
+      and (access.pickup(db, User.of_staff(staff), made.terms.heavy.load_id) else "")
+        == seen.value.heavy_pickup
+      and (access.pickup(db, User.of_staff(staff), made.terms.bulky.load_id) else "")
+        == seen.value.bulky_pickup
       and made.departs == departs
       and made.instructions == instructions
   }
 
-  terms = agreement(db, seen, today(tx.now)).terms
+  terms = agreement(db, seen.value.quote, today(tx.now)).terms
+  seen.check_unchanged(booking_for(db, User.of_staff(staff), terms), message: has_changed)
   if departs < today(tx.now) { fail calls.invalid("That day has passed.", field: "departs") }
   if not terms.days.has(departs) {
     fail calls.invalid("Choose one of the days that both sellers accepted.", field: "departs")
@@ -88,28 +97,19 @@ export mutation turn_down(
   seen: Seen<Quote>,
   reason: Reason,
 ) {
-  pairing.cancel(
-    edit db,
-    edit tx,
-    agreement(db, seen, today(tx.now)),
-    "The agent turned it down: {reason}",
-  )
+  agreed = agreement(db, seen.value, today(tx.now))
+  seen.check_unchanged(quote_for(db, agreed.terms), message: has_changed)
+  pairing.cancel(edit db, edit tx, agreed, "The agent turned it down: {reason}")
 }
 
-// The pairing that the agent saw, if it still stands.
-fn agreement(db: State, seen: Seen<Quote>, day: Date) -> Pairing {
-  if db.pairing(seen.value.key()) is some(saved)
-      and saved.is_agreed()
-      and db.fits(saved.terms, day) {
-    seen.check_unchanged(
-      quote_for(db, saved.terms),
-      message: "This pair has changed since you saw it. Check it again first.",
-    )
+// The pairing for the loads in this quote, if both sellers still accept one.
+fn agreement(db: State, quote: Quote, day: Date) -> Pairing {
+  if db.pairing(quote.key()) is some(saved) and saved.is_agreed() and db.fits(saved.terms, day) {
     return saved
   }
 
-  if db.loads.get(seen.value.heavy.id)?.status is some(:shipped(number)) {
-    fail calls.invalid("“{seen.value.heavy.goods}” is already in shipment {number}.")
+  if db.loads.get(quote.heavy.id)?.status is some(:shipped(number)) {
+    fail calls.invalid("“{quote.heavy.goods}” is already in shipment {number}.")
   }
 
   fail calls.invalid("These sellers no longer both accept this pair.")

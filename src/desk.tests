@@ -13,8 +13,20 @@ import ./updates { told }
 
 with scenarios
 
+// For a pair whose loads have no pickup details.
+pub fn booked(quote: Quote) -> Seen<Booking> {
+  Seen.of(Booking { quote, heavy_pickup: "", bulky_pickup: "" })
+}
+
 pub fn confirming(quote: Quote, day: Int = 5) -> calls.ExportCall<Int> {
-  Server.desk.confirm(Seen.of(quote), march(day), "Deliver to dock 2.")
+  Server.desk.confirm(booked(quote), march(day), "Deliver to dock 2.")
+}
+
+// Both sellers accept, and this returns what the desk then shows.
+pub fn on_desk(m: Market) -> Seen<Booking> {
+  key = m.agree().key()
+  requests = m.agent.send(Server.desk.requests())
+  Seen.of(requests.first_where(it => it.booking.quote.key() == key)?.booking else never)
 }
 
 test "an agent confirms a pair once both sellers have accepted, and no sooner" {
@@ -92,11 +104,14 @@ test "a confirmation is refused exactly when the desk's card has changed since i
 
     // The earliest day only fills in a field, which the agent's own choice replaces.
     current = Request { ..m.agent.send(Server.desk.requests())[0], earliest: shown.earliest }
-    confirmation = Server.desk.confirm(Seen.of(shown.quote), january(12), "")
+    confirmation = Server.desk.confirm(Seen.of(shown.booking), january(12), "")
     if current == shown {
       made = m.agent.send(Server.shipments.one(m.agent.send(confirmation)))
-      expect (made.quote, made.heavy_pickup, made.bulky_pickup)
-        == (shown.quote, shown.heavy_pickup, shown.bulky_pickup)
+      expect shown.booking == Booking {
+        quote: made.quote,
+        heavy_pickup: made.heavy_pickup,
+        bulky_pickup: made.bulky_pickup,
+      }
     } else {
       expect m.agent.send(confirmation) fails e and e.code == "changed_elsewhere"
     }

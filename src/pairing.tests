@@ -3,7 +3,7 @@ import test_tabs { css }
 import server/scenarios { becomes_true, kill, move_clock, start, wait }
 import ../share/calendar { Days }
 import ../share/freight
-import ./desk { confirming }
+import ./desk { confirming, on_desk }
 import ./loads { change_load, january, progress }
 import ./main { play }
 import ./partners { Market, accept_partner, january_market, open_market, partner }
@@ -92,14 +92,14 @@ test "a slower route cancels acceptances, and a faster one only needs a fresh lo
     expect m.ann.send(Server.partners.accept(m.pans, at_five)) fails e
       and e.code == "changed_elsewhere"
 
-    at_six = Seen.of(m.agree())
+    at_six = on_desk(m)
     heard = (told(m.ann), told(m.bo))
     set_transit(m, 4)
     expect m.accepted_by() is :both and (told(m.ann), told(m.bo)) == heard
     expect m.agent.send(Server.desk.confirm(at_six, january(10), "")) fails e
       and e.code == "changed_elsewhere"
 
-    at_four = Seen.of(partner(m.ann, m.pans, m.pillows).quote)
+    at_four = Seen.of(m.agent.send(Server.desk.requests())[0].booking)
     number = m.agent.send(Server.desk.confirm(at_four, january(10), ""))
     expect m.ann.send(Server.shipments.one(number)).arrives == january(14)
   })
@@ -145,25 +145,24 @@ test "the days in transit are shown with a partner and on the desk" with test_ta
 test "dropping days that have passed cancels nothing, and nobody is told" {
   play(() => {
     m = january_market()
-    quote = m.agree()
+    seen = on_desk(m)
     heard = told(m.ann)
     change_load(m.bo, m.pillows, load => load.days.first = january(9))
     expect m.agent.send(Server.desk.requests()).size == 1 and told(m.ann) == heard
 
     kill()
     start([])
-    expect m.agent.send(Server.desk.confirm(Seen.of(quote), january(9), "")) == 1001
+    expect m.agent.send(Server.desk.confirm(seen, january(9), "")) == 1001
   })
 }
 
 test "a pair doesn't leave on a day that a seller dropped, even if the clock is set back to it" {
   play(() => {
     m = january_market()
-    quote = m.agree()
+    seen = on_desk(m)
     change_load(m.bo, m.pillows, load => load.days.first = january(9))
     move_clock(-24h)
-    expect m.agent.send(Server.desk.confirm(Seen.of(quote), january(8), "")) fails e
-      and e.kind is :invalid
+    expect m.agent.send(Server.desk.confirm(seen, january(8), "")) fails e and e.kind is :invalid
   })
 }
 

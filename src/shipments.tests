@@ -3,8 +3,8 @@ import test_tabs { css }
 import server/scenarios { TestClient, checkpoint, kill, start, wait }
 import ../share/freight { Cargo, Tariff }
 import ./account { joined }
-import ./desk { confirming }
-import ./loads { change_load, from_to, january, pans, post, withdraw_load }
+import ./desk { confirming, on_desk }
+import ./loads { change_load, from_to, january, march, pans, post, withdraw_load }
 import ./main { play }
 import ./partners { Market, accept_partner, january_market, lampshades, open_market }
 import ./people { id_of, invited }
@@ -17,7 +17,7 @@ with scenarios
 fn two_shipments() -> Market {
   (m, cy) = (open_market(), joined("cy"))
   change_load(m.ann, m.pans, load => load.pickup = "Dock 4")
-  _ = m.agent.send(confirming(m.agree()))
+  _ = m.agent.send(Server.desk.confirm(on_desk(m), march(5), "Deliver to dock 2."))
   (woks, shades) = (post(cy, m.route, "Woks", pans), post(m.ann, m.route, "Lampshades", lampshades))
   _ = m.agent.send(
     confirming(Market { ..m, ann: cy, bo: m.ann, pans: woks, pillows: shades }.agree(), 8)
@@ -119,7 +119,7 @@ test "a statement keeps the names that it was confirmed with" with test_tabs {
   play(() => {
     (m, (gus, _)) = (january_market(), invited("gus", :agent))
     rename(gus, "Gus")
-    _ = gus.send(Server.desk.confirm(calls.Seen.of(m.agree()), january(10), ""))
+    _ = gus.send(Server.desk.confirm(on_desk(m), january(10), ""))
     rename(m.bo, "Ann")
     rename(gus, "Hal")
     if each(false, true) {

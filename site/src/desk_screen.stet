@@ -26,7 +26,8 @@ view DeskScreen() at "/desk" in Shell {
       </div>
     }
     <ul class="cards">
-      for request in @requests key "{request.quote.heavy.id} {request.quote.bulky.id}" {
+      for request in @requests
+          key "{request.booking.quote.heavy.id} {request.booking.quote.bulky.id}" {
         <RequestCard request={request}/>
       }
     </ul>
@@ -34,9 +35,10 @@ view DeskScreen() at "/desk" in Shell {
 }
 
 view RequestCard(request: Request) {
-  live quote = request.quote
+  live quote = request.booking.quote
   live pair_name = "{@quote.heavy.goods} and {@quote.bulky.goods}"
-  live decision = calls.deciding_on(@quote)
+  live confirmation = calls.deciding_on(request.booking)
+  live refusal = calls.deciding_on(@quote)
   var is_confirming = false
   var is_turning_down = false
 
@@ -53,12 +55,7 @@ view RequestCard(request: Request) {
         <small class="muted">"Combined charge"</small>
       </div>
     </div>
-    <Parties
-      quote={@quote}
-      heavy_pickup={request.heavy_pickup}
-      bulky_pickup={request.bulky_pickup}
-      emails={request.emails}
-    />
+    <Sellers request={request}/>
     <details>
       <summary>"How it adds up"</summary>
       <QuoteWorkings quote={@quote}/>
@@ -76,10 +73,16 @@ view RequestCard(request: Request) {
         <h2>"Confirm this shipment"</h2>
         <form
           on.submit={
-            number = await Server.desk.confirm(@decision.seen, form)
+            number = await Server.desk.confirm(@confirmation.seen, form)
             toasts.show("Shipment {number} is confirmed.", kind: :success)
           }
         >
+          // The dialog hides the card, and an agent who's asked to look again has to see what
+          // changed.
+          <Sellers request={request}/>
+          <p class="meta">
+            <LaneLabel lane={@quote.lane}/><TransitLabel days={@quote.transit_days}/>
+          </p>
           <p>
             "{@pair_name} will be billed as one, for {dollars(@quote.bill.total)}. This can't be undone."
           </p>
@@ -96,11 +99,20 @@ view RequestCard(request: Request) {
         title="Turn down this pair"
         detail="Both sellers will see your reason, and can look for other partners."
         verb="Turn it down"
-        on.give={await Server.desk.turn_down(@decision.seen, value)}
+        on.give={await Server.desk.turn_down(@refusal.seen, value)}
         on.close={@is_turning_down = false}
       />
     }
   </li>
+}
+
+view Sellers(request: Request) {
+  <Parties
+    quote={request.booking.quote}
+    heavy_pickup={request.booking.heavy_pickup}
+    bulky_pickup={request.booking.bulky_pickup}
+    emails={request.emails}
+  />
 }
 
 view ConfirmFields(request: Request) {
@@ -110,7 +122,7 @@ view ConfirmFields(request: Request) {
     type="date"
     value="{request.earliest}"
     min="{request.earliest}"
-    max="{request.quote.days.last}"
+    max="{request.booking.quote.days.last}"
     required
   />
   <div>
