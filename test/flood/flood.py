@@ -1,5 +1,5 @@
 """A seller makes offers and posts loads until they're refused. An agent then has to be able to
-reprice the route and disable that seller, each of which undoes all of that in one change."""
+reprice the route, slow it and disable that seller, each of which undoes all of that in one change."""
 import http.client
 import json
 import os
@@ -66,9 +66,9 @@ def joined(name):
     return seller
 
 
-def route_at(rate):
+def route_at(rate, days=5):
     lane = {"origin": "Shenzhen", "destination": "Chicago", "mode": "air"}
-    return {"lane": lane, "tariff": {"rate": rate, "conversion": 167}, "transit_days": 5}
+    return {"lane": lane, "tariff": {"rate": rate, "conversion": 167}, "transit_days": days}
 
 
 def post(seller, route, cargo):
@@ -115,7 +115,13 @@ def play():
 
     agent.call("rates/update", id=route, change={"was": route_at("5.00"), "now": route_at("4.00")})
     assert until_refused(offer) == 2_000
+    agent.call("rates/update", id=route, change={"was": route_at("4.00"), "now": route_at("4.00", 6)})
+    expect_no_offers()
+
+    agent.call("rates/update", id=route, change={"was": route_at("4.00", 6), "now": route_at("4.00")})
+    assert until_refused(offer) == 2_000
     assert len(heavy) + until_refused(lambda _: post(mal, route, HEAVY)) == 1_000
+    assert len(bo.call("partners/ranking", load_id=bulky[0], depth=1_000)["partners"]) == 1_000
     [mal_id] = [person["id"] for person in agent.call("people/list") if person["name"] == "mal"]
     agent.call("people/set_disabled", id=mal_id, is_disabled=True)
     expect_no_offers()
