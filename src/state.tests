@@ -1,8 +1,10 @@
 // These tests break each rule on purpose. The mutations never do, so nothing else would notice if a
 // rule were weakened or removed.
+import server/backend
 import ../share/calendar { Days }
 import ../share/freight { Cargo, Tariff }
 import ./records { Lane, Names }
+import ./shipments
 
 const air = Route {
   lane: Lane { origin: "Shenzhen", destination: "Chicago", mode: :air },
@@ -269,6 +271,14 @@ test "an acceptance outlives a day that has passed, and a release then starts on
     and objection(db, "cy", call_off).contains(for_cause)
 }
 
+test "a release doesn't start on an acceptance whose last day a load has dropped" {
+  var db = with_pairing(anns_offer)
+  (first, last) = each((1, 8), (10, 12))
+  db.loads.put("pillows", Load { ..pillows, days: Days { first: march(first), last: march(last) } })
+  expect not rules.figures_are_current(State {}, db, end_of_time)
+  expect not rules.pairings_are_valid(db, end_of_time)
+}
+
 test "no acceptance outlives a change of goods" {
   (accepted, renamed) = (with_pairing(each(anns_offer, agreed)), Load { ..pillows, goods: "goods" })
   expect objection(accepted, "bo", db => db.loads.put("pillows", renamed)).contains("of goods")
@@ -356,6 +366,15 @@ test "a shipment has the names that it was confirmed with" {
   expect objection(named, "gil", db => ship(edit db, 1)).contains("the names")
   expect objection(with_pairing(agreed), "gil", db => ship(edit db, 1, names: none))
     .contains("the names")
+}
+
+test "a shipment that was saved without names is shown with the current ones" {
+  var db = with_pairing(agreed)
+  ship(edit db, 1, names: none)
+  for (id, name) in [("ann", "Ann"), ("bo", "Bo"), ("gil", "Gil")] { db.names.put(id, name) }
+  accounts = saved_state.fake_tx("ann", march(2).start_of_day(), 0).members
+  shown = shipments.statement(db, accounts, backend.fake_user("ann"), 1)
+  expect (shown.quote.heavy.seller, shown.quote.bulky.seller, shown.agent) == ("Ann", "Bo", "Gil")
 }
 
 test "a shipment can't leave on a day that has passed" {
