@@ -1,26 +1,20 @@
 # Notes
 
 ## Open questions for the owner
-The brief is silent on these. Each says what the app does for now.
-- **Can anyone join without an agent's approval?** Yes, and the limits are for each account. So two accounts can mail the agents without end by agreeing and backing out. Several dozen could make enough offers to stop a route from being repriced or closed until they're disabled. share/joining.stet can require an invitation.
-- **Are 1,000 unshipped loads and 2,000 waiting offers enough for one seller?** More are refused. Much higher limits would need an agent's changes to be made in batches.
-- **Can a confirmed shipment be canceled or weighed again?** No. It's final, so that no load is ever in a second one. A correction has to be settled outside the app.
-- **Is there a minimum charge, or are weights rounded up to whole kilograms?** Neither. The billed weight is exact, and the charge is rounded up to a cent.
-- **Which currency and time zone?** US dollars, and a shipping day ends at midnight UTC.
-- **Can a route's places change after all its loads have moved to other routes?** Yes. A quote that was shown for the old places can then no longer be accepted or confirmed. A seller who had already chosen the route in a form gets the new places with no warning, and sees them on their load.
-- **Is there one freight agency?** Yes. All agents share the same routes and the same desk.
+- **Should acceptances from an earlier release be asked for again?** They're kept, and count as made on the goods and the time in transit that they have at the upgrade. Earlier releases didn't record either, so a rename or a slower route from before then can't be detected. An agent who doubts a pair can turn it down.
 
 ## Rules that always hold
 
 ### Who may see and do what
-- A **visitor** sees how the app works, and can join as a seller. They see no routes, loads or people.
+- A **visitor** sees how the app works, and can join as a seller without anyone's approval. They see no routes, loads or people.
 - A **seller** sees the routes and their own loads, updates and shipments. Of another seller's load they see its goods, size, dates and seller's name, and only while it could be a partner of one of theirs, or once they share a shipment. Their updates keep the names that earlier partners had while they were partners. Before posting, they see how many partners a load would have, and the best saving. They never see another seller's email address or pickup details.
 - Only its seller can post or edit a load, or accept a partner for it.
 - An **agent** enters routes, rates and volume conversions, sees every waiting load and every shipment, sees sellers' email addresses on the desk and on statements, confirms or turns down what two sellers have accepted, and can take a load down. Agents don't post loads, and can't accept for a seller.
 - An **admin** is an agent who also gives out roles.
+- There's one freight agency, so all agents share the same routes and the same desk.
 
 ### Money
-- A load, or two billed as one, is charged for its actual weight or its volume weight, whichever is greater.
+- A load, or two billed as one, is charged for its actual weight or its volume weight, whichever is greater. There's no minimum charge, and weights aren't rounded. The charge is in US dollars, rounded up to a cent.
 - Neither seller ever pays more than they would alone.
 - The two shares add up exactly to the combined charge.
 - The saving is divided equally, to the cent.
@@ -33,22 +27,25 @@ The brief is silent on these. Each says what the app does for now.
 - An acceptance is canceled only by one of the pair's sellers, by an agent once both have accepted, or for one of the causes below.
 - A load can join only one shipment, and is marked as shipped only if it's in one.
 - Editing a load's size, or making any change to its goods, cancels every acceptance for it, whether its seller's or a partner's. Changing it back doesn't restore them.
-- A shipment leaves on a day that suits both sellers, and that hasn't passed.
+- A shipment leaves on a day that suits both sellers, and that hasn't passed. A day ends at midnight UTC.
 - A shipment has the pickup details that the agent was shown.
-- A confirmed shipment and its loads never change. Nothing that anyone edits afterwards changes its names, goods, days or amounts. The one exception is a shipment that was confirmed before names were kept, which shows current names.
+- A confirmed shipment is final. It can't be canceled or weighed again, and its loads never change.
+- Nothing that anyone edits afterwards changes a shipment's names, goods, days or amounts. The exception is one that was confirmed before names were kept, which shows current names.
 
 ## Other rules that a user would notice
 - Partners are a heavy load and a bulky one, from different sellers, on the same open route, with a shipping day in common and at least a cent to save.
 - If the saving has an odd cent, the seller of the bulky load gets it. Of two partners that save the same, the one that was posted first ranks higher.
 - A seller may accept several partners for one load. The first to accept too gets it: both loads are then held for the agent, and their other offers are closed.
 - Either seller can back out until the agent confirms. That cancels both acceptances.
-- Acceptances are also canceled when a load moves to another route, drops an accepted day that's today or later, or is withdrawn, when the route's rate or conversion changes, its time in transit gets longer or it closes, and when the last accepted day has passed. Editing the pickup details, adding days or dropping only days that have passed cancels nothing, and nobody is told. Nor does a shorter time in transit. A pair goes on showing the days that were accepted. A time that's shortened and then lengthened cancels, even if it's still below what was accepted.
+- Acceptances are also canceled when a load moves to another route, drops an accepted day that's today or later, or is withdrawn, and when the last accepted day has passed.
+- Every acceptance on a route is canceled when its rate or conversion changes, when it closes, and when its time in transit gets longer, even if that only undoes an earlier cut.
+- New pickup details, added days, dropping only days that have passed, and a shorter time in transit cancel nothing, and nobody is told. A pair goes on showing the days that were accepted.
 - If an edit changes the goods, that's the cause that partners are given, under the name that they knew.
 - A load's last day has to be within a year.
 - A ranking opens with the best 20 partners, and any other for which someone has accepted. The seller can ask for 20 more, again and again, until all are listed.
-- A seller can have 1,000 loads that are neither shipped nor withdrawn, counting those whose days have passed, and 2,000 offers waiting for an answer. They can always take up someone else's offer.
+- A seller can have 1,000 loads that are neither shipped nor withdrawn, counting those whose days have passed, and 2,000 offers waiting for an answer. They can always take up someone else's offer. Both limits are for each account.
 - A seller's newest 100 updates are kept. Each is also mailed, except that news of a mere offer isn't mailed within an hour of other mail about that load. Agents are mailed when a pair is ready to confirm.
-- A route's places and mode can't be changed while any load is on it, even one that's shipped or withdrawn.
-- An acceptance or a confirmation is refused if the pair's route, time in transit, figures, goods or sellers' names have changed since they were shown. So is a confirmation if either load's pickup details have, which cancels nothing. So is a take-down, if anything in the load's row has.
+- A route's places and mode can't be changed while any load is on it, even one that's shipped or withdrawn. With none, they can be, and a seller who had already chosen it in a form gets the new ones.
+- An acceptance or a confirmation is refused if the pair's route, time in transit, figures, goods or sellers' names have changed since they were shown. A confirmation is also refused if either load's pickup details have, and a take-down if anything in the load's row has.
 - Names needn't be unique.
 - A seller who is disabled, or made an agent, has their unshipped loads withdrawn.
