@@ -1,22 +1,24 @@
 # Notes
 
 ## Open questions for the owner
-- **Should acceptances from an earlier release be asked for again?** They're kept, and count as made on the goods and the time in transit that they have at the upgrade. Earlier releases didn't record either, so a rename or a slower route from before then can't be detected. An agent who doubts a pair can turn it down.
+- **What should happen to an unfinished shipment when one of its sellers is disabled or made an agent?** For now it stays as it is, and nobody answers for them. A disabled seller can't approve, so an agent has to enable them or call it off. One who was made an agent still answers for their own share, and can weigh and finalize that shipment like any other.
 
 ## Rules that always hold
 
 ### Who may see and do what
 - A **visitor** sees how the app works, and can join as a seller without anyone's approval. They see no routes, loads or people.
-- A **seller** sees the routes and their own loads, updates and shipments. Of another seller's load they see its goods, size, dates and seller's name, and only while it could be a partner of one of theirs, or once they share a shipment. Their updates keep the names that earlier partners had while they were partners. Before posting, they see how many partners a load would have, and the best saving. They never see another seller's email address or pickup details.
-- Only its seller can post or edit a load, or accept a partner for it.
-- An **agent** enters routes, rates and volume conversions, sees every waiting load and every shipment, sees sellers' email addresses on the desk and on statements, confirms or turns down what two sellers have accepted, and can take a load down. Agents don't post loads, and can't accept for a seller.
+- A **seller** sees the routes and their own loads, updates and shipments. Of another seller's load they see its goods, size, dates and seller's name, and only while it could be a partner of one of theirs, or once they share a shipment, when they also see its measured size. Their updates keep the names that earlier partners had while they were partners. Before posting, they see how many partners a load would have, and the best saving. They never see another seller's email address or pickup details.
+- Only its seller can post or edit a load, accept a partner for it, or approve or refuse its new share.
+- An **agent** enters routes, rates and volume conversions, sees every waiting load and every shipment, sees sellers' email addresses on the desk and on statements, confirms or turns down what two sellers have accepted, and can take a load down. They measure a shipment's loads, and finalize it or call it off. Agents don't post loads, and can't accept or approve for a seller.
 - An **admin** is an agent who also gives out roles.
 - There's one freight agency, so all agents share the same routes and the same desk.
 
 ### Money
 - A load, or two billed as one, is charged for its actual weight or its volume weight, whichever is greater. There's no minimum charge, and weights aren't rounded. The charge is in US dollars, rounded up to a cent.
-- Neither seller ever pays more than they would alone.
-- The two shares add up exactly to the combined charge.
+- Neither seller ever pays more than they would alone. On a weighed shipment, that's what the measured load would cost alone.
+- The two shares add up exactly to the combined charge. On a weighed shipment, that's the charge for the measured sizes, at the shipment's own rate and conversion.
+- No seller's final share is above their confirmed share, unless they approved that very bill.
+- Nobody owes anything for a shipment that's called off.
 - The saving is divided equally, to the cent.
 - Partners are ranked by the money saved, with the most first.
 
@@ -29,16 +31,24 @@
 - Editing a load's size, or making any change to its goods, cancels every acceptance for it, whether its seller's or a partner's. Changing it back doesn't restore them.
 - A shipment leaves on a day that suits both sellers, and that hasn't passed. A day ends at midnight UTC.
 - A shipment has the pickup details that the agent was shown.
-- A confirmed shipment is final. It can't be canceled or weighed again, and its loads never change.
-- Nothing that anyone edits afterwards changes a shipment's names, goods, days or amounts. The exception is one that was confirmed before names were kept, which shows current names.
+- A shipment's names, goods, days, pickup details, posted sizes and confirmed bill never change, and nor do its loads. The exception is one that was confirmed before names were kept, which shows current names.
+- A final or called-off shipment never changes. One that was saved before loads were weighed is final as it stands.
+
+### Weighing
+- A shipment is “To weigh” until both loads are measured, then “Awaiting approval” while a seller who's asked hasn't approved, and then “Ready to finalize”. Only an agent makes it “Final”, and only from there. Time passing changes no stage.
+- A seller is asked exactly when their new share is above their confirmed share. They can approve or refuse, and refusing calls the shipment off.
+- An approval can't be taken back. Any change to a measurement cancels both, and changing it back restores none.
+- Approving, refusing and finalizing are turned away if the measurements differ from those that were shown.
+- An agent can call off a shipment that isn't final, with a reason. It keeps its number, its statement and its loads.
 
 ## Other rules that a user would notice
 - Partners are a heavy load and a bulky one, from different sellers, on the same open route, with a shipping day in common and at least a cent to save.
-- If the saving has an odd cent, the seller of the bulky load gets it. Of two partners that save the same, the one that was posted first ranks higher.
+- If the saving has an odd cent, the seller of the bulky load gets it, which on a new bill is the load that was confirmed as bulky. Of two partners that save the same, the one that was posted first ranks higher.
 - A seller may accept several partners for one load. The first to accept too gets it: both loads are then held for the agent, and their other offers are closed.
 - Either seller can back out until the agent confirms. That cancels both acceptances.
 - Acceptances are also canceled when a load moves to another route, drops an accepted day that's today or later, or is withdrawn, and when the last accepted day has passed.
 - Every acceptance on a route is canceled when its rate or conversion changes, when it closes, and when its time in transit gets longer, even if that only undoes an earlier cut.
+- Acceptances from an earlier release are kept, and count as made on the goods and the time in transit that they had at the upgrade.
 - New pickup details, added days, dropping only days that have passed, and a shorter time in transit cancel nothing, and nobody is told. A pair goes on showing the days that were accepted.
 - If an edit changes the goods, that's the cause that partners are given, under the name that they knew.
 - A load's last day has to be within a year.
@@ -47,5 +57,12 @@
 - A seller's newest 100 updates are kept. Each is also mailed, except that news of a mere offer isn't mailed within an hour of other mail about that load. Agents are mailed when a pair is ready to confirm.
 - A route's places and mode can't be changed while any load is on it, even one that's shipped or withdrawn. With none, they can be, and a seller who had already chosen it in a form gets the new ones.
 - An acceptance or a confirmation is refused if the pair's route, time in transit, figures, goods or sellers' names have changed since they were shown. A confirmation is also refused if either load's pickup details have, and a take-down if anything in the load's row has.
+- A measurement has the limits for posting. It can be corrected until the shipment is final or called off, but not removed. Saving the same figures does nothing, and nor does approving twice. An agent who would overwrite a measurement that they haven't seen is asked to look first.
+- The new bill stands even if it saves nothing, or a load is no longer heavy or bulky.
+- Amounts and totals in lists and on a seller's loads use the final bill, or the confirmed one until then. A called-off shipment adds nothing to them, or to the count of shipments.
+- A called-off statement names the agent as they were called then, or the seller who refused by their name on the shipment. A refusal needs no reason.
+- “Post again” opens the form for a new load, filled in from a called-off one, with its measured size if it has one. The usual checks apply, and it can be used more than once.
+- The desk lists the shipments that are neither final nor called off, by leaving day and then by number, and marks those whose day has passed.
+- Sellers get an update and mail with their confirmed and new shares once both loads are measured, at each later correction and when it's finalized, and one with the reason when it's called off. Agents are mailed when the last approval comes, or a seller refuses. Nobody is told of their own act.
 - Names needn't be unique.
 - A seller who is disabled, or made an agent, has their unshipped loads withdrawn.
