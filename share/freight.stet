@@ -81,6 +81,20 @@ pub fn Bill.saving(self) -> Money {
   @heavy.alone + @bulky.alone - @total
 }
 
+// One of a shipment's two loads, by what it was when it was confirmed.
+pub type Side = heavy | bulky
+
+pub fn Bill.share(self, side: Side) -> Share {
+  if side is :heavy { @heavy } else { @bulky }
+}
+
+// What the warehouse has found so far.
+pub data Measurements { heavy: Cargo? = none, bulky: Cargo? = none }
+
+pub fn Measurements.size(self, side: Side) -> Cargo? {
+  if side is :heavy { @heavy } else { @bulky }
+}
+
 // Bills two loads as one, and divides the saving equally. An odd cent goes to the bulky load.
 pub fn Tariff.split(self, heavy: Cargo, bulky: Cargo) -> Bill {
   claim is_charge_for(result.heavy.alone, self, heavy.weight.units, heavy.volume.units)

@@ -8,7 +8,7 @@ import ./account
 import ./news
 import ./pairing
 import ./quotes { Quote, quote_for, shows }
-import ./records { Load, Note, Pairing, Party, Reason, Shipment, Terms }
+import ./records { Load, Note, Pairing, Party, Reason, Shipment, Terms, Weighing }
 import ./state { State, database }
 
 // A confirmation sends this back, so that it's refused if any of it has changed since it was shown.
@@ -82,6 +82,7 @@ export mutation confirm(
     names: account.names_for(db, terms, tx.user_id),
   })
 
+  db.weighings.insert(number, Weighing {})
   db.pairings.remove(terms.key())
   mark_shipped(edit db, terms.heavy, number)
   mark_shipped(edit db, terms.bulky, number)

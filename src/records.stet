@@ -2,7 +2,7 @@
 import fields
 import time { Date }
 import ../share/calendar { Days }
-import ../share/freight { Bill, Cargo, Share, Tariff }
+import ../share/freight { Bill, Cargo, Measurements, Share, Side, Tariff }
 
 pub type UserName = Text
   where not it.is_blank() and it.char_count() <= 100, "Enter a name of up to 100 characters."
@@ -120,6 +120,24 @@ pub data Shipment {
   agent_id: Text,
   names: Names? = none,  // This is none if it was confirmed before names were kept.
 } where terms.days.has(departs)
+
+// `agent` is what they were called when they called it off.
+pub type Ending =
+  | finalized(bill: Bill)
+  | refused(side: Side)
+  | called_off(agent: Text, reason: Reason)
+
+// All that happens to a shipment after it's confirmed. An approval is the bill that was approved.
+pub data Weighing {
+  measured: Measurements = Measurements {},
+  heavy_approved: Bill? = none,
+  bulky_approved: Bill? = none,
+  ending: Ending? = none,
+}
+
+pub fn Weighing.approved(self, side: Side) -> Bill? {
+  if side is :heavy { @heavy_approved } else { @bulky_approved }
+}
 
 // ## Updates
 

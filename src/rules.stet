@@ -1,7 +1,7 @@
 // What each rule in state.stet means. Most compare the State before a change with the one after.
 import time { Date }
 import ./account
-import ./records { Load, PairKey, Pairing, Party, Shipment, Terms }
+import ./records { Load, PairKey, Pairing, Party, Shipment, Terms, Weighing }
 import ./standing
 import ./state { State, max_offers, max_open_loads }
 
@@ -257,4 +257,24 @@ pub fn shipped_loads_have_shipments(before: State, after: State) -> Bool {
     terms = after.shipments.get(number)?.terms else return false
     terms.heavy.load_id == id or terms.bulky.load_id == id
   })
+}
+
+// ## Weighing
+
+// A shipment with no weighing is final, so none may gain one later, or lose the one that it has.
+pub fn weighings_begin_with_shipments(before: State, after: State) -> Bool {
+  after.shipments.all_changes(before.shipments, (number, _, _) => {
+    after.weighings.get(number) == some(Weighing {})
+  })
+    and after.weighings.all_changes(before.weighings, (number, was, weighing) => {
+      if was is none {
+        after.shipments.has(number) and not before.shipments.has(number)
+      } else {
+        weighing is not none
+      }
+    })
+}
+
+pub fn endings_stay(before: State, after: State) -> Bool {
+  after.weighings.all_old_rows(before.weighings, was => was.ending is none)
 }

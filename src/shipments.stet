@@ -9,11 +9,13 @@ import ./account
 import ./quotes { Quote, quote_for, shows_terms }
 import ./records { Lane, Names, Shipment, Terms, half_for_seller }
 import ./roles { Role }
+import ./stages { Stage, stage_of }
 import ./state { State, database }
 
 // `charge` and `saving` are a seller's own, or else those of the whole shipment.
 pub data ListedShipment {
   number: Int,
+  stage: Stage,
   departs: Date,
   lane: Lane,
   heavy_goods: Text,
@@ -26,6 +28,7 @@ pub ListedShipment is fields.Fields
 
 // A load's pickup details are blank unless the user may see them, and only agents get `emails`.
 pub data Statement {
+  stage: Stage,
   quote: Quote,
   departs: Date,
   arrives: Date,
@@ -50,6 +53,7 @@ fn listed(db: State, user: User, number: Int, shipment: Shipment) -> ListedShipm
   (quote, share) = (quote_for(db, shipment.terms), own_share(shipment.terms, user))
   ListedShipment {
     number,
+    stage: stage_of(shipment.terms, db.weighings.get(number)),
     departs: shipment.departs,
     lane: quote.lane,
     heavy_goods: quote.heavy.goods,
@@ -89,6 +93,7 @@ pub fn statement(db: State, accounts: Members, user: User, number: Int) -> State
   quote.heavy.seller = names.heavy
   quote.bulky.seller = names.bulky
   Statement {
+    stage: stage_of(terms, db.weighings.get(number)),
     quote,
     departs,
     arrives: departs.plus_days(transit_days) else panic("a shipment leaves within a year"),

@@ -32,6 +32,7 @@ test "a seller's list has their own shares, and an agent's has the whole charges
     expect ann.texts(css(".stats dd")) == ["2", "$1,634.40", "$1,033.60"]
     expect ann.texts(css("tbody tr:first-child td")) == [
       "1002",
+      "To weigh",
       "Mar 8, 2027",
       "Shenzhen → Chicago by air",
       "Woks + Lampshades",
@@ -60,6 +61,7 @@ test "a statement has the dates and the reader's share, but not a partner's pick
     expect bo.texts(css(".price")) == ["$1,204.40"]
       and bo.is_visible("$799.60 less than shipping alone")
     expect bo.texts(css(".facts dd")) == ["Mar 5, 2027", "Mar 10, 2027"]
+    expect bo.texts(css(".stage")) == ["To weigh"]
     expect bo.is_visible("Deliver to dock 2.") and not bo.screen().contains("Dock 4")
 
     (ann, agent) = (m.ann.open_tab("/shipments/1001"), m.agent.open_tab("/shipments/1001"))

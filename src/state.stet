@@ -5,7 +5,9 @@ import server/private_rows { Private }
 import server/saved_state
 import server/store
 import ../share/calendar { today }
-import ./records { Load, PairKey, Pairing, Party, Pickup, Route, Shipment, Terms, Update, UserName }
+import ./records {
+  Load, PairKey, Pairing, Party, Pickup, Route, Shipment, Terms, Update, UserName, Weighing,
+}
 import ./roles { Role }
 import ./rules
 import ./standing { is_free, is_valid, still_stand }
@@ -19,6 +21,9 @@ pub type State {
   pub pairings: store.Table<PairKey, Pairing, store.InMemory, PairingIndexes> = store.Table(),
   // by number
   pub shipments: store.Table<Int, Shipment, store.InMemory, ShipmentIndexes> = store.Table(),
+
+  // By shipment number. One that was saved before loads were weighed has none, and is final.
+  pub weighings: store.Table<Int, Weighing> = store.Table(),
 
   // By seller and id, which sorts by age. `last_read` has the id of the newest that each has seen.
   pub updates: store.Table<(Text, Text), Private<Update>> = store.Table(),
@@ -181,6 +186,7 @@ pub State is saved_state.Stored {
       pickups: _,
       pairings: _,
       shipments: _,
+      weighings: _,
       updates: _,
       last_mailed: _,
     } = after
@@ -243,6 +249,14 @@ pub State is saved_state.Stored {
     has_names = rules.names_are_kept(before, after)
     kept_has_names = tx.keeps_rule("a shipment has the names that it was confirmed with", has_names)
     proved require kept_has_names
+
+    begins_unweighed = rules.weighings_begin_with_shipments(before, after)
+    kept_begins_unweighed =
+      tx.keeps_rule("only a new shipment starts to be weighed, and each does", begins_unweighed)
+    proved require kept_begins_unweighed
+    endings_stay = rules.endings_stay(before, after)
+    kept_endings_stay = tx.keeps_rule("a final or called-off shipment never changes", endings_stay)
+    proved require kept_endings_stay
 
     // No change leaves an acceptance on old figures, or a held load with a second offer.
     if not tx.skips_proof {

@@ -2,8 +2,8 @@
 // rule were weakened or removed.
 import server/backend
 import ../share/calendar { Days }
-import ../share/freight { Cargo, Tariff }
-import ./records { Lane, Names }
+import ../share/freight { Cargo, Measurements, Tariff }
+import ./records { Ending, Lane, Names }
 import ./shipments
 
 const air = Route {
@@ -325,6 +325,7 @@ fn ship(edit db: State, number: Int, departs: Date = march(5), names: Names? = n
     names,
   })
 
+  db.weighings.put(number, Weighing {})
   db.loads.put("pans", Load { ..pans, status: :shipped(number) })
   db.loads.put("pillows", Load { ..pillows, status: :shipped(number) })
   db.pairings.remove(terms.key())
@@ -411,4 +412,48 @@ test "a shipment and its loads never change" {
 
   pickup = Private("ann", Pickup { details: "Dock 4" })
   expect objection(shipped, "ann", db => db.pickups.put("pans", pickup)).contains("never change")
+}
+
+// With none, this is a shipment that was saved before loads were weighed.
+fn with_weighing(weighing: Weighing?) -> State {
+  var db = with_pairing(agreed)
+  ship(edit db, 1)
+  if weighing is some(row) { db.weighings.put(1, row) } else { db.weighings.remove(1) }
+  db
+}
+
+fn weigh(edit db: State, weighing: Weighing) { db.weighings.put(1, weighing) }
+
+const as_posted = Weighing { measured: Measurements { heavy: pans.cargo, bulky: pillows.cargo } }
+
+test "only a new shipment starts to be weighed, and each does" {
+  rule = "starts to be weighed"
+  skipping = objection(with_pairing(agreed), "gil", db => {
+    ship(edit db, 1)
+    if each(false, true) { db.weighings.remove(1) } else { weigh(edit db, as_posted) }
+  })
+
+  expect skipping.contains(rule)
+  expect objection(
+    each(with_loads(), with_weighing(none)),
+    "gil",
+    db => weigh(edit db, Weighing {}),
+  ).contains(rule)
+  expect objection(with_weighing(Weighing {}), "gil", db => db.weighings.remove(1)).contains(rule)
+}
+
+test "a final or called-off shipment never changes" {
+  ending = each(Ending.finalized(terms.bill), Ending.refused(:heavy), Ending.called_off("", "No."))
+  ended = with_weighing(Weighing { ..as_posted, ending })
+  changed = each(as_posted, Weighing { ending }, Weighing { ..as_posted, ending: :refused(:bulky) })
+  expect objection(ended, each("bo", "gil"), db => weigh(edit db, changed))
+    .contains("never changes")
+}
+
+test "a shipment that was saved before loads were weighed is final, at its confirmed bill" {
+  accounts = saved_state.fake_tx("ann", march(2).start_of_day(), 0).members
+  (db, ann) = (with_weighing(none), backend.fake_user("ann"))
+  shown = shipments.statement(db, accounts, ann, 1)
+  expect shown.stage is :final and shown.quote.bill.total == 2_404.80
+  expect shipments.list(ann, db).map(it => (it.stage, it.charge)) == [(:final, 1_200.40)]
 }

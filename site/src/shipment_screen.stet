@@ -5,6 +5,7 @@ import ./bill { Parties, QuoteWorkings }
 import ./figures { dollars }
 import ./lanes { LaneLabel }
 import ./layout { Shell }
+import ./stage_parts { StageBadge }
 
 view ShipmentScreen(number: Int) at "/shipments/{number}" in Shell {
   live shipment = await Server.shipments.one(number)
@@ -14,7 +15,8 @@ view ShipmentScreen(number: Int) at "/shipments/{number}" in Shell {
     <hgroup>
       <h1>"Shipment {number}"</h1>
       <p class="meta">
-        <span class="status success">"Confirmed by {@shipment.agent}"</span>
+        <StageBadge stage={@shipment.stage}/>
+        <span>"Confirmed by {@shipment.agent}"</span>
         <LaneLabel lane={@shipment.quote.lane}/>
       </p>
     </hgroup>

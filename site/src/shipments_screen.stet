@@ -6,6 +6,7 @@ import ../../src/shipments
 import ./figures { dollars }
 import ./lanes { LaneLabel }
 import ./layout { Shell }
+import ./stage_parts { StageBadge, stage_column }
 
 view ShipmentsScreen() at "/shipments" in Shell {
   live rows = await Server.shipments.list()
@@ -14,6 +15,7 @@ view ShipmentsScreen() at "/shipments" in Shell {
   live saving_label = if @is_agent { "Sellers saved" } else { "You saved" }
   live columns = [
     data_table.column("number", "No."),
+    stage_column(),
     data_table.column("departs", "Leaves"),
     data_table.column("lane.origin", "Route", also_shows: ["lane.destination"]),
     data_table.column("heavy_goods", "Goods", cell_class: "wrap", also_shows: ["bulky_goods"]),
@@ -40,6 +42,7 @@ view ShipmentsScreen() at "/shipments" in Shell {
       view cell(row, field) {
         match field {
           "number" => <a class="row-link" href="/shipments/{row.number}">"{row.number}"</a>
+          "stage" => <StageBadge stage={row.stage}/>
           "departs" => "{locale.date(row.departs)}"
           "lane.origin" => <LaneLabel lane={row.lane}/>
           "heavy_goods" => "{row.heavy_goods} + {row.bulky_goods}"

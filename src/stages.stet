@@ -1,0 +1,31 @@
+// How far a shipment has got, and which of its bills counts. A shipment that has no weighing was
+// saved before loads were weighed.
+import ../share/freight { Bill, Measurements, Side }
+import ./records { Terms, Weighing }
+
+pub type Stage = to_weigh | awaiting_approval | ready_to_finalize | final | called_off
+
+// This is none until both loads are measured.
+pub fn new_bill(terms: Terms, measured: Measurements) -> Bill? {
+  terms.tariff.split(try measured.heavy, try measured.bulky)
+}
+
+// Whether this load's seller is asked to approve the new bill, and has yet to answer.
+pub fn is_awaited(terms: Terms, weighing: Weighing, side: Side) -> Bool {
+  bill = new_bill(terms, weighing.measured) else return false
+  weighing.ending is none
+    and bill.share(side).pays > terms.bill.share(side).pays
+    and weighing.approved(side) != some(bill)
+}
+
+pub fn stage_of(terms: Terms, saved: Weighing?) -> Stage {
+  weighing = saved else return :final
+  if weighing.ending is some(:finalized(_)) { return :final }
+  if weighing.ending is not none { return :called_off }
+  if new_bill(terms, weighing.measured) is none { return :to_weigh }
+  if is_awaited(terms, weighing, :heavy) or is_awaited(terms, weighing, :bulky) {
+    :awaiting_approval
+  } else {
+    :ready_to_finalize
+  }
+}
