@@ -213,7 +213,7 @@ fn set_up_users(name: Str) -> Customer {
     staff: [copy admin, copy clerk],  // They may see every user's data.
     staff_only: [
       "/_calls/board/*", "/_calls/desk/*", "/_calls/people/*", "/_calls/rates/add",
-      "/_calls/rates/update",
+      "/_calls/rates/update", "/_calls/weighings/measure",
     ],
     refused: [(signed_out, "/_calls/account/my_name"), (clerk, only_for_admins)],
     leavers: [(leaver, admin.new_call(Server.people.set_disabled(leaver_id, true)))],

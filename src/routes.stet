@@ -16,6 +16,7 @@ import ./reset
 import ./shipments
 import ./state { database }
 import ./updates
+import ./weighings
 
 // To keep one user from filling the server, add `calls_per_tenant` (`stet doc OVERLOAD`).
 pub fn config() -> http.Config {
@@ -36,6 +37,7 @@ pub fn add(edit router: backend.Router) {
   reset.add_routes(edit router)
   shipments.add_routes(edit router)
   updates.add_routes(edit router)
+  weighings.add_routes(edit router)
   backend.add_sign_out(edit router, database)
   router.background(() => account_mail.send_codes(database))
   router.background(() => account_mail.send_links(database))

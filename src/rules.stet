@@ -278,3 +278,7 @@ pub fn weighings_begin_with_shipments(before: State, after: State) -> Bool {
 pub fn endings_stay(before: State, after: State) -> Bool {
   after.weighings.all_old_rows(before.weighings, was => was.ending is none)
 }
+
+pub fn agents_measure(before: State, after: State, is_agent: Bool) -> Bool {
+  after.weighings.all_new_values(before.weighings, it => it.measured, _ => is_agent)
+}

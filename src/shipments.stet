@@ -3,13 +3,13 @@ import fields
 import time { Date }
 import server/backend { User }
 import server/members { Members }
-import ../share/freight { Money, Share }
+import ../share/freight { Bill, Measurements, Money, Share }
 import ./access { Emails }
 import ./account
 import ./quotes { Quote, quote_for, shows_terms }
-import ./records { Lane, Names, Shipment, Terms, half_for_seller }
+import ./records { Lane, Names, Shipment, Terms, Weighing, half_for_seller }
 import ./roles { Role }
-import ./stages { Stage, stage_of }
+import ./stages { Stage, new_bill, stage_of }
 import ./state { State, database }
 
 // `charge` and `saving` are a seller's own, or else those of the whole shipment.
@@ -26,10 +26,13 @@ pub data ListedShipment {
 
 pub ListedShipment is fields.Fields
 
+pub data WeighingDetails { measured: Measurements, new_bill: Bill? }
+
 // A load's pickup details are blank unless the user may see them, and only agents get `emails`.
 pub data Statement {
   stage: Stage,
-  quote: Quote,
+  quote: Quote,                // as it was confirmed
+  weighing: WeighingDetails?,  // This is none if it was saved before loads were weighed.
   departs: Date,
   arrives: Date,
   instructions: Text,
@@ -92,9 +95,11 @@ pub fn statement(db: State, accounts: Members, user: User, number: Int) -> State
   var quote = Quote { ..quote_for(db, terms), transit_days }
   quote.heavy.seller = names.heavy
   quote.bulky.seller = names.bulky
+  weighing = db.weighings.get(number)
   Statement {
-    stage: stage_of(terms, db.weighings.get(number)),
+    stage: stage_of(terms, weighing),
     quote,
+    weighing: weighing.map(it => details_of(terms, it)),
     departs,
     arrives: departs.plus_days(transit_days) else panic("a shipment leaves within a year"),
     instructions,
@@ -104,6 +109,10 @@ pub fn statement(db: State, accounts: Members, user: User, number: Int) -> State
     bulky_pickup: access.pickup(db, user, terms.bulky.load_id) else "",
     emails: access.emails(accounts, user, terms),
   }
+}
+
+fn details_of(terms: Terms, weighing: Weighing) -> WeighingDetails {
+  WeighingDetails { measured: weighing.measured, new_bill: new_bill(terms, weighing.measured) }
 }
 
 fn own_share(terms: Terms, user: User) -> Share? {

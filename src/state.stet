@@ -257,6 +257,9 @@ pub State is saved_state.Stored {
     endings_stay = rules.endings_stay(before, after)
     kept_endings_stay = tx.keeps_rule("a final or called-off shipment never changes", endings_stay)
     proved require kept_endings_stay
+    agents_measure = rules.agents_measure(before, after, is_agent)
+    kept_agents_measure = tx.keeps_rule("only an agent measures a load", agents_measure)
+    proved require kept_agents_measure
 
     // No change leaves an acceptance on old figures, or a held load with a second offer.
     if not tx.skips_proof {

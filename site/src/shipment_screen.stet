@@ -1,14 +1,19 @@
 // One shipment's statement, which prints as it is.
 import locale
+import ../../src/account
+import ../../src/quotes { QuotedLoad }
 import ../../src/shipments { Statement }
-import ./bill { Parties, QuoteWorkings }
+import ./bill { Parties, QuoteWorkings, Workings }
 import ./figures { dollars }
 import ./lanes { LaneLabel }
 import ./layout { Shell }
+import ./sizes { Sizes }
 import ./stage_parts { StageBadge }
 
 view ShipmentScreen(number: Int) at "/shipments/{number}" in Shell {
   live shipment = await Server.shipments.one(number)
+  live is_agent = await Server.account.is_agent()
+  live is_unfinished = @shipment.stage is not :final | :called_off
 
   <title>"Shipment {number}"</title>
   <main class="flow">
@@ -21,14 +26,26 @@ view ShipmentScreen(number: Int) at "/shipments/{number}" in Shell {
       </p>
     </hgroup>
     <div class="with-aside summary-first">
-      <div class="card stack">
-        <Parties
-          quote={@shipment.quote}
-          heavy_pickup={@shipment.heavy_pickup}
-          bulky_pickup={@shipment.bulky_pickup}
-          emails={@shipment.emails}
-        />
-        <QuoteWorkings quote={@shipment.quote}/>
+      <div class="stack">
+        <div class="card stack">
+          <Parties
+            quote={@shipment.quote}
+            heavy_pickup={@shipment.heavy_pickup}
+            bulky_pickup={@shipment.bulky_pickup}
+            emails={@shipment.emails}
+          />
+          if @shipment.weighing is some(weighing) {
+            <Sizes
+              number={number}
+              quote={@shipment.quote}
+              measured={weighing.measured}
+              may_measure={@is_agent and @is_unfinished}
+            />
+          } else {
+            <p class="muted">"This shipment wasn't weighed, so it's billed by the posted sizes."</p>
+          }
+        </div>
+        <Bills shipment={@shipment}/>
       </div>
       <aside class="stack">
         <Summary shipment={@shipment}/>
@@ -41,6 +58,29 @@ view ShipmentScreen(number: Int) at "/shipments/{number}" in Shell {
       </aside>
     </div>
   </main>
+}
+
+view Bills(shipment: Statement) {
+  live quote = shipment.quote
+
+  if shipment.weighing is some(weighing)
+      and weighing.new_bill is some(bill)
+      and weighing.measured.heavy is some(heavy)
+      and weighing.measured.bulky is some(bulky) {
+    <div class="card stack new-bill">
+      <h2>"New bill, by the measured sizes"</h2>
+      <Workings
+        tariff={@quote.tariff}
+        bill={bill}
+        heavy={QuotedLoad { ..@quote.heavy, cargo: heavy }}
+        bulky={QuotedLoad { ..@quote.bulky, cargo: bulky }}
+      />
+    </div>
+  }
+  <div class="card stack confirmed-bill">
+    <h2>"Confirmed bill, by the posted sizes"</h2>
+    <QuoteWorkings quote={@quote}/>
+  </div>
 }
 
 view Summary(shipment: Statement) {

@@ -1,0 +1,88 @@
+// A shipment's posted and measured sizes, and the form in which an agent records them.
+import editing { Draft }
+import fields
+import extra/data_table
+import widgets/dialog
+import ../../share/freight { Cargo, Measurements, Side }
+import ../../src/quotes { Quote, QuotedLoad }
+import ../../src/weighings
+import ./figures { size_text }
+import ./layout { Field }
+
+data SizeRow { side: Side, goods: Text, posted: Cargo, measured: Cargo? }
+
+SizeRow is fields.Fields
+
+pub view Sizes(number: Int, quote: Quote, measured: Measurements, may_measure: Bool) {
+  live rows = Side.all.map(side => SizeRow {
+    side,
+    goods: load_on(quote, side).goods,
+    posted: load_on(quote, side).cargo,
+    measured: measured.size(side),
+  })
+
+  live columns = [
+    data_table.column("goods", "Load", sortable: false, cell_class: "wrap"),
+    data_table.column("posted.weight", "Posted", sortable: false),
+    data_table.column("measured.weight", "Measured", sortable: false),
+    data_table.Column { ..data_table.actions_column("Measure"), hidden: not may_measure },
+  ]
+  live table = data_table.table(@rows, row => row.side.name, @columns, is_paged: false)
+
+  <data_table.Table table={@table} label="Sizes" class="sizes">
+    view cell(row, field) {
+      match field {
+        "goods" => "{row.goods}"
+        "posted.weight" => "{size_text(row.posted)}"
+        "measured.weight" => if row.measured is some(cargo) {
+          "{size_text(cargo)}"
+        } else {
+          <span class="muted">"Not measured"</span>
+        }
+        else => <MeasureButton number={number} row={row}/>
+      }
+    }
+  </data_table.Table>
+}
+
+pub fn load_on(quote: Quote, side: Side) -> QuotedLoad {
+  if side is :heavy { quote.heavy } else { quote.bulky }
+}
+
+view MeasureButton(number: Int, row: SizeRow) {
+  live verb = if row.measured is none { "Measure" } else { "Correct" }
+  var is_open = false
+
+  <button class="small" aria-label="{@verb} {row.goods}" on.click={@is_open = true}>
+    "{@verb}…"
+  </button>
+  if @is_open {
+    <dialog.Dialog aria-label="Measure {row.goods}" on.close={@is_open = false}>
+      <h2>"Measure “{row.goods}”"</h2>
+      <MeasureForm number={number} row={row} on.close={@is_open = false}/>
+    </dialog.Dialog>
+  }
+}
+
+view MeasureForm(number: Int, row: SizeRow, on.close) {
+  var draft = Draft.of(row.measured)
+
+  <form
+    edits={edit @draft}
+    key="{number} {row.side.name}"
+    on.submit={
+      await Server.weighings.measure(number, row.side, form)
+      on.close()
+    }
+  >
+    <p>"It was posted as {size_text(row.posted)}."</p>
+    <div class="field-pair">
+      <Field label="Weight (kg)" inputmode="decimal" value={edit @draft.weight} required autofocus/>
+      <Field label="Volume (m³)" inputmode="decimal" value={edit @draft.volume} required/>
+    </div>
+    <footer>
+      <button type="button" on.click={on.close()}>"Cancel"</button>
+      <button class="primary">"Save measurement"</button>
+    </footer>
+  </form>
+}
