@@ -5,6 +5,7 @@ import time { Date }
 import server/backend { Tx, User }
 import server/members { Members }
 import server/private_rows { Private }
+import ../share/freight { Side }
 import ./records { Load, Note, PairKey, Pairing, Route, Shipment, Terms, Update }
 import ./roles { Role }
 import ./state { State }
@@ -118,6 +119,12 @@ pub fn shipment(db: State, user: User, number: Int) -> Shipment {
   }
 
   fail calls.not_found("You have no such shipment.")
+}
+
+// The load that this user answers for, even if they've since been made an agent.
+pub fn own_side(terms: Terms, user_id: Str) -> Side? {
+  if terms.heavy.seller_id == user_id { return :heavy }
+  if terms.bulky.seller_id == user_id { :bulky } else { none }
 }
 
 // Gives the newest first.

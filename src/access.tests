@@ -2,6 +2,7 @@ import calls { Edit, Seen }
 import server/access_test { Customer }
 import server/scenarios { Reply, TestClient, anonymous }
 import server/two_worlds
+import ../share/freight { Measurements, Side }
 import ./account { joined, signed_in }
 import ./desk { booked, confirming }
 import ./loads { LoadDetails, march, pans, pillows, post }
@@ -13,6 +14,7 @@ import ./rates { air }
 import ./shipments
 import ./reset
 import ./board
+import ./weighings { larger_pans, pillows_of }
 
 // This fails if a user can see or change what's another's, or use what's only for staff. It finds
 // each export by itself. What the app is meant to share is listed here.
@@ -213,19 +215,31 @@ fn set_up_users(name: Str) -> Customer {
     staff: [copy admin, copy clerk],  // They may see every user's data.
     staff_only: [
       "/_calls/board/*", "/_calls/desk/*", "/_calls/people/*", "/_calls/rates/add",
-      "/_calls/rates/update", "/_calls/weighings/measure",
+      "/_calls/rates/update", "/_calls/weighings/measure", "/_calls/weighings/finalize",
     ],
     refused: [(signed_out, "/_calls/account/my_name"), (clerk, only_for_admins)],
     leavers: [(leaver, admin.new_call(Server.people.set_disabled(leaver_id, true)))],
   }
 }
 
-// Gives a seller a shipment, and a load for which they've accepted a partner.
+// Gives a seller a shipment whose new bill they've approved, and a load for which they've accepted
+// a partner.
 fn add_freight(name: Str, seller: TestClient, agent: TestClient) {
   (route, pal) = (agent.send(Server.rates.add(air)), joined("pal-{name}"))
   (woks, foam) = (post(seller, route, "{name}'s woks", pans), post(pal, route, "Foam", pillows))
   market = Market { agent, ann: seller, bo: pal, route, pans: woks, pillows: foam }
-  _ = agent.send(confirming(market.agree()))
+  number = agent.send(confirming(market.agree()))
+  seller.send(Server.weighings.approve(number, weighed_dearer(agent, number)))
   pans_id = post(seller, route, "{name}'s pans", pans)
   accept_partner(seller, pans_id, post(pal, route, "Pillows", pillows))
+}
+
+// Both sellers are then asked to approve.
+fn weighed_dearer(agent: TestClient, number: Int) -> Seen<Measurements> {
+  measured = Measurements { heavy: larger_pans, bulky: pillows_of(3.2) }
+  for side in Side.all {
+    _ = agent.send(Server.weighings.measure(number, side, Edit.of(none, measured.size(side))))
+  }
+
+  Seen.of(measured)
 }

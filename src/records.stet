@@ -66,6 +66,10 @@ pub fn Terms.has_load(self, load_id: Str) -> Bool {
   @heavy.load_id == load_id or @bulky.load_id == load_id
 }
 
+pub fn Terms.party(self, side: Side) -> Party {
+  if side is :heavy { @heavy } else { @bulky }
+}
+
 // These two take the id of one of the pair's loads.
 pub fn Terms.partner_of(self, load_id: Str) -> Party {
   if @heavy.load_id == load_id { @bulky } else { @heavy }

@@ -1,7 +1,9 @@
 // What each rule in state.stet means. Most compare the State before a change with the one after.
 import time { Date }
+import ../share/freight { Bill, Side }
 import ./account
 import ./records { Load, PairKey, Pairing, Party, Shipment, Terms, Weighing }
+import ./stages
 import ./standing
 import ./state { State, max_offers, max_open_loads }
 
@@ -281,4 +283,58 @@ pub fn endings_stay(before: State, after: State) -> Bool {
 
 pub fn agents_measure(before: State, after: State, is_agent: Bool) -> Bool {
   after.weighings.all_new_values(before.weighings, it => it.measured, _ => is_agent)
+}
+
+pub fn own_approvals(before: State, after: State, user_id: Str) -> Bool {
+  all_steps(before, after, (terms, was, weighing) => {
+    approves_only_for(user_id, terms, was, weighing, :heavy)
+      and approves_only_for(user_id, terms, was, weighing, :bulky)
+  })
+}
+
+// A correction cancels this load's approval. Otherwise that only changes when its seller is asked,
+// and approves the new bill.
+fn approves_only_for(
+  user_id: Str,
+  terms: Terms,
+  was: Weighing,
+  weighing: Weighing,
+  side: Side,
+) -> Bool {
+  approved = weighing.approved(side)
+  if weighing.measured != was.measured { return approved is none }
+  approved == was.approved(side)
+    or (is_asked(user_id, terms, was, side) and approved == stages.new_bill(terms, was.measured))
+}
+
+fn is_asked(user_id: Str, terms: Terms, weighing: Weighing, side: Side) -> Bool {
+  terms.party(side).seller_id == user_id and stages.is_awaited(terms, weighing, side)
+}
+
+pub fn rightly_finalized(before: State, after: State, is_agent: Bool) -> Bool {
+  all_steps(before, after, (terms, _, weighing) => {
+    some(:finalized(bill)) = weighing.ending else return true
+    is_agent and may_be_final(terms, weighing, bill)
+  })
+}
+
+// This doesn't use stages.stet, so that a slip there can't overcharge anyone.
+fn may_be_final(terms: Terms, weighing: Weighing, bill: Bill) -> Bool {
+  heavy = weighing.measured.heavy else return false
+  bulky = weighing.measured.bulky else return false
+  bill == terms.tariff.split(heavy, bulky)
+    and (bill.heavy.pays <= terms.bill.heavy.pays or weighing.heavy_approved == some(bill))
+    and (bill.bulky.pays <= terms.bill.bulky.pays or weighing.bulky_approved == some(bill))
+}
+
+// Tests each weighing that was edited, with its shipment's terms, as it was and as it is.
+fn all_steps(
+  before: State,
+  after: State,
+  is_allowed: fn(Terms, Weighing, Weighing) -> Bool,
+) -> Bool {
+  after.weighings.all_changes(before.weighings, (number, saved, changed) => {
+    (some(was), some(weighing)) = (saved, changed) else return true
+    before.shipments.get(number) is some(shipment) and is_allowed(shipment.terms, was, weighing)
+  })
 }

@@ -3,13 +3,13 @@ import fields
 import time { Date }
 import server/backend { User }
 import server/members { Members }
-import ../share/freight { Bill, Measurements, Money, Share }
+import ../share/freight { Bill, Measurements, Money, Share, Side }
 import ./access { Emails }
 import ./account
 import ./quotes { Quote, quote_for, shows_terms }
 import ./records { Lane, Names, Shipment, Terms, Weighing, half_for_seller }
 import ./roles { Role }
-import ./stages { Stage, new_bill, stage_of }
+import ./stages { Stage, is_awaited, new_bill, stage_of }
 import ./state { State, database }
 
 // `charge` and `saving` are a seller's own, or else those of the whole shipment.
@@ -26,7 +26,13 @@ pub data ListedShipment {
 
 pub ListedShipment is fields.Fields
 
-pub data WeighingDetails { measured: Measurements, new_bill: Bill? }
+// The lists have the loads whose sellers have yet to approve the new bill, and those who have.
+pub data WeighingDetails {
+  measured: Measurements,
+  new_bill: Bill?,
+  awaited: List<Side>,
+  approved: List<Side>,
+}
 
 // A load's pickup details are blank unless the user may see them, and only agents get `emails`.
 pub data Statement {
@@ -37,6 +43,7 @@ pub data Statement {
   arrives: Date,
   instructions: Text,
   agent: Text,
+  own_side: Side?,
   own_share: Share?,
   heavy_pickup: Text,
   bulky_pickup: Text,
@@ -104,6 +111,7 @@ pub fn statement(db: State, accounts: Members, user: User, number: Int) -> State
     arrives: departs.plus_days(transit_days) else panic("a shipment leaves within a year"),
     instructions,
     agent: names.agent,
+    own_side: access.own_side(terms, user.id),
     own_share: own_share(terms, user),
     heavy_pickup: access.pickup(db, user, terms.heavy.load_id) else "",
     bulky_pickup: access.pickup(db, user, terms.bulky.load_id) else "",
@@ -112,7 +120,12 @@ pub fn statement(db: State, accounts: Members, user: User, number: Int) -> State
 }
 
 fn details_of(terms: Terms, weighing: Weighing) -> WeighingDetails {
-  WeighingDetails { measured: weighing.measured, new_bill: new_bill(terms, weighing.measured) }
+  WeighingDetails {
+    measured: weighing.measured,
+    new_bill: new_bill(terms, weighing.measured),
+    awaited: Side.all.filter(side => is_awaited(terms, weighing, side)),
+    approved: Side.all.filter(side => weighing.approved(side) is not none),
+  }
 }
 
 fn own_share(terms: Terms, user: User) -> Share? {

@@ -260,6 +260,16 @@ pub State is saved_state.Stored {
     agents_measure = rules.agents_measure(before, after, is_agent)
     kept_agents_measure = tx.keeps_rule("only an agent measures a load", agents_measure)
     proved require kept_agents_measure
+    own_approvals = rules.own_approvals(before, after, user_id)
+    kept_own_approvals =
+      tx.keeps_rule("a seller's approval lasts just as long as the measurements", own_approvals)
+    proved require kept_own_approvals
+    rightly_finalized = rules.rightly_finalized(before, after, is_agent)
+    kept_rightly_finalized = tx.keeps_rule(
+      "an agent finalizes only the measured bill, with each rise approved",
+      rightly_finalized,
+    )
+    proved require kept_rightly_finalized
 
     // No change leaves an acceptance on old figures, or a held load with a second offer.
     if not tx.skips_proof {

@@ -2,7 +2,7 @@
 // rule were weakened or removed.
 import server/backend
 import ../share/calendar { Days }
-import ../share/freight { Cargo, Measurements, Tariff }
+import ../share/freight { Bill, Cargo, Measurements, Tariff }
 import ./records { Ending, Lane, Names }
 import ./shipments
 
@@ -463,4 +463,59 @@ test "only an agent measures a load" {
   expect objection(confirmed, "gil", db => weigh(edit db, as_posted)) == ""
   expect objection(confirmed, each("ann", "bo", ""), db => weigh(edit db, as_posted))
     .contains("measures a load")
+}
+
+// With these sizes, both shares are above those that were confirmed.
+const skillets = Cargo { weight: 520, volume: 0.7 }
+const duvets = Cargo { weight: 80, volume: 3.2 }
+const dearer = Weighing { measured: Measurements { heavy: skillets, bulky: duvets } }
+const dearer_bill = air.tariff.split(skillets, duvets)
+const approved = Weighing { ..dearer, heavy_approved: dearer_bill, bulky_approved: dearer_bill }
+
+const as_measured = "as long as the measurements"
+
+test "only a seller who is asked approves, and only the new bill for their own load" {
+  (asking, by_bo) = (with_weighing(dearer), Weighing { ..dearer, bulky_approved: dearer_bill })
+  expect objection(asking, "bo", db => weigh(edit db, by_bo)) == ""
+  expect objection(asking, each("ann", "cy", "gil"), db => weigh(edit db, by_bo))
+    .contains(as_measured)
+  expect objection(asking, each("ann", "bo"), db => weigh(edit db, approved)).contains(as_measured)
+
+  other_bill = Weighing { ..dearer, bulky_approved: terms.bill }
+  expect objection(asking, "bo", db => weigh(edit db, other_bill)).contains(as_measured)
+  unasked = Weighing { ..as_posted, bulky_approved: terms.bill }
+  expect objection(with_weighing(as_posted), "bo", db => weigh(edit db, unasked))
+    .contains(as_measured)
+}
+
+test "an approval isn't taken back, and doesn't outlive a correction that leaves the bill alone" {
+  (both, by_ann) = (with_weighing(approved), Weighing { ..dearer, heavy_approved: dearer_bill })
+  expect objection(both, each("bo", "gil"), db => weigh(edit db, by_ann)).contains(as_measured)
+
+  measured = Measurements { heavy: skillets, bulky: Cargo { ..duvets, weight: 81 } }
+  expect objection(both, "gil", db => weigh(edit db, Weighing { measured })) == ""
+  expect objection(both, "gil", db => weigh(edit db, Weighing { ..by_ann, measured }))
+    .contains(as_measured)
+}
+
+fn finalizing(user_id: Str, was: Weighing, bill: Bill) -> Text {
+  objection(with_weighing(was), user_id, db => weigh(edit db, Weighing {
+    ..was,
+    ending: :finalized(bill),
+  }))
+}
+
+test "an agent finalizes only the measured bill, with each rise approved" {
+  rule = "finalizes only"
+  expect finalizing("gil", as_posted, terms.bill) == ""
+    and finalizing("gil", approved, dearer_bill) == ""
+  expect finalizing("bo", approved, dearer_bill).contains(rule)
+  expect finalizing("gil", each(Weighing {}, approved), terms.bill).contains(rule)
+
+  unapproved = each(
+    Weighing { ..approved, heavy_approved: none },
+    Weighing { ..approved, bulky_approved: none },
+    Weighing { ..approved, bulky_approved: terms.bill },
+  )
+  expect finalizing("gil", unapproved, dearer_bill).contains(rule)
 }

@@ -1,10 +1,13 @@
 // Weighing a confirmed shipment's loads, and deciding on the bill that follows.
-import calls { Edit }
-import server/backend { Staff, User }
-import ../share/freight { Cargo, Side }
+import calls { Edit, Seen }
+import server/backend { Staff, Tx, User }
+import ../share/freight { Cargo, Measurements, Side }
 import ./access
-import ./records { Shipment, Weighing }
+import ./records { Shipment, Terms, Weighing }
+import ./stages { is_awaited, new_bill, stage_of }
 import ./state { State }
+
+const has_changed = "The measurements have changed since you saw them. Check the new bill first."
 
 // Records one load's size, or corrects it.
 export mutation measure(
@@ -24,6 +27,50 @@ export mutation measure(
   // A correction leaves both approvals behind.
   db.weighings.put(number, Weighing { measured })
   cargo
+}
+
+export mutation approve(
+  user: User,
+  edit db: State,
+  edit tx: Tx,
+  number: Int,
+  seen: Seen<Measurements>,
+) {
+  (shipment, was) = unfinished(db, user, number)
+  side = answering_side(shipment.terms, tx)
+  seen.check_unchanged(was.measured, message: has_changed)
+  bill = new_bill(shipment.terms, was.measured)
+  if bill is not none and was.approved(side) == bill { return }
+  require_awaited(shipment.terms, was, side)
+
+  var weighing = copy was
+  if side is :heavy { weighing.heavy_approved = bill } else { weighing.bulky_approved = bill }
+  db.weighings.put(number, weighing)
+}
+
+export mutation finalize(staff: Staff, edit db: State, number: Int, seen: Seen<Measurements>) {
+  (shipment, was) = unfinished(db, User.of_staff(staff), number)
+  seen.check_unchanged(was.measured, message: has_changed)
+  bill = new_bill(shipment.terms, was.measured)
+    else fail calls.invalid("Both loads have to be measured first.")
+  if stage_of(shipment.terms, was) is not :ready_to_finalize {
+    fail calls.invalid("A seller has yet to approve the new bill.")
+  }
+
+  db.weighings.put(number, Weighing { ..was, ending: :finalized(bill) })
+}
+
+fn answering_side(terms: Terms, tx: Tx) -> Side {
+  access.own_side(terms, tx.user_id) else fail calls.forbidden("Nobody can answer for a seller.")
+}
+
+fn require_awaited(terms: Terms, weighing: Weighing, side: Side) {
+  if is_awaited(terms, weighing, side) { return }
+  if weighing.approved(side) is not none {
+    fail calls.invalid("You've approved this bill, and an approval can't be taken back.")
+  }
+
+  fail calls.invalid("You're only asked if your new share is above your confirmed share.")
 }
 
 // A shipment that the user may see, and that's neither final nor called off.

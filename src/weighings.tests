@@ -1,12 +1,14 @@
+import calls { ExportCall }
 import test_tabs { BrowserTab, css }
-import server/scenarios
+import server/scenarios { kill, start }
 import ../share/calendar { Days }
 import ../share/freight { Measurements, Money, Tariff, Volume }
+import ./account { joined, signed_in }
 import ./desk { on_desk }
 import ./loads { change_load, january, pans, pillows }
 import ./main { play }
 import ./partners { Market, january_market }
-import ./people { invited }
+import ./people { id_of, invited }
 import ./rates { RouteDetails, air, change_route }
 import ./shipments { Statement, WeighingDetails }
 
@@ -45,6 +47,20 @@ pub fn weighed_market(heavy: Cargo, bulky: Cargo) -> Market {
   record(m, :bulky, bulky)
   m
 }
+
+// These decide on the measurements as they are now.
+pub fn approving(m: Market) -> ExportCall<()> {
+  Server.weighings.approve(1001, Seen.of(weighing_of(m).measured))
+}
+
+pub fn finalizing(m: Market) -> ExportCall<()> {
+  Server.weighings.finalize(1001, Seen.of(weighing_of(m).measured))
+}
+
+// With pillows of 3.2 m³, these raise both shares.
+pub const larger_pans = Cargo { weight: 520, volume: 0.7 }
+
+const is_final = "Shipment 1001 is final, so it can't be changed."
 
 // ## Measuring
 
@@ -98,6 +114,110 @@ test "an odd cent goes to the load that was confirmed as bulky, even once it's t
     // Alone these cost $668.67 and $2,000.00, and together they save $468.67.
     m = weighed_market(Cargo { weight: 50, volume: 1.001 }, pans)
     expect new_amounts(m) == (2_200.00, 434.34, 1_765.66)
+  })
+}
+
+// ## Approving and finalizing
+
+test "a bill that raises no share is finalized without asking, and then can't be measured again" {
+  play(() => {
+    m = confirmed_market()
+    record(m, :heavy, pans)
+    expect m.agent.send(finalizing(m)) fails e and e.message.contains("have to be measured")
+    record(m, :bulky, pillows_of(2.9))
+    for seller in [m.ann, m.bo] {
+      expect seller.send(approving(m)) fails e and e.message.contains("only asked if")
+      expect seller.send(finalizing(m)) fails e and e.kind is :forbidden
+    }
+
+    m.agent.send(finalizing(m))
+    final = statement_of(m)
+    if each(false, true) {
+      kill()
+      start([])
+    }
+
+    expect record(m, :bulky, pillows_of(each(2.9, 3))) fails e and e.message == is_final
+    expect m.agent.send(finalizing(m)) fails e and e.message == is_final
+    expect final.stage is :final and statement_of(m) == final
+  })
+}
+
+test "only the seller whose share rose can approve, and it isn't finalized until they do" {
+  play(() => {
+    (m, cy) = (weighed_market(pans, pillows_of(3.6)), joined("cy"))
+    expect statement_of(m).stage is :awaiting_approval and weighing_of(m).awaited == [:bulky]
+    expect m.ann.send(approving(m)) fails e and e.message.contains("only asked if")
+    expect cy.send(approving(m)) fails e and e.kind is :not_found
+    expect m.agent.send(approving(m)) fails e and e.kind is :forbidden
+    expect m.agent.send(finalizing(m)) fails e and e.message.contains("yet to approve")
+
+    for _ in 0..2 { m.bo.send(approving(m)) }
+    expect statement_of(m).stage is :ready_to_finalize and weighing_of(m).approved == [:bulky]
+    kill()
+    start([])
+    m.agent.send(finalizing(m))
+    expect statement_of(m).stage is :final
+  })
+}
+
+test "any correction cancels both approvals, and changing it back restores none" {
+  play(() => {
+    m = weighed_market(larger_pans, pillows_of(3.2))
+    expect new_amounts(m) == (2_605.20, 1_273.80, 1_331.40)
+    expect weighing_of(m).awaited == [:heavy, :bulky]
+    on_old_screen = approving(m)
+    m.ann.send(on_old_screen)
+    record(m, :heavy, larger_pans)
+    record(m, :bulky, pillows_of(3.2))
+    expect weighing_of(m).awaited == [:bulky]
+
+    record(m, :bulky, pillows_of(3.3))
+    expect new_amounts(m) == (2_672.00, 1_273.80, 1_398.20)
+    expect m.bo.send(on_old_screen) fails e and e.code == "changed_elsewhere"
+    expect weighing_of(m).awaited == [:heavy, :bulky]
+    record(m, :bulky, pillows_of(3.2))
+    expect weighing_of(m).awaited == [:heavy, :bulky]
+
+    // This one doesn't even change the bill.
+    for seller in [m.ann, m.bo] { seller.send(approving(m)) }
+    record(m, :bulky, Cargo { weight: 81, volume: 3.2 })
+    expect new_amounts(m) == (2_605.20, 1_273.80, 1_331.40)
+    expect weighing_of(m).awaited == [:heavy, :bulky] and weighing_of(m).approved.is_empty()
+  })
+}
+
+test "finalizing is turned away after a correction, even one that nobody has to approve" {
+  play(() => {
+    m = weighed_market(pans, pillows_of(2.9))
+    on_old_screen = finalizing(m)
+    record(m, :bulky, pillows_of(2.95))
+    expect new_amounts(m) == (2_371.40, 1_200.40, 1_171.00) and weighing_of(m).awaited.is_empty()
+    expect m.agent.send(on_old_screen) fails e and e.code == "changed_elsewhere"
+    m.agent.send(finalizing(m))
+  })
+}
+
+test "two heavy loads save nothing, and are finalized once both sellers approve" {
+  play(() => {
+    m = weighed_market(pans, Cargo { ..pillows, weight: 600 })
+    expect new_amounts(m) == (4_400.00, 2_000.00, 2_400.00)
+    expect weighing_of(m).new_bill?.saving() == some(0)
+    for seller in [m.ann, m.bo] {
+      expect m.agent.send(finalizing(m)) fails e and e.message.contains("yet to approve")
+      seller.send(approving(m))
+    }
+
+    m.agent.send(finalizing(m))
+  })
+}
+
+test "a seller who is made an agent still answers for their own share, and for no other" {
+  play(() => {
+    m = weighed_market(larger_pans, pillows_of(3.2))
+    m.agent.send(Server.people.set_role(id_of(m.agent, "Bo"), :agent))
+    signed_in("Bo").send(approving(m))
+    expect weighing_of(m).awaited == [:heavy]
   })
 }
 
