@@ -1,6 +1,6 @@
 import calls { ExportCall }
 import test_tabs { BrowserTab, css }
-import server/scenarios { kill, start }
+import server/scenarios { kill, start, wait }
 import ../share/calendar { Days }
 import ../share/freight { Measurements, Money, Tariff, Volume }
 import ./account { joined, signed_in }
@@ -261,5 +261,79 @@ test "an agent doesn't overwrite a measurement that they haven't seen" {
     late = Server.weighings.measure(1001, :bulky, Edit.of(none, some(pillows)))
     expect gil.send(late) fails e and e.code == "changed_elsewhere"
     expect weighing_of(m).measured.bulky == some(pillows_of(2.9))
+  })
+}
+
+fn approve_on(tab: BrowserTab) {
+  tab.click("Approve")
+  tab.click("Yes, approve")
+}
+
+test "the statement says whose approval is awaited, and only they can give it" with test_tabs {
+  play(() => {
+    m = weighed_market(larger_pans, pillows_of(3.2))
+    (ann, agent) = (m.ann.open_tab("/shipments/1001"), m.agent.open_tab("/shipments/1001"))
+    expect agent.texts(css(".next-step p"))
+      == ["Waiting for Ann (Pans) to approve.", "Waiting for Bo (Pillows) to approve."]
+    expect not agent.is_visible("Approve") and not agent.is_visible("Finalize…")
+
+    expect ann.is_visible("Your new share is $1,273.80, up from $1,200.40.")
+    approve_on(ann)
+    expect ann.texts(css(".next-step p"))
+      == ["Ann (Pans) has approved.", "Waiting for Bo (Pillows) to approve."]
+    expect ann.texts(css(".stage")) == ["Awaiting approval"] and ann.count(css("main button")) == 0
+
+    approve_on(m.bo.open_tab("/shipments/1001"))
+    wait(15s)
+    agent.click("Finalize…")
+    agent.set_network(each(:ok, :lost_reply(1)))
+    agent.click("Finalize shipment")
+    wait(45s)
+    expect agent.texts(css(".stage")) == ["Final"] and agent.count(css("main button")) == 0
+  })
+}
+
+test "a correction under a seller's open question stops their approval" with test_tabs {
+  play(() => {
+    m = weighed_market(larger_pans, pillows_of(3.2))
+    bo = m.bo.open_tab("/shipments/1001")
+    bo.click("Approve")
+    expect bo.is_visible("Approve a share of $1,331.40?")
+    record(m, :bulky, pillows_of(3.3))
+    wait(15s)
+    bo.click("Yes, approve")
+    expect bo.has_text(css("body"), "changed since") and weighing_of(m).approved.is_empty()
+    expect bo.is_visible("Your new share is $1,398.20, up from $1,204.40.")
+    approve_on(bo)
+    expect weighing_of(m).approved == [:bulky]
+  })
+}
+
+test "another agent's correction under the Finalize dialog stops it, until it's been seen"
+    with test_tabs {
+  play(() => {
+    (m, (gil, _)) = (weighed_market(pans, pillows_of(2.9)), invited("gil", :agent))
+    tab = gil.open_tab("/shipments/1001")
+    tab.click("Finalize…")
+    expect tab.has_text(css("dialog"), "The final bill will be $2,338.00.")
+
+    // The correction either reaches the page first, or overtakes the request.
+    is_overtaken = each(false, true)
+    if is_overtaken {
+      tab.set_network(:late_request(2s))
+      tab.click("Finalize shipment")
+    }
+
+    record(m, :bulky, pillows_of(2.95))
+    wait(15s)
+    tab.set_network(:ok)
+    if not is_overtaken { tab.click("Finalize shipment") }
+    expect statement_of(m).stage is :ready_to_finalize
+      and tab.has_text(css("dialog"), "changed since")
+    expect tab.has_text(css("dialog"), "80 kg, 2.95 m³")
+      and tab.has_text(css("dialog"), "will be $2,371.40.")
+
+    tab.click("Finalize shipment")
+    expect statement_of(m).stage is :final and new_amounts(m) == (2_371.40, 1_200.40, 1_171.00)
   })
 }

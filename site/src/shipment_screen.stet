@@ -7,6 +7,7 @@ import ./bill { Parties, QuoteWorkings, Workings }
 import ./figures { dollars }
 import ./lanes { LaneLabel }
 import ./layout { Shell }
+import ./next_step { NextStep }
 import ./sizes { Sizes }
 import ./stage_parts { StageBadge }
 
@@ -49,6 +50,9 @@ view ShipmentScreen(number: Int) at "/shipments/{number}" in Shell {
       </div>
       <aside class="stack">
         <Summary shipment={@shipment}/>
+        if @is_unfinished and @shipment.weighing is some(weighing) {
+          <NextStep number={number} shipment={@shipment} weighing={weighing} is_agent={@is_agent}/>
+        }
         if not @shipment.instructions.is_blank() {
           <div class="card stack">
             <h2>"From the agent"</h2>

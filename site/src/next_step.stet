@@ -1,0 +1,90 @@
+// What an unfinished shipment is waiting for, and the buttons for whoever can move it on.
+import calls
+import widgets/dialog
+import ../../share/freight { Bill, Measurements, Money, Side }
+import ../../src/quotes { Quote }
+import ../../src/shipments { Statement, WeighingDetails }
+import ../../src/weighings
+import ./figures { dollars, size_text }
+import ./sizes { load_on }
+
+pub view NextStep(number: Int, shipment: Statement, weighing: WeighingDetails, is_agent: Bool) {
+  live quote = shipment.quote
+
+  <div class="card stack next-step">
+    <h2>"What's next"</h2>
+    for side in weighing.approved key side.name {
+      <p class="status success">"{seller_of(@quote, side)} has approved."</p>
+    }
+    for side in weighing.awaited key side.name {
+      <p class="status warning">"Waiting for {seller_of(@quote, side)} to approve."</p>
+    }
+    if weighing.new_bill is some(bill) {
+      if shipment.own_side is some(side) and weighing.awaited.has(side) {
+        <Answer number={number} measured={weighing.measured} confirmed={@quote.bill.share(side).pays} asked={bill.share(side).pays}/>
+      }
+      if shipment.stage is :ready_to_finalize {
+        <p class="status primary">"An agent finalizes next."</p>
+        if is_agent {
+          <FinalizeButton number={number} quote={@quote} measured={weighing.measured} bill={bill}/>
+        }
+      }
+    } else {
+      <p class="status primary">"An agent measures both loads next."</p>
+    }
+  </div>
+}
+
+// Names needn't be unique, so this gives the goods too.
+fn seller_of(quote: Quote, side: Side) -> Text {
+  "{load_on(quote, side).seller} ({load_on(quote, side).goods})"
+}
+
+view Answer(number: Int, measured: Measurements, confirmed: Money, asked: Money) {
+  live decision = calls.deciding_on(measured)
+
+  fn approve() {
+    if await dialog.confirm(
+      "Approve a share of {dollars(asked)}?",
+      detail: "You can't take an approval back.",
+      accept: "Yes, approve",
+    ) {
+      await Server.weighings.approve(number, @decision.seen)
+    }
+  }
+
+  <p>"Your new share is {dollars(asked)}, up from {dollars(confirmed)}."</p>
+  <div class="decision">
+    <button class="primary" on.click={await approve()}>"Approve"</button>
+  </div>
+}
+
+view FinalizeButton(number: Int, quote: Quote, measured: Measurements, bill: Bill) {
+  live decision = calls.deciding_on(measured)
+  var is_open = false
+
+  <button class="primary" on.click={@is_open = true}>"Finalize…"</button>
+  if @is_open {
+    <dialog.Dialog aria-label="Finalize this shipment" on.close={@is_open = false}>
+      <h2>"Finalize this shipment"</h2>
+      <form on.submit={await Server.weighings.finalize(number, @decision.seen)}>
+        // The dialog hides the statement, and an agent who's asked to look again has to see what
+        // changed.
+        <ul class="list">
+          for side in Side.all key side.name {
+            cargo = measured.size(side) else continue
+            <li>
+              <div>{load_on(quote, side).goods}<small>{size_text(cargo)}</small></div>
+              {dollars(bill.share(side).pays)}
+            </li>
+          }
+        </ul>
+        <p>"The final bill will be {dollars(bill.total)}. This can't be undone."</p>
+        <footer>
+          <button type="button" on.click={@is_open = false}>"Cancel"</button>
+          <button class="primary">"Finalize shipment"</button>
+        </footer>
+      </form>
+    </dialog.Dialog>
+  }
+}
