@@ -112,6 +112,7 @@ h1, .alert { overflow-wrap: anywhere }
 .party.bulky { border-color: var(--bulky) }
 .party p { margin: 0 }
 .party .email { overflow-wrap: anywhere }
+.owing { margin: 0; font-size: .92em }
 .next-step p { margin: 0; white-space: normal; overflow-wrap: anywhere }
 
 /* Updates */

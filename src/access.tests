@@ -230,8 +230,14 @@ fn add_freight(name: Str, seller: TestClient, agent: TestClient) {
   market = Market { agent, ann: seller, bo: pal, route, pans: woks, pillows: foam }
   number = agent.send(confirming(market.agree()))
   seller.send(Server.weighings.approve(number, weighed_dearer(agent, number)))
-  pans_id = post(seller, route, "{name}'s pans", pans)
-  accept_partner(seller, pans_id, post(pal, route, "Pillows", pillows))
+  pair = Market {
+    ..market,
+    pans: post(seller, route, "{name}'s pans", pans),
+    pillows: post(pal, route, "Pillows", pillows),
+  }
+
+  agent.send(Server.desk.turn_down(Seen.of(pair.agree()), "Not this week."))
+  accept_partner(seller, pair.pans, pair.pillows)
 }
 
 // Both sellers are then asked to approve.

@@ -10,6 +10,7 @@ import ./matching
 import ./pairing
 import ./rates { RouteDetails }
 import ./records { Goods, Load, Note, PairKey, Pickup, Terms, half_for_load }
+import ./stages { bill_that_counts, stage_of, terms_that_count }
 import ./standing { is_valid, still_stand }
 import ./state { State, max_open_loads }
 
@@ -27,13 +28,16 @@ pub type Progress =
   | expired
   | withdrawn
 
-// `saving` is the seller's own, in its shipment or else with the best partner.
+// `saving` is the seller's own, in its shipment or else with the best partner. It goes by
+// `billed_size`, which is the measured size once a weighed shipment is final, and otherwise the
+// posted one.
 pub data OwnLoad {
   key id: Text,
   details: LoadDetails,
   route: RouteDetails,
   progress: Progress,
   partner_count: Int,
+  billed_size: Cargo,
   saving: Money?,
 }
 
@@ -60,7 +64,8 @@ fn shown(db: State, user: User, id: Str, load: Load, day: Date) -> OwnLoad {
   claim if succeeds
       and load.status is :shipped(number)
       and db.shipments.row(number) is some(shipment)
-      and half_for_load(shipment.terms, id) is some(half) {
+      and half_for_load(terms_that_count(shipment.terms, db.weighings.row(number)), id)
+        is some(half) {
     result.saving == half.saving()
   }
 
@@ -71,24 +76,29 @@ fn shown(db: State, user: User, id: Str, load: Load, day: Date) -> OwnLoad {
   }
 
   options = matching.options(db, id, load, day)
-  terms = if load.status is :shipped(number) {
-    some(access.shipment(db, user, number).terms)
-  } else {
-    options.first()
-  }
-
-  // A shipped load keeps the prices that it was confirmed at.
-  var route = RouteDetails(access.route(db, load.route_id))
-  if terms is some(priced) { route.tariff = priced.tariff }
-
-  OwnLoad {
+  var own = OwnLoad {
     id,
     details: details_of(db, user, id, load),
-    route,
+    route: RouteDetails(access.route(db, load.route_id)),
     progress: progress_of(db, id, load, day),
     partner_count: options.size,
-    saving: terms.map(it => it.share_of(id).saving()),
+    billed_size: load.cargo,
+    saving: options.first().map(it => it.share_of(id).saving()),
   }
+
+  if load.status is :shipped(number) {
+    (terms, weighing) = (access.shipment(db, user, number).terms, db.weighings.get(number))
+    side = terms.side_of(id)
+
+    // A shipped load keeps the prices that it was confirmed at.
+    own.route.tariff = terms.tariff
+    own.saving = bill_that_counts(terms, weighing).share(side).saving()
+    if stage_of(terms, weighing) is :final and weighing?.measured.size(side) is some(measured) {
+      own.billed_size = measured
+    }
+  }
+
+  own
 }
 
 // Gives the newest first.

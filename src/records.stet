@@ -70,7 +70,11 @@ pub fn Terms.party(self, side: Side) -> Party {
   if side is :heavy { @heavy } else { @bulky }
 }
 
-// These two take the id of one of the pair's loads.
+// These three take the id of one of the pair's loads.
+pub fn Terms.side_of(self, load_id: Str) -> Side {
+  if @heavy.load_id == load_id { :heavy } else { :bulky }
+}
+
 pub fn Terms.partner_of(self, load_id: Str) -> Party {
   if @heavy.load_id == load_id { @bulky } else { @heavy }
 }

@@ -9,10 +9,11 @@ import ./account
 import ./quotes { Quote, quote_for, shows_terms }
 import ./records { Lane, Names, Shipment, Terms, Weighing, half_for_seller }
 import ./roles { Role }
-import ./stages { Stage, is_awaited, new_bill, stage_of }
+import ./stages { Stage, bill_that_counts, is_awaited, new_bill, stage_of, terms_that_count }
 import ./state { State, database }
 
-// `charge` and `saving` are a seller's own, or else those of the whole shipment.
+// `charge` and `saving` are a seller's own, or else those of the whole shipment. They're from the
+// bill that counts.
 pub data ListedShipment {
   number: Int,
   stage: Stage,
@@ -35,6 +36,7 @@ pub data WeighingDetails {
 }
 
 // A load's pickup details are blank unless the user may see them, and only agents get `emails`.
+// `charge` and `own_share` are from the bill that counts.
 pub data Statement {
   stage: Stage,
   quote: Quote,                // as it was confirmed
@@ -43,6 +45,7 @@ pub data Statement {
   arrives: Date,
   instructions: Text,
   agent: Text,
+  charge: Money,
   own_side: Side?,
   own_share: Share?,
   heavy_pickup: Text,
@@ -55,21 +58,27 @@ export query list(user: User, db: State) -> List<ListedShipment> {
 }
 
 fn listed(db: State, user: User, number: Int, shipment: Shipment) -> ListedShipment {
-  claim if user.role < Role.agent.rank()
-      and half_for_seller(shipment.terms, user.id) is some(half) {
+  spec counted = terms_that_count(shipment.terms, db.weighings.row(number))
+  claim if user.role < Role.agent.rank() and half_for_seller(counted, user.id) is some(half) {
     result.charge == half.pays and result.saving == half.saving()
   }
 
-  (quote, share) = (quote_for(db, shipment.terms), own_share(shipment.terms, user))
+  claim if user.role >= Role.agent.rank() {
+    result.charge == counted.bill.total and result.saving == counted.bill.saving()
+  }
+
+  (quote, weighing) = (quote_for(db, shipment.terms), db.weighings.get(number))
+  bill = bill_that_counts(shipment.terms, weighing)
+  share = own_share(shipment.terms, bill, user)
   ListedShipment {
     number,
-    stage: stage_of(shipment.terms, db.weighings.get(number)),
+    stage: stage_of(shipment.terms, weighing),
     departs: shipment.departs,
     lane: quote.lane,
     heavy_goods: quote.heavy.goods,
     bulky_goods: quote.bulky.goods,
-    charge: share?.pays else quote.bill.total,
-    saving: share?.saving() else quote.bill.saving(),
+    charge: share?.pays else bill.total,
+    saving: share?.saving() else bill.saving(),
   }
 }
 
@@ -92,7 +101,8 @@ pub fn statement(db: State, accounts: Members, user: User, number: Int) -> State
 
   claim if succeeds and user.role < Role.agent.rank() {
     db.shipments.row(number) is some(shipment)
-      and half_for_seller(shipment.terms, user.id) is some(half)
+      and half_for_seller(terms_that_count(shipment.terms, db.weighings.row(number)), user.id)
+        is some(half)
       and result.own_share == half
   }
 
@@ -103,6 +113,7 @@ pub fn statement(db: State, accounts: Members, user: User, number: Int) -> State
   quote.heavy.seller = names.heavy
   quote.bulky.seller = names.bulky
   weighing = db.weighings.get(number)
+  bill = bill_that_counts(terms, weighing)
   Statement {
     stage: stage_of(terms, weighing),
     quote,
@@ -111,8 +122,9 @@ pub fn statement(db: State, accounts: Members, user: User, number: Int) -> State
     arrives: departs.plus_days(transit_days) else panic("a shipment leaves within a year"),
     instructions,
     agent: names.agent,
+    charge: bill.total,
     own_side: access.own_side(terms, user.id),
-    own_share: own_share(terms, user),
+    own_share: own_share(terms, bill, user),
     heavy_pickup: access.pickup(db, user, terms.heavy.load_id) else "",
     bulky_pickup: access.pickup(db, user, terms.bulky.load_id) else "",
     emails: access.emails(accounts, user, terms),
@@ -128,7 +140,7 @@ fn details_of(terms: Terms, weighing: Weighing) -> WeighingDetails {
   }
 }
 
-fn own_share(terms: Terms, user: User) -> Share? {
+fn own_share(terms: Terms, bill: Bill, user: User) -> Share? {
   if access.is_agent(user) { return none }
-  if terms.heavy.seller_id == user.id { terms.bill.heavy } else { terms.bill.bulky }
+  if terms.heavy.seller_id == user.id { bill.heavy } else { bill.bulky }
 }

@@ -1,6 +1,6 @@
 // How far a shipment has got, and which of its bills counts. A shipment that has no weighing was
 // saved before loads were weighed.
-import ../share/freight { Bill, Measurements, Side }
+import ../share/freight { Bill, Measurements, Share, Side }
 import ./records { Terms, Weighing }
 
 pub type Stage = to_weigh | awaiting_approval | ready_to_finalize | final | called_off
@@ -28,4 +28,20 @@ pub fn stage_of(terms: Terms, saved: Weighing?) -> Stage {
   } else {
     :ready_to_finalize
   }
+}
+
+const no_share = Share { alone: 0, pays: 0 }
+
+// The final bill, or the confirmed one until then. A called-off shipment counts for nothing.
+pub fn bill_that_counts(terms: Terms, weighing: Weighing?) -> Bill {
+  match weighing?.ending {
+    none => terms.bill
+    some(:finalized(bill)) => bill
+    some(:refused(_) | :called_off(_, _)) => Bill { heavy: no_share, bulky: no_share, total: 0 }
+  }
+}
+
+// The shipment's terms with that bill, for the claims about whose half is whose.
+pub spec fn terms_that_count(terms: Terms, weighing: Weighing?) -> Terms {
+  Terms { ..terms, bill: bill_that_counts(terms, weighing) }
 }

@@ -454,7 +454,7 @@ test "a shipment that was saved before loads were weighed is final, at its confi
   accounts = saved_state.fake_tx("ann", march(2).start_of_day(), 0).members
   (db, ann) = (with_weighing(none), backend.fake_user("ann"))
   shown = shipments.statement(db, accounts, ann, 1)
-  expect shown.stage is :final and shown.weighing is none and shown.quote.bill.total == 2_404.80
+  expect shown.stage is :final and shown.weighing is none and shown.charge == 2_404.80
   expect shipments.list(ann, db).map(it => (it.stage, it.charge)) == [(:final, 1_200.40)]
 }
 

@@ -1,6 +1,6 @@
 import calls { ExportCall }
 import test_tabs { BrowserTab, css }
-import server/scenarios { kill, start, wait }
+import server/scenarios { TestClient, kill, start, wait }
 import ../share/calendar { Days }
 import ../share/freight { Measurements, Money, Tariff, Volume }
 import ./account { joined, signed_in }
@@ -60,6 +60,11 @@ pub fn finalizing(m: Market) -> ExportCall<()> {
 // With pillows of 3.2 m³, these raise both shares.
 pub const larger_pans = Cargo { weight: 520, volume: 0.7 }
 
+// What each shipment is charged at in this person's list.
+pub fn charges(person: TestClient) -> List<Money> {
+  person.send(Server.shipments.list()).map(it => it.charge)
+}
+
 const is_final = "Shipment 1001 is final, so it can't be changed."
 
 // ## Measuring
@@ -106,6 +111,9 @@ test "the new bill is at the shipment's own prices, whatever the route has now" 
     record(m, :bulky, pillows_of(3.6))
     record(m, :heavy, pans)
     expect new_amounts(m) == (2_805.60, 1_200.40, 1_605.20)
+    m.bo.send(approving(m))
+    m.agent.send(finalizing(m))
+    expect charges(m.agent) == [2_805.60]
   })
 }
 
@@ -130,6 +138,7 @@ test "a bill that raises no share is finalized without asking, and then can't be
       expect seller.send(finalizing(m)) fails e and e.kind is :forbidden
     }
 
+    expect charges(m.bo) == [1_204.40]
     m.agent.send(finalizing(m))
     final = statement_of(m)
     if each(false, true) {
@@ -140,6 +149,7 @@ test "a bill that raises no share is finalized without asking, and then can't be
     expect record(m, :bulky, pillows_of(each(2.9, 3))) fails e and e.message == is_final
     expect m.agent.send(finalizing(m)) fails e and e.message == is_final
     expect final.stage is :final and statement_of(m) == final
+    expect charges(m.bo) == [1_137.60] and charges(m.ann) == [1_200.40]
   })
 }
 
@@ -156,8 +166,9 @@ test "only the seller whose share rose can approve, and it isn't finalized until
     expect statement_of(m).stage is :ready_to_finalize and weighing_of(m).approved == [:bulky]
     kill()
     start([])
+    expect charges(m.agent) == [2_404.80]
     m.agent.send(finalizing(m))
-    expect statement_of(m).stage is :final
+    expect statement_of(m).stage is :final and charges(m.agent) == [2_805.60]
   })
 }
 
@@ -334,6 +345,42 @@ test "another agent's correction under the Finalize dialog stops it, until it's 
       and tab.has_text(css("dialog"), "will be $2,371.40.")
 
     tab.click("Finalize shipment")
-    expect statement_of(m).stage is :final and new_amounts(m) == (2_371.40, 1_200.40, 1_171.00)
+    expect statement_of(m).stage is :final and charges(gil) == [2_371.40]
+  })
+}
+
+test "every amount is from the confirmed bill until the shipment is final, and then from the new one"
+    with test_tabs {
+  play(() => {
+    m = weighed_market(pans, pillows_of(2.001))
+    m.ann.send(approving(m))
+    tab = m.bo.open_tab("/shipments/1001")
+    expect tab.texts(css(".price")) == ["$1,204.40"]
+      and tab.has_text(css(".owing"), "the confirmed bill")
+    expect tab.texts(css(".title-row .badge")) == ["Not owed yet", "Stands for now"]
+    tab.visit("/shipments")
+    expect tab.texts(css(".stats dd")) == ["1", "$1,204.40", "$799.60"]
+      and tab.texts(css(".stage")) == ["Ready to finalize"]
+    tab.visit("/")
+    expect tab.texts(css(".amounts > *")) == ["Saved $799.60", "$2,004.00 alone"]
+      and tab.count(css(".measured")) == 0
+
+    m.agent.send(finalizing(m))
+    wait(15s)
+    expect tab.texts(css(".amounts > *")) == ["Saved $508.34", "$1,336.67 alone"]
+    expect tab.is_visible("80 kg, 3 m³") and tab.is_visible("Measured at 80 kg, 2.001 m³")
+    tab.visit("/loads/{m.pillows}")
+    expect tab.texts(css(".price")) == ["$1,336.67"]
+    tab.visit("/shipments")
+    expect tab.texts(css(".stats dd")) == ["1", "$828.33", "$508.34"]
+      and tab.texts(css(".stage")) == ["Final"]
+    tab.visit("/shipments/1001")
+    expect tab.texts(css(".price")) == ["$828.33"]
+      and tab.is_visible("This is final, and is what's owed.")
+    expect tab.texts(css(".title-row .badge")) == ["Owed", "Not owed"]
+
+    expect m.ann.open_tab("/").is_visible("Saved $508.33")
+    expect m.agent.open_tab("/shipments").texts(css(".stats dd")) == ["1", "$2,320.00", "$1,016.67"]
+    expect m.agent.open_tab("/shipments/1001").texts(css(".price")) == ["$2,320.00"]
   })
 }

@@ -6,7 +6,7 @@ import ../../src/loads { OwnLoad, Progress }
 import ./figures { dollars }
 import ./lanes { LaneLabel }
 import ./layout { Shell }
-import ./load_parts { DaysLabel, KindBadge, ProgressStatus, SizeLabel }
+import ./load_parts { DaysLabel, KindBadge, MeasuredLabel, ProgressStatus, SizeLabel }
 
 view HomeScreen() at "/" in Shell {
   live loads = await Server.loads.mine()
@@ -69,6 +69,7 @@ view LoadCard(load: OwnLoad) {
     <p class="meta">
       <LaneLabel lane={load.route.lane}/>
       <SizeLabel cargo={@cargo}/>
+      <MeasuredLabel load={load}/>
       <DaysLabel days={load.details.days}/>
     </p>
     <div class="outlook">
@@ -88,7 +89,9 @@ view LoadCard(load: OwnLoad) {
         if load.saving is some(saving) {
           <strong class="success">"{saving_words(load.progress)} {dollars(saving)}"</strong>
         }
-        <small class="muted">"{dollars(load.route.tariff.charge_alone(@cargo))} alone"</small>
+        <small class="muted">
+          "{dollars(load.route.tariff.charge_alone(load.billed_size))} alone"
+        </small>
       </div>
     </div>
   </li>

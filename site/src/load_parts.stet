@@ -2,7 +2,7 @@
 import icons { Icon }
 import ../../share/calendar { Days }
 import ../../share/freight { Cargo, Kind, Tariff }
-import ../../src/loads { Progress }
+import ../../src/loads { OwnLoad, Progress }
 import ./figures { days_text, dollars, kilograms, size_text }
 import ./weight_bars { LoadBars }
 
@@ -33,6 +33,15 @@ pub view SellerLabel(name: Str) {
 
 pub view SizeLabel(cargo: Cargo) {
   <span class="with-icon"><Icon name={icons.package}/>{size_text(cargo)}</span>
+}
+
+// This is only drawn if the load was billed for another size than the one that was posted.
+pub view MeasuredLabel(load: OwnLoad) {
+  if load.billed_size != load.details.cargo {
+    <span class="with-icon measured">
+      <Icon name={icons.scale}/>"Measured at {size_text(load.billed_size)}"
+    </span>
+  }
 }
 
 pub view DaysLabel(days: Days) {

@@ -7,7 +7,7 @@ import ../../src/loads { OwnLoad }
 import ../../src/partners { Ranking }
 import ./lanes { LaneLabel }
 import ./layout { Shell }
-import ./load_parts { DaysLabel, ProgressStatus, SizeLabel, SoloQuote }
+import ./load_parts { DaysLabel, MeasuredLabel, ProgressStatus, SizeLabel, SoloQuote }
 import ./partner_list { PartnerList }
 
 view LoadScreen(id: Text, edit depth: Int = partners_at_a_time) at "/loads/{id}" in Shell {
@@ -21,7 +21,7 @@ view LoadScreen(id: Text, edit depth: Int = partners_at_a_time) at "/loads/{id}"
       <div class="stack"><Outlook load={@load} ranking={@ranking} depth={edit @depth}/></div>
       <aside class="stack">
         <div class="card stack">
-          <SoloQuote tariff={@load.route.tariff} cargo={@load.details.cargo}/>
+          <SoloQuote tariff={@load.route.tariff} cargo={@load.billed_size}/>
         </div>
         if not @load.details.pickup.is_blank() {
           <div class="card stack">
@@ -45,6 +45,7 @@ view LoadHeader(load: OwnLoad) {
         <ProgressStatus progress={load.progress}/>
         <LaneLabel lane={load.route.lane}/>
         <SizeLabel cargo={load.details.cargo}/>
+        <MeasuredLabel load={load}/>
         <DaysLabel days={load.details.days}/>
       </p>
     </hgroup>

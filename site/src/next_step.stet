@@ -21,7 +21,12 @@ pub view NextStep(number: Int, shipment: Statement, weighing: WeighingDetails, i
     }
     if weighing.new_bill is some(bill) {
       if shipment.own_side is some(side) and weighing.awaited.has(side) {
-        <Answer number={number} measured={weighing.measured} confirmed={@quote.bill.share(side).pays} asked={bill.share(side).pays}/>
+        <Answer
+          number={number}
+          measured={weighing.measured}
+          confirmed={@quote.bill.share(side).pays}
+          asked={bill.share(side).pays}
+        />
       }
       if shipment.stage is :ready_to_finalize {
         <p class="status primary">"An agent finalizes next."</p>

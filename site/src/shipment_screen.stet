@@ -3,6 +3,7 @@ import locale
 import ../../src/account
 import ../../src/quotes { QuotedLoad }
 import ../../src/shipments { Statement }
+import ../../src/stages { Stage }
 import ./bill { Parties, QuoteWorkings, Workings }
 import ./figures { dollars }
 import ./lanes { LaneLabel }
@@ -64,15 +65,41 @@ view ShipmentScreen(number: Int) at "/shipments/{number}" in Shell {
   </main>
 }
 
+table Standing | words: Str       | tone: Literal {
+  owed         | "Owed"           | "success"
+  for_now      | "Stands for now" | "primary"
+  proposed     | "Not owed yet"   | "warning"
+  not_owed     | "Not owed"       | "muted"
+}
+
+table new_standing(stage: Stage) -> Standing {
+  :final      => :owed
+  :called_off => :not_owed
+  else        => :proposed
+}
+
+table confirmed_standing(stage: Stage, is_weighed: Bool) -> Standing {
+  :final                | false => :owed
+  :final or :called_off | _     => :not_owed
+  _                     | _     => :for_now
+}
+
+view BillTitle(title: Str, standing: Standing) {
+  <div class="title-row">
+    <h2>{title}</h2><span class="badge {standing.tone}">{standing.words}</span>
+  </div>
+}
+
 view Bills(shipment: Statement) {
   live quote = shipment.quote
+  live is_weighed = shipment.weighing is not none
 
   if shipment.weighing is some(weighing)
       and weighing.new_bill is some(bill)
       and weighing.measured.heavy is some(heavy)
       and weighing.measured.bulky is some(bulky) {
     <div class="card stack new-bill">
-      <h2>"New bill, by the measured sizes"</h2>
+      <BillTitle title="New bill, by the measured sizes" standing={new_standing(shipment.stage)}/>
       <Workings
         tariff={@quote.tariff}
         bill={bill}
@@ -82,9 +109,18 @@ view Bills(shipment: Statement) {
     </div>
   }
   <div class="card stack confirmed-bill">
-    <h2>"Confirmed bill, by the posted sizes"</h2>
+    <BillTitle
+      title="Confirmed bill, by the posted sizes"
+      standing={confirmed_standing(shipment.stage, @is_weighed)}
+    />
     <QuoteWorkings quote={@quote}/>
   </div>
+}
+
+table owing_words(stage: Stage) -> Str {
+  :final      => "This is final, and is what's owed."
+  :called_off => "Nobody owes anything."
+  else        => "This is from the confirmed bill. It stands until the shipment is final, when the bill for the measured sizes takes its place."
 }
 
 view Summary(shipment: Statement) {
@@ -97,8 +133,9 @@ view Summary(shipment: Statement) {
       </div>
     } else {
       <h2>"Combined charge"</h2>
-      <p class="price">{dollars(shipment.quote.bill.total)}</p>
+      <p class="price">{dollars(shipment.charge)}</p>
     }
+    <p class="owing">{owing_words(shipment.stage)}</p>
     <dl class="facts">
       <div><dt>"Leaves"</dt><dd>{locale.date(shipment.departs)}</dd></div>
       <div><dt>"Expected"</dt><dd>{locale.date(shipment.arrives)}</dd></div>
