@@ -216,20 +216,29 @@ fn set_up_users(name: Str) -> Customer {
     staff_only: [
       "/_calls/board/*", "/_calls/desk/*", "/_calls/people/*", "/_calls/rates/add",
       "/_calls/rates/update", "/_calls/weighings/measure", "/_calls/weighings/finalize",
+      "/_calls/weighings/call_off",
     ],
     refused: [(signed_out, "/_calls/account/my_name"), (clerk, only_for_admins)],
     leavers: [(leaver, admin.new_call(Server.people.set_disabled(leaver_id, true)))],
   }
 }
 
-// Gives a seller a shipment whose new bill they've approved, and a load for which they've accepted
-// a partner.
+// Gives a seller a shipment whose new bill they've approved, one whose bill they've refused, and a
+// load for which they've accepted a partner.
 fn add_freight(name: Str, seller: TestClient, agent: TestClient) {
   (route, pal) = (agent.send(Server.rates.add(air)), joined("pal-{name}"))
   (woks, foam) = (post(seller, route, "{name}'s woks", pans), post(pal, route, "Foam", pillows))
   market = Market { agent, ann: seller, bo: pal, route, pans: woks, pillows: foam }
   number = agent.send(confirming(market.agree()))
   seller.send(Server.weighings.approve(number, weighed_dearer(agent, number)))
+  pots = Market {
+    ..market,
+    pans: post(seller, route, "Pots", pans),
+    pillows: post(pal, route, "Wool", pillows),
+  }
+
+  refused = agent.send(confirming(pots.agree()))
+  seller.send(Server.weighings.refuse(refused, weighed_dearer(agent, refused)))
   pair = Market {
     ..market,
     pans: post(seller, route, "{name}'s pans", pans),

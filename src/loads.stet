@@ -24,6 +24,7 @@ pub type Progress =
   | offered
   | agreed
   | shipped(number: Int)
+  | called_off(number: Int)
   | route_closed
   | expired
   | withdrawn
@@ -50,7 +51,7 @@ fn details_of(db: State, user: User, id: Str, load: Load) -> LoadDetails {
 }
 
 fn progress_of(db: State, id: Str, load: Load, day: Date) -> Progress {
-  if load.status is :shipped(number) { return :shipped(number) }
+  if load.status is :shipped(number) { return progress_in(db, number) }
   if load.status is :withdrawn { return :withdrawn }
   if load.days.last < day { return :expired }
   if not access.route(db, load.route_id).is_open { return :route_closed }
@@ -58,6 +59,15 @@ fn progress_of(db: State, id: Str, load: Load, day: Date) -> Progress {
   pairings = db.pairings_of(id)
   if pairings.is_empty() { return :looking }
   if pairings.all(it => it.is_accepted_for(id)) { :offered } else { :has_offer }
+}
+
+fn progress_in(db: State, number: Int) -> Progress {
+  terms = db.shipments.get(number)?.terms else panic("a shipped load is in its shipment")
+  if stage_of(terms, db.weighings.get(number)) is :called_off {
+    :called_off(number)
+  } else {
+    :shipped(number)
+  }
 }
 
 fn shown(db: State, user: User, id: Str, load: Load, day: Date) -> OwnLoad {

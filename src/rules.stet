@@ -327,6 +327,14 @@ fn may_be_final(terms: Terms, weighing: Weighing, bill: Bill) -> Bool {
     and (bill.bulky.pays <= terms.bill.bulky.pays or weighing.bulky_approved == some(bill))
 }
 
+pub fn rightly_called_off(before: State, after: State, user_id: Str, is_agent: Bool) -> Bool {
+  all_steps(before, after, (terms, was, weighing) => match weighing.ending {
+    none | some(:finalized(_)) => true
+    some(:refused(side)) => is_asked(user_id, terms, was, side)
+    some(:called_off(agent, _)) => is_agent and agent == account.name_of(before, user_id)
+  })
+}
+
 // Tests each weighing that was edited, with its shipment's terms, as it was and as it is.
 fn all_steps(
   before: State,

@@ -35,12 +35,15 @@ pub data WeighingDetails {
   approved: List<Side>,
 }
 
+pub data CallOff { by: Text, reason: Text }
+
 // A load's pickup details are blank unless the user may see them, and only agents get `emails`.
 // `charge` and `own_share` are from the bill that counts.
 pub data Statement {
   stage: Stage,
   quote: Quote,                // as it was confirmed
   weighing: WeighingDetails?,  // This is none if it was saved before loads were weighed.
+  call_off: CallOff?,
   departs: Date,
   arrives: Date,
   instructions: Text,
@@ -118,6 +121,7 @@ pub fn statement(db: State, accounts: Members, user: User, number: Int) -> State
     stage: stage_of(terms, weighing),
     quote,
     weighing: weighing.map(it => details_of(terms, it)),
+    call_off: call_off_of(weighing, names),
     departs,
     arrives: departs.plus_days(transit_days) else panic("a shipment leaves within a year"),
     instructions,
@@ -137,6 +141,17 @@ fn details_of(terms: Terms, weighing: Weighing) -> WeighingDetails {
     new_bill: new_bill(terms, weighing.measured),
     awaited: Side.all.filter(side => is_awaited(terms, weighing, side)),
     approved: Side.all.filter(side => weighing.approved(side) is not none),
+  }
+}
+
+fn call_off_of(weighing: Weighing?, names: Names) -> CallOff? {
+  match weighing?.ending {
+    none | some(:finalized(_)) => none
+    some(:called_off(agent, reason)) => CallOff { by: agent, reason }
+    some(:refused(side)) => CallOff {
+      by: if side is :heavy { names.heavy } else { names.bulky },
+      reason: "They refused the new bill, which raised their share.",
+    }
   }
 }
 

@@ -270,6 +270,12 @@ pub State is saved_state.Stored {
       rightly_finalized,
     )
     proved require kept_rightly_finalized
+    rightly_called_off = rules.rightly_called_off(before, after, user_id, is_agent)
+    kept_rightly_called_off = tx.keeps_rule(
+      "an agent or a seller who is asked calls it off, in their own name",
+      rightly_called_off,
+    )
+    proved require kept_rightly_called_off
 
     // No change leaves an acceptance on old figures, or a held load with a second offer.
     if not tx.skips_proof {

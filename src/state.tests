@@ -498,11 +498,14 @@ test "an approval isn't taken back, and doesn't outlive a correction that leaves
     .contains(as_measured)
 }
 
+fn ending_it(user_id: Str, was: Weighing, ending: Ending) -> Text {
+  var before = with_weighing(was)
+  before.names.put(user_id, "Their name")
+  objection(before, user_id, db => weigh(edit db, Weighing { ..was, ending }))
+}
+
 fn finalizing(user_id: Str, was: Weighing, bill: Bill) -> Text {
-  objection(with_weighing(was), user_id, db => weigh(edit db, Weighing {
-    ..was,
-    ending: :finalized(bill),
-  }))
+  ending_it(user_id, was, :finalized(bill))
 }
 
 test "an agent finalizes only the measured bill, with each rise approved" {
@@ -518,4 +521,15 @@ test "an agent finalizes only the measured bill, with each rise approved" {
     Weighing { ..approved, bulky_approved: terms.bill },
   )
   expect finalizing("gil", unapproved, dearer_bill).contains(rule)
+}
+
+test "an agent or a seller who is asked calls it off, in their own name" {
+  (rule, by_agent) = ("calls it off", Ending.called_off("Their name", "Lost."))
+  expect ending_it("gil", each(Weighing {}, dearer, approved), by_agent) == ""
+  expect ending_it("gil", dearer, :called_off("Someone else", "Lost.")).contains(rule)
+  expect ending_it("bo", dearer, by_agent).contains(rule)
+
+  expect ending_it("bo", dearer, :refused(:bulky)) == ""
+  expect ending_it(each("ann", "gil"), dearer, :refused(:bulky)).contains(rule)
+  expect ending_it("bo", each(Weighing {}, as_posted, approved), :refused(:bulky)).contains(rule)
 }

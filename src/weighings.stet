@@ -3,7 +3,8 @@ import calls { Edit, Seen }
 import server/backend { Staff, Tx, User }
 import ../share/freight { Cargo, Measurements, Side }
 import ./access
-import ./records { Shipment, Terms, Weighing }
+import ./account
+import ./records { Reason, Shipment, Terms, Weighing }
 import ./stages { is_awaited, new_bill, stage_of }
 import ./state { State }
 
@@ -48,6 +49,21 @@ export mutation approve(
   db.weighings.put(number, weighing)
 }
 
+// This calls the shipment off.
+export mutation refuse(
+  user: User,
+  edit db: State,
+  edit tx: Tx,
+  number: Int,
+  seen: Seen<Measurements>,
+) {
+  (shipment, was) = unfinished(db, user, number)
+  side = answering_side(shipment.terms, tx)
+  seen.check_unchanged(was.measured, message: has_changed)
+  require_awaited(shipment.terms, was, side)
+  db.weighings.put(number, Weighing { ..was, ending: :refused(side) })
+}
+
 export mutation finalize(staff: Staff, edit db: State, number: Int, seen: Seen<Measurements>) {
   (shipment, was) = unfinished(db, User.of_staff(staff), number)
   seen.check_unchanged(was.measured, message: has_changed)
@@ -58,6 +74,12 @@ export mutation finalize(staff: Staff, edit db: State, number: Int, seen: Seen<M
   }
 
   db.weighings.put(number, Weighing { ..was, ending: :finalized(bill) })
+}
+
+export mutation call_off(staff: Staff, edit db: State, edit tx: Tx, number: Int, reason: Reason) {
+  (_, was) = unfinished(db, User.of_staff(staff), number)
+  agent = account.name_of(db, tx.user_id)
+  db.weighings.put(number, Weighing { ..was, ending: :called_off(agent, reason) })
 }
 
 fn answering_side(terms: Terms, tx: Tx) -> Side {

@@ -5,12 +5,12 @@ import ../share/calendar { Days }
 import ../share/freight { Measurements, Money, Tariff, Volume }
 import ./account { joined, signed_in }
 import ./desk { on_desk }
-import ./loads { change_load, january, pans, pillows }
+import ./loads { change_load, january, pans, pillows, post, progress, withdraw_load }
 import ./main { play }
 import ./partners { Market, january_market }
 import ./people { id_of, invited }
 import ./rates { RouteDetails, air, change_route }
-import ./shipments { Statement, WeighingDetails }
+import ./shipments { CallOff, Statement, WeighingDetails }
 
 with scenarios
 
@@ -51,6 +51,10 @@ pub fn weighed_market(heavy: Cargo, bulky: Cargo) -> Market {
 // These decide on the measurements as they are now.
 pub fn approving(m: Market) -> ExportCall<()> {
   Server.weighings.approve(1001, Seen.of(weighing_of(m).measured))
+}
+
+pub fn refusing(m: Market) -> ExportCall<()> {
+  Server.weighings.refuse(1001, Seen.of(weighing_of(m).measured))
 }
 
 pub fn finalizing(m: Market) -> ExportCall<()> {
@@ -135,6 +139,7 @@ test "a bill that raises no share is finalized without asking, and then can't be
     record(m, :bulky, pillows_of(2.9))
     for seller in [m.ann, m.bo] {
       expect seller.send(approving(m)) fails e and e.message.contains("only asked if")
+      expect seller.send(refusing(m)) fails e and e.message.contains("only asked if")
       expect seller.send(finalizing(m)) fails e and e.kind is :forbidden
     }
 
@@ -148,6 +153,7 @@ test "a bill that raises no share is finalized without asking, and then can't be
 
     expect record(m, :bulky, pillows_of(each(2.9, 3))) fails e and e.message == is_final
     expect m.agent.send(finalizing(m)) fails e and e.message == is_final
+    expect m.agent.send(Server.weighings.call_off(1001, "Lost.")) fails e and e.message == is_final
     expect final.stage is :final and statement_of(m) == final
     expect charges(m.bo) == [1_137.60] and charges(m.ann) == [1_200.40]
   })
@@ -177,8 +183,8 @@ test "any correction cancels both approvals, and changing it back restores none"
     m = weighed_market(larger_pans, pillows_of(3.2))
     expect new_amounts(m) == (2_605.20, 1_273.80, 1_331.40)
     expect weighing_of(m).awaited == [:heavy, :bulky]
-    on_old_screen = approving(m)
-    m.ann.send(on_old_screen)
+    on_old_screen = each(approving(m), refusing(m))
+    m.ann.send(approving(m))
     record(m, :heavy, larger_pans)
     record(m, :bulky, pillows_of(3.2))
     expect weighing_of(m).awaited == [:bulky]
@@ -229,6 +235,55 @@ test "a seller who is made an agent still answers for their own share, and for n
     m.agent.send(Server.people.set_role(id_of(m.agent, "Bo"), :agent))
     signed_in("Bo").send(approving(m))
     expect weighing_of(m).awaited == [:heavy]
+  })
+}
+
+// ## Calling off
+
+test "a refusal calls the shipment off, and its loads stay in it" {
+  play(() => {
+    (m, cy) = (weighed_market(pans, pillows_of(2.001)), joined("cy"))
+    expect new_amounts(m) == (2_320.00, 1_491.67, 828.33) and weighing_of(m).awaited == [:heavy]
+    expect m.bo.send(refusing(m)) fails e and e.message.contains("only asked if")
+    expect cy.send(refusing(m)) fails e and e.kind is :not_found
+    expect m.agent.send(refusing(m)) fails e and e.kind is :forbidden
+
+    _ = m.ann.send(Server.account.rename(Edit.of("Ann", "Bo")))
+    m.ann.send(refusing(m))
+    off = statement_of(m)
+    expect off.stage is :called_off and off.call_off?.by == some("Ann")
+    expect weighing_of(m).awaited.is_empty()
+    expect [m.ann, m.bo, m.agent].all(person => charges(person) == [0])
+
+    for (seller, id, cargo) in [(m.ann, m.pans, pillows), (m.bo, m.pillows, pans)] {
+      expect progress(seller, id) == :called_off(1001)
+      expect change_load(seller, id, load => load.goods = "Other") fails e and e.kind is :invalid
+      expect withdraw_load(seller, id) fails e and e.kind is :invalid
+      opposite = post(cy, m.route, "Its opposite", cargo, off.quote.days)
+      expect seller.send(Server.partners.ranking(id)).count == 0
+      expect cy.send(Server.partners.ranking(opposite)).count == 0
+    }
+
+    is_off = "Shipment 1001 has been called off."
+    expect m.ann.send(each(approving(m), refusing(m))) fails e and e.message == is_off
+    expect m.agent.send(each(finalizing(m), Server.weighings.call_off(1001, "Lost."))) fails e
+      and e.message == is_off
+    expect record(m, :bulky, pillows) fails e and e.message == is_off
+    expect statement_of(m) == off
+  })
+}
+
+test "a seller who has approved can't refuse, though an agent can still call it off" {
+  play(() => {
+    (m, (gil, _)) = (weighed_market(pans, pillows_of(3.6)), invited("gil", :agent))
+    m.bo.send(approving(m))
+    expect m.bo.send(refusing(m)) fails e and e.message.contains("can't be taken back")
+    calling_off = Server.weighings.call_off(1001, "The flight is full.")
+    expect m.bo.send(calling_off) fails e and e.kind is :forbidden
+
+    gil.send(calling_off)
+    _ = gil.send(Server.account.rename(Edit.of("gil", "Hal")))
+    expect statement_of(m).call_off == CallOff { by: "gil", reason: "The flight is full." }
   })
 }
 
@@ -382,5 +437,50 @@ test "every amount is from the confirmed bill until the shipment is final, and t
     expect m.ann.open_tab("/").is_visible("Saved $508.33")
     expect m.agent.open_tab("/shipments").texts(css(".stats dd")) == ["1", "$2,320.00", "$1,016.67"]
     expect m.agent.open_tab("/shipments/1001").texts(css(".price")) == ["$2,320.00"]
+  })
+}
+
+test "a seller refuses from the statement, and everyone's totals are then nothing" with test_tabs {
+  play(() => {
+    m = weighed_market(pans, pillows_of(2.001))
+    ann = m.ann.open_tab("/shipments/1001")
+    ann.click("Refuse")
+    ann.click("Yes, refuse")
+    expect ann.is_visible("Called off by Ann: They refused the new bill, which raised their share.")
+    expect ann.texts(css(".price")) == ["$0.00"] and ann.is_visible("Nobody owes anything.")
+    expect ann.texts(css(".title-row .badge")) == ["Not owed", "Not owed"]
+
+    for person in [m.ann, m.bo, m.agent] {
+      tab = person.open_tab("/shipments")
+      expect tab.texts(css(".stats dd")) == ["0", "$0.00", "$0.00"]
+      expect tab.texts(css(".stage")) == ["Called off"]
+    }
+
+    for screen in ["/", "/loads/{m.pans}"] {
+      ann.visit(screen)
+      expect ann.texts(css(".status")) == ["Called off"]
+      expect not ann.screen().contains("$") and not ann.is_visible("Edit")
+    }
+  })
+}
+
+test "an agent needs a reason to call off a shipment, and the statement gives it" with test_tabs {
+  play(() => {
+    m = confirmed_market()
+    record(m, :heavy, Cargo { ..pans, weight: 510 })
+    wait(96h)
+    tab = m.agent.open_tab("/shipments/1001")
+    tab.click("Call off…")
+    tab.type("Reason", "  ")
+    tab.click("Call it off")
+    expect tab.is_visible("Give a reason, in up to 500 characters.")
+    blank = m.agent.post("/_calls/weighings/call_off", `{"number":1001,"reason":" "}`)
+    expect blank.status() == 400 and statement_of(m).stage is :to_weigh
+
+    tab.type("Reason", "The pillows never arrived.")
+    tab.click("Call it off")
+    expect tab.texts(css(".stage")) == ["Called off"] and tab.count(css("main button")) == 0
+    expect m.bo.open_tab("/shipments/1001")
+      .is_visible("Called off by Admin: The pillows never arrived.")
   })
 }

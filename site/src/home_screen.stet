@@ -50,7 +50,9 @@ view MyLoads(loads: List<OwnLoad>) {
   </main>
 }
 
-fn is_over(load: OwnLoad) -> Bool { load.progress is :shipped(_) | :expired | :withdrawn }
+fn is_over(load: OwnLoad) -> Bool {
+  load.progress is :shipped(_) | :called_off(_) | :expired | :withdrawn
+}
 
 table saving_words(progress: Progress) -> Str {
   :shipped(_) => "Saved"
@@ -85,14 +87,16 @@ view LoadCard(load: OwnLoad) {
           </small>
         }
       </div>
-      <div class="amounts">
-        if load.saving is some(saving) {
-          <strong class="success">"{saving_words(load.progress)} {dollars(saving)}"</strong>
-        }
-        <small class="muted">
-          "{dollars(load.route.tariff.charge_alone(load.billed_size))} alone"
-        </small>
-      </div>
+      if load.progress is not :called_off(_) {
+        <div class="amounts">
+          if load.saving is some(saving) {
+            <strong class="success">"{saving_words(load.progress)} {dollars(saving)}"</strong>
+          }
+          <small class="muted">
+            "{dollars(load.route.tariff.charge_alone(load.billed_size))} alone"
+          </small>
+        </div>
+      }
     </div>
   </li>
 }

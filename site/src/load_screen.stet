@@ -20,9 +20,11 @@ view LoadScreen(id: Text, edit depth: Int = partners_at_a_time) at "/loads/{id}"
     <div class="with-aside">
       <div class="stack"><Outlook load={@load} ranking={@ranking} depth={edit @depth}/></div>
       <aside class="stack">
-        <div class="card stack">
-          <SoloQuote tariff={@load.route.tariff} cargo={@load.billed_size}/>
-        </div>
+        if @load.progress is not :called_off(_) {
+          <div class="card stack">
+            <SoloQuote tariff={@load.route.tariff} cargo={@load.billed_size}/>
+          </div>
+        }
         if not @load.details.pickup.is_blank() {
           <div class="card stack">
             <h2>"Pickup details"</h2>
@@ -49,7 +51,7 @@ view LoadHeader(load: OwnLoad) {
         <DaysLabel days={load.details.days}/>
       </p>
     </hgroup>
-    if load.progress is not :withdrawn | :shipped(_) {
+    if load.progress is not :withdrawn | :shipped(_) | :called_off(_) {
       <a class="button" href="/loads/{load.id}/edit"><Icon name={icons.pencil}/>"Edit"</a>
       <button
         class="ghost"
@@ -80,6 +82,10 @@ view Outlook(load: OwnLoad, ranking: Ranking, edit depth: Int) {
     :shipped(number) => <div class="empty">
       <p>"The agent has confirmed this load in shipment {number}."</p>
       <a class="button primary" href="/shipments/{number}">"See the shipment"</a>
+    </div>
+    :called_off(number) => <div class="empty">
+      <p>"Shipment {number} was called off, and you owe nothing for it."</p>
+      <a href="/shipments/{number}">"See the shipment"</a>
     </div>
     :route_closed => <p class="empty">
       "The agent has closed this route. Edit the load to choose another."

@@ -6,6 +6,7 @@ import ../../src/quotes { Quote }
 import ../../src/shipments { Statement, WeighingDetails }
 import ../../src/weighings
 import ./figures { dollars, size_text }
+import ./reason_dialog { ReasonDialog }
 import ./sizes { load_on }
 
 pub view NextStep(number: Int, shipment: Statement, weighing: WeighingDetails, is_agent: Bool) {
@@ -37,6 +38,7 @@ pub view NextStep(number: Int, shipment: Statement, weighing: WeighingDetails, i
     } else {
       <p class="status primary">"An agent measures both loads next."</p>
     }
+    if is_agent { <CallOffButton number={number}/> }
   </div>
 }
 
@@ -58,8 +60,20 @@ view Answer(number: Int, measured: Measurements, confirmed: Money, asked: Money)
     }
   }
 
+  fn refuse() {
+    if await dialog.confirm(
+      "Refuse a share of {dollars(asked)}?",
+      detail: "This calls the shipment off for both sellers, and nobody owes anything.",
+      accept: "Yes, refuse",
+      is_destructive: true,
+    ) {
+      await Server.weighings.refuse(number, @decision.seen)
+    }
+  }
+
   <p>"Your new share is {dollars(asked)}, up from {dollars(confirmed)}."</p>
   <div class="decision">
+    <button class="ghost" on.click={await refuse()}>"Refuse"</button>
     <button class="primary" on.click={await approve()}>"Approve"</button>
   </div>
 }
@@ -91,5 +105,20 @@ view FinalizeButton(number: Int, quote: Quote, measured: Measurements, bill: Bil
         </footer>
       </form>
     </dialog.Dialog>
+  }
+}
+
+view CallOffButton(number: Int) {
+  var is_open = false
+
+  <button class="ghost" on.click={@is_open = true}>"Call off…"</button>
+  if @is_open {
+    <ReasonDialog
+      title="Call off this shipment"
+      detail="Nobody will owe anything, and both sellers will see your reason. This can't be undone."
+      verb="Call it off"
+      on.give={await Server.weighings.call_off(number, value)}
+      on.close={@is_open = false}
+    />
   }
 }

@@ -27,6 +27,9 @@ view ShipmentScreen(number: Int) at "/shipments/{number}" in Shell {
         <LaneLabel lane={@shipment.quote.lane}/>
       </p>
     </hgroup>
+    if @shipment.call_off is some(call_off) {
+      <p class="alert danger note">"Called off by {call_off.by}: {call_off.reason}"</p>
+    }
     <div class="with-aside summary-first">
       <div class="stack">
         <div class="card stack">
@@ -129,7 +132,9 @@ view Summary(shipment: Statement) {
       <h2>"Your share"</h2>
       <div>
         <p class="price">{dollars(share.pays)}</p>
-        <small class="success">"{dollars(share.saving())} less than shipping alone"</small>
+        if shipment.stage is not :called_off {
+          <small class="success">"{dollars(share.saving())} less than shipping alone"</small>
+        }
       </div>
     } else {
       <h2>"Combined charge"</h2>

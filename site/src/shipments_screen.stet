@@ -28,7 +28,10 @@ view ShipmentsScreen() at "/shipments" in Shell {
   <main class="flow">
     <h1>"Shipments"</h1>
     <dl class="stats">
-      <div><dt>"Confirmed"</dt><dd>{@rows.size.with_commas()}</dd></div>
+      <div>
+        <dt>"Confirmed"</dt>
+        <dd>{@rows.count(row => row.stage is not :called_off).with_commas()}</dd>
+      </div>
       <div><dt>{@charge_label}</dt><dd>{dollars(@rows.sum(row => row.charge))}</dd></div>
       <div>
         <dt>{@saving_label}</dt><dd class="success">{dollars(@rows.sum(row => row.saving))}</dd>
