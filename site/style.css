@@ -43,6 +43,7 @@ dialog > h2:has(+ form), .card dialog > h2:has(+ form) { margin-bottom: 1rem; fo
 .load-card:hover { border-color: var(--primary) }
 .load-card h3 a { color: inherit; text-decoration: none }
 .load-card h3 a::after { content: ""; position: absolute; inset: 0 }
+.load-card .button { position: relative; flex: none }
 .outlook > div, .amounts { display: grid; align-content: start; gap: .1rem }
 .amounts { text-align: end; font-variant-numeric: tabular-nums }
 .outlook .status { white-space: normal }

@@ -120,6 +120,20 @@ export query one(user: User, db: State, now: Now, id: Text) -> OwnLoad {
   shown(db, user, id, access.own_load(db, user, id), today(now))
 }
 
+// What the form for a new load starts with, when a called-off load is posted again.
+export query to_post_again(user: User, db: State, id: Text) -> LoadDetails {
+  load = access.own_load(db, user, id)
+  if load.status is :shipped(number) {
+    (terms, weighing) = (access.shipment(db, user, number).terms, db.weighings.get(number))
+    if stage_of(terms, weighing) is :called_off {
+      cargo = weighing?.measured.size(terms.side_of(id)) else load.cargo
+      return LoadDetails { ..details_of(db, user, id, load), cargo }
+    }
+  }
+
+  fail calls.not_found("Only a load whose shipment was called off can be posted again.")
+}
+
 export mutation add(user: User, edit db: State, edit tx: Tx, details: LoadDetails) -> Text {
   access.require_seller(user)
   if db.open_load_count(tx.user_id) >= max_open_loads {

@@ -484,3 +484,70 @@ test "an agent needs a reason to call off a shipment, and the statement gives it
       .is_visible("Called off by Admin: The pillows never arrived.")
   })
 }
+
+// ## Posting again
+
+fn form_values(tab: BrowserTab) -> List<Text> {
+  labels = [
+    "Goods",
+    "Weight (kg)",
+    "Volume (m³)",
+    "First day it can ship",
+    "Last day it can ship",
+    "Pickup details",
+  ]
+  labels.map(label => tab.value(label))
+}
+
+fn newest_load(seller: TestClient) -> Text { seller.send(Server.loads.mine())[0].id }
+
+test "both sellers post again at the measured sizes, and ship under a new number" with test_tabs {
+  play(() => {
+    m = weighed_market(pans, pillows_of(2.001))
+    expect m.bo.send(Server.loads.to_post_again(m.pillows)) fails e and e.kind is :not_found
+    m.ann.send(refusing(m))
+    expect m.ann.send(Server.loads.to_post_again(m.pillows)) fails e and e.kind is :not_found
+    off = statement_of(m)
+
+    (ann, bo) = (m.ann.open_tab("/loads/{m.pans}"), m.bo.open_tab("/"))
+    ann.click("Post again")
+    bo.click("Post again: Pillows")
+    expect form_values(bo) == ["Pillows", "80.0", "2.001", "2027-01-09", "2027-01-18", "Dock 1"]
+    for tab in [ann, bo] { tab.click("Post and find partners") }
+
+    again = Market { ..m, pans: newest_load(m.ann), pillows: newest_load(m.bo) }
+    expect m.agent.send(Server.desk.confirm(on_desk(again), january(12), "")) == 1002
+    expect charges(m.agent) == [2_320.00, 0] and statement_of(m) == off
+    expect progress(m.bo, m.pillows) == :called_off(1001)
+
+    bo.visit("/loads/new")
+    expect form_values(bo).all(value => value.is_empty())
+  })
+}
+
+test "a load that wasn't measured is posted again as it was, with the usual checks" with test_tabs {
+  play(() => {
+    m = confirmed_market()
+    record(m, :heavy, Cargo { ..pans, weight: 510 })
+    m.agent.send(Server.weighings.call_off(1001, "The pillows never arrived."))
+    ann = m.ann.open_tab("/loads/{m.pans}/again")
+    wait(1m)
+    expect form_values(ann)[..3] == ["Pans", "510.0", "0.600"]
+    ann.close()  // An open form asks for its forecast every two seconds, and days may pass below.
+
+    is_closed = each(false, true)
+    if is_closed {
+      change_route(m.agent, m.route, RouteDetails { ..air, is_open: false })
+    } else {
+      wait(240h)
+    }
+
+    bo = m.bo.open_tab("/loads/{m.pillows}/again")
+    expect form_values(bo)[..3] == ["Pillows", "80.0", "3.000"]
+    bo.click("Post and find partners")
+    expect bo.is_visible(
+      if is_closed { "That route is closed. Choose another." } else { "That day has passed." }
+    )
+    expect newest_load(m.bo) == m.pillows
+  })
+}

@@ -87,7 +87,15 @@ view LoadCard(load: OwnLoad) {
           </small>
         }
       </div>
-      if load.progress is not :called_off(_) {
+      if load.progress is :called_off(_) {
+        <a
+          class="button small"
+          href="/loads/{load.id}/again"
+          aria-label="Post again: {load.details.goods}"
+        >
+          "Post again"
+        </a>
+      } else {
         <div class="amounts">
           if load.saving is some(saving) {
             <strong class="success">"{saving_words(load.progress)} {dollars(saving)}"</strong>

@@ -14,12 +14,25 @@ import ./load_parts { SoloQuote }
 
 view NewLoadScreen() at "/loads/new" in Shell {
   live routes = await Server.rates.list()
-  var draft = Draft<LoadDetails>.blank()
+
+  <NewLoad routes={@routes} start={none}/>
+}
+
+view PostAgainScreen(id: Text) at "/loads/{id}/again" in Shell {
+  live routes = await Server.rates.list()
+  live start = await Server.loads.to_post_again(id)
+
+  <NewLoad routes={@routes} start={@start}/>
+}
+
+view NewLoad(routes: List<ListedRoute>, start: LoadDetails?) {
+  var draft =
+    Draft<LoadDetails>.blank().preset((edit new) => if start is some(details) { new.set(details) })
 
   <title>"Post a load"</title>
   <main class="flow">
     <h1>"Post a load"</h1>
-    if not @routes.any(route => route.details.is_open) {
+    if not routes.any(route => route.details.is_open) {
       <p class="alert warning">
         "The freight agent has no open routes yet, so loads can't be posted."
       </p>
@@ -35,14 +48,14 @@ view NewLoadScreen() at "/loads/new" in Shell {
           router.push("/loads/{id}")
         }
       >
-        <LoadFields load={edit @draft} routes={@routes}/>
+        <LoadFields load={edit @draft} routes={routes}/>
         <footer>
           <button type="button" on.click={router.push("/")}>"Cancel"</button>
           <button class="primary">"Post and find partners"</button>
         </footer>
       </form>
       <aside class="stack">
-        <Preview load={@draft} routes={@routes}/>
+        <Preview load={@draft} routes={routes}/>
         if @draft.route_id.value() is some(route_id)
             and not route_id.is_empty()
             and @draft.cargo.value() is some(cargo)

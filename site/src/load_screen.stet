@@ -85,6 +85,7 @@ view Outlook(load: OwnLoad, ranking: Ranking, edit depth: Int) {
     </div>
     :called_off(number) => <div class="empty">
       <p>"Shipment {number} was called off, and you owe nothing for it."</p>
+      <a class="button primary" href="/loads/{load.id}/again">"Post again"</a>
       <a href="/shipments/{number}">"See the shipment"</a>
     </div>
     :route_closed => <p class="empty">
