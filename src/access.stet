@@ -102,6 +102,16 @@ pub fn agreed_pairings(db: State, user: User, day: Date) -> List<Pairing> {
   db.pairings.all_by(it => it.agreed).from(day).values()
 }
 
+// The shipments that are neither final nor called off, with the earliest leaving day first.
+pub fn unfinished_shipments(db: State, user: User) -> List<(Int, Shipment)> {
+  require_agent(user)
+  db.weighings
+    .all_by(it => it.unfinished)
+    .keys()
+    .map(number => (number, shipment(db, user, number)))
+    .sorted_by(((_, found)) => found.departs)
+}
+
 // A shipment is for its two sellers and the agents.
 pub fn shipment(db: State, user: User, number: Int) -> Shipment {
   claim if succeeds {

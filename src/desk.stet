@@ -1,5 +1,7 @@
-// The agents' desk, where pairs that both sellers have accepted become shipments.
+// The agents' desk, where pairs that both sellers have accepted become shipments, and wait to be
+// finalized.
 import calls { Seen }
+import fields
 import time { Date }
 import server/backend { Now, Staff, Tx, User }
 import ../share/calendar { today }
@@ -9,6 +11,7 @@ import ./news
 import ./pairing
 import ./quotes { Quote, quote_for, shows }
 import ./records { Load, Note, Pairing, Party, Reason, Shipment, Terms, Weighing }
+import ./shipments { ListedShipment }
 import ./state { State, database }
 
 // A confirmation sends this back, so that it's refused if any of it has changed since it was shown.
@@ -16,6 +19,11 @@ pub data Booking { quote: Quote, heavy_pickup: Text, bulky_pickup: Text }
 
 // `earliest` is the first accepted day that hasn't passed.
 pub data Request { booking: Booking, earliest: Date, emails: Emails? }
+
+// `is_overdue` means that the day on which it leaves has passed.
+pub data Unfinished { shipment: ListedShipment, is_overdue: Bool }
+
+pub Unfinished is fields.Fields
 
 const first_number = 1001
 const has_changed = "This pair has changed since you saw it. Check it again first."
@@ -38,6 +46,13 @@ export query requests(user: User, now: Now) -> List<Request> {
       earliest: if terms.days.first < day { day } else { terms.days.first },
       emails: access.emails(accounts, user, terms),
     }
+  })
+}
+
+export query unfinished(user: User, db: State, now: Now) -> List<Unfinished> {
+  access.unfinished_shipments(db, user).map(((number, shipment)) => Unfinished {
+    shipment: shipments.listed(db, user, number, shipment),
+    is_overdue: shipment.departs < today(now),
   })
 }
 

@@ -3,13 +3,14 @@ import test_tabs { css }
 import server/scenarios { becomes_true, kill, start, wait }
 import ../share/freight { Tariff }
 import ./account { joined }
-import ./loads { change_load, january, march, pillows, post, progress, withdraw_load }
+import ./loads { change_load, january, march, pans, pillows, post, progress, withdraw_load }
 import ./main { play }
 import ./partners { Market, accept_partner, january_market, lampshades, open_market, partner }
 import ./people { invited }
 import ./rates { RouteDetails, air, change_route, to_denver }
 import ./shipments
 import ./updates { told }
+import ./weighings { confirmed_market, finalizing, pillows_of, record }
 
 with scenarios
 
@@ -232,7 +233,7 @@ test "the desk has the most urgent pair first" with test_tabs {
   play(() => {
     m = open_market()
     _ = m.agree()
-    woks = post(m.ann, m.route, "Woks", loads.pans, loads.from_to(1, 4))
+    woks = post(m.ann, m.route, "Woks", pans, loads.from_to(1, 4))
     _ = Market { ..m, pans: woks, pillows: post(m.bo, m.route, "Shades", lampshades) }.agree()
     tab = m.agent.open_tab("/desk")
     expect tab.texts(css(".party h3")) == ["Woks", "Shades", "Pans", "Pillows"]
@@ -283,5 +284,45 @@ test "new pickup details under the Confirm dialog stop it, until the agent has s
     tab.click("Confirm shipment")
     expect m.agent.send(Server.shipments.one(1001)).bulky_pickup == "Dock 9"
     expect m.ann.send(Server.shipments.one(1001)).bulky_pickup == ""
+  })
+}
+
+test "the desk lists unfinished shipments by leaving day, and marks those whose day has passed"
+    with test_tabs {
+  play(() => {
+    m = confirmed_market()
+    days = m.agent.send(Server.shipments.one(1001)).quote.days
+    for day in [13, 10, 12] {
+      pair = Market {
+        ..m,
+        pans: post(m.ann, m.route, "Woks", pans, days),
+        pillows: post(m.bo, m.route, "Foam", pillows, days),
+      }
+
+      _ = m.agent.send(Server.desk.confirm(on_desk(pair), january(day), ""))
+    }
+
+    expect m.ann.send(Server.desk.unfinished()) fails e and e.kind is :forbidden
+    record(m, :heavy, pans)
+    wait(96h)
+    tab = m.agent.open_tab("/desk")
+    expect tab.texts(css(".unfinished td:first-child")) == ["1003", "1001", "1004", "1002"]
+    expect tab.texts(css(".unfinished td:nth-child(3)")) == [
+      "Jan 10, 2027 Day has passed",
+      "Jan 12, 2027 Day has passed",
+      "Jan 12, 2027 Day has passed",
+      "Jan 13, 2027",
+    ]
+    expect tab.texts(css(".stage")).all(stage => stage == "To weigh")
+
+    record(m, :bulky, pillows_of(2.9))
+    m.agent.send(Server.weighings.call_off(1003, "Lost."))
+    wait(15s)
+    expect tab.texts(css(".stage")) == ["Ready to finalize", "To weigh", "To weigh"]
+    m.agent.send(finalizing(m))
+    wait(15s)
+    expect tab.texts(css(".unfinished td:first-child")) == ["1004", "1002"]
+    tab.click("1004")
+    expect tab.is_visible("Measure Woks")
   })
 }

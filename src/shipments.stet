@@ -60,7 +60,7 @@ export query list(user: User, db: State) -> List<ListedShipment> {
   access.shipments(db, user).map(((number, shipment)) => listed(db, user, number, shipment))
 }
 
-fn listed(db: State, user: User, number: Int, shipment: Shipment) -> ListedShipment {
+pub fn listed(db: State, user: User, number: Int, shipment: Shipment) -> ListedShipment {
   spec counted = terms_that_count(shipment.terms, db.weighings.row(number))
   claim if user.role < Role.agent.rank() and half_for_seller(counted, user.id) is some(half) {
     result.charge == half.pays and result.saving == half.saving()

@@ -23,7 +23,7 @@ pub type State {
   pub shipments: store.Table<Int, Shipment, store.InMemory, ShipmentIndexes> = store.Table(),
 
   // By shipment number. One that was saved before loads were weighed has none, and is final.
-  pub weighings: store.Table<Int, Weighing> = store.Table(),
+  pub weighings: store.Table<Int, Weighing, store.InMemory, WeighingIndexes> = store.Table(),
 
   // By seller and id, which sorts by age. `last_read` has the id of the newest that each has seen.
   pub updates: store.Table<(Text, Text), Private<Update>> = store.Table(),
@@ -93,6 +93,15 @@ pub ShipmentIndexes is store.Indexes<Int, Shipment> {
   fn add_keys(edit self, _number: Int, shipment: Shipment) {
     @seller.add(shipment.terms.heavy.seller_id)
     @seller.add(shipment.terms.bulky.seller_id)
+  }
+}
+
+// The shipments that are neither final nor called off, by number.
+pub data WeighingIndexes { unfinished: store.Index<Int> }
+
+pub WeighingIndexes is store.Indexes<Int, Weighing> {
+  fn add_keys(edit self, number: Int, weighing: Weighing) {
+    if weighing.ending is none { @unfinished.add(number) }
   }
 }
 

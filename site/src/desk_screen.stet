@@ -1,17 +1,22 @@
-// An agent's first screen, with the pairs that are waiting to be confirmed.
+// An agent's first screen, with the pairs that are waiting to be confirmed and the shipments that
+// aren't finished.
 import calls
+import locale
+import extra/data_table { DataTable }
 import widgets/dialog
 import widgets/toasts
-import ../../src/desk { Request }
+import ../../src/desk { Request, Unfinished }
 import ./bill { Parties, QuoteWorkings }
 import ./figures { dollars }
 import ./lanes { LaneLabel }
 import ./layout { Field, Shell }
 import ./load_parts { DaysLabel, TransitLabel }
 import ./reason_dialog { ReasonDialog }
+import ./stage_parts { StageBadge, stage_column }
 
 view DeskScreen() at "/desk" in Shell {
   live requests = await Server.desk.requests()
+  live unfinished = await Server.desk.unfinished()
 
   <title>"Desk"</title>
   <main class="flow">
@@ -31,7 +36,51 @@ view DeskScreen() at "/desk" in Shell {
         <RequestCard request={request}/>
       }
     </ul>
+    <UnfinishedShipments rows={@unfinished}/>
   </main>
+}
+
+view UnfinishedShipments(rows: List<Unfinished>) {
+  live columns = [
+    data_table.column("shipment.number", "No."),
+    stage_column("shipment.stage"),
+    data_table.column("shipment.departs", "Leaves"),
+    data_table.column("shipment.lane.origin", "Route", also_shows: ["shipment.lane.destination"]),
+    data_table.column("shipment.heavy_goods", "Goods", cell_class: "wrap", also_shows: [
+      "shipment.bulky_goods",
+    ]),
+  ]
+  live table = data_table.table(
+    rows,
+    row => "{row.shipment.number}",
+    @columns,
+    default_sort: "shipment.departs",
+  )
+
+  <section class="unfinished">
+    <h2>"To weigh and finalize"</h2>
+    <DataTable
+      table={@table}
+      label="Unfinished shipments"
+      empty="Every shipment is final or called off."
+    >
+      view cell(row, field) {
+        shipment = row.shipment
+        match field {
+          "shipment.number" => <a class="row-link" href="/shipments/{shipment.number}">
+            "{shipment.number}"
+          </a>
+          "shipment.stage" => <StageBadge stage={shipment.stage}/>
+          "shipment.departs" => <span>
+            "{locale.date(shipment.departs)} "
+            if row.is_overdue { <span class="badge danger">"Day has passed"</span> }
+          </span>
+          "shipment.lane.origin" => <LaneLabel lane={shipment.lane}/>
+          else => "{shipment.heavy_goods} + {shipment.bulky_goods}"
+        }
+      }
+    </DataTable>
+  </section>
 }
 
 view RequestCard(request: Request) {

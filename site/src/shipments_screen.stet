@@ -15,7 +15,7 @@ view ShipmentsScreen() at "/shipments" in Shell {
   live saving_label = if @is_agent { "Sellers saved" } else { "You saved" }
   live columns = [
     data_table.column("number", "No."),
-    stage_column(),
+    stage_column("stage"),
     data_table.column("departs", "Leaves"),
     data_table.column("lane.origin", "Route", also_shows: ["lane.destination"]),
     data_table.column("heavy_goods", "Goods", cell_class: "wrap", also_shows: ["bulky_goods"]),

@@ -21,7 +21,7 @@ pub view StageBadge(stage: Stage) {
   <span class="badge stage {stage_tone(stage)}">{stage_name(stage)}</span>
 }
 
-pub fn stage_column() -> data_table.Column {
+pub fn stage_column(field: Str) -> data_table.Column {
   options = Stage.all.map(it => data_table.FilterOption { value: it.name, label: stage_name(it) })
-  data_table.column("stage", "Stage", filter: true, options: options)
+  data_table.column(field, "Stage", filter: true, options: options)
 }
