@@ -217,6 +217,7 @@ test "an agent sees a pair arrive at the desk, and confirms it" with test_tabs {
 
     tab.click("Confirm Pans and Pillows")
     expect tab.has_text(css("dialog"), "will be billed as one, for $2,404.80.")
+    expect tab.has_text(css("dialog"), "The price depends on weighing")
     expect tab.value("Leaves on") == "2027-03-03"
     tab.type("Leaves on", "2027-03-06")
     tab.type("Instructions for both sellers", "Ready by noon.")

@@ -10,7 +10,7 @@ import ./matching
 import ./pairing
 import ./rates { RouteDetails }
 import ./records { Goods, Load, Note, PairKey, Pickup, Terms, half_for_load }
-import ./stages { bill_that_counts, stage_of, terms_that_count }
+import ./stages { bill_that_counts, is_awaited, stage_of, terms_that_count }
 import ./standing { is_valid, still_stand }
 import ./state { State, max_open_loads }
 
@@ -24,6 +24,7 @@ pub type Progress =
   | offered
   | agreed
   | shipped(number: Int)
+  | needs_approval(number: Int)
   | called_off(number: Int)
   | route_closed
   | expired
@@ -51,7 +52,7 @@ fn details_of(db: State, user: User, id: Str, load: Load) -> LoadDetails {
 }
 
 fn progress_of(db: State, id: Str, load: Load, day: Date) -> Progress {
-  if load.status is :shipped(number) { return progress_in(db, number) }
+  if load.status is :shipped(number) { return progress_in(db, id, number) }
   if load.status is :withdrawn { return :withdrawn }
   if load.days.last < day { return :expired }
   if not access.route(db, load.route_id).is_open { return :route_closed }
@@ -61,13 +62,11 @@ fn progress_of(db: State, id: Str, load: Load, day: Date) -> Progress {
   if pairings.all(it => it.is_accepted_for(id)) { :offered } else { :has_offer }
 }
 
-fn progress_in(db: State, number: Int) -> Progress {
+fn progress_in(db: State, id: Str, number: Int) -> Progress {
   terms = db.shipments.get(number)?.terms else panic("a shipped load is in its shipment")
-  if stage_of(terms, db.weighings.get(number)) is :called_off {
-    :called_off(number)
-  } else {
-    :shipped(number)
-  }
+  weighing = db.weighings.get(number) else return :shipped(number)
+  if is_awaited(terms, weighing, terms.side_of(id)) { return :needs_approval(number) }
+  if stage_of(terms, weighing) is :called_off { :called_off(number) } else { :shipped(number) }
 }
 
 fn shown(db: State, user: User, id: Str, load: Load, day: Date) -> OwnLoad {

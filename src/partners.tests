@@ -100,6 +100,7 @@ test "the bill and its drawing show how a saving is worked out" with test_tabs {
     tab = m.bo.open_tab("/loads/{m.pillows}")
     expect tab.texts(css(".partner h3")) == ["Pans"]
       and tab.is_visible("You pay $1,204.40, not $2,004.00")
+    expect tab.has_text(css(".partner .decision"), "The price depends on weighing.")
     expect tab.texts(css(".bill td")) == [
       "$2,000.00", "$799.60", "$1,200.40",
       "$2,004.00", "$799.60", "$1,204.40",

@@ -359,6 +359,25 @@ test "the statement says whose approval is awaited, and only they can give it" w
   })
 }
 
+test "a seller's list points out a load that needs their approval, until they've given it"
+    with test_tabs {
+  play(() => {
+    m = weighed_market(pans, pillows_of(3.6))
+    _ = post(m.bo, m.route, "Foam", pillows)
+    expect m.ann.open_tab("/").texts(css(".status")) == ["In shipment 1001"]
+
+    bo = m.bo.open_tab("/")
+    expect bo.texts(css(".current .status"))
+      == ["A new share needs your approval", "Looking for a partner"]
+    bo.click("Pillows")
+    expect not bo.is_visible("Edit")
+    bo.click("See the new bill")
+    approve_on(bo)
+    bo.click("My loads")
+    expect bo.texts(css(".status")) == ["Looking for a partner", "In shipment 1001"]
+  })
+}
+
 test "a correction under a seller's open question stops their approval" with test_tabs {
   play(() => {
     m = weighed_market(larger_pans, pillows_of(3.2))

@@ -133,7 +133,7 @@ view RequestCard(request: Request) {
             <LaneLabel lane={@quote.lane}/><TransitLabel days={@quote.transit_days}/>
           </p>
           <p>
-            "{@pair_name} will be billed as one, for {dollars(@quote.bill.total)}. This can't be undone."
+            "{@pair_name} will be billed as one, for {dollars(@quote.bill.total)}. The price depends on weighing, and a seller has to approve any rise in their share."
           </p>
           <ConfirmFields request={request}/>
           <footer>

@@ -22,8 +22,7 @@ view HomeScreen() at "/" in Shell {
 }
 
 view MyLoads(loads: List<OwnLoad>) {
-  live current =
-    loads.filter(load => not is_over(load)).sorted_by(load => load.progress is not :has_offer)
+  live current = loads.filter(load => not is_over(load)).sorted_by(load => not needs_answer(load))
   live earlier = loads.filter(is_over)
 
   <title>"My loads"</title>
@@ -54,16 +53,18 @@ fn is_over(load: OwnLoad) -> Bool {
   load.progress is :shipped(_) | :called_off(_) | :expired | :withdrawn
 }
 
+fn needs_answer(load: OwnLoad) -> Bool { load.progress is :has_offer | :needs_approval(_) }
+
 table saving_words(progress: Progress) -> Str {
-  :shipped(_) => "Saved"
-  :agreed     => "Saving"
-  else        => "Save up to"
+  :shipped(_)                   => "Saved"
+  :agreed or :needs_approval(_) => "Saving"
+  else                          => "Save up to"
 }
 
 view LoadCard(load: OwnLoad) {
   live cargo = load.details.cargo
 
-  <li class="card stack load-card" class.has-offer={load.progress is :has_offer}>
+  <li class="card stack load-card" class.has-offer={needs_answer(load)}>
     <div class="title-row">
       <h3><a href="/loads/{load.id}">{load.details.goods}</a></h3>
       <KindBadge kind={load.route.tariff.kind(@cargo)}/>

@@ -21,6 +21,7 @@ pub view ProgressStatus(progress: Progress) {
     :offered => <span class="status primary">"Waiting for a partner"</span>
     :agreed => <span class="status success">"Waiting for the agent"</span>
     :shipped(number) => <span class="status success">"In shipment {number}"</span>
+    :needs_approval(_) => <span class="status warning">"A new share needs your approval"</span>
     :called_off(_) => <span class="status danger">"Called off"</span>
     :route_closed => <span class="status danger">"Route closed"</span>
     :expired => <span class="status">"Days have passed"</span>

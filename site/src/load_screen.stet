@@ -51,7 +51,7 @@ view LoadHeader(load: OwnLoad) {
         <DaysLabel days={load.details.days}/>
       </p>
     </hgroup>
-    if load.progress is not :withdrawn | :shipped(_) | :called_off(_) {
+    if load.progress is not :withdrawn | :shipped(_) | :needs_approval(_) | :called_off(_) {
       <a class="button" href="/loads/{load.id}/edit"><Icon name={icons.pencil}/>"Edit"</a>
       <button
         class="ghost"
@@ -82,6 +82,12 @@ view Outlook(load: OwnLoad, ranking: Ranking, edit depth: Int) {
     :shipped(number) => <div class="empty">
       <p>"The agent has confirmed this load in shipment {number}."</p>
       <a class="button primary" href="/shipments/{number}">"See the shipment"</a>
+    </div>
+    :needs_approval(number) => <div class="empty">
+      <p>
+        "Shipment {number} has been weighed, and your share has gone up. It's waiting for you to approve or refuse."
+      </p>
+      <a class="button primary" href="/shipments/{number}">"See the new bill"</a>
     </div>
     :called_off(number) => <div class="empty">
       <p>"Shipment {number} was called off, and you owe nothing for it."</p>

@@ -111,6 +111,7 @@ view Decision(load_id: Text, partner: Partner, theirs: QuotedLoad) {
       </button>
     }
     if @accepted_by is :nobody | :them {
+      <small class="muted">"The price depends on weighing."</small>
       <button
         class.primary={@accepted_by is :them or partner.rank == 1}
         aria-label="Accept {theirs.goods}"
