@@ -2,10 +2,11 @@
 import time { Date }
 import server/backend { Tx }
 import server/private_rows { Private }
-import ../share/freight { Money }
+import ../share/freight { Bill, Money, Side }
 import ./news_mail
 import ./quotes { quoted }
 import ./records { Load, News, Pairing, Party, Terms, Update, half_for_seller }
+import ./stages { is_asked }
 import ./state { State }
 
 const max_updates_kept = 100
@@ -28,7 +29,7 @@ pub fn accepted(edit db: State, edit tx: Tx, pairing: Pairing) {
   if pairing.is_agreed() {
     text = "{theirs.seller} agreed to ship {pair}. The agent confirms next."
     tell(edit db, edit tx, partner, :agreed, text)
-    news_mail.to_agents(edit tx)
+    news_mail.pair_is_ready(edit tx)
   } else {
     saving = dollars(pairing.terms.share_of(partner.load_id).saving())
     text = "{theirs.seller} wants to ship {pair}. You'd save {saving}."
@@ -57,6 +58,67 @@ pub fn confirmed(edit db: State, edit tx: Tx, terms: Terms, number: Int, departs
     text = "“{goods}” leaves on {day} in shipment {number}. Your share is {share}."
     tell(edit db, edit tx, party, :confirmed, text)
   }
+}
+
+// Both loads have just been measured, or one has been corrected. Either way, nobody has approved.
+pub fn weighed(
+  edit db: State,
+  edit tx: Tx,
+  terms: Terms,
+  number: Int,
+  bill: Bill,
+  is_correction: Bool,
+) {
+  claim before tell(_, _, party, news, text, _) {
+    half_for_seller(terms, party.seller_id) is some(was)
+      and half_for_seller(Terms { ..terms, bill }, party.seller_id) is some(half)
+      and text.ends_with(
+        "Your confirmed share is {dollars(was.pays)}, and your new share is {dollars(half.pays)}."
+      )
+      and (news == :needs_approval) == (half.pays > was.pays)
+  }
+
+  what = if is_correction { "has had a measurement corrected" } else { "has been weighed" }
+  for side in Side.all {
+    (party, was, pays) = (terms.party(side), terms.bill.share(side).pays, bill.share(side).pays)
+    (news, request) = if is_asked(terms, bill, side) {
+      (News.needs_approval, " Please approve or refuse the new bill.")
+    } else {
+      (News.weighed, "")
+    }
+
+    shares = "Your confirmed share is {dollars(was)}, and your new share is {dollars(pays)}."
+    text = "{shipment_with(db, number, party)} {what}.{request} {shares}"
+    tell(edit db, edit tx, party, news, text)
+  }
+}
+
+pub fn finalized(edit db: State, edit tx: Tx, terms: Terms, number: Int, bill: Bill) {
+  claim before tell(_, _, party, _, text, _) {
+    half_for_seller(terms, party.seller_id) is some(was)
+      and half_for_seller(Terms { ..terms, bill }, party.seller_id) is some(half)
+      and text.ends_with(
+        "Your confirmed share was {dollars(was.pays)}, and you owe {dollars(half.pays)}."
+      )
+  }
+
+  for side in Side.all {
+    (party, was, pays) = (terms.party(side), terms.bill.share(side).pays, bill.share(side).pays)
+    shares = "Your confirmed share was {dollars(was)}, and you owe {dollars(pays)}."
+    text = "{shipment_with(db, number, party)} is final. {shares}"
+    tell(edit db, edit tx, party, :finalized, text)
+  }
+}
+
+pub fn called_off(edit db: State, edit tx: Tx, terms: Terms, number: Int, reason: Str) {
+  for party in [copy terms.heavy, copy terms.bulky] {
+    text = "{shipment_with(db, number, party)} is called off, and you owe nothing. {reason}"
+    tell(edit db, edit tx, party, :called_off, text)
+  }
+}
+
+fn shipment_with(db: State, number: Int, party: Party) -> Text {
+  "Shipment {number}, with your “{quoted(db, party).goods}”,"
 }
 
 pub fn taken_down(edit db: State, edit tx: Tx, load_id: Str, load: Load, reason: Str) {

@@ -10,8 +10,9 @@ import ./records { News }
 import ./roles { Role }
 import ./state { database }
 
-// `load_id` is none for mail to an agent, which links to the desk.
-data Letter { to_id: Text, subject: Text, text: Text, load_id: Text? }
+// `load_id` is none for mail to an agent, which links to the shipment if it has a `number`, and
+// otherwise to the desk.
+data Letter { to_id: Text, subject: Text, text: Text, load_id: Text?, number: Int? = none }
 
 Letter is Json { is_saved = true }
 
@@ -23,10 +24,14 @@ Letters is jobs.Queue {
 }
 
 table subject_for(news: News) -> Str {
-  :offered   => "A seller wants to ship with you"
-  :agreed    => "Your partner has accepted"
-  :confirmed => "Your shipment is confirmed"
-  :canceled  => "Your shipping plans have changed"
+  :offered        => "A seller wants to ship with you"
+  :agreed         => "Your partner has accepted"
+  :confirmed      => "Your shipment is confirmed"
+  :canceled       => "Your shipping plans have changed"
+  :weighed        => "Your shipment has a new bill"
+  :needs_approval => "A new bill needs your approval"
+  :finalized      => "Your shipment is final"
+  :called_off     => "Your shipment is called off"
 }
 
 pub fn to_seller(edit tx: Tx, seller_id: Str, load_id: Str, news: News, text: Str) {
@@ -35,12 +40,33 @@ pub fn to_seller(edit tx: Tx, seller_id: Str, load_id: Str, news: News, text: St
 }
 
 // This names no seller or load, since the desk has those, as they are when it's opened.
-pub fn to_agents(edit tx: Tx) {
+pub fn pair_is_ready(edit tx: Tx) {
   text = "Two sellers have agreed to ship together, and are waiting for you to confirm it."
-  agents = tx.members.list().items.filter(member => member.role >= Role.agent.rank())
+  to_agents(edit tx, "A pair is ready to confirm", text, none)
+}
+
+pub fn bill_is_approved(edit tx: Tx, number: Int) {
+  text = "Everyone who was asked has approved the new bill for shipment {number}."
+  to_agents(edit tx, "A shipment is ready to finalize", text, number)
+}
+
+pub fn bill_is_refused(edit tx: Tx, number: Int) {
+  text = "A seller refused the new bill for shipment {number}, so it's called off."
+  to_agents(edit tx, "A shipment is called off", text, number)
+}
+
+// A seller who has been made an agent isn't told of their own answer.
+fn to_agents(edit tx: Tx, subject: Str, text: Str, number: Int?) {
+  agents =
+    tx.members.list().items.filter(it => it.role >= Role.agent.rank() and it.id != tx.user_id)
   for agent in agents {
-    letter = Letter { to_id: agent.id, subject: "A pair is ready to confirm", text, load_id: none }
-    Letters {}.add(edit tx, agent.id, letter)
+    Letters {}.add(edit tx, agent.id, Letter {
+      to_id: agent.id,
+      subject,
+      text,
+      load_id: none,
+      number,
+    })
   }
 }
 
@@ -57,7 +83,12 @@ fn send(mailer: Mailer, site_url: Href, job: jobs.Job<Letter>) {
 
   address =
     smtp.Address.parse_international(member.name) else fail jobs.give_up(error.other("bad address"))
-  link: Href = if letter.load_id is some(id) { "{site_url}/loads/{id}" } else { "{site_url}/desk" }
+  link: Href = match (letter.load_id, letter.number) {
+    (some(id), _) => "{site_url}/loads/{id}"
+    (none, some(number)) => "{site_url}/shipments/{number}"
+    (none, none) => "{site_url}/desk"
+  }
+
   message = smtp.Mail {
     sender: smtp.Mailbox { name: "Heavy Meets Bulky", address: mailer.sender },
     to: [smtp.Mailbox { name: "", address }],

@@ -1,8 +1,17 @@
 import calls { Seen }
+import test_tabs { css }
 import server/scenarios { Checkpoint, checkpoint, last_as_reply, wait }
+import ../share/freight { Cargo }
 import ./desk { confirming }
+import ./loads { pans, pillows }
 import ./main { play }
-import ./partners { accept_partner, open_market, partner }
+import ./partners { Market, accept_partner, open_market, partner }
+import ./people { id_of, invited }
+import ./updates { told }
+import ./weighings {
+  approving, confirmed_market, finalizing, larger_pans, pillows_of, record, refusing,
+  weighed_market,
+}
 
 with scenarios
 
@@ -48,5 +57,99 @@ test "making and taking back an offer over and over doesn't flood a mailbox" {
     wait(1h)
     m.ann.send(Server.partners.accept(m.pans, seen))
     expect mail_count(since, "bo") == 2
+  })
+}
+
+// ## Weighing
+
+// Returns how many mails this causes for Ann, Bo, the admin and gil. Each one to a seller has to be
+// an update too.
+fn mails_for(m: Market, act: fn()) -> List<Int> {
+  wait(20s)
+  (since, heard) = (checkpoint(), [told(m.ann).size, told(m.bo).size])
+  act()
+  counts = ["Ann", "Bo", "admin", "gil"].map(name => mail_count(since, name))
+  for i, (name, seller) in [("Ann", m.ann), ("Bo", m.bo)] {
+    expect told(seller).size == heard[i] + counts[i]
+    expect counts[i] == 0 or last_mail(since, name).starts_with(told(seller)[0])
+  }
+
+  counts
+}
+
+test "sellers hear of each new bill and of the final one, and agents of the last approval" {
+  play(() => {
+    (m, _) = (confirmed_market(), invited("gil", :agent))
+    expect mails_for(m, () => record(m, :heavy, pans)) == [0, 0, 0, 0]
+    expect mails_for(m, () => record(m, :heavy, larger_pans)) == [0, 0, 0, 0]
+    expect mails_for(m, () => record(m, :bulky, pillows_of(3.2))) == [1, 1, 0, 0]
+    expect told(m.ann)[0]
+      == "Shipment 1001, with your “Pans”, has been weighed. Please approve or refuse the new bill. Your confirmed share is $1,200.40, and your new share is $1,273.80."
+    expect mails_for(m, () => m.ann.send(approving(m))) == [0, 0, 0, 0]
+    expect mails_for(m, () => record(m, :bulky, pillows_of(3.2))) == [0, 0, 0, 0]
+
+    expect mails_for(m, () => record(m, :heavy, pans)) == [1, 1, 0, 0]
+    expect mails_for(m, () => record(m, :bulky, pillows_of(3.6))) == [1, 1, 0, 0]
+    expect told(m.ann)[0]
+      == "Shipment 1001, with your “Pans”, has had a measurement corrected. Your confirmed share is $1,200.40, and your new share is $1,200.40."
+    expect told(m.bo)[0].ends_with(
+      "refuse the new bill. Your confirmed share is $1,204.40, and your new share is $1,605.20."
+    )
+
+    since = checkpoint()
+    expect mails_for(m, () => m.bo.send(approving(m))) == [0, 0, 1, 1]
+    expect last_mail(since, "gil").contains("https://app.example/shipments/1001")
+    expect mails_for(m, () => m.bo.send(approving(m))) == [0, 0, 0, 0]
+    expect mails_for(m, () => m.agent.send(finalizing(m))) == [1, 1, 0, 0]
+    expect told(m.bo)[0]
+      == "Shipment 1001, with your “Pillows”, is final. Your confirmed share was $1,204.40, and you owe $1,605.20."
+  })
+}
+
+test "the other seller and the agents hear of a refusal, and whoever refused doesn't" {
+  play(() => {
+    (m, _) = (weighed_market(pans, pillows_of(2.001)), invited("gil", :agent))
+    if each(false, true) {
+      m.agent.send(Server.people.set_role(id_of(m.agent, "Ann"), :agent))
+    }
+
+    expect mails_for(m, () => m.ann.send(refusing(m))) == [0, 1, 1, 1]
+    expect told(m.bo)[0]
+      == "Shipment 1001, with your “Pillows”, is called off, and you owe nothing. Your partner refused the new bill."
+  })
+}
+
+test "both sellers are told why an agent called their shipment off" {
+  play(() => {
+    (m, _) = (confirmed_market(), invited("gil", :agent))
+    calling_off = Server.weighings.call_off(1001, "The pillows never arrived.")
+    expect mails_for(m, () => m.agent.send(calling_off)) == [1, 1, 0, 0]
+    for seller in [m.ann, m.bo] {
+      expect told(seller)[0].ends_with("The agent's reason: The pillows never arrived.")
+    }
+  })
+}
+
+test "nothing that a seller is sent about weighing has their partner's address or pickup"
+    with test_tabs {
+  play(() => {
+    m = confirmed_market()
+    (since, ann) = (checkpoint(), m.ann.open_tab("/shipments/1001"))
+    record(m, :heavy, pans)
+    record(m, :bulky, Cargo { ..pillows, weight: 600 })
+    wait(15s)
+    expect ann.texts(css(".new-bill .success")) == ["$0.00", "$0.00"]
+    for seller in [m.ann, m.bo] { seller.send(approving(m)) }
+    m.agent.send(each(finalizing(m), Server.weighings.call_off(1001, "Lost.")))
+    for screen in ["/", "/loads/{m.pans}", "/updates", "/shipments", "/shipments/1001"] {
+      ann.visit(screen)
+    }
+
+    expect mail_count(since, "Ann") == 2
+    mails = since.outgoing_calls("MAIL Ann@example.com").map(it => it.body).join(" ")
+    sent = "{ann.received_text()} {mails}".lower_ascii()
+    expect sent.contains("pillows")
+      and not sent.contains("bo@example.com")
+      and not sent.contains("dock 1")
   })
 }

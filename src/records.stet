@@ -149,7 +149,15 @@ pub fn Weighing.approved(self, side: Side) -> Bill? {
 
 // ## Updates
 
-pub type News = offered | agreed | confirmed | canceled
+pub type News =
+  | offered
+  | agreed
+  | confirmed
+  | canceled
+  | weighed
+  | needs_approval
+  | finalized
+  | called_off
 
 // Something that has happened to one of a seller's loads, in the words that they're shown.
 pub data Update { at: Moment, load_id: Text, news: News, text: Text }

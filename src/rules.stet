@@ -304,10 +304,10 @@ fn approves_only_for(
   approved = weighing.approved(side)
   if weighing.measured != was.measured { return approved is none }
   approved == was.approved(side)
-    or (is_asked(user_id, terms, was, side) and approved == stages.new_bill(terms, was.measured))
+    or (may_answer(user_id, terms, was, side) and approved == stages.new_bill(terms, was.measured))
 }
 
-fn is_asked(user_id: Str, terms: Terms, weighing: Weighing, side: Side) -> Bool {
+fn may_answer(user_id: Str, terms: Terms, weighing: Weighing, side: Side) -> Bool {
   terms.party(side).seller_id == user_id and stages.is_awaited(terms, weighing, side)
 }
 
@@ -330,7 +330,7 @@ fn may_be_final(terms: Terms, weighing: Weighing, bill: Bill) -> Bool {
 pub fn rightly_called_off(before: State, after: State, user_id: Str, is_agent: Bool) -> Bool {
   all_steps(before, after, (terms, was, weighing) => match weighing.ending {
     none | some(:finalized(_)) => true
-    some(:refused(side)) => is_asked(user_id, terms, was, side)
+    some(:refused(side)) => may_answer(user_id, terms, was, side)
     some(:called_off(agent, _)) => is_agent and agent == account.name_of(before, user_id)
   })
 }

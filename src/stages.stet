@@ -10,12 +10,14 @@ pub fn new_bill(terms: Terms, measured: Measurements) -> Bill? {
   terms.tariff.split(try measured.heavy, try measured.bulky)
 }
 
+pub fn is_asked(terms: Terms, bill: Bill, side: Side) -> Bool {
+  bill.share(side).pays > terms.bill.share(side).pays
+}
+
 // Whether this load's seller is asked to approve the new bill, and has yet to answer.
 pub fn is_awaited(terms: Terms, weighing: Weighing, side: Side) -> Bool {
   bill = new_bill(terms, weighing.measured) else return false
-  weighing.ending is none
-    and bill.share(side).pays > terms.bill.share(side).pays
-    and weighing.approved(side) != some(bill)
+  weighing.ending is none and is_asked(terms, bill, side) and weighing.approved(side) != some(bill)
 }
 
 pub fn stage_of(terms: Terms, saved: Weighing?) -> Stage {

@@ -4,6 +4,8 @@ import server/backend { Staff, Tx, User }
 import ../share/freight { Cargo, Measurements, Side }
 import ./access
 import ./account
+import ./news
+import ./news_mail
 import ./records { Reason, Shipment, Terms, Weighing }
 import ./stages { is_awaited, new_bill, stage_of }
 import ./state { State }
@@ -14,11 +16,12 @@ const has_changed = "The measurements have changed since you saw them. Check the
 export mutation measure(
   staff: Staff,
   edit db: State,
+  edit tx: Tx,
   number: Int,
   side: Side,
   change: Edit<Cargo?>,
 ) -> Cargo? {
-  (_, was) = unfinished(db, User.of_staff(staff), number)
+  (shipment, was) = unfinished(db, User.of_staff(staff), number)
   cargo =
     change.over(was.measured.size(side)) else fail calls.invalid("Enter the weight and the volume.")
   var measured = copy was.measured
@@ -27,6 +30,11 @@ export mutation measure(
 
   // A correction leaves both approvals behind.
   db.weighings.put(number, Weighing { measured })
+  if new_bill(shipment.terms, measured) is some(bill) {
+    is_correction = was.measured.size(side) is not none
+    news.weighed(edit db, edit tx, shipment.terms, number, bill, is_correction)
+  }
+
   cargo
 }
 
@@ -47,6 +55,9 @@ export mutation approve(
   var weighing = copy was
   if side is :heavy { weighing.heavy_approved = bill } else { weighing.bulky_approved = bill }
   db.weighings.put(number, weighing)
+  if stage_of(shipment.terms, weighing) is :ready_to_finalize {
+    news_mail.bill_is_approved(edit tx, number)
+  }
 }
 
 // This calls the shipment off.
@@ -62,9 +73,17 @@ export mutation refuse(
   seen.check_unchanged(was.measured, message: has_changed)
   require_awaited(shipment.terms, was, side)
   db.weighings.put(number, Weighing { ..was, ending: :refused(side) })
+  news.called_off(edit db, edit tx, shipment.terms, number, "Your partner refused the new bill.")
+  news_mail.bill_is_refused(edit tx, number)
 }
 
-export mutation finalize(staff: Staff, edit db: State, number: Int, seen: Seen<Measurements>) {
+export mutation finalize(
+  staff: Staff,
+  edit db: State,
+  edit tx: Tx,
+  number: Int,
+  seen: Seen<Measurements>,
+) {
   (shipment, was) = unfinished(db, User.of_staff(staff), number)
   seen.check_unchanged(was.measured, message: has_changed)
   bill = new_bill(shipment.terms, was.measured)
@@ -74,12 +93,14 @@ export mutation finalize(staff: Staff, edit db: State, number: Int, seen: Seen<M
   }
 
   db.weighings.put(number, Weighing { ..was, ending: :finalized(bill) })
+  news.finalized(edit db, edit tx, shipment.terms, number, bill)
 }
 
 export mutation call_off(staff: Staff, edit db: State, edit tx: Tx, number: Int, reason: Reason) {
-  (_, was) = unfinished(db, User.of_staff(staff), number)
+  (shipment, was) = unfinished(db, User.of_staff(staff), number)
   agent = account.name_of(db, tx.user_id)
   db.weighings.put(number, Weighing { ..was, ending: :called_off(agent, reason) })
+  news.called_off(edit db, edit tx, shipment.terms, number, "The agent's reason: {reason}")
 }
 
 fn answering_side(terms: Terms, tx: Tx) -> Side {

@@ -38,7 +38,9 @@ view UpdateRow(update: ListedUpdate) {
         :offered => <Icon name={icons.mail}/>
         :agreed => <Icon name={icons.handshake}/>
         :confirmed => <Icon name={icons.package_check}/>
-        :canceled => <Icon name={icons.circle_x}/>
+        :weighed | :needs_approval => <Icon name={icons.scale}/>
+        :finalized => <Icon name={icons.receipt}/>
+        :canceled | :called_off => <Icon name={icons.circle_x}/>
       }
     </span>
     <div>
