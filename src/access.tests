@@ -2,7 +2,7 @@ import calls { Edit, Seen }
 import server/access_test { Customer }
 import server/scenarios { Reply, TestClient, anonymous }
 import server/two_worlds
-import ../share/freight { Measurements, Side }
+import ../share/freight { Cargo, Measurements, Side }
 import ./account { joined, signed_in }
 import ./desk { booked, confirming }
 import ./loads { LoadDetails, march, pans, pillows, post }
@@ -11,10 +11,11 @@ import ./partners { Market, accept_partner, open_market }
 import ./people { invited }
 import ./quotes { Quote }
 import ./rates { air }
+import ./records { Reason }
 import ./shipments
 import ./reset
 import ./board
-import ./weighings { larger_pans, pillows_of }
+import ./weighings { larger_pans, pillows_of, record }
 
 // This fails if a user can see or change what's another's, or use what's only for staff. It finds
 // each export by itself. What the app is meant to share is listed here.
@@ -111,6 +112,29 @@ test "a third seller can't tell when a shipment leaves, or what the agent wrote"
     expect cy.send(Server.shipments.one(1001)) fails e and e.kind is :not_found
     try_decisions(cy, foam, seen.value.quote)
   })
+}
+
+test "a third seller can't tell what a load measured, or why its shipment was called off"
+    with scenarios {
+  set_time_limit(5m)
+  two_worlds.run(play, worlds => {
+    (m, cy) = (open_market(), joined("cy"))
+    (foam, quote) = (post(cy, m.route, "Foam", pillows), m.agree())
+    _ = m.agent.send(confirming(quote))
+    _ = worlds.secretly_either(
+      owner: m.agent,
+      outsiders: [copy cy, anonymous()],
+      () => weigh_and_call_off(m, pillows_of(2.9), "Lost."),
+      () => weigh_and_call_off(m, pillows_of(3.6), "Leaking."),
+    )
+    expect cy.send(Server.loads.to_post_again(m.pillows)) fails e and e.kind is :not_found
+    try_decisions(cy, foam, quote)
+  })
+}
+
+fn weigh_and_call_off(m: Market, cargo: Cargo, reason: Reason) -> Reply {
+  record(m, :bulky, cargo)
+  m.agent.post_call(Server.weighings.call_off(1001, reason))
 }
 
 test "a seller can't tell what a load is if it could never be their partner" with scenarios {

@@ -1,20 +1,21 @@
 // Three sellers and an agent act at random on two routes as the days go by, often on a quote that
 // they saw some time ago. A plain market says which requests succeed, and what everyone then sees.
-import calls { CallError, Seen }
+import calls { CallError, Edit, Seen }
 import random
 import time { Date }
 import server/scenarios { TestClient, kill, start, wait }
 import ../share/calendar { Days }
-import ../share/freight { Cargo, Tariff }
+import ../share/freight { Cargo, Measurements, Side, Tariff }
 import ./account { joined, signed_in }
 import ./desk { booked }
-import ./loads { LoadDetails, change_load, march, pans, pillows, withdraw_load }
+import ./loads { LoadDetails, Progress, change_load, march, pans, pillows, withdraw_load }
 import ./main { play }
 import ./partners { lampshades }
 import ./plain_market { PlainLoad, PlainMarket }
 import ./quotes { Quote }
 import ./rates { RouteDetails, air, change_route, to_denver }
 import ./shipments
+import ./weighings
 
 with scenarios
 
@@ -47,6 +48,15 @@ table Action.weight(self) -> Int {
   else                                   => 1
 }
 
+// What can be done to a shipment, with how often each is chosen.
+table Step | weight: Int {
+  measure  | 12
+  approve  | 12
+  finalize | 5
+  refuse   | 2
+  call_off | 1
+}
+
 // The last of these is heavy at one conversion, and bulky at the other.
 const cargoes = [
   pans,
@@ -67,7 +77,8 @@ data Scene {
   sellers: Map<Text, TestClient>,  // by name
   plain: PlainMarket,
   rng: random.Rng,
-  shown: List<Quote> = [],  // all that anyone has been shown, with the newest last
+  shown: List<Quote> = [],                   // all that anyone has been shown, with the newest last
+  measured: List<(Int, Measurements)> = [],  // the same, by shipment number
 }
 
 fn Scene.new(seed: Int) -> Scene {
@@ -151,8 +162,13 @@ fn Scene.post(edit self) {
     return
   }
 
-  id = seller.send(Server.loads.add(details))
+  _ = @post_as(name, details)
+}
+
+fn Scene.post_as(edit self, name: Str, details: LoadDetails) -> Text {
+  id = @seller(name).send(Server.loads.add(details))
   @plain.loads[id] = PlainLoad { id, seller: name, details }
+  id
 }
 
 fn Scene.act_on(edit self, load: PlainLoad, action: Action) {
@@ -221,6 +237,57 @@ fn Scene.change_a_route(edit self, action: Action) {
   @plain.change_route(id, details)
 }
 
+// Usually on a shipment that's unfinished, and on the measurements that it has now.
+fn Scene.weigh(edit self) {
+  step = pick(edit @rng, Step.all.flat_map(it => List.filled(it.weight, it)))
+  all = List.filled_by(@plain.shipments.size, i => i)
+  unfinished = all.filter(i => @plain.shipments[i].ended is none)
+  choices = if unfinished.is_empty() or @rng.below(8) == 0 { all } else { unfinished }
+  if choices.is_empty() { return }
+  at = pick(edit @rng, choices)
+  number = 1001 + at
+  var plain = copy @plain.shipments[at]
+
+  @measured.push((number, plain.measured))
+  earlier = @measured.filter(it => it.0 == number)
+  seen = if @rng.below(4) > 0 { copy plain.measured } else { pick(edit @rng, earlier).1 }
+  side = pick(edit @rng, Side.all)
+  load = if side is :heavy { copy plain.quote.heavy } else { copy plain.quote.bulky }
+  (agent, seller) = (copy @agent, @seller(load.seller))
+  match step {
+    :measure => {
+      cargo = @size_near(load.cargo)
+      change = Edit.of(plain.measured.size(side), some(cargo))
+      expect is_granted(() => {
+        _ = agent.send(Server.weighings.measure(number, side, change))
+      }) == plain.measure(side, cargo)
+    }
+    :approve => expect is_granted(
+      () => seller.send(Server.weighings.approve(number, Seen.of(seen)))
+    ) == plain.approve(load.seller, seen)
+    :refuse => expect is_granted(() => seller.send(Server.weighings.refuse(number, Seen.of(seen))))
+      == plain.refuse(load.seller, seen)
+    :finalize => expect is_granted(
+      () => agent.send(Server.weighings.finalize(number, Seen.of(seen)))
+    ) == plain.finalize(seen)
+    :call_off => expect is_granted(() => agent.send(Server.weighings.call_off(number, "No.")))
+      == plain.call_off()
+  }
+
+  @plain.shipments[at] = plain
+}
+
+fn Scene.size_near(edit self, posted: Cargo) -> Cargo {
+  other = pick(edit @rng, cargoes)
+  pick(edit @rng, [
+    posted,
+    Cargo { ..posted, weight: posted.weight + 10 },
+    Cargo { ..posted, volume: posted.volume + 0.1 },
+    Cargo { ..posted, volume: posted.volume - 0.1 },
+    other,
+  ])
+}
+
 // Half a day passes, for some of which the server may be down.
 fn Scene.pass_time(edit self) {
   is_down = @rng.below(4) == 0
@@ -236,7 +303,13 @@ fn Scene.compare_screens(self) {
     expected = @plain.loads.values().filter(it => it.seller == name).reversed()
     expect seller.send(Server.loads.mine()).map(it => (it.details, it.progress))
       == expected.map(it => (it.details, @plain.progress(it)))
+    expect seller.send(Server.shipments.list()).reversed().map(it => (it.stage, it.charge))
+      == @plain.shipments.filter_map(it => some((it.stage(), try it.charge_for(name))))
   }
+
+  unfinished = @plain.shipments.filter(it => it.ended is none).sorted_by(it => it.departs)
+  expect @agent.send(Server.desk.unfinished()).map(it => (it.shipment.stage, it.is_overdue))
+    == unfinished.map(it => (it.stage(), it.departs < @plain.today))
 
   requests = @agent.send(Server.desk.requests()).map(it => it.booking.quote)
   agreed = @plain.deals.filter(it => it.is_agreed())
@@ -251,13 +324,22 @@ fn Scene.check_each_load_shipped_once(self) {
     quote = @agent.send(Server.shipments.one(row.number)).quote
     for billed in [quote.heavy, quote.bulky] {
       load = own_loads.first_where(it => it.id == billed.id) else never
-      expect load.details.cargo == billed.cargo and load.progress == :shipped(row.number)
+      expect load.details.cargo == billed.cargo and shipment_of(load.progress) == some(row.number)
       expect load.details.route_id == quote.route_id and load.details.days.has(row.departs)
       shipped.add(billed.id)
     }
   }
 
-  expect shipped.size >= 2 and shipped.size == own_loads.count(load => load.progress is :shipped(_))
+  expect shipped.size >= 2
+    and shipped.size == own_loads.count(load => shipment_of(load.progress) is not none)
+}
+
+fn shipment_of(progress: Progress) -> Int? {
+  if progress is :shipped(number) | :needs_approval(number) | :called_off(number) {
+    number
+  } else {
+    none
+  }
 }
 
 test "whatever order people act in, each load ships once, on the terms that were accepted" {
@@ -268,6 +350,7 @@ test "whatever order people act in, each load ships once, on the terms that were
     for _ in 0..10 { scene.post() }
     for _ in 0..250 {
       scene.act(pick(edit scene.rng, actions))
+      scene.weigh()
       scene.compare_screens()
     }
 
@@ -275,6 +358,53 @@ test "whatever order people act in, each load ships once, on the terms that were
     statements = scene.agent.send(Server.shipments.list())
       .reversed()
       .map(row => scene.agent.send(Server.shipments.one(row.number)))
-    expect statements.map(it => (it.quote, it.departs)) == scene.plain.shipments
+    expect statements.map(it => (it.quote, it.departs))
+      == scene.plain.shipments.map(it => (it.quote, it.departs))
+    expect statements.map(it => it.weighing?.measured)
+      == scene.plain.shipments.map(it => some(it.measured))
+  })
+}
+
+// Few pairs get as far as a shipment above, so this one is taken straight there.
+fn Scene.ship(edit self, heavy_seller: Str, bulky_seller: Str) {
+  days = Days { first: march(1), last: march(9) }
+  details = LoadDetails { goods: "Goods", route_id: @some_route(), cargo: pans, days }
+  heavy = @post_as(heavy_seller, details)
+  bulky =
+    @post_as(bulky_seller, LoadDetails { ..details, cargo: pick(edit @rng, [pillows, lampshades]) })
+  quote = copy @plain.ranking(heavy)[0]
+  for (name, id) in [(heavy_seller, heavy), (bulky_seller, bulky)] {
+    @seller(name).send(Server.partners.accept(id, Seen.of(quote)))
+    expect @plain.accept(id, quote)
+  }
+
+  departs = march(1 + @rng.below(9))
+  _ = @agent.send(Server.desk.confirm(booked(quote), departs, ""))
+  expect @plain.confirm(quote, departs)
+}
+
+test "whatever order shipments are weighed in, each is billed as it was measured and approved" {
+  set_time_limit(5m)
+  play(() => {
+    var scene = Scene(each(1, 2))
+    for _ in 0..4 {
+      for (heavy, bulky) in [("ann", "bo"), ("bo", "cy"), ("cy", "ann")] {
+        scene.ship(heavy, bulky)
+      }
+    }
+
+    for i in 0..300 {
+      if i % 30 == 0 {
+        scene.act(pick(edit scene.rng, [Action.reprice, Action.close, Action.pass_time]))
+      }
+
+      scene.weigh()
+      scene.compare_screens()
+    }
+
+    scene.check_each_load_shipped_once()
+    shipments = scene.plain.shipments
+    expect shipments.any(it => it.stage() is :final and not it.approved_by.is_empty())
+    expect shipments.any(it => it.stage() is :called_off)
   })
 }

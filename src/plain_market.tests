@@ -3,11 +3,13 @@
 // returns a Bool says whether the server should accept that request.
 import time { Date }
 import ../share/calendar { Days }
+import ../share/freight { Bill, Cargo, Measurements, Money, Side }
 import ./loads { LoadDetails, Progress }
 import ./partners { AcceptedBy }
 import ./quotes { Quote, QuotedLoad }
 import ./rates { RouteDetails }
 import ./records { LoadStatus }
+import ./stages { Stage }
 
 pub data PlainLoad { id: Text, seller: Text, details: LoadDetails, status: LoadStatus = :open }
 
@@ -18,12 +20,20 @@ fn Deal.has(self, id: Str) -> Bool { @quote.heavy.id == id or @quote.bulky.id ==
 fn Deal.is_for(self, quote: Quote) -> Bool { @has(quote.heavy.id) and @has(quote.bulky.id) }
 pub fn Deal.is_agreed(self) -> Bool { @accepted_for.size == 2 }
 
+pub data PlainShipment {
+  quote: Quote,
+  departs: Date,
+  measured: Measurements = Measurements {},
+  approved_by: List<Text> = [],
+  ended: Stage? = none,
+}
+
 pub data PlainMarket {
   today: Date,
   routes: Map<Text, RouteDetails> = Map(),
   loads: Map<Text, PlainLoad> = Map(),  // in the order that they were posted
   deals: List<Deal> = [],
-  shipments: List<(Quote, Date)> = [],
+  shipments: List<PlainShipment> = [],  // The first is number 1001.
 }
 
 // ## What people see
@@ -86,7 +96,12 @@ pub fn PlainMarket.accepted_by(self, id: Str, quote: Quote) -> AcceptedBy {
 }
 
 pub fn PlainMarket.progress(self, load: PlainLoad) -> Progress {
-  if load.status is :shipped(number) { return :shipped(number) }
+  if load.status is :shipped(number) {
+    shipment = @shipments[number - 1001]
+    if shipment.awaited().has(load.seller) { return :needs_approval(number) }
+    return if shipment.stage() is :called_off { :called_off(number) } else { :shipped(number) }
+  }
+
   if load.status is :withdrawn { return :withdrawn }
   if load.details.days.last < @today { return :expired }
   if not @route(load.details.route_id).is_open { return :route_closed }
@@ -182,7 +197,7 @@ pub fn PlainMarket.confirm(edit self, quote: Quote, departs: Date) -> Bool {
   if departs < max(@today, quote.days.first) or quote.days.last < departs { return false }
   at = @deals.find_where(it => it.quote == quote and it.is_agreed()) else return false
   @deals.remove(at)
-  @shipments.push((quote, departs))
+  @shipments.push(PlainShipment { quote, departs })
   for id in [quote.heavy.id, quote.bulky.id] {
     @loads[id] = PlainLoad { ..@load(id), status: :shipped(1000 + @shipments.size) }
   }
@@ -193,4 +208,64 @@ pub fn PlainMarket.confirm(edit self, quote: Quote, departs: Date) -> Bool {
 pub fn PlainMarket.begin_day(edit self, today: Date) {
   @today = today
   @deals.retain(it => today <= it.quote.days.last)
+}
+
+// ## Weighing
+
+fn PlainShipment.new_bill(self) -> Bill? {
+  @quote.tariff.split(try @measured.heavy, try @measured.bulky)
+}
+
+// The sellers who are asked, and haven't answered.
+fn PlainShipment.awaited(self) -> List<Text> {
+  bill = @new_bill() else return []
+  var asked = List<Text>()
+  if bill.heavy.pays > @quote.bill.heavy.pays { asked.push(@quote.heavy.seller) }
+  if bill.bulky.pays > @quote.bill.bulky.pays { asked.push(@quote.bulky.seller) }
+  asked.filter(seller => @ended is none and not @approved_by.has(seller))
+}
+
+pub fn PlainShipment.stage(self) -> Stage {
+  if @ended is some(stage) { return stage }
+  if @new_bill() is none { return :to_weigh }
+  if @awaited().is_empty() { :ready_to_finalize } else { :awaiting_approval }
+}
+
+// What's in this seller's list, or none if the shipment isn't theirs.
+pub fn PlainShipment.charge_for(self, seller: Str) -> Money? {
+  if seller != @quote.heavy.seller and seller != @quote.bulky.seller { return none }
+  if @stage() is :called_off { return some(0) }
+  bill = if @stage() is :final { @new_bill() else never } else { @quote.bill }
+  if seller == @quote.heavy.seller { bill.heavy.pays } else { bill.bulky.pays }
+}
+
+pub fn PlainShipment.measure(edit self, side: Side, cargo: Cargo) -> Bool {
+  if @ended is not none { return false }
+  was = copy @measured
+  if side is :heavy { @measured.heavy = cargo } else { @measured.bulky = cargo }
+  if @measured != was { @approved_by.clear() }
+  true
+}
+
+// Approving again does nothing, and isn't an error.
+pub fn PlainShipment.approve(edit self, seller: Str, seen: Measurements) -> Bool {
+  if @ended is not none or seen != @measured { return false }
+  if @awaited().has(seller) { @approved_by.push(seller) }
+  @approved_by.has(seller)
+}
+
+pub fn PlainShipment.refuse(edit self, seller: Str, seen: Measurements) -> Bool {
+  seen == @measured and @awaited().has(seller) and @call_off()
+}
+
+pub fn PlainShipment.finalize(edit self, seen: Measurements) -> Bool {
+  if seen != @measured or @stage() is not :ready_to_finalize { return false }
+  @ended = :final
+  true
+}
+
+pub fn PlainShipment.call_off(edit self) -> Bool {
+  if @ended is not none { return false }
+  @ended = :called_off
+  true
 }

@@ -1,4 +1,5 @@
 import calls { ExportCall }
+import tasks
 import test_tabs { BrowserTab, css }
 import server/scenarios { TestClient, kill, start, wait }
 import ../share/calendar { Days }
@@ -11,6 +12,7 @@ import ./partners { Market, january_market }
 import ./people { id_of, invited }
 import ./rates { RouteDetails, air, change_route }
 import ./shipments { CallOff, Statement, WeighingDetails }
+import ./updates { told }
 
 with scenarios
 
@@ -284,6 +286,64 @@ test "a seller who has approved can't refuse, though an agent can still call it 
     gil.send(calling_off)
     _ = gil.send(Server.account.rename(Edit.of("gil", "Hal")))
     expect statement_of(m).call_off == CallOff { by: "gil", reason: "The flight is full." }
+  })
+}
+
+// ## Races and crashes
+
+test "when a correction races an approval and a finalization, nobody pays what they didn't approve" {
+  play(() => {
+    simulate(only: [], () => {
+      (m, (gil, _)) = (weighed_market(pans, pillows_of(3.2)), invited("gil", :agent))
+      (approval, finalization) = (approving(m), finalizing(m))
+      correction = Server.weighings.measure(
+        1001,
+        :bulky,
+        Edit.of(some(pillows_of(3.2)), some(pillows_of(3.6))),
+      )
+      first = each(0, 1, 2)
+      statuses = tasks.map_index(3, i => match (first + i) % 3 {
+        0 => m.bo.post_call(approval).status()
+        1 => m.agent.post_call(finalization).status()
+        else => gil.post_call(correction).status()
+      })
+
+      expect statuses.all(status => status < 500)
+      after = (statement_of(m).stage, weighing_of(m).approved, new_amounts(m).2, charges(m.bo))
+      expect after == (:final, [:bulky], 1_338.00, [1_338.00])
+        or after == (:awaiting_approval, [], 1_605.20, [1_204.40])
+    })
+  })
+}
+
+test "of an approval, a refusal and a call-off at once, a shipment ends just one way" {
+  play(() => {
+    simulate(only: [], () => {
+      m = weighed_market(pans, pillows_of(3.6))
+      (approval, refusal, heard) = (approving(m), refusing(m), told(m.ann).size)
+      first = each(0, 1, 2)
+      statuses = tasks.map_index(3, i => match (first + i) % 3 {
+        0 => m.bo.post_call(approval).status()
+        1 => m.bo.post_call(refusal).status()
+        else => m.agent.post_call(Server.weighings.call_off(1001, "Lost.")).status()
+      })
+
+      (has_approved, has_refused) =
+        (weighing_of(m).approved.has(:bulky), statement_of(m).call_off?.by == some("Bo"))
+      expect statuses.all(status => status < 500) and not (has_approved and has_refused)
+      expect statuses.count(status => status == 200) == if has_approved { 2 } else { 1 }
+      expect statement_of(m).stage is :called_off and told(m.ann).size == heard + 1
+    })
+  })
+}
+
+test "a shipment is finalized once, with its news, even if the server crashes or its disk fails" {
+  play(() => {
+    m = weighed_market(pans, pillows_of(2.9))
+    (finalization, same_call) = (finalizing(m), m.agent.with_header("idempotency-key", "k1"))
+    _ = simulate(() => same_call.post_call(finalization))
+    same_call.send(finalization)
+    expect charges(m.bo) == [1_137.60] and told(m.bo).count(text => text.contains("is final")) == 1
   })
 }
 
