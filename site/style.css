@@ -90,7 +90,7 @@ h1, .alert { overflow-wrap: anywhere }
 .rank { display: grid; place-items: center; min-width: 2rem; height: 2rem; border-radius: 1rem; background: var(--muted); font-weight: 650 }
 .card.has-offer { border-color: var(--bulky); box-shadow: 0 0 0 1px var(--bulky) }
 .decision { display: flex; flex-wrap: wrap; align-items: center; justify-content: end; gap: .5rem }
-.decision p { flex: 1 1 14rem; max-width: none; margin: 0; white-space: normal }
+.decision > p { flex: 1 1 14rem; max-width: none; margin: 0; white-space: normal }
 .workings { display: grid; gap: .9rem; padding-top: .5rem }
 .bill { width: 100%; margin: 0; font-variant-numeric: tabular-nums }
 .bill :is(th, td):not(:first-child) { text-align: end; white-space: nowrap }
@@ -113,8 +113,10 @@ h1, .alert { overflow-wrap: anywhere }
 .party.bulky { border-color: var(--bulky) }
 .party p { margin: 0 }
 .party .email { overflow-wrap: anywhere }
+.sizes dialog { text-align: start; white-space: normal }
+.meta:has(.stage) { align-items: center }
 .owing { margin: 0; font-size: .92em }
-.next-step p { margin: 0; white-space: normal; overflow-wrap: anywhere }
+.next-step > p { margin: 0; white-space: normal; overflow-wrap: anywhere }
 
 /* Updates */
 nav a:has(.count) { position: relative }

@@ -31,14 +31,18 @@ pub view NextStep(number: Int, shipment: Statement, weighing: WeighingDetails, i
       }
       if shipment.stage is :ready_to_finalize {
         <p class="status primary">"An agent finalizes next."</p>
-        if is_agent {
-          <FinalizeButton number={number} quote={@quote} measured={weighing.measured} bill={bill}/>
-        }
       }
     } else {
       <p class="status primary">"An agent measures both loads next."</p>
     }
-    if is_agent { <CallOffButton number={number}/> }
+    if is_agent {
+      <div class="decision">
+        <CallOffButton number={number}/>
+        if shipment.stage is :ready_to_finalize and weighing.new_bill is some(bill) {
+          <FinalizeButton number={number} quote={@quote} measured={weighing.measured} bill={bill}/>
+        }
+      </div>
+    }
   </div>
 }
 
