@@ -301,6 +301,23 @@ fn approves_only_for(
   weighing: Weighing,
   side: Side,
 ) -> Bool {
+  // Whatever the helpers do, nobody changes a load's approval but its own seller or a correction.
+  claim if result and side is :heavy and weighing.heavy_approved != was.heavy_approved {
+    if weighing.heavy_approved is none {
+      weighing.measured != was.measured
+    } else {
+      terms.heavy.seller_id == user_id
+    }
+  }
+
+  claim if result and side is :bulky and weighing.bulky_approved != was.bulky_approved {
+    if weighing.bulky_approved is none {
+      weighing.measured != was.measured
+    } else {
+      terms.bulky.seller_id == user_id
+    }
+  }
+
   approved = weighing.approved(side)
   if weighing.measured != was.measured { return approved is none }
   approved == was.approved(side)

@@ -102,6 +102,17 @@ pub fn statement(db: State, accounts: Members, user: User, number: Int) -> State
       } == (shipment.names else account.names_for(db, shipment.terms, shipment.agent_id))
   }
 
+  claim if succeeds and db.shipments.row(number)?.terms is some(confirmed) {
+    saved = db.weighings.row(number)
+    result.charge == bill_that_counts(confirmed, saved).total
+      and result.weighing?.measured == saved?.measured
+      and result.weighing?.new_bill == match saved {
+        some(Weighing { ending: some(:finalized(final)), .. }) => some(final)
+        some(row) => new_bill(confirmed, row.measured)
+        none => none
+      }
+  }
+
   claim if succeeds and user.role < Role.agent.rank() {
     db.shipments.row(number) is some(shipment)
       and half_for_seller(terms_that_count(shipment.terms, db.weighings.row(number)), user.id)
@@ -138,7 +149,11 @@ pub fn statement(db: State, accounts: Members, user: User, number: Int) -> State
 fn details_of(terms: Terms, weighing: Weighing) -> WeighingDetails {
   WeighingDetails {
     measured: weighing.measured,
-    new_bill: new_bill(terms, weighing.measured),
+    new_bill: if weighing.ending is some(:finalized(bill)) {
+      bill
+    } else {
+      new_bill(terms, weighing.measured)
+    },
     awaited: Side.all.filter(side => is_awaited(terms, weighing, side)),
     approved: Side.all.filter(side => weighing.approved(side) is not none),
   }

@@ -7,6 +7,11 @@ pub type Stage = to_weigh | awaiting_approval | ready_to_finalize | final | call
 
 // This is none until both loads are measured.
 pub fn new_bill(terms: Terms, measured: Measurements) -> Bill? {
+  claim result == match (measured.heavy, measured.bulky) {
+    (some(heavy), some(bulky)) => some(terms.tariff.split(heavy, bulky))
+    else => none
+  }
+
   terms.tariff.split(try measured.heavy, try measured.bulky)
 }
 
@@ -16,6 +21,13 @@ pub fn is_asked(terms: Terms, bill: Bill, side: Side) -> Bool {
 
 // Whether this load's seller is asked to approve the new bill, and has yet to answer.
 pub fn is_awaited(terms: Terms, weighing: Weighing, side: Side) -> Bool {
+  // The rules and the code both call this, so only this claim would notice a slip in it.
+  claim result
+    == (weighing.ending is none and new_bill(terms, weighing.measured) is some(new) and match side {
+      :heavy => new.heavy.pays > terms.bill.heavy.pays and weighing.heavy_approved != some(new)
+      :bulky => new.bulky.pays > terms.bill.bulky.pays and weighing.bulky_approved != some(new)
+    })
+
   bill = new_bill(terms, weighing.measured) else return false
   weighing.ending is none and is_asked(terms, bill, side) and weighing.approved(side) != some(bill)
 }
@@ -36,6 +48,13 @@ const no_share = Share { alone: 0, pays: 0 }
 
 // The final bill, or the confirmed one until then. A called-off shipment counts for nothing.
 pub fn bill_that_counts(terms: Terms, weighing: Weighing?) -> Bill {
+  // The claims about amounts call this, so it needs some of its own.
+  claim if weighing?.ending is some(:finalized(final)) { result == final }
+  claim if stage_of(terms, weighing) is :called_off { result.total == 0 and result.saving() == 0 }
+  claim if weighing is none or stage_of(terms, weighing) is not :final | :called_off {
+    result == terms.bill
+  }
+
   match weighing?.ending {
     none => terms.bill
     some(:finalized(bill)) => bill

@@ -21,6 +21,27 @@ export mutation measure(
   side: Side,
   change: Edit<Cargo?>,
 ) -> Cargo? {
+  // This load has the size that's sent back, and no other measurement changes.
+  claim if succeeds {
+    db.weighings.differs_only_at(old db.weighings, number)
+      and (old db).weighings.row(number) is some(before)
+      and db.weighings.row(number)?.measured == match side {
+        :heavy => Measurements { ..before.measured, heavy: result }
+        :bulky => Measurements { ..before.measured, bulky: result }
+      }
+  }
+
+  claim before news.weighed(state, _, terms, _, told, _) {
+    state.shipments.row(number)?.terms == terms
+      and state.weighings.row(number) is some(saved)
+      and new_bill(terms, saved.measured) == told
+  }
+
+  // Saving the same figures changes nothing, and tells nobody.
+  claim if succeeds and (old db).weighings.row(number)?.measured.size(side) == result {
+    identical(db, old db) and news.weighed never called
+  }
+
   (shipment, was) = unfinished(db, User.of_staff(staff), number)
   cargo =
     change.over(was.measured.size(side)) else fail calls.invalid("Enter the weight and the volume.")
@@ -45,6 +66,17 @@ export mutation approve(
   number: Int,
   seen: Seen<Measurements>,
 ) {
+  claim if succeeds { is_as_seen(old db, db, number, seen.value) }
+
+  // The seller has now approved the bill for those measurements.
+  claim if succeeds {
+    db.shipments.row(number)?.terms is some(terms)
+      and db.weighings.row(number) is some(saved)
+      and new_bill(terms, seen.value) is some(shown)
+      and ((terms.heavy.seller_id == old tx.user_id and saved.heavy_approved == shown)
+        or (terms.bulky.seller_id == old tx.user_id and saved.bulky_approved == shown))
+  }
+
   (shipment, was) = unfinished(db, user, number)
   side = answering_side(shipment.terms, tx)
   seen.check_unchanged(was.measured, message: has_changed)
@@ -68,6 +100,8 @@ export mutation refuse(
   number: Int,
   seen: Seen<Measurements>,
 ) {
+  claim if succeeds { is_as_seen(old db, db, number, seen.value) }
+
   (shipment, was) = unfinished(db, user, number)
   side = answering_side(shipment.terms, tx)
   seen.check_unchanged(was.measured, message: has_changed)
@@ -84,6 +118,12 @@ export mutation finalize(
   number: Int,
   seen: Seen<Measurements>,
 ) {
+  claim if succeeds { is_as_seen(old db, db, number, seen.value) }
+  claim before news.finalized(state, _, terms, _, told) {
+    state.shipments.row(number)?.terms == terms
+      and state.weighings.row(number)?.ending == some(:finalized(told))
+  }
+
   (shipment, was) = unfinished(db, User.of_staff(staff), number)
   seen.check_unchanged(was.measured, message: has_changed)
   bill = new_bill(shipment.terms, was.measured)
@@ -101,6 +141,13 @@ export mutation call_off(staff: Staff, edit db: State, edit tx: Tx, number: Int,
   agent = account.name_of(db, tx.user_id)
   db.weighings.put(number, Weighing { ..was, ending: :called_off(agent, reason) })
   news.called_off(edit db, edit tx, shipment.terms, number, "The agent's reason: {reason}")
+}
+
+// A decision is about this shipment alone, and it has the measurements that were shown.
+spec fn is_as_seen(before: State, after: State, number: Int, shown: Measurements) -> Bool {
+  after.weighings.differs_only_at(before.weighings, number)
+    and before.weighings.row(number)?.measured == shown
+    and after.weighings.row(number)?.measured == shown
 }
 
 fn answering_side(terms: Terms, tx: Tx) -> Side {

@@ -76,7 +76,9 @@ view MeasureForm(number: Int, row: SizeRow, on.close) {
     }
   >
     <p>"It was posted as {size_text(row.posted)}."</p>
-    if row.measured is not none { <p class="alert">"Any change cancels both sellers' approvals."</p> }
+    if row.measured is not none {
+      <p class="alert">"Any change cancels both sellers' approvals."</p>
+    }
     <div class="field-pair">
       <Field label="Weight (kg)" inputmode="decimal" value={edit @draft.weight} required autofocus/>
       <Field label="Volume (m³)" inputmode="decimal" value={edit @draft.volume} required/>
