@@ -57,7 +57,7 @@
 - A seller's newest 100 updates are kept. Each is also mailed, except that news of a mere offer isn't mailed within an hour of other mail about that load. Agents are mailed when a pair is ready to confirm.
 - A route's places and mode can't be changed while any load is on it, even one that's shipped or withdrawn. With none, they can be, and a seller who had already chosen it in a form gets the new ones.
 - An acceptance or a confirmation is refused if the pair's route, time in transit, figures, goods or sellers' names have changed since they were shown. A confirmation is also refused if either load's pickup details have, and a take-down if anything in the load's row has.
-- A measurement has the limits for posting. It can be corrected until the shipment is final or called off, but not removed. Saving the same figures does nothing, and nor does approving twice. An agent who would overwrite a measurement that they haven't seen is asked to look first.
+- A measurement has the limits for posting. It can be corrected until the shipment is final or called off, but not removed. Saving the same figures does nothing, and nor does approving twice. An agent whose screen didn't have that load's latest measurement is asked to look again first.
 - The new bill stands even if it saves nothing, or a load is no longer heavy or bulky.
 - Amounts and totals in lists and on a seller's loads use the final bill, or the confirmed one until then. A called-off shipment adds nothing to them, or to the count of shipments.
 - A called-off statement names the agent as they were called then, or the seller who refused by their name on the shipment. A refusal needs no reason.

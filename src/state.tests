@@ -5,6 +5,7 @@ import ../share/calendar { Days }
 import ../share/freight { Bill, Cargo, Measurements, Tariff }
 import ./records { Ending, Lane, Names }
 import ./shipments
+import ./weighings
 
 const air = Route {
   lane: Lane { origin: "Shenzhen", destination: "Chicago", mode: :air },
@@ -456,6 +457,9 @@ test "a shipment that was saved before loads were weighed is final, at its confi
   shown = shipments.statement(db, accounts, ann, 1)
   expect shown.stage is :final and shown.weighing is none and shown.charge == 2_404.80
   expect shipments.list(ann, db).map(it => (it.stage, it.charge)) == [(:final, 1_200.40)]
+
+  // Measuring and calling off start with the same check.
+  expect weighings.unfinished(db, ann, 1) fails e and e.message.contains("is final")
 }
 
 test "only an agent measures a load" {

@@ -164,7 +164,7 @@ fn require_awaited(terms: Terms, weighing: Weighing, side: Side) {
 }
 
 // A shipment that the user may see, and that's neither final nor called off.
-fn unfinished(db: State, user: User, number: Int) -> (Shipment, Weighing) {
+pub fn unfinished(db: State, user: User, number: Int) -> (Shipment, Weighing) {
   shipment = access.shipment(db, user, number)
   is_final = "Shipment {number} is final, so it can't be changed."
   weighing = db.weighings.get(number) else fail calls.invalid(is_final)

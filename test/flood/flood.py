@@ -1,5 +1,6 @@
 """A seller makes offers and posts loads until they're refused. An agent then has to be able to
-reprice the route, slow it and disable that seller, each of which undoes all of that in one change."""
+reprice the route, slow it and disable that seller, each of which undoes all of that in one change.
+The largest loads are then weighed and billed, at the highest prices."""
 import http.client
 import json
 import os
@@ -126,6 +127,35 @@ def play():
     agent.call("people/set_disabled", id=mal_id, is_disabled=True)
     expect_no_offers()
     assert {row["seller"] for row in agent.call("board/list")} == {"bo"}
+    weigh_the_largest(agent, joined("ann"), bo)
+
+
+def weigh_the_largest(agent, ann, bo):
+    dearest = route_at("1000") | {"tariff": {"rate": "1000", "conversion": 2_000}}
+    route = agent.call("rates/add", details=dearest)
+    largest = {"weight": "100000", "volume": "1000"}
+    seen = {"heavy": largest, "bulky": largest}
+
+    def weighed():
+        heavy, bulky = post(ann, route, HEAVY | {"volume": "0.1"}), post(bo, route, BULKY)
+        quote = ann.call("partners/ranking", load_id=heavy)["partners"][0]["quote"]
+        ann.call("partners/accept", load_id=heavy, seen=quote)
+        bo.call("partners/accept", load_id=bulky, seen=quote)
+        booking = {"quote": quote, "heavy_pickup": "", "bulky_pickup": ""}
+        number = agent.call("desk/confirm", seen=booking, departs=TOMORROW, instructions="")
+        for side, size in seen.items():
+            change = {"was": None, "now": size}
+            agent.call("weighings/measure", number=number, side=side, change=change)
+        return number
+
+    final, refused, called_off = weighed(), weighed(), weighed()
+    for seller in [ann, bo]:
+        seller.call("weighings/approve", number=final, seen=seen)
+    agent.call("weighings/finalize", number=final, seen=seen)
+    bo.call("weighings/refuse", number=refused, seen=seen)
+    agent.call("weighings/call_off", number=called_off, reason="📦" * 500)
+    assert [row["charge"] for row in agent.call("shipments/list")] == [0, 0, 4_000_000_000]
+    assert agent.call("desk/unfinished") == []
 
 
 with socket.socket() as spare:
