@@ -1,7 +1,8 @@
 # Notes
 
 ## Open questions for the owner
-- **What should happen to an unfinished shipment when one of its sellers is disabled or made an agent?** For now it stays as it is, and nobody answers for them. A disabled seller can't approve, so an agent has to enable them or call it off. One who was made an agent still answers for their own share, and can weigh and finalize that shipment like any other.
+- **May a shipment be put off past the last day that both sellers accepted?** The ticket sets no such limit, but a shipment always leaves on a day that suits both sellers, and they aren't asked. So for now that's turned away, and the agent is given the last day. One that can't leave by then has to be called off.
+- **May it be put off to a day that has already passed?** For now that's turned away too, by the same rule. So a shipment that's more than 14 days late can't be put off, though it can still be finalized or called off.
 
 ## Rules that always hold
 
@@ -9,7 +10,7 @@
 - A **visitor** sees how the app works, and can join as a seller without anyone's approval. They see no routes, loads or people.
 - A **seller** sees the routes and their own loads, updates and shipments. Of another seller's load they see its goods, size, dates and seller's name, and only while it could be a partner of one of theirs, or once they share a shipment, when they also see its measured size. Their updates keep the names that earlier partners had while they were partners. Before posting, they see how many partners a load would have, and the best saving. They never see another seller's email address or pickup details.
 - Only its seller can post or edit a load, accept a partner for it, or approve or refuse its new share.
-- An **agent** enters routes, rates and volume conversions, sees every waiting load and every shipment, sees sellers' email addresses on the desk and on statements, confirms or turns down what two sellers have accepted, and can take a load down. They measure a shipment's loads, and finalize it or call it off. Agents don't post loads, and can't accept or approve for a seller.
+- An **agent** enters routes, rates and volume conversions, sees every waiting load and every shipment, sees sellers' email addresses on the desk and on statements, confirms or turns down what two sellers have accepted, and can take a load down. They measure a shipment's loads, and put it off, finalize it or call it off. Agents don't post loads, and can't accept or approve for a seller.
 - An **admin** is an agent who also gives out roles.
 - There's one freight agency, so all agents share the same routes and the same desk.
 
@@ -29,9 +30,9 @@
 - An acceptance is canceled only by one of the pair's sellers, by an agent once both have accepted, or for one of the causes below.
 - A load can join only one shipment, and is marked as shipped only if it's in one.
 - Editing a load's size, or making any change to its goods, cancels every acceptance for it, whether its seller's or a partner's. Changing it back doesn't restore them.
-- A shipment leaves on a day that suits both sellers, and that hasn't passed. A day ends at midnight UTC.
+- A shipment leaves on a day that suits both sellers, and that hasn't passed, whether it's being confirmed or put off. A day ends at midnight UTC.
 - A shipment has the pickup details that the agent was shown.
-- A shipment's names, goods, days, pickup details, posted sizes and confirmed bill never change, and nor do its loads. The exception is one that was confirmed before names were kept, which shows current names.
+- A shipment's names, goods, accepted days, first confirmed day, time in transit, pickup details, posted sizes and confirmed bill never change, and nor do its loads. The exception is one that was confirmed before names were kept, which shows current names.
 - A final or called-off shipment never changes. One that was saved before loads were weighed is final as it stands.
 
 ### Weighing
@@ -40,6 +41,12 @@
 - An approval can't be taken back. Any change to a measurement cancels both, and changing it back restores none.
 - Approving, refusing and finalizing are turned away if the measurements differ from those that were shown.
 - An agent can call off a shipment that isn't final, with a reason. It keeps its number, its statement and its loads.
+
+### Putting off
+- Only an agent puts off a shipment, and never one that's final or called off. They give a reason, and the sellers don't have to approve.
+- The leaving day and the expected day both move later by 1 to 14 whole days, which can be done more than once. Nothing else changes them.
+- Putting off changes no bill, measurement, approval, stage or time in transit.
+- It's turned away if the leaving day differs from the one that was shown. Whenever it's turned away, the agent is told why, nothing changes and no news is sent.
 
 ## Other rules that a user would notice
 - Partners are a heavy load and a bulky one, from different sellers, on the same open route, with a shipping day in common and at least a cent to save.
@@ -60,9 +67,10 @@
 - A measurement has the limits for posting. It can be corrected until the shipment is final or called off, but not removed. Saving the same figures does nothing, and nor does approving twice. An agent whose screen didn't have that load's latest measurement is asked to look again first.
 - The new bill stands even if it saves nothing, or a load is no longer heavy or bulky.
 - Amounts and totals in lists and on a seller's loads use the final bill, or the confirmed one until then. A called-off shipment adds nothing to them, or to the count of shipments.
-- A called-off statement names the agent as they were called then, or the seller who refused by their name on the shipment. A refusal needs no reason.
+- A called-off statement names the agent as they were called then, or the seller who refused by their name on the shipment. A refusal needs no reason. It says “Was to leave”, and has no expected day.
+- Once a shipment is put off, lists and the desk go by its new day. Its statement also gives the day that was first confirmed and the latest reason, even after it's final or called off.
 - “Post again” opens the form for a new load, filled in from a called-off one, with its measured size if it has one. The usual checks apply, and it can be used more than once.
 - The desk lists the shipments that are neither final nor called off, by leaving day and then by number, and marks those whose day has passed.
-- Sellers get an update and mail with their confirmed and new shares once both loads are measured, at each later correction and when it's finalized, and one with the reason when it's called off. Agents are mailed when the last approval comes, or a seller refuses. Nobody is told of their own act.
+- Sellers get an update and mail with their confirmed and new shares once both loads are measured, at each later correction and when it's finalized, one with the old day, the new day and the reason when it's put off, and one with the reason when it's called off. Agents are mailed when the last approval comes, or a seller refuses. Nobody is told of their own act.
 - Names needn't be unique.
-- A seller who is disabled, or made an agent, has their unshipped loads withdrawn.
+- A seller who is disabled, or made an agent, has their unshipped loads withdrawn. An unfinished shipment of theirs stays as it is, and nobody answers for them. A disabled seller can't approve, so an agent has to enable them or call it off. One who was made an agent still answers for their own share, and can act on that shipment as on any other.
