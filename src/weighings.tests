@@ -381,6 +381,22 @@ test "an agent measures each load, and the statement has both sizes and both bil
   })
 }
 
+test "the buttons for measuring are whole, in a wide window and on a phone" with test_tabs {
+  play(() => {
+    m = confirmed_market()
+    if each(false, true) {
+      record(m, :heavy, Cargo { weight: 99_999.9, volume: 999.999 })
+    }
+
+    tab = m.agent.open_tab("/shipments/1001")
+    for width in [1_280, 1_000, 390] {
+      tab.resize(width, 900)
+      expect tab.count(css(".sizes td button")) == 2
+      expect not tab.overflows_horizontally(css("html, .sizes, .sizes td:has(button)"))
+    }
+  })
+}
+
 test "an agent doesn't overwrite a measurement that they haven't seen" {
   play(() => {
     (m, (gil, _)) = (weighed_market(pans, pillows_of(2.9)), invited("gil", :agent))
