@@ -349,6 +349,9 @@ test "a shipment is finalized once, with its news, even if the server crashes or
 
 // ## Through the page
 
+// Each of a statement's days, after its label.
+pub fn days_on(tab: BrowserTab) -> List<Text> { tab.texts(css("aside .facts :is(dt, dd)")) }
+
 pub fn enter_size(tab: BrowserTab, button: Str, weight: Str, volume: Str) {
   tab.click(button)
   tab.type("Weight (kg)", weight)
@@ -544,6 +547,7 @@ test "a seller refuses from the statement, and everyone's totals are then nothin
     expect ann.is_visible("Called off by Ann: They refused the new bill, which raised their share.")
     expect ann.texts(css(".price")) == ["$0.00"] and ann.is_visible("Nobody owes anything.")
     expect ann.texts(css(".title-row .badge")) == ["Not owed", "Not owed"]
+    expect days_on(ann) == ["Was to leave", "Jan 12, 2027"]
 
     for person in [m.ann, m.bo, m.agent] {
       tab = person.open_tab("/shipments")
@@ -571,9 +575,11 @@ test "an agent needs a reason to call off a shipment, and the statement gives it
     expect tab.is_visible("Give a reason, in up to 500 characters.")
     blank = m.agent.post("/_calls/weighings/call_off", `{"number":1001,"reason":" "}`)
     expect blank.status() == 400 and statement_of(m).stage is :to_weigh
+    expect days_on(tab) == ["Leaves", "Jan 12, 2027", "Expected", "Jan 17, 2027"]
 
     tab.type("Reason", "The pillows never arrived.")
     tab.click("Call it off")
+    expect days_on(tab) == ["Was to leave", "Jan 12, 2027"]
     expect tab.texts(css(".stage")) == ["Called off"] and tab.count(css("main button")) == 0
     expect m.bo.open_tab("/shipments/1001")
       .is_visible("Called off by Admin: The pillows never arrived.")

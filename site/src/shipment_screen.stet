@@ -142,8 +142,12 @@ view Summary(shipment: Statement) {
     }
     <p class="owing">{owing_words(shipment.stage)}</p>
     <dl class="facts">
-      <div><dt>"Leaves"</dt><dd>{locale.date(shipment.departs)}</dd></div>
-      <div><dt>"Expected"</dt><dd>{locale.date(shipment.arrives)}</dd></div>
+      if shipment.stage is :called_off {
+        <div><dt>"Was to leave"</dt><dd>{locale.date(shipment.departs)}</dd></div>
+      } else {
+        <div><dt>"Leaves"</dt><dd>{locale.date(shipment.departs)}</dd></div>
+        <div><dt>"Expected"</dt><dd>{locale.date(shipment.arrives)}</dd></div>
+      }
     </dl>
   </div>
 }
