@@ -11,6 +11,9 @@ pub Days is fields.Fields
 // A shipping day ends at midnight UTC, for everyone.
 pub fn today(now: Moment) -> Date { time.date(now) }
 
+// How the server writes a day, in news and in refusals.
+pub fn month_and_day(day: Date) -> Text { "{time.month_names[day.month - 1]} {day.day}" }
+
 pub fn Days.end(self) -> Moment { @last.start_of_day() + 24h }
 
 pub fn Days.has(self, day: Date) -> Bool {

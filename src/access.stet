@@ -102,14 +102,13 @@ pub fn agreed_pairings(db: State, user: User, day: Date) -> List<Pairing> {
   db.pairings.all_by(it => it.agreed).from(day).values()
 }
 
-// The shipments that are neither final nor called off, with the earliest leaving day first.
+// The shipments that are neither final nor called off, by number.
 pub fn unfinished_shipments(db: State, user: User) -> List<(Int, Shipment)> {
   require_agent(user)
   db.weighings
     .all_by(it => it.unfinished)
     .keys()
     .map(number => (number, shipment(db, user, number)))
-    .sorted_by(((_, found)) => found.departs)
 }
 
 // A shipment is for its two sellers and the agents.

@@ -114,7 +114,7 @@ test "a third seller can't tell when a shipment leaves, or what the agent wrote"
   })
 }
 
-test "a third seller can't tell what a load measured, or why its shipment was called off"
+test "a third seller can't tell what a load measured, or why its shipment was put off or called off"
     with scenarios {
   set_time_limit(5m)
   two_worlds.run(play, worlds => {
@@ -134,6 +134,7 @@ test "a third seller can't tell what a load measured, or why its shipment was ca
 
 fn weigh_and_call_off(m: Market, cargo: Cargo, reason: Reason) -> Reply {
   record(m, :bulky, cargo)
+  m.agent.send(Server.weighings.put_off(1001, Seen.of(march(5)), 1, reason))
   m.agent.post_call(Server.weighings.call_off(1001, reason))
 }
 
@@ -240,20 +241,21 @@ fn set_up_users(name: Str) -> Customer {
     staff_only: [
       "/_calls/board/*", "/_calls/desk/*", "/_calls/people/*", "/_calls/rates/add",
       "/_calls/rates/update", "/_calls/weighings/measure", "/_calls/weighings/finalize",
-      "/_calls/weighings/call_off",
+      "/_calls/weighings/call_off", "/_calls/weighings/put_off",
     ],
     refused: [(signed_out, "/_calls/account/my_name"), (clerk, only_for_admins)],
     leavers: [(leaver, admin.new_call(Server.people.set_disabled(leaver_id, true)))],
   }
 }
 
-// Gives a seller a shipment whose new bill they've approved, one whose bill they've refused, and a
-// load for which they've accepted a partner.
+// Gives a seller a put-off shipment whose new bill they've approved, one whose bill they've
+// refused, and a load for which they've accepted a partner.
 fn add_freight(name: Str, seller: TestClient, agent: TestClient) {
   (route, pal) = (agent.send(Server.rates.add(air)), joined("pal-{name}"))
   (woks, foam) = (post(seller, route, "{name}'s woks", pans), post(pal, route, "Foam", pillows))
   market = Market { agent, ann: seller, bo: pal, route, pans: woks, pillows: foam }
   number = agent.send(confirming(market.agree()))
+  agent.send(Server.weighings.put_off(number, Seen.of(march(5)), 1, "Fog"))
   seller.send(Server.weighings.approve(number, weighed_dearer(agent, number)))
   pots = Market {
     ..market,

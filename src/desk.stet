@@ -49,11 +49,12 @@ export query requests(user: User, now: Now) -> List<Request> {
   })
 }
 
+// Gives the earliest leaving day first.
 export query unfinished(user: User, db: State, now: Now) -> List<Unfinished> {
-  access.unfinished_shipments(db, user).map(((number, shipment)) => Unfinished {
-    shipment: shipments.listed(db, user, number, shipment),
-    is_overdue: shipment.departs < today(now),
-  })
+  access.unfinished_shipments(db, user)
+    .map(((number, shipment)) => shipments.listed(db, user, number, shipment))
+    .sorted_by(shipment => shipment.departs)
+    .map(shipment => Unfinished { shipment, is_overdue: shipment.departs < today(now) })
 }
 
 // Returns the shipment's number.

@@ -2,6 +2,7 @@
 import time { Date }
 import server/backend { Tx }
 import server/private_rows { Private }
+import ../share/calendar { month_and_day }
 import ../share/freight { Bill, Money, Side }
 import ./news_mail
 import ./quotes { quoted }
@@ -52,7 +53,7 @@ pub fn confirmed(edit db: State, edit tx: Tx, terms: Terms, number: Int, departs
       and text.ends_with("Your share is {dollars(half.pays)}.")
   }
 
-  day = "{time.month_names[departs.month - 1]} {departs.day}"
+  day = month_and_day(departs)
   for party in [copy terms.heavy, copy terms.bulky] {
     (goods, share) = (quoted(db, party).goods, dollars(terms.share_of(party.load_id).pays))
     text = "“{goods}” leaves on {day} in shipment {number}. Your share is {share}."

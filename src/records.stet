@@ -122,7 +122,7 @@ pub data Names { heavy: Text, bulky: Text, agent: Text }
 // What an agent has confirmed. It keeps its own figures, so a later rate doesn't change it.
 pub data Shipment {
   terms: Terms,
-  departs: Date,
+  departs: Date,  // as it was confirmed, which `stages.leaving_day` brings up to date
   transit_days: TransitDays,
   instructions: Note,
   agent_id: Text,
@@ -135,12 +135,18 @@ pub type Ending =
   | refused(side: Side)
   | called_off(agent: Text, reason: Reason)
 
+pub type DaysLater = Int where 1 <= it <= 14, "Enter a whole number of days, from 1 to 14."
+
+// The day that a shipment was last put off to, and why.
+pub data PutOff { departs: Date, reason: Reason }
+
 // All that happens to a shipment after it's confirmed. An approval is the bill that was approved.
 pub data Weighing {
   measured: Measurements = Measurements {},
   heavy_approved: Bill? = none,
   bulky_approved: Bill? = none,
   ending: Ending? = none,
+  put_off: PutOff? = none,
 }
 
 pub fn Weighing.approved(self, side: Side) -> Bill? {

@@ -286,9 +286,9 @@ pub fn agents_measure(before: State, after: State, is_agent: Bool) -> Bool {
 }
 
 pub fn own_approvals(before: State, after: State, user_id: Str) -> Bool {
-  all_steps(before, after, (terms, was, weighing) => {
-    approves_only_for(user_id, terms, was, weighing, :heavy)
-      and approves_only_for(user_id, terms, was, weighing, :bulky)
+  all_steps(before, after, (shipment, was, weighing) => {
+    approves_only_for(user_id, shipment.terms, was, weighing, :heavy)
+      and approves_only_for(user_id, shipment.terms, was, weighing, :bulky)
   })
 }
 
@@ -329,9 +329,9 @@ fn may_answer(user_id: Str, terms: Terms, weighing: Weighing, side: Side) -> Boo
 }
 
 pub fn rightly_finalized(before: State, after: State, is_agent: Bool) -> Bool {
-  all_steps(before, after, (terms, _, weighing) => {
+  all_steps(before, after, (shipment, _, weighing) => {
     some(:finalized(bill)) = weighing.ending else return true
-    is_agent and may_be_final(terms, weighing, bill)
+    is_agent and may_be_final(shipment.terms, weighing, bill)
   })
 }
 
@@ -345,21 +345,39 @@ fn may_be_final(terms: Terms, weighing: Weighing, bill: Bill) -> Bool {
 }
 
 pub fn rightly_called_off(before: State, after: State, user_id: Str, is_agent: Bool) -> Bool {
-  all_steps(before, after, (terms, was, weighing) => match weighing.ending {
+  all_steps(before, after, (shipment, was, weighing) => match weighing.ending {
     none | some(:finalized(_)) => true
-    some(:refused(side)) => may_answer(user_id, terms, was, side)
+    some(:refused(side)) => may_answer(user_id, shipment.terms, was, side)
     some(:called_off(agent, _)) => is_agent and agent == account.name_of(before, user_id)
   })
 }
 
-// Tests each weighing that was edited, with its shipment's terms, as it was and as it is.
+pub fn rightly_put_off(before: State, after: State, is_agent: Bool) -> Bool {
+  all_steps(before, after, (shipment, was, weighing) => {
+    if weighing.put_off == was.put_off { return true }
+    put_off = weighing.put_off else return false
+    days = time.days_between(stages.leaving_day(shipment, was), put_off.departs)
+    is_agent and 1 <= days <= 14 and weighing == Weighing { ..was, put_off }
+  })
+}
+
+// The sellers aren't asked about a new day, so it has to be one that they've already accepted.
+pub fn new_days_suit_sellers(before: State, after: State, day: Date) -> Bool {
+  all_steps(before, after, (shipment, was, weighing) => {
+    departs = stages.leaving_day(shipment, weighing)
+    departs == stages.leaving_day(shipment, was)
+      or (shipment.terms.days.has(departs) and day <= departs)
+  })
+}
+
+// Tests each weighing that was edited, with its shipment, as it was and as it is.
 fn all_steps(
   before: State,
   after: State,
-  is_allowed: fn(Terms, Weighing, Weighing) -> Bool,
+  is_allowed: fn(Shipment, Weighing, Weighing) -> Bool,
 ) -> Bool {
   after.weighings.all_changes(before.weighings, (number, saved, changed) => {
     (some(was), some(weighing)) = (saved, changed) else return true
-    before.shipments.get(number) is some(shipment) and is_allowed(shipment.terms, was, weighing)
+    before.shipments.get(number) is some(shipment) and is_allowed(shipment, was, weighing)
   })
 }

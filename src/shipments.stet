@@ -9,7 +9,9 @@ import ./account
 import ./quotes { Quote, quote_for, shows_terms }
 import ./records { Lane, Names, Shipment, Terms, Weighing, half_for_seller }
 import ./roles { Role }
-import ./stages { Stage, bill_that_counts, is_awaited, new_bill, stage_of, terms_that_count }
+import ./stages {
+  Stage, bill_that_counts, is_awaited, leaving_day, new_bill, stage_of, terms_that_count,
+}
 import ./state { State, database }
 
 // `charge` and `saving` are a seller's own, or else those of the whole shipment. They're from the
@@ -37,6 +39,9 @@ pub data WeighingDetails {
 
 pub data CallOff { by: Text, reason: Text }
 
+// `reason` is the latest.
+pub data PutOffDetails { first_confirmed: Date, reason: Text }
+
 // A load's pickup details are blank unless the user may see them, and only agents get `emails`.
 // `charge` and `own_share` are from the bill that counts.
 pub data Statement {
@@ -44,6 +49,7 @@ pub data Statement {
   quote: Quote,                // as it was confirmed
   weighing: WeighingDetails?,  // This is none if it was saved before loads were weighed.
   call_off: CallOff?,
+  put_off: PutOffDetails?,
   departs: Date,
   arrives: Date,
   instructions: Text,
@@ -76,7 +82,7 @@ pub fn listed(db: State, user: User, number: Int, shipment: Shipment) -> ListedS
   ListedShipment {
     number,
     stage: stage_of(shipment.terms, weighing),
-    departs: shipment.departs,
+    departs: leaving_day(shipment, weighing),
     lane: quote.lane,
     heavy_goods: quote.heavy.goods,
     bulky_goods: quote.bulky.goods,
@@ -120,19 +126,20 @@ pub fn statement(db: State, accounts: Members, user: User, number: Int) -> State
       and result.own_share == half
   }
 
-  Shipment { terms, departs, transit_days, instructions, agent_id, names: kept_names } =
-    access.shipment(db, user, number)
-  names = kept_names else account.names_for(db, terms, agent_id)
+  shipment = access.shipment(db, user, number)
+  Shipment { terms, departs: first_confirmed, transit_days, instructions, agent_id, .. } = shipment
+  names = shipment.names else account.names_for(db, terms, agent_id)
   var quote = Quote { ..quote_for(db, terms), transit_days }
   quote.heavy.seller = names.heavy
   quote.bulky.seller = names.bulky
   weighing = db.weighings.get(number)
-  bill = bill_that_counts(terms, weighing)
+  (bill, departs) = (bill_that_counts(terms, weighing), leaving_day(shipment, weighing))
   Statement {
     stage: stage_of(terms, weighing),
     quote,
     weighing: weighing.map(it => details_of(terms, it)),
     call_off: call_off_of(weighing, names),
+    put_off: (weighing?.put_off).map(it => PutOffDetails { first_confirmed, reason: it.reason }),
     departs,
     arrives: departs.plus_days(transit_days) else panic("a shipment leaves within a year"),
     instructions,

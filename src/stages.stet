@@ -1,7 +1,8 @@
-// How far a shipment has got, and which of its bills counts. A shipment that has no weighing was
-// saved before loads were weighed.
+// How far a shipment has got, when it leaves, and which of its bills counts. A shipment that has no
+// weighing was saved before loads were weighed.
+import time { Date }
 import ../share/freight { Bill, Measurements, Share, Side }
-import ./records { Terms, Weighing }
+import ./records { Shipment, Terms, Weighing }
 
 pub type Stage = to_weigh | awaiting_approval | ready_to_finalize | final | called_off
 
@@ -42,6 +43,10 @@ pub fn stage_of(terms: Terms, saved: Weighing?) -> Stage {
   } else {
     :ready_to_finalize
   }
+}
+
+pub fn leaving_day(shipment: Shipment, weighing: Weighing?) -> Date {
+  weighing?.put_off?.departs else shipment.departs
 }
 
 const no_share = Share { alone: 0, pays: 0 }

@@ -285,6 +285,16 @@ pub State is saved_state.Stored {
       rightly_called_off,
     )
     proved require kept_rightly_called_off
+    rightly_put_off = rules.rightly_put_off(before, after, is_agent)
+    kept_rightly_put_off = tx.keeps_rule(
+      "only an agent puts off a shipment, by 1 to 14 days, and that changes nothing else",
+      rightly_put_off,
+    )
+    proved require kept_rightly_put_off
+    new_days_suit = rules.new_days_suit_sellers(before, after, day)
+    kept_new_days_suit =
+      tx.keeps_rule("a new leaving day suits both sellers, and hasn't passed", new_days_suit)
+    proved require kept_new_days_suit
 
     // No change leaves an acceptance on old figures, or a held load with a second offer.
     if not tx.skips_proof {

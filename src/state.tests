@@ -3,7 +3,7 @@
 import server/backend
 import ../share/calendar { Days }
 import ../share/freight { Bill, Cargo, Measurements, Tariff }
-import ./records { Ending, Lane, Names }
+import ./records { Ending, Lane, Names, PutOff }
 import ./shipments
 import ./weighings
 
@@ -458,7 +458,7 @@ test "a shipment that was saved before loads were weighed is final, at its confi
   expect shown.stage is :final and shown.weighing is none and shown.charge == 2_404.80
   expect shipments.list(ann, db).map(it => (it.stage, it.charge)) == [(:final, 1_200.40)]
 
-  // Measuring and calling off start with the same check.
+  // Measuring, putting off and calling off start with the same check.
   expect weighings.unfinished(db, ann, 1) fails e and e.message.contains("is final")
 }
 
@@ -536,4 +536,65 @@ test "an agent or a seller who is asked calls it off, in their own name" {
   expect ending_it("bo", dearer, :refused(:bulky)) == ""
   expect ending_it(each("ann", "gil"), dearer, :refused(:bulky)).contains(rule)
   expect ending_it("bo", each(Weighing {}, as_posted, approved), :refused(:bulky)).contains(rule)
+}
+
+// The shipment was confirmed for March 5.
+fn put_off_to(day: Int, was: Weighing = Weighing {}) -> Weighing {
+  Weighing { ..was, put_off: PutOff { departs: march(day), reason: "Fog" } }
+}
+
+// These sellers accepted the whole of March.
+fn changing(user_id: Str, was: Weighing, weighing: Weighing, departs: Date = march(5)) -> Text {
+  var before = with_weighing(was)
+  _ = before.shipments.update(1, shipment => {
+    shipment.terms.days = Days { first: march(1), last: march(31) }
+    shipment.departs = departs
+  })
+
+  objection(before, user_id, db => weigh(edit db, weighing))
+}
+
+const puts_off = "puts off a shipment"
+
+test "only an agent puts off a shipment, by 1 to 14 days from its latest day" {
+  (was, from) = each((Weighing {}, 5), (put_off_to(8), 8))
+  expect changing("gil", was, put_off_to(from + each(1, 14))) == ""
+  expect changing("gil", was, put_off_to(from + each(-1, 15))).contains(puts_off)
+  expect changing(each("ann", ""), was, put_off_to(from + 1)).contains(puts_off)
+}
+
+test "putting off isn't undone, and its reason only changes with its day" {
+  reworded = Weighing { put_off: PutOff { departs: march(8), reason: "A strike" } }
+  expect changing("gil", put_off_to(8), each(Weighing {}, as_posted, reworded)).contains(puts_off)
+  expect changing("gil", put_off_to(8), put_off_to(8, as_posted)) == ""
+}
+
+test "putting off changes nothing else" {
+  expect changing("gil", approved, put_off_to(6, approved)) == ""
+  other = each(as_posted, Weighing { ..approved, ending: :finalized(dearer_bill) })
+  expect changing("gil", approved, put_off_to(6, other)).contains(puts_off)
+}
+
+test "a shipment that's final or called off isn't put off" {
+  ending = each(Ending.finalized(terms.bill), Ending.refused(:heavy), Ending.called_off("", "No."))
+  ended = Weighing { ..as_posted, ending }
+  expect changing("gil", ended, put_off_to(6, ended)).contains("never changes")
+  expect objection(with_weighing(none), "gil", db => weigh(edit db, put_off_to(6)))
+    .contains("starts to be weighed")
+}
+
+test "a new leaving day suits both sellers, and hasn't passed" {
+  rule = "suits both sellers"
+  expect changing("gil", put_off_to(30), put_off_to(31)) == ""
+  expect objection(with_weighing(Weighing {}), "gil", db => weigh(edit db, put_off_to(10)))
+    .contains(rule)
+
+  expect changing("gil", Weighing {}, put_off_to(2), departs: march(1)) == ""
+  var late = with_weighing(Weighing {})
+  _ = late.shipments.update(1, shipment => {
+    shipment.terms.days.first = Date { year: 2027, month: 2, day: 27 }
+    shipment.departs = shipment.terms.days.first
+  })
+
+  expect objection(late, "gil", db => weigh(edit db, put_off_to(1))).contains(rule)
 }

@@ -1,16 +1,19 @@
-// Weighing a confirmed shipment's loads, and deciding on the bill that follows.
+// Weighing a confirmed shipment's loads, deciding on the bill that follows, and putting it off.
 import calls { Edit, Seen }
+import time { Date }
 import server/backend { Staff, Tx, User }
+import ../share/calendar { month_and_day, today }
 import ../share/freight { Cargo, Measurements, Side }
 import ./access
 import ./account
 import ./news
 import ./news_mail
-import ./records { Reason, Shipment, Terms, Weighing }
-import ./stages { is_awaited, new_bill, stage_of }
+import ./records { DaysLater, PutOff, Reason, Shipment, Terms, Weighing }
+import ./stages { is_awaited, leaving_day, new_bill, stage_of }
 import ./state { State }
 
 const has_changed = "The measurements have changed since you saw them. Check the new bill first."
+const has_moved = "The leaving day has changed since you saw it. Check the new day first."
 
 // Records one load's size, or corrects it.
 export mutation measure(
@@ -50,7 +53,7 @@ export mutation measure(
   if measured == was.measured { return cargo }
 
   // A correction leaves both approvals behind.
-  db.weighings.put(number, Weighing { measured })
+  db.weighings.put(number, Weighing { ..was, measured, heavy_approved: none, bulky_approved: none })
   if new_bill(shipment.terms, measured) is some(bill) {
     is_correction = was.measured.size(side) is not none
     news.weighed(edit db, edit tx, shipment.terms, number, bill, is_correction)
@@ -141,6 +144,32 @@ export mutation call_off(staff: Staff, edit db: State, edit tx: Tx, number: Int,
   agent = account.name_of(db, tx.user_id)
   db.weighings.put(number, Weighing { ..was, ending: :called_off(agent, reason) })
   news.called_off(edit db, edit tx, shipment.terms, number, "The agent's reason: {reason}")
+}
+
+// `seen` is the leaving day that the agent was shown.
+export mutation put_off(
+  staff: Staff,
+  edit db: State,
+  edit tx: Tx,
+  number: Int,
+  seen: Seen<Date>,
+  days: DaysLater,
+  reason: Reason,
+) {
+  (shipment, was) = unfinished(db, User.of_staff(staff), number)
+  old_day = leaving_day(shipment, was)
+  seen.check_unchanged(old_day, message: has_moved)
+  departs = old_day.plus_days(days) else panic("a shipment leaves within a year")
+  if not shipment.terms.days.has(departs) {
+    last = month_and_day(shipment.terms.days.last)
+    fail calls.invalid("The last day that both sellers accepted is {last}.", field: "days")
+  }
+
+  if departs < today(tx.now) {
+    fail calls.invalid("{month_and_day(departs)} has passed.", field: "days")
+  }
+
+  db.weighings.put(number, Weighing { ..was, put_off: PutOff { departs, reason } })
 }
 
 // A decision is about this shipment alone, and it has the measurements that were shown.

@@ -17,9 +17,9 @@ import ./updates { told }
 with scenarios
 
 // The owner's cases start here, with shipment 1001. Ann pays $1,200.40, and Bo $1,204.40.
-pub fn confirmed_market() -> Market {
+pub fn confirmed_market(last_day: Int = 18) -> Market {
   m = january_market()
-  days = Days { first: january(9), last: january(18) }
+  days = Days { first: january(9), last: january(last_day) }
   change_load(m.ann, m.pans, load => load.days = days)
   change_load(m.bo, m.pillows, load => load.days = days)
   expect m.agent.send(Server.desk.confirm(on_desk(m), january(12), "")) == 1001

@@ -25,7 +25,10 @@ pub view Sizes(number: Int, quote: Quote, measured: Measurements, may_measure: B
     data_table.column("goods", "Load", sortable: false, cell_class: "wrap"),
     data_table.column("posted.weight", "Posted", sortable: false),
     data_table.column("measured.weight", "Measured", sortable: false),
-    data_table.Column { ..data_table.actions_column("Measure", width: 120), hidden: not may_measure },
+    data_table.Column {
+      ..data_table.actions_column("Measure", width: 120),
+      hidden: not may_measure,
+    },
   ]
   live table = data_table.table(@rows, row => row.side.name, @columns, is_paged: false)
 
