@@ -6,7 +6,7 @@ import ../share/calendar { month_and_day }
 import ../share/freight { Bill, Money, Side }
 import ./news_mail
 import ./quotes { quoted }
-import ./records { Load, News, Pairing, Party, Terms, Update, half_for_seller }
+import ./records { Load, News, Pairing, Party, PutOff, Terms, Update, half_for_seller }
 import ./stages { is_asked }
 import ./state { State }
 
@@ -115,6 +115,14 @@ pub fn called_off(edit db: State, edit tx: Tx, terms: Terms, number: Int, reason
   for party in [copy terms.heavy, copy terms.bulky] {
     text = "{shipment_with(db, number, party)} is called off, and you owe nothing. {reason}"
     tell(edit db, edit tx, party, :called_off, text)
+  }
+}
+
+pub fn put_off(edit db: State, edit tx: Tx, terms: Terms, number: Int, old_day: Date, new: PutOff) {
+  days = "from {month_and_day(old_day)} to {month_and_day(new.departs)}"
+  for party in [copy terms.heavy, copy terms.bulky] {
+    text = "{shipment_with(db, number, party)} is put off {days}. The agent's reason: {new.reason}"
+    tell(edit db, edit tx, party, :put_off, text)
   }
 }
 

@@ -32,6 +32,7 @@ table subject_for(news: News) -> Str {
   :needs_approval => "A new bill needs your approval"
   :finalized      => "Your shipment is final"
   :called_off     => "Your shipment is called off"
+  :put_off        => "Your shipment is put off"
 }
 
 pub fn to_seller(edit tx: Tx, seller_id: Str, load_id: Str, news: News, text: Str) {

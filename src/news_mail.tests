@@ -7,6 +7,7 @@ import ./loads { pans, pillows }
 import ./main { play }
 import ./partners { Market, accept_partner, open_market, partner }
 import ./people { id_of, invited }
+import ./putting_off { putting_off }
 import ./updates { told }
 import ./weighings {
   approving, confirmed_market, finalizing, larger_pans, pillows_of, record, refusing,
@@ -127,6 +128,27 @@ test "both sellers are told why an agent called their shipment off" {
     for seller in [m.ann, m.bo] {
       expect told(seller)[0].ends_with("The agent's reason: The pillows never arrived.")
     }
+  })
+}
+
+test "both sellers are told the old day, the new day and the reason each time that it's put off" {
+  play(() => {
+    (m, _) = (confirmed_market(last_day: 31), invited("gil", :agent))
+    first = putting_off(m, 1, "Fog")
+    expect mails_for(m, () => m.agent.send(first)) == [1, 1, 0, 0]
+    expect told(m.ann)[0]
+      == "Shipment 1001, with your “Pans”, is put off from January 12 to January 13. The agent's reason: Fog"
+    expect mails_for(m, () => m.agent.send(putting_off(m, 14, "A strike"))) == [1, 1, 0, 0]
+    expect told(m.bo)[0]
+      == "Shipment 1001, with your “Pillows”, is put off from January 13 to January 27. The agent's reason: A strike"
+
+    turned_away = mails_for(m, () => {
+      expect m.agent.send(first) fails e and e.code == "changed_elsewhere"
+      expect m.agent.send(putting_off(m, 5)) fails e and e.kind is :invalid
+      expect m.ann.send(putting_off(m, 2)) fails e and e.kind is :forbidden
+    })
+
+    expect turned_away == [0, 0, 0, 0]
   })
 }
 

@@ -164,6 +164,7 @@ pub type News =
   | needs_approval
   | finalized
   | called_off
+  | put_off
 
 // Something that has happened to one of a seller's loads, in the words that they're shown.
 pub data Update { at: Moment, load_id: Text, news: News, text: Text }

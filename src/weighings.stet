@@ -169,7 +169,9 @@ export mutation put_off(
     fail calls.invalid("{month_and_day(departs)} has passed.", field: "days")
   }
 
-  db.weighings.put(number, Weighing { ..was, put_off: PutOff { departs, reason } })
+  new = PutOff { departs, reason }
+  db.weighings.put(number, Weighing { ..was, put_off: new })
+  news.put_off(edit db, edit tx, shipment.terms, number, old_day, new)
 }
 
 // A decision is about this shipment alone, and it has the measurements that were shown.

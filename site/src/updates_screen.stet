@@ -40,6 +40,7 @@ view UpdateRow(update: ListedUpdate) {
         :confirmed => <Icon name={icons.package_check}/>
         :weighed | :needs_approval => <Icon name={icons.scale}/>
         :finalized => <Icon name={icons.receipt}/>
+        :put_off => <Icon name={icons.calendar_clock}/>
         :canceled | :called_off => <Icon name={icons.circle_x}/>
       }
     </span>
