@@ -1,17 +1,20 @@
 // An agent puts off a shipment. Each scene starts with 1001, which leaves on January 12.
 import calls { ExportCall, Seen }
+import test_tabs { BrowserTab, css }
 import time { Date }
-import server/scenarios { kill, start, wait }
+import server/scenarios { becomes_true, kill, start, wait }
 import ./desk { on_desk }
 import ./loads { january, pans, pillows, post }
 import ./main { play }
 import ./partners { Market }
+import ./people { invited }
 import ./rates { RouteDetails, air, change_route }
 import ./records { DaysLater, Reason }
 import ./shipments { PutOffDetails, Statement }
 import ./updates { told }
 import ./weighings {
-  approving, confirmed_market, finalizing, larger_pans, pillows_of, record, refusing, statement_of,
+  approving, confirmed_market, days_on, finalizing, weighing_of, larger_pans, pillows_of, record,
+  refusing, statement_of,
 }
 
 with scenarios
@@ -162,5 +165,152 @@ test "a late shipment can be put off to today, but not to a day that has passed"
     expect all_of(m) == before
     m.agent.send(putting_off(m, 3))
     expect desk_of(m) == [(1001, january(15), false)]
+  })
+}
+
+// ## Through the page
+
+fn fill_in(tab: BrowserTab, days: Str, reason: Str) {
+  tab.type("Days later", days)
+  tab.type("Reason", reason)
+}
+
+fn opened(tab: BrowserTab, days: Str, reason: Str = "Fog") -> BrowserTab {
+  tab.click("Put off…")
+  fill_in(tab, days, reason)
+  tab
+}
+
+test "the dialog shows the new day, and everyone's statement then has it" with test_tabs {
+  play(() => {
+    m = market()
+    tab = opened(m.agent.open_tab("/shipments/1001"), "2", "The flight is full.")
+    expect tab.texts(css("dialog dd")) == ["Jan 12, 2027", "Jan 14, 2027"]
+    expect statement_of(m).departs == january(12)
+    tab.set_network(each(:ok, :lost_reply(1)))
+    tab.click("Put it off")
+    wait(45s)
+    expect tab.count(css("dialog")) == 0 and tab.texts(css(".price")) == ["$2,404.80"]
+
+    ann = m.ann.open_tab("/shipments/1001")
+    for reader in [tab, ann] {
+      expect days_on(reader) == [
+        "Leaves", "Jan 14, 2027",
+        "Expected", "Jan 19, 2027",
+        "First confirmed for", "Jan 12, 2027",
+      ]
+      expect reader.is_visible("Put off: The flight is full.")
+      expect reader.texts(css(".stage")) == ["To weigh"]
+    }
+
+    expect not ann.is_visible("Put off…")
+    ann.visit("/shipments")
+    expect ann.is_visible("Jan 14, 2027")
+    ann.visit("/updates")
+    expect ann.texts(css(".update a")).count(text => text.contains("is put off")) == 1
+
+    // The same agent can go again, from a blank form.
+    tab.click("Put off…")
+    expect (tab.value("Days later"), tab.value("Reason")) == ("", "")
+    fill_in(tab, "1", "Fog")
+    tab.click("Put it off")
+    expect days_on(tab)[1] == "Jan 15, 2027" and tab.texts(css(".put-off")) == ["Put off: Fog"]
+  })
+}
+
+test "the dialog says why it's turned away" with test_tabs {
+  play(() => {
+    m = confirmed_market(last_day: 18)
+    (before, tab) = (all_of(m), m.agent.open_tab("/shipments/1001"))
+    tab.click("Put off…")
+    expect tab.has_text(css("dialog"), "They accepted days up to Jan 18, 2027.")
+    for (days, reason, why) in [
+      ("0", "Fog", "from 1 to 14."),
+      ("15", "Fog", "from 1 to 14."),
+      ("1.5", "Fog", "whole number"),
+      ("2", " ", "Give a reason"),
+      ("7", "Fog", "The last day that both sellers accepted is January 18."),
+    ] {
+      fill_in(tab, days, reason)
+      tab.click("Put it off")
+      expect tab.has_text(css("dialog .field-error"), why)
+    }
+
+    fill_in(tab, each("0", "15", "1.5", ""), "Fog")
+    expect tab.texts(css("dialog dd")) == ["Jan 12, 2027"]
+    tab.click("Cancel")
+    expect days_on(tab) == ["Leaves", "Jan 12, 2027", "Expected", "Jan 17, 2027"]
+    expect tab.count(css(".put-off")) == 0 and all_of(m) == before
+  })
+}
+
+test "an approval stays, and one that's being given goes through" with test_tabs {
+  play(() => {
+    m = market()
+    record(m, :heavy, larger_pans)
+    record(m, :bulky, pillows_of(3.2))
+    m.ann.send(approving(m))
+    (before, bo) = (weighing_of(m), m.bo.open_tab("/shipments/1001"))
+    bo.click("Approve")
+    tab = opened(m.agent.open_tab("/shipments/1001"), "2")
+    tab.click("Put it off")
+    wait(15s)
+    expect weighing_of(m) == before and before.approved == [:heavy]
+
+    bo.click("Yes, approve")
+    wait(15s)
+    tab.click("Finalize…")
+    tab.click("Finalize shipment")
+    expect tab.texts(css(".stage")) == ["Final"] and tab.texts(css(".price")) == ["$2,605.20"]
+    expect days_on(tab)[..2] == ["Leaves", "Jan 14, 2027"] and not tab.is_visible("Put off…")
+  })
+}
+
+test "of two agents who have the dialog open, the second is asked to look again" with test_tabs {
+  play(() => {
+    (m, (gil, _)) = (market(), invited("gil", :agent))
+    first = opened(m.agent.open_tab("/shipments/1001"), "2")
+    second = opened(gil.open_tab("/shipments/1001"), "1")
+
+    // The first save either reaches the second page, or overtakes its request.
+    is_overtaken = each(false, true)
+    if is_overtaken {
+      second.set_network(:late_request(2s))
+      second.click("Put it off")
+    }
+
+    first.click("Put it off")
+    wait(15s)
+    second.set_network(:ok)
+    if not is_overtaken { second.click("Put it off") }
+    expect second.has_text(css("dialog"), "changed since")
+      and statement_of(m).departs == january(14)
+    expect second.texts(css("dialog dd")) == ["Jan 14, 2027", "Jan 15, 2027"]
+
+    second.click("Put it off")
+    expect statement_of(m).departs == january(15) and second.count(css("dialog")) == 0
+  })
+}
+
+test "an agent is told if a call-off overtakes their putting off" with test_tabs {
+  play(() => {
+    (m, (gil, _)) = (market(), invited("gil", :agent))
+    tab = opened(gil.open_tab("/shipments/1001"), "2")
+    tab.set_network(:late_request(2s))
+    tab.click("Put it off")
+    m.agent.send(Server.weighings.call_off(1001, "Lost."))
+    expect becomes_true(15s, () => tab.has_text(css("body"), "Shipment 1001 has been called off."))
+    expect statement_of(m).put_off is none
+  })
+}
+
+test "a shipment that's put off and then called off was to leave on its new day" with test_tabs {
+  play(() => {
+    m = market()
+    m.agent.send(putting_off(m, 2))
+    m.agent.send(Server.weighings.call_off(1001, "Lost."))
+    tab = m.agent.open_tab("/shipments/1001")
+    expect days_on(tab) == ["Was to leave", "Jan 14, 2027", "First confirmed for", "Jan 12, 2027"]
+    expect not tab.is_visible("Put off…")
   })
 }

@@ -6,6 +6,7 @@ import ../../src/quotes { Quote }
 import ../../src/shipments { Statement, WeighingDetails }
 import ../../src/weighings
 import ./figures { dollars, size_text }
+import ./put_off { PutOffButton }
 import ./reason_dialog { ReasonDialog }
 import ./sizes { load_on }
 
@@ -38,6 +39,7 @@ pub view NextStep(number: Int, shipment: Statement, weighing: WeighingDetails, i
     if is_agent {
       <div class="decision">
         <CallOffButton number={number}/>
+        <PutOffButton number={number} departs={shipment.departs} last_day={@quote.days.last}/>
         if shipment.stage is :ready_to_finalize and weighing.new_bill is some(bill) {
           <FinalizeButton number={number} quote={@quote} measured={weighing.measured} bill={bill}/>
         }

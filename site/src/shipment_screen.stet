@@ -148,6 +148,12 @@ view Summary(shipment: Statement) {
         <div><dt>"Leaves"</dt><dd>{locale.date(shipment.departs)}</dd></div>
         <div><dt>"Expected"</dt><dd>{locale.date(shipment.arrives)}</dd></div>
       }
+      if shipment.put_off is some(put_off) {
+        <div><dt>"First confirmed for"</dt><dd>{locale.date(put_off.first_confirmed)}</dd></div>
+      }
     </dl>
+    if shipment.put_off is some(put_off) {
+      <p class="alert note put-off">"Put off: {put_off.reason}"</p>
+    }
   </div>
 }
