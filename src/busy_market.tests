@@ -14,6 +14,7 @@ import ./partners { lampshades }
 import ./plain_market { PlainLoad, PlainMarket }
 import ./quotes { Quote }
 import ./rates { RouteDetails, air, change_route, to_denver }
+import ./records { DaysLater }
 import ./shipments
 import ./weighings
 
@@ -288,6 +289,26 @@ fn Scene.size_near(edit self, posted: Cargo) -> Cargo {
   ])
 }
 
+// Usually by a day or two, from the day that it has now.
+fn Scene.put_off(edit self) {
+  if @plain.shipments.is_empty() { return }
+  at = @rng.below(@plain.shipments.size)
+  var plain = copy @plain.shipments[at]
+  seen =
+    pick(edit @rng, [plain.departs, plain.departs, plain.earlier_days.last() else plain.departs])
+  days = DaysLater.of(pick(edit @rng, [1, 1, 1, 2, 3, 14])) else never
+  agent = copy @agent
+  expect is_granted(
+    () => agent.send(Server.weighings.put_off(1001 + at, Seen.of(seen), days, "Fog"))
+  ) == plain.put_off(seen, days, @plain.today)
+
+  @plain.shipments[at] = plain
+  shown = agent.send(Server.shipments.one(1001 + at))
+  expect shown.departs == plain.departs
+    and shown.put_off?.first_confirmed == plain.earlier_days.first()
+  expect time.days_between(shown.departs, shown.arrives) == plain.quote.transit_days
+}
+
 // Half a day passes, for some of which the server may be down.
 fn Scene.pass_time(edit self) {
   is_down = @rng.below(4) == 0
@@ -308,8 +329,9 @@ fn Scene.compare_screens(self) {
   }
 
   unfinished = @plain.shipments.filter(it => it.ended is none).sorted_by(it => it.departs)
-  expect @agent.send(Server.desk.unfinished()).map(it => (it.shipment.stage, it.is_overdue))
-    == unfinished.map(it => (it.stage(), it.departs < @plain.today))
+  expect @agent.send(Server.desk.unfinished())
+      .map(it => (it.shipment.stage, it.shipment.departs, it.is_overdue))
+    == unfinished.map(it => (it.stage(), it.departs, it.departs < @plain.today))
 
   requests = @agent.send(Server.desk.requests()).map(it => it.booking.quote)
   agreed = @plain.deals.filter(it => it.is_agreed())
@@ -383,7 +405,7 @@ fn Scene.ship(edit self, heavy_seller: Str, bulky_seller: Str) {
   expect @plain.confirm(quote, departs)
 }
 
-test "whatever order shipments are weighed in, each is billed as it was measured and approved" {
+test "however shipments are weighed and put off, each is billed as it was measured and approved" {
   set_time_limit(5m)
   play(() => {
     var scene = Scene(each(1, 2))
@@ -398,6 +420,7 @@ test "whatever order shipments are weighed in, each is billed as it was measured
         scene.act(pick(edit scene.rng, [Action.reprice, Action.close, Action.pass_time]))
       }
 
+      if i % 3 == 0 { scene.put_off() }
       scene.weigh()
       scene.compare_screens()
     }
@@ -406,5 +429,6 @@ test "whatever order shipments are weighed in, each is billed as it was measured
     shipments = scene.plain.shipments
     expect shipments.any(it => it.stage() is :final and not it.approved_by.is_empty())
     expect shipments.any(it => it.stage() is :called_off)
+    expect shipments.any(it => it.earlier_days.size > 1)
   })
 }

@@ -26,6 +26,7 @@ pub data PlainShipment {
   measured: Measurements = Measurements {},
   approved_by: List<Text> = [],
   ended: Stage? = none,
+  earlier_days: List<Date> = [],  // each day that it was put off from
 }
 
 pub data PlainMarket {
@@ -267,5 +268,14 @@ pub fn PlainShipment.finalize(edit self, seen: Measurements) -> Bool {
 pub fn PlainShipment.call_off(edit self) -> Bool {
   if @ended is not none { return false }
   @ended = :called_off
+  true
+}
+
+pub fn PlainShipment.put_off(edit self, seen: Date, days: Int, today: Date) -> Bool {
+  new_day = @departs.plus_days(days) else never
+  if @ended is not none or seen != @departs { return false }
+  if new_day < today or @quote.days.last < new_day { return false }
+  @earlier_days.push(@departs)
+  @departs = new_day
   true
 }

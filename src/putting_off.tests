@@ -1,8 +1,9 @@
 // An agent puts off a shipment. Each scene starts with 1001, which leaves on January 12.
 import calls { ExportCall, Seen }
+import tasks
 import test_tabs { BrowserTab, css }
 import time { Date }
-import server/scenarios { becomes_true, kill, start, wait }
+import server/scenarios { TestClient, becomes_true, kill, start, wait }
 import ./desk { on_desk }
 import ./loads { january, pans, pillows, post }
 import ./main { play }
@@ -165,6 +166,45 @@ test "a late shipment can be put off to today, but not to a day that has passed"
     expect all_of(m) == before
     m.agent.send(putting_off(m, 3))
     expect desk_of(m) == [(1001, january(15), false)]
+  })
+}
+
+// ## Races and crashes
+
+fn times_told(seller: TestClient) -> Int { told(seller).count(text => text.contains("is put off")) }
+
+test "when two agents put it off as it's finalized, at most one of them moves it" {
+  play(() => {
+    simulate(only: [], () => {
+      (m, (gil, _)) = (market(), invited("gil", :agent))
+      record(m, :heavy, pans)
+      record(m, :bulky, pillows)
+      (by_one, by_two, finalization) = (putting_off(m, 1), putting_off(m, 2), finalizing(m))
+      first = each(0, 1, 2)
+      replies = tasks.map_index(3, i => match (first + i) % 3 {
+        0 => (0, m.agent.post_call(finalization).status())
+        1 => (1, m.agent.post_call(by_one).status())
+        else => (2, gil.post_call(by_two).status())
+      })
+
+      moves = replies.filter(((days, status)) => days > 0 and status == 200).map(it => it.0)
+      expect replies.all(it => it.1 < 500) and moves.size <= 1
+      expect statement_of(m).stage is :final
+        and statement_of(m).departs == january(12 + moves.sum())
+      expect times_told(m.ann) == moves.size and times_told(m.bo) == moves.size
+    })
+  })
+}
+
+test "it's put off once, with its news, even if the server crashes or its disk fails" {
+  play(() => {
+    m = market()
+    (request, same_call) = (putting_off(m, 2), m.agent.with_header("idempotency-key", "k1"))
+    _ = simulate(() => same_call.post_call(request))
+    same_call.send(request)
+    expect statement_of(m).departs == january(14)
+      and times_told(m.ann) == 1
+      and times_told(m.bo) == 1
   })
 }
 

@@ -1,6 +1,6 @@
 """A seller makes offers and posts loads until they're refused. An agent then has to be able to
 reprice the route, slow it and disable that seller, each of which undoes all of that in one change.
-The largest loads are then weighed and billed, at the highest prices."""
+The largest loads are then weighed, put off and billed, at the highest prices."""
 import http.client
 import json
 import os
@@ -14,7 +14,9 @@ from concurrent.futures import ThreadPoolExecutor
 from pathlib import Path
 
 PASSWORD = "a-long-password"
-TOMORROW = time.strftime("%Y-%m-%d", time.gmtime(time.time() + 86_400))
+# Each day from tomorrow to the last that a load may have.
+DAYS = [time.strftime("%Y-%m-%d", time.gmtime(time.time() + 86_400 * n)) for n in range(1, 366)]
+TOMORROW = DAYS[0]
 HEAVY, BULKY = {"weight": "500", "volume": "0.6"}, {"weight": "80", "volume": "3"}
 FLOOD = 200_000  # more than one change can undo
 THREADS = 8
@@ -73,7 +75,7 @@ def route_at(rate, days=5):
 
 
 def post(seller, route, cargo):
-    days = {"first": TOMORROW, "last": TOMORROW}
+    days = {"first": TOMORROW, "last": DAYS[-1]}
     details = {"goods": "📦" * 80, "route_id": route, "cargo": cargo, "days": days}
     return seller.call("loads/add", details=details)
 
@@ -149,6 +151,9 @@ def weigh_the_largest(agent, ann, bo):
         return number
 
     final, refused, called_off = weighed(), weighed(), weighed()
+    for day in DAYS[:-14:14]:
+        agent.call("weighings/put_off", number=final, seen=day, days=14, reason="📦" * 500)
+    assert ann.call("shipments/one", number=final)["departs"] == DAYS[-1]
     for seller in [ann, bo]:
         seller.call("weighings/approve", number=final, seen=seen)
     agent.call("weighings/finalize", number=final, seen=seen)
