@@ -76,6 +76,8 @@ pub fn listed(db: State, user: User, number: Int, shipment: Shipment) -> ListedS
     result.charge == counted.bill.total and result.saving == counted.bill.saving()
   }
 
+  claim result.departs == leaving_day(shipment, db.weighings.row(number))
+
   (quote, weighing) = (quote_for(db, shipment.terms), db.weighings.get(number))
   bill = bill_that_counts(shipment.terms, weighing)
   share = own_share(shipment.terms, bill, user)
@@ -115,6 +117,17 @@ pub fn statement(db: State, accounts: Members, user: User, number: Int) -> State
       and result.weighing?.new_bill == match saved {
         some(Weighing { ending: some(:finalized(final)), .. }) => some(final)
         some(row) => new_bill(confirmed, row.measured)
+        none => none
+      }
+  }
+
+  claim if succeeds and db.shipments.row(number) is some(confirmed) {
+    saved = db.weighings.row(number)
+    result.departs == leaving_day(confirmed, saved)
+      and time.days_between(result.departs, result.arrives) == confirmed.transit_days
+      and result.put_off == match saved?.put_off {
+        some(latest) =>
+          some(PutOffDetails { first_confirmed: confirmed.departs, reason: latest.reason })
         none => none
       }
   }

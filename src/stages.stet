@@ -46,6 +46,12 @@ pub fn stage_of(terms: Terms, saved: Weighing?) -> Stage {
 }
 
 pub fn leaving_day(shipment: Shipment, weighing: Weighing?) -> Date {
+  // The rules and the code both call this, so only this claim would notice a slip in it.
+  claim result == match weighing {
+    some(Weighing { put_off: some(latest), .. }) => latest.departs
+    else => shipment.departs
+  }
+
   weighing?.put_off?.departs else shipment.departs
 }
 

@@ -156,6 +156,30 @@ export mutation put_off(
   days: DaysLater,
   reason: Reason,
 ) {
+  // It moves from the day that was shown, by the days that were entered, and no other shipment
+  // does.
+  claim if succeeds {
+    db.weighings.differs_only_at(old db.weighings, number)
+      and db.shipments.row(number) is some(confirmed)
+      and leaving_day(confirmed, (old db).weighings.row(number)) == seen.value
+      and db.weighings.row(number)?.put_off is some(saved)
+      and time.days_between(seen.value, saved.departs) == days
+      and saved.reason == reason
+  }
+
+  // It costs nobody anything, and no seller has to answer again.
+  claim if db.shipments.row(number)?.terms is some(terms) {
+    (before, after) = ((old db).weighings.row(number), db.weighings.row(number))
+    stages.bill_that_counts(terms, after) == stages.bill_that_counts(terms, before)
+      and stage_of(terms, after) == stage_of(terms, before)
+  }
+
+  claim before news.put_off(state, _, terms, _, told_from, told) {
+    state.shipments.row(number)?.terms == terms
+      and state.weighings.row(number)?.put_off == told
+      and told_from == seen.value
+  }
+
   (shipment, was) = unfinished(db, User.of_staff(staff), number)
   old_day = leaving_day(shipment, was)
   seen.check_unchanged(old_day, message: has_moved)
