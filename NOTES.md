@@ -1,8 +1,7 @@
 # Notes
 
 ## Open questions for the owner
-- **May a shipment be put off past the last day that both sellers accepted?** The ticket sets no such limit, but a shipment always leaves on a day that suits both sellers, and they aren't asked. So for now that's turned away, and the agent is given the last day. One that can't leave by then has to be called off.
-- **May it be put off to a day that has already passed?** For now that's turned away too, by the same rule. So a shipment that's more than 14 days late can't be put off, though it can still be finalized or called off.
+There are none.
 
 ## Rules that always hold
 
@@ -38,6 +37,7 @@
 ### Weighing
 - A shipment is “To weigh” until both loads are measured, then “Awaiting approval” while a seller who's asked hasn't approved, and then “Ready to finalize”. Only an agent makes it “Final”, and only from there. Time passing changes no stage.
 - A seller is asked exactly when their new share is above their confirmed share. They can approve or refuse, and refusing calls the shipment off.
+- A seller who is asked can still refuse after the leaving day, so the agent should finalize before the goods leave.
 - An approval can't be taken back. Any change to a measurement cancels both, and changing it back restores none.
 - Approving, refusing and finalizing are turned away if the measurements differ from those that were shown.
 - An agent can call off a shipment that isn't final, with a reason. It keeps its number, its statement and its loads.
@@ -45,6 +45,7 @@
 ### Putting off
 - Only an agent puts off a shipment, and never one that's final or called off. They give a reason, and the sellers don't have to approve.
 - The leaving day and the expected day both move later by 1 to 14 whole days, which can be done more than once. Nothing else changes them.
+- A shipment is never put off past the last day that both sellers accepted, nor to a day that has passed. One that can't leave by that last day has to be called off. One that's more than 14 days late can't be put off, though it can still be finalized or called off.
 - Putting off changes no bill, measurement, approval, stage or time in transit.
 - It's turned away if the leaving day differs from the one that was shown. Whenever it's turned away, the agent is told why, nothing changes and no news is sent.
 

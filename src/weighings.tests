@@ -275,6 +275,16 @@ test "a refusal calls the shipment off, and its loads stay in it" {
   })
 }
 
+test "a seller who is asked can still refuse after the leaving day" {
+  play(() => {
+    m = weighed_market(pans, pillows_of(3.2))
+    wait(24h * 5)
+    expect statement_of(m).departs == january(12)
+    m.bo.send(refusing(m))
+    expect statement_of(m).stage is :called_off and charges(m.agent) == [0]
+  })
+}
+
 test "a seller who has approved can't refuse, though an agent can still call it off" {
   play(() => {
     (m, (gil, _)) = (weighed_market(pans, pillows_of(3.6)), invited("gil", :agent))
