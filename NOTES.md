@@ -1,7 +1,7 @@
 # Notes
 
 ## Open questions for the owner
-There are none.
+- **May a seller's invitation that outlasted an admin still be raised to an agent's or an admin's?** For now a remaining admin can, and the same link then gives the new role. That counts as their own, new invitation, since they could as well invite that address again.
 
 ## Rules that always hold
 
@@ -11,6 +11,7 @@ There are none.
 - Only its seller can post or edit a load, accept a partner for it, or approve or refuse its new share.
 - An **agent** enters routes, rates and volume conversions, sees every waiting load and every shipment, sees sellers' email addresses on the desk and on statements, confirms or turns down what two sellers have accepted, and can take a load down. They measure a shipment's loads, and put it off, finalize it or call it off. Agents don't post loads, and can't accept or approve for a seller.
 - An **admin** is an agent who also gives out roles.
+- Once an admin is disabled or demoted, no invitation that was unused then can make anyone an agent or an admin. Every unused invitation to be either is withdrawn, whoever sent it and whenever, and invitations to be a seller stay. An admin who hasn't used their own invitation doesn't count.
 - There's one freight agency, so all agents share the same routes and the same desk.
 
 ### Money
@@ -73,5 +74,6 @@ There are none.
 - “Post again” opens the form for a new load, filled in from a called-off one, with its measured size if it has one. The usual checks apply, and it can be used more than once.
 - The desk lists the shipments that are neither final nor called off, by leaving day and then by number, and marks those whose day has passed.
 - Sellers get an update and mail with their confirmed and new shares once both loads are measured, at each later correction and when it's finalized, one with the old day, the new day and the reason when it's put off, and one with the reason when it's called off. Agents are mailed when the last approval comes, or a seller refuses. Nobody is told of their own act.
+- Enabling or promoting an admin again restores no invitation, but those people can be invited again. Demoting an admin who's disabled withdraws invitations too, and disabling them a second time doesn't.
 - Names needn't be unique.
 - A seller who is disabled, or made an agent, has their unshipped loads withdrawn. An unfinished shipment of theirs stays as it is, and nobody answers for them. A disabled seller can't approve, so an agent has to enable them or call it off. One who was made an agent still answers for their own share, and can act on that shipment as on any other.

@@ -20,7 +20,7 @@ pub fn invite(staff: TestClient, name: Str, role: Role) -> Text {
 // Returns the role that their link gives them, or none if it's refused.
 fn role_by_link(name: Str, code: Str) -> Role? {
   anonymous().send(Server.reset.set_password(code, "a-password")) catch e {
-    expect e.code == "bad_code"
+    expect e.code == "bad-link"
     return none
   }
 

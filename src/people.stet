@@ -5,7 +5,7 @@
 // Nothing here sets a password or an address, since whoever can do that can sign in as anyone, and
 // read what's private to them. People choose their own passwords, by a link that's mailed to them.
 import server/backend { After, Staff, Tx }
-import server/members
+import server/members { Member }
 import server/password_reset
 import ./account
 import ./account { UserName }
@@ -77,8 +77,10 @@ export mutation withdraw(staff: Staff, edit db: State, edit tx: Tx, id: Text) {
 
 export mutation set_role(staff: Staff, edit db: State, edit tx: Tx, id: Text, role: Role) {
   roles.check_at_least(staff.role, :admin)
+  demotes_admin = role is not :admin and tx.members.get(id) is some(was) and is_admin(was)
   members.set_role(edit tx, id, role.rank(), members.as_staff(staff), database)
   if role is not :seller { loads.withdraw_all(edit db, edit tx, id) }
+  if demotes_admin { withdraw_staff_invitations(staff, edit db, edit tx) }
 }
 
 // For someone who has left. They're signed out and can't sign in, and their shipments stay.
@@ -90,9 +92,21 @@ export mutation set_disabled(
   is_disabled: Bool,
 ) {
   if is_disabled {
+    disables_admin = tx.members.get(id) is some(was) and is_admin(was) and not was.disabled
     members.disable(edit tx, id, members.as_staff(staff), database)
     loads.withdraw_all(edit db, edit tx, id)
+    if disables_admin { withdraw_staff_invitations(staff, edit db, edit tx) }
   } else {
     members.enable(edit tx, id, members.as_staff(staff), database)
   }
+}
+
+// Someone who hasn't used their own invitation can't have invited anyone.
+fn is_admin(member: Member) -> Bool { member.role >= Role.admin.rank() and not member.invited }
+
+// Any of these could be a way back for an admin who is leaving, since they may have sent it, or
+// raised the role of one that someone else sent.
+fn withdraw_staff_invitations(staff: Staff, edit db: State, edit tx: Tx) {
+  invited = tx.members.list().items.filter(it => it.invited and it.role >= Role.agent.rank())
+  for member in invited { withdraw(staff, edit db, edit tx, member.id) }
 }
