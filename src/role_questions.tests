@@ -1,10 +1,15 @@
 // What People asks before a role is changed or someone is disabled.
 import test_tabs { BrowserTab, css }
-import server/scenarios { TestClient }
-import ./loads { progress }
+import server/scenarios { TestClient, wait }
+import ./account { signed_in }
+import ./invitations { invite }
+import ./loads { pillows, post, progress }
 import ./main { play }
 import ./partners { january_market }
 import ./people { Person, invited }
+import ./rates { air }
+import ./roles { Role }
+import ./board
 
 with scenarios
 
@@ -37,5 +42,88 @@ test "“Make admin” and “Disable” each ask their own question" with test_
 
     tab.click("Disable di@example.com")
     expect question(tab).contains("withdraws every unused invitation to be an agent or an admin")
+  })
+}
+
+// Adds Pat, who has a load if they can. Returns the admin.
+fn office_with_pat(role: Role, is_invited: Bool, is_disabled: Bool) -> TestClient {
+  admin = signed_in("admin")
+  if is_invited {
+    _ = invite(admin, "pat", role)
+  } else {
+    (pat, _) = invited("pat", role)
+    if role is :seller {
+      _ = post(pat, admin.send(Server.rates.add(air)), "Foam", pillows)
+    }
+  }
+
+  if is_disabled {
+    admin.send(Server.people.set_disabled(person(admin, "pat").id, true))
+  }
+
+  admin
+}
+
+test "every act on every kind of person asks first, and warns of just what it then withdraws"
+    with test_tabs {
+  set_time_limit(2m)
+  play(() => {
+    (role, is_invited, is_disabled) = (each(Role.all), each(false, true), each(false, true))
+    new_role = each(Role.all)  // Their own role stands for Disable.
+    if new_role == role and is_disabled { return }
+    (button, act, yes) = if new_role == role {
+      ("Disable pat@example.com", "Disable pat", "Yes, disable")
+    } else {
+      ("Make pat@example.com {new_role.name}", " {new_role.name}?", "Yes, make {new_role.name}")
+    }
+
+    admin = office_with_pat(role, is_invited, is_disabled)
+    _ = invite(admin, "gus", :agent)
+    (people, loads) = (admin.send(Server.people.list()), admin.send(Server.board.list()))
+    tab = admin.open_tab("/people")
+    tab.click(button)
+    asked = question(tab)
+    expect asked.contains("pat (pat@example.com)") and asked.contains(act)
+    tab.click("Cancel")
+    expect admin.send(Server.people.list()) == people and admin.send(Server.board.list()) == loads
+
+    tab.click(button)
+    tab.click(yes)
+    pat = person(admin, "pat")
+    expect pat.role == new_role and pat.is_disabled == (is_disabled or new_role == role)
+    expect asked.contains("load") == (admin.send(Server.board.list()) != loads)
+    expect asked.contains("invitation")
+      == not admin.send(Server.people.list()).any(it => it.name == "gus")
+  })
+}
+
+test "a question that's overtaken is asked again, with the warning that now applies"
+    with test_tabs {
+  play(() => {
+    admin = office_with_pat(:agent, false, false)
+    tab = admin.open_tab("/people")
+    tab.click("Disable pat@example.com")
+    admin.send(Server.people.set_role(person(admin, "pat").id, :admin))
+    wait(15s)
+    tab.click("Yes, disable")
+    expect question(tab).contains("invitation") and not person(admin, "pat").is_disabled
+    wait(1s)
+    tab.click("Yes, disable")
+    expect person(admin, "pat").is_disabled
+  })
+}
+
+test "“Yes, disable” never enables someone who was disabled meanwhile" with test_tabs {
+  play(() => {
+    admin = office_with_pat(:agent, false, false)
+    tab = admin.open_tab("/people")
+    tab.click("Disable pat@example.com")
+    admin.send(Server.people.set_disabled(person(admin, "pat").id, true))
+    wait(15s)
+    tab.click("Yes, disable")
+    expect person(admin, "pat").is_disabled
+    wait(1s)
+    tab.click("Enable pat@example.com")
+    expect not person(admin, "pat").is_disabled
   })
 }
