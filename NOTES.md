@@ -74,6 +74,7 @@
 - “Post again” opens the form for a new load, filled in from a called-off one, with its measured size if it has one. The usual checks apply, and it can be used more than once.
 - The desk lists the shipments that are neither final nor called off, by leaving day and then by number, and marks those whose day has passed.
 - Sellers get an update and mail with their confirmed and new shares once both loads are measured, at each later correction and when it's finalized, one with the old day, the new day and the reason when it's put off, and one with the reason when it's called off. Agents are mailed when the last approval comes, or a seller refuses. Nobody is told of their own act.
+- Every change of role, and every Disable, asks first. The question names the person, their email address and the act, and its button names the act. It warns of loads only for a seller who is in the market, and of invitations only where the act withdraws them. If it's no longer true when it's answered, it's asked again. Cancel changes nothing, and Enable doesn't ask.
 - Enabling or promoting an admin again restores no invitation, but those people can be invited again. Demoting an admin who's disabled withdraws invitations too, and disabling them a second time doesn't.
 - Names needn't be unique.
 - A seller who is disabled, or made an agent, has their unshipped loads withdrawn. An unfinished shipment of theirs stays as it is, and nobody answers for them. A disabled seller can't approve, so an agent has to enable them or call it off. One who was made an agent still answers for their own share, and can act on that shipment as on any other.

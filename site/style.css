@@ -61,7 +61,7 @@ hgroup .meta { max-width: none; margin-top: .5rem }
 .cartons .three { grid-template-columns: repeat(3, 1fr) }
 .price { margin: 0; font-size: 1.75rem; font-weight: 650; letter-spacing: -.02em; line-height: 1.15; font-variant-numeric: tabular-nums }
 p.alert { max-width: none }
-h1, .alert { overflow-wrap: anywhere }
+h1, .alert, dialog :is(h2, p) { overflow-wrap: anywhere }
 @media (max-width: 60rem) {
   .with-aside { grid-template-columns: minmax(0, 1fr) }
   .with-aside > aside { position: static }

@@ -33,10 +33,11 @@ test "an admin invites someone as an agent, demotes them, and disables them"
     ann = signed_in("ann")
     expect ann.send(Server.people.list()).size == 2
     office.click("Make ann@example.com seller")
+    office.click("Yes, make seller")
     expect ann.send(Server.people.list()) fails e and e.kind is :forbidden
     office.click("Disable ann@example.com")
-    expect office.is_visible("Take ann out of the market?")
-    office.click("Go ahead")
+    expect office.is_visible("Disable ann (ann@example.com)?")
+    office.click("Yes, disable")
     expect ann.send(Server.people.list()) fails e and e.kind is :signed_out
   })
 }

@@ -113,17 +113,37 @@ test "a question that's overtaken is asked again, with the warning that now appl
   })
 }
 
-test "“Yes, disable” never enables someone who was disabled meanwhile" with test_tabs {
+test "an act that someone else has just done isn't undone, or asked about again" with test_tabs {
   play(() => {
     admin = office_with_pat(:agent, false, false)
-    tab = admin.open_tab("/people")
-    tab.click("Disable pat@example.com")
-    admin.send(Server.people.set_disabled(person(admin, "pat").id, true))
-    wait(15s)
-    tab.click("Yes, disable")
-    expect person(admin, "pat").is_disabled
-    wait(1s)
-    tab.click("Enable pat@example.com")
+    (tab, id) = (admin.open_tab("/people"), person(admin, "pat").id)
+    (button, same_act, yes) = each(
+      ("Disable pat@example.com", Server.people.set_disabled(id, true), "Yes, disable"),
+      ("Make pat@example.com seller", Server.people.set_role(id, :seller), "Yes, make seller"),
+    )
+    tab.click(button)
+    admin.send(same_act)
+    done = person(admin, "pat")
+    tab.click(yes)
+    expect person(admin, "pat") == done and question(tab) == ""
+  })
+}
+
+test "Enable doesn't ask" with test_tabs {
+  play(() => {
+    admin = office_with_pat(:agent, false, true)
+    admin.open_tab("/people").click("Enable pat@example.com")
     expect not person(admin, "pat").is_disabled
+  })
+}
+
+test "a long name and address are read whole on a phone" with test_tabs {
+  play(() => {
+    (admin, name) = (signed_in("admin"), "w".repeat(60))
+    _ = invite(admin, name, :seller)
+    tab = admin.open_tab("/people")
+    tab.resize(390, 800)
+    tab.click("Disable {name}@example.com")
+    expect not tab.overflows_horizontally(css("dialog, dialog :is(h2, p)"))
   })
 }

@@ -48,15 +48,56 @@ view InviteForm(is_admin: Bool) {
   </form>
 }
 
-// Disabling a seller or making them an agent withdraws their loads, which can't be undone.
-fn may_go_ahead(person: Person) -> Bool {
-  if person.role is not :seller or person.is_disabled or person.is_invited { return true }
-  await dialog.confirm(
-    "Take {person.name} out of the market?",
-    detail: "This withdraws their unshipped loads for good, and cancels their acceptances.",
-    accept: "Go ahead",
-    is_destructive: true,
-  )
+type Act = make(Role) | disable
+
+data Question { title: Text, detail: Text, accept: Text }
+
+table with_article(role: Role) -> Str {
+  :seller => "a seller"
+  :agent  => "an agent"
+  :admin  => "an admin"
+}
+
+// Names needn't be unique, so this gives the address too.
+fn question_for(person: Person, act: Act) -> Question {
+  Person { name, email, .. } = person
+  match act {
+    :make(role) => Question {
+      title: "Make {name} ({email}) {with_article(role)}?",
+      detail: "{name} becomes {with_article(role)}.{warning_for(person)}",
+      accept: "Yes, make {role.name}",
+    }
+    :disable => Question {
+      title: "Disable {name} ({email})?",
+      detail: "{name} can't sign in until they're enabled again.{warning_for(person)}",
+      accept: "Yes, disable",
+    }
+  }
+}
+
+// What's lost for good when someone is disabled, or leaves their role.
+fn warning_for(person: Person) -> Str {
+  if person.is_invited { return "" }
+  match person.role {
+    :seller if not person.is_disabled =>
+      " This withdraws their unshipped loads for good, and cancels their acceptances."
+    :admin => " This withdraws every unused invitation to be an agent or an admin, whoever sent it."
+    else => ""
+  }
+}
+
+// Asks again if the person has changed meanwhile, so that the question is no longer the right one.
+fn is_confirmed(person: Person, act: Act) -> Bool {
+  var asked = question_for(person, act)
+  while await dialog.confirm(asked.title, detail: asked.detail, accept: asked.accept, is_destructive: true) {
+    everyone = await Server.people.list()
+    latest = everyone.first_where(it => it.id == person.id) else person
+    changes_nothing = act == :make(latest.role) or (act is :disable and latest.is_disabled)
+    if changes_nothing or question_for(latest, act) == asked { return true }
+    asked = question_for(latest, act)
+  }
+
+  false
 }
 
 view PersonRow(person: Person, is_admin: Bool) {
@@ -74,7 +115,7 @@ view PersonRow(person: Person, is_admin: Bool) {
         <button
           class="ghost small"
           aria-label="Make {person.email} {role.name}"
-          on.click={if await may_go_ahead(person) { await Server.people.set_role(person.id, role) }}
+          on.click={if await is_confirmed(person, :make(role)) { await Server.people.set_role(person.id, role) }}
         >
           "Make {role.name}"
         </button>
@@ -84,8 +125,10 @@ view PersonRow(person: Person, is_admin: Bool) {
         class="ghost small"
         aria-label="{verb} {person.email}"
         on.click={
-          if await may_go_ahead(person) {
-            await Server.people.set_disabled(person.id, not person.is_disabled)
+          if person.is_disabled {
+            await Server.people.set_disabled(person.id, false)
+          } else if await is_confirmed(person, :disable) {
+            await Server.people.set_disabled(person.id, true)
           }
         }
       >
