@@ -273,6 +273,25 @@ test "a long ranking is cut short, but an offer from far down it is still shown"
   })
 }
 
+test "a ranking shows where better partners are left out, above an offer from far down it"
+    with test_tabs {
+  play(() => {
+    m = january_market()
+    for _ in 0..24 { _ = post(m.bo, m.route, "Pillows", pillows, mid_january) }
+    accept_partner(m.bo, post(m.bo, m.route, "Shades", lampshades, mid_january), m.pans)
+    tab = m.ann.open_tab("/loads/{m.pans}")
+    expect not tab.screen().contains("no more than")
+    expect tab.texts(css(".partner .price, .left-out"))
+      == List<Text>.filled(20, "Save $799.60") + ["5 partners are left out here.", "Save $234.00"]
+    expect tab.texts(css(".partner:last-child :is(.rank, h3)")) == ["26", "Shades"]
+
+    tab.click("Show 5 more")
+    expect tab.texts(css(".rank, .left-out, .more")) == List.filled_by(26, i => "{i + 1}")
+    expect tab.texts(css(".partner .price"))
+      == List<Text>.filled(25, "Save $799.60") + ["Save $234.00"]
+  })
+}
+
 test "a seller asks for more partners, and accepts the twenty-first" with test_tabs {
   play(() => {
     m = january_market()
