@@ -1,5 +1,5 @@
 import tasks
-import test_tabs { css }
+import test_tabs { BrowserTab, css }
 import server/scenarios { TestClient, becomes_true, move_clock, wait }
 import ../share/calendar { Days }
 import ../share/freight { Cargo, Tariff, Tenths }
@@ -342,6 +342,51 @@ test "however long a ranking is, asking for more lists 20 more in order, until i
     }
 
     expect tab.count(css(".more")) == 0
+  })
+}
+
+// Reads a ranking from the top, where each partner saves less than the one before. Every partner
+// has to be listed or counted in its own place, and only those below all that are listed save no
+// more.
+fn check_ranking(tab: BrowserTab, count: Int, listed: [Int]) {
+  var next = 1, seen = List<Int>()
+  for line in tab.texts(css(".rank, .left-out, .more p")) {
+    number = line.words().list().filter_map(it => it.to_int()).first() else never
+    if line == "{number}" {
+      expect number == next
+      seen.push(number)
+      next += 1
+      continue
+    }
+
+    if line.contains("no more than") { expect listed.all(rank => rank < next) }
+    if line.contains("The other") { expect number == count - listed.size }
+    expect number > 0
+    next += number
+  }
+
+  expect next == count + 1 and seen == listed
+  expect tab.count(css(".more button")) == if listed.size < count { 1 } else { 0 }
+}
+
+test "whichever partners have made offers, a ranking accounts for all the others truly"
+    with test_tabs {
+  set_time_limit(2m)
+  play(() => {
+    m = open_market()
+    withdraw_load(m.bo, m.pillows)
+    ranks = [1, 2, 3, 4, 5, 6]
+    offered = ranks.filter(rank => rank > 1 and each(false, true))
+    for rank in ranks {
+      id = post(m.bo, m.route, "Foam", Cargo { weight: Tenths.units(100 + rank), volume: 1 })
+      if offered.has(rank) { accept_partner(m.bo, id, m.pans) }
+    }
+
+    for depth in [1, 3] {
+      tab = m.ann.open_tab("/loads/{m.pans}?depth={depth}")
+      check_ranking(tab, ranks.size, ranks.filter(rank => rank <= depth or offered.has(rank)))
+      tab.close()
+    }
   })
 }
 
