@@ -21,7 +21,7 @@
 - No seller's final share is above their confirmed share, unless they approved that very bill.
 - Nobody owes anything for a shipment that's called off.
 - The saving is divided equally, to the cent.
-- Partners are ranked by the money saved, with the most first.
+- Partners are ranked by the money saved, with the most first. Nothing that a ranking says of a saving is false.
 
 ### Shipments
 - A shipment needs both sellers' acceptance, and then an agent's confirmation.
@@ -61,7 +61,7 @@
 - New pickup details, added days, dropping only days that have passed, and a shorter time in transit cancel nothing, and nobody is told. A pair goes on showing the days that were accepted.
 - If an edit changes the goods, that's the cause that partners are given, under the name that they knew.
 - A load's last day has to be within a year.
-- A ranking opens with the best 20 partners, and any other for which someone has accepted. The seller can ask for 20 more, again and again, until all are listed.
+- A ranking opens with the best 20 partners, and any other for which someone has accepted. The seller can ask for 20 more, again and again, until all are listed. Wherever partners are left out above one that's listed, it says how many, and nothing of their savings. Only those below all that are listed are said to save no more.
 - A seller can have 1,000 loads that are neither shipped nor withdrawn, counting those whose days have passed, and 2,000 offers waiting for an answer. They can always take up someone else's offer. Both limits are for each account.
 - A seller's newest 100 updates are kept. Each is also mailed, except that news of a mere offer isn't mailed within an hour of other mail about that load. Agents are mailed when a pair is ready to confirm.
 - A route's places and mode can't be changed while any load is on it, even one that's shipped or withdrawn. With none, they can be, and a seller who had already chosen it in a form gets the new ones.

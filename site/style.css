@@ -88,6 +88,7 @@ h1, .alert, dialog :is(h2, p) { overflow-wrap: anywhere }
 .partner-top { display: grid; grid-template-columns: auto minmax(0, 1fr) auto; gap: .5rem 1rem; align-items: start }
 .partner-top .about { display: grid; gap: .3rem }
 .rank { display: grid; place-items: center; min-width: 2rem; height: 2rem; border-radius: 1rem; background: var(--muted); font-weight: 650 }
+.left-out { padding: .6rem 1rem; border: 1px dashed var(--border); border-radius: var(--radius); text-align: center }
 .card.has-offer { border-color: var(--bulky); box-shadow: 0 0 0 1px var(--bulky) }
 .decision { display: flex; flex-wrap: wrap; align-items: center; justify-content: end; gap: .5rem }
 .decision > p { flex: 1 1 14rem; max-width: none; margin: 0; white-space: normal }

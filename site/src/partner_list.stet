@@ -11,6 +11,9 @@ import ./load_parts { DaysLabel, SellerLabel, SizeLabel, TransitLabel }
 pub view PartnerList(load_id: Text, ranking: Ranking, edit depth: Int) {
   live unlisted = ranking.count - ranking.partners.size
 
+  // An offer is listed wherever it ranks, so only these are sure to be no better than those shown.
+  live below_all = ranking.count - (ranking.partners.last()?.rank else 0)
+
   // Partners that are listed already, because someone has accepted, don't count as more.
   fn show_more() {
     var end = @depth + partners_at_a_time
@@ -34,11 +37,22 @@ pub view PartnerList(load_id: Text, ranking: Ranking, edit depth: Int) {
       }
     </h2>
     <ol class="cards">
-      for partner in ranking.partners { <PartnerCard load_id={load_id} partner={partner}/> }
+      for i, partner in ranking.partners {
+        left_out = partner.rank - 1 - if i == 0 { 0 } else { ranking.partners[i - 1].rank }
+        if left_out > 0 {
+          <li class="left-out muted">
+            "{left_out.with_noun("partner is", "partners are")} left out here."
+          </li>
+        }
+        <PartnerCard load_id={load_id} partner={partner}/>
+      }
     </ol>
     if @unlisted > 0 {
       <div class="decision more">
-        <p class="muted">"The other {@unlisted} would save you no more than these."</p>
+        if @below_all > 0 {
+          which = if @below_all == @unlisted { "other" } else { "last" }
+          <p class="muted">"The {which} {@below_all} would save you no more than these."</p>
+        }
         <button on.click={show_more()}>"Show {min(@unlisted, partners_at_a_time)} more"</button>
       </div>
     }
