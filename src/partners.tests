@@ -42,7 +42,7 @@ pub fn january_market() -> Market {
   Market { agent, ann, bo, route, pans: pans_id, pillows: pillows_id }
 }
 
-const mid_january = Days { first: january(6), last: january(18) }
+pub const mid_january = Days { first: january(6), last: january(18) }
 
 // With the pans, these save $468.00 in all.
 pub const lampshades = Cargo { weight: 50, volume: 1 }
@@ -54,6 +54,11 @@ pub fn partner(seller: TestClient, load_id: Str, partner_id: Str) -> Partner {
 
 pub fn accept_partner(seller: TestClient, load_id: Str, partner_id: Str) {
   seller.send(Server.partners.accept(load_id, Seen.of(partner(seller, load_id, partner_id).quote)))
+}
+
+// Declines the partner's offer, takes back the seller's own, or backs out.
+pub fn decline_partner(seller: TestClient, load_id: Str, partner_id: Str) {
+  seller.send(Server.partners.decline(load_id, Seen.of(partner(seller, load_id, partner_id).quote)))
 }
 
 // Both sellers accept, and this returns what they saw.
