@@ -1,10 +1,11 @@
 // Offers that come within an hour of other mail about their load.
+import random
 import server/scenarios { Checkpoint, TestClient, checkpoint, kill, now, start, wait }
 import ./account { joined }
-import ./loads { change_load, post }
+import ./loads { change_load, pillows, post }
 import ./main { play }
 import ./partners {
-  Market, accept_partner, decline_partner, january_market, lampshades, mid_january,
+  Market, accept_partner, decline_partner, january_market, lampshades, mid_january, partner,
 }
 import ./updates { is_off, told }
 
@@ -96,6 +97,85 @@ test "an offer that's made again fifty times is mailed once, and only if it's st
     expect mail.at(1h - 1s) == [is_resized]
     for time in [61m, 3h] {
       expect mail.at(time) == if outcome is :waiting { [is_resized, from_bo] } else { [is_resized] }
+    }
+  })
+}
+
+// ## Offers at random
+
+// What Ann should be mailed about her pans, in NOTES.md's words. Times are from 10:00.
+data PlainMail { sent: List<Text> = [], hour_ends: Duration = 0s, unmailed: List<Text> = [] }
+
+fn PlainMail.send(edit self, time: Duration, text: Str) {
+  @sent.push(text)
+  @hour_ends = time + 1h
+}
+
+fn PlainMail.catch_up(edit self, time: Duration) {
+  if @hour_ends <= time and @unmailed.pop() is some(newest) {
+    @send(@hour_ends, newest)
+    @unmailed.clear()
+  }
+}
+
+// Bo's load number `i` and Ann's pans do whatever can come next, one way or the other.
+fn move(m: Market, edit plain: PlainMail, time: Duration, id: Str, i: Int, way: Int) {
+  offer: Text = "Bo wants to ship “Foam {i}” with your “Pans”. You'd save $799.60."
+  ended: Text = "The plan to ship “Pans” with “Foam {i}” is off."
+  is_quiet = time < plain.hour_ends
+  plain.unmailed.retain(it => it != offer)
+  match (partner(m.ann, m.pans, id).accepted_by, way) {
+    (:nobody, 0) => accept_partner(m.ann, m.pans, id)
+    (:nobody, _) => {
+      accept_partner(m.bo, id, m.pans)
+      if is_quiet { plain.unmailed.push(offer) } else { plain.send(time, offer) }
+    }
+    (:them, 0) => {
+      accept_partner(m.ann, m.pans, id)
+      plain.unmailed.clear()
+      change_load(m.bo, id, load => load.cargo.volume += 0.001)
+      plain.send(time, "{ended} The seller changed the size of “Foam {i}”.")
+    }
+    (:them, 1) => decline_partner(m.ann, m.pans, id)
+    (accepted_by, _) => {
+      decline_partner(m.bo, id, m.pans)
+      verb = if accepted_by is :them { "backed out" } else { "declined" }
+      if not is_quiet { plain.send(time, "{ended} Bo {verb}.") }
+    }
+  }
+}
+
+test "however offers come and go, none that waits goes unmailed, and they cause one mail an hour" {
+  set_time_limit(2m)
+  play(() => {
+    m = january_market()
+    ids = [0, 1, 2].map(i => post(m.bo, m.route, "Foam {i}", pillows, mid_january))
+    mail = Mailbox()
+    var plain = PlainMail {}, rng = random.new(u64(each(1..=4))), time = 0s
+    var made_at = [0, 0, 0]
+    for _ in 0..80 {
+      // No number of these makes a few whole hours, so nothing happens just as one is up.
+      time += 430s * [1, 1, 1, 2, 3, 9][rng.below(6)]
+      plain.catch_up(time)
+      expect mail.at(time) == plain.sent
+
+      mails = mail.since.outgoing_calls("MAIL Ann@example.com")
+      for j, id in ids {
+        if partner(m.ann, m.pans, id).accepted_by is :them and now() - made_at[j] > 61m.ms() {
+          expect mails.any(it => it.at >= made_at[j] and it.contains("wants to ship"))
+        }
+      }
+
+      i = rng.below(3)
+      made_at[i] = now()
+      move(m, edit plain, time, ids[i], i, rng.below(5))
+      wait(5s)
+      if rng.below(10) == 0 { restart() }
+    }
+
+    mails = mail.since.outgoing_calls("MAIL Ann@example.com")
+    for i in 1..mails.size {
+      expect mails[i].contains("changed the size") or mails[i].at - mails[i - 1].at > 59m.ms()
     }
   })
 }
