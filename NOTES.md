@@ -35,6 +35,10 @@
 - A shipment's names, goods, accepted days, first confirmed day, time in transit, pickup details, posted sizes and confirmed bill never change, and nor do its loads. The exception is one that was confirmed before names were kept, which shows current names.
 - A final or called-off shipment never changes. One that was saved before loads were weighed is final as it stands.
 
+### Mail about offers
+- A seller is mailed about an offer that goes on waiting for them, or about a newer one for that load, within about an hour.
+- Mere offers never cause more than one mail an hour for a load.
+
 ### Weighing
 - A shipment is “To weigh” until both loads are measured, then “Awaiting approval” while a seller who's asked hasn't approved, and then “Ready to finalize”. Only an agent makes it “Final”, and only from there. Time passing changes no stage.
 - A seller is asked exactly when their new share is above their confirmed share. They can approve or refuse, and refusing calls the shipment off.
@@ -63,7 +67,8 @@
 - A load's last day has to be within a year.
 - A ranking opens with the best 20 partners, and any other for which someone has accepted. The seller can ask for 20 more, again and again, until all are listed. Wherever partners are left out above one that's listed, it says how many, and nothing of their savings. Only those below all that are listed are said to save no more.
 - A seller can have 1,000 loads that are neither shipped nor withdrawn, counting those whose days have passed, and 2,000 offers waiting for an answer. They can always take up someone else's offer. Both limits are for each account.
-- A seller's newest 100 updates are kept. Each is also mailed, except that news of a mere offer isn't mailed within an hour of other mail about that load. Agents are mailed when a pair is ready to confirm.
+- A seller's newest 100 updates are kept. Each appears at once, and only once. Each is also mailed, except that news of a mere offer isn't mailed within an hour of other mail about that load. Agents are mailed when a pair is ready to confirm.
+- An offer that comes within that hour is mailed once the hour is up, if it's still waiting, even across a restart. If several are, one mail tells of the newest, and if none is, nothing is sent. That mail starts a new hour. News that a mere offer has ended isn't mailed later, and nor is an offer that an earlier release left unmailed.
 - A route's places and mode can't be changed while any load is on it, even one that's shipped or withdrawn. With none, they can be, and a seller who had already chosen it in a form gets the new ones.
 - An acceptance or a confirmation is refused if the pair's route, time in transit, figures, goods or sellers' names have changed since they were shown. A confirmation is also refused if either load's pickup details have, and a take-down if anything in the load's row has.
 - A measurement has the limits for posting. It can be corrected until the shipment is final or called off, but not removed. Saving the same figures does nothing, and nor does approving twice. An agent whose screen didn't have that load's latest measurement is asked to look again first.

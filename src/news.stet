@@ -2,11 +2,11 @@
 import time { Date }
 import server/backend { Tx }
 import server/private_rows { Private }
-import ../share/calendar { month_and_day }
+import ../share/calendar { month_and_day, today }
 import ../share/freight { Bill, Money, Side }
 import ./news_mail
 import ./quotes { quoted }
-import ./records { Load, News, Pairing, Party, PutOff, Terms, Update, half_for_seller }
+import ./records { Load, News, PairKey, Pairing, Party, PutOff, Terms, UnmailedOffer, Update, half_for_seller }
 import ./stages { is_asked }
 import ./state { State }
 
@@ -25,20 +25,49 @@ pub fn accepted(edit db: State, edit tx: Tx, pairing: Pairing) {
 
   Terms { heavy, bulky, .. } = pairing.terms
   (own, partner) = if heavy.seller_id == tx.user_id { (heavy, bulky) } else { (bulky, heavy) }
-  (theirs, yours) = (quoted(db, own), quoted(db, partner))
-  pair = "“{theirs.goods}” with your “{yours.goods}”"
   if pairing.is_agreed() {
-    text = "{theirs.seller} agreed to ship {pair}. The agent confirms next."
+    db.unmailed.remove(pairing.terms.key())
+    text = "{quoted(db, own).seller} agreed to ship {both_goods(db, own, partner)}. The agent confirms next."
     tell(edit db, edit tx, partner, :agreed, text)
     news_mail.pair_is_ready(edit tx)
   } else {
-    saving = dollars(pairing.terms.share_of(partner.load_id).saving())
-    text = "{theirs.seller} wants to ship {pair}. You'd save {saving}."
+    if quiet_until(db, partner.load_id, tx.now) is some(due) {
+      offer = UnmailedOffer { id: tx.new_id(), load_id: partner.load_id, due }
+      db.unmailed.put(pairing.terms.key(), offer)
+    }
+
+    text = offer_text(db, pairing.terms, partner)
     tell(edit db, edit tx, partner, :offered, text, is_about_offer: true)
   }
 }
 
+fn both_goods(db: State, theirs: Party, yours: Party) -> Text {
+  "“{quoted(db, theirs).goods}” with your “{quoted(db, yours).goods}”"
+}
+
+fn offer_text(db: State, terms: Terms, to: Party) -> Text {
+  from = terms.partner_of(to.load_id)
+  saving = dollars(terms.share_of(to.load_id).saving())
+  "{quoted(db, from).seller} wants to ship {both_goods(db, from, to)}. You'd save {saving}."
+}
+
+// The server runs this when an unmailed offer's hour is up. One mail does for all of that load's.
+pub fn mail_newest_offer(edit db: State, edit tx: Tx, due_key: PairKey) {
+  load_id = copy db.unmailed.get(due_key)?.load_id else panic("a row that's due is there")
+  offers = db.unmailed.all_with_key(it => it.load, load_id).to_list()
+  for (key, _) in offers { db.unmailed.remove(key) }
+  for (key, _) in reverse offers.sorted_by(((_, offer)) => offer.id[..]) {
+    pairing = db.pairing(key) else continue
+
+    // One whose days are over is about to be canceled.
+    if pairing.is_accepted_for(load_id) or pairing.terms.days.last < today(tx.now) { continue }
+    party = pairing.terms.party(pairing.terms.side_of(load_id))
+    return mail(edit db, edit tx, party, :offered, offer_text(db, pairing.terms, party))
+  }
+}
+
 pub fn canceled(edit db: State, edit tx: Tx, pairing: Pairing, reason: Str) {
+  db.unmailed.remove(pairing.terms.key())
   Terms { heavy, bulky, .. } = pairing.terms
   text =
     "The plan to ship “{quoted(db, heavy).goods}” with “{quoted(db, bulky).goods}” is off. {reason}"
@@ -153,11 +182,20 @@ fn tell(
   Party { seller_id, load_id, .. } = party
   if seller_id == tx.user_id { return }
   add_update(edit db, edit tx, seller_id, Update { at: tx.now, load_id, news, text })
+  if is_about_offer and quiet_until(db, load_id, tx.now) is not none { return }
+  mail(edit db, edit tx, party, news, text)
+}
 
-  was_just_mailed = db.last_mailed.get(load_id) is some(at) and tx.now - at < offer_mail_gap
-  if is_about_offer and was_just_mailed { return }
-  db.last_mailed.put(load_id, tx.now)
-  news_mail.to_seller(edit tx, seller_id, load_id, news, text)
+// When a load's offers can next be mailed, or none if that's now. The server may get to an unmailed
+// offer late, as after a restart, and other news mustn't take its hour meanwhile.
+fn quiet_until(db: State, load_id: Str, now: Moment) -> Moment? {
+  end = (try db.last_mailed.get(load_id)) + offer_mail_gap
+  if now < end or db.unmailed.count_by(it => it.load, load_id) > 0 { end } else { none }
+}
+
+fn mail(edit db: State, edit tx: Tx, party: Party, news: News, text: Str) {
+  db.last_mailed.put(party.load_id, tx.now)
+  news_mail.to_seller(edit tx, party.seller_id, party.load_id, news, text)
 }
 
 fn add_update(edit db: State, edit tx: Tx, seller_id: Str, update: Update) {

@@ -1,6 +1,8 @@
 // Offers that come within an hour of other mail about their load.
+import calls { Seen }
 import random
-import server/scenarios { Checkpoint, TestClient, checkpoint, kill, now, start, wait }
+import tasks
+import server/scenarios { Checkpoint, TestClient, checkpoint, kill, move_clock, now, start, wait }
 import ./account { joined }
 import ./loads { change_load, pillows, post }
 import ./main { play }
@@ -177,5 +179,40 @@ test "however offers come and go, none that waits goes unmailed, and they cause 
     for i in 1..mails.size {
       expect mails[i].contains("changed the size") or mails[i].at - mails[i - 1].at > 59m.ms()
     }
+  })
+}
+
+// ## A server that's down or busy
+
+test "an offer whose hour ends while the server is down is mailed when it's back, unless it's over" {
+  play(() => {
+    (_, mail) = offered_again()
+    is_over = each(false, true)
+    kill()
+    move_clock(if is_over { 24h * 10 } else { 5h })
+    start([])
+    wait(1m)
+    offers = mail.since.outgoing_calls("MAIL Ann@example.com").count(it => it.contains(from_bo))
+    expect offers == if is_over { 0 } else { 1 }
+  })
+}
+
+test "offers that come and go just as the hour is up cause one mail, which tells of an offer" {
+  play(() => {
+    simulate(only: [], () => {
+      (m, mail) = offered_again()
+      ids = [0, 1, 2].map(_ => post(m.bo, m.route, "Foam", pillows, mid_january))
+      accept_partner(m.bo, ids[0], m.pans)
+      seen = ids.map(id => Seen.of(partner(m.bo, id, m.pans).quote))
+      move_clock(55m)
+      statuses = tasks.map_index(3, i => if i == 0 {
+        m.bo.post_call(Server.partners.decline(ids[i], seen[i])).status()
+      } else {
+        m.bo.post_call(Server.partners.accept(ids[i], seen[i])).status()
+      })
+
+      mails = mail.at(30m)
+      expect statuses == [200, 200, 200] and mails.size == 2 and mails[1].contains("wants to ship")
+    })
   })
 }

@@ -162,6 +162,7 @@ spec fn has_only_lost_pairings(before: State, after: State) -> Bool {
       pairings: after.pairings,
       updates: after.updates,
       last_mailed: after.last_mailed,
+      unmailed: after.unmailed,
     },
     after,
   )

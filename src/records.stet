@@ -168,3 +168,6 @@ pub type News =
 
 // Something that has happened to one of a seller's loads, in the words that they're shown.
 pub data Update { at: Moment, load_id: Text, news: News, text: Text }
+
+// An offer for `load_id` that came too soon after other mail about that load. `id` sorts by age.
+pub data UnmailedOffer { id: Text, load_id: Text, due: Moment }

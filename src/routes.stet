@@ -8,6 +8,7 @@ import ./rates
 import ./board
 import ./desk
 import ./loads
+import ./news
 import ./news_mail
 import ./pairing
 import ./partners
@@ -44,6 +45,9 @@ pub fn add(edit router: backend.Router) {
   router.background(() => news_mail.send_queued())
   router.background(
     () => jobs.when_due(database, db => db.pairings.times(it => it.expires), pairing.expire)
+  )
+  router.background(
+    () => jobs.when_due(database, db => db.unmailed.times(it => it.due), news.mail_newest_offer)
   )
 }
 

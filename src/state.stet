@@ -6,7 +6,7 @@ import server/saved_state
 import server/store
 import ../share/calendar { today }
 import ./records {
-  Load, PairKey, Pairing, Party, Pickup, Route, Shipment, Terms, Update, UserName, Weighing,
+  Load, PairKey, Pairing, Party, Pickup, Route, Shipment, Terms, UnmailedOffer, Update, UserName, Weighing,
 }
 import ./roles { Role }
 import ./rules
@@ -29,6 +29,9 @@ pub type State {
   pub updates: store.Table<(Text, Text), Private<Update>> = store.Table(),
   pub last_read: store.Table<Text, Text> = store.Table(),
   pub last_mailed: store.Table<Text, Moment> = store.Table(),  // by load id
+
+  // The offers that are still waiting, both for an answer and for their mail.
+  pub unmailed: store.Table<PairKey, UnmailedOffer, store.InMemory, UnmailedIndexes> = store.Table(),
 }
 
 pub State is store.Tables
@@ -102,6 +105,15 @@ pub data WeighingIndexes { unfinished: store.Index<Int> }
 pub WeighingIndexes is store.Indexes<Int, Weighing> {
   fn add_keys(edit self, number: Int, weighing: Weighing) {
     if weighing.ending is none { @unfinished.add(number) }
+  }
+}
+
+pub data UnmailedIndexes { load: store.Index<Text>, due: store.Due }
+
+pub UnmailedIndexes is store.Indexes<PairKey, UnmailedOffer> {
+  fn add_keys(edit self, _key: PairKey, offer: UnmailedOffer) {
+    @load.add(offer.load_id)
+    @due.add(offer.due)
   }
 }
 
@@ -198,6 +210,7 @@ pub State is saved_state.Stored {
       weighings: _,
       updates: _,
       last_mailed: _,
+      unmailed: _,
     } = after
 
     (user_id, is_agent, day) = (copy tx.user_id, tx.role >= Role.agent.rank(), today(tx.now))
