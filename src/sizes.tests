@@ -1,9 +1,12 @@
 // Posted and measured sizes can be read whole, in a window of any width.
-import test_tabs { css }
+import test_tabs { BrowserTab, css }
 import server/scenarios
 import ../share/freight { Cargo }
+import ./desk { confirming }
+import ./loads { change_load }
 import ./main { play }
-import ./weighings { weighed_market }
+import ./partners { open_market }
+import ./weighings { record, weighed_market }
 
 with scenarios, test_tabs
 
@@ -23,5 +26,62 @@ test "the agent and both sellers read all four sizes whole on a statement" {
         expect not tab.overflows_horizontally(css("html, .sizes, .sizes :is(td, button)"))
       }
     }
+  })
+}
+
+// The narrowest window, each side of where the layout changes, and others between.
+const widths = [
+  390, 480, 560, 640, 641, 700, 768, 769, 860, 960, 961, 1_000, 1_024, 1_100, 1_280, 1_920,
+]
+
+// Returns the widths at which something that shows a size is cut off, or the page scrolls sideways.
+fn widths_that_cut(tab: BrowserTab) -> List<Int> {
+  holders = ":is(td, .party, .meta, .with-icon, dialog, dialog :is(p, small))"
+  widths.filter(width => {
+    tab.resize(width, 900)
+    targets = [css(holders, showing: " kg"), css(holders, showing: " m³")]
+    expect targets.all(it => tab.count(it) > 0)
+    targets.any(it => tab.overflows_horizontally(it))
+      or tab.overflows_horizontally(css("html, .sizes, .sizes :is(button, td:has(button))"))
+  })
+}
+
+test "no screen cuts off the longest sizes at any width, even beside the longest goods" {
+  set_time_limit(2m)
+  play(() => {
+    m = open_market()
+    for (seller, id, cargo) in [
+      (m.ann, m.pans, Cargo { ..longest, volume: 199.999 }),
+      (m.bo, m.pillows, longest),
+    ] {
+      change_load(seller, id, load => {
+        load.goods = "W".repeat(80)
+        load.cargo = cargo
+      })
+    }
+
+    (quote, agent, ann) = (m.agree(), m.agent.open_tab("/"), m.ann.open_tab("/"))
+    for (tab, screen) in [
+      (agent, "/board"),
+      (agent, "/desk"),
+      (ann, "/"),
+      (ann, "/loads/{m.pans}"),
+    ] {
+      tab.visit(screen)
+      expect (screen, widths_that_cut(tab)) == (screen, [])
+    }
+
+    _ = m.agent.send(confirming(quote))
+    record(m, :heavy, Cargo { ..longest, volume: 199.998 })
+    agent.visit("/shipments/1001")
+    expect widths_that_cut(agent) == []
+    record(m, :bulky, longest)
+    for tab in [ann, agent] {
+      tab.visit("/shipments/1001")
+      expect widths_that_cut(tab) == []
+    }
+
+    agent.click("Finalize…")
+    expect widths_that_cut(agent) == []
   })
 }
