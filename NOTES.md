@@ -72,6 +72,7 @@
 - A route's places and mode can't be changed while any load is on it, even one that's shipped or withdrawn. With none, they can be, and a seller who had already chosen it in a form gets the new ones.
 - An acceptance or a confirmation is refused if the pair's route, time in transit, figures, goods or sellers' names have changed since they were shown. A confirmation is also refused if either load's pickup details have, and a take-down if anything in the load's row has.
 - A measurement has the limits for posting. It can be corrected until the shipment is final or called off, but not removed. Saving the same figures does nothing, and nor does approving twice. An agent whose screen didn't have that load's latest measurement is asked to look again first.
+- Posted and measured sizes, and the buttons for measuring, are shown whole in any window from 390 pixels wide.
 - The new bill stands even if it saves nothing, or a load is no longer heavy or bulky.
 - Amounts and totals in lists and on a seller's loads use the final bill, or the confirmed one until then. A called-off shipment adds nothing to them, or to the count of shipments.
 - A called-off statement names the agent as they were called then, or the seller who refused by their name on the shipment. A refusal needs no reason. It says “Was to leave”, and has no expected day.

@@ -114,6 +114,8 @@ h1, .alert, dialog :is(h2, p) { overflow-wrap: anywhere }
 .party.bulky { border-color: var(--bulky) }
 .party p { margin: 0 }
 .party .email { overflow-wrap: anywhere }
+.sizes table { min-width: 0 }
+.sizes .figure { display: inline-block }
 .sizes dialog { text-align: start; white-space: normal }
 .meta:has(.stage) { align-items: center }
 .owing { margin: 0; font-size: .92em }

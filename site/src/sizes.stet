@@ -6,7 +6,7 @@ import widgets/dialog
 import ../../share/freight { Cargo, Measurements, Side }
 import ../../src/quotes { Quote, QuotedLoad }
 import ../../src/weighings
-import ./figures { size_text }
+import ./figures { cubic_meters, kilograms, size_text }
 import ./layout { Field }
 
 data SizeRow { side: Side, goods: Text, posted: Cargo, measured: Cargo? }
@@ -23,8 +23,8 @@ pub view Sizes(number: Int, quote: Quote, measured: Measurements, may_measure: B
 
   live columns = [
     data_table.column("goods", "Load", sortable: false, cell_class: "wrap"),
-    data_table.column("posted.weight", "Posted", sortable: false),
-    data_table.column("measured.weight", "Measured", sortable: false),
+    data_table.column("posted.weight", "Posted", sortable: false, cell_class: "wrap"),
+    data_table.column("measured.weight", "Measured", sortable: false, cell_class: "wrap"),
     data_table.Column {
       ..data_table.actions_column("Measure", width: 120),
       hidden: not may_measure,
@@ -36,9 +36,9 @@ pub view Sizes(number: Int, quote: Quote, measured: Measurements, may_measure: B
     view cell(row, field) {
       match field {
         "goods" => "{row.goods}"
-        "posted.weight" => "{size_text(row.posted)}"
+        "posted.weight" => <SizeFigures cargo={row.posted}/>
         "measured.weight" => if row.measured is some(cargo) {
-          "{size_text(cargo)}"
+          <SizeFigures cargo={cargo}/>
         } else {
           <span class="muted">"Not measured"</span>
         }
@@ -46,6 +46,13 @@ pub view Sizes(number: Int, quote: Quote, measured: Measurements, may_measure: B
       }
     }
   </data_table.Table>
+}
+
+// In a narrow column the volume goes under the weight, and each keeps its unit.
+view SizeFigures(cargo: Cargo) {
+  <span class="figure">"{kilograms(cargo.actual_weight())},"</span>
+  " "
+  <span class="figure">{cubic_meters(cargo.volume)}</span>
 }
 
 pub fn load_on(quote: Quote, side: Side) -> QuotedLoad {
