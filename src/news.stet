@@ -6,7 +6,9 @@ import ../share/calendar { month_and_day, today }
 import ../share/freight { Bill, Money, Side }
 import ./news_mail
 import ./quotes { quoted }
-import ./records { Load, News, PairKey, Pairing, Party, PutOff, Terms, UnmailedOffer, Update, half_for_seller }
+import ./records {
+  Load, News, PairKey, Pairing, Party, PutOff, Terms, UnmailedOffer, Update, half_for_seller,
+}
 import ./stages { is_asked }
 import ./state { State }
 
@@ -53,6 +55,20 @@ fn offer_text(db: State, terms: Terms, to: Party) -> Text {
 
 // The server runs this when an unmailed offer's hour is up. One mail does for all of that load's.
 pub fn mail_newest_offer(edit db: State, edit tx: Tx, due_key: PairKey) {
+  claim mail.calls.size <= 1 and add_update never called
+
+  // It goes to a seller who hasn't answered an offer whose days aren't over, with their own saving.
+  claim before mail(_, _, party, _, text) {
+    any key: PairKey {
+      (old db).pairings.row(key) is some(offer)
+        and ((party == offer.terms.heavy and not offer.heavy_accepted)
+          or (party == offer.terms.bulky and not offer.bulky_accepted))
+        and today(old tx.now) <= offer.terms.days.last
+        and half_for_seller(offer.terms, party.seller_id) is some(half)
+        and text.ends_with("You'd save {dollars(half.saving())}.")
+    }
+  }
+
   load_id = copy db.unmailed.get(due_key)?.load_id else panic("a row that's due is there")
   offers = db.unmailed.all_with_key(it => it.load, load_id).to_list()
   for (key, _) in offers { db.unmailed.remove(key) }
@@ -179,6 +195,11 @@ fn tell(
     to_id == party.seller_id and mailed == text
   }
 
+  // News of a mere offer isn't mailed within an hour of other mail about its load.
+  claim before news_mail.to_seller(_, _, load_id, _, _) {
+    if is_about_offer and (old db).last_mailed.row(load_id) is some(at) { old tx.now - at >= 1h }
+  }
+
   Party { seller_id, load_id, .. } = party
   if seller_id == tx.user_id { return }
   add_update(edit db, edit tx, seller_id, Update { at: tx.now, load_id, news, text })
@@ -194,6 +215,10 @@ fn quiet_until(db: State, load_id: Str, now: Moment) -> Moment? {
 }
 
 fn mail(edit db: State, edit tx: Tx, party: Party, news: News, text: Str) {
+  claim before news_mail.to_seller(_, to_id, _, _, mailed) {
+    to_id == party.seller_id and mailed == text
+  }
+
   db.last_mailed.put(party.load_id, tx.now)
   news_mail.to_seller(edit tx, party.seller_id, party.load_id, news, text)
 }

@@ -49,11 +49,18 @@ export query ranking(
     result.count == found.size and begins_with(result.partners, found, min(depth, found.size), db)
   }
 
+  // Each is numbered by its place among them all, which is how the page finds those left out.
+  claim if succeeds and db.loads.row(load_id) is some(load) {
+    are_numbered(result.partners, matching.options(db, load_id, load, today(now)), db)
+  }
+
   options = matching.options(db, load_id, access.own_load(db, user, load_id), today(now))
   var partners = List<Partner>()
   for i, terms in options {
     invariant every partner in partners { has_own_half(partner, load_id) }
     invariant begins_with(partners, options, min(depth, i), db) and partners.size <= i
+    invariant are_numbered(partners, options, db)
+      and every partner in partners { partner.rank <= i }
     invariant every j in 1..partners.size {
       partners[j - 1].quote.bill.saving() >= partners[j].quote.bill.saving()
     }
@@ -78,6 +85,15 @@ export query ranking(
 spec fn begins_with(partners: [Partner], found: [Terms], count: Int, db: State) -> Bool {
   count <= partners.size and every i in 0..count {
     partners[i].rank == i + 1 and shows(partners[i].quote, found[i], db)
+  }
+}
+
+spec fn are_numbered(partners: [Partner], found: [Terms], db: State) -> Bool {
+  every i in 0..partners.size {
+    rank = partners[i].rank
+    1 <= rank <= found.size
+      and shows(partners[i].quote, found[rank - 1], db)
+      and (i == 0 or partners[i - 1].rank < rank)
   }
 }
 

@@ -6,7 +6,8 @@ import server/saved_state
 import server/store
 import ../share/calendar { today }
 import ./records {
-  Load, PairKey, Pairing, Party, Pickup, Route, Shipment, Terms, UnmailedOffer, Update, UserName, Weighing,
+  Load, PairKey, Pairing, Party, Pickup, Route, Shipment, Terms, UnmailedOffer, Update, UserName,
+  Weighing,
 }
 import ./roles { Role }
 import ./rules
@@ -31,7 +32,8 @@ pub type State {
   pub last_mailed: store.Table<Text, Moment> = store.Table(),  // by load id
 
   // The offers that are still waiting, both for an answer and for their mail.
-  pub unmailed: store.Table<PairKey, UnmailedOffer, store.InMemory, UnmailedIndexes> = store.Table(),
+  pub unmailed: store.Table<PairKey, UnmailedOffer, store.InMemory, UnmailedIndexes> =
+    store.Table(),
 }
 
 pub State is store.Tables

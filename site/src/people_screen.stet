@@ -89,7 +89,12 @@ fn warning_for(person: Person) -> Str {
 // Asks again if the person has changed meanwhile, so that the question is no longer the right one.
 fn is_confirmed(person: Person, act: Act) -> Bool {
   var asked = question_for(person, act)
-  while await dialog.confirm(asked.title, detail: asked.detail, accept: asked.accept, is_destructive: true) {
+  while await dialog.confirm(
+    asked.title,
+    detail: asked.detail,
+    accept: asked.accept,
+    is_destructive: true,
+  ) {
     everyone = await Server.people.list()
     latest = everyone.first_where(it => it.id == person.id) else person
     changes_nothing = act == :make(latest.role) or (act is :disable and latest.is_disabled)
@@ -115,7 +120,11 @@ view PersonRow(person: Person, is_admin: Bool) {
         <button
           class="ghost small"
           aria-label="Make {person.email} {role.name}"
-          on.click={if await is_confirmed(person, :make(role)) { await Server.people.set_role(person.id, role) }}
+          on.click={
+            if await is_confirmed(person, :make(role)) {
+              await Server.people.set_role(person.id, role)
+            }
+          }
         >
           "Make {role.name}"
         </button>
