@@ -2,6 +2,7 @@
 
 ## Open questions for the owner
 - **May a seller's invitation that outlasted an admin still be raised to an agent's or an admin's?** For now a remaining admin can, and the same link then gives the new role. That counts as their own, new invitation, since they could as well invite that address again.
+- **Should there be a limit on unused invitations to be an agent or an admin?** There's none for now, and they're all withdrawn in the change that disables or demotes an admin. That works with 40,000. With 120,000, which a script can send in a minute, the change is refused as too large, and the admin stays until enough are deleted.
 
 ## Rules that always hold
 

@@ -1,6 +1,7 @@
 """A seller makes offers and posts loads until they're refused. An agent then has to be able to
 reprice the route, slow it and disable that seller, each of which undoes all of that in one change.
-The largest loads are then weighed, put off and billed, at the highest prices."""
+The largest loads are then weighed, put off and billed, at the highest prices. Last, an admin who
+has sent 10,000 invitations is disabled."""
 import http.client
 import json
 import os
@@ -130,6 +131,22 @@ def play():
     expect_no_offers()
     assert {row["seller"] for row in agent.call("board/list")} == {"bo"}
     weigh_the_largest(agent, joined("ann"), bo)
+    disable_a_busy_admin(agent)
+
+
+def disable_a_busy_admin(admin):
+    di = joined("di")
+    people = admin.call("people/list")
+    [di_id] = [person["id"] for person in people if person["name"] == "di"]
+    admin.call("people/set_role", id=di_id, role="admin")
+
+    def invite(i):
+        di.call("people/invite", name="📦" * 100, email=f"di{i}@example.com", role="admin")
+
+    with ThreadPoolExecutor(THREADS) as pool:
+        list(pool.map(invite, range(10_000)))
+    admin.call("people/set_disabled", id=di_id, is_disabled=True)
+    assert len(admin.call("people/list")) == len(people)
 
 
 def weigh_the_largest(agent, ann, bo):
