@@ -2,20 +2,24 @@ import calls { Edit, Seen }
 import server/access_test { Customer }
 import server/scenarios { Reply, TestClient, anonymous }
 import server/two_worlds
-import ../share/freight { Cargo, Measurements, Side }
-import ./account { joined, signed_in }
-import ./desk { booked, confirming }
-import ./loads { LoadDetails, march, pans, pillows, post }
-import ./main { play }
-import ./partners { Market, accept_partner, open_market }
-import ./people { invited }
-import ./quotes { Quote }
-import ./rates { air }
-import ./records { Reason }
-import ./shipments
-import ./reset
+import ../share/freight { Cargo, Measurements }
+import ./account
 import ./board
-import ./weighings { larger_pans, pillows_of, record }
+import ./desk
+import ./loads { LoadDetails }
+import ./main { play }
+import ./partners
+import ./people
+import ./quotes { Quote }
+import ./rates
+import ./records { Reason }
+import ./reset
+import ./shipments
+import ./weighings
+import ./helpers/samples { air, from_to, larger_pans, march, pans, pillows, pillows_of }
+import ./helpers/shipping { record }
+import ./helpers/trading { Market, accept_partner, booked, confirming, open_market, post }
+import ./helpers/users { invited, joined, signed_in }
 
 // This fails if a user can see or change what's another's, or use what's only for staff. It finds
 // each export by itself. What the app is meant to share is listed here.
@@ -149,7 +153,7 @@ test "a seller can't tell what a load is if it could never be their partner" wit
       goods: "Foam",
       route_id: m.route,
       cargo: pillows,
-      days: loads.from_to(20, 25),
+      days: from_to(20, 25),
     }
 
     _ = worlds.secretly_either(
@@ -174,7 +178,7 @@ test "a former partner can't tell what a load became in the edit that parted the
     var one = LoadDetails { ..saved, goods: "Woks" }
     match parting {
       :other_route => one.route_id = m.agent.send(Server.rates.add(air))
-      :other_days => one.days = loads.from_to(20, 25)
+      :other_days => one.days = from_to(20, 25)
       :same_kind => one.cargo = pillows
     }
 

@@ -1,14 +1,14 @@
 import test_tabs { css }
 import server/scenarios { wait }
-import ./account { joined }
-import ./desk { confirming }
-import ./loads { change_load, march, post, progress }
 import ./main { play }
-import ./partners { lampshades, open_market }
-import ./people { id_of }
-import ./rates { to_denver }
-import ./updates { is_off, told }
+import ./partners
+import ./people
+import ./rates
 import ./shipments
+import ./helpers/inbox { is_off, told }
+import ./helpers/samples { lampshades, march, pans, to_denver }
+import ./helpers/trading { Market, change_load, confirming, open_market, post, progress }
+import ./helpers/users { id_of, joined }
 
 with scenarios
 
@@ -96,8 +96,8 @@ test "a seller who is disabled or made an agent leaves the market, but their shi
   play(() => {
     (m, cy) = (open_market(), joined("cy"))
     _ = m.agent.send(confirming(m.agree()))
-    woks = post(cy, m.route, "Woks", loads.pans)
-    quote = partners.Market {
+    woks = post(cy, m.route, "Woks", pans)
+    quote = Market {
       ..m,
       ann: cy,
       pans: woks,

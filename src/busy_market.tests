@@ -6,17 +6,19 @@ import time { Date }
 import server/scenarios { TestClient, kill, start, wait }
 import ../share/calendar { Days }
 import ../share/freight { Cargo, Measurements, Side, Tariff }
-import ./account { joined, signed_in }
-import ./desk { booked }
-import ./loads { LoadDetails, Progress, change_load, march, pans, pillows, withdraw_load }
+import ./desk
+import ./loads { LoadDetails, Progress }
 import ./main { play }
-import ./partners { lampshades }
+import ./partners
 import ./plain_market { PlainLoad, PlainMarket }
 import ./quotes { Quote }
-import ./rates { RouteDetails, air, change_route, to_denver }
+import ./rates
 import ./records { DaysLater }
 import ./shipments
 import ./weighings
+import ./helpers/samples { air, lampshades, march, pans, pillows, to_denver }
+import ./helpers/trading { booked, change_load, change_route, post, withdraw_load }
+import ./helpers/users { joined, signed_in }
 
 with scenarios
 

@@ -2,33 +2,23 @@ import tasks
 import test_tabs { css }
 import server/scenarios { becomes_true, kill, start, wait }
 import ../share/freight { Tariff }
-import ./account { joined }
-import ./loads { change_load, january, march, pans, pillows, post, progress, withdraw_load }
+import ./loads { LoadDetails }
 import ./main { play }
-import ./partners { Market, accept_partner, january_market, lampshades, open_market, partner }
-import ./people { invited }
-import ./rates { RouteDetails, air, change_route, to_denver }
-import ./shipments
-import ./updates { told }
-import ./weighings { confirmed_market, finalizing, pillows_of, record }
+import ./partners
+import ./rates { RouteDetails }
+import ./weighings
+import ./helpers/inbox { told }
+import ./helpers/samples {
+  air, from_to, january, lampshades, march, pans, pillows, pillows_of, to_denver,
+}
+import ./helpers/shipping { confirmed_market, finalizing, record }
+import ./helpers/trading {
+  Market, accept_partner, change_load, change_route, confirming, january_market, on_desk,
+  open_market, partner, post, progress, withdraw_load,
+}
+import ./helpers/users { invited, joined }
 
 with scenarios
-
-// For a pair whose loads have no pickup details.
-pub fn booked(quote: Quote) -> Seen<Booking> {
-  Seen.of(Booking { quote, heavy_pickup: "", bulky_pickup: "" })
-}
-
-pub fn confirming(quote: Quote, day: Int = 5) -> calls.ExportCall<Int> {
-  Server.desk.confirm(booked(quote), march(day), "Deliver to dock 2.")
-}
-
-// Both sellers accept, and this returns what the desk then shows.
-pub fn on_desk(m: Market) -> Seen<Booking> {
-  key = m.agree().key()
-  requests = m.agent.send(Server.desk.requests())
-  Seen.of(requests.first_where(it => it.booking.quote.key() == key)?.booking else never)
-}
 
 test "an agent confirms a pair once both sellers have accepted, and no sooner" {
   play(() => {
@@ -172,10 +162,8 @@ test "when two agents confirm as a seller edits, one of the three wins" {
       (m, (gil, _)) = (open_market(), invited("gil", :agent))
       quote = m.agree()
       was = m.bo.send(Server.loads.one(m.pillows)).details
-      resize = Server.loads.update(m.pillows, calls.Edit.of(was, loads.LoadDetails {
-        ..was,
-        cargo: lampshades,
-      }))
+      resize =
+        Server.loads.update(m.pillows, calls.Edit.of(was, LoadDetails { ..was, cargo: lampshades }))
 
       first = each(0, 1, 2)
       statuses = tasks.map_index(3, i => match (first + i) % 3 {
@@ -234,7 +222,7 @@ test "the desk has the most urgent pair first" with test_tabs {
   play(() => {
     m = open_market()
     _ = m.agree()
-    woks = post(m.ann, m.route, "Woks", pans, loads.from_to(1, 4))
+    woks = post(m.ann, m.route, "Woks", pans, from_to(1, 4))
     _ = Market { ..m, pans: woks, pillows: post(m.bo, m.route, "Shades", lampshades) }.agree()
     tab = m.agent.open_tab("/desk")
     expect tab.texts(css(".party h3")) == ["Woks", "Shades", "Pans", "Pillows"]

@@ -1,21 +1,15 @@
 // What becomes of unused invitations when an admin is disabled or demoted.
 import random
 import tasks
-import server/scenarios { TestClient, anonymous, checkpoint, kill, start }
-import ./account { joined, mailed_code, signed_in }
+import server/scenarios { TestClient, anonymous, kill, start }
+import ./account
 import ./main { play }
-import ./people { id_of, invited }
+import ./people
 import ./reset
 import ./roles { Role }
+import ./helpers/users { id_of, invite, invited, joined, signed_in }
 
 with scenarios
-
-// Returns the code in their link.
-pub fn invite(staff: TestClient, name: Str, role: Role) -> Text {
-  since = checkpoint()
-  staff.send(Server.people.invite(name, "{name}@example.com", role))
-  mailed_code(name, since)
-}
 
 // Returns the role that their link gives them, or none if it's refused.
 fn role_by_link(name: Str, code: Str) -> Role? {

@@ -1,46 +1,12 @@
-import test_tabs { BrowserTab, css }
+import test_tabs { css }
 import server/scenarios { TestClient, kill, start, wait }
-import ./account { joined, signed_in }
 import ./main { play }
-import ./rates { air, change_route }
+import ./helpers/samples { air, from_to, march, pans }
+import ./helpers/screens { bar_widths }
+import ./helpers/trading { change_load, change_route, post, progress, withdraw_load }
+import ./helpers/users { joined, signed_in }
 
 with scenarios
-
-// By air these cost $2,000.00 and $2,004.00 alone, and $2,404.80 together.
-pub const pans = Cargo { weight: 500, volume: 0.6 }
-pub const pillows = Cargo { weight: 80, volume: 3 }
-
-// A scene starts on March 1.
-pub fn march(day: Int) -> Date { Date.of(2027, 3, day) else panic("that's a day in March") }
-
-pub fn january(day: Int) -> Date { Date.of(2027, 1, day) else panic("that's a day in January") }
-
-pub fn from_to(first: Int, last: Int) -> Days { Days { first: march(first), last: march(last) } }
-
-pub fn post(
-  seller: TestClient,
-  route_id: Str,
-  goods: Str,
-  cargo: Cargo,
-  days: Days = from_to(1, 9),
-) -> Text {
-  seller.send(Server.loads.add(LoadDetails { goods, route_id, cargo, days }))
-}
-
-pub fn change_load(seller: TestClient, id: Str, make_edit: fn(edit LoadDetails)) {
-  saved = seller.send(Server.loads.one(id)).details
-  var details = copy saved
-  make_edit(edit details)
-  _ = seller.send(Server.loads.update(id, Edit.of(saved, details)))
-}
-
-pub fn withdraw_load(seller: TestClient, id: Str) {
-  seller.send(Server.loads.withdraw(id, Seen.of(seller.send(Server.loads.one(id)).details)))
-}
-
-pub fn progress(seller: TestClient, id: Str) -> Progress {
-  seller.send(Server.loads.one(id)).progress
-}
 
 fn with_route() -> (TestClient, Text) {
   agent = signed_in("admin")
@@ -131,18 +97,6 @@ test "a route can't be moved from under a load" {
 }
 
 // ## Through the page
-
-// The width of each segment of each bar, to the nearest percent.
-pub fn bar_widths(tab: BrowserTab, within: Literal) -> List<List<Int>> {
-  List.filled_by(tab.count(css("{within} .bar")), row => {
-    segments: Text = "{within} .bar-row:nth-child({row + 1}) .bar span"
-    List.filled_by(tab.count(css(segments)), i => {
-      style = tab.attribute(css("{segments}:nth-child({i + 1})"), "style") else never
-      percent = style.replace("width: ", "").replace("%;", "").to_float() else never
-      percent.round().to_int() else never
-    })
-  })
-}
 
 test "a seller sees a load's price as they type, and is told of their mistakes" with test_tabs {
   play(() => {

@@ -1,8 +1,8 @@
 // The search, against a plain one in whole numbers that shares none of its code.
 import sim
 import ../share/freight { Cargo, CubicMeters, Rate, Tariff, Tenths }
-import ./loads { from_to, march }
 import ./records { Lane, Pairing }
+import ./helpers/samples { from_to, march }
 
 type Few = Int where 0 <= it <= 3
 

@@ -2,17 +2,17 @@ import calls { Seen }
 import test_tabs { css }
 import server/scenarios { Checkpoint, checkpoint, last_as_reply, wait }
 import ../share/freight { Cargo }
-import ./desk { confirming }
-import ./loads { pans, pillows }
 import ./main { play }
-import ./partners { Market, accept_partner, open_market, partner }
-import ./people { id_of, invited }
-import ./putting_off { putting_off }
-import ./updates { told }
-import ./weighings {
-  approving, confirmed_market, finalizing, larger_pans, pillows_of, record, refusing,
-  weighed_market,
+import ./partners
+import ./people
+import ./weighings
+import ./helpers/inbox { told }
+import ./helpers/samples { larger_pans, pans, pillows, pillows_of }
+import ./helpers/shipping {
+  approving, confirmed_market, finalizing, putting_off, record, refusing, weighed_market,
 }
+import ./helpers/trading { Market, accept_partner, confirming, open_market, partner }
+import ./helpers/users { id_of, invited }
 
 with scenarios
 

@@ -2,14 +2,15 @@
 import calls { Seen }
 import random
 import tasks
-import server/scenarios { Checkpoint, TestClient, checkpoint, kill, move_clock, now, start, wait }
-import ./account { joined }
-import ./loads { change_load, pillows, post }
+import server/scenarios { Checkpoint, checkpoint, kill, move_clock, now, start, wait }
 import ./main { play }
-import ./partners {
-  Market, accept_partner, decline_partner, january_market, lampshades, mid_january, partner,
+import ./partners
+import ./helpers/inbox { is_off, told }
+import ./helpers/samples { lampshades, mid_january, pillows }
+import ./helpers/trading {
+  Market, accept_partner, change_load, decline_partner, january_market, partner, post,
 }
-import ./updates { is_off, told }
+import ./helpers/users { joined }
 
 with scenarios
 

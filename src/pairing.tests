@@ -3,13 +3,17 @@ import test_tabs { css }
 import server/scenarios { becomes_true, kill, move_clock, start, wait }
 import ../share/calendar { Days }
 import ../share/freight
-import ./desk { confirming, on_desk }
-import ./loads { change_load, january, progress }
+import ./desk
 import ./main { play }
-import ./partners { Market, accept_partner, january_market, open_market, partner }
-import ./rates { RouteDetails, air, change_route }
-import ./updates { goods_changed, is_off, told }
+import ./partners
+import ./rates { RouteDetails }
 import ./shipments
+import ./helpers/inbox { goods_changed, is_off, told }
+import ./helpers/samples { air, january }
+import ./helpers/trading {
+  Market, accept_partner, change_load, change_route, confirming, january_market, on_desk,
+  open_market, partner, progress,
+}
 
 with scenarios
 

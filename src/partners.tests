@@ -1,79 +1,19 @@
 import tasks
 import test_tabs { BrowserTab, css }
-import server/scenarios { TestClient, becomes_true, move_clock, wait }
-import ../share/calendar { Days }
-import ../share/freight { Cargo, Tariff, Tenths }
-import ./account { joined, signed_in }
-import ./loads {
-  bar_widths, change_load, from_to, january, pans, pillows, post, progress, withdraw_load,
-}
-import ./main { play }
-import ./rates { RouteDetails, air, change_route, to_denver }
+import server/scenarios { becomes_true, wait }
+import ../share/freight { Tariff, Tenths }
 import ./desk
+import ./main { play }
+import ./rates { RouteDetails }
+import ./helpers/samples { air, from_to, lampshades, mid_january, pans, pillows, to_denver }
+import ./helpers/screens { bar_widths }
+import ./helpers/trading {
+  accept_partner, change_load, change_route, january_market, open_market, partner, post, progress,
+  withdraw_load,
+}
+import ./helpers/users { joined }
 
 with scenarios
-
-// Ann's pans and Bo's pillows, on one route.
-pub data Market {
-  agent: TestClient,
-  ann: TestClient,
-  bo: TestClient,
-  route: Text,
-  pans: Text,
-  pillows: Text,
-}
-
-pub fn open_market() -> Market {
-  (agent, ann, bo) = (signed_in("admin"), joined("ann"), joined("bo"))
-  route = agent.send(Server.rates.add(air))
-  (pans_id, pillows_id) =
-    (post(ann, route, "Pans", pans), post(bo, route, "Pillows", pillows, from_to(3, 12)))
-  Market { agent, ann, bo, route, pans: pans_id, pillows: pillows_id }
-}
-
-// The owner's cases start here. It's January 9, and both loads' days began before that.
-pub fn january_market() -> Market {
-  move_clock(-24h * 51)
-  (agent, ann, bo) = (signed_in("admin"), joined("Ann"), joined("Bo"))
-  route = agent.send(Server.rates.add(air))
-  (pans_id, pillows_id) =
-    (post(ann, route, "Pans", pans, mid_january), post(bo, route, "Pillows", pillows, mid_january))
-  change_load(bo, pillows_id, load => load.pickup = "Dock 1")
-  Market { agent, ann, bo, route, pans: pans_id, pillows: pillows_id }
-}
-
-pub const mid_january = Days { first: january(6), last: january(18) }
-
-// With the pans, these save $468.00 in all.
-pub const lampshades = Cargo { weight: 50, volume: 1 }
-
-pub fn partner(seller: TestClient, load_id: Str, partner_id: Str) -> Partner {
-  seller.send(Server.partners.ranking(load_id)).partners.first_where(it => it.id == partner_id)
-    else panic("that isn't a partner")
-}
-
-pub fn accept_partner(seller: TestClient, load_id: Str, partner_id: Str) {
-  seller.send(Server.partners.accept(load_id, Seen.of(partner(seller, load_id, partner_id).quote)))
-}
-
-// Declines the partner's offer, takes back the seller's own, or backs out.
-pub fn decline_partner(seller: TestClient, load_id: Str, partner_id: Str) {
-  seller.send(Server.partners.decline(load_id, Seen.of(partner(seller, load_id, partner_id).quote)))
-}
-
-// Both sellers accept, and this returns what they saw.
-pub fn Market.agree(self) -> Quote {
-  accept_partner(@ann, @pans, @pillows)
-  accept_partner(@bo, @pillows, @pans)
-  partner(@ann, @pans, @pillows).quote
-}
-
-pub fn Market.move_loads(self, route: Str) {
-  change_load(@ann, @pans, load => load.route_id = route)
-  change_load(@bo, @pillows, load => load.route_id = route)
-}
-
-pub fn Market.accepted_by(self) -> AcceptedBy { partner(@ann, @pans, @pillows).accepted_by }
 
 test "partners are ranked by the money saved, and loads that don't fit are left out"
     with test_tabs {

@@ -1,32 +1,27 @@
 // An agent puts off a shipment. Each scene starts with 1001, which leaves on January 12.
-import calls { ExportCall, Seen }
+import calls { Seen }
 import tasks
 import test_tabs { BrowserTab, css }
 import time { Date }
 import server/scenarios { TestClient, becomes_true, kill, start, wait }
-import ./desk { on_desk }
-import ./loads { january, pans, pillows, post }
+import ./desk
 import ./main { play }
-import ./partners { Market }
-import ./people { invited }
-import ./rates { RouteDetails, air, change_route }
-import ./records { DaysLater, Reason }
+import ./rates { RouteDetails }
 import ./shipments { PutOffDetails, Statement }
-import ./updates { told }
-import ./weighings {
-  approving, confirmed_market, days_on, finalizing, weighing_of, larger_pans, pillows_of, record,
-  refusing, statement_of,
+import ./weighings
+import ./helpers/inbox { told }
+import ./helpers/samples { air, january, larger_pans, pans, pillows, pillows_of }
+import ./helpers/screens { days_on }
+import ./helpers/shipping {
+  approving, confirmed_market, finalizing, putting_off, record, refusing, statement_of, weighing_of,
 }
+import ./helpers/trading { Market, change_route, on_desk, post }
+import ./helpers/users { invited }
 
 with scenarios
 
 // The owner's cases start here, with both loads posted for January 9 to 31.
 fn market() -> Market { confirmed_market(last_day: 31) }
-
-// This decides on the leaving day as it is now.
-pub fn putting_off(m: Market, days: DaysLater, reason: Reason = "Fog") -> ExportCall<()> {
-  Server.weighings.put_off(1001, Seen.of(statement_of(m).departs), days, reason)
-}
 
 fn days_of(m: Market) -> (Date, Date) { (statement_of(m).departs, statement_of(m).arrives) }
 

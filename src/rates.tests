@@ -1,23 +1,11 @@
 import test_tabs { css }
-import server/scenarios { TestClient, anonymous }
-import ./account { joined, signed_in }
+import server/scenarios { anonymous }
 import ./main { play }
+import ./helpers/samples { air }
+import ./helpers/trading { change_route }
+import ./helpers/users { joined, signed_in }
 
 with scenarios
-
-pub const air = RouteDetails {
-  lane: Lane { origin: "Shenzhen", destination: "Chicago", mode: :air },
-  tariff: Tariff { rate: 4.00, conversion: 167 },
-  transit_days: 5,
-}
-
-// Only its destination tells this from `air`.
-pub const to_denver = RouteDetails { ..air, lane: Lane { ..air.lane, destination: "Denver" } }
-
-pub fn change_route(agent: TestClient, id: Str, details: RouteDetails) {
-  saved = agent.send(Server.rates.list()).first_where(route => route.id == id) else never
-  _ = agent.send(Server.rates.update(id, Edit.of(saved.details, details)))
-}
 
 test "an agent adds a route and edits it, and a seller sees its figures" with test_tabs {
   play(() => {

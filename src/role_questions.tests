@@ -1,23 +1,18 @@
 // What People asks before a role is changed or someone is disabled.
 import test_tabs { BrowserTab, css }
 import server/scenarios { TestClient, wait }
-import ./account { signed_in }
-import ./invitations { invite }
-import ./loads { pillows, post, progress }
-import ./main { play }
-import ./partners { january_market }
-import ./people { Person, invited }
-import ./rates { air }
-import ./roles { Role }
 import ./board
+import ./main { play }
+import ./people
+import ./rates
+import ./roles { Role }
+import ./helpers/samples { air, pillows }
+import ./helpers/trading { january_market, post, progress }
+import ./helpers/users { invite, invited, person, signed_in }
 
 with scenarios
 
 fn question(tab: BrowserTab) -> Text { tab.texts(css("dialog")).join(" ") }
-
-fn person(staff: TestClient, name: Str) -> Person {
-  staff.send(Server.people.list()).first_where(it => it.name == name) else never
-}
 
 test "“Make admin” and “Disable” each ask their own question" with test_tabs {
   play(() => {

@@ -1,15 +1,18 @@
-import calls { Edit }
 import test_tabs { css }
-import server/scenarios { TestClient, checkpoint, kill, start, wait }
+import server/scenarios { checkpoint, kill, start, wait }
 import ../share/freight { Cargo, Tariff }
-import ./account { joined }
-import ./desk { confirming, on_desk }
-import ./loads { change_load, from_to, january, march, pans, post, withdraw_load }
+import ./desk
 import ./main { play }
-import ./partners { Market, accept_partner, january_market, lampshades, open_market }
-import ./people { id_of, invited }
-import ./rates { RouteDetails, air, change_route }
-import ./updates { told }
+import ./partners
+import ./people
+import ./rates { RouteDetails }
+import ./helpers/inbox { told }
+import ./helpers/samples { air, from_to, january, lampshades, march, pans }
+import ./helpers/trading {
+  Market, accept_partner, change_load, change_route, confirming, january_market, on_desk,
+  open_market, post, withdraw_load,
+}
+import ./helpers/users { id_of, invited, joined, rename }
 
 with scenarios
 
@@ -111,10 +114,6 @@ test "someone else's shipment looks like one that doesn't exist" {
     expect m.bo.send(Server.shipments.one(each(1002, 1003))) fails e
       and e.message == "You have no such shipment."
   })
-}
-
-fn rename(person: TestClient, name: Str) {
-  _ = person.send(Server.account.rename(Edit.of(person.send(Server.account.my_name()), Text(name))))
 }
 
 test "a statement keeps the names that it was confirmed with" with test_tabs {

@@ -2,11 +2,9 @@
 import test_tabs { BrowserTab, css }
 import server/scenarios
 import ../share/freight { Cargo }
-import ./desk { confirming }
-import ./loads { change_load }
 import ./main { play }
-import ./partners { open_market }
-import ./weighings { record, weighed_market }
+import ./helpers/shipping { record, weighed_market }
+import ./helpers/trading { change_load, confirming, open_market }
 
 with scenarios, test_tabs
 

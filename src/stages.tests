@@ -1,11 +1,10 @@
 import ../share/freight { Cargo, Tariff }
-import ./loads { from_to }
 import ./records { Party }
+import ./helpers/samples { from_to, pans, pillows }
 
-// At a cent a kilogram, these cost $5.00 and $5.01 alone, and their shares are $3.01 each.
+// At a cent a kilogram, the pans and pillows cost $5.00 and $5.01 alone, and their shares are $3.01
+// each.
 const tariff = Tariff { rate: 0.01, conversion: 167 }
-const pans = Cargo { weight: 500, volume: 0.6 }
-const pillows = Cargo { weight: 80, volume: 3 }
 
 const terms = Terms {
   heavy: Party { load_id: "pans", seller_id: "ann", cargo: pans },

@@ -6,14 +6,13 @@ import ../share/freight { Bill, Cargo, Measurements, Tariff }
 import ./records { Ending, Lane, Names, PutOff }
 import ./shipments
 import ./weighings
+import ./helpers/samples { march }
 
 const air = Route {
   lane: Lane { origin: "Shenzhen", destination: "Chicago", mode: :air },
   tariff: Tariff { rate: 4.00, conversion: 167 },
   transit_days: 5,
 }
-
-fn march(day: Int) -> Date { Date.of(2027, 3, day) else panic("that's a day in March") }
 
 fn load_of(seller_id: Str, cargo: Cargo) -> Load {
   Load {

@@ -1,22 +1,20 @@
 import calls { Seen }
 import test_tabs { css }
-import server/scenarios { TestClient, becomes_true }
-import ./account { joined }
-import ./desk { confirming }
-import ./loads { change_load, from_to, post, progress, withdraw_load }
+import server/scenarios { becomes_true }
+import ./desk
+import ./loads
 import ./main { play }
-import ./partners { accept_partner, lampshades, open_market, partner }
-import ./rates { RouteDetails, air, change_route, to_denver }
+import ./partners
+import ./rates { RouteDetails }
+import ./helpers/inbox { goods_changed, is_off, told }
+import ./helpers/samples { air, from_to, lampshades, pans, to_denver }
+import ./helpers/trading {
+  Market, accept_partner, change_load, change_route, confirming, open_market, partner, post,
+  progress, withdraw_load,
+}
+import ./helpers/users { joined }
 
 with scenarios
-
-// Gives the newest first.
-pub fn told(seller: TestClient) -> List<Text> {
-  seller.send(Server.updates.list()).map(it => it.text)
-}
-
-pub const is_off = "The plan to ship “Pans” with “Pillows” is off."
-pub const goods_changed = "{is_off} The seller changed the goods that were listed as “Pillows”."
 
 test "each seller hears of the other's acceptance, and both hear of the shipment" {
   play(() => {
@@ -69,7 +67,7 @@ test "a seller is told why their acceptance was canceled" {
     }
 
     if reason.contains("another") {
-      _ = partners.Market { ..m, ann: cy, pans: post(cy, m.route, "Woks", loads.pans) }.agree()
+      _ = Market { ..m, ann: cy, pans: post(cy, m.route, "Woks", pans) }.agree()
     }
 
     expect told(m.ann) == ["{is_off} {reason}"]

@@ -1,77 +1,30 @@
-import calls { ExportCall }
 import tasks
 import test_tabs { BrowserTab, css }
 import server/scenarios { TestClient, kill, start, wait }
-import ../share/calendar { Days }
-import ../share/freight { Measurements, Money, Tariff, Volume }
-import ./account { joined, signed_in }
-import ./desk { on_desk }
-import ./loads { change_load, january, pans, pillows, post, progress, withdraw_load }
+import ../share/freight { Tariff }
+import ./desk
+import ./loads
 import ./main { play }
-import ./partners { Market, january_market }
-import ./people { id_of, invited }
-import ./rates { RouteDetails, air, change_route }
-import ./shipments { CallOff, Statement, WeighingDetails }
-import ./updates { told }
+import ./partners
+import ./people
+import ./rates { RouteDetails }
+import ./shipments { CallOff }
+import ./helpers/inbox { told }
+import ./helpers/samples { air, january, larger_pans, pans, pillows, pillows_of }
+import ./helpers/screens { days_on, enter_size }
+import ./helpers/shipping {
+  approving, charges, confirmed_market, finalizing, new_amounts, record, refusing, statement_of,
+  weighed_market, weighing_of,
+}
+import ./helpers/trading {
+  Market, change_load, change_route, on_desk, post, progress, withdraw_load,
+}
+import ./helpers/users { id_of, invited, joined, signed_in }
 
 with scenarios
 
-// The owner's cases start here, with shipment 1001. Ann pays $1,200.40, and Bo $1,204.40.
-pub fn confirmed_market(last_day: Int = 18) -> Market {
-  m = january_market()
-  days = Days { first: january(9), last: january(last_day) }
-  change_load(m.ann, m.pans, load => load.days = days)
-  change_load(m.bo, m.pillows, load => load.days = days)
-  expect m.agent.send(Server.desk.confirm(on_desk(m), january(12), "")) == 1001
-  m
-}
-
-pub fn statement_of(m: Market) -> Statement { m.agent.send(Server.shipments.one(1001)) }
-
-pub fn weighing_of(m: Market) -> WeighingDetails { statement_of(m).weighing else never }
-
-// The total, Ann's share and Bo's.
-pub fn new_amounts(m: Market) -> (Money, Money, Money) {
-  bill = weighing_of(m).new_bill else never
-  (bill.total, bill.heavy.pays, bill.bulky.pays)
-}
-
-pub fn record(m: Market, side: Side, cargo: Cargo) {
-  change = Edit.of(weighing_of(m).measured.size(side), some(cargo))
-  _ = m.agent.send(Server.weighings.measure(1001, side, change))
-}
-
-pub fn pillows_of(volume: Volume) -> Cargo { Cargo { ..pillows, volume } }
-
-pub fn weighed_market(heavy: Cargo, bulky: Cargo) -> Market {
-  m = confirmed_market()
-  record(m, :heavy, heavy)
-  record(m, :bulky, bulky)
-  m
-}
-
-// These decide on the measurements as they are now.
-pub fn approving(m: Market) -> ExportCall<()> {
-  Server.weighings.approve(1001, Seen.of(weighing_of(m).measured))
-}
-
-pub fn refusing(m: Market) -> ExportCall<()> {
-  Server.weighings.refuse(1001, Seen.of(weighing_of(m).measured))
-}
-
-pub fn finalizing(m: Market) -> ExportCall<()> {
-  Server.weighings.finalize(1001, Seen.of(weighing_of(m).measured))
-}
-
-// With pillows of 3.2 m³, these raise both shares.
-pub const larger_pans = Cargo { weight: 520, volume: 0.7 }
-
-// What each shipment is charged at in this person's list.
-pub fn charges(person: TestClient) -> List<Money> {
-  person.send(Server.shipments.list()).map(it => it.charge)
-}
-
 const is_final = "Shipment 1001 is final, so it can't be changed."
+const is_called_off = "Shipment 1001 has been called off."
 
 // ## Measuring
 
@@ -266,11 +219,10 @@ test "a refusal calls the shipment off, and its loads stay in it" {
       expect cy.send(Server.partners.ranking(opposite)).count == 0
     }
 
-    is_off = "Shipment 1001 has been called off."
-    expect m.ann.send(each(approving(m), refusing(m))) fails e and e.message == is_off
+    expect m.ann.send(each(approving(m), refusing(m))) fails e and e.message == is_called_off
     expect m.agent.send(each(finalizing(m), Server.weighings.call_off(1001, "Lost."))) fails e
-      and e.message == is_off
-    expect record(m, :bulky, pillows) fails e and e.message == is_off
+      and e.message == is_called_off
+    expect record(m, :bulky, pillows) fails e and e.message == is_called_off
     expect statement_of(m) == off
   })
 }
@@ -358,16 +310,6 @@ test "a shipment is finalized once, with its news, even if the server crashes or
 }
 
 // ## Through the page
-
-// Each of a statement's days, after its label.
-pub fn days_on(tab: BrowserTab) -> List<Text> { tab.texts(css("aside .facts :is(dt, dd)")) }
-
-pub fn enter_size(tab: BrowserTab, button: Str, weight: Str, volume: Str) {
-  tab.click(button)
-  tab.type("Weight (kg)", weight)
-  tab.type("Volume (m³)", volume)
-  tab.click("Save measurement")
-}
 
 test "an agent measures each load, and the statement has both sizes and both bills" with test_tabs {
   play(() => {
