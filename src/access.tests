@@ -3,7 +3,6 @@ import server/access_test { Customer }
 import server/scenarios { Reply, TestClient, anonymous }
 import server/two_worlds
 import ../share/freight { Cargo, Measurements }
-import ./account
 import ./board
 import ./desk
 import ./loads { LoadDetails }
@@ -19,7 +18,7 @@ import ./weighings
 import ./helpers/samples { air, from_to, larger_pans, march, pans, pillows, pillows_of }
 import ./helpers/shipping { record }
 import ./helpers/trading { Market, accept_partner, booked, confirming, open_market, post }
-import ./helpers/users { invited, joined, signed_in }
+import ./helpers/users { joined, joined_as, person, rename, signed_in }
 
 // This fails if a user can see or change what's another's, or use what's only for staff. It finds
 // each export by itself. What the app is meant to share is listed here.
@@ -63,7 +62,7 @@ test "a seller can't tell which of two namesakes they ship with, as an address w
   set_time_limit(5m)
   two_worlds.run(play, worlds => {
     (m, cy, di) = (open_market(), joined("cy"), joined("di"))
-    _ = di.send(Server.account.rename(Edit.of("di", "cy")))
+    rename(di, "cy")
     _ = worlds.secretly_either(
       owner: m.agent,
       outsiders: [copy m.bo, anonymous()],
@@ -236,8 +235,8 @@ const only_for_admins = """
 fn set_up_users(name: Str) -> Customer {
   (user, signed_out, admin) = (joined(name), joined("old-{name}"), signed_in("admin"))
   expect signed_out.post("/_calls/sign_out", "").status() == 204
-  ((clerk, _), (leaver, leaver_id)) =
-    (invited("clerk-{name}", :agent), invited("left-{name}", :agent))
+  (clerk, leaver) = (joined_as("clerk-{name}", :agent), joined_as("left-{name}", :agent))
+  leaver_id = person(admin, "left-{name}").id
   add_freight(name, user, admin)
   Customer {
     people: [user],

@@ -1,8 +1,9 @@
 import test_tabs { open_tab }
-import server/scenarios { anonymous, checkpoint }
+import server/scenarios { anonymous, as_user }
 import ./main { play }
-import ./helpers/inbox { mailed_code }
-import ./helpers/trading { open_market, partner }
+import ./helpers/inbox { Mailbox }
+import ./helpers/samples { pillows }
+import ./helpers/trading { accept_partner, open_market, partner, post }
 import ./helpers/users { joined, post_join, sign_in_by_form }
 
 test "signing in takes the right password, which its owner can change" with scenarios, test_tabs {
@@ -21,9 +22,9 @@ test "signing in takes the right password, which its owner can change" with scen
 
 test "nobody joins without the code that was mailed to their address" with scenarios {
   play(() => {
-    since = checkpoint()
+    mail = Mailbox("ann")
     _ = post_join("ann", none)
-    expect post_join("bo", mailed_code("ann", since)).contains("That code is wrong")
+    expect post_join("bo", mail.code()).contains("That code is wrong")
     expect anonymous().send(Server.account.sign_in("bo@example.com", "a-password")) fails _
   })
 }
@@ -35,5 +36,18 @@ test "a seller changes the name that partners see" with scenarios, test_tabs {
     tab.type("The name that others see", "Cloud Nine Bedding")
     tab.click("Change name")
     expect partner(m.ann, m.pans, m.pillows).quote.bulky.seller == "Cloud Nine Bedding"
+  })
+}
+
+test "an address with capitals gets its code in lower case, and its news as it was typed"
+    with scenarios {
+  play(() => {
+    (m, typed, mail) = (open_market(), "Cy@example.com", Mailbox("Cy"))
+    anonymous().send(Server.account.join("Cy", typed, "a-password", none))
+    anonymous().send(Server.account.join("Cy", typed, "a-password", mail.code()))
+    cy = as_user("Cy")
+      .with_login(anonymous().post_call(Server.account.sign_in(typed, "a-password")))
+    accept_partner(m.ann, m.pans, post(cy, m.route, "Foam", pillows))
+    expect Mailbox { ..mail, address: typed }.newest().contains("wants to ship")
   })
 }

@@ -8,7 +8,7 @@ import ./shipments
 import ./helpers/inbox { is_off, told }
 import ./helpers/samples { lampshades, march, pans, to_denver }
 import ./helpers/trading { Market, change_load, confirming, open_market, post, progress }
-import ./helpers/users { id_of, joined }
+import ./helpers/users { joined, person, rename }
 
 with scenarios
 
@@ -67,7 +67,7 @@ test "a take-down is refused exactly when the board's row has changed since it w
       :first_day => change_load(m.bo, m.pillows, load => load.days.first = march(4))
       :last_day => change_load(m.bo, m.pillows, load => load.days.last = march(20))
       :pickup => change_load(m.bo, m.pillows, load => load.pickup = "Gate 7")
-      :name => _ = m.bo.send(Server.account.rename(calls.Edit.of("bo", "Bo's Bedding")))
+      :name => rename(m.bo, "Bo's Bedding")
       :paired => _ = m.agree()
     }
 
@@ -104,7 +104,7 @@ test "a seller who is disabled or made an agent leaves the market, but their shi
       pillows: post(m.bo, m.route, "Shades", lampshades),
     }.agree()
 
-    bo_id = id_of(m.agent, "bo")
+    bo_id = person(m.agent, "bo").id
     m.agent.send(
       if each(true, false) {
         Server.people.set_disabled(bo_id, true)

@@ -3,7 +3,7 @@
 import calls { CallError, Edit, Seen }
 import random
 import time { Date }
-import server/scenarios { TestClient, kill, start, wait }
+import server/scenarios { TestClient, wait }
 import ../share/calendar { Days }
 import ../share/freight { Cargo, Measurements, Side, Tariff }
 import ./desk
@@ -16,6 +16,7 @@ import ./rates
 import ./records { DaysLater }
 import ./shipments
 import ./weighings
+import ./helpers/outages { while_down }
 import ./helpers/samples { air, lampshades, march, pans, pillows, to_denver }
 import ./helpers/trading { booked, change_load, change_route, post, withdraw_load }
 import ./helpers/users { joined, signed_in }
@@ -313,10 +314,7 @@ fn Scene.put_off(edit self) {
 
 // Half a day passes, for some of which the server may be down.
 fn Scene.pass_time(edit self) {
-  is_down = @rng.below(4) == 0
-  if is_down { kill() }
-  wait(12h)
-  if is_down { start([]) }
+  if @rng.below(4) == 0 { while_down(() => wait(12h)) } else { wait(12h) }
   wait(1m)
   @plain.begin_day(time.date(Clock.now()))
 }

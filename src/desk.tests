@@ -1,6 +1,6 @@
 import tasks
 import test_tabs { css }
-import server/scenarios { becomes_true, kill, start, wait }
+import server/scenarios { becomes_true, wait }
 import ../share/freight { Tariff }
 import ./loads { LoadDetails }
 import ./main { play }
@@ -8,6 +8,7 @@ import ./partners
 import ./rates { RouteDetails }
 import ./weighings
 import ./helpers/inbox { told }
+import ./helpers/outages { restart }
 import ./helpers/samples {
   air, from_to, january, lampshades, march, pans, pillows, pillows_of, to_denver,
 }
@@ -16,7 +17,7 @@ import ./helpers/trading {
   Market, accept_partner, change_load, change_route, confirming, january_market, on_desk,
   open_market, partner, post, progress, withdraw_load,
 }
-import ./helpers/users { invited, joined }
+import ./helpers/users { joined, joined_as, rename }
 
 with scenarios
 
@@ -87,7 +88,7 @@ test "a confirmation is refused exactly when the desk's card has changed since i
       :heavy_pickup => change_load(m.ann, m.pans, load => load.pickup = "Dock 1")
       :bulky_pickup => change_load(m.bo, m.pillows, load => load.pickup = "Dock 9")
       :no_pickup => change_load(m.bo, m.pillows, load => load.pickup = "")
-      :name => _ = m.bo.send(Server.account.rename(calls.Edit.of("Bo", "Bo's Bedding")))
+      :name => rename(m.bo, "Bo's Bedding")
       :faster => change_route(m.agent, m.route, RouteDetails { ..air, transit_days: 4 })
       :more_days => change_load(m.bo, m.pillows, load => load.days.last = january(25))
       :midnight => wait(24h)
@@ -149,8 +150,7 @@ test "a load that's in a shipment can't be changed or paired again" {
       tariff: Tariff { rate: 9, conversion: 200 },
     })
 
-    kill()
-    start([])
+    restart()
     shipped = m.ann.send(Server.loads.one(m.pans))
     expect shipped.saving == some(799.60) and shipped.route.tariff == air.tariff
   })
@@ -159,7 +159,7 @@ test "a load that's in a shipment can't be changed or paired again" {
 test "when two agents confirm as a seller edits, one of the three wins" {
   play(() => {
     simulate(only: [], () => {
-      (m, (gil, _)) = (open_market(), invited("gil", :agent))
+      (m, gil) = (open_market(), joined_as("gil", :agent))
       quote = m.agree()
       was = m.bo.send(Server.loads.one(m.pillows)).details
       resize =

@@ -1,36 +1,37 @@
 // What becomes of unused invitations when an admin is disabled or demoted.
 import random
 import tasks
-import server/scenarios { TestClient, anonymous, kill, start }
+import server/scenarios { TestClient }
 import ./account
 import ./main { play }
 import ./people
-import ./reset
 import ./roles { Role }
-import ./helpers/users { id_of, invite, invited, joined, signed_in }
+import ./helpers/outages { restart }
+import ./helpers/users { invite, joined, joined_as, person, signed_in, use_link }
 
 with scenarios
 
 // Returns the role that their link gives them, or none if it's refused.
 fn role_by_link(name: Str, code: Str) -> Role? {
-  anonymous().send(Server.reset.set_password(code, "a-password")) catch e {
+  use_link(code) catch e {
     expect e.code == "bad-link"
     return none
   }
 
-  person = signed_in(name)
-  if person.send(Server.account.is_admin()) { return :admin }
-  if person.send(Server.account.is_agent()) { :agent } else { :seller }
+  user = signed_in(name)
+  if user.send(Server.account.is_admin()) { return :admin }
+  if user.send(Server.account.is_agent()) { :agent } else { :seller }
 }
 
 fn listed(staff: TestClient) -> List<Text> { staff.send(Server.people.list()).map(it => it.name) }
 
 test "disabling or demoting an admin withdraws the invitations to be an agent or an admin" {
   play(() => {
-    (first, (di, di_id)) = (signed_in("admin"), invited("di", :admin))
+    (first, di) = (signed_in("admin"), joined_as("di", :admin))
+    di_id = person(first, "di").id
     (dee, sam, eve) =
       (invite(di, "dee", :admin), invite(di, "sam", :seller), invite(di, "eve", :seller))
-    di.send(Server.people.set_role(id_of(di, "eve"), :admin))
+    di.send(Server.people.set_role(person(di, "eve").id, :admin))
     gus = invite(first, "gus", :agent)
 
     (removing, restoring) = each(
@@ -39,11 +40,7 @@ test "disabling or demoting an admin withdraws the invitations to be an agent or
     )
     first.send(removing)
     for moment in ["at once", "after a restart", "once she's back"] {
-      if moment == "after a restart" {
-        kill()
-        start([])
-      }
-
+      if moment == "after a restart" { restart() }
       if moment == "once she's back" { first.send(restoring) }
       for (name, code) in [("dee", dee), ("eve", eve), ("gus", gus)] {
         expect role_by_link(name, code) == none
@@ -60,13 +57,13 @@ test "disabling or demoting an admin withdraws the invitations to be an agent or
 
 test "disabling a seller or an agent, or demoting an admin who is only invited, withdraws none" {
   play(() => {
-    (admin, _, _) = (signed_in("admin"), joined("bo"), invited("gil", :agent))
+    (admin, _, _) = (signed_in("admin"), joined("bo"), joined_as("gil", :agent))
     (dee, eve) = (invite(admin, "dee", :admin), invite(admin, "eve", :admin))
     for name in ["bo", "gil"] {
-      admin.send(Server.people.set_disabled(id_of(admin, name), true))
+      admin.send(Server.people.set_disabled(person(admin, name).id, true))
     }
 
-    admin.send(Server.people.set_role(id_of(admin, "eve"), :seller))
+    admin.send(Server.people.set_role(person(admin, "eve").id, :seller))
     expect role_by_link("dee", dee) == :admin and role_by_link("eve", eve) == :seller
   })
 }
@@ -109,17 +106,17 @@ fn Office.act(edit self, admin: TestClient, act: Act, name: Text, role: Role) {
       @accounts[name] = Account { ..was, is_invited: false, code: none }
     }
     :set_role => {
-      admin.send(Server.people.set_role(id_of(admin, name), role))
+      admin.send(Server.people.set_role(person(admin, name).id, role))
       @accounts[name] = Account { ..was, role }
       if is_admin and role is not :admin { @lose_admin() }
     }
     :disable => {
-      admin.send(Server.people.set_disabled(id_of(admin, name), true))
+      admin.send(Server.people.set_disabled(person(admin, name).id, true))
       @accounts[name] = Account { ..was, is_disabled: true, code: none }
       if is_admin and not was.is_disabled { @lose_admin() }
     }
     :enable => {
-      admin.send(Server.people.set_disabled(id_of(admin, name), false))
+      admin.send(Server.people.set_disabled(person(admin, name).id, false))
       @accounts[name] = Account { ..was, is_disabled: false }
     }
   }
@@ -128,7 +125,7 @@ fn Office.act(edit self, admin: TestClient, act: Act, name: Text, role: Role) {
 test "whatever admins do, no invitation above a seller's outlasts an admin, and no other is lost" {
   set_time_limit(2m)
   play(() => {
-    (first, second) = (signed_in("admin"), invited("root", :admin).0)
+    (first, second) = (signed_in("admin"), joined_as("root", :admin))
     var office = Office {}, rng = random.new(u64(each(1..=4)))
     acts = [Act.invite, Act.use_link, Act.use_link, Act.set_role, Act.disable, Act.enable]
     roles = [Role.seller, Role.agent, Role.admin, Role.admin]
@@ -138,12 +135,12 @@ test "whatever admins do, no invitation above a seller's outlasts an admin, and 
       admin = if rng.below(2) == 0 { first } else { second }
       office.act(admin, acts[rng.below(acts.size)], name, roles[rng.below(roles.size)])
 
-      people = first.send(Server.people.list())
-      expect people.size == office.accounts.size + 2
-      for person in people[2..] {
-        expect office.accounts.get(person.name) is some(account)
+      rows = first.send(Server.people.list())
+      expect rows.size == office.accounts.size + 2
+      for row in rows[2..] {
+        expect office.accounts.get(row.name) is some(account)
           and (account.role, account.is_invited, account.is_disabled)
-            == (person.role, person.is_invited, person.is_disabled)
+            == (row.role, row.is_invited, row.is_disabled)
       }
     }
 
@@ -155,7 +152,8 @@ test "whatever admins do, no invitation above a seller's outlasts an admin, and 
 test "an admin who is inviting as they're disabled or demoted leaves no invitation behind" {
   play(() => {
     simulate(only: [], () => {
-      (first, (di, di_id)) = (signed_in("admin"), invited("di", :admin))
+      (first, di) = (signed_in("admin"), joined_as("di", :admin))
+      di_id = person(first, "di").id
       removing =
         each(Server.people.set_disabled(di_id, true), Server.people.set_role(di_id, :agent))
       turn = each(0, 1, 2)

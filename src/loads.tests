@@ -1,6 +1,7 @@
 import test_tabs { css }
-import server/scenarios { TestClient, kill, start, wait }
+import server/scenarios { TestClient, wait }
 import ./main { play }
+import ./helpers/outages { restart }
 import ./helpers/samples { air, from_to, march, pans }
 import ./helpers/screens { bar_widths }
 import ./helpers/trading { change_load, change_route, post, progress, withdraw_load }
@@ -19,8 +20,7 @@ test "a load is posted once, even if it's sent again after the server is killed"
     ((_, route), ann) = (with_route(), joined("ann"))
     same_call = ann.with_header("idempotency-key", "k1")
     id = post(same_call, route, "Pans", pans)
-    kill()
-    start([])
+    restart()
     expect post(same_call, route, "Pans", pans) == id
     expect ann.send(Server.loads.mine()).size == 1
   })

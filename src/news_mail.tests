@@ -1,63 +1,54 @@
 import calls { Seen }
 import test_tabs { css }
-import server/scenarios { Checkpoint, checkpoint, last_as_reply, wait }
+import server/scenarios { wait }
 import ../share/freight { Cargo }
 import ./main { play }
 import ./partners
 import ./people
 import ./weighings
-import ./helpers/inbox { told }
+import ./helpers/inbox { Mailbox, told, wait_for_mail }
 import ./helpers/samples { larger_pans, pans, pillows, pillows_of }
 import ./helpers/shipping {
   approving, confirmed_market, finalizing, putting_off, record, refusing, weighed_market,
 }
 import ./helpers/trading { Market, accept_partner, confirming, open_market, partner }
-import ./helpers/users { id_of, invited }
+import ./helpers/users { joined_as, person }
 
 with scenarios
 
-fn mail_count(since: Checkpoint, name: Str) -> Int {
-  wait(20s)
-  since.outgoing_calls("MAIL {name}@example.com").size
-}
-
-fn last_mail(since: Checkpoint, name: Str) -> Text {
-  wait(20s)
-  last_as_reply(since.outgoing_calls("MAIL {name}@example.com")).body
-}
-
 test "whoever has to act next is mailed, with a link to the right screen" {
   play(() => {
-    (m, since) = (open_market(), checkpoint())
+    m = open_market()
+    (ann, bo, admin) = (Mailbox("ann"), Mailbox("bo"), Mailbox("admin"))
     accept_partner(m.ann, m.pans, m.pillows)
-    offer = last_mail(since, "bo")
+    offer = bo.newest()
     expect offer.contains("You'd save $799.60.")
       and offer.contains("https://app.example/loads/{m.pillows}")
-    expect mail_count(since, "ann") == 0 and mail_count(since, "admin") == 0
+    expect ann.all().is_empty() and admin.all().is_empty()
 
     quote = m.agree()
-    expect last_mail(since, "ann").contains("bo agreed to ship")
-    expect last_mail(since, "admin").contains("https://app.example/desk")
+    expect ann.newest().contains("bo agreed to ship")
+    expect admin.newest().contains("https://app.example/desk")
 
     _ = m.agent.send(confirming(quote))
-    expect last_mail(since, "ann").contains("Your share is $1,200.40.")
-    expect last_mail(since, "bo").contains("Your share is $1,204.40.")
+    expect ann.newest().contains("Your share is $1,200.40.")
+    expect bo.newest().contains("Your share is $1,204.40.")
   })
 }
 
 test "making and taking back an offer over and over doesn't flood a mailbox" {
   play(() => {
-    (m, since) = (open_market(), checkpoint())
+    (m, bo) = (open_market(), Mailbox("bo"))
     seen = Seen.of(partner(m.ann, m.pans, m.pillows).quote)
     for _ in 0..5 {
       m.ann.send(Server.partners.accept(m.pans, seen))
       m.ann.send(Server.partners.decline(m.pans, seen))
     }
 
-    expect mail_count(since, "bo") == 1
+    expect bo.all().size == 1
     wait(1h)
     m.ann.send(Server.partners.accept(m.pans, seen))
-    expect mail_count(since, "bo") == 2
+    expect bo.all().size == 2
   })
 }
 
@@ -66,13 +57,14 @@ test "making and taking back an offer over and over doesn't flood a mailbox" {
 // Returns how many mails this causes for Ann, Bo, the admin and gil. Each one to a seller has to be
 // an update too.
 fn mails_for(m: Market, act: fn()) -> List<Int> {
-  wait(20s)
-  (since, heard) = (checkpoint(), [told(m.ann).size, told(m.bo).size])
+  wait_for_mail()
+  mailboxes = ["Ann", "Bo", "admin", "gil"].map(name => Mailbox(name))
+  heard = [told(m.ann).size, told(m.bo).size]
   act()
-  counts = ["Ann", "Bo", "admin", "gil"].map(name => mail_count(since, name))
-  for i, (name, seller) in [("Ann", m.ann), ("Bo", m.bo)] {
+  counts = mailboxes.map(it => it.all().size)
+  for i, seller in [m.ann, m.bo] {
     expect told(seller).size == heard[i] + counts[i]
-    expect counts[i] == 0 or last_mail(since, name).starts_with(told(seller)[0])
+    expect counts[i] == 0 or mailboxes[i].newest().starts_with(told(seller)[0])
   }
 
   counts
@@ -80,7 +72,7 @@ fn mails_for(m: Market, act: fn()) -> List<Int> {
 
 test "sellers hear of each new bill and of the final one, and agents of the last approval" {
   play(() => {
-    (m, _) = (confirmed_market(), invited("gil", :agent))
+    (m, _) = (confirmed_market(), joined_as("gil", :agent))
     expect mails_for(m, () => record(m, :heavy, pans)) == [0, 0, 0, 0]
     expect mails_for(m, () => record(m, :heavy, larger_pans)) == [0, 0, 0, 0]
     expect mails_for(m, () => record(m, :bulky, pillows_of(3.2))) == [1, 1, 0, 0]
@@ -97,9 +89,9 @@ test "sellers hear of each new bill and of the final one, and agents of the last
       "refuse the new bill. Your confirmed share is $1,204.40, and your new share is $1,605.20."
     )
 
-    since = checkpoint()
+    gil = Mailbox("gil")
     expect mails_for(m, () => m.bo.send(approving(m))) == [0, 0, 1, 1]
-    expect last_mail(since, "gil").contains("https://app.example/shipments/1001")
+    expect gil.newest().contains("https://app.example/shipments/1001")
     expect mails_for(m, () => m.bo.send(approving(m))) == [0, 0, 0, 0]
     expect mails_for(m, () => m.agent.send(finalizing(m))) == [1, 1, 0, 0]
     expect told(m.bo)[0]
@@ -109,9 +101,9 @@ test "sellers hear of each new bill and of the final one, and agents of the last
 
 test "the other seller and the agents hear of a refusal, and whoever refused doesn't" {
   play(() => {
-    (m, _) = (weighed_market(pans, pillows_of(2.001)), invited("gil", :agent))
+    (m, _) = (weighed_market(pans, pillows_of(2.001)), joined_as("gil", :agent))
     if each(false, true) {
-      m.agent.send(Server.people.set_role(id_of(m.agent, "Ann"), :agent))
+      m.agent.send(Server.people.set_role(person(m.agent, "Ann").id, :agent))
     }
 
     expect mails_for(m, () => m.ann.send(refusing(m))) == [0, 1, 1, 1]
@@ -122,7 +114,7 @@ test "the other seller and the agents hear of a refusal, and whoever refused doe
 
 test "both sellers are told why an agent called their shipment off" {
   play(() => {
-    (m, _) = (confirmed_market(), invited("gil", :agent))
+    (m, _) = (confirmed_market(), joined_as("gil", :agent))
     calling_off = Server.weighings.call_off(1001, "The pillows never arrived.")
     expect mails_for(m, () => m.agent.send(calling_off)) == [1, 1, 0, 0]
     for seller in [m.ann, m.bo] {
@@ -133,7 +125,7 @@ test "both sellers are told why an agent called their shipment off" {
 
 test "both sellers are told the old day, the new day and the reason each time that it's put off" {
   play(() => {
-    (m, _) = (confirmed_market(last_day: 31), invited("gil", :agent))
+    (m, _) = (confirmed_market(last_day: 31), joined_as("gil", :agent))
     first = putting_off(m, 1, "Fog")
     expect mails_for(m, () => m.agent.send(first)) == [1, 1, 0, 0]
     expect told(m.ann)[0]
@@ -156,7 +148,7 @@ test "nothing that a seller is sent about weighing has their partner's address o
     with test_tabs {
   play(() => {
     m = confirmed_market()
-    (since, ann) = (checkpoint(), m.ann.open_tab("/shipments/1001"))
+    (mail, ann) = (Mailbox("Ann"), m.ann.open_tab("/shipments/1001"))
     record(m, :heavy, pans)
     record(m, :bulky, Cargo { ..pillows, weight: 600 })
     wait(15s)
@@ -167,9 +159,9 @@ test "nothing that a seller is sent about weighing has their partner's address o
       ann.visit(screen)
     }
 
-    expect mail_count(since, "Ann") == 2
-    mails = since.outgoing_calls("MAIL Ann@example.com").map(it => it.body).join(" ")
-    sent = "{ann.received_text()} {mails}".lower_ascii()
+    mails = mail.all()
+    expect mails.size == 2
+    sent = "{ann.received_text()} {mails.join(" ")}".lower_ascii()
     expect sent.contains("pillows")
       and not sent.contains("bo@example.com")
       and not sent.contains("dock 1")

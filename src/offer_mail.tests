@@ -2,10 +2,11 @@
 import calls { Seen }
 import random
 import tasks
-import server/scenarios { Checkpoint, checkpoint, kill, move_clock, now, start, wait }
+import server/scenarios { move_clock, now, wait }
 import ./main { play }
 import ./partners
-import ./helpers/inbox { is_off, told }
+import ./helpers/inbox { Mailbox, is_off, told, wait_for_mail }
+import ./helpers/outages { restart, while_down }
 import ./helpers/samples { lampshades, mid_january, pillows }
 import ./helpers/trading {
   Market, accept_partner, change_load, decline_partner, january_market, partner, post,
@@ -14,39 +15,22 @@ import ./helpers/users { joined }
 
 with scenarios
 
-// Ann's mail, from a moment that stands for 10:00.
-data Mailbox { since: Checkpoint, began: Int }
-
-fn Mailbox.new() -> Mailbox {
-  wait(20s)
-  Mailbox { since: checkpoint(), began: now() }
-}
-
-// Waits until this long after 10:00, and returns the first line of each mail so far.
-fn Mailbox.at(self, time: Duration) -> List<Text> {
-  wait(time - Duration.from_ms(now() - @began))
-  @since.outgoing_calls("MAIL Ann@example.com").map(mail => copy mail.body.lines()[0])
-}
-
 const is_resized: Text = "{is_off} The seller changed the size of “Pillows”."
 const from_bo: Text = "Bo wants to ship “Pillows” with your “Pans”. You'd save $799.60."
 const from_cy: Text = "Cy wants to ship “Lampshades” with your “Pans”. You'd save $234.00."
 
-// Both had accepted. Bo corrects his size at 10:00, and accepts again at 10:05.
+// Both had accepted. Bo corrects his size at 10:00, and accepts again at 10:05. Ann's mailbox
+// counts its time from 10:00.
 fn offered_again() -> (Market, Mailbox) {
   m = january_market()
   _ = m.agree()
-  mail = Mailbox()
+  wait_for_mail()
+  mail = Mailbox("Ann")
   change_load(m.bo, m.pillows, load => load.cargo.volume = 2.9)
   expect mail.at(5m) == [is_resized]
   accept_partner(m.bo, m.pillows, m.pans)
   expect told(m.ann)[0] == from_bo
   (m, mail)
-}
-
-fn restart() {
-  kill()
-  start([])
 }
 
 test "an offer that comes within the hour is mailed once that's up, even across a restart" {
@@ -57,7 +41,7 @@ test "an offer that comes within the hour is mailed once that's up, even across 
     restart()
     expect mail.at(1h - 1s) == [is_resized]
     expect mail.at(61m) == [is_resized, from_bo]
-    expect mail.since.outgoing_calls("MAIL Ann@example.com")[1].contains("/loads/{m.pans}")
+    expect mail.so_far()[1].contains("/loads/{m.pans}")
     expect mail.at(3h) == [is_resized, from_bo] and told(m.ann) == updates
   })
 }
@@ -153,7 +137,8 @@ test "however offers come and go, none that waits goes unmailed, and they cause 
   play(() => {
     m = january_market()
     ids = [0, 1, 2].map(i => post(m.bo, m.route, "Foam {i}", pillows, mid_january))
-    mail = Mailbox()
+    wait_for_mail()
+    mail = Mailbox("Ann")
     var plain = PlainMail {}, rng = random.new(u64(each(1..=4))), time = 0s
     var made_at = [0, 0, 0]
     for _ in 0..80 {
@@ -162,7 +147,7 @@ test "however offers come and go, none that waits goes unmailed, and they cause 
       plain.catch_up(time)
       expect mail.at(time) == plain.sent
 
-      mails = mail.since.outgoing_calls("MAIL Ann@example.com")
+      mails = mail.so_far()
       for j, id in ids {
         if partner(m.ann, m.pans, id).accepted_by is :them and now() - made_at[j] > 61m.ms() {
           expect mails.any(it => it.at >= made_at[j] and it.contains("wants to ship"))
@@ -176,7 +161,7 @@ test "however offers come and go, none that waits goes unmailed, and they cause 
       if rng.below(10) == 0 { restart() }
     }
 
-    mails = mail.since.outgoing_calls("MAIL Ann@example.com")
+    mails = mail.so_far()
     for i in 1..mails.size {
       expect mails[i].contains("changed the size") or mails[i].at - mails[i - 1].at > 59m.ms()
     }
@@ -189,11 +174,9 @@ test "an offer whose hour ends while the server is down is mailed when it's back
   play(() => {
     (_, mail) = offered_again()
     is_over = each(false, true)
-    kill()
-    move_clock(if is_over { 24h * 10 } else { 5h })
-    start([])
+    while_down(() => move_clock(if is_over { 24h * 10 } else { 5h }))
     wait(1m)
-    offers = mail.since.outgoing_calls("MAIL Ann@example.com").count(it => it.contains(from_bo))
+    offers = mail.so_far().count(it => it.contains(from_bo))
     expect offers == if is_over { 0 } else { 1 }
   })
 }

@@ -1,6 +1,6 @@
 import calls { Seen }
 import test_tabs { css }
-import server/scenarios { becomes_true, kill, move_clock, start, wait }
+import server/scenarios { becomes_true, move_clock, wait }
 import ../share/calendar { Days }
 import ../share/freight
 import ./desk
@@ -9,6 +9,7 @@ import ./partners
 import ./rates { RouteDetails }
 import ./shipments
 import ./helpers/inbox { goods_changed, is_off, told }
+import ./helpers/outages { restart, while_down }
 import ./helpers/samples { air, january }
 import ./helpers/trading {
   Market, accept_partner, change_load, change_route, confirming, january_market, on_desk,
@@ -24,10 +25,7 @@ test "a pair that isn't confirmed by its last day is called off, even across a r
     wait(24h * 8 + 14h)  // It's now an hour before March 9 ends.
     expect progress(m.bo, m.pillows) is :agreed and m.agent.send(Server.desk.requests()).size == 1
 
-    is_down = each(false, true)
-    if is_down { kill() }
-    wait(2h)
-    if is_down { start([]) }
+    if each(false, true) { while_down(() => wait(2h)) } else { wait(2h) }
     wait(1m)
 
     expect progress(m.ann, m.pans) is :expired and progress(m.bo, m.pillows) is :looking
@@ -154,8 +152,7 @@ test "dropping days that have passed cancels nothing, and nobody is told" {
     change_load(m.bo, m.pillows, load => load.days.first = january(9))
     expect m.agent.send(Server.desk.requests()).size == 1 and told(m.ann) == heard
 
-    kill()
-    start([])
+    restart()
     expect m.agent.send(Server.desk.confirm(seen, january(9), "")) == 1001
   })
 }

@@ -1,20 +1,19 @@
 import test_tabs
-import server/scenarios { anonymous, checkpoint }
+import server/scenarios
 import ./main { play }
-import ./reset
-import ./helpers/inbox { mailed_code }
-import ./helpers/users { id_of, invited, signed_in }
+import ./helpers/inbox { Mailbox }
+import ./helpers/users { joined_as, person, signed_in, use_link }
 
 test "an admin invites someone as an agent, demotes them, and disables them"
     with scenarios, test_tabs {
   play(() => {
-    (office, since) = (signed_in("admin").open_tab("/account"), checkpoint())
+    (office, mail) = (signed_in("admin").open_tab("/account"), Mailbox("ann"))
     office.click("People")
     office.type("Their name", "ann")
     office.type("Their email", "ann@example.com")
     office.type("Their role", "agent")
     office.click("Invite")
-    anonymous().send(Server.reset.set_password(mailed_code("ann", since), "a-password"))
+    use_link(mail.code())
 
     ann = signed_in("ann")
     expect ann.send(Server.people.list()).size == 2
@@ -30,20 +29,21 @@ test "an admin invites someone as an agent, demotes them, and disables them"
 
 test "an agent can't give a role, or change another agent or an admin" with scenarios {
   play(() => {
-    ((ann, _), _) = (invited("ann", :agent), invited("bo", :agent))
+    (ann, _) = (joined_as("ann", :agent), joined_as("bo", :agent))
     inviting = Server.people.invite("cy", "cy@example.com", :agent)
     expect ann.send(inviting) fails e and e.kind is :forbidden
-    for person in ann.send(Server.people.list()) {
-      expect ann.send(Server.people.set_disabled(person.id, true)) fails e and e.kind is :forbidden
+    for listed in ann.send(Server.people.list()) {
+      expect ann.send(Server.people.set_disabled(listed.id, true)) fails e and e.kind is :forbidden
     }
   })
 }
 
 test "an admin can disable another, even the first, but not themselves" with scenarios {
   play(() => {
-    ((ann, ann_id), first) = (invited("ann", :admin), signed_in("admin"))
-    ann.send(Server.people.set_disabled(id_of(ann, "admin"), true))
+    (ann, first) = (joined_as("ann", :admin), signed_in("admin"))
+    ann.send(Server.people.set_disabled(person(ann, "admin").id, true))
     expect first.send(Server.people.list()) fails e and e.kind is :signed_out
-    expect ann.send(Server.people.set_disabled(ann_id, true)) fails e and e.kind is :forbidden
+    expect ann.send(Server.people.set_disabled(person(ann, "ann").id, true)) fails e
+      and e.kind is :forbidden
   })
 }

@@ -3,20 +3,21 @@ import calls { Seen }
 import tasks
 import test_tabs { BrowserTab, css }
 import time { Date }
-import server/scenarios { TestClient, becomes_true, kill, start, wait }
+import server/scenarios { TestClient, becomes_true, wait }
 import ./desk
 import ./main { play }
 import ./rates { RouteDetails }
 import ./shipments { PutOffDetails, Statement }
 import ./weighings
 import ./helpers/inbox { told }
+import ./helpers/outages { restart }
 import ./helpers/samples { air, january, larger_pans, pans, pillows, pillows_of }
 import ./helpers/screens { days_on }
 import ./helpers/shipping {
   approving, confirmed_market, finalizing, putting_off, record, refusing, statement_of, weighing_of,
 }
 import ./helpers/trading { Market, change_route, on_desk, post }
-import ./helpers/users { invited }
+import ./helpers/users { joined_as }
 
 with scenarios
 
@@ -35,11 +36,7 @@ test "both days move, in the statement and in everyone's list, and nothing else 
     m = market()
     before = statement_of(m)
     m.agent.send(putting_off(m, 2, "The flight is full."))
-    if each(false, true) {
-      kill()
-      start([])
-    }
-
+    if each(false, true) { restart() }
     expect statement_of(m) == Statement {
       ..before,
       departs: january(14),
@@ -48,8 +45,8 @@ test "both days move, in the statement and in everyone's list, and nothing else 
     }
 
     expect before.stage is :to_weigh and before.charge == 2_404.80
-    for person in [m.ann, m.bo, m.agent] {
-      expect person.send(Server.shipments.list()).map(it => it.departs) == [january(14)]
+    for user in [m.ann, m.bo, m.agent] {
+      expect user.send(Server.shipments.list()).map(it => it.departs) == [january(14)]
     }
   })
 }
@@ -171,7 +168,7 @@ fn times_told(seller: TestClient) -> Int { told(seller).count(text => text.conta
 test "when two agents put it off as it's finalized, at most one of them moves it" {
   play(() => {
     simulate(only: [], () => {
-      (m, (gil, _)) = (market(), invited("gil", :agent))
+      (m, gil) = (market(), joined_as("gil", :agent))
       record(m, :heavy, pans)
       record(m, :bulky, pillows)
       (by_one, by_two, finalization) = (putting_off(m, 1), putting_off(m, 2), finalizing(m))
@@ -303,7 +300,7 @@ test "an approval stays, and one that's being given goes through" with test_tabs
 
 test "of two agents who have the dialog open, the second is asked to look again" with test_tabs {
   play(() => {
-    (m, (gil, _)) = (market(), invited("gil", :agent))
+    (m, gil) = (market(), joined_as("gil", :agent))
     first = opened(m.agent.open_tab("/shipments/1001"), "2")
     second = opened(gil.open_tab("/shipments/1001"), "1")
 
@@ -329,7 +326,7 @@ test "of two agents who have the dialog open, the second is asked to look again"
 
 test "an agent is told if a call-off overtakes their putting off" with test_tabs {
   play(() => {
-    (m, (gil, _)) = (market(), invited("gil", :agent))
+    (m, gil) = (market(), joined_as("gil", :agent))
     tab = opened(gil.open_tab("/shipments/1001"), "2")
     tab.set_network(:late_request(2s))
     tab.click("Put it off")

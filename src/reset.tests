@@ -1,17 +1,17 @@
 import test_tabs { open_tab }
-import server/scenarios { anonymous, checkpoint }
+import server/scenarios { anonymous }
 import ./account
 import ./main { play }
-import ./helpers/inbox { mailed_code }
+import ./helpers/inbox { Mailbox }
 import ./helpers/users { joined, sign_in_by_form }
 
 test "a mailed link replaces a forgotten password, and works once" with scenarios, test_tabs {
   play(() => {
-    (old_session, tab, since) = (joined("ann"), open_tab("/"), checkpoint())
+    (old_session, tab, mail) = (joined("ann"), open_tab("/"), Mailbox("ann"))
     tab.click("Forgot your password?")
     tab.type("Email", "ann@example.com")
     tab.click("Send a link")
-    code = mailed_code("ann", since)
+    code = mail.code()
 
     tab.visit("/reset#{code}")
     tab.type("Password", "another-password")

@@ -8,7 +8,7 @@ import ./rates
 import ./roles { Role }
 import ./helpers/samples { air, pillows }
 import ./helpers/trading { january_market, post, progress }
-import ./helpers/users { invite, invited, person, signed_in }
+import ./helpers/users { invite, joined_as, person, signed_in }
 
 with scenarios
 
@@ -16,7 +16,7 @@ fn question(tab: BrowserTab) -> Text { tab.texts(css("dialog")).join(" ") }
 
 test "“Make admin” and “Disable” each ask their own question" with test_tabs {
   play(() => {
-    (m, _, _) = (january_market(), invited("gil", :agent), invited("di", :admin))
+    (m, _, _) = (january_market(), joined_as("gil", :agent), joined_as("di", :admin))
     (tab, bo) = (m.agent.open_tab("/people"), person(m.agent, "Bo").email)
     tab.click("Make {bo} admin")
     expect question(tab).contains("Make Bo ({bo}) an admin?")
@@ -46,7 +46,7 @@ fn office_with_pat(role: Role, is_invited: Bool, is_disabled: Bool) -> TestClien
   if is_invited {
     _ = invite(admin, "pat", role)
   } else {
-    (pat, _) = invited("pat", role)
+    pat = joined_as("pat", role)
     if role is :seller {
       _ = post(pat, admin.send(Server.rates.add(air)), "Foam", pillows)
     }

@@ -1,5 +1,5 @@
 import test_tabs { css }
-import server/scenarios { checkpoint, kill, start, wait }
+import server/scenarios { checkpoint, wait }
 import ../share/freight { Cargo, Tariff }
 import ./desk
 import ./main { play }
@@ -7,12 +7,13 @@ import ./partners
 import ./people
 import ./rates { RouteDetails }
 import ./helpers/inbox { told }
+import ./helpers/outages { restart }
 import ./helpers/samples { air, from_to, january, lampshades, march, pans }
 import ./helpers/trading {
   Market, accept_partner, change_load, change_route, confirming, january_market, on_desk,
   open_market, post, withdraw_load,
 }
-import ./helpers/users { id_of, invited, joined, rename }
+import ./helpers/users { joined, joined_as, person, rename }
 
 with scenarios
 
@@ -118,16 +119,12 @@ test "someone else's shipment looks like one that doesn't exist" {
 
 test "a statement keeps the names that it was confirmed with" with test_tabs {
   play(() => {
-    (m, (gus, _)) = (january_market(), invited("gus", :agent))
+    (m, gus) = (january_market(), joined_as("gus", :agent))
     rename(gus, "Gus")
     _ = gus.send(Server.desk.confirm(on_desk(m), january(10), ""))
     rename(m.bo, "Ann")
     rename(gus, "Hal")
-    if each(false, true) {
-      kill()
-      start([])
-    }
-
+    if each(false, true) { restart() }
     for reader in [m.ann, m.bo, gus] {
       tab = reader.open_tab("/shipments/1001")
       expect tab.texts(css(".party h3, .party .meta > :first-child"))
@@ -192,8 +189,8 @@ test "whatever is edited afterwards, a shipment reads the same" {
       :slower => change_route(m.agent, m.route, RouteDetails { ..air, transit_days: 120 })
       :faster => change_route(m.agent, m.route, RouteDetails { ..air, transit_days: 1 })
       :closed => change_route(m.agent, m.route, RouteDetails { ..air, is_open: false })
-      :disabled => m.agent.send(Server.people.set_disabled(id_of(m.agent, "bo"), true))
-      :promoted => m.agent.send(Server.people.set_role(id_of(m.agent, "bo"), :agent))
+      :disabled => m.agent.send(Server.people.set_disabled(person(m.agent, "bo").id, true))
+      :promoted => m.agent.send(Server.people.set_role(person(m.agent, "bo").id, :agent))
     }
 
     expect readers.map(

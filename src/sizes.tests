@@ -1,7 +1,7 @@
 // Posted and measured sizes can be read whole, in a window of any width.
 import test_tabs { BrowserTab, css }
 import server/scenarios
-import ../share/freight { Cargo }
+import ../share/freight { Cargo, Side }
 import ./main { play }
 import ./helpers/shipping { record, weighed_market }
 import ./helpers/trading { change_load, confirming, open_market }
@@ -14,8 +14,8 @@ const longest = Cargo { weight: 99_999.9, volume: 999.999 }
 test "the agent and both sellers read all four sizes whole on a statement" {
   play(() => {
     m = weighed_market(Cargo { weight: 512.5, volume: 0.625 }, longest)
-    for (person, buttons) in [(m.agent, 2), (m.ann, 0), (m.bo, 0)] {
-      tab = person.open_tab("/shipments/1001")
+    for (user, buttons) in [(m.agent, 2), (m.ann, 0), (m.bo, 0)] {
+      tab = user.open_tab("/shipments/1001")
       for width in [390, 768, 1_000, 1_024, 1_280] {
         tab.resize(width, 900)
         expect tab.texts(css(".sizes td")).filter(it => it.contains("kg"))
@@ -33,12 +33,13 @@ const widths = [
 ]
 
 // Returns the widths at which something that shows a size is cut off, or the page scrolls sideways.
-fn widths_that_cut(tab: BrowserTab) -> List<Int> {
+// `buttons` is how many there are for measuring.
+fn widths_that_cut(tab: BrowserTab, buttons: Int = 0) -> List<Int> {
   holders = ":is(td, .party, .meta, .with-icon, dialog, dialog :is(p, small))"
   widths.filter(width => {
     tab.resize(width, 900)
     targets = [css(holders, showing: " kg"), css(holders, showing: " m³")]
-    expect targets.all(it => tab.count(it) > 0)
+    expect targets.all(it => tab.count(it) > 0) and tab.count(css(".sizes td button")) == buttons
     targets.any(it => tab.overflows_horizontally(it))
       or tab.overflows_horizontally(css("html, .sizes, .sizes :is(button, td:has(button))"))
   })
@@ -70,16 +71,21 @@ test "no screen cuts off the longest sizes at any width, even beside the longest
     }
 
     _ = m.agent.send(confirming(quote))
-    record(m, :heavy, Cargo { ..longest, volume: 199.998 })
-    agent.visit("/shipments/1001")
-    expect widths_that_cut(agent) == []
-    record(m, :bulky, longest)
-    for tab in [ann, agent] {
+    for (side, cargo) in [
+      (Side.heavy, Cargo { ..longest, volume: 199.998 }),
+      (Side.bulky, longest),
+    ] {
+      agent.visit("/shipments/1001")
+      expect widths_that_cut(agent, buttons: 2) == []
+      record(m, side, cargo)
+    }
+
+    for (tab, buttons) in [(ann, 0), (agent, 2)] {
       tab.visit("/shipments/1001")
-      expect widths_that_cut(tab) == []
+      expect widths_that_cut(tab, buttons) == []
     }
 
     agent.click("Finalize…")
-    expect widths_that_cut(agent) == []
+    expect widths_that_cut(agent, buttons: 2) == []
   })
 }

@@ -1,6 +1,6 @@
 import tasks
 import test_tabs { BrowserTab, css }
-import server/scenarios { TestClient, kill, start, wait }
+import server/scenarios { TestClient, wait }
 import ../share/freight { Tariff }
 import ./desk
 import ./loads
@@ -10,6 +10,7 @@ import ./people
 import ./rates { RouteDetails }
 import ./shipments { CallOff }
 import ./helpers/inbox { told }
+import ./helpers/outages { restart }
 import ./helpers/samples { air, january, larger_pans, pans, pillows, pillows_of }
 import ./helpers/screens { days_on, enter_size }
 import ./helpers/shipping {
@@ -19,7 +20,7 @@ import ./helpers/shipping {
 import ./helpers/trading {
   Market, change_load, change_route, on_desk, post, progress, withdraw_load,
 }
-import ./helpers/users { id_of, invited, joined, signed_in }
+import ./helpers/users { joined, joined_as, person, rename, signed_in }
 
 with scenarios
 
@@ -101,11 +102,7 @@ test "a bill that raises no share is finalized without asking, and then can't be
     expect charges(m.bo) == [1_204.40]
     m.agent.send(finalizing(m))
     final = statement_of(m)
-    if each(false, true) {
-      kill()
-      start([])
-    }
-
+    if each(false, true) { restart() }
     expect record(m, :bulky, pillows_of(each(2.9, 3))) fails e and e.message == is_final
     expect m.agent.send(finalizing(m)) fails e and e.message == is_final
     expect m.agent.send(Server.weighings.call_off(1001, "Lost.")) fails e and e.message == is_final
@@ -125,8 +122,7 @@ test "only the seller whose share rose can approve, and it isn't finalized until
 
     for _ in 0..2 { m.bo.send(approving(m)) }
     expect statement_of(m).stage is :ready_to_finalize and weighing_of(m).approved == [:bulky]
-    kill()
-    start([])
+    restart()
     expect charges(m.agent) == [2_404.80]
     m.agent.send(finalizing(m))
     expect statement_of(m).stage is :final and charges(m.agent) == [2_805.60]
@@ -187,7 +183,7 @@ test "two heavy loads save nothing, and are finalized once both sellers approve"
 test "a seller who is made an agent still answers for their own share, and for no other" {
   play(() => {
     m = weighed_market(larger_pans, pillows_of(3.2))
-    m.agent.send(Server.people.set_role(id_of(m.agent, "Bo"), :agent))
+    m.agent.send(Server.people.set_role(person(m.agent, "Bo").id, :agent))
     signed_in("Bo").send(approving(m))
     expect weighing_of(m).awaited == [:heavy]
   })
@@ -203,12 +199,12 @@ test "a refusal calls the shipment off, and its loads stay in it" {
     expect cy.send(refusing(m)) fails e and e.kind is :not_found
     expect m.agent.send(refusing(m)) fails e and e.kind is :forbidden
 
-    _ = m.ann.send(Server.account.rename(Edit.of("Ann", "Bo")))
+    rename(m.ann, "Bo")
     m.ann.send(refusing(m))
     off = statement_of(m)
     expect off.stage is :called_off and off.call_off?.by == some("Ann")
     expect weighing_of(m).awaited.is_empty()
-    expect [m.ann, m.bo, m.agent].all(person => charges(person) == [0])
+    expect [m.ann, m.bo, m.agent].all(user => charges(user) == [0])
 
     for (seller, id, cargo) in [(m.ann, m.pans, pillows), (m.bo, m.pillows, pans)] {
       expect progress(seller, id) == :called_off(1001)
@@ -239,14 +235,14 @@ test "a seller who is asked can still refuse after the leaving day" {
 
 test "a seller who has approved can't refuse, though an agent can still call it off" {
   play(() => {
-    (m, (gil, _)) = (weighed_market(pans, pillows_of(3.6)), invited("gil", :agent))
+    (m, gil) = (weighed_market(pans, pillows_of(3.6)), joined_as("gil", :agent))
     m.bo.send(approving(m))
     expect m.bo.send(refusing(m)) fails e and e.message.contains("can't be taken back")
     calling_off = Server.weighings.call_off(1001, "The flight is full.")
     expect m.bo.send(calling_off) fails e and e.kind is :forbidden
 
     gil.send(calling_off)
-    _ = gil.send(Server.account.rename(Edit.of("gil", "Hal")))
+    rename(gil, "Hal")
     expect statement_of(m).call_off == CallOff { by: "gil", reason: "The flight is full." }
   })
 }
@@ -256,7 +252,7 @@ test "a seller who has approved can't refuse, though an agent can still call it 
 test "when a correction races an approval and a finalization, nobody pays what they didn't approve" {
   play(() => {
     simulate(only: [], () => {
-      (m, (gil, _)) = (weighed_market(pans, pillows_of(3.2)), invited("gil", :agent))
+      (m, gil) = (weighed_market(pans, pillows_of(3.2)), joined_as("gil", :agent))
       (approval, finalization) = (approving(m), finalizing(m))
       correction = Server.weighings.measure(
         1001,
@@ -336,25 +332,9 @@ test "an agent measures each load, and the statement has both sizes and both bil
   })
 }
 
-test "the buttons for measuring are whole, in a wide window and on a phone" with test_tabs {
-  play(() => {
-    m = confirmed_market()
-    if each(false, true) {
-      record(m, :heavy, Cargo { weight: 99_999.9, volume: 999.999 })
-    }
-
-    tab = m.agent.open_tab("/shipments/1001")
-    for width in [1_280, 1_000, 390] {
-      tab.resize(width, 900)
-      expect tab.count(css(".sizes td button")) == 2
-      expect not tab.overflows_horizontally(css("html, .sizes, .sizes td:has(button)"))
-    }
-  })
-}
-
 test "an agent doesn't overwrite a measurement that they haven't seen" {
   play(() => {
-    (m, (gil, _)) = (weighed_market(pans, pillows_of(2.9)), invited("gil", :agent))
+    (m, gil) = (weighed_market(pans, pillows_of(2.9)), joined_as("gil", :agent))
     late = Server.weighings.measure(1001, :bulky, Edit.of(none, some(pillows)))
     expect gil.send(late) fails e and e.code == "changed_elsewhere"
     expect weighing_of(m).measured.bulky == some(pillows_of(2.9))
@@ -428,7 +408,7 @@ test "a correction under a seller's open question stops their approval" with tes
 test "another agent's correction under the Finalize dialog stops it, until it's been seen"
     with test_tabs {
   play(() => {
-    (m, (gil, _)) = (weighed_market(pans, pillows_of(2.9)), invited("gil", :agent))
+    (m, gil) = (weighed_market(pans, pillows_of(2.9)), joined_as("gil", :agent))
     tab = gil.open_tab("/shipments/1001")
     tab.click("Finalize…")
     expect tab.has_text(css("dialog"), "The final bill will be $2,338.00.")
@@ -501,8 +481,8 @@ test "a seller refuses from the statement, and everyone's totals are then nothin
     expect ann.texts(css(".title-row .badge")) == ["Not owed", "Not owed"]
     expect days_on(ann) == ["Was to leave", "Jan 12, 2027"]
 
-    for person in [m.ann, m.bo, m.agent] {
-      tab = person.open_tab("/shipments")
+    for user in [m.ann, m.bo, m.agent] {
+      tab = user.open_tab("/shipments")
       expect tab.texts(css(".stats dd")) == ["0", "$0.00", "$0.00"]
       expect tab.texts(css(".stage")) == ["Called off"]
     }

@@ -38,8 +38,8 @@ pub fn new_amounts(m: Market) -> (Money, Money, Money) {
 }
 
 // What each shipment is charged at in this person's list.
-pub fn charges(person: TestClient) -> List<Money> {
-  person.send(Server.shipments.list()).map(it => it.charge)
+pub fn charges(user: TestClient) -> List<Money> {
+  user.send(Server.shipments.list()).map(it => it.charge)
 }
 
 pub fn record(m: Market, side: Side, cargo: Cargo) {
