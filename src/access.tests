@@ -3,19 +3,19 @@ import server/access_test { Customer }
 import server/scenarios { Reply, TestClient, anonymous }
 import server/two_worlds
 import ../share/freight { Cargo, Measurements }
+import ./account
 import ./board
-import ./desk
+import ./desk { Booking }
 import ./loads { LoadDetails }
 import ./main { play }
 import ./partners
 import ./people
-import ./quotes { Quote }
 import ./rates
 import ./records { Reason }
 import ./reset
 import ./shipments
 import ./weighings
-import ./helpers/samples { air, from_to, larger_pans, march, pans, pillows, pillows_of }
+import ./helpers/samples { air, from_to, january, larger_pans, pans, pillows, pillows_of }
 import ./helpers/shipping { record }
 import ./helpers/trading { Market, accept_partner, booked, confirming, open_market, post }
 import ./helpers/users { joined, joined_as, person, rename, signed_in }
@@ -46,14 +46,14 @@ test "only agents can tell what a seller's email address is" with scenarios {
   set_time_limit(5m)
   two_worlds.run(play, worlds => {
     m = open_market()
-    (admin, quote) = (copy m.agent, m.agree())
+    (admin, seen) = (copy m.agent, m.on_desk())
     _ = worlds.secretly_either(
       owner: admin,
       outsiders: [copy m.bo, anonymous()],
       () => admin.post_call(Server.people.invite("Cy", "cy@example.com", :seller)),
       () => admin.post_call(Server.people.invite("Cy", "di@example.com", :seller)),
     )
-    try_decisions(m.bo, m.pillows, quote)
+    try_decisions(m.bo, m.pillows, seen)
   })
 }
 
@@ -61,21 +61,22 @@ test "a seller can't tell which of two namesakes they ship with, as an address w
     with scenarios {
   set_time_limit(5m)
   two_worlds.run(play, worlds => {
-    (m, cy, di) = (open_market(), joined("cy"), joined("di"))
-    rename(di, "cy")
+    (m, cy, di) = (open_market(), joined("Cy"), joined("Di"))
+    rename(di, "Cy")
     _ = worlds.secretly_either(
       owner: m.agent,
       outsiders: [copy m.bo, anonymous()],
       () => ship_with_bo(m, cy),
       () => ship_with_bo(m, di),
     )
-    try_decisions(m.bo, m.pillows, m.bo.send(Server.shipments.one(1001)).quote)
+    shipped = m.bo.send(Server.shipments.one(1001))
+    try_decisions(m.bo, m.pillows, booked(shipped.quote, shipped.bulky_pickup))
   })
 }
 
 fn ship_with_bo(m: Market, seller: TestClient) -> Reply {
   pair = Market { ..m, ann: seller, pans: post(seller, m.route, "Woks", pans) }
-  m.agent.post_call(confirming(pair.agree()))
+  m.agent.post_call(confirming(pair.on_desk()))
 }
 
 test "a partner can't tell what a load's pickup details are" with scenarios {
@@ -83,7 +84,7 @@ test "a partner can't tell what a load's pickup details are" with scenarios {
   two_worlds.run(play, worlds => {
     m = open_market()
     saved = m.ann.send(Server.loads.one(m.pans)).details
-    quote = m.agree()
+    seen = m.on_desk()
     _ = worlds.secretly_either(
       owner: m.ann,
       outsiders: [copy m.bo, anonymous()],
@@ -96,24 +97,24 @@ test "a partner can't tell what a load's pickup details are" with scenarios {
         pickup: "Gate 7",
       }))),
     )
-    try_decisions(m.bo, m.pillows, quote)
+    try_decisions(m.bo, m.pillows, seen)
   })
 }
 
 test "a third seller can't tell when a shipment leaves, or what the agent wrote" with scenarios {
   set_time_limit(5m)
   two_worlds.run(play, worlds => {
-    (m, cy) = (open_market(), joined("cy"))
+    (m, cy) = (open_market(), joined("Cy"))
     foam = post(cy, m.route, "Foam", pillows)
-    seen = booked(m.agree())
+    seen = m.on_desk()
     _ = worlds.secretly_either(
       owner: m.agent,
       outsiders: [copy cy, anonymous()],
-      () => m.agent.post_call(Server.desk.confirm(seen, march(5), "Dock 2")),
-      () => m.agent.post_call(Server.desk.confirm(seen, march(6), "Gate 9")),
+      () => m.agent.post_call(Server.desk.confirm(seen, january(12), "Dock 2")),
+      () => m.agent.post_call(Server.desk.confirm(seen, january(13), "Gate 9")),
     )
     expect cy.send(Server.shipments.one(1001)) fails e and e.kind is :not_found
-    try_decisions(cy, foam, seen.value.quote)
+    try_decisions(cy, foam, seen)
   })
 }
 
@@ -121,9 +122,9 @@ test "a third seller can't tell what a load measured, or why its shipment was pu
     with scenarios {
   set_time_limit(5m)
   two_worlds.run(play, worlds => {
-    (m, cy) = (open_market(), joined("cy"))
-    (foam, quote) = (post(cy, m.route, "Foam", pillows), m.agree())
-    _ = m.agent.send(confirming(quote))
+    (m, cy) = (open_market(), joined("Cy"))
+    (foam, seen) = (post(cy, m.route, "Foam", pillows), m.on_desk())
+    _ = m.agent.send(confirming(seen))
     _ = worlds.secretly_either(
       owner: m.agent,
       outsiders: [copy cy, anonymous()],
@@ -131,21 +132,21 @@ test "a third seller can't tell what a load measured, or why its shipment was pu
       () => weigh_and_call_off(m, pillows_of(3.6), "Leaking."),
     )
     expect cy.send(Server.loads.to_post_again(m.pillows)) fails e and e.kind is :not_found
-    try_decisions(cy, foam, quote)
+    try_decisions(cy, foam, seen)
   })
 }
 
 fn weigh_and_call_off(m: Market, cargo: Cargo, reason: Reason) -> Reply {
   record(m, :bulky, cargo)
-  m.agent.send(Server.weighings.put_off(1001, Seen.of(march(5)), 1, reason))
+  m.agent.send(Server.weighings.put_off(1001, Seen.of(january(12)), 1, reason))
   m.agent.post_call(Server.weighings.call_off(1001, reason))
 }
 
 test "a seller can't tell what a load is if it could never be their partner" with scenarios {
   set_time_limit(5m)
   two_worlds.run(play, worlds => {
-    (m, cy) = (open_market(), joined("cy"))
-    quote = m.agree()
+    (m, cy) = (open_market(), joined("Cy"))
+    seen = m.on_desk()
 
     // Cy's load is bulky, as Bo's is, and only an outsider with a heavy one may see it.
     posting = LoadDetails {
@@ -161,7 +162,7 @@ test "a seller can't tell what a load is if it could never be their partner" wit
       () => cy.post_call(Server.loads.add(posting)),
       () => cy.post_call(Server.loads.add(LoadDetails { ..posting, goods: "Wool" })),
     )
-    try_decisions(m.bo, m.pillows, quote)
+    try_decisions(m.bo, m.pillows, seen)
   })
 }
 
@@ -173,7 +174,7 @@ test "a former partner can't tell what a load became in the edit that parted the
   ways_back: [Str] = ["POST /_calls/loads/add", "POST /_calls/loads/update"]
   two_worlds.run(play, except: ways_back, worlds => {
     m = open_market()
-    (quote, saved) = (m.agree(), m.ann.send(Server.loads.one(m.pans)).details)
+    (seen, saved) = (m.on_desk(), m.ann.send(Server.loads.one(m.pans)).details)
     var one = LoadDetails { ..saved, goods: "Woks" }
     match parting {
       :other_route => one.route_id = m.agent.send(Server.rates.add(air))
@@ -185,14 +186,14 @@ test "a former partner can't tell what a load became in the edit that parted the
     one.cargo.weight += 1
     var other = LoadDetails { ..one, goods: "Pots", pickup: "Dock 4" }
     other.cargo.weight += 1
-    other.days.last = march(26)
+    other.days.last = january(26)
     _ = worlds.secretly_either(
       owner: m.ann,
       outsiders: [copy m.bo],
       () => m.ann.post_call(Server.loads.update(m.pans, Edit.of(saved, one))),
       () => m.ann.post_call(Server.loads.update(m.pans, Edit.of(saved, other))),
     )
-    try_decisions(m.bo, m.pillows, quote)
+    try_decisions(m.bo, m.pillows, seen)
   })
 }
 
@@ -202,7 +203,7 @@ test "a partner can't tell why an agent took a load down" with scenarios {
   set_time_limit(5m)
   two_worlds.run(play, worlds => {
     m = open_market()
-    quote = m.agree()
+    seen = m.on_desk()
     listed = m.agent.send(Server.board.list()).first_where(it => it.id == m.pans) else never
     _ = worlds.secretly_either(
       owner: m.ann,
@@ -210,18 +211,23 @@ test "a partner can't tell why an agent took a load down" with scenarios {
       () => m.agent.post_call(Server.board.take_down(Seen.of(listed), "Unpaid bills")),
       () => m.agent.post_call(Server.board.take_down(Seen.of(listed), "Stolen goods")),
     )
-    try_decisions(m.bo, m.pillows, quote)
+    try_decisions(m.bo, m.pillows, seen)
   })
 }
 
 // two_worlds can't make up arguments for these by itself.
-fn try_decisions(seller: TestClient, load_id: Str, quote: Quote) {
+fn try_decisions(seller: TestClient, load_id: Str, seen: Seen<Booking>) {
+  quote = seen.value.quote
   for outsider in [copy seller, anonymous()] {
-    _ = outsider.post_call(confirming(quote))
+    _ = outsider.post_call(confirming(seen))
     _ = outsider.post_call(Server.desk.turn_down(Seen.of(quote), "No."))
     _ = outsider.post_call(Server.partners.decline(load_id, Seen.of(quote)))
     _ = outsider.post_call(Server.reset.set_password("a-guess", "a-password"))
+    _ = outsider.post_call(Server.account.change_password("a-guess", "another-password"))
   }
+
+  // A seller who had been signed out would be refused everything, and so could learn nothing.
+  _ = seller.send(Server.account.my_name())
 }
 
 // List what a lower role may use after `except`, so that a route that's added later is refused too.
@@ -257,8 +263,8 @@ fn add_freight(name: Str, seller: TestClient, agent: TestClient) {
   (route, pal) = (agent.send(Server.rates.add(air)), joined("pal-{name}"))
   (woks, foam) = (post(seller, route, "{name}'s woks", pans), post(pal, route, "Foam", pillows))
   market = Market { agent, ann: seller, bo: pal, route, pans: woks, pillows: foam }
-  number = agent.send(confirming(market.agree()))
-  agent.send(Server.weighings.put_off(number, Seen.of(march(5)), 1, "Fog"))
+  number = market.confirm()
+  agent.send(Server.weighings.put_off(number, Seen.of(january(12)), 1, "Fog"))
   seller.send(Server.weighings.approve(number, weighed_dearer(agent, number)))
   pots = Market {
     ..market,
@@ -266,7 +272,7 @@ fn add_freight(name: Str, seller: TestClient, agent: TestClient) {
     pillows: post(pal, route, "Wool", pillows),
   }
 
-  refused = agent.send(confirming(pots.agree()))
+  refused = pots.confirm()
   seller.send(Server.weighings.refuse(refused, weighed_dearer(agent, refused)))
   pair = Market {
     ..market,

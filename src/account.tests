@@ -8,10 +8,10 @@ import ./helpers/users { joined, post_join, sign_in_by_form }
 
 test "signing in takes the right password, which its owner can change" with scenarios, test_tabs {
   play(() => {
-    (_, tab) = (joined("ann"), open_tab("/"))
-    sign_in_by_form(tab, "ann", "a-wrong-one")
+    (_, tab) = (joined("Ann"), open_tab("/"))
+    sign_in_by_form(tab, "Ann", "a-wrong-one")
     expect tab.is_visible("Those details don't match an account.")
-    sign_in_by_form(tab, "ann", "a-password")
+    sign_in_by_form(tab, "Ann", "a-password")
     tab.visit("/account")
     tab.type("Current password", "a-password")
     tab.type("New password", "another-password")
@@ -22,9 +22,9 @@ test "signing in takes the right password, which its owner can change" with scen
 
 test "nobody joins without the code that was mailed to their address" with scenarios {
   play(() => {
-    mail = Mailbox("ann")
-    _ = post_join("ann", none)
-    expect post_join("bo", mail.code()).contains("That code is wrong")
+    mail = Mailbox("Ann")
+    _ = post_join("Ann", none)
+    expect post_join("Bo", mail.code()).contains("That code is wrong")
     expect anonymous().send(Server.account.sign_in("bo@example.com", "a-password")) fails _
   })
 }

@@ -6,7 +6,7 @@ import ./people
 import ./rates
 import ./shipments
 import ./helpers/inbox { is_off, told }
-import ./helpers/samples { lampshades, march, pans, to_denver }
+import ./helpers/samples { january, lampshades, pans, to_denver }
 import ./helpers/trading { Market, change_load, confirming, open_market, post, progress }
 import ./helpers/users { joined, person, rename }
 
@@ -19,12 +19,12 @@ test "an agent takes a load down, and only its seller is given the reason" with 
     tab = m.agent.open_tab("/board")
     expect tab.texts(css("tbody tr:last-child td")) == [
       "Pillows Paired",
-      "bo",
+      "Bo",
       "Shenzhen → Chicago by air",
       "Bulky",
       "80 kg",
       "3 m³",
-      "Mar 3 to Mar 12, 2027",
+      "Jan 9 to Jan 18, 2027",
       "",
     ]
     tab.click("Take down Pillows")
@@ -64,8 +64,8 @@ test "a take-down is refused exactly when the board's row has changed since it w
       :route => change_load(m.bo, m.pillows, load => load.route_id = denver)
       :weight => change_load(m.bo, m.pillows, load => load.cargo.weight = 81)
       :volume => change_load(m.bo, m.pillows, load => load.cargo.volume = 4)
-      :first_day => change_load(m.bo, m.pillows, load => load.days.first = march(4))
-      :last_day => change_load(m.bo, m.pillows, load => load.days.last = march(20))
+      :first_day => change_load(m.bo, m.pillows, load => load.days.first = january(10))
+      :last_day => change_load(m.bo, m.pillows, load => load.days.last = january(28))
       :pickup => change_load(m.bo, m.pillows, load => load.pickup = "Gate 7")
       :name => rename(m.bo, "Bo's Bedding")
       :paired => _ = m.agree()
@@ -86,7 +86,7 @@ test "a seller can't use the board, and a shipped load can't be taken down" {
     taking_down = Server.board.take_down(Seen.of(m.agent.send(Server.board.list())[0]), "No.")
     expect m.bo.send(Server.board.list()) fails e and e.kind is :forbidden
     expect m.bo.send(taking_down) fails e and e.kind is :forbidden
-    _ = m.agent.send(confirming(m.agree()))
+    _ = m.confirm()
     expect m.agent.send(taking_down) fails e and e.message.contains("in shipment 1001")
     expect m.agent.send(Server.board.list()).is_empty()
   })
@@ -94,17 +94,17 @@ test "a seller can't use the board, and a shipped load can't be taken down" {
 
 test "a seller who is disabled or made an agent leaves the market, but their shipments stay" {
   play(() => {
-    (m, cy) = (open_market(), joined("cy"))
-    _ = m.agent.send(confirming(m.agree()))
+    (m, cy) = (open_market(), joined("Cy"))
+    _ = m.confirm()
     woks = post(cy, m.route, "Woks", pans)
-    quote = Market {
+    seen = Market {
       ..m,
       ann: cy,
       pans: woks,
       pillows: post(m.bo, m.route, "Shades", lampshades),
-    }.agree()
+    }.on_desk()
 
-    bo_id = person(m.agent, "bo").id
+    bo_id = person(m.agent, "Bo").id
     m.agent.send(
       if each(true, false) {
         Server.people.set_disabled(bo_id, true)
@@ -113,7 +113,7 @@ test "a seller who is disabled or made an agent leaves the market, but their shi
       }
     )
     expect progress(cy, woks) is :looking and cy.send(Server.partners.ranking(woks)).count == 0
-    expect m.agent.send(confirming(quote)) fails e and e.message.contains("no longer both accept")
-    expect m.ann.send(Server.shipments.one(1001)).quote.bulky.seller == "bo"
+    expect m.agent.send(confirming(seen)) fails e and e.message.contains("no longer both accept")
+    expect m.ann.send(Server.shipments.one(1001)).quote.bulky.seller == "Bo"
   })
 }

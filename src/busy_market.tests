@@ -17,7 +17,7 @@ import ./records { DaysLater }
 import ./shipments
 import ./weighings
 import ./helpers/outages { while_down }
-import ./helpers/samples { air, lampshades, march, pans, pillows, to_denver }
+import ./helpers/samples { air, from_to, january, lampshades, pans, pillows, to_denver }
 import ./helpers/trading { booked, change_load, change_route, post, withdraw_load }
 import ./helpers/users { joined, signed_in }
 
@@ -87,8 +87,8 @@ data Scene {
 
 fn Scene.new(seed: Int) -> Scene {
   (agent, sellers) =
-    (signed_in("admin"), Map.of(["ann", "bo", "cy"], name => (Text(name), joined(name))))
-  var plain = PlainMarket { today: march(1) }
+    (signed_in("admin"), Map.of(["Ann", "Bo", "Cy"], name => (Text(name), joined(name))))
+  var plain = PlainMarket { today: january(9) }
   for route in [air, to_denver] { plain.routes[agent.send(Server.rates.add(route))] = route }
   Scene { agent, sellers, plain, rng: random.new(u64(seed)) }
 }
@@ -389,7 +389,7 @@ test "whatever order people act in, each load ships once, on the terms that were
 
 // Few pairs get as far as a shipment above, so this one is taken straight there.
 fn Scene.ship(edit self, heavy_seller: Str, bulky_seller: Str) {
-  days = Days { first: march(1), last: march(9) }
+  days = from_to(9, 17)
   details = LoadDetails { goods: "Goods", route_id: @some_route(), cargo: pans, days }
   heavy = @post_as(heavy_seller, details)
   bulky =
@@ -400,7 +400,7 @@ fn Scene.ship(edit self, heavy_seller: Str, bulky_seller: Str) {
     expect @plain.accept(id, quote)
   }
 
-  departs = march(1 + @rng.below(9))
+  departs = january(9 + @rng.below(9))
   _ = @agent.send(Server.desk.confirm(booked(quote), departs, ""))
   expect @plain.confirm(quote, departs)
 }
@@ -410,7 +410,7 @@ test "however shipments are weighed and put off, each is billed as it was measur
   play(() => {
     var scene = Scene(each(1, 2))
     for _ in 0..4 {
-      for (heavy, bulky) in [("ann", "bo"), ("bo", "cy"), ("cy", "ann")] {
+      for (heavy, bulky) in [("Ann", "Bo"), ("Bo", "Cy"), ("Cy", "Ann")] {
         scene.ship(heavy, bulky)
       }
     }

@@ -10,12 +10,12 @@ import ./weighings
 import ./helpers/inbox { told }
 import ./helpers/outages { restart }
 import ./helpers/samples {
-  air, from_to, january, lampshades, march, pans, pillows, pillows_of, to_denver,
+  air, begun_days, from_to, january, lampshades, later_days, pans, pillows, pillows_of, to_denver,
 }
 import ./helpers/shipping { confirmed_market, finalizing, record }
 import ./helpers/trading {
-  Market, accept_partner, change_load, change_route, confirming, january_market, on_desk,
-  open_market, partner, post, progress, withdraw_load,
+  Market, accept_partner, booked, change_load, change_route, confirming, open_market, partner, post,
+  progress, withdraw_load,
 }
 import ./helpers/users { joined, joined_as, rename }
 
@@ -24,16 +24,16 @@ with scenarios
 test "an agent confirms a pair once both sellers have accepted, and no sooner" {
   play(() => {
     m = open_market()
-    quote = partner(m.ann, m.pans, m.pillows).quote
-    expect m.agent.send(confirming(quote)) fails e and e.message.contains("no longer both accept")
+    seen = booked(partner(m.ann, m.pans, m.pillows).quote, bulky_pickup: "Dock 1")
+    expect m.agent.send(confirming(seen)) fails e and e.message.contains("no longer both accept")
     accept_partner(m.ann, m.pans, m.pillows)
-    expect m.agent.send(confirming(quote)) fails e and e.message.contains("no longer both accept")
+    expect m.agent.send(confirming(seen)) fails e and e.message.contains("no longer both accept")
     expect m.agent.send(Server.desk.requests()).is_empty()
 
     accept_partner(m.bo, m.pillows, m.pans)
-    expect m.ann.send(confirming(quote)) fails e and e.kind is :forbidden
+    expect m.ann.send(confirming(seen)) fails e and e.kind is :forbidden
     expect m.ann.send(Server.desk.requests()) fails e and e.kind is :forbidden
-    expect m.agent.send(confirming(quote)) == 1001
+    expect m.agent.send(confirming(seen)) == 1001
     expect progress(m.ann, m.pans) == :shipped(1001) and progress(m.bo, m.pillows) == :shipped(1001)
     expect m.agent.send(Server.desk.requests()).is_empty()
   })
@@ -41,30 +41,30 @@ test "an agent confirms a pair once both sellers have accepted, and no sooner" {
 
 test "a shipment leaves on a day that both accepted, and that hasn't passed" {
   play(() => {
-    m = open_market()
-    quote = m.agree()
-    for day in [2, 10] {
-      expect m.agent.send(confirming(quote, day)) fails e
+    m = open_market(pillows_days: later_days)
+    seen = m.on_desk()
+    for day in [10, 19] {
+      expect m.agent.send(confirming(seen, day)) fails e
         and e.message.contains("both sellers accepted")
     }
 
     wait(96h)
-    expect m.agent.send(Server.desk.requests())[0].earliest == march(5)
-    expect m.agent.send(confirming(quote, 4)) fails e and e.message == "That day has passed."
-    _ = m.agent.send(confirming(quote, each(5, 9)))
+    expect m.agent.send(Server.desk.requests())[0].earliest == january(13)
+    expect m.agent.send(confirming(seen, 12)) fails e and e.message == "That day has passed."
+    _ = m.agent.send(confirming(seen, each(13, 18)))
   })
 }
 
 test "an agent can't confirm old figures, even after both sellers accept the new ones" {
   play(() => {
     m = open_market()
-    old_quote = m.agree()
+    old_seen = m.on_desk()
     change_load(m.bo, m.pillows, load => load.cargo = lampshades)
-    expect m.agent.send(confirming(old_quote)) fails e
+    expect m.agent.send(confirming(old_seen)) fails e
       and e.message.contains("no longer both accept")
-    new_quote = m.agree()
-    expect m.agent.send(confirming(old_quote)) fails e and e.message.contains("has changed")
-    _ = m.agent.send(confirming(new_quote))
+    new_seen = m.on_desk()
+    expect m.agent.send(confirming(old_seen)) fails e and e.message.contains("has changed")
+    _ = m.agent.send(confirming(new_seen))
   })
 }
 
@@ -80,7 +80,7 @@ type Meanwhile =
 
 test "a confirmation is refused exactly when the desk's card has changed since it was shown" {
   play(() => {
-    m = january_market()
+    m = open_market(begun_days, begun_days)
     _ = m.agree()
     shown = m.agent.send(Server.desk.requests())[0]
     match Meanwhile.all[each(0..Meanwhile.all.size)] {
@@ -96,7 +96,7 @@ test "a confirmation is refused exactly when the desk's card has changed since i
 
     // The earliest day only fills in a field, which the agent's own choice replaces.
     current = Request { ..m.agent.send(Server.desk.requests())[0], earliest: shown.earliest }
-    confirmation = Server.desk.confirm(Seen.of(shown.booking), january(12), "")
+    confirmation = confirming(Seen.of(shown.booking))
     if current == shown {
       made = m.agent.send(Server.shipments.one(m.agent.send(confirmation)))
       expect shown.booking == Booking {
@@ -113,7 +113,7 @@ test "a confirmation is refused exactly when the desk's card has changed since i
 test "an agent who saw a pair bound for Chicago can't confirm it to Denver" {
   play(() => {
     m = open_market()
-    to_chicago = m.agree()
+    to_chicago = m.on_desk()
     m.move_loads(m.agent.send(Server.rates.add(to_denver)))
     if each(false, true) {
       // With no load on it, the first route can be sent to Denver too.
@@ -121,25 +121,25 @@ test "an agent who saw a pair bound for Chicago can't confirm it to Denver" {
       m.move_loads(m.route)
     }
 
-    new_quote = m.agree()
+    new_seen = m.on_desk()
     expect m.agent.send(confirming(to_chicago)) fails e and e.message.contains("has changed")
-    _ = m.agent.send(confirming(new_quote))
+    _ = m.agent.send(confirming(new_seen))
     expect m.ann.send(Server.shipments.list()).map(it => it.lane) == [to_denver.lane]
   })
 }
 
 test "a load that's in a shipment can't be changed or paired again" {
   play(() => {
-    (m, cy) = (open_market(), joined("cy"))
+    (m, cy) = (open_market(), joined("Cy"))
     foam = post(cy, m.route, "Foam", pillows)
     with_foam = Seen.of(partner(cy, foam, m.pans).quote)
-    quote = m.agree()
-    _ = m.agent.send(confirming(quote))
+    seen = m.on_desk()
+    _ = m.agent.send(confirming(seen))
 
     reason = "The agent has confirmed this load in shipment 1001, so it can't be changed."
     expect change_load(m.ann, m.pans, load => load.cargo.weight = 1) fails e and e.message == reason
     expect withdraw_load(m.ann, m.pans) fails e and e.message == reason
-    expect m.ann.send(Server.partners.decline(m.pans, Seen.of(quote))) fails e
+    expect m.ann.send(Server.partners.decline(m.pans, Seen.of(seen.value.quote))) fails e
       and e.message == reason
     expect m.ann.send(Server.partners.accept(m.pans, with_foam)) fails e and e.message == reason
     expect cy.send(Server.partners.accept(foam, with_foam)) fails e
@@ -159,16 +159,16 @@ test "a load that's in a shipment can't be changed or paired again" {
 test "when two agents confirm as a seller edits, one of the three wins" {
   play(() => {
     simulate(only: [], () => {
-      (m, gil) = (open_market(), joined_as("gil", :agent))
-      quote = m.agree()
+      (m, gil) = (open_market(), joined_as("Gil", :agent))
+      seen = m.on_desk()
       was = m.bo.send(Server.loads.one(m.pillows)).details
       resize =
         Server.loads.update(m.pillows, calls.Edit.of(was, LoadDetails { ..was, cargo: lampshades }))
 
       first = each(0, 1, 2)
       statuses = tasks.map_index(3, i => match (first + i) % 3 {
-        0 => m.agent.post_call(confirming(quote)).status()
-        1 => gil.post_call(confirming(quote)).status()
+        0 => m.agent.post_call(confirming(seen)).status()
+        1 => gil.post_call(confirming(seen)).status()
         else => m.bo.post_call(resize).status()
       })
 
@@ -182,10 +182,10 @@ test "when two agents confirm as a seller edits, one of the three wins" {
 test "a shipment is saved once, even if the server crashes or its disk fails" {
   play(() => {
     m = open_market()
-    (quote, same_call) = (m.agree(), m.agent.with_header("idempotency-key", "k1"))
-    _ = simulate(() => same_call.post_call(confirming(quote)))
-    expect same_call.send(confirming(quote)) == 1001
-    expect m.agent.send(confirming(quote)) fails e
+    (seen, same_call) = (m.on_desk(), m.agent.with_header("idempotency-key", "k1"))
+    _ = simulate(() => same_call.post_call(confirming(seen)))
+    expect same_call.send(confirming(seen)) == 1001
+    expect m.agent.send(confirming(seen)) fails e
       and e.message == "“Pans” is already in shipment 1001."
     expect progress(m.bo, m.pillows) == :shipped(1001)
   })
@@ -195,7 +195,7 @@ test "a shipment is saved once, even if the server crashes or its disk fails" {
 
 test "an agent sees a pair arrive at the desk, and confirms it" with test_tabs {
   play(() => {
-    m = open_market()
+    m = open_market(pillows_days: later_days)
     change_load(m.bo, m.pillows, load => load.pickup = "Gate 7")
     tab = m.agent.open_tab("/")
     expect tab.address() == "/desk" and tab.has_text(css("main"), "Nothing is waiting.")
@@ -206,15 +206,15 @@ test "an agent sees a pair arrive at the desk, and confirms it" with test_tabs {
     tab.click("Confirm Pans and Pillows")
     expect tab.has_text(css("dialog"), "will be billed as one, for $2,404.80.")
     expect tab.has_text(css("dialog"), "The price depends on weighing")
-    expect tab.value("Leaves on") == "2027-03-03"
-    tab.type("Leaves on", "2027-03-06")
+    expect tab.value("Leaves on") == "2027-01-11"
+    tab.type("Leaves on", "2027-01-14")
     tab.type("Instructions for both sellers", "Ready by noon.")
     tab.set_network(each(:ok, :lost_reply(1)))
     tab.click("Confirm shipment")
     wait(45s)
     expect tab.count(css(".request")) == 0 and m.agent.send(Server.shipments.list()).size == 1
     statement = m.ann.send(Server.shipments.one(1001))
-    expect statement.departs == march(6) and statement.instructions == "Ready by noon."
+    expect statement.departs == january(14) and statement.instructions == "Ready by noon."
   })
 }
 
@@ -222,7 +222,7 @@ test "the desk has the most urgent pair first" with test_tabs {
   play(() => {
     m = open_market()
     _ = m.agree()
-    woks = post(m.ann, m.route, "Woks", pans, from_to(1, 4))
+    woks = post(m.ann, m.route, "Woks", pans, from_to(9, 12))
     _ = Market { ..m, pans: woks, pillows: post(m.bo, m.route, "Shades", lampshades) }.agree()
     tab = m.agent.open_tab("/desk")
     expect tab.texts(css(".party h3")) == ["Woks", "Shades", "Pans", "Pillows"]
@@ -249,7 +249,7 @@ test "an agent whose confirmation is overtaken by a seller backing out is told s
 test "new pickup details under the Confirm dialog stop it, until the agent has seen them"
     with test_tabs {
   play(() => {
-    m = january_market()
+    m = open_market()
     _ = m.agree()
     (tab, heard) = (m.agent.open_tab("/desk"), told(m.ann))
     tab.click("Confirm Pans and Pillows")
@@ -280,15 +280,14 @@ test "the desk lists unfinished shipments by leaving day, and marks those whose 
     with test_tabs {
   play(() => {
     m = confirmed_market()
-    days = m.agent.send(Server.shipments.one(1001)).quote.days
     for day in [13, 10, 12] {
       pair = Market {
         ..m,
-        pans: post(m.ann, m.route, "Woks", pans, days),
-        pillows: post(m.bo, m.route, "Foam", pillows, days),
+        pans: post(m.ann, m.route, "Woks", pans),
+        pillows: post(m.bo, m.route, "Foam", pillows),
       }
 
-      _ = m.agent.send(Server.desk.confirm(on_desk(pair), january(day), ""))
+      _ = pair.confirm(day)
     }
 
     expect m.ann.send(Server.desk.unfinished()) fails e and e.kind is :forbidden

@@ -27,12 +27,12 @@ fn listed(staff: TestClient) -> List<Text> { staff.send(Server.people.list()).ma
 
 test "disabling or demoting an admin withdraws the invitations to be an agent or an admin" {
   play(() => {
-    (first, di) = (signed_in("admin"), joined_as("di", :admin))
-    di_id = person(first, "di").id
+    (first, di) = (signed_in("admin"), joined_as("Di", :admin))
+    di_id = person(first, "Di").id
     (dee, sam, eve) =
-      (invite(di, "dee", :admin), invite(di, "sam", :seller), invite(di, "eve", :seller))
-    di.send(Server.people.set_role(person(di, "eve").id, :admin))
-    gus = invite(first, "gus", :agent)
+      (invite(di, "Dee", :admin), invite(di, "Sam", :seller), invite(di, "Eve", :seller))
+    di.send(Server.people.set_role(person(di, "Eve").id, :admin))
+    gus = invite(first, "Gus", :agent)
 
     (removing, restoring) = each(
       (Server.people.set_disabled(di_id, true), Server.people.set_disabled(di_id, false)),
@@ -42,29 +42,29 @@ test "disabling or demoting an admin withdraws the invitations to be an agent or
     for moment in ["at once", "after a restart", "once she's back"] {
       if moment == "after a restart" { restart() }
       if moment == "once she's back" { first.send(restoring) }
-      for (name, code) in [("dee", dee), ("eve", eve), ("gus", gus)] {
+      for (name, code) in [("Dee", dee), ("Eve", eve), ("Gus", gus)] {
         expect role_by_link(name, code) == none
       }
 
-      expect listed(first) == ["Admin", "di", "sam"]
+      expect listed(first) == ["Admin", "Di", "Sam"]
     }
 
-    expect role_by_link("sam", sam) == :seller
-    again = invite(first, "gus", :agent)
-    expect role_by_link("gus", gus) == none and role_by_link("gus", again) == :agent
+    expect role_by_link("Sam", sam) == :seller
+    again = invite(first, "Gus", :agent)
+    expect role_by_link("Gus", gus) == none and role_by_link("Gus", again) == :agent
   })
 }
 
 test "disabling a seller or an agent, or demoting an admin who is only invited, withdraws none" {
   play(() => {
-    (admin, _, _) = (signed_in("admin"), joined("bo"), joined_as("gil", :agent))
-    (dee, eve) = (invite(admin, "dee", :admin), invite(admin, "eve", :admin))
-    for name in ["bo", "gil"] {
+    (admin, _, _) = (signed_in("admin"), joined("Bo"), joined_as("Gil", :agent))
+    (dee, eve) = (invite(admin, "Dee", :admin), invite(admin, "Eve", :admin))
+    for name in ["Bo", "Gil"] {
       admin.send(Server.people.set_disabled(person(admin, name).id, true))
     }
 
-    admin.send(Server.people.set_role(person(admin, "eve").id, :seller))
-    expect role_by_link("dee", dee) == :admin and role_by_link("eve", eve) == :seller
+    admin.send(Server.people.set_role(person(admin, "Eve").id, :seller))
+    expect role_by_link("Dee", dee) == :admin and role_by_link("Eve", eve) == :seller
   })
 }
 
@@ -125,7 +125,7 @@ fn Office.act(edit self, admin: TestClient, act: Act, name: Text, role: Role) {
 test "whatever admins do, no invitation above a seller's outlasts an admin, and no other is lost" {
   set_time_limit(2m)
   play(() => {
-    (first, second) = (signed_in("admin"), joined_as("root", :admin))
+    (first, second) = (signed_in("admin"), joined_as("Root", :admin))
     var office = Office {}, rng = random.new(u64(each(1..=4)))
     acts = [Act.invite, Act.use_link, Act.use_link, Act.set_role, Act.disable, Act.enable]
     roles = [Role.seller, Role.agent, Role.admin, Role.admin]
@@ -152,8 +152,8 @@ test "whatever admins do, no invitation above a seller's outlasts an admin, and 
 test "an admin who is inviting as they're disabled or demoted leaves no invitation behind" {
   play(() => {
     simulate(only: [], () => {
-      (first, di) = (signed_in("admin"), joined_as("di", :admin))
-      di_id = person(first, "di").id
+      (first, di) = (signed_in("admin"), joined_as("Di", :admin))
+      di_id = person(first, "Di").id
       removing =
         each(Server.people.set_disabled(di_id, true), Server.people.set_role(di_id, :agent))
       turn = each(0, 1, 2)
@@ -164,7 +164,7 @@ test "an admin who is inviting as they're disabled or demoted leaves no invitati
       })
 
       expect statuses[turn] == 200 and statuses.all(it => it < 500)
-      expect listed(first) == ["Admin", "di"]
+      expect listed(first) == ["Admin", "Di"]
     })
   })
 }

@@ -2,7 +2,7 @@ import test_tabs { css }
 import server/scenarios { TestClient, wait }
 import ./main { play }
 import ./helpers/outages { restart }
-import ./helpers/samples { air, from_to, march, pans }
+import ./helpers/samples { air, from_to, january, pans }
 import ./helpers/screens { bar_widths }
 import ./helpers/trading { change_load, change_route, post, progress, withdraw_load }
 import ./helpers/users { joined, signed_in }
@@ -17,7 +17,7 @@ fn with_route() -> (TestClient, Text) {
 
 test "a load is posted once, even if it's sent again after the server is killed" {
   play(() => {
-    ((_, route), ann) = (with_route(), joined("ann"))
+    ((_, route), ann) = (with_route(), joined("Ann"))
     same_call = ann.with_header("idempotency-key", "k1")
     id = post(same_call, route, "Pans", pans)
     restart()
@@ -28,16 +28,16 @@ test "a load is posted once, even if it's sent again after the server is killed"
 
 test "a load needs a seller, an open route and a day that's still to come" {
   play(() => {
-    ((agent, route), ann) = (with_route(), joined("ann"))
+    ((agent, route), ann) = (with_route(), joined("Ann"))
     expect post(agent, route, "Pans", pans) fails e and e.message == "Only a seller can do that."
     expect post(ann, "nowhere", "Pans", pans) fails e and e.message == "There's no such route."
-    far_off = Days { first: march(1), last: march(1).plus_days(366) else never }
+    far_off = Days { first: january(9), last: january(9).plus_days(366) else never }
     expect post(ann, route, "Pans", pans, far_off) fails e and e.message.contains("next year")
 
     wait(24h)
-    expect post(ann, route, "Pans", pans, from_to(1, 1)) fails e
+    expect post(ann, route, "Pans", pans, from_to(9, 9)) fails e
       and e.message == "That day has passed."
-    id = post(ann, route, "Pans", pans, from_to(1, 2))
+    id = post(ann, route, "Pans", pans, from_to(9, 10))
     change_route(agent, route, RouteDetails { ..air, is_open: false })
     expect progress(ann, id) is :route_closed
     expect post(ann, route, "Pans", pans) fails e and e.message.contains("route is closed")
@@ -46,10 +46,10 @@ test "a load needs a seller, an open route and a day that's still to come" {
 
 test "a seller can have a thousand open loads, and withdrawing one makes room" {
   play(() => {
-    ((_, route), ann) = (with_route(), joined("ann"))
+    ((_, route), ann) = (with_route(), joined("Ann"))
     ids = List.filled_by(1_000, _ => post(ann, route, "Pans", pans))
     expect post(ann, route, "Pans", pans) fails e and e.message.contains("up to 1,000 unshipped")
-    _ = post(joined("bo"), route, "Pans", pans)
+    _ = post(joined("Bo"), route, "Pans", pans)
     change_load(ann, ids[0], load => load.goods = "Woks")
     withdraw_load(ann, ids[0])
     _ = post(ann, route, "Pans", pans)
@@ -58,20 +58,20 @@ test "a seller can have a thousand open loads, and withdrawing one makes room" {
 
 test "a load expires after its last day, and new days bring it back" {
   play(() => {
-    ((_, route), ann) = (with_route(), joined("ann"))
-    id = post(ann, route, "Pans", pans, from_to(1, 1))
+    ((_, route), ann) = (with_route(), joined("Ann"))
+    id = post(ann, route, "Pans", pans, from_to(9, 9))
     wait(14h)
     expect progress(ann, id) is :looking
     wait(1h)
     expect progress(ann, id) is :expired
-    change_load(ann, id, load => load.days = from_to(1, 5))
+    change_load(ann, id, load => load.days = from_to(9, 13))
     expect progress(ann, id) is :looking
   })
 }
 
 test "only its seller can open, edit or withdraw a load, and a withdrawn one stays so" {
   play(() => {
-    ((_, route), ann, bo) = (with_route(), joined("ann"), joined("bo"))
+    ((_, route), ann, bo) = (with_route(), joined("Ann"), joined("Bo"))
     id = post(ann, route, "Pans", pans)
     details = ann.send(Server.loads.one(id)).details
     expect bo.send(Server.loads.mine()).is_empty()
@@ -89,7 +89,7 @@ test "only its seller can open, edit or withdraw a load, and a withdrawn one sta
 test "a route can't be moved from under a load" {
   play(() => {
     (agent, route) = with_route()
-    _ = post(joined("ann"), route, "Pans", pans)
+    _ = post(joined("Ann"), route, "Pans", pans)
     var moved = air
     moved.lane.destination = "Denver"
     expect change_route(agent, route, moved) fails e and e.message.contains("Add another route")
@@ -101,7 +101,7 @@ test "a route can't be moved from under a load" {
 test "a seller sees a load's price as they type, and is told of their mistakes" with test_tabs {
   play(() => {
     _ = with_route()
-    tab = joined("ann").open_tab("/")
+    tab = joined("Ann").open_tab("/")
     expect tab.is_visible("You have nothing waiting to ship. Post a load to see its partners.")
     tab.click("Post a load")
     tab.type("Goods", "Pillows")
@@ -112,31 +112,31 @@ test "a seller sees a load's price as they type, and is told of their mistakes" 
     expect tab.is_visible("Bulky") and tab.is_visible("Volume weight (billed)")
     expect bar_widths(tab, "aside") == [[16, 84], [100, 0]]
 
-    tab.type("First day it can ship", "2027-02-20")
-    tab.type("Last day it can ship", "2027-02-10")
+    tab.type("First day it can ship", "2027-01-02")
+    tab.type("Last day it can ship", "2027-01-01")
     tab.click("Post and find partners")
     expect tab.has_text(css("form"), "The last day can't be before the first.")
-    tab.type("Last day it can ship", "2027-02-28")
+    tab.type("Last day it can ship", "2027-01-08")
     tab.click("Post and find partners")
     expect tab.is_visible("That day has passed.")
-    tab.type("Last day it can ship", "2027-03-09")
+    tab.type("Last day it can ship", "2027-02-09")
     tab.click("Post and find partners")
-    expect tab.texts(css("h1")) == ["Pillows"] and tab.is_visible("Feb 20 to Mar 9, 2027")
+    expect tab.texts(css("h1")) == ["Pillows"] and tab.is_visible("Jan 2 to Feb 9, 2027")
   })
 }
 
 test "days that run into next year aren't shown as a single week" with test_tabs {
   play(() => {
-    ((_, route), ann) = (with_route(), joined("ann"))
-    days = Days { first: Date.of(2027, 2, 20) else never, last: Date.of(2028, 2, 25) else never }
+    ((_, route), ann) = (with_route(), joined("Ann"))
+    days = Days { first: january(2), last: Date.of(2028, 1, 7) else never }
     tab = ann.open_tab("/loads/{post(ann, route, "Pans", pans, days)}")
-    expect tab.texts(css("hgroup .meta > :last-child")) == ["Feb 20, 2027 to Feb 25, 2028"]
+    expect tab.texts(css("hgroup .meta > :last-child")) == ["Jan 2, 2027 to Jan 7, 2028"]
   })
 }
 
 test "a seller edits a load, and then withdraws it" with test_tabs {
   play(() => {
-    ((_, route), ann) = (with_route(), joined("ann"))
+    ((_, route), ann) = (with_route(), joined("Ann"))
     _ = post(ann, route, "Pans", pans)
     tab = ann.open_tab("/")
     expect tab.is_visible("$2,000.00 alone") and tab.is_visible("500 kg, 0.6 m³")

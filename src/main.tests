@@ -1,9 +1,11 @@
 // Scenes run the real main on a simulated network, disk and clock.
 import test_tabs { css, open_tab }
-import server/scenarios
+import time
+import server/scenarios { move_clock, start }
+import ./helpers/samples { january }
 import ./helpers/trading { open_market }
 
-// Starts the server and runs a scene. Put any settings that the server needs here, as in "LIMIT=5".
+// Starts the server just after 09:00 UTC on January 9, 2027, and runs a scene.
 pub fn play(scene: fn()) {
   settings: [Str] = [
     "ADMIN_EMAIL=admin@example.com",
@@ -13,7 +15,12 @@ pub fn play(scene: fn()) {
     "SITE_URL=https://app.example",
   ]
 
-  scenarios.run(main, settings: settings, scene)
+  scenarios.run(main, autostart: false, settings: settings, () => {
+    // The simulated clock begins on another day. It's set first, since ids sort by their time.
+    move_clock(january(9).start_of_day() - time.date(Clock.now()).start_of_day())
+    start([])
+    scene()
+  })
 }
 
 test "a visitor can try the example, and sees nobody's data" with scenarios, test_tabs {

@@ -2,7 +2,7 @@
 import sim
 import ../share/freight { Cargo, CubicMeters, Rate, Tariff, Tenths }
 import ./records { Lane, Pairing }
-import ./helpers/samples { from_to, march }
+import ./helpers/samples { from_to, january }
 
 type Few = Int where 0 <= it <= 3
 
@@ -35,7 +35,7 @@ fn Posting.load(self) -> Load {
   }
 }
 
-// Loads are named by their places among the postings, and days by their dates in March.
+// Loads are named by their places among the postings, and days by their dates in January.
 data Accepted { heavy: Int, bulky: Int, days: List<Int>, by_both: Bool }
 
 data PlainMarket { postings: List<Posting>, tariff: Tariff, accepted: List<Accepted> = [] }
@@ -89,8 +89,8 @@ fn PlainMarket.ranking(self, i: Int, today: Int) -> List<Offer> {
   ranking
 }
 
-// On March 1, sellers accept some of the pairs. An offer may have fewer days than its loads do, as
-// it has if they've since gained some.
+// On January 1, sellers accept some of the pairs. An offer may have fewer days than its loads do,
+// as it has if they've since gained some.
 fn PlainMarket.accept_some(edit self) {
   for heavy, posting in copy @postings {
     if @excess_grams(posting) <= 0 { continue }
@@ -164,7 +164,7 @@ test "the ranking matches a plain search" (postings: List<Posting>, late: Few, r
 
   db = plain.saved()
   for i, posting in postings[..min(postings.size, 10)] {
-    found = options(db, id_at(i), posting.load(), march(late + 1))
+    found = options(db, id_at(i), posting.load(), january(late + 1))
     expect found.map(terms => as_offer(terms, id_at(i))) == plain.ranking(i, late + 1)
   }
 }

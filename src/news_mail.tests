@@ -7,7 +7,7 @@ import ./partners
 import ./people
 import ./weighings
 import ./helpers/inbox { Mailbox, told, wait_for_mail }
-import ./helpers/samples { larger_pans, pans, pillows, pillows_of }
+import ./helpers/samples { from_to, larger_pans, pans, pillows, pillows_of }
 import ./helpers/shipping {
   approving, confirmed_market, finalizing, putting_off, record, refusing, weighed_market,
 }
@@ -19,18 +19,18 @@ with scenarios
 test "whoever has to act next is mailed, with a link to the right screen" {
   play(() => {
     m = open_market()
-    (ann, bo, admin) = (Mailbox("ann"), Mailbox("bo"), Mailbox("admin"))
+    (ann, bo, admin) = (Mailbox("Ann"), Mailbox("Bo"), Mailbox("admin"))
     accept_partner(m.ann, m.pans, m.pillows)
     offer = bo.newest()
     expect offer.contains("You'd save $799.60.")
       and offer.contains("https://app.example/loads/{m.pillows}")
     expect ann.all().is_empty() and admin.all().is_empty()
 
-    quote = m.agree()
-    expect ann.newest().contains("bo agreed to ship")
+    seen = m.on_desk()
+    expect ann.newest().contains("Bo agreed to ship")
     expect admin.newest().contains("https://app.example/desk")
 
-    _ = m.agent.send(confirming(quote))
+    _ = m.agent.send(confirming(seen))
     expect ann.newest().contains("Your share is $1,200.40.")
     expect bo.newest().contains("Your share is $1,204.40.")
   })
@@ -38,7 +38,7 @@ test "whoever has to act next is mailed, with a link to the right screen" {
 
 test "making and taking back an offer over and over doesn't flood a mailbox" {
   play(() => {
-    (m, bo) = (open_market(), Mailbox("bo"))
+    (m, bo) = (open_market(), Mailbox("Bo"))
     seen = Seen.of(partner(m.ann, m.pans, m.pillows).quote)
     for _ in 0..5 {
       m.ann.send(Server.partners.accept(m.pans, seen))
@@ -58,7 +58,7 @@ test "making and taking back an offer over and over doesn't flood a mailbox" {
 // an update too.
 fn mails_for(m: Market, act: fn()) -> List<Int> {
   wait_for_mail()
-  mailboxes = ["Ann", "Bo", "admin", "gil"].map(name => Mailbox(name))
+  mailboxes = ["Ann", "Bo", "admin", "Gil"].map(name => Mailbox(name))
   heard = [told(m.ann).size, told(m.bo).size]
   act()
   counts = mailboxes.map(it => it.all().size)
@@ -72,7 +72,7 @@ fn mails_for(m: Market, act: fn()) -> List<Int> {
 
 test "sellers hear of each new bill and of the final one, and agents of the last approval" {
   play(() => {
-    (m, _) = (confirmed_market(), joined_as("gil", :agent))
+    (m, _) = (confirmed_market(), joined_as("Gil", :agent))
     expect mails_for(m, () => record(m, :heavy, pans)) == [0, 0, 0, 0]
     expect mails_for(m, () => record(m, :heavy, larger_pans)) == [0, 0, 0, 0]
     expect mails_for(m, () => record(m, :bulky, pillows_of(3.2))) == [1, 1, 0, 0]
@@ -89,7 +89,7 @@ test "sellers hear of each new bill and of the final one, and agents of the last
       "refuse the new bill. Your confirmed share is $1,204.40, and your new share is $1,605.20."
     )
 
-    gil = Mailbox("gil")
+    gil = Mailbox("Gil")
     expect mails_for(m, () => m.bo.send(approving(m))) == [0, 0, 1, 1]
     expect gil.newest().contains("https://app.example/shipments/1001")
     expect mails_for(m, () => m.bo.send(approving(m))) == [0, 0, 0, 0]
@@ -101,7 +101,7 @@ test "sellers hear of each new bill and of the final one, and agents of the last
 
 test "the other seller and the agents hear of a refusal, and whoever refused doesn't" {
   play(() => {
-    (m, _) = (weighed_market(pans, pillows_of(2.001)), joined_as("gil", :agent))
+    (m, _) = (weighed_market(pans, pillows_of(2.001)), joined_as("Gil", :agent))
     if each(false, true) {
       m.agent.send(Server.people.set_role(person(m.agent, "Ann").id, :agent))
     }
@@ -114,7 +114,7 @@ test "the other seller and the agents hear of a refusal, and whoever refused doe
 
 test "both sellers are told why an agent called their shipment off" {
   play(() => {
-    (m, _) = (confirmed_market(), joined_as("gil", :agent))
+    (m, _) = (confirmed_market(), joined_as("Gil", :agent))
     calling_off = Server.weighings.call_off(1001, "The pillows never arrived.")
     expect mails_for(m, () => m.agent.send(calling_off)) == [1, 1, 0, 0]
     for seller in [m.ann, m.bo] {
@@ -125,7 +125,7 @@ test "both sellers are told why an agent called their shipment off" {
 
 test "both sellers are told the old day, the new day and the reason each time that it's put off" {
   play(() => {
-    (m, _) = (confirmed_market(last_day: 31), joined_as("gil", :agent))
+    (m, _) = (confirmed_market(from_to(9, 31)), joined_as("Gil", :agent))
     first = putting_off(m, 1, "Fog")
     expect mails_for(m, () => m.agent.send(first)) == [1, 1, 0, 0]
     expect told(m.ann)[0]

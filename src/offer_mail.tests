@@ -7,9 +7,9 @@ import ./main { play }
 import ./partners
 import ./helpers/inbox { Mailbox, is_off, told, wait_for_mail }
 import ./helpers/outages { restart, while_down }
-import ./helpers/samples { lampshades, mid_january, pillows }
+import ./helpers/samples { lampshades, pillows }
 import ./helpers/trading {
-  Market, accept_partner, change_load, decline_partner, january_market, partner, post,
+  Market, accept_partner, change_load, decline_partner, open_market, partner, post,
 }
 import ./helpers/users { joined }
 
@@ -22,7 +22,7 @@ const from_cy: Text = "Cy wants to ship “Lampshades” with your “Pans”. Y
 // Both had accepted. Bo corrects his size at 10:00, and accepts again at 10:05. Ann's mailbox
 // counts its time from 10:00.
 fn offered_again() -> (Market, Mailbox) {
-  m = january_market()
+  m = open_market()
   _ = m.agree()
   wait_for_mail()
   mail = Mailbox("Ann")
@@ -49,7 +49,7 @@ test "an offer that comes within the hour is mailed once that's up, even across 
 test "one mail tells of the newest offer that's still waiting" {
   play(() => {
     ((m, mail), cy) = (offered_again(), joined("Cy"))
-    shades = post(cy, m.route, "Lampshades", lampshades, mid_january)
+    shades = post(cy, m.route, "Lampshades", lampshades)
     _ = mail.at(20m)
     accept_partner(cy, shades, m.pans)
     _ = mail.at(30m)
@@ -135,8 +135,8 @@ fn move(m: Market, edit plain: PlainMail, time: Duration, id: Str, i: Int, way: 
 test "however offers come and go, none that waits goes unmailed, and they cause one mail an hour" {
   set_time_limit(2m)
   play(() => {
-    m = january_market()
-    ids = [0, 1, 2].map(i => post(m.bo, m.route, "Foam {i}", pillows, mid_january))
+    m = open_market()
+    ids = [0, 1, 2].map(i => post(m.bo, m.route, "Foam {i}", pillows))
     wait_for_mail()
     mail = Mailbox("Ann")
     var plain = PlainMail {}, rng = random.new(u64(each(1..=4))), time = 0s
@@ -185,7 +185,7 @@ test "offers that come and go just as the hour is up cause one mail, which tells
   play(() => {
     simulate(only: [], () => {
       (m, mail) = offered_again()
-      ids = [0, 1, 2].map(_ => post(m.bo, m.route, "Foam", pillows, mid_january))
+      ids = [0, 1, 2].map(_ => post(m.bo, m.route, "Foam", pillows))
       accept_partner(m.bo, ids[0], m.pans)
       seen = ids.map(id => Seen.of(partner(m.bo, id, m.pans).quote))
       move_clock(55m)

@@ -1,7 +1,6 @@
 import calls { Seen }
 import test_tabs { css }
 import server/scenarios { becomes_true, move_clock, wait }
-import ../share/calendar { Days }
 import ../share/freight
 import ./desk
 import ./main { play }
@@ -10,19 +9,18 @@ import ./rates { RouteDetails }
 import ./shipments
 import ./helpers/inbox { goods_changed, is_off, told }
 import ./helpers/outages { restart, while_down }
-import ./helpers/samples { air, january }
+import ./helpers/samples { air, begun_days, from_to, january, later_days }
 import ./helpers/trading {
-  Market, accept_partner, change_load, change_route, confirming, january_market, on_desk,
-  open_market, partner, progress,
+  Market, accept_partner, change_load, change_route, confirming, open_market, partner, progress,
 }
 
 with scenarios
 
 test "a pair that isn't confirmed by its last day is called off, even across a restart" {
   play(() => {
-    m = open_market()
-    quote = m.agree()
-    wait(24h * 8 + 14h)  // It's now an hour before March 9 ends.
+    m = open_market(pillows_days: later_days)
+    seen = m.on_desk()
+    wait(24h * 9 + 14h)  // It's now an hour before January 18 ends.
     expect progress(m.bo, m.pillows) is :agreed and m.agent.send(Server.desk.requests()).size == 1
 
     if each(false, true) { while_down(() => wait(2h)) } else { wait(2h) }
@@ -30,9 +28,9 @@ test "a pair that isn't confirmed by its last day is called off, even across a r
 
     expect progress(m.ann, m.pans) is :expired and progress(m.bo, m.pillows) is :looking
     expect m.agent.send(Server.desk.requests()).is_empty()
-    expect m.agent.send(confirming(quote, 9)) fails e
+    expect m.agent.send(confirming(seen, 18)) fails e
       and e.message.contains("no longer both accept")
-    expect m.bo.send(Server.partners.accept(m.pillows, Seen.of(quote))) fails e
+    expect m.bo.send(Server.partners.accept(m.pillows, Seen.of(seen.value.quote))) fails e
       and e.message.contains("no longer available")
     for seller in [m.ann, m.bo] {
       expect told(seller)[0] == "{is_off} The last day that suited both has passed."
@@ -42,7 +40,7 @@ test "a pair that isn't confirmed by its last day is called off, even across a r
 
 test "other goods cancel both acceptances, and changing them back restores none" with test_tabs {
   play(() => {
-    m = january_market()
+    m = open_market()
     _ = m.agree()
     tab = m.agent.open_tab("/desk")
     tab.click("Confirm Pans and Pillows")
@@ -61,7 +59,7 @@ test "other goods cancel both acceptances, and changing them back restores none"
 
 test "renaming goods cancels an offer for them, but saving them unchanged doesn't" with test_tabs {
   play(() => {
-    m = january_market()
+    m = open_market()
     accept_partner(m.ann, m.pans, m.pillows)
     tab = m.bo.open_tab("/loads/{m.pillows}/edit")
     tab.type("Goods", "Cushions")
@@ -83,7 +81,7 @@ fn set_transit(m: Market, days: Int) {
 
 test "a slower route cancels acceptances, and a faster one only needs a fresh look" {
   play(() => {
-    m = january_market()
+    m = open_market()
     at_five = Seen.of(m.agree())
     set_transit(m, 6)
     expect m.accepted_by() is :nobody
@@ -94,22 +92,21 @@ test "a slower route cancels acceptances, and a faster one only needs a fresh lo
     expect m.ann.send(Server.partners.accept(m.pans, at_five)) fails e
       and e.code == "changed_elsewhere"
 
-    at_six = on_desk(m)
+    at_six = m.on_desk()
     heard = (told(m.ann), told(m.bo))
     set_transit(m, 4)
     expect m.accepted_by() is :both and (told(m.ann), told(m.bo)) == heard
-    expect m.agent.send(Server.desk.confirm(at_six, january(10), "")) fails e
-      and e.code == "changed_elsewhere"
+    expect m.agent.send(confirming(at_six, 10)) fails e and e.code == "changed_elsewhere"
 
     at_four = Seen.of(m.agent.send(Server.desk.requests())[0].booking)
-    number = m.agent.send(Server.desk.confirm(at_four, january(10), ""))
+    number = m.agent.send(confirming(at_four, 10))
     expect m.ann.send(Server.shipments.one(number)).arrives == january(14)
   })
 }
 
 test "a route that slows down again cancels an offer, even if it was made on a slower one" {
   play(() => {
-    m = january_market()
+    m = open_market()
     accept_partner(m.ann, m.pans, m.pillows)
     set_transit(m, 3)
     expect m.accepted_by() is :you
@@ -128,7 +125,7 @@ test "a route that slows down again cancels an offer, even if it was made on a s
 
 test "the days in transit are shown with a partner and on the desk" with test_tabs {
   play(() => {
-    m = january_market()
+    m = open_market()
     ann = m.ann.open_tab("/loads/{m.pans}")
     expect ann.has_text(css(".partner .meta"), "5 days in transit")
 
@@ -146,37 +143,33 @@ test "the days in transit are shown with a partner and on the desk" with test_ta
 
 test "dropping days that have passed cancels nothing, and nobody is told" {
   play(() => {
-    m = january_market()
-    seen = on_desk(m)
+    m = open_market(begun_days, begun_days)
+    seen = m.on_desk()
     heard = told(m.ann)
     change_load(m.bo, m.pillows, load => load.days.first = january(9))
     expect m.agent.send(Server.desk.requests()).size == 1 and told(m.ann) == heard
 
     restart()
-    expect m.agent.send(Server.desk.confirm(seen, january(9), "")) == 1001
+    expect m.agent.send(confirming(seen, 9)) == 1001
   })
 }
 
 test "a pair doesn't leave on a day that a seller dropped, even if the clock is set back to it" {
   play(() => {
-    m = january_market()
-    seen = on_desk(m)
+    m = open_market(begun_days, begun_days)
+    seen = m.on_desk()
     change_load(m.bo, m.pillows, load => load.days.first = january(9))
     move_clock(-24h)
-    expect m.agent.send(Server.desk.confirm(seen, january(8), "")) fails e and e.kind is :invalid
+    expect m.agent.send(confirming(seen, 8)) fails e and e.kind is :invalid
   })
 }
 
 test "dropping today, or a later day that was accepted, still cancels" {
   play(() => {
-    m = january_market()
+    m = open_market(begun_days, begun_days)
     _ = m.agree()
     (first, last) = each((10, 18), (9, 17))
-    change_load(m.bo, m.pillows, load => load.days = Days {
-      first: january(first),
-      last: january(last),
-    })
-
+    change_load(m.bo, m.pillows, load => load.days = from_to(first, last))
     expect m.accepted_by() is :nobody
     expect told(m.ann)[0] == "{is_off} The seller changed the shipping days of “Pillows”."
   })

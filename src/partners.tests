@@ -5,11 +5,10 @@ import ../share/freight { Tariff, Tenths }
 import ./desk
 import ./main { play }
 import ./rates { RouteDetails }
-import ./helpers/samples { air, from_to, lampshades, mid_january, pans, pillows, to_denver }
+import ./helpers/samples { air, from_to, lampshades, later_days, pans, pillows, to_denver }
 import ./helpers/screens { bar_widths }
 import ./helpers/trading {
-  accept_partner, change_load, change_route, january_market, open_market, partner, post, progress,
-  withdraw_load,
+  accept_partner, change_load, change_route, open_market, partner, post, progress, withdraw_load,
 }
 import ./helpers/users { joined }
 
@@ -18,13 +17,13 @@ with scenarios
 test "partners are ranked by the money saved, and loads that don't fit are left out"
     with test_tabs {
   play(() => {
-    (m, cy) = (open_market(), joined("cy"))
+    (m, cy) = (open_market(pillows_days: later_days), joined("Cy"))
     _ = post(cy, m.route, "Lampshades", lampshades)
-    _ = post(cy, m.route, "Foam", Cargo { weight: 20, volume: 9 }, from_to(9, 20))
-    _ = post(cy, m.route, "Too late", pillows, from_to(10, 20))
+    _ = post(cy, m.route, "Foam", Cargo { weight: 20, volume: 9 }, from_to(18, 28))
+    _ = post(cy, m.route, "Too late", pillows, from_to(19, 28))
     _ = post(cy, m.route, "Also heavy", pans)
     _ = post(cy, m.agent.send(Server.rates.add(air)), "Another route", pillows)
-    _ = post(m.ann, m.route, "Her own", pillows, from_to(1, 1))
+    _ = post(m.ann, m.route, "Her own", pillows, from_to(9, 9))
     withdraw_load(cy, post(cy, m.route, "Withdrawn", pillows))
 
     // The pillows and the foam both use up the pans' 399.8 kg of spare volume weight.
@@ -32,7 +31,7 @@ test "partners are ranked by the money saved, and loads that don't fit are left 
     expect tab.texts(css(".partner h3")) == ["Pillows", "Foam", "Lampshades"]
     expect tab.texts(css(".partner .price")) == ["Save $799.60", "Save $799.60", "Save $234.00"]
     expect tab.is_visible("You pay $1,766.00, not $2,000.00")
-    expect tab.is_visible("Mar 3 to Mar 9, 2027") and tab.is_visible("Mar 9, 2027")
+    expect tab.is_visible("Jan 11 to Jan 18, 2027") and tab.is_visible("Jan 18, 2027")
 
     tab.click("My loads")
     expect tab.is_visible("3 partners to choose from") and tab.is_visible("Save up to $799.60")
@@ -61,7 +60,7 @@ test "the bill and its drawing show how a saving is worked out" with test_tabs {
 
 test "a seller can't see, accept or decline partners for someone else's load" {
   play(() => {
-    (m, mal) = (open_market(), joined("mal"))
+    (m, mal) = (open_market(), joined("Mal"))
     accept_partner(m.ann, m.pans, m.pillows)
     seen = Seen.of(partner(m.ann, m.pans, m.pillows).quote)
     for stranger in [copy m.ann, copy mal, copy m.agent] {
@@ -93,7 +92,7 @@ test "figures that a seller has made up aren't accepted" {
 
 test "the first partner to accept gets the load, and backing out frees it" {
   play(() => {
-    (m, cy) = (open_market(), joined("cy"))
+    (m, cy) = (open_market(), joined("Cy"))
     shades = post(cy, m.route, "Lampshades", lampshades)
     accept_partner(m.ann, m.pans, shades)
     expect progress(m.ann, m.pans) is :offered and progress(cy, shades) is :has_offer
@@ -116,7 +115,7 @@ test "of four sellers who take up one load's offers at once, exactly one gets it
   play(() => {
     simulate(only: [], () => {
       m = open_market()
-      sellers = ["cy", "di", "ed", "flo"].map(name => joined(name))
+      sellers = ["Cy", "Di", "Ed", "Flo"].map(name => joined(name))
       ids = sellers.map(seller => post(seller, m.route, "Foam", pillows))
       for id in ids { accept_partner(m.ann, m.pans, id) }
       seen = ids.map(id => Seen.of(partner(m.ann, m.pans, id).quote))
@@ -144,7 +143,7 @@ test "editing a load's size cancels both acceptances, and changing it back doesn
 
 test "editing a load's size cancels every offer for it, whoever made it" {
   play(() => {
-    (m, cy) = (open_market(), joined("cy"))
+    (m, cy) = (open_market(), joined("Cy"))
     shades = post(cy, m.route, "Lampshades", lampshades)
     accept_partner(cy, shades, m.pans)
     accept_partner(m.ann, m.pans, m.pillows)
@@ -155,23 +154,23 @@ test "editing a load's size cancels every offer for it, whoever made it" {
 
 test "new pickup details or more days keep an acceptance, but losing an accepted day cancels it" {
   play(() => {
-    m = open_market()
+    m = open_market(pillows_days: later_days)
     accept_partner(m.bo, m.pillows, m.pans)
     change_load(m.ann, m.pans, load => {
       load.pickup = "Dock 4"
-      load.days = from_to(3, 20)
+      load.days = from_to(11, 28)
     })
 
     expect m.accepted_by() is :them
-      and partner(m.ann, m.pans, m.pillows).quote.days == from_to(3, 9)
-    change_load(m.ann, m.pans, load => load.days = from_to(4, 20))
+      and partner(m.ann, m.pans, m.pillows).quote.days == from_to(11, 18)
+    change_load(m.ann, m.pans, load => load.days = from_to(12, 28))
     expect m.accepted_by() is :nobody
   })
 }
 
 test "a load that moves to another route loses its acceptances, and finds that route's partners" {
   play(() => {
-    (m, cy) = (open_market(), joined("cy"))
+    (m, cy) = (open_market(), joined("Cy"))
     denver = m.agent.send(Server.rates.add(to_denver))
     shades = post(cy, denver, "Lampshades", lampshades)
     _ = m.agree()
@@ -210,7 +209,7 @@ test "a new rate or conversion cancels acceptances, but a shorter time in transi
 
 test "a long ranking is cut short, but an offer from far down it is still shown" {
   play(() => {
-    (m, cy) = (open_market(), joined("cy"))
+    (m, cy) = (open_market(), joined("Cy"))
     for _ in 0..21 { _ = post(m.bo, m.route, "Foam", pillows) }
     accept_partner(cy, post(cy, m.route, "Lampshades", lampshades), m.pans)
     found = m.ann.send(Server.partners.ranking(m.pans))
@@ -221,9 +220,9 @@ test "a long ranking is cut short, but an offer from far down it is still shown"
 test "a ranking shows where better partners are left out, above an offer from far down it"
     with test_tabs {
   play(() => {
-    m = january_market()
-    for _ in 0..24 { _ = post(m.bo, m.route, "Pillows", pillows, mid_january) }
-    accept_partner(m.bo, post(m.bo, m.route, "Shades", lampshades, mid_january), m.pans)
+    m = open_market()
+    for _ in 0..24 { _ = post(m.bo, m.route, "Pillows", pillows) }
+    accept_partner(m.bo, post(m.bo, m.route, "Shades", lampshades), m.pans)
     tab = m.ann.open_tab("/loads/{m.pans}")
     expect not tab.screen().contains("no more than")
     expect tab.texts(css(".partner .price, .left-out"))
@@ -239,9 +238,9 @@ test "a ranking shows where better partners are left out, above an offer from fa
 
 test "a seller asks for more partners, and accepts the twenty-first" with test_tabs {
   play(() => {
-    m = january_market()
-    for _ in 0..19 { _ = post(m.bo, m.route, "Pillows", pillows, mid_january) }
-    shades = post(joined("Cy"), m.route, "Lampshades", Cargo { weight: 80, volume: 2 }, mid_january)
+    m = open_market()
+    for _ in 0..19 { _ = post(m.bo, m.route, "Pillows", pillows) }
+    shades = post(joined("Cy"), m.route, "Lampshades", Cargo { weight: 80, volume: 2 })
     tab = m.ann.open_tab("/loads/{m.pans}")
     expect tab.is_visible("21 partners, best saving first")
     expect tab.texts(css(".partner .price")) == List.filled(20, "Save $799.60")
@@ -340,7 +339,7 @@ test "a seller with two thousand offers waiting can't make another, but can take
   play(() => {
     m = open_market()
     heavy = List.filled_by(100, _ => post(m.ann, m.route, "Pans", pans))
-    bulky = List.filled_by(20, _ => post(m.bo, m.route, "Pillows", pillows, from_to(3, 12)))
+    bulky = List.filled_by(20, _ => post(m.bo, m.route, "Pillows", pillows))
     var quote = partner(m.ann, m.pans, m.pillows).quote
     for heavy_id in heavy {
       for bulky_id in bulky {
@@ -366,7 +365,7 @@ test "two sellers accept on their own screens, and one backs out" with test_tabs
     m = open_market()
     (ann, bo) = (m.ann.open_tab("/loads/{m.pans}"), m.bo.open_tab("/"))
     ann.click("Accept Pillows")
-    expect ann.is_visible("You've accepted. Waiting for bo.")
+    expect ann.is_visible("You've accepted. Waiting for Bo.")
     expect becomes_true(15s, () => bo.is_visible("An offer is waiting for you"))
     bo.click("Pillows")
     bo.click("Decline Pans")
@@ -376,7 +375,7 @@ test "two sellers accept on their own screens, and one backs out" with test_tabs
     expect m.accepted_by() is :nobody
 
     bo.click("Accept Pans")
-    expect becomes_true(15s, () => ann.is_visible("bo has accepted, and is waiting for you."))
+    expect becomes_true(15s, () => ann.is_visible("Bo has accepted, and is waiting for you."))
     ann.click("Accept Pillows")
     expect ann.is_visible("You've both accepted. The agent confirms next.")
     ann.click("Back out")
@@ -422,7 +421,7 @@ test "an acceptance is saved whatever the network does" with test_tabs {
     tab.set_network(each(:lost_request(1), :lost_reply(1), :repeat(5s)))
     tab.click("Accept Pillows")
     wait(45s)
-    expect m.accepted_by() is :you and tab.is_visible("You've accepted. Waiting for bo.")
+    expect m.accepted_by() is :you and tab.is_visible("You've accepted. Waiting for Bo.")
   })
 }
 
@@ -430,7 +429,7 @@ test "a seller sizes a load from its cartons, and sees what they'd save before p
     with test_tabs {
   play(() => {
     _ = open_market()
-    tab = joined("cy").open_tab("/loads/new")
+    tab = joined("Cy").open_tab("/loads/new")
     tab.type("Route", "Shenzhen → Chicago by air, $4.00 per kg")
     tab.click("Work out the size from cartons")
     tab.type("Cartons", "10")
@@ -441,10 +440,10 @@ test "a seller sizes a load from its cartons, and sees what they'd save before p
     tab.click("Use 50 kg, 1 m³")
     expect tab.value("Weight (kg)") == "50.0" and tab.texts(css(".price")) == ["$668.00"]
 
-    tab.type("First day it can ship", "2027-03-09")
-    tab.type("Last day it can ship", "2027-03-20")
+    tab.type("First day it can ship", "2027-01-18")
+    tab.type("Last day it can ship", "2027-01-28")
     expect tab.texts(css(".forecast")) == ["You could save $234.00, with 1 partner to choose from."]
-    tab.type("First day it can ship", "2027-03-10")
+    tab.type("First day it can ship", "2027-01-19")
     expect tab.has_text(css(".forecast"), "No partner fits yet.")
   })
 }

@@ -11,18 +11,18 @@ import ./shipments { PutOffDetails, Statement }
 import ./weighings
 import ./helpers/inbox { told }
 import ./helpers/outages { restart }
-import ./helpers/samples { air, january, larger_pans, pans, pillows, pillows_of }
+import ./helpers/samples { air, from_to, january, larger_pans, pans, pillows, pillows_of }
 import ./helpers/screens { days_on }
 import ./helpers/shipping {
   approving, confirmed_market, finalizing, putting_off, record, refusing, statement_of, weighing_of,
 }
-import ./helpers/trading { Market, change_route, on_desk, post }
+import ./helpers/trading { Market, change_route, post }
 import ./helpers/users { joined_as }
 
 with scenarios
 
-// The owner's cases start here, with both loads posted for January 9 to 31.
-fn market() -> Market { confirmed_market(last_day: 31) }
+// Both sellers accepted days up to January 31, which leaves room to put it off.
+fn market() -> Market { confirmed_market(from_to(9, 31)) }
 
 fn days_of(m: Market) -> (Date, Date) { (statement_of(m).departs, statement_of(m).arrives) }
 
@@ -97,7 +97,7 @@ test "the desk's order and its mark go by the new day" {
       pillows: post(m.bo, m.route, "Foam", pillows, days),
     }
 
-    _ = m.agent.send(Server.desk.confirm(on_desk(pair), january(14), ""))
+    _ = pair.confirm(14)
     wait(96h)
     expect desk_of(m) == [(1001, january(12), true), (1002, january(14), false)]
     m.agent.send(putting_off(m, 3))
@@ -168,7 +168,7 @@ fn times_told(seller: TestClient) -> Int { told(seller).count(text => text.conta
 test "when two agents put it off as it's finalized, at most one of them moves it" {
   play(() => {
     simulate(only: [], () => {
-      (m, gil) = (market(), joined_as("gil", :agent))
+      (m, gil) = (market(), joined_as("Gil", :agent))
       record(m, :heavy, pans)
       record(m, :bulky, pillows)
       (by_one, by_two, finalization) = (putting_off(m, 1), putting_off(m, 2), finalizing(m))
@@ -252,7 +252,7 @@ test "the dialog shows the new day, and everyone's statement then has it" with t
 
 test "the dialog says why it's turned away" with test_tabs {
   play(() => {
-    m = confirmed_market(last_day: 18)
+    m = confirmed_market()
     (before, tab) = (all_of(m), m.agent.open_tab("/shipments/1001"))
     tab.click("Put off…")
     expect tab.has_text(css("dialog"), "They accepted days up to Jan 18, 2027.")
@@ -300,7 +300,7 @@ test "an approval stays, and one that's being given goes through" with test_tabs
 
 test "of two agents who have the dialog open, the second is asked to look again" with test_tabs {
   play(() => {
-    (m, gil) = (market(), joined_as("gil", :agent))
+    (m, gil) = (market(), joined_as("Gil", :agent))
     first = opened(m.agent.open_tab("/shipments/1001"), "2")
     second = opened(gil.open_tab("/shipments/1001"), "1")
 
@@ -326,7 +326,7 @@ test "of two agents who have the dialog open, the second is asked to look again"
 
 test "an agent is told if a call-off overtakes their putting off" with test_tabs {
   play(() => {
-    (m, gil) = (market(), joined_as("gil", :agent))
+    (m, gil) = (market(), joined_as("Gil", :agent))
     tab = opened(gil.open_tab("/shipments/1001"), "2")
     tab.set_network(:late_request(2s))
     tab.click("Put it off")

@@ -9,7 +9,7 @@ with scenarios
 
 test "an agent adds a route and edits it, and a seller sees its figures" with test_tabs {
   play(() => {
-    (desk, shop) = (signed_in("admin").open_tab("/routes"), joined("ann").open_tab("/routes"))
+    (desk, shop) = (signed_in("admin").open_tab("/routes"), joined("Ann").open_tab("/routes"))
     expect shop.is_visible("The freight agent hasn't entered any routes yet.")
     desk.click("Add a route")
     desk.type("From", "Ningbo")
@@ -37,7 +37,7 @@ test "an agent adds a route and edits it, and a seller sees its figures" with te
 
 test "a seller can't enter a route, and a visitor can't see one" {
   play(() => {
-    (id, ann) = (signed_in("admin").send(Server.rates.add(air)), joined("ann"))
+    (id, ann) = (signed_in("admin").send(Server.rates.add(air)), joined("Ann"))
     expect ann.send(Server.rates.add(air)) fails e and e.kind is :forbidden
     expect change_route(ann, id, air) fails e and e.kind is :forbidden
     expect anonymous().send(Server.rates.list()) fails e and e.kind is :signed_out

@@ -7,7 +7,7 @@ import ./people
 import ./rates
 import ./roles { Role }
 import ./helpers/samples { air, pillows }
-import ./helpers/trading { january_market, post, progress }
+import ./helpers/trading { open_market, post, progress }
 import ./helpers/users { invite, joined_as, person, signed_in }
 
 with scenarios
@@ -16,7 +16,7 @@ fn question(tab: BrowserTab) -> Text { tab.texts(css("dialog")).join(" ") }
 
 test "“Make admin” and “Disable” each ask their own question" with test_tabs {
   play(() => {
-    (m, _, _) = (january_market(), joined_as("gil", :agent), joined_as("di", :admin))
+    (m, _, _) = (open_market(), joined_as("Gil", :agent), joined_as("Di", :admin))
     (tab, bo) = (m.agent.open_tab("/people"), person(m.agent, "Bo").email)
     tab.click("Make {bo} admin")
     expect question(tab).contains("Make Bo ({bo}) an admin?")
@@ -32,7 +32,7 @@ test "“Make admin” and “Disable” each ask their own question" with test_
     tab.click("Cancel")
 
     tab.click("Make gil@example.com admin")
-    expect question(tab).contains("gil becomes an admin.") and not question(tab).contains("load")
+    expect question(tab).contains("Gil becomes an admin.") and not question(tab).contains("load")
     tab.click("Cancel")
 
     tab.click("Disable di@example.com")
@@ -44,16 +44,16 @@ test "“Make admin” and “Disable” each ask their own question" with test_
 fn office_with_pat(role: Role, is_invited: Bool, is_disabled: Bool) -> TestClient {
   admin = signed_in("admin")
   if is_invited {
-    _ = invite(admin, "pat", role)
+    _ = invite(admin, "Pat", role)
   } else {
-    pat = joined_as("pat", role)
+    pat = joined_as("Pat", role)
     if role is :seller {
       _ = post(pat, admin.send(Server.rates.add(air)), "Foam", pillows)
     }
   }
 
   if is_disabled {
-    admin.send(Server.people.set_disabled(person(admin, "pat").id, true))
+    admin.send(Server.people.set_disabled(person(admin, "Pat").id, true))
   }
 
   admin
@@ -67,28 +67,28 @@ test "every act on every kind of person asks first, and warns of just what it th
     new_role = each(Role.all)  // Their own role stands for Disable.
     if new_role == role and is_disabled { return }
     (button, act, yes) = if new_role == role {
-      ("Disable pat@example.com", "Disable pat", "Yes, disable")
+      ("Disable pat@example.com", "Disable Pat", "Yes, disable")
     } else {
       ("Make pat@example.com {new_role.name}", " {new_role.name}?", "Yes, make {new_role.name}")
     }
 
     admin = office_with_pat(role, is_invited, is_disabled)
-    _ = invite(admin, "gus", :agent)
+    _ = invite(admin, "Gus", :agent)
     (people, loads) = (admin.send(Server.people.list()), admin.send(Server.board.list()))
     tab = admin.open_tab("/people")
     tab.click(button)
     asked = question(tab)
-    expect asked.contains("pat (pat@example.com)") and asked.contains(act)
+    expect asked.contains("Pat (pat@example.com)") and asked.contains(act)
     tab.click("Cancel")
     expect admin.send(Server.people.list()) == people and admin.send(Server.board.list()) == loads
 
     tab.click(button)
     tab.click(yes)
-    pat = person(admin, "pat")
+    pat = person(admin, "Pat")
     expect pat.role == new_role and pat.is_disabled == (is_disabled or new_role == role)
     expect asked.contains("load") == (admin.send(Server.board.list()) != loads)
     expect asked.contains("invitation")
-      == not admin.send(Server.people.list()).any(it => it.name == "gus")
+      == not admin.send(Server.people.list()).any(it => it.name == "Gus")
   })
 }
 
@@ -98,29 +98,29 @@ test "a question that's overtaken is asked again, with the warning that now appl
     admin = office_with_pat(:agent, false, false)
     tab = admin.open_tab("/people")
     tab.click("Disable pat@example.com")
-    admin.send(Server.people.set_role(person(admin, "pat").id, :admin))
+    admin.send(Server.people.set_role(person(admin, "Pat").id, :admin))
     wait(15s)
     tab.click("Yes, disable")
-    expect question(tab).contains("invitation") and not person(admin, "pat").is_disabled
+    expect question(tab).contains("invitation") and not person(admin, "Pat").is_disabled
     wait(1s)
     tab.click("Yes, disable")
-    expect person(admin, "pat").is_disabled
+    expect person(admin, "Pat").is_disabled
   })
 }
 
 test "an act that someone else has just done isn't undone, or asked about again" with test_tabs {
   play(() => {
     admin = office_with_pat(:agent, false, false)
-    (tab, id) = (admin.open_tab("/people"), person(admin, "pat").id)
+    (tab, id) = (admin.open_tab("/people"), person(admin, "Pat").id)
     (button, same_act, yes) = each(
       ("Disable pat@example.com", Server.people.set_disabled(id, true), "Yes, disable"),
       ("Make pat@example.com seller", Server.people.set_role(id, :seller), "Yes, make seller"),
     )
     tab.click(button)
     admin.send(same_act)
-    done = person(admin, "pat")
+    done = person(admin, "Pat")
     tab.click(yes)
-    expect person(admin, "pat") == done and question(tab) == ""
+    expect person(admin, "Pat") == done and question(tab) == ""
   })
 }
 
@@ -128,7 +128,7 @@ test "Enable doesn't ask" with test_tabs {
   play(() => {
     admin = office_with_pat(:agent, false, true)
     admin.open_tab("/people").click("Enable pat@example.com")
-    expect not person(admin, "pat").is_disabled
+    expect not person(admin, "Pat").is_disabled
   })
 }
 

@@ -1,17 +1,15 @@
 import test_tabs { css }
 import server/scenarios { checkpoint, wait }
 import ../share/freight { Cargo, Tariff }
-import ./desk
 import ./main { play }
 import ./partners
 import ./people
 import ./rates { RouteDetails }
 import ./helpers/inbox { told }
 import ./helpers/outages { restart }
-import ./helpers/samples { air, from_to, january, lampshades, march, pans }
+import ./helpers/samples { air, lampshades, pans, usual_days }
 import ./helpers/trading {
-  Market, accept_partner, change_load, change_route, confirming, january_market, on_desk,
-  open_market, post, withdraw_load,
+  Market, accept_partner, change_load, change_route, confirming, open_market, post, withdraw_load,
 }
 import ./helpers/users { joined, joined_as, person, rename }
 
@@ -19,13 +17,11 @@ with scenarios
 
 // Ann's pans go with Bo's pillows in 1001. Her lampshades go with Cy's woks in 1002, for $2,200.00.
 fn two_shipments() -> Market {
-  (m, cy) = (open_market(), joined("cy"))
+  (m, cy) = (open_market(), joined("Cy"))
   change_load(m.ann, m.pans, load => load.pickup = "Dock 4")
-  _ = m.agent.send(Server.desk.confirm(on_desk(m), march(5), "Deliver to dock 2."))
+  _ = m.confirm()
   (woks, shades) = (post(cy, m.route, "Woks", pans), post(m.ann, m.route, "Lampshades", lampshades))
-  _ = m.agent.send(
-    confirming(Market { ..m, ann: cy, bo: m.ann, pans: woks, pillows: shades }.agree(), 8)
-  )
+  _ = Market { ..m, ann: cy, bo: m.ann, pans: woks, pillows: shades }.confirm(16)
   m
 }
 
@@ -37,7 +33,7 @@ test "a seller's list has their own shares, and an agent's has the whole charges
     expect ann.texts(css("tbody tr:first-child td")) == [
       "1002",
       "To weigh",
-      "Mar 8, 2027",
+      "Jan 16, 2027",
       "Shenzhen → Chicago by air",
       "Woks + Lampshades",
       "$434.00",
@@ -64,7 +60,7 @@ test "a statement has the dates and the reader's share, but not a partner's pick
     bo.click("See the shipment")
     expect bo.texts(css(".price")) == ["$1,204.40"]
       and bo.is_visible("$799.60 less than shipping alone")
-    expect bo.texts(css(".facts dd")) == ["Mar 5, 2027", "Mar 10, 2027"]
+    expect bo.texts(css(".facts dd")) == ["Jan 12, 2027", "Jan 17, 2027"]
     expect bo.texts(css(".stage")) == ["To weigh"]
     expect bo.is_visible("Deliver to dock 2.") and not bo.screen().contains("Dock 4")
 
@@ -82,7 +78,7 @@ test "with an odd cent, each seller is shown their own half at every step" with 
 
     // Alone these cost $668.67, and with the pans they save $468.67.
     cargo = Cargo { weight: 50, volume: 1.001 }
-    forecast = opened.bo.send(Server.partners.forecast(opened.route, cargo, from_to(1, 9)))
+    forecast = opened.bo.send(Server.partners.forecast(opened.route, cargo, usual_days))
     expect forecast.best_saving == some(234.34)
     m = Market { ..opened, pillows: post(opened.bo, opened.route, "Shades", cargo) }
 
@@ -100,7 +96,7 @@ test "with an odd cent, each seller is shown their own half at every step" with 
 
     accept_partner(other, other_id, id)
     expect told(seller)[0].ends_with("You'd save {saves}.")
-    _ = m.agent.send(confirming(m.agree()))
+    _ = m.confirm()
     expect told(seller)[0].ends_with("Your share is {pays}.")
     tab.visit("/shipments")
     expect tab.texts(css(".stats dd")) == ["1", pays, saves]
@@ -119,9 +115,9 @@ test "someone else's shipment looks like one that doesn't exist" {
 
 test "a statement keeps the names that it was confirmed with" with test_tabs {
   play(() => {
-    (m, gus) = (january_market(), joined_as("gus", :agent))
-    rename(gus, "Gus")
-    _ = gus.send(Server.desk.confirm(on_desk(m), january(10), ""))
+    (m, gus) = (open_market(), joined_as("Gus", :agent))
+    rename(gus, "Gustav")
+    _ = gus.send(confirming(m.on_desk(), 10))
     rename(m.bo, "Ann")
     rename(gus, "Hal")
     if each(false, true) { restart() }
@@ -129,7 +125,7 @@ test "a statement keeps the names that it was confirmed with" with test_tabs {
       tab = reader.open_tab("/shipments/1001")
       expect tab.texts(css(".party h3, .party .meta > :first-child"))
         == ["Pans", "Ann", "Pillows", "Bo"]
-      expect tab.is_visible("Confirmed by Gus")
+      expect tab.is_visible("Confirmed by Gustav")
     }
   })
 }
@@ -138,13 +134,13 @@ test "an agent sees both sellers' email addresses, and neither is sent the other
   play(() => {
     (m, since) = (open_market(), checkpoint())
     (ann, bo) = (m.ann.open_tab("/loads/{m.pans}"), m.bo.open_tab("/loads/{m.pillows}"))
-    quote = m.agree()
+    seen = m.on_desk()
     both: List<Text> = ["ann@example.com", "bo@example.com"]
     agent = m.agent.open_tab("/desk")
     expect agent.texts(css(".party .email")) == both
 
     wait(15s)
-    _ = m.agent.send(confirming(quote))
+    _ = m.agent.send(confirming(seen))
     agent.visit("/shipments/1001")
     expect agent.texts(css(".party .email")) == both
 
@@ -174,7 +170,7 @@ type Afterwards =
 test "whatever is edited afterwards, a shipment reads the same" {
   play(() => {
     m = open_market()
-    number = m.agent.send(confirming(m.agree()))
+    number = m.confirm()
     readers = [copy m.ann, copy m.agent]
     before =
       readers.map(it => (it.send(Server.shipments.one(number)), it.send(Server.shipments.list())))
@@ -189,8 +185,8 @@ test "whatever is edited afterwards, a shipment reads the same" {
       :slower => change_route(m.agent, m.route, RouteDetails { ..air, transit_days: 120 })
       :faster => change_route(m.agent, m.route, RouteDetails { ..air, transit_days: 1 })
       :closed => change_route(m.agent, m.route, RouteDetails { ..air, is_open: false })
-      :disabled => m.agent.send(Server.people.set_disabled(person(m.agent, "bo").id, true))
-      :promoted => m.agent.send(Server.people.set_role(person(m.agent, "bo").id, :agent))
+      :disabled => m.agent.send(Server.people.set_disabled(person(m.agent, "Bo").id, true))
+      :promoted => m.agent.send(Server.people.set_role(person(m.agent, "Bo").id, :agent))
     }
 
     expect readers.map(

@@ -59,7 +59,7 @@ test "no screen cuts off the longest sizes at any width, even beside the longest
       })
     }
 
-    (quote, agent, ann) = (m.agree(), m.agent.open_tab("/"), m.ann.open_tab("/"))
+    (seen, agent, ann) = (m.on_desk(), m.agent.open_tab("/"), m.ann.open_tab("/"))
     for (tab, screen) in [
       (agent, "/board"),
       (agent, "/desk"),
@@ -70,7 +70,7 @@ test "no screen cuts off the longest sizes at any width, even beside the longest
       expect (screen, widths_that_cut(tab)) == (screen, [])
     }
 
-    _ = m.agent.send(confirming(quote))
+    _ = m.agent.send(confirming(seen))
     for (side, cargo) in [
       (Side.heavy, Cargo { ..longest, volume: 199.998 }),
       (Side.bulky, longest),

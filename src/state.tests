@@ -6,7 +6,7 @@ import ../share/freight { Bill, Cargo, Measurements, Tariff }
 import ./records { Ending, Lane, Names, PutOff }
 import ./shipments
 import ./weighings
-import ./helpers/samples { march }
+import ./helpers/samples { january }
 
 const air = Route {
   lane: Lane { origin: "Shenzhen", destination: "Chicago", mode: :air },
@@ -20,7 +20,7 @@ fn load_of(seller_id: Str, cargo: Cargo) -> Load {
     goods: "Goods",
     route_id: "air",
     cargo,
-    days: Days { first: march(1), last: march(9) },
+    days: Days { first: january(1), last: january(9) },
   }
 }
 
@@ -74,10 +74,10 @@ fn with_foam(pairing: Pairing) -> State {
 }
 
 // Returns the name of the rule that stops `user_id` from making this edit, or "" if none does. The
-// agent is "gil", and the day is March 2.
+// agent is "gil", and the day is January 2.
 fn objection(before: State, user_id: Str, make_edit: fn(edit State)) -> Text {
   role = if user_id == "gil" { Role.agent } else { Role.seller }
-  var after = copy before, tx = saved_state.fake_tx(user_id, march(2).start_of_day(), role.rank())
+  var after = copy before, tx = saved_state.fake_tx(user_id, january(2).start_of_day(), role.rank())
   make_edit(edit after)
   saved_state.run_rules(before, after, edit tx)
   if tx.broken_rule is some(rule) { "{rule.text()}" } else { "" }
@@ -139,7 +139,7 @@ test "only its seller accepts terms for a load" {
 test "an acceptance can't be carried over to other terms" {
   shorter = Pairing {
     ..agreed,
-    terms: Terms { ..terms, days: Days { first: march(2), last: march(2) } },
+    terms: Terms { ..terms, days: Days { first: january(2), last: january(2) } },
   }
 
   expect objection(with_pairing(anns_offer), "bo", db => save(edit db, shorter))
@@ -202,7 +202,7 @@ test "an acceptance can be cleared away once its route closes or its last day ha
   last = each(1, 2)
   ending = Pairing {
     ..agreed,
-    terms: Terms { ..terms, days: Days { first: march(1), last: march(last) } },
+    terms: Terms { ..terms, days: Days { first: january(1), last: january(last) } },
   }
 
   expect objection(with_pairing(ending), "", call_off).contains(for_cause) == (last == 2)
@@ -242,8 +242,8 @@ test "no acceptance outlives the figures that it was made on" {
   edited = each(
     Load { ..pillows, cargo: Cargo { weight: 81, volume: 3 } },
     Load { ..pillows, cargo: Cargo { weight: 80, volume: 4 } },
-    Load { ..pillows, days: Days { first: march(3), last: march(9) } },
-    Load { ..pillows, days: Days { first: march(1), last: march(8) } },
+    Load { ..pillows, days: Days { first: january(3), last: january(9) } },
+    Load { ..pillows, days: Days { first: january(1), last: january(8) } },
     Load { ..pillows, route_id: "sea" },
     Load { ..pillows, status: :withdrawn },
   )
@@ -263,7 +263,7 @@ test "no acceptance outlives the figures that it was made on" {
 
 test "an acceptance outlives a day that has passed, and a release then starts on it" {
   var db = with_pairing(each(anns_offer, agreed))
-  from_today = Load { ..pillows, days: Days { first: march(2), last: march(9) } }
+  from_today = Load { ..pillows, days: Days { first: january(2), last: january(9) } }
   expect objection(db, "bo", after => after.loads.put("pillows", from_today)) == ""
 
   db.loads.put("pillows", from_today)
@@ -274,7 +274,11 @@ test "an acceptance outlives a day that has passed, and a release then starts on
 test "a release doesn't start on an acceptance whose last day a load has dropped" {
   var db = with_pairing(anns_offer)
   (first, last) = each((1, 8), (10, 12))
-  db.loads.put("pillows", Load { ..pillows, days: Days { first: march(first), last: march(last) } })
+  db.loads.put("pillows", Load {
+    ..pillows,
+    days: Days { first: january(first), last: january(last) },
+  })
+
   expect not rules.figures_are_current(State {}, db, end_of_time)
   expect not rules.pairings_are_valid(db, end_of_time)
 }
@@ -315,7 +319,7 @@ test "each pairing has an acceptance, and a held load has only one" {
 const nameless = Names { heavy: "", bulky: "", agent: "" }
 
 // Ships the pans and the pillows as the desk would, but with none of its checks.
-fn ship(edit db: State, number: Int, departs: Date = march(5), names: Names? = nameless) {
+fn ship(edit db: State, number: Int, departs: Date = january(5), names: Names? = nameless) {
   db.shipments.put(number, Shipment {
     terms,
     departs,
@@ -337,7 +341,7 @@ test "an agent confirms only what both sellers accepted" {
 
   other_days = Pairing {
     ..agreed,
-    terms: Terms { ..terms, days: Days { first: march(5), last: march(6) } },
+    terms: Terms { ..terms, days: Days { first: january(5), last: january(6) } },
   }
 
   bos_offer = Pairing { terms, bulky_accepted: true }
@@ -373,14 +377,14 @@ test "a shipment that was saved without names is shown with the current ones" {
   var db = with_pairing(agreed)
   ship(edit db, 1, names: none)
   for (id, name) in [("ann", "Ann"), ("bo", "Bo"), ("gil", "Gil")] { db.names.put(id, name) }
-  accounts = saved_state.fake_tx("ann", march(2).start_of_day(), 0).members
+  accounts = saved_state.fake_tx("ann", january(2).start_of_day(), 0).members
   shown = shipments.statement(db, accounts, backend.fake_user("ann"), 1)
   expect (shown.quote.heavy.seller, shown.quote.bulky.seller, shown.agent) == ("Ann", "Bo", "Gil")
 }
 
 test "a shipment can't leave on a day that has passed" {
-  expect objection(with_pairing(agreed), "gil", db => ship(edit db, 1, march(2))) == ""
-  expect objection(with_pairing(agreed), "gil", db => ship(edit db, 1, march(1))) != ""
+  expect objection(with_pairing(agreed), "gil", db => ship(edit db, 1, january(2))) == ""
+  expect objection(with_pairing(agreed), "gil", db => ship(edit db, 1, january(1))) != ""
 }
 
 test "a load joins only one shipment" {
@@ -451,7 +455,7 @@ test "a final or called-off shipment never changes" {
 }
 
 test "a shipment that was saved before loads were weighed is final, at its confirmed bill" {
-  accounts = saved_state.fake_tx("ann", march(2).start_of_day(), 0).members
+  accounts = saved_state.fake_tx("ann", january(2).start_of_day(), 0).members
   (db, ann) = (with_weighing(none), backend.fake_user("ann"))
   shown = shipments.statement(db, accounts, ann, 1)
   expect shown.stage is :final and shown.weighing is none and shown.charge == 2_404.80
@@ -537,16 +541,16 @@ test "an agent or a seller who is asked calls it off, in their own name" {
   expect ending_it("bo", each(Weighing {}, as_posted, approved), :refused(:bulky)).contains(rule)
 }
 
-// The shipment was confirmed for March 5.
+// The shipment was confirmed for January 5.
 fn put_off_to(day: Int, was: Weighing = Weighing {}) -> Weighing {
-  Weighing { ..was, put_off: PutOff { departs: march(day), reason: "Fog" } }
+  Weighing { ..was, put_off: PutOff { departs: january(day), reason: "Fog" } }
 }
 
-// These sellers accepted the whole of March.
-fn changing(user_id: Str, was: Weighing, weighing: Weighing, departs: Date = march(5)) -> Text {
+// These sellers accepted the whole of January.
+fn changing(user_id: Str, was: Weighing, weighing: Weighing, departs: Date = january(5)) -> Text {
   var before = with_weighing(was)
   _ = before.shipments.update(1, shipment => {
-    shipment.terms.days = Days { first: march(1), last: march(31) }
+    shipment.terms.days = Days { first: january(1), last: january(31) }
     shipment.departs = departs
   })
 
@@ -563,7 +567,7 @@ test "only an agent puts off a shipment, by 1 to 14 days from its latest day" {
 }
 
 test "putting off isn't undone, and its reason only changes with its day" {
-  reworded = Weighing { put_off: PutOff { departs: march(8), reason: "A strike" } }
+  reworded = Weighing { put_off: PutOff { departs: january(8), reason: "A strike" } }
   expect changing("gil", put_off_to(8), each(Weighing {}, as_posted, reworded)).contains(puts_off)
   expect changing("gil", put_off_to(8), put_off_to(8, as_posted)) == ""
 }
@@ -588,10 +592,10 @@ test "a new leaving day suits both sellers, and hasn't passed" {
   expect objection(with_weighing(Weighing {}), "gil", db => weigh(edit db, put_off_to(10)))
     .contains(rule)
 
-  expect changing("gil", Weighing {}, put_off_to(2), departs: march(1)) == ""
+  expect changing("gil", Weighing {}, put_off_to(2), departs: january(1)) == ""
   var late = with_weighing(Weighing {})
   _ = late.shipments.update(1, shipment => {
-    shipment.terms.days.first = Date { year: 2027, month: 2, day: 27 }
+    shipment.terms.days.first = Date { year: 2026, month: 12, day: 30 }
     shipment.departs = shipment.terms.days.first
   })
 

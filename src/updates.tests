@@ -9,8 +9,8 @@ import ./rates { RouteDetails }
 import ./helpers/inbox { goods_changed, is_off, told }
 import ./helpers/samples { air, from_to, lampshades, pans, to_denver }
 import ./helpers/trading {
-  Market, accept_partner, change_load, change_route, confirming, open_market, partner, post,
-  progress, withdraw_load,
+  Market, accept_partner, change_load, change_route, open_market, partner, post, progress,
+  withdraw_load,
 }
 import ./helpers/users { joined }
 
@@ -19,24 +19,24 @@ with scenarios
 test "each seller hears of the other's acceptance, and both hear of the shipment" {
   play(() => {
     m = open_market()
-    _ = m.agent.send(confirming(m.agree()))
+    _ = m.confirm()
     expect told(m.ann) == [
-      "“Pans” leaves on March 5 in shipment 1001. Your share is $1,200.40.",
-      "bo agreed to ship “Pillows” with your “Pans”. The agent confirms next.",
+      "“Pans” leaves on January 12 in shipment 1001. Your share is $1,200.40.",
+      "Bo agreed to ship “Pillows” with your “Pans”. The agent confirms next.",
     ]
     expect told(m.bo) == [
-      "“Pillows” leaves on March 5 in shipment 1001. Your share is $1,204.40.",
-      "ann wants to ship “Pans” with your “Pillows”. You'd save $799.60.",
+      "“Pillows” leaves on January 12 in shipment 1001. Your share is $1,204.40.",
+      "Ann wants to ship “Pans” with your “Pillows”. You'd save $799.60.",
     ]
   })
 }
 
 test "a seller is told why their acceptance was canceled" {
   play(() => {
-    (m, cy) = (open_market(), joined("cy"))
+    (m, cy) = (open_market(), joined("Cy"))
     accept_partner(m.ann, m.pans, m.pillows)
     reason = each(
-      "bo declined.",
+      "Bo declined.",
       "The seller changed the size of “Pillows”.",
       "The seller changed the shipping days of “Pillows”.",
       "The seller changed the route of “Pillows”.",
@@ -134,6 +134,6 @@ test "only the newest hundred updates are kept" {
     texts = told(m.bo)
     expect texts.size == 100
       and texts[0].contains("wants to")
-      and texts[99] == "{is_off} ann backed out."
+      and texts[99] == "{is_off} Ann backed out."
   })
 }

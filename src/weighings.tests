@@ -2,7 +2,6 @@ import tasks
 import test_tabs { BrowserTab, css }
 import server/scenarios { TestClient, wait }
 import ../share/freight { Tariff }
-import ./desk
 import ./loads
 import ./main { play }
 import ./partners
@@ -17,9 +16,7 @@ import ./helpers/shipping {
   approving, charges, confirmed_market, finalizing, new_amounts, record, refusing, statement_of,
   weighed_market, weighing_of,
 }
-import ./helpers/trading {
-  Market, change_load, change_route, on_desk, post, progress, withdraw_load,
-}
+import ./helpers/trading { Market, change_load, change_route, post, progress, withdraw_load }
 import ./helpers/users { joined, joined_as, person, rename, signed_in }
 
 with scenarios
@@ -113,7 +110,7 @@ test "a bill that raises no share is finalized without asking, and then can't be
 
 test "only the seller whose share rose can approve, and it isn't finalized until they do" {
   play(() => {
-    (m, cy) = (weighed_market(pans, pillows_of(3.6)), joined("cy"))
+    (m, cy) = (weighed_market(pans, pillows_of(3.6)), joined("Cy"))
     expect statement_of(m).stage is :awaiting_approval and weighing_of(m).awaited == [:bulky]
     expect m.ann.send(approving(m)) fails e and e.message.contains("only asked if")
     expect cy.send(approving(m)) fails e and e.kind is :not_found
@@ -193,7 +190,7 @@ test "a seller who is made an agent still answers for their own share, and for n
 
 test "a refusal calls the shipment off, and its loads stay in it" {
   play(() => {
-    (m, cy) = (weighed_market(pans, pillows_of(2.001)), joined("cy"))
+    (m, cy) = (weighed_market(pans, pillows_of(2.001)), joined("Cy"))
     expect new_amounts(m) == (2_320.00, 1_491.67, 828.33) and weighing_of(m).awaited == [:heavy]
     expect m.bo.send(refusing(m)) fails e and e.message.contains("only asked if")
     expect cy.send(refusing(m)) fails e and e.kind is :not_found
@@ -235,7 +232,7 @@ test "a seller who is asked can still refuse after the leaving day" {
 
 test "a seller who has approved can't refuse, though an agent can still call it off" {
   play(() => {
-    (m, gil) = (weighed_market(pans, pillows_of(3.6)), joined_as("gil", :agent))
+    (m, gil) = (weighed_market(pans, pillows_of(3.6)), joined_as("Gil", :agent))
     m.bo.send(approving(m))
     expect m.bo.send(refusing(m)) fails e and e.message.contains("can't be taken back")
     calling_off = Server.weighings.call_off(1001, "The flight is full.")
@@ -243,7 +240,7 @@ test "a seller who has approved can't refuse, though an agent can still call it 
 
     gil.send(calling_off)
     rename(gil, "Hal")
-    expect statement_of(m).call_off == CallOff { by: "gil", reason: "The flight is full." }
+    expect statement_of(m).call_off == CallOff { by: "Gil", reason: "The flight is full." }
   })
 }
 
@@ -252,7 +249,7 @@ test "a seller who has approved can't refuse, though an agent can still call it 
 test "when a correction races an approval and a finalization, nobody pays what they didn't approve" {
   play(() => {
     simulate(only: [], () => {
-      (m, gil) = (weighed_market(pans, pillows_of(3.2)), joined_as("gil", :agent))
+      (m, gil) = (weighed_market(pans, pillows_of(3.2)), joined_as("Gil", :agent))
       (approval, finalization) = (approving(m), finalizing(m))
       correction = Server.weighings.measure(
         1001,
@@ -334,7 +331,7 @@ test "an agent measures each load, and the statement has both sizes and both bil
 
 test "an agent doesn't overwrite a measurement that they haven't seen" {
   play(() => {
-    (m, gil) = (weighed_market(pans, pillows_of(2.9)), joined_as("gil", :agent))
+    (m, gil) = (weighed_market(pans, pillows_of(2.9)), joined_as("Gil", :agent))
     late = Server.weighings.measure(1001, :bulky, Edit.of(none, some(pillows)))
     expect gil.send(late) fails e and e.code == "changed_elsewhere"
     expect weighing_of(m).measured.bulky == some(pillows_of(2.9))
@@ -408,7 +405,7 @@ test "a correction under a seller's open question stops their approval" with tes
 test "another agent's correction under the Finalize dialog stops it, until it's been seen"
     with test_tabs {
   play(() => {
-    (m, gil) = (weighed_market(pans, pillows_of(2.9)), joined_as("gil", :agent))
+    (m, gil) = (weighed_market(pans, pillows_of(2.9)), joined_as("Gil", :agent))
     tab = gil.open_tab("/shipments/1001")
     tab.click("Finalize…")
     expect tab.has_text(css("dialog"), "The final bill will be $2,338.00.")
@@ -549,7 +546,7 @@ test "both sellers post again at the measured sizes, and ship under a new number
     for tab in [ann, bo] { tab.click("Post and find partners") }
 
     again = Market { ..m, pans: newest_load(m.ann), pillows: newest_load(m.bo) }
-    expect m.agent.send(Server.desk.confirm(on_desk(again), january(12), "")) == 1002
+    expect again.confirm() == 1002
     expect charges(m.agent) == [2_320.00, 0] and statement_of(m) == off
     expect progress(m.bo, m.pillows) == :called_off(1001)
 

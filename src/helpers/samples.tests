@@ -5,14 +5,20 @@ import ../../share/freight { Cargo, Tariff, Volume }
 import ../rates { RouteDetails }
 import ../records { Lane }
 
-// A scene starts on March 1.
-pub fn march(day: Int) -> Date { Date.of(2027, 3, day) else panic("that's a day in March") }
-
+// Every scene starts on January 9, 2027.
 pub fn january(day: Int) -> Date { Date.of(2027, 1, day) else panic("that's a day in January") }
 
-pub fn from_to(first: Int, last: Int) -> Days { Days { first: march(first), last: march(last) } }
+pub fn from_to(first: Int, last: Int) -> Days {
+  Days { first: january(first), last: january(last) }
+}
 
-pub const mid_january = Days { first: january(6), last: january(18) }
+pub const usual_days = from_to(9, 18)
+
+// Beside the usual days, these leave January 11 to 18 in common.
+pub const later_days = from_to(11, 20)
+
+// These began three days before the scene does.
+pub const begun_days = from_to(6, 18)
 
 // By air these cost $2,000.00 and $2,004.00 alone, and $2,404.80 together.
 pub const pans = Cargo { weight: 500, volume: 0.6 }

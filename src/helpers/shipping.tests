@@ -3,20 +3,16 @@ import calls { Edit, ExportCall, Seen }
 import server/scenarios { TestClient }
 import ../../share/calendar { Days }
 import ../../share/freight { Cargo, Money, Side }
-import ../desk
 import ../records { DaysLater, Reason }
 import ../shipments { Statement, WeighingDetails }
 import ../weighings
-import ./samples { january }
-import ./trading { Market, change_load, january_market, on_desk }
+import ./samples { usual_days }
+import ./trading { Market, open_market }
 
-// The owner's cases start here, with shipment 1001. Ann pays $1,200.40, and Bo $1,204.40.
-pub fn confirmed_market(last_day: Int = 18) -> Market {
-  m = january_market()
-  days = Days { first: january(9), last: january(last_day) }
-  change_load(m.ann, m.pans, load => load.days = days)
-  change_load(m.bo, m.pillows, load => load.days = days)
-  expect m.agent.send(Server.desk.confirm(on_desk(m), january(12), "")) == 1001
+// It leaves on January 12. Ann pays $1,200.40, and Bo $1,204.40.
+pub fn confirmed_market(days: Days = usual_days) -> Market {
+  m = open_market(days, days)
+  expect m.confirm() == 1001
   m
 }
 

@@ -1,6 +1,6 @@
 // The market that scenes start in, and what people do there until a pair is confirmed.
-import calls { Edit, Seen }
-import server/scenarios { TestClient, move_clock }
+import calls { Edit, ExportCall, Seen }
+import server/scenarios { TestClient }
 import ../../share/calendar { Days }
 import ../../share/freight { Cargo }
 import ../desk { Booking }
@@ -8,7 +8,7 @@ import ../loads { LoadDetails, Progress }
 import ../partners { AcceptedBy, Partner }
 import ../quotes { Quote }
 import ../rates { RouteDetails }
-import ./samples { air, from_to, march, mid_january, pans, pillows }
+import ./samples { air, january, pans, pillows, usual_days }
 import ./users { joined, signed_in }
 
 // Ann's pans and Bo's pillows, on one route.
@@ -21,22 +21,12 @@ pub data Market {
   pillows: Text,
 }
 
-pub fn open_market() -> Market {
-  (agent, ann, bo) = (signed_in("admin"), joined("ann"), joined("bo"))
-  route = agent.send(Server.rates.add(air))
-  (pans_id, pillows_id) =
-    (post(ann, route, "Pans", pans), post(bo, route, "Pillows", pillows, from_to(3, 12)))
-  Market { agent, ann, bo, route, pans: pans_id, pillows: pillows_id }
-}
-
-// The owner's cases start here. It's January 9, and both loads' days began before that.
-pub fn january_market() -> Market {
-  move_clock(-24h * 51)
+// Both loads are posted, and nobody has accepted. Only the pillows have pickup details.
+pub fn open_market(pans_days: Days = usual_days, pillows_days: Days = usual_days) -> Market {
   (agent, ann, bo) = (signed_in("admin"), joined("Ann"), joined("Bo"))
   route = agent.send(Server.rates.add(air))
-  (pans_id, pillows_id) =
-    (post(ann, route, "Pans", pans, mid_january), post(bo, route, "Pillows", pillows, mid_january))
-  change_load(bo, pillows_id, load => load.pickup = "Dock 1")
+  pans_id = post(ann, route, "Pans", pans, pans_days)
+  pillows_id = post(bo, route, "Pillows", pillows, pillows_days, pickup: "Dock 1")
   Market { agent, ann, bo, route, pans: pans_id, pillows: pillows_id }
 }
 
@@ -50,9 +40,10 @@ pub fn post(
   route_id: Str,
   goods: Str,
   cargo: Cargo,
-  days: Days = from_to(1, 9),
+  days: Days = usual_days,
+  pickup: Str = "",
 ) -> Text {
-  seller.send(Server.loads.add(LoadDetails { goods, route_id, cargo, days }))
+  seller.send(Server.loads.add(LoadDetails { goods, route_id, cargo, days, pickup }))
 }
 
 pub fn change_load(seller: TestClient, id: Str, make_edit: fn(edit LoadDetails)) {
@@ -98,18 +89,21 @@ pub fn Market.move_loads(self, route: Str) {
 
 pub fn Market.accepted_by(self) -> AcceptedBy { partner(@ann, @pans, @pillows).accepted_by }
 
-// For a pair whose loads have no pickup details.
-pub fn booked(quote: Quote) -> Seen<Booking> {
-  Seen.of(Booking { quote, heavy_pickup: "", bulky_pickup: "" })
-}
-
-pub fn confirming(quote: Quote, day: Int = 5) -> calls.ExportCall<Int> {
-  Server.desk.confirm(booked(quote), march(day), "Deliver to dock 2.")
-}
-
 // Both sellers accept, and this returns what the desk then shows.
-pub fn on_desk(m: Market) -> Seen<Booking> {
-  key = m.agree().key()
-  requests = m.agent.send(Server.desk.requests())
+pub fn Market.on_desk(self) -> Seen<Booking> {
+  key = @agree().key()
+  requests = @agent.send(Server.desk.requests())
   Seen.of(requests.first_where(it => it.booking.quote.key() == key)?.booking else never)
 }
+
+// For a quote that needn't be on the desk, and whose heavy load has no pickup details.
+pub fn booked(quote: Quote, bulky_pickup: Str = "") -> Seen<Booking> {
+  Seen.of(Booking { quote, heavy_pickup: "", bulky_pickup })
+}
+
+pub fn confirming(seen: Seen<Booking>, day: Int = 12) -> ExportCall<Int> {
+  Server.desk.confirm(seen, january(day), "Deliver to dock 2.")
+}
+
+// Both sellers accept, and the agent confirms. Returns the shipment's number.
+pub fn Market.confirm(self, day: Int = 12) -> Int { @agent.send(confirming(@on_desk(), day)) }
