@@ -1,12 +1,14 @@
 // What becomes of unused invitations when an admin is disabled or demoted.
 import random
 import tasks
+import test_tabs { css }
 import server/scenarios { TestClient }
 import ./account
 import ./main { play }
 import ./people
 import ./roles { Role }
 import ./helpers/outages { restart }
+import ./helpers/trading { open_market }
 import ./helpers/users { invite, joined, joined_as, person, signed_in, use_link }
 
 with scenarios
@@ -65,6 +67,24 @@ test "disabling a seller or an agent, or demoting an admin who is only invited, 
 
     admin.send(Server.people.set_role(person(admin, "Eve").id, :seller))
     expect role_by_link("Dee", dee) == :admin and role_by_link("Eve", eve) == :seller
+  })
+}
+
+test "an agent deletes a seller's invitation unasked, but not an agent's, and nobody deletes a user"
+    with test_tabs {
+  play(() => {
+    (m, gil) = (open_market(), joined_as("Gil", :agent))
+    (sam, gus) = (invite(m.agent, "Sam", :seller), invite(m.agent, "Gus", :agent))
+    tab = gil.open_tab("/people")
+    tab.click("Delete sam@example.com")
+    expect tab.count(css("dialog")) == 0 and not tab.screen().contains("Sam")
+    expect role_by_link("Sam", sam) == none
+    expect joined("Sam").send(Server.account.my_name()) == "Sam"
+
+    expect gil.send(Server.people.withdraw(person(gil, "Gus").id)) fails e and e.kind is :forbidden
+    expect m.agent.send(Server.people.withdraw(person(gil, "Bo").id)) fails e and e.kind is :invalid
+    expect listed(gil) == ["Admin", "Ann", "Bo", "Gil", "Gus", "Sam"]
+    expect role_by_link("Gus", gus) == :agent
   })
 }
 

@@ -12,7 +12,7 @@ import ./helpers/shipping {
   approving, confirmed_market, finalizing, putting_off, record, refusing, weighed_market,
 }
 import ./helpers/trading { Market, accept_partner, confirming, open_market, partner }
-import ./helpers/users { joined_as, person }
+import ./helpers/users { invite, joined_as, person }
 
 with scenarios
 
@@ -33,6 +33,20 @@ test "whoever has to act next is mailed, with a link to the right screen" {
     _ = m.agent.send(confirming(seen))
     expect ann.newest().contains("Your share is $1,200.40.")
     expect bo.newest().contains("Your share is $1,204.40.")
+  })
+}
+
+test "every agent hears once that a pair is ready, unless they're disabled or only invited" {
+  play(() => {
+    (m, _, _) = (open_market(), joined_as("Gil", :agent), joined_as("Hal", :agent))
+    m.agent.send(Server.people.set_disabled(person(m.agent, "Hal").id, true))
+    _ = invite(m.agent, "Gus", :agent)
+    mailboxes = ["admin", "Gil", "Hal", "Gus"].map(name => Mailbox(name))
+    _ = m.agree()
+    expect mailboxes.map(it => it.all().size) == [1, 1, 0, 0]
+    for mail in mailboxes[..2] {
+      expect mail.so_far()[0].header("subject") == "A pair is ready to confirm"
+    }
   })
 }
 

@@ -3,6 +3,7 @@ import calls { Seen }
 import random
 import tasks
 import server/scenarios { move_clock, now, wait }
+import ./board
 import ./main { play }
 import ./partners
 import ./helpers/inbox { Mailbox, is_off, told, wait_for_mail }
@@ -60,6 +61,18 @@ test "one mail tells of the newest offer that's still waiting" {
     expect mail.at(1h - 1s) == [is_resized]
     for time in [61m, 3h] {
       expect mail.at(time) == [is_resized, if is_taken_back { from_bo } else { from_cy }]
+    }
+  })
+}
+
+test "a take-down within the hour is mailed at once, and the offer that it ends never is" {
+  play(() => {
+    (m, mail) = offered_again()
+    _ = mail.at(30m)
+    row = m.agent.send(Server.board.list()).first_where(it => it.id == m.pans) else never
+    m.agent.send(Server.board.take_down(Seen.of(row), "Too rusty."))
+    for time in [31m, 210m] {
+      expect mail.at(time) == [is_resized, "The agent took down “Pans”: Too rusty."]
     }
   })
 }

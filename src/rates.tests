@@ -1,8 +1,9 @@
 import test_tabs { css }
 import server/scenarios { anonymous }
 import ./main { play }
+import ./helpers/inbox { is_off, told }
 import ./helpers/samples { air }
-import ./helpers/trading { change_route }
+import ./helpers/trading { change_route, open_market }
 import ./helpers/users { joined, signed_in }
 
 with scenarios
@@ -51,5 +52,35 @@ test "an edit from an old screen doesn't undo another agent's" {
     change_route(agent, id, RouteDetails { ..air, is_open: false })
     late = Edit.of(air, RouteDetails { ..air, transit_days: 9 })
     expect agent.send(Server.rates.update(id, late)) fails e and e.code == "changed_elsewhere"
+  })
+}
+
+test "a route that's repriced, slowed and closed at once is only said to close, and is listed last"
+    with test_tabs {
+  play(() => {
+    m = open_market()
+    _ = m.agree()
+    heard = [told(m.ann), told(m.bo)]
+    dearer = RouteDetails { ..air, tariff: Tariff { rate: 5, conversion: 167 }, transit_days: 6 }
+    change_route(m.agent, m.route, RouteDetails { ..dearer, is_open: false })
+    for i, seller in [m.ann, m.bo] {
+      expect told(seller) == ["{is_off} The agent closed the route."] + heard[i]
+    }
+
+    for (origin, destination) in [
+      ("Shenzhen", "Denver"), ("Ningbo", "Hamburg"), ("Shenzhen", "Boston"),
+    ] {
+      lane = Lane { origin, destination, mode: :air }
+      _ = m.agent.send(Server.rates.add(RouteDetails { ..air, lane }))
+    }
+
+    tab = m.ann.open_tab("/routes")
+    expect tab.texts(css(".route h2"))
+      == ["Ningbo → Hamburg", "Shenzhen → Boston", "Shenzhen → Denver", "Shenzhen → Chicago"]
+
+    change_route(m.agent, m.route, dearer)
+    tab.visit("/loads/{m.pans}")
+    expect tab.texts(css(".partner h3")) == ["Pillows"] and m.accepted_by() is :nobody
+    expect tab.is_visible("You pay $1,500.50, not $2,500.00")
   })
 }

@@ -7,7 +7,7 @@ import ./main { play }
 import ./partners
 import ./rates { RouteDetails }
 import ./helpers/inbox { goods_changed, is_off, told }
-import ./helpers/samples { air, from_to, lampshades, pans, to_denver }
+import ./helpers/samples { air, from_to, january, lampshades, pans, pillows, pillows_of, to_denver }
 import ./helpers/trading {
   Market, accept_partner, change_load, change_route, open_market, partner, post, progress,
   withdraw_load,
@@ -86,6 +86,22 @@ test "a plan that's called off by an edit goes by the name that the partner knew
 
     expect told(m.ann)[0] == goods_changed
     expect m.bo.send(Server.loads.one(m.pillows)).details.goods == "Prototypes"
+  })
+}
+
+test "an edit of several things gives one cause, with the size before the route and the days" {
+  play(() => {
+    m = open_market()
+    _ = m.agree()
+    (denver, heard) = (m.agent.send(Server.rates.add(to_denver)), told(m.ann))
+    (cargo, cause) = each((pillows_of(2.9), "size"), (pillows, "route"))
+    change_load(m.bo, m.pillows, load => {
+      load.cargo = cargo
+      load.route_id = denver
+      load.days.last = january(15)
+    })
+
+    expect told(m.ann) == ["{is_off} The seller changed the {cause} of “Pillows”."] + heard
   })
 }
 

@@ -186,6 +186,24 @@ test "a seller who is made an agent still answers for their own share, and for n
   })
 }
 
+test "a disabled seller's shipment waits for them, and their other loads stay withdrawn" {
+  play(() => {
+    m = weighed_market(pans, pillows_of(3.2))
+    (foam, bo_id) = (post(m.bo, m.route, "Foam", pillows), person(m.agent, "Bo").id)
+    m.agent.send(Server.people.set_disabled(bo_id, true))
+    expect statement_of(m).stage is :awaiting_approval
+    expect m.agent.send(finalizing(m)) fails e and e.message.contains("yet to approve")
+
+    m.agent.send(Server.people.set_disabled(bo_id, false))
+    bo = signed_in("Bo")
+    expect progress(bo, foam) is :withdrawn
+    bo.send(approving(m))
+    m.agent.send(finalizing(m))
+    expect statement_of(m).stage is :final
+    expect [m.agent, m.ann, bo].flat_map(charges) == [2_538.40, 1_200.40, 1_338.00]
+  })
+}
+
 // ## Calling off
 
 test "a refusal calls the shipment off, and its loads stay in it" {
@@ -364,6 +382,19 @@ test "the statement says whose approval is awaited, and only they can give it" w
     agent.click("Finalize shipment")
     wait(45s)
     expect agent.texts(css(".stage")) == ["Final"] and agent.count(css("main button")) == 0
+  })
+}
+
+test "a seller who is made an agent sees the combined charge, and both roles' buttons"
+    with test_tabs {
+  play(() => {
+    m = weighed_market(pans, pillows_of(3.2))
+    m.agent.send(Server.people.set_role(person(m.agent, "Bo").id, :agent))
+    tab = signed_in("Bo").open_tab("/shipments/1001")
+    expect tab.is_visible("Combined charge") and not tab.is_visible("Your share")
+    expect tab.texts(css(".price")) == ["$2,404.80"]
+    expect tab.is_visible("Your new share is $1,338.00, up from $1,204.40.")
+    expect tab.texts(css(".next-step button")) == ["Refuse", "Approve", "Call off…", "Put off…"]
   })
 }
 
