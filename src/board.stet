@@ -4,11 +4,12 @@ import fields
 import server/backend { Now, Staff, Tx, User }
 import ../share/calendar { Days, today }
 import ../share/freight { Cargo, Kind }
+import ../share/lane { Lane }
 import ./access
 import ./account
 import ./loads
 import ./news
-import ./records { Lane, Load, Reason }
+import ./records { Load, Reason }
 import ./state { State }
 
 // A take-down sends back the whole row, since the agent may have gone by any of it.

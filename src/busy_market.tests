@@ -6,12 +6,12 @@ import time { Date }
 import server/scenarios { TestClient, wait }
 import ../share/calendar { Days }
 import ../share/freight { Cargo, Measurements, Side, Tariff }
+import ../share/quote { Quote }
 import ./desk
 import ./loads { LoadDetails, Progress }
 import ./main { play }
 import ./partners
 import ./plain_market { PlainLoad, PlainMarket }
-import ./quotes { Quote }
 import ./rates
 import ./records { DaysLater }
 import ./shipments

@@ -5,11 +5,12 @@ import fields
 import time { Date }
 import server/backend { Now, Staff, Tx, User }
 import ../share/calendar { today }
+import ../share/quote { Quote }
 import ./access { Emails }
 import ./account
 import ./news
 import ./pairing
-import ./quotes { Quote, quote_for, shows }
+import ./quotes { quote_for, shows }
 import ./records { Load, Note, Pairing, Party, Reason, Shipment, Terms, Weighing }
 import ./shipments { ListedShipment }
 import ./state { State, database }

@@ -9,9 +9,14 @@ import ./rates { RouteDetails }
 import ./weighings
 import ./helpers/inbox { told }
 import ./helpers/outages { restart }
-import ./helpers/samples { air, begun_days, from_to, january, lampshades, later_days, pans, pillows, pillows_of, to_denver }
+import ./helpers/samples {
+  air, begun_days, from_to, january, lampshades, later_days, pans, pillows, pillows_of, to_denver,
+}
 import ./helpers/shipping { confirmed_market, finalizing, record }
-import ./helpers/trading { Market, accept_partner, booked, change_load, change_route, confirming, open_market, partner, post, progress, withdraw_load }
+import ./helpers/trading {
+  Market, accept_partner, booked, change_load, change_route, confirming, open_market, partner, post,
+  progress, withdraw_load,
+}
 import ./helpers/users { joined, joined_as, rename }
 
 with scenarios

@@ -1,7 +1,8 @@
 // The search, against a plain one in whole numbers that shares none of its code.
 import sim
 import ../share/freight { Cargo, CubicMeters, Rate, Tariff, Tenths }
-import ./records { Lane, Pairing }
+import ../share/lane { Lane }
+import ./records { Pairing }
 import ./helpers/samples { from_to, january }
 
 type Few = Int where 0 <= it <= 3

@@ -10,7 +10,9 @@ import ./shipments
 import ./helpers/inbox { goods_changed, is_off, told }
 import ./helpers/outages { restart, while_down }
 import ./helpers/samples { air, begun_days, from_to, january, later_days }
-import ./helpers/trading { Market, accept_partner, change_load, change_route, confirming, open_market, partner, progress }
+import ./helpers/trading {
+  Market, accept_partner, change_load, change_route, confirming, open_market, partner, progress,
+}
 
 with scenarios
 

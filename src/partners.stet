@@ -4,13 +4,14 @@ import time { Date }
 import server/backend { Now, Tx, User }
 import ../share/calendar { Days, today }
 import ../share/freight { Cargo, Money, Share }
+import ../share/quote { Quote }
 import ../share/ranking { partners_at_a_time }
 import ./access
 import ./account
 import ./loads
 import ./matching
 import ./pairing
-import ./quotes { Quote, quote_for, shows }
+import ./quotes { quote_for, shows }
 import ./records { Load, PairKey, Terms, half_for_load }
 import ./standing { is_valid }
 import ./state { State, max_offers }

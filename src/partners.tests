@@ -7,7 +7,9 @@ import ./main { play }
 import ./rates { RouteDetails }
 import ./helpers/samples { air, from_to, lampshades, later_days, pans, pillows, to_denver }
 import ./helpers/screens { bar_widths }
-import ./helpers/trading { accept_partner, change_load, change_route, open_market, partner, post, progress, withdraw_load }
+import ./helpers/trading {
+  accept_partner, change_load, change_route, open_market, partner, post, progress, withdraw_load,
+}
 import ./helpers/users { joined }
 
 with scenarios

@@ -4,9 +4,9 @@
 import time { Date }
 import ../share/calendar { Days }
 import ../share/freight { Bill, Cargo, Measurements, Money, Side }
+import ../share/quote { Quote, QuotedLoad }
 import ./loads { LoadDetails, Progress }
 import ./partners { AcceptedBy }
-import ./quotes { Quote, QuotedLoad }
 import ./rates { RouteDetails }
 import ./records { LoadStatus }
 import ./stages { Stage }

@@ -13,7 +13,9 @@ import ./helpers/inbox { told }
 import ./helpers/outages { restart }
 import ./helpers/samples { air, from_to, january, larger_pans, pans, pillows, pillows_of }
 import ./helpers/screens { days_on }
-import ./helpers/shipping { approving, confirmed_market, finalizing, putting_off, record, refusing, statement_of, weighing_of }
+import ./helpers/shipping {
+  approving, confirmed_market, finalizing, putting_off, record, refusing, statement_of, weighing_of,
+}
 import ./helpers/trading { Market, change_route, post }
 import ./helpers/users { joined_as }
 

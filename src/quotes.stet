@@ -1,27 +1,8 @@
-// A pair's terms, as the page shows them.
-import ../share/calendar { Days }
-import ../share/freight { Bill, Cargo, Tariff }
+// Makes the quote that shows a pair's terms.
+import ../share/quote { Quote, QuotedLoad }
 import ./account
-import ./records { Lane, PairKey, Party, Route, Terms, TransitDays }
+import ./records { Party, Route, Terms }
 import ./state { State }
-
-// This is all that a seller learns of a partner's load.
-pub data QuotedLoad { id: Text, goods: Text, seller: Text, cargo: Cargo }
-
-// A decision sends this back, so that it's refused if any of these has changed since it was shown.
-// It has the lane as well as the route, since a route that its loads have left can be redirected.
-pub data Quote {
-  heavy: QuotedLoad,
-  bulky: QuotedLoad,
-  route_id: Text,
-  lane: Lane,
-  transit_days: TransitDays,
-  tariff: Tariff,
-  days: Days,
-  bill: Bill,
-}
-
-pub fn Quote.key(self) -> PairKey { (@heavy.id, @bulky.id) }
 
 pub fn quote_for(db: State, terms: Terms) -> Quote {
   claim shows(result, terms, db)

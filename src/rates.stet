@@ -2,9 +2,10 @@
 import calls { Edit }
 import server/backend { Staff, Tx, User }
 import ../share/freight { Tariff }
+import ../share/lane { Lane, TransitDays }
 import ./access
 import ./pairing
-import ./records { Lane, Route, TransitDays }
+import ./records { Route }
 import ./state { State }
 
 pub data RouteDetails {

@@ -1,24 +1,13 @@
 // The rows that the server saves. A form shows the message that follows each `where`.
-import fields
 import time { Date }
 import ../share/calendar { Days }
 import ../share/freight { Bill, Cargo, Measurements, Share, Side, Tariff }
+import ../share/lane { Lane, TransitDays }
 
 pub type UserName = Text
   where not it.is_blank() and it.char_count() <= 100, "Enter a name of up to 100 characters."
 
 // ## Routes
-
-pub type Place = Text
-  where not it.is_blank() and it.char_count() <= 40, "Enter a place, in up to 40 characters."
-
-pub type Mode = air | sea | rail | road
-pub type TransitDays = Int where 1 <= it <= 120, "Enter from 1 to 120 days."
-
-// Where a route goes, and how.
-pub data Lane { origin: Place, destination: Place, mode: Mode }
-
-pub Lane is fields.Fields
 
 pub data Route { lane: Lane, tariff: Tariff, transit_days: TransitDays, is_open: Bool = true }
 

@@ -4,10 +4,12 @@ import time { Date }
 import server/backend { User }
 import server/members { Members }
 import ../share/freight { Bill, Measurements, Money, Share, Side }
+import ../share/lane { Lane }
+import ../share/quote { Quote }
 import ./access { Emails }
 import ./account
-import ./quotes { Quote, quote_for, shows_terms }
-import ./records { Lane, Names, Shipment, Terms, Weighing, half_for_seller }
+import ./quotes { quote_for, shows_terms }
+import ./records { Names, Shipment, Terms, Weighing, half_for_seller }
 import ./roles { Role }
 import ./stages {
   Stage, bill_that_counts, is_awaited, leaving_day, new_bill, stage_of, terms_that_count,

@@ -8,7 +8,9 @@ import ./rates { RouteDetails }
 import ./helpers/inbox { told }
 import ./helpers/outages { restart }
 import ./helpers/samples { air, lampshades, pans, usual_days }
-import ./helpers/trading { Market, accept_partner, change_load, change_route, confirming, open_market, post, withdraw_load }
+import ./helpers/trading {
+  Market, accept_partner, change_load, change_route, confirming, open_market, post, withdraw_load,
+}
 import ./helpers/users { joined, joined_as, person, rename }
 
 with scenarios

@@ -3,7 +3,8 @@
 import server/backend
 import ../share/calendar { Days }
 import ../share/freight { Bill, Cargo, Measurements, Tariff }
-import ./records { Ending, Lane, Names, PutOff }
+import ../share/lane { Lane }
+import ./records { Ending, Names, PutOff }
 import ./shipments
 import ./weighings
 import ./helpers/samples { january }

@@ -1,7 +1,7 @@
 // Who is in a pair, and how its charge and shares are worked out.
 import ../../share/freight { Bill, Share, Tariff }
+import ../../share/quote { Quote, QuotedLoad }
 import ../../src/access { Emails }
-import ../../src/quotes { Quote, QuotedLoad }
 import ./figures { dollars, kilograms }
 import ./load_parts { SellerLabel, SizeLabel }
 import ./weight_bars { PairBars }

@@ -1,6 +1,6 @@
 // How a route is named and drawn.
 import icons { Icon }
-import ../../src/records { Lane, Mode }
+import ../../share/lane { Lane, Mode }
 
 pub fn lane_name(lane: Lane) -> Text { "{lane.origin} → {lane.destination} by {lane.mode.name}" }
 

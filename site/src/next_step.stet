@@ -2,13 +2,12 @@
 import calls
 import widgets/dialog
 import ../../share/freight { Bill, Measurements, Money, Side }
-import ../../src/quotes { Quote }
+import ../../share/quote { Quote }
 import ../../src/shipments { Statement, WeighingDetails }
 import ../../src/weighings
 import ./figures { dollars, size_text }
 import ./put_off { PutOffButton }
 import ./reason_dialog { ReasonDialog }
-import ./sizes { load_on }
 
 pub view NextStep(number: Int, shipment: Statement, weighing: WeighingDetails, is_agent: Bool) {
   live quote = shipment.quote
@@ -50,7 +49,7 @@ pub view NextStep(number: Int, shipment: Statement, weighing: WeighingDetails, i
 
 // Names needn't be unique, so this gives the goods too.
 fn seller_of(quote: Quote, side: Side) -> Text {
-  "{load_on(quote, side).seller} ({load_on(quote, side).goods})"
+  "{quote.load(side).seller} ({quote.load(side).goods})"
 }
 
 view Answer(number: Int, measured: Measurements, confirmed: Money, asked: Money) {
@@ -99,7 +98,7 @@ view FinalizeButton(number: Int, quote: Quote, measured: Measurements, bill: Bil
           for side in Side.all key side.name {
             cargo = measured.size(side) else continue
             <li>
-              <div>{load_on(quote, side).goods}<small>{size_text(cargo)}</small></div>
+              <div>{quote.load(side).goods}<small>{size_text(cargo)}</small></div>
               {dollars(bill.share(side).pays)}
             </li>
           }

@@ -1,9 +1,9 @@
 // A load's partners, with the one that saves most first.
 import calls
 import widgets/dialog
+import ../../share/quote { QuotedLoad }
 import ../../share/ranking { partners_at_a_time }
 import ../../src/partners { Partner, Ranking }
-import ../../src/quotes { QuotedLoad }
 import ./bill { QuoteWorkings }
 import ./figures { dollars }
 import ./load_parts { DaysLabel, SellerLabel, SizeLabel, TransitLabel }

@@ -1,8 +1,8 @@
 // The dialog in which an agent adds a route or edits one.
 import editing { Draft }
 import widgets/dialog
+import ../../share/lane { Mode }
 import ../../src/rates { ListedRoute, RouteDetails }
-import ../../src/records { Mode }
 import ./layout { Field }
 
 pub view RouteDialog(route: ListedRoute?, on.close) {

@@ -1,7 +1,7 @@
 // One shipment's statement, which prints as it is.
 import locale
+import ../../share/quote { QuotedLoad }
 import ../../src/account
-import ../../src/quotes { QuotedLoad }
 import ../../src/shipments { Statement }
 import ../../src/stages { Stage }
 import ./bill { Parties, QuoteWorkings, Workings }

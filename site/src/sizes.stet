@@ -4,7 +4,7 @@ import fields
 import extra/data_table
 import widgets/dialog
 import ../../share/freight { Cargo, Measurements, Side }
-import ../../src/quotes { Quote, QuotedLoad }
+import ../../share/quote { Quote, QuotedLoad }
 import ../../src/weighings
 import ./figures { cubic_meters, kilograms, size_text }
 import ./layout { Field }
@@ -16,8 +16,8 @@ SizeRow is fields.Fields
 pub view Sizes(number: Int, quote: Quote, measured: Measurements, may_measure: Bool) {
   live rows = Side.all.map(side => SizeRow {
     side,
-    goods: load_on(quote, side).goods,
-    posted: load_on(quote, side).cargo,
+    goods: quote.load(side).goods,
+    posted: quote.load(side).cargo,
     measured: measured.size(side),
   })
 
@@ -53,10 +53,6 @@ view SizeFigures(cargo: Cargo) {
   <span class="figure">"{kilograms(cargo.actual_weight())},"</span>
   " "
   <span class="figure">{cubic_meters(cargo.volume)}</span>
-}
-
-pub fn load_on(quote: Quote, side: Side) -> QuotedLoad {
-  if side is :heavy { quote.heavy } else { quote.bulky }
 }
 
 view MeasureButton(number: Int, row: SizeRow) {

@@ -1,6 +1,6 @@
 // What a visitor sees: the idea, an example to play with, and the form to sign in or join.
 import ../../share/freight { Cargo, CubicMeters, Tariff, Tenths }
-import ../../src/quotes { QuotedLoad }
+import ../../share/quote { QuotedLoad }
 import ./bill { Workings }
 import ./figures { dollars }
 import ./layout { Logo }

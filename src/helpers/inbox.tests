@@ -1,5 +1,7 @@
 // What people are told, in their updates and by mail.
-import server/scenarios { Checkpoint, OutgoingCall, TestClient, becomes_true, checkpoint, last_as_reply, now, wait }
+import server/scenarios {
+  Checkpoint, OutgoingCall, TestClient, becomes_true, checkpoint, last_as_reply, now, wait,
+}
 import ../updates
 
 // Gives the newest first.

@@ -2,8 +2,8 @@
 import time { Date }
 import ../../share/calendar { Days }
 import ../../share/freight { Cargo, Tariff, Volume }
+import ../../share/lane { Lane }
 import ../rates { RouteDetails }
-import ../records { Lane }
 
 // Every scene starts on January 9, 2027.
 pub fn january(day: Int) -> Date { Date.of(2027, 1, day) else panic("that's a day in January") }

@@ -3,10 +3,10 @@ import calls { Edit, ExportCall, Seen }
 import server/scenarios { TestClient }
 import ../../share/calendar { Days }
 import ../../share/freight { Cargo }
+import ../../share/quote { Quote }
 import ../desk { Booking }
 import ../loads { LoadDetails, Progress }
 import ../partners { AcceptedBy, Partner }
-import ../quotes { Quote }
 import ../rates { RouteDetails }
 import ./samples { air, january, pans, pillows, usual_days }
 import ./users { joined, signed_in }
