@@ -81,8 +81,12 @@ pub fn Bill.saving(self) -> Money {
   @heavy.alone + @bulky.alone - @total
 }
 
-// One of a shipment's two loads, by what it was when it was confirmed.
+// One of a pair's two loads, by what it was when the pair was priced.
 pub type Side = heavy | bulky
+
+pub fn Side.other(self) -> Side {
+  if self is :heavy { :bulky } else { :heavy }
+}
 
 pub fn Bill.share(self, side: Side) -> Share {
   if side is :heavy { @heavy } else { @bulky }

@@ -24,3 +24,9 @@ pub fn Quote.key(self) -> (Text, Text) { (@heavy.id, @bulky.id) }
 pub fn Quote.load(self, side: Side) -> QuotedLoad {
   if side is :heavy { @heavy } else { @bulky }
 }
+
+// Returns none if the load isn't one of the two.
+pub fn Quote.side_of(self, load_id: Str) -> Side? {
+  if @heavy.id == load_id { return :heavy }
+  if @bulky.id == load_id { :bulky } else { none }
+}

@@ -38,14 +38,16 @@ pub fn own_loads(db: State, user: User) -> List<(Text, Load)> {
   db.loads.all_with_key(it => it.seller, user.id).to_list()
 }
 
+// The load that this user answers for, even if they've since been made an agent.
+pub fn own_side(terms: Terms, user_id: Str) -> Side? {
+  if terms.heavy.seller_id == user_id { return :heavy }
+  if terms.bulky.seller_id == user_id { :bulky } else { none }
+}
+
 // What has been accepted for a pair, if the seller who is making this change is one of its two.
 pub fn own_pairing(db: State, tx: Tx, key: PairKey) -> Pairing? {
   saved = try db.pairing(key)
-  if tx.user_id == saved.terms.heavy.seller_id or tx.user_id == saved.terms.bulky.seller_id {
-    saved
-  } else {
-    none
-  }
+  if own_side(saved.terms, tx.user_id) is none { none } else { saved }
 }
 
 // The loads on a route that are still looking for a partner. A seller is only shown those that
@@ -120,20 +122,10 @@ pub fn shipment(db: State, user: User, number: Int) -> Shipment {
   }
 
   if db.shipments.get(number) is some(found) {
-    if is_agent(user)
-        or user.id == found.terms.heavy.seller_id
-        or user.id == found.terms.bulky.seller_id {
-      return found
-    }
+    if is_agent(user) or own_side(found.terms, user.id) is not none { return found }
   }
 
   fail calls.not_found("You have no such shipment.")
-}
-
-// The load that this user answers for, even if they've since been made an agent.
-pub fn own_side(terms: Terms, user_id: Str) -> Side? {
-  if terms.heavy.seller_id == user_id { return :heavy }
-  if terms.bulky.seller_id == user_id { :bulky } else { none }
 }
 
 // Gives the newest first.

@@ -17,16 +17,15 @@ const max_updates_kept = 100
 // Offers can come and go as fast as someone clicks, so mail about a load's offers is spaced out.
 const offer_mail_gap = 1h
 
-// The seller who is making this change has just accepted.
-pub fn accepted(edit db: State, edit tx: Tx, pairing: Pairing) {
+// The seller on this side has just accepted.
+pub fn accepted(edit db: State, edit tx: Tx, pairing: Pairing, side: Side) {
   claim before tell(_, _, party, news, text, _) {
     news != :offered
       or (half_for_seller(pairing.terms, party.seller_id) is some(half)
         and text.ends_with("You'd save {dollars(half.saving())}."))
   }
 
-  Terms { heavy, bulky, .. } = pairing.terms
-  (own, partner) = if heavy.seller_id == tx.user_id { (heavy, bulky) } else { (bulky, heavy) }
+  (own, partner) = (pairing.terms.party(side), pairing.terms.party(side.other()))
   if pairing.is_agreed() {
     db.unmailed.remove(pairing.terms.key())
     text = "{quoted(db, own).seller} agreed to ship {both_goods(db, own, partner)}. The agent confirms next."
@@ -38,7 +37,7 @@ pub fn accepted(edit db: State, edit tx: Tx, pairing: Pairing) {
       db.unmailed.put(pairing.terms.key(), offer)
     }
 
-    text = offer_text(db, pairing.terms, partner)
+    text = offer_text(db, pairing.terms, side.other())
     tell(edit db, edit tx, partner, :offered, text, is_about_offer: true)
   }
 }
@@ -47,9 +46,10 @@ fn both_goods(db: State, theirs: Party, yours: Party) -> Text {
   "“{quoted(db, theirs).goods}” with your “{quoted(db, yours).goods}”"
 }
 
-fn offer_text(db: State, terms: Terms, to: Party) -> Text {
-  from = terms.partner_of(to.load_id)
-  saving = dollars(terms.share_of(to.load_id).saving())
+// What the seller on this side is told of the other's offer.
+fn offer_text(db: State, terms: Terms, side: Side) -> Text {
+  (to, from) = (terms.party(side), terms.party(side.other()))
+  saving = dollars(terms.bill.share(side).saving())
   "{quoted(db, from).seller} wants to ship {both_goods(db, from, to)}. You'd save {saving}."
 }
 
@@ -77,8 +77,9 @@ pub fn mail_newest_offer(edit db: State, edit tx: Tx, due_key: PairKey) {
 
     // One whose days are over is about to be canceled.
     if pairing.is_accepted_for(load_id) or pairing.terms.days.last < today(tx.now) { continue }
-    party = pairing.terms.party(pairing.terms.side_of(load_id))
-    return mail(edit db, edit tx, party, :offered, offer_text(db, pairing.terms, party))
+    side = pairing.terms.side_of(load_id)
+    text = offer_text(db, pairing.terms, side)
+    return mail(edit db, edit tx, pairing.terms.party(side), :offered, text)
   }
 }
 
@@ -87,7 +88,8 @@ pub fn canceled(edit db: State, edit tx: Tx, pairing: Pairing, reason: Str) {
   Terms { heavy, bulky, .. } = pairing.terms
   text =
     "The plan to ship “{quoted(db, heavy).goods}” with “{quoted(db, bulky).goods}” is off. {reason}"
-  for party in [heavy, bulky] {
+  for side in Side.all {
+    party = pairing.terms.party(side)
     tell(edit db, edit tx, party, :canceled, text, is_about_offer: not pairing.is_agreed())
   }
 }
@@ -99,8 +101,9 @@ pub fn confirmed(edit db: State, edit tx: Tx, terms: Terms, number: Int, departs
   }
 
   day = month_and_day(departs)
-  for party in [copy terms.heavy, copy terms.bulky] {
-    (goods, share) = (quoted(db, party).goods, dollars(terms.share_of(party.load_id).pays))
+  for side in Side.all {
+    party = terms.party(side)
+    (goods, share) = (quoted(db, party).goods, dollars(terms.bill.share(side).pays))
     text = "“{goods}” leaves on {day} in shipment {number}. Your share is {share}."
     tell(edit db, edit tx, party, :confirmed, text)
   }
@@ -157,7 +160,8 @@ pub fn finalized(edit db: State, edit tx: Tx, terms: Terms, number: Int, bill: B
 }
 
 pub fn called_off(edit db: State, edit tx: Tx, terms: Terms, number: Int, reason: Str) {
-  for party in [copy terms.heavy, copy terms.bulky] {
+  for side in Side.all {
+    party = terms.party(side)
     text = "{shipment_with(db, number, party)} is called off, and you owe nothing. {reason}"
     tell(edit db, edit tx, party, :called_off, text)
   }
@@ -165,7 +169,8 @@ pub fn called_off(edit db: State, edit tx: Tx, terms: Terms, number: Int, reason
 
 pub fn put_off(edit db: State, edit tx: Tx, terms: Terms, number: Int, old_day: Date, new: PutOff) {
   days = "from {month_and_day(old_day)} to {month_and_day(new.departs)}"
-  for party in [copy terms.heavy, copy terms.bulky] {
+  for side in Side.all {
+    party = terms.party(side)
     text = "{shipment_with(db, number, party)} is put off {days}. The agent's reason: {new.reason}"
     tell(edit db, edit tx, party, :put_off, text)
   }

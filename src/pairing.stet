@@ -2,6 +2,7 @@
 import time { Date }
 import server/backend { Tx }
 import ../share/calendar { today }
+import ./access
 import ./news
 import ./records { PairKey, Pairing, Terms }
 import ./standing { is_free, still_stand }
@@ -33,9 +34,9 @@ pub fn accept(edit db: State, edit tx: Tx, terms: Terms) {
   }
 
   var pairing = db.pairing(terms.key()) else Pairing { terms }
+  side = access.own_side(pairing.terms, tx.user_id) else return
   before = copy pairing
-  if pairing.terms.heavy.seller_id == tx.user_id { pairing.heavy_accepted = true }
-  if pairing.terms.bulky.seller_id == tx.user_id { pairing.bulky_accepted = true }
+  pairing.accept(side)
   if pairing == before { return }
 
   db.pairings.put(terms.key(), pairing)
@@ -44,7 +45,7 @@ pub fn accept(edit db: State, edit tx: Tx, terms: Terms) {
     close_offers(edit db, edit tx, terms.bulky.load_id)
   }
 
-  news.accepted(edit db, edit tx, pairing)
+  news.accepted(edit db, edit tx, pairing, side)
 }
 
 // Once both sellers have accepted, their loads are held for the agent.

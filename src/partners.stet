@@ -185,8 +185,8 @@ export mutation accept(user: User, edit db: State, edit tx: Tx, load_id: Text, s
 
 // What's on offer now for the pair in `quote`, if this load is one of them.
 fn offered_terms(db: State, load_id: Str, load: Load, quote: Quote, day: Date) -> Terms? {
-  if load_id != quote.heavy.id and load_id != quote.bulky.id { return none }
-  partner_id = if load_id == quote.heavy.id { quote.bulky.id } else { quote.heavy.id }
+  side = try quote.side_of(load_id)
+  partner_id = quote.load(side.other()).id
   matching.terms_between(db, load_id, load, partner_id, try db.loads.get(partner_id), day)
 }
 

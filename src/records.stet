@@ -64,14 +64,12 @@ pub fn Terms.side_of(self, load_id: Str) -> Side {
   if @heavy.load_id == load_id { :heavy } else { :bulky }
 }
 
-pub fn Terms.partner_of(self, load_id: Str) -> Party {
-  if @heavy.load_id == load_id { @bulky } else { @heavy }
-}
+pub fn Terms.partner_of(self, load_id: Str) -> Party { @party(@side_of(load_id).other()) }
 
 pub fn Terms.share_of(self, load_id: Str) -> Share {
   claim if @has_load(load_id) { half_for_load(self, load_id) == result }
 
-  if @heavy.load_id == load_id { @bill.heavy } else { @bill.bulky }
+  @bill.share(@side_of(load_id))
 }
 
 // Whose half of a bill is whose, for the claims about what a seller is shown or mailed.
@@ -102,7 +100,11 @@ pub fn Pairing.offered_by(self) -> Text? {
 }
 
 pub fn Pairing.is_accepted_for(self, load_id: Str) -> Bool {
-  if @terms.heavy.load_id == load_id { @heavy_accepted } else { @bulky_accepted }
+  if @terms.side_of(load_id) is :heavy { @heavy_accepted } else { @bulky_accepted }
+}
+
+pub fn Pairing.accept(edit self, side: Side) {
+  if side is :heavy { @heavy_accepted = true } else { @bulky_accepted = true }
 }
 
 // What a shipment's two sellers and its agent were called when it was confirmed.

@@ -192,7 +192,8 @@ fn call_off_of(weighing: Weighing?, names: Names) -> CallOff? {
   }
 }
 
+// An agent is shown the whole charge, even if one of the loads is theirs.
 fn own_share(terms: Terms, bill: Bill, user: User) -> Share? {
   if access.is_agent(user) { return none }
-  if terms.heavy.seller_id == user.id { bill.heavy } else { bill.bulky }
+  bill.share(try access.own_side(terms, user.id))
 }

@@ -61,7 +61,7 @@ pub view PartnerList(load_id: Text, ranking: Ranking, edit depth: Int) {
 
 view PartnerCard(load_id: Text, partner: Partner) {
   live quote = partner.quote
-  live theirs = if @quote.heavy.id == partner.id { @quote.heavy } else { @quote.bulky }
+  live theirs = @quote.load(@quote.side_of(partner.id) else panic("a partner is in its own quote"))
 
   <li class="card stack partner" class.has-offer={partner.accepted_by is :them}>
     <div class="partner-top">
