@@ -6,7 +6,7 @@ import server/backend { Tx }
 import server/jobs
 import server/mail
 import ./mail_settings { Mailer }
-import ./records { News }
+import ./records { News, Party }
 import ./roles { Role }
 import ./state { database }
 
@@ -35,9 +35,16 @@ table subject_for(news: News) -> Str {
   :put_off        => "Your shipment is put off"
 }
 
-pub fn to_seller(edit tx: Tx, seller_id: Str, load_id: Str, news: News, text: Str) {
-  letter = Letter { to_id: seller_id, subject: subject_for(news), text, load_id: Text(load_id) }
-  Letters {}.add(edit tx, seller_id, letter)
+// A seller, and the load that their news is about.
+pub data Recipient { seller_id: Text, load_id: Text }
+
+pub fn Recipient.new(party: Party) -> Recipient {
+  Recipient { seller_id: party.seller_id, load_id: party.load_id }
+}
+
+pub fn to_seller(edit tx: Tx, to: Recipient, news: News, text: Str) {
+  letter = Letter { to_id: to.seller_id, subject: subject_for(news), text, load_id: to.load_id }
+  Letters {}.add(edit tx, to.seller_id, letter)
 }
 
 // This names no seller or load, since the desk has those, as they are when it's opened.

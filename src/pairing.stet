@@ -4,6 +4,7 @@ import server/backend { Tx }
 import ../share/calendar { today }
 import ./access
 import ./news
+import ./offer_mail
 import ./records { PairKey, Pairing, Terms }
 import ./standing { is_free, still_stand }
 import ./state { State }
@@ -43,6 +44,7 @@ pub fn accept(edit db: State, edit tx: Tx, terms: Terms) {
   if pairing.is_agreed() {
     close_offers(edit db, edit tx, terms.heavy.load_id)
     close_offers(edit db, edit tx, terms.bulky.load_id)
+    offer_mail.forget(edit db, terms.key())
   }
 
   news.accepted(edit db, edit tx, pairing, side)
@@ -74,6 +76,7 @@ fn close_offers(edit db: State, edit tx: Tx, load_id: Str) {
 
 pub fn cancel(edit db: State, edit tx: Tx, pairing: Pairing, reason: Str) {
   db.pairings.remove(pairing.terms.key())
+  offer_mail.forget(edit db, pairing.terms.key())
   news.canceled(edit db, edit tx, pairing, reason)
 }
 

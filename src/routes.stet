@@ -8,8 +8,8 @@ import ./rates
 import ./board
 import ./desk
 import ./loads
-import ./news
 import ./news_mail
+import ./offer_mail
 import ./pairing
 import ./partners
 import ./people
@@ -47,7 +47,11 @@ pub fn add(edit router: backend.Router) {
     () => jobs.when_due(database, db => db.pairings.times(it => it.expires), pairing.expire)
   )
   router.background(
-    () => jobs.when_due(database, db => db.unmailed.times(it => it.due), news.mail_newest_offer)
+    () => jobs.when_due(
+      database,
+      db => db.unmailed.times(it => it.due),
+      offer_mail.mail_newest_offer,
+    )
   )
 }
 
