@@ -230,8 +230,12 @@ export mutation withdraw(
 
 // For a seller who is leaving the market, and so can't answer an offer.
 pub fn withdraw_all(edit db: State, edit tx: Tx, seller_id: Str) {
+  spec day = today(old tx.now)
+  claim if is_valid(old db, day) { is_valid(db, day) }
+
   for id in db.loads.all_with_key(it => it.seller, seller_id).keys() {
-    invariant pairing.keeps_what_stands(old db, db, today(tx.now))
+    invariant pairing.keeps_what_stands(old db, db, day)
+    invariant if is_valid(old db, day) { is_valid(db, day) }
 
     mark_withdrawn(edit db, edit tx, id)
   }
@@ -241,6 +245,7 @@ pub fn withdraw_all(edit db: State, edit tx: Tx, seller_id: Str) {
 pub fn mark_withdrawn(edit db: State, edit tx: Tx, id: Str) {
   spec day = today(old tx.now)
   claim pairing.keeps_what_stands(old db, db, day)
+  claim if is_valid(old db, day) { is_valid(db, day) }
   claim every terms: Terms {
     if still_stand(db, terms, day) { still_stand(old db, terms, day) }
   }

@@ -1,31 +1,62 @@
-// What each rule in state.stet means. Most compare the State before a change with the one after.
+// The rules that state.stet lists, which compare the State before a change with the one after.
+// Each that `State.rules` calls ends in one of two ways:
+// - `guard_rule` checks it as the server runs. A change that breaks it isn't saved.
+// - `keeps_rule` does the same, and the `proved require` after it has the prover show that no
+//   mutation or job can break it. That line is written out in each, so a failed proof names its
+//   rule. Use this unless there's a reason not to, and give the reason.
 import time { Date }
+import server/saved_state { Tx }
+import ../share/calendar { today }
 import ../share/freight { Bill, Side }
 import ./account
 import ./records { Load, PairKey, Pairing, Party, Shipment, Terms, Weighing }
+import ./roles { Role }
 import ./stages
 import ./standing
 import ./state { State, max_offers, max_open_loads }
 
-// ## Routes
+fn is_by_agent(tx: Tx) -> Bool { tx.role >= Role.agent.rank() }
 
-pub fn agents_set_routes(before: State, after: State, is_agent: Bool) -> Bool {
-  after.routes.all_changes(before.routes, (_, _, route) => is_agent and route is not none)
+// ## Accounts
+// These two are only guarded, which is enough, since no bill or acceptance rests on them.
+
+pub fn own_names(before: State, after: State, edit tx: Tx) {
+  is_own = after.names.all_changes(before.names, (id, _, _) => id == tx.user_id)
+  tx.guard_rule("only an agent can set someone else's name", is_own or is_by_agent(tx))
 }
 
-pub fn lanes_stay(before: State, after: State) -> Bool {
-  after.routes.all_changes(before.routes, (id, was, route) => {
+pub fn own_reading(before: State, after: State, edit tx: Tx) {
+  holds = after.last_read.all_changes(before.last_read, (id, _, _) => id == tx.user_id)
+  tx.guard_rule("nobody marks someone else's updates as read", holds)
+}
+
+// ## Routes
+
+pub fn agents_set_routes(before: State, after: State, edit tx: Tx) {
+  holds =
+    after.routes.all_changes(before.routes, (_, _, route) => is_by_agent(tx) and route is not none)
+  kept = tx.keeps_rule("only an agent can add or edit a route, and none is removed", holds)
+  proved require kept
+}
+
+pub fn lanes_stay(before: State, after: State, edit tx: Tx) {
+  holds = after.routes.all_changes(before.routes, (id, was, route) => {
     was is none or was?.lane == route?.lane or before.loads.count_by(it => it.route, id) == 0
   })
+
+  kept = tx.keeps_rule("a route that has loads keeps its places and its mode", holds)
+  proved require kept
 }
 
 // ## Loads
 
-pub fn own_loads(before: State, after: State, user_id: Str, is_agent: Bool) -> Bool {
-  after.loads.all_changes(
+pub fn own_loads(before: State, after: State, edit tx: Tx) {
+  holds = after.loads.all_changes(
     before.loads,
-    (_, was, load) => may_change_load(user_id, is_agent, was, load),
+    (_, was, load) => may_change_load(tx.user_id, is_by_agent(tx), was, load),
   )
+  kept = tx.keeps_rule("only its seller posts or edits a load", holds)
+  proved require kept
 }
 
 // `was` is none for a new load. An agent can only change an open load's status.
@@ -40,19 +71,25 @@ fn may_change_load(user_id: Str, is_agent: Bool, was: Load?, changed: Load?) -> 
   }
 }
 
-pub fn own_pickups(before: State, after: State, user_id: Str) -> Bool {
-  after.pickups.all_changes(before.pickups, (id, _, pickup) => {
-    pickup?.owner == user_id and after.loads.get(id)?.seller_id == user_id
+pub fn own_pickups(before: State, after: State, edit tx: Tx) {
+  holds = after.pickups.all_changes(before.pickups, (id, _, pickup) => {
+    pickup?.owner == tx.user_id and after.loads.get(id)?.seller_id == tx.user_id
   })
+
+  kept = tx.keeps_rule("only its seller gives a load's pickup details", holds)
+  proved require kept
 }
 
 // ## Acceptances
 
-pub fn own_acceptances(before: State, after: State, user_id: Str) -> Bool {
-  after.pairings.all_changes(before.pairings, (_, was, changed) => {
+pub fn own_acceptances(before: State, after: State, edit tx: Tx) {
+  holds = after.pairings.all_changes(before.pairings, (_, was, changed) => {
     pairing = changed else return true
-    accepts_only_for(user_id, was, pairing)
+    accepts_only_for(tx.user_id, was, pairing)
   })
+
+  kept = tx.keeps_rule("only its seller accepts terms for a load", holds)
+  proved require kept
 }
 
 // Each acceptance is this user's own, or was there already, on the same terms.
@@ -64,17 +101,16 @@ fn accepts_only_for(user_id: Str, was: Pairing?, pairing: Pairing) -> Bool {
   (heavy_may or not pairing.heavy_accepted) and (bulky_may or not pairing.bulky_accepted)
 }
 
-pub fn cancels_for_cause(
-  before: State,
-  after: State,
-  user_id: Str,
-  is_agent: Bool,
-  day: Date,
-) -> Bool {
-  after.pairings.all_changes(before.pairings, (_, saved, changed) => {
+pub fn cancels_for_cause(before: State, after: State, edit tx: Tx) {
+  day = today(tx.now)
+  holds = after.pairings.all_changes(before.pairings, (_, saved, changed) => {
     was = saved else return true
-    keeps_acceptances(was, changed) or may_cancel(before, after, was, user_id, is_agent, day)
+    keeps_acceptances(was, changed)
+      or may_cancel(before, after, was, tx.user_id, is_by_agent(tx), day)
   })
+
+  kept = tx.keeps_rule("an acceptance is only canceled for cause", holds)
+  proved require kept
 }
 
 // Overwriting a row can cancel an acceptance, just as removing it does.
@@ -85,7 +121,7 @@ fn keeps_acceptances(was: Pairing, changed: Pairing?) -> Bool {
     and (pairing.bulky_accepted or not was.bulky_accepted)
 }
 
-// Either seller can call a pair off, and an agent can decide on one that both have accepted. Anyone
+// Either seller can cancel a pair, and an agent can decide on one that both have accepted. Anyone
 // else's change has to find it out of date, or a mere offer for a load that has found its partner.
 fn may_cancel(
   before: State,
@@ -110,14 +146,21 @@ fn is_held(db: State, party: Party) -> Bool {
   db.pairings_of(party.load_id).any(it => it.is_agreed())
 }
 
-pub fn rightly_billed(before: State, after: State) -> Bool {
-  after.pairings.all_new_values(
+pub fn rightly_billed(before: State, after: State, edit tx: Tx) {
+  holds = after.pairings.all_new_values(
     before.pairings,
     it => it.terms,
-    terms => {
-      terms.bill == terms.tariff.split(terms.heavy.cargo, terms.bulky.cargo)
-    },
+    terms => terms.bill == terms.tariff.split(terms.heavy.cargo, terms.bulky.cargo),
   )
+  kept = tx.keeps_rule("a pair is billed by its sizes and its rate", holds)
+  proved require kept
+}
+
+// This is only guarded, since it needn't hold if the saved rows were wrong already. `State.rules`
+// ends by proving the same of every change to a valid State.
+pub fn days_stay_as_accepted(before: State, after: State, edit tx: Tx) {
+  holds = figures_are_current(before, after, today(tx.now))
+  tx.guard_rule("no acceptance outlives its figures, or a day that's still to come", holds)
 }
 
 // A change to a pairing could break this, and so could one to its loads or its route.
@@ -139,17 +182,23 @@ fn all_fit(db: State, pairings: [Pairing], day: Date) -> Bool {
 
 // Terms don't name the goods. They needn't, since a load keeps its goods for as long as it's in
 // them.
-pub fn goods_stay_as_accepted(before: State, after: State) -> Bool {
-  after.loads.all_changes(before.loads, (id, was, load) => {
+pub fn goods_stay_as_accepted(before: State, after: State, edit tx: Tx) {
+  holds = after.loads.all_changes(before.loads, (id, was, load) => {
     was is none or was?.goods == load?.goods or after.pairings_of(id).is_empty()
   })
+
+  kept = tx.keeps_rule("no acceptance outlives a change of goods", holds)
+  proved require kept
 }
 
 // Nor do they give the time in transit, which can only get shorter while any is on the route.
-pub fn transit_stays_as_accepted(before: State, after: State) -> Bool {
-  after.routes.all_changes(before.routes, (id, _, _) => {
+pub fn transit_stays_as_accepted(before: State, after: State, edit tx: Tx) {
+  holds = after.routes.all_changes(before.routes, (id, _, _) => {
     not has_slowed(before, after, id) or after.pairings_on(id).is_empty()
   })
+
+  kept = tx.keeps_rule("no acceptance outlives a slower route", holds)
+  proved require kept
 }
 
 fn has_slowed(before: State, after: State, route_id: Str) -> Bool {
@@ -190,7 +239,9 @@ fn has_one_pairing(db: State, load_id: Str) -> Bool {
 // ## Limits
 
 // This looks only at what's added, so a seller who is over a limit can still do anything else.
-pub fn within_limits(before: State, after: State) -> Bool {
+// It's only guarded, since the prover can't follow the counts through a change that edits many
+// rows.
+pub fn within_limits(before: State, after: State, edit tx: Tx) {
   few_loads = after.loads.all_new_values(
     before.loads,
     load => load.seller_id,
@@ -201,16 +252,20 @@ pub fn within_limits(before: State, after: State) -> Bool {
     pairing => pairing.offered_by(),
     seller => if seller is some(id) { after.offer_count(id) <= max_offers } else { true },
   )
-  few_loads and few_offers
+  tx.guard_rule("no seller adds a load or an offer past their limit", few_loads and few_offers)
 }
 
 // ## Shipments
 
-pub fn all_agreed(before: State, after: State, is_agent: Bool, day: Date) -> Bool {
-  after.shipments.all_changes(before.shipments, (_, _, added) => {
+pub fn all_agreed(before: State, after: State, edit tx: Tx) {
+  day = today(tx.now)
+  holds = after.shipments.all_changes(before.shipments, (_, _, added) => {
     shipment = added else return true
-    is_agent and may_ship(before, shipment, day)
+    is_by_agent(tx) and may_ship(before, shipment, day)
   })
+
+  kept = tx.keeps_rule("an agent confirms only what both sellers accepted", holds)
+  proved require kept
 }
 
 // Both sellers have accepted exactly these terms, they still fit, the time in transit is the
@@ -225,19 +280,25 @@ fn may_ship(db: State, shipment: Shipment, day: Date) -> Bool {
     and day <= shipment.departs
 }
 
-pub fn names_are_kept(before: State, after: State) -> Bool {
-  after.shipments.all_changes(before.shipments, (_, _, added) => {
+pub fn names_are_kept(before: State, after: State, edit tx: Tx) {
+  holds = after.shipments.all_changes(before.shipments, (_, _, added) => {
     shipment = added else return true
     shipment.names == account.names_for(before, shipment.terms, shipment.agent_id)
   })
+
+  kept = tx.keeps_rule("a shipment has the names that it was confirmed with", holds)
+  proved require kept
 }
 
-pub fn shipments_stay(before: State, after: State) -> Bool {
-  after.shipments.all_old_rows(before.shipments, _ => false)
+pub fn shipments_stay(before: State, after: State, edit tx: Tx) {
+  holds = after.shipments.all_old_rows(before.shipments, _ => false)
     and after.loads.all_old_rows(before.loads, load => load.status is not :shipped(_))
     and after.pickups.all_changes(before.pickups, (id, _, _) => {
       before.loads.get(id)?.status is not some(:shipped(_))
     })
+
+  kept = tx.keeps_rule("a shipment and its loads never change", holds)
+  proved require kept
 }
 
 // A load has room for one number, and keeps it, so no two shipments can both pass this.
@@ -264,8 +325,8 @@ pub fn shipped_loads_have_shipments(before: State, after: State) -> Bool {
 // ## Weighing
 
 // A shipment with no weighing is final, so none may gain one later, or lose the one that it has.
-pub fn weighings_begin_with_shipments(before: State, after: State) -> Bool {
-  after.shipments.all_changes(before.shipments, (number, _, _) => {
+pub fn weighings_begin_with_shipments(before: State, after: State, edit tx: Tx) {
+  holds = after.shipments.all_changes(before.shipments, (number, _, _) => {
     after.weighings.get(number) == some(Weighing {})
   })
     and after.weighings.all_changes(before.weighings, (number, was, weighing) => {
@@ -275,21 +336,31 @@ pub fn weighings_begin_with_shipments(before: State, after: State) -> Bool {
         weighing is not none
       }
     })
+
+  kept = tx.keeps_rule("only a new shipment starts to be weighed, and each does", holds)
+  proved require kept
 }
 
-pub fn endings_stay(before: State, after: State) -> Bool {
-  after.weighings.all_old_rows(before.weighings, was => was.ending is none)
+pub fn endings_stay(before: State, after: State, edit tx: Tx) {
+  holds = after.weighings.all_old_rows(before.weighings, was => was.ending is none)
+  kept = tx.keeps_rule("a final or called-off shipment never changes", holds)
+  proved require kept
 }
 
-pub fn agents_measure(before: State, after: State, is_agent: Bool) -> Bool {
-  after.weighings.all_new_values(before.weighings, it => it.measured, _ => is_agent)
+pub fn agents_measure(before: State, after: State, edit tx: Tx) {
+  holds = after.weighings.all_new_values(before.weighings, it => it.measured, _ => is_by_agent(tx))
+  kept = tx.keeps_rule("only an agent measures a load", holds)
+  proved require kept
 }
 
-pub fn own_approvals(before: State, after: State, user_id: Str) -> Bool {
-  all_steps(before, after, (shipment, was, weighing) => {
-    approves_only_for(user_id, shipment.terms, was, weighing, :heavy)
-      and approves_only_for(user_id, shipment.terms, was, weighing, :bulky)
+pub fn own_approvals(before: State, after: State, edit tx: Tx) {
+  holds = all_steps(before, after, (shipment, was, weighing) => {
+    approves_only_for(tx.user_id, shipment.terms, was, weighing, :heavy)
+      and approves_only_for(tx.user_id, shipment.terms, was, weighing, :bulky)
   })
+
+  kept = tx.keeps_rule("a seller's approval lasts just as long as the measurements", holds)
+  proved require kept
 }
 
 // A correction cancels this load's approval. Otherwise that only changes when its seller is asked,
@@ -328,11 +399,14 @@ fn may_answer(user_id: Str, terms: Terms, weighing: Weighing, side: Side) -> Boo
   terms.party(side).seller_id == user_id and stages.is_awaited(terms, weighing, side)
 }
 
-pub fn rightly_finalized(before: State, after: State, is_agent: Bool) -> Bool {
-  all_steps(before, after, (shipment, _, weighing) => {
+pub fn rightly_finalized(before: State, after: State, edit tx: Tx) {
+  holds = all_steps(before, after, (shipment, _, weighing) => {
     some(:finalized(bill)) = weighing.ending else return true
-    is_agent and may_be_final(shipment.terms, weighing, bill)
+    is_by_agent(tx) and may_be_final(shipment.terms, weighing, bill)
   })
+
+  kept = tx.keeps_rule("an agent finalizes only the measured bill, with each rise approved", holds)
+  proved require kept
 }
 
 // This doesn't use stages.stet, so that a slip there can't overcharge anyone.
@@ -344,30 +418,43 @@ fn may_be_final(terms: Terms, weighing: Weighing, bill: Bill) -> Bool {
     and (bill.bulky.pays <= terms.bill.bulky.pays or weighing.bulky_approved == some(bill))
 }
 
-pub fn rightly_called_off(before: State, after: State, user_id: Str, is_agent: Bool) -> Bool {
-  all_steps(before, after, (shipment, was, weighing) => match weighing.ending {
+pub fn rightly_called_off(before: State, after: State, edit tx: Tx) {
+  holds = all_steps(before, after, (shipment, was, weighing) => match weighing.ending {
     none | some(:finalized(_)) => true
-    some(:refused(side)) => may_answer(user_id, shipment.terms, was, side)
-    some(:called_off(agent, _)) => is_agent and agent == account.name_of(before, user_id)
+    some(:refused(side)) => may_answer(tx.user_id, shipment.terms, was, side)
+    some(:called_off(agent, _)) => is_by_agent(tx) and agent == account.name_of(before, tx.user_id)
   })
+
+  kept = tx.keeps_rule("an agent or a seller who is asked calls it off, in their own name", holds)
+  proved require kept
 }
 
-pub fn rightly_put_off(before: State, after: State, is_agent: Bool) -> Bool {
-  all_steps(before, after, (shipment, was, weighing) => {
+pub fn rightly_put_off(before: State, after: State, edit tx: Tx) {
+  holds = all_steps(before, after, (shipment, was, weighing) => {
     if weighing.put_off == was.put_off { return true }
     put_off = weighing.put_off else return false
     days = time.days_between(stages.leaving_day(shipment, was), put_off.departs)
-    is_agent and 1 <= days <= 14 and weighing == Weighing { ..was, put_off }
+    is_by_agent(tx) and 1 <= days <= 14 and weighing == Weighing { ..was, put_off }
   })
+
+  kept = tx.keeps_rule(
+    "only an agent puts off a shipment, by 1 to 14 days, and that changes nothing else",
+    holds,
+  )
+  proved require kept
 }
 
 // The sellers aren't asked about a new day, so it has to be one that they've already accepted.
-pub fn new_days_suit_sellers(before: State, after: State, day: Date) -> Bool {
-  all_steps(before, after, (shipment, was, weighing) => {
+pub fn new_days_suit_sellers(before: State, after: State, edit tx: Tx) {
+  day = today(tx.now)
+  holds = all_steps(before, after, (shipment, was, weighing) => {
     departs = stages.leaving_day(shipment, weighing)
     departs == stages.leaving_day(shipment, was)
       or (shipment.terms.days.has(departs) and day <= departs)
   })
+
+  kept = tx.keeps_rule("a new leaving day suits both sellers, and hasn't passed", holds)
+  proved require kept
 }
 
 // Tests each weighing that was edited, with its shipment, as it was and as it is.

@@ -198,142 +198,94 @@ pub State is saved_state.Stored {
   staff_role = Role.agent.rank()  // The lowest rank for an export that takes `Staff`.
 
   // This runs after every change, whichever mutation, job or sign-up made it. If a rule is broken,
-  // nothing is saved. state.tests breaks each one on purpose.
+  // nothing is saved. rules.stet says what each means, and whether it's proved or only guarded.
+  // state.tests breaks each one on purpose.
   fn rules(before: State, after: State, edit tx: saved_state.Tx) {
-    // A new table won't compile until it's listed here.
-    State {
-      names,
-      last_read,
-      routes: _,
-      loads: _,
-      pickups: _,
-      pairings: _,
-      shipments: _,
-      weighings: _,
-      updates: _,
-      last_mailed: _,
-      unmailed: _,
-    } = after
+    list_tables(after)
 
-    (user_id, is_agent, day) = (copy tx.user_id, tx.role >= Role.agent.rank(), today(tx.now))
+    rules.own_names(before, after, edit tx)
+    rules.own_reading(before, after, edit tx)
+    rules.within_limits(before, after, edit tx)
 
-    own_name = names.all_changes(before.names, (id, _, _) => id == user_id)
-    tx.guard_rule("only an agent can set someone else's name", own_name or is_agent)
-    own_reading = last_read.all_changes(before.last_read, (id, _, _) => id == user_id)
-    tx.guard_rule("nobody marks someone else's updates as read", own_reading)
+    // Routes and loads
+    rules.agents_set_routes(before, after, edit tx)
+    rules.lanes_stay(before, after, edit tx)
+    rules.own_loads(before, after, edit tx)
+    rules.own_pickups(before, after, edit tx)
 
-    within_limits = rules.within_limits(before, after)
-    tx.guard_rule("no seller adds a load or an offer past their limit", within_limits)
+    // Acceptances
+    rules.own_acceptances(before, after, edit tx)
+    rules.cancels_for_cause(before, after, edit tx)
+    rules.rightly_billed(before, after, edit tx)
+    rules.days_stay_as_accepted(before, after, edit tx)
+    rules.goods_stay_as_accepted(before, after, edit tx)
+    rules.transit_stays_as_accepted(before, after, edit tx)
 
-    agents_set_routes = rules.agents_set_routes(before, after, is_agent)
-    kept_agents_set_routes =
-      tx.keeps_rule("only an agent can add or edit a route, and none is removed", agents_set_routes)
-    proved require kept_agents_set_routes
-    lanes_stay = rules.lanes_stay(before, after)
-    kept_lanes_stay =
-      tx.keeps_rule("a route that has loads keeps its places and its mode", lanes_stay)
-    proved require kept_lanes_stay
+    // Confirming
+    rules.all_agreed(before, after, edit tx)
+    rules.shipments_stay(before, after, edit tx)
+    rules.names_are_kept(before, after, edit tx)
 
-    own_loads = rules.own_loads(before, after, user_id, is_agent)
-    kept_own_loads = tx.keeps_rule("only its seller posts or edits a load", own_loads)
-    proved require kept_own_loads
-    own_pickups = rules.own_pickups(before, after, user_id)
-    kept_own_pickups = tx.keeps_rule("only its seller gives a load's pickup details", own_pickups)
-    proved require kept_own_pickups
-
-    own_acceptances = rules.own_acceptances(before, after, user_id)
-    kept_own_acceptances =
-      tx.keeps_rule("only its seller accepts terms for a load", own_acceptances)
-    proved require kept_own_acceptances
-    has_cause = rules.cancels_for_cause(before, after, user_id, is_agent, day)
-    kept_has_cause = tx.keeps_rule("an acceptance is only canceled for cause", has_cause)
-    proved require kept_has_cause
-    rightly_billed = rules.rightly_billed(before, after)
-    kept_rightly_billed =
-      tx.keeps_rule("a pair is billed by its sizes and its rate", rightly_billed)
-    proved require kept_rightly_billed
-    have_their_days = rules.figures_are_current(before, after, day)
-    tx.guard_rule(
-      "no acceptance outlives its figures, or a day that's still to come",
-      have_their_days,
-    )
-    goods_stay = rules.goods_stay_as_accepted(before, after)
-    kept_goods_stay = tx.keeps_rule("no acceptance outlives a change of goods", goods_stay)
-    proved require kept_goods_stay
-    transit_stays = rules.transit_stays_as_accepted(before, after)
-    kept_transit_stays = tx.keeps_rule("no acceptance outlives a slower route", transit_stays)
-    proved require kept_transit_stays
-
-    all_agreed = rules.all_agreed(before, after, is_agent, day)
-    kept_all_agreed = tx.keeps_rule("an agent confirms only what both sellers accepted", all_agreed)
-    proved require kept_all_agreed
-    shipments_stay = rules.shipments_stay(before, after)
-    kept_shipments_stay = tx.keeps_rule("a shipment and its loads never change", shipments_stay)
-    proved require kept_shipments_stay
-    has_names = rules.names_are_kept(before, after)
-    kept_has_names = tx.keeps_rule("a shipment has the names that it was confirmed with", has_names)
-    proved require kept_has_names
-
-    begins_unweighed = rules.weighings_begin_with_shipments(before, after)
-    kept_begins_unweighed =
-      tx.keeps_rule("only a new shipment starts to be weighed, and each does", begins_unweighed)
-    proved require kept_begins_unweighed
-    endings_stay = rules.endings_stay(before, after)
-    kept_endings_stay = tx.keeps_rule("a final or called-off shipment never changes", endings_stay)
-    proved require kept_endings_stay
-    agents_measure = rules.agents_measure(before, after, is_agent)
-    kept_agents_measure = tx.keeps_rule("only an agent measures a load", agents_measure)
-    proved require kept_agents_measure
-    own_approvals = rules.own_approvals(before, after, user_id)
-    kept_own_approvals =
-      tx.keeps_rule("a seller's approval lasts just as long as the measurements", own_approvals)
-    proved require kept_own_approvals
-    rightly_finalized = rules.rightly_finalized(before, after, is_agent)
-    kept_rightly_finalized = tx.keeps_rule(
-      "an agent finalizes only the measured bill, with each rise approved",
-      rightly_finalized,
-    )
-    proved require kept_rightly_finalized
-    rightly_called_off = rules.rightly_called_off(before, after, user_id, is_agent)
-    kept_rightly_called_off = tx.keeps_rule(
-      "an agent or a seller who is asked calls it off, in their own name",
-      rightly_called_off,
-    )
-    proved require kept_rightly_called_off
-    rightly_put_off = rules.rightly_put_off(before, after, is_agent)
-    kept_rightly_put_off = tx.keeps_rule(
-      "only an agent puts off a shipment, by 1 to 14 days, and that changes nothing else",
-      rightly_put_off,
-    )
-    proved require kept_rightly_put_off
-    new_days_suit = rules.new_days_suit_sellers(before, after, day)
-    kept_new_days_suit =
-      tx.keeps_rule("a new leaving day suits both sellers, and hasn't passed", new_days_suit)
-    proved require kept_new_days_suit
+    // Weighing, ending and putting off
+    rules.weighings_begin_with_shipments(before, after, edit tx)
+    rules.endings_stay(before, after, edit tx)
+    rules.agents_measure(before, after, edit tx)
+    rules.own_approvals(before, after, edit tx)
+    rules.rightly_finalized(before, after, edit tx)
+    rules.rightly_called_off(before, after, edit tx)
+    rules.rightly_put_off(before, after, edit tx)
+    rules.new_days_suit_sellers(before, after, edit tx)
 
     // No change leaves an acceptance on old figures, or a held load with a second offer.
+    day = today(tx.now)
     if not tx.skips_proof {
       proved require if is_valid(before, day) { standing.acceptances_are_current(after, day) }
       proved require if is_valid(before, day) { standing.agreements_are_exclusive(after) }
     }
   }
 
-  // This runs after every change too, and on all the rows when a new release starts.
+  // This runs after every change too, and on all the rows when a new release starts. Its rules are
+  // written out here, since a function only passes on its helpers' `proved require` lines if it has
+  // one of its own, as `rules` does.
   fn invariants(before: State, after: State, edit checks: saved_state.Checks) {
-    // There's no clock here, so a load only has to have the last of its accepted days.
-    are_current = rules.figures_are_current(before, after, end_of_time)
-    checks.guard_rule("no acceptance outlives the figures that it was made on", are_current)
+    // These two are only guarded. They test the rows that another release saved, of which a proof
+    // knows nothing. There's no clock here, so a load only has to have its last accepted day.
+    checks.guard_rule(
+      "no acceptance outlives the figures that it was made on",
+      rules.figures_are_current(before, after, end_of_time),
+    )
 
-    // The proofs in `rules` assume a valid state. `before` is empty at a start, so this tests the
-    // rows that another release saved.
-    are_valid = before.pairings.size() > 0 or rules.pairings_are_valid(after, end_of_time)
-    checks.guard_rule("each pairing has an acceptance, and a held load has only one", are_valid)
+    // The proofs in `rules` assume this. `before` is empty at a start.
+    checks.guard_rule(
+      "each pairing has an acceptance, and a held load has only one",
+      before.pairings.size() > 0 or rules.pairings_are_valid(after, end_of_time),
+    )
 
-    one_shipment_each = rules.one_shipment_each(before, after)
-    kept_one_shipment_each = checks.keeps_rule("a load joins only one shipment", one_shipment_each)
-    proved require kept_one_shipment_each
-    none_stranded = rules.shipped_loads_have_shipments(before, after)
-    kept_none_stranded = checks.keeps_rule("a shipped load is in its shipment", none_stranded)
-    proved require kept_none_stranded
+    one_shipment_each =
+      checks.keeps_rule("a load joins only one shipment", rules.one_shipment_each(before, after))
+    proved require one_shipment_each
+
+    shipped_loads_have_shipments = checks.keeps_rule(
+      "a shipped load is in its shipment",
+      rules.shipped_loads_have_shipments(before, after),
+    )
+    proved require shipped_loads_have_shipments
   }
+}
+
+// This does nothing, but a new table won't compile until it's listed here. Give it its rules then.
+fn list_tables(db: State) {
+  State {
+    names: _,
+    routes: _,
+    loads: _,
+    pickups: _,
+    pairings: _,
+    shipments: _,
+    weighings: _,
+    updates: _,
+    last_read: _,
+    last_mailed: _,
+    unmailed: _,
+  } = db
 }
