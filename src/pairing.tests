@@ -16,7 +16,7 @@ import ./helpers/trading {
 
 with scenarios
 
-test "a pair that isn't confirmed by its last day is called off, even across a restart" {
+test "a pair that isn't confirmed by its last day is canceled, even across a restart" {
   play(() => {
     m = open_market(pillows_days: later_days)
     seen = m.on_desk()

@@ -173,21 +173,21 @@ test "no seller adds an offer past their limit" {
 
 const for_cause = "canceled for cause"
 
-fn call_off(edit db: State) { db.pairings.remove(terms.key()) }
+fn cancel_pair(edit db: State) { db.pairings.remove(terms.key()) }
 
 test "only its sellers can cancel an offer that still stands" {
   offered = with_pairing(anns_offer)
-  expect objection(offered, each("ann", "bo"), call_off) == ""
+  expect objection(offered, each("ann", "bo"), cancel_pair) == ""
 
   outsider = each("cy", "gil", "")  // A job is made for nobody.
-  expect objection(offered, outsider, call_off).contains(for_cause)
+  expect objection(offered, outsider, cancel_pair).contains(for_cause)
   expect objection(offered, outsider, db => save(edit db, Pairing { terms })).contains(for_cause)
 }
 
 test "only its sellers or an agent can cancel what both have accepted, or half of it" {
   held = with_pairing(agreed)
-  expect objection(held, each("ann", "bo", "gil"), call_off) == ""
-  expect objection(held, each("cy", ""), call_off).contains(for_cause)
+  expect objection(held, each("ann", "bo", "gil"), cancel_pair) == ""
+  expect objection(held, each("cy", ""), cancel_pair).contains(for_cause)
   half = each(anns_offer, Pairing { terms, bulky_accepted: true })
   expect objection(held, "cy", db => save(edit db, half)).contains(for_cause)
 }
@@ -195,7 +195,7 @@ test "only its sellers or an agent can cancel what both have accepted, or half o
 test "an acceptance can be cleared away once its route closes or its last day has passed" {
   closing = objection(with_pairing(anns_offer), "gil", db => {
     db.routes.put("air", Route { ..air, is_open: false })
-    call_off(edit db)
+    cancel_pair(edit db)
   })
 
   expect closing == ""
@@ -206,14 +206,14 @@ test "an acceptance can be cleared away once its route closes or its last day ha
     terms: Terms { ..terms, days: Days { first: january(1), last: january(last) } },
   }
 
-  expect objection(with_pairing(ending), "", call_off).contains(for_cause) == (last == 2)
+  expect objection(with_pairing(ending), "", cancel_pair).contains(for_cause) == (last == 2)
 }
 
 test "an offer can be cleared away when its route gets slower, but not when it gets faster" {
   days = each(4, 5, 6)
   retiming = objection(with_pairing(anns_offer), "gil", db => {
     db.routes.put("air", Route { ..air, transit_days: days })
-    call_off(edit db)
+    cancel_pair(edit db)
   })
 
   expect if days > 5 { retiming == "" } else { retiming.contains(for_cause) }
@@ -222,11 +222,11 @@ test "an offer can be cleared away when its route gets slower, but not when it g
 test "a third seller closes an offer only by agreeing on one of its loads" {
   var offered = with_foam(anns_offer)
   save(edit offered, foam_offer)
-  expect objection(offered, "cy", call_off).contains(for_cause)
+  expect objection(offered, "cy", cancel_pair).contains(for_cause)
 
   agreeing = objection(offered, "cy", db => {
     save(edit db, Pairing { ..foam_offer, bulky_accepted: true })
-    call_off(edit db)
+    cancel_pair(edit db)
   })
 
   expect agreeing == ""
@@ -269,7 +269,7 @@ test "an acceptance outlives a day that has passed, and a release then starts on
 
   db.loads.put("pillows", from_today)
   expect rules.pairings_are_valid(db, end_of_time)
-    and objection(db, "cy", call_off).contains(for_cause)
+    and objection(db, "cy", cancel_pair).contains(for_cause)
 }
 
 test "a release doesn't start on an acceptance whose last day a load has dropped" {
@@ -290,7 +290,7 @@ test "no acceptance outlives a change of goods" {
 
   canceling = objection(accepted, "bo", db => {
     db.loads.put("pillows", renamed)
-    call_off(edit db)
+    cancel_pair(edit db)
   })
 
   expect canceling == ""

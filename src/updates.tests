@@ -74,7 +74,7 @@ test "a seller is told why their acceptance was canceled" {
   })
 }
 
-test "a plan that's called off by an edit goes by the name that the partner knew" {
+test "a plan that's canceled by an edit goes by the name that the partner knew" {
   play(() => {
     m = open_market()
     _ = m.agree()
