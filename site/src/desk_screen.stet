@@ -3,11 +3,11 @@
 import calls
 import locale
 import extra/data_table { DataTable }
-import widgets/dialog
 import widgets/toasts
 import ../../src/desk { Request, Unfinished }
 import ./bill { Parties, QuoteWorkings }
 import ./figures { dollars }
+import ./form_parts { FormButtons, TitledDialog }
 import ./lanes { LaneLabel }
 import ./layout { Field, Shell }
 import ./load_parts { DaysLabel, TransitLabel }
@@ -118,8 +118,7 @@ view RequestCard(request: Request) {
       </button>
     </div>
     if @is_confirming {
-      <dialog.Dialog aria-label="Confirm this shipment" on.close={@is_confirming = false}>
-        <h2>"Confirm this shipment"</h2>
+      <TitledDialog title="Confirm this shipment" on.close={@is_confirming = false}>
         <form
           on.submit={
             number = await Server.desk.confirm(@confirmation.seen, form)
@@ -136,12 +135,9 @@ view RequestCard(request: Request) {
             "{@pair_name} will be billed as one, for {dollars(@quote.bill.total)}. The price depends on weighing, and a seller has to approve any rise in their share."
           </p>
           <ConfirmFields request={request}/>
-          <footer>
-            <button type="button" on.click={@is_confirming = false}>"Cancel"</button>
-            <button class="primary">"Confirm shipment"</button>
-          </footer>
+          <FormButtons verb="Confirm shipment" on.cancel={@is_confirming = false}/>
         </form>
-      </dialog.Dialog>
+      </TitledDialog>
     }
     if @is_turning_down {
       <ReasonDialog

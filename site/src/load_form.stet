@@ -8,6 +8,7 @@ import ../../src/partners
 import ../../src/rates { ListedRoute }
 import ./cartons { CartonCalculator }
 import ./figures { dollars }
+import ./form_parts { FormButtons }
 import ./lanes { lane_name }
 import ./layout { Field, Shell }
 import ./load_parts { SoloQuote }
@@ -49,10 +50,7 @@ view NewLoad(routes: List<ListedRoute>, start: LoadDetails?) {
         }
       >
         <LoadFields load={edit @draft} routes={routes}/>
-        <footer>
-          <button type="button" on.click={router.push("/")}>"Cancel"</button>
-          <button class="primary">"Post and find partners"</button>
-        </footer>
+        <FormButtons verb="Post and find partners" on.cancel={router.push("/")}/>
       </form>
       <aside class="stack">
         <Preview load={@draft} routes={routes}/>
@@ -92,10 +90,7 @@ view EditLoadScreen(id: Text) at "/loads/{id}/edit" in Shell {
         }
       >
         <LoadFields load={edit @draft} routes={@routes}/>
-        <footer>
-          <button type="button" on.click={router.push("/loads/{id}")}>"Cancel"</button>
-          <button class="primary">"Save"</button>
-        </footer>
+        <FormButtons verb="Save" on.cancel={router.push("/loads/{id}")}/>
       </form>
       <aside class="stack">
         <Preview load={@draft} routes={@routes}/>

@@ -6,6 +6,7 @@ import ../../share/quote { Quote }
 import ../../src/shipments { Statement, WeighingDetails }
 import ../../src/weighings
 import ./figures { dollars, size_text }
+import ./form_parts { FormButtons, TitledDialog }
 import ./put_off { PutOffButton }
 import ./reason_dialog { ReasonDialog }
 
@@ -89,8 +90,7 @@ view FinalizeButton(number: Int, quote: Quote, measured: Measurements, bill: Bil
 
   <button class="primary" on.click={@is_open = true}>"Finalize…"</button>
   if @is_open {
-    <dialog.Dialog aria-label="Finalize this shipment" on.close={@is_open = false}>
-      <h2>"Finalize this shipment"</h2>
+    <TitledDialog title="Finalize this shipment" on.close={@is_open = false}>
       <form on.submit={await Server.weighings.finalize(number, @decision.seen)}>
         // The dialog hides the statement, and an agent who's asked to look again has to see what
         // changed.
@@ -104,12 +104,9 @@ view FinalizeButton(number: Int, quote: Quote, measured: Measurements, bill: Bil
           }
         </ul>
         <p>"The final bill will be {dollars(bill.total)}. This can't be undone."</p>
-        <footer>
-          <button type="button" on.click={@is_open = false}>"Cancel"</button>
-          <button class="primary">"Finalize shipment"</button>
-        </footer>
+        <FormButtons verb="Finalize shipment" on.cancel={@is_open = false}/>
       </form>
-    </dialog.Dialog>
+    </TitledDialog>
   }
 }
 

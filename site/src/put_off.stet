@@ -2,9 +2,9 @@
 import calls
 import locale
 import time { Date }
-import widgets/dialog
 import ../../src/records { DaysLater }
 import ../../src/weighings
+import ./form_parts { FormButtons, TitledDialog }
 import ./layout { Field }
 
 pub view PutOffButton(number: Int, departs: Date, last_day: Date) {
@@ -13,8 +13,7 @@ pub view PutOffButton(number: Int, departs: Date, last_day: Date) {
 
   <button class="ghost" on.click={@is_open = true}>"Put off…"</button>
   if @is_open {
-    <dialog.Dialog aria-label="Put off this shipment" on.close={@is_open = false}>
-      <h2>"Put off this shipment"</h2>
+    <TitledDialog title="Put off this shipment" on.close={@is_open = false}>
       <form
         on.submit={
           await Server.weighings.put_off(number, @decision.seen, form)
@@ -26,12 +25,9 @@ pub view PutOffButton(number: Int, departs: Date, last_day: Date) {
         </p>
         <DaysField departs={departs}/>
         <div><label>"Reason" <textarea name="reason" required></textarea></label></div>
-        <footer>
-          <button type="button" on.click={@is_open = false}>"Cancel"</button>
-          <button class="primary">"Put it off"</button>
-        </footer>
+        <FormButtons verb="Put it off" on.cancel={@is_open = false}/>
       </form>
-    </dialog.Dialog>
+    </TitledDialog>
   }
 }
 

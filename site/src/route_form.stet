@@ -1,21 +1,20 @@
 // The dialog in which an agent adds a route or edits one.
 import editing { Draft }
-import widgets/dialog
 import ../../share/lane { Mode }
 import ../../src/rates { ListedRoute, RouteDetails }
+import ./form_parts { FormButtons, TitledDialog }
 import ./layout { Field }
 
 pub view RouteDialog(route: ListedRoute?, on.close) {
   live title = if route is none { "Add a route" } else { "Edit this route" }
 
-  <dialog.Dialog aria-label={@title} on.close={on.close()}>
-    <h2>{@title}</h2>
+  <TitledDialog title={@title} on.close={on.close()}>
     if route is some(saved) {
       <EditRouteForm route={saved} on.close={on.close()}/>
     } else {
       <NewRouteForm on.close={on.close()}/>
     }
-  </dialog.Dialog>
+  </TitledDialog>
 }
 
 view NewRouteForm(on.close) {
@@ -31,10 +30,7 @@ view NewRouteForm(on.close) {
     }
   >
     <RouteFields route={edit @draft}/>
-    <footer>
-      <button type="button" on.click={on.close()}>"Cancel"</button>
-      <button class="primary">"Add route"</button>
-    </footer>
+    <FormButtons verb="Add route" on.cancel={on.close()}/>
   </form>
 }
 
@@ -56,10 +52,7 @@ view EditRouteForm(route: ListedRoute, on.close) {
     <p class="alert">
       "Changing the rate or the conversion, making the time in transit longer, or closing the route, cancels the acceptances on it. A shorter time cancels none. Confirmed shipments keep their prices and their days."
     </p>
-    <footer>
-      <button type="button" on.click={on.close()}>"Cancel"</button>
-      <button class="primary">"Save route"</button>
-    </footer>
+    <FormButtons verb="Save route" on.cancel={on.close()}/>
   </form>
 }
 

@@ -2,11 +2,11 @@
 import editing { Draft }
 import fields
 import extra/data_table
-import widgets/dialog
 import ../../share/freight { Cargo, Measurements, Side }
 import ../../share/quote { Quote, QuotedLoad }
 import ../../src/weighings
 import ./figures { cubic_meters, kilograms, size_text }
+import ./form_parts { FormButtons, TitledDialog }
 import ./layout { Field }
 
 data SizeRow { side: Side, goods: Text, posted: Cargo, measured: Cargo? }
@@ -63,10 +63,13 @@ view MeasureButton(number: Int, row: SizeRow) {
     "{@verb}…"
   </button>
   if @is_open {
-    <dialog.Dialog aria-label="Measure {row.goods}" on.close={@is_open = false}>
-      <h2>"Measure “{row.goods}”"</h2>
+    <TitledDialog
+      title="Measure “{row.goods}”"
+      label="Measure {row.goods}"
+      on.close={@is_open = false}
+    >
       <MeasureForm number={number} row={row} on.close={@is_open = false}/>
-    </dialog.Dialog>
+    </TitledDialog>
   }
 }
 
@@ -89,9 +92,6 @@ view MeasureForm(number: Int, row: SizeRow, on.close) {
       <Field label="Weight (kg)" inputmode="decimal" value={edit @draft.weight} required autofocus/>
       <Field label="Volume (m³)" inputmode="decimal" value={edit @draft.volume} required/>
     </div>
-    <footer>
-      <button type="button" on.click={on.close()}>"Cancel"</button>
-      <button class="primary">"Save measurement"</button>
-    </footer>
+    <FormButtons verb="Save measurement" on.cancel={on.close()}/>
   </form>
 }
