@@ -4,6 +4,7 @@ import calls
 import locale
 import extra/data_table { DataTable }
 import widgets/toasts
+import ../../share/quote { Quote }
 import ../../src/desk { Request, Unfinished }
 import ./bill { Parties, QuoteWorkings }
 import ./figures { dollars }
@@ -85,11 +86,6 @@ view UnfinishedShipments(rows: List<Unfinished>) {
 
 view RequestCard(request: Request) {
   live quote = request.booking.quote
-  live pair_name = "{@quote.heavy.goods} and {@quote.bulky.goods}"
-  live confirmation = calls.deciding_on(request.booking)
-  live refusal = calls.deciding_on(@quote)
-  var is_confirming = false
-  var is_turning_down = false
 
   <li class="card stack request">
     <div class="title-row">
@@ -109,46 +105,60 @@ view RequestCard(request: Request) {
       <summary>"How it adds up"</summary>
       <QuoteWorkings quote={@quote}/>
     </details>
-    <div class="decision">
-      <button class="ghost" aria-label="Turn down {@pair_name}" on.click={@is_turning_down = true}>
-        "Turn down…"
-      </button>
-      <button class="primary" aria-label="Confirm {@pair_name}" on.click={@is_confirming = true}>
-        "Confirm…"
-      </button>
-    </div>
-    if @is_confirming {
-      <TitledDialog title="Confirm this shipment" on.close={@is_confirming = false}>
-        <form
-          on.submit={
-            number = await Server.desk.confirm(@confirmation.seen, form)
-            toasts.show("Shipment {number} is confirmed.", kind: :success)
-          }
-        >
-          // The dialog hides the card, and an agent who's asked to look again has to see what
-          // changed.
-          <Sellers request={request}/>
-          <p class="meta">
-            <LaneLabel lane={@quote.lane}/><TransitLabel days={@quote.transit_days}/>
-          </p>
-          <p>
-            "{@pair_name} will be billed as one, for {dollars(@quote.bill.total)}. The price depends on weighing, and a seller has to approve any rise in their share."
-          </p>
-          <ConfirmFields request={request}/>
-          <FormButtons verb="Confirm shipment" on.cancel={@is_confirming = false}/>
-        </form>
-      </TitledDialog>
-    }
-    if @is_turning_down {
-      <ReasonDialog
-        title="Turn down this pair"
-        detail="Both sellers will see your reason, and can look for other partners."
-        verb="Turn it down"
-        on.give={await Server.desk.turn_down(@refusal.seen, value)}
-        on.close={@is_turning_down = false}
-      />
-    }
+    <div class="decision"><TurnDownButton quote={@quote}/><ConfirmButton request={request}/></div>
   </li>
+}
+
+fn pair_name(quote: Quote) -> Text { "{quote.heavy.goods} and {quote.bulky.goods}" }
+
+view TurnDownButton(quote: Quote) {
+  live decision = calls.deciding_on(quote)
+  var is_open = false
+
+  <button class="ghost" aria-label="Turn down {pair_name(quote)}" on.click={@is_open = true}>
+    "Turn down…"
+  </button>
+  if @is_open {
+    <ReasonDialog
+      title="Turn down this pair"
+      detail="Both sellers will see your reason, and can look for other partners."
+      verb="Turn it down"
+      on.give={await Server.desk.turn_down(@decision.seen, value)}
+      on.close={@is_open = false}
+    />
+  }
+}
+
+view ConfirmButton(request: Request) {
+  live quote = request.booking.quote
+  live decision = calls.deciding_on(request.booking)
+  var is_open = false
+
+  <button class="primary" aria-label="Confirm {pair_name(@quote)}" on.click={@is_open = true}>
+    "Confirm…"
+  </button>
+  if @is_open {
+    <TitledDialog title="Confirm this shipment" on.close={@is_open = false}>
+      <form
+        on.submit={
+          number = await Server.desk.confirm(@decision.seen, form)
+          toasts.show("Shipment {number} is confirmed.", kind: :success)
+        }
+      >
+        // The dialog hides the card, and an agent who's asked to look again has to see what
+        // changed.
+        <Sellers request={request}/>
+        <p class="meta">
+          <LaneLabel lane={@quote.lane}/><TransitLabel days={@quote.transit_days}/>
+        </p>
+        <p>
+          "{pair_name(@quote)} will be billed as one, for {dollars(@quote.bill.total)}. The price depends on weighing, and a seller has to approve any rise in their share."
+        </p>
+        <ConfirmFields request={request}/>
+        <FormButtons verb="Confirm shipment" on.cancel={@is_open = false}/>
+      </form>
+    </TitledDialog>
+  }
 }
 
 view Sellers(request: Request) {

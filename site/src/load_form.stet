@@ -13,6 +13,9 @@ import ./lanes { lane_name }
 import ./layout { Field, Shell }
 import ./load_parts { SoloQuote }
 
+const no_routes = "The freight agent has no open routes yet, so loads can't be posted."
+const may_cancel = "Changing the goods, even to correct a typo, cancels the acceptances for this load. So does changing the weight, volume or route, or dropping an accepted day that is today or later."
+
 view NewLoadScreen() at "/loads/new" in Shell {
   live routes = await Server.rates.list()
 
@@ -29,72 +32,76 @@ view PostAgainScreen(id: Text) at "/loads/{id}/again" in Shell {
 view NewLoad(routes: List<ListedRoute>, start: LoadDetails?) {
   var draft =
     Draft<LoadDetails>.blank().preset((edit new) => if start is some(details) { new.set(details) })
+  live warning = if routes.any(route => route.details.is_open) { none } else { some(no_routes) }
 
-  <title>"Post a load"</title>
-  <main class="flow">
-    <h1>"Post a load"</h1>
-    if not routes.any(route => route.details.is_open) {
-      <p class="alert warning">
-        "The freight agent has no open routes yet, so loads can't be posted."
-      </p>
-    }
-    <div class="with-aside">
-      <form
-        class="card"
-        edits={edit @draft}
-        key={1}
-        on.submit={
-          id = await Server.loads.add(form)
-          form.reset()
-          router.push("/loads/{id}")
-        }
-      >
-        <LoadFields load={edit @draft} routes={routes}/>
-        <FormButtons verb="Post and find partners" on.cancel={router.push("/")}/>
-      </form>
-      <aside class="stack">
-        <Preview load={@draft} routes={routes}/>
-        if @draft.route_id.value() is some(route_id)
-            and not route_id.is_empty()
-            and @draft.cargo.value() is some(cargo)
-            and @draft.days.value() is some(days) {
-          <Forecast route_id={route_id} cargo={cargo} days={days}/>
-        }
-        <CartonCalculator on.apply={@draft.cargo.set(value)}/>
-      </aside>
-    </div>
-  </main>
+  <LoadPage title="Post a load" warning={@warning} load={edit @draft} routes={routes} is_new={true}>
+    <form
+      class="card"
+      edits={edit @draft}
+      key={1}
+      on.submit={
+        id = await Server.loads.add(form)
+        form.reset()
+        router.push("/loads/{id}")
+      }
+    >
+      <LoadFields load={edit @draft} routes={routes}/>
+      <FormButtons verb="Post and find partners" on.cancel={router.push("/")}/>
+    </form>
+  </LoadPage>
 }
 
 view EditLoadScreen(id: Text) at "/loads/{id}/edit" in Shell {
   live routes = await Server.rates.list()
   live load = await Server.loads.one(id)
   var draft = Draft.of(@load.details)
+  live warning = if @load.progress is :has_offer | :offered | :agreed {
+    some(may_cancel)
+  } else {
+    none
+  }
 
-  <title>"Edit a load"</title>
+  <LoadPage title="Edit a load" warning={@warning} load={edit @draft} routes={@routes}>
+    <form
+      class="card"
+      edits={edit @draft}
+      key={id}
+      on.submit={
+        await Server.loads.update(id, form)
+        router.push("/loads/{id}")
+      }
+    >
+      <LoadFields load={edit @draft} routes={@routes}/>
+      <FormButtons verb="Save" on.cancel={router.push("/loads/{id}")}/>
+    </form>
+  </LoadPage>
+}
+
+// All that's around the form. Only a new load gets a forecast, since a posted one has its ranking.
+view LoadPage(
+  title: Str,
+  warning: Str?,
+  edit load: Draft<LoadDetails>,
+  routes: List<ListedRoute>,
+  is_new: Bool = false,
+  children: view(),
+) {
+  <title>{title}</title>
   <main class="flow">
-    <h1>"Edit a load"</h1>
-    if @load.progress is :has_offer | :offered | :agreed {
-      <p class="alert warning">
-        "Changing the goods, even to correct a typo, cancels the acceptances for this load. So does changing the weight, volume or route, or dropping an accepted day that is today or later."
-      </p>
-    }
+    <h1>{title}</h1>
+    if warning is some(text) { <p class="alert warning">{text}</p> }
     <div class="with-aside">
-      <form
-        class="card"
-        edits={edit @draft}
-        key={id}
-        on.submit={
-          await Server.loads.update(id, form)
-          router.push("/loads/{id}")
-        }
-      >
-        <LoadFields load={edit @draft} routes={@routes}/>
-        <FormButtons verb="Save" on.cancel={router.push("/loads/{id}")}/>
-      </form>
+      children()
       <aside class="stack">
-        <Preview load={@draft} routes={@routes}/>
-        <CartonCalculator on.apply={@draft.cargo.set(value)}/>
+        <Preview load={@load} routes={routes}/>
+        if is_new
+            and @load.route_id.value() is some(route_id)
+            and not route_id.is_empty()
+            and @load.cargo.value() is some(cargo)
+            and @load.days.value() is some(days) {
+          <Forecast route_id={route_id} cargo={cargo} days={days}/>
+        }
+        <CartonCalculator on.apply={@load.cargo.set(value)}/>
       </aside>
     </div>
   </main>

@@ -64,30 +64,34 @@ fn question_for(person: Person, act: Act) -> Question {
   match act {
     :make(role) => Question {
       title: "Make {name} ({email}) {with_article(role)}?",
-      detail: "{name} becomes {with_article(role)}.{warning_for(person)}",
+      detail: with_warning("{name} becomes {with_article(role)}.", person),
       accept: "Yes, make {role.name}",
     }
     :disable => Question {
       title: "Disable {name} ({email})?",
-      detail: "{name} can't sign in until they're enabled again.{warning_for(person)}",
+      detail: with_warning("{name} can't sign in until they're enabled again.", person),
       accept: "Yes, disable",
     }
   }
 }
 
+fn with_warning(outcome: Str, person: Person) -> Text {
+  if warning_for(person) is some(warning) { "{outcome} {warning}" } else { outcome }
+}
+
 // What's lost for good when someone is disabled, or leaves their role.
-fn warning_for(person: Person) -> Str {
-  if person.is_invited { return "" }
+fn warning_for(person: Person) -> Str? {
+  if person.is_invited { return none }
   match person.role {
     :seller if not person.is_disabled =>
-      " This withdraws their unshipped loads for good, and cancels their acceptances."
-    :admin => " This withdraws every unused invitation to be an agent or an admin, whoever sent it."
-    else => ""
+      "This withdraws their unshipped loads for good, and cancels their acceptances."
+    :admin => "This withdraws every unused invitation to be an agent or an admin, whoever sent it."
+    else => none
   }
 }
 
 // Asks again if the person has changed meanwhile, so that the question is no longer the right one.
-fn is_confirmed(person: Person, act: Act) -> Bool {
+fn ask_then_do(person: Person, act: Act) {
   var asked = question_for(person, act)
   while await dialog.confirm(
     asked.title,
@@ -98,11 +102,19 @@ fn is_confirmed(person: Person, act: Act) -> Bool {
     everyone = await Server.people.list()
     latest = everyone.first_where(it => it.id == person.id) else person
     changes_nothing = act == :make(latest.role) or (act is :disable and latest.is_disabled)
-    if changes_nothing or question_for(latest, act) == asked { return true }
+    if changes_nothing or question_for(latest, act) == asked {
+      return await carry_out(person.id, act)
+    }
+
     asked = question_for(latest, act)
   }
+}
 
-  false
+fn carry_out(id: Str, act: Act) {
+  match act {
+    :make(role) => await Server.people.set_role(id, role)
+    :disable => await Server.people.set_disabled(id, true)
+  }
 }
 
 view PersonRow(person: Person, is_admin: Bool) {
@@ -120,11 +132,7 @@ view PersonRow(person: Person, is_admin: Bool) {
         <button
           class="ghost small"
           aria-label="Make {person.email} {role.name}"
-          on.click={
-            if await is_confirmed(person, :make(role)) {
-              await Server.people.set_role(person.id, role)
-            }
-          }
+          on.click={await ask_then_do(person, :make(role))}
         >
           "Make {role.name}"
         </button>
@@ -136,8 +144,8 @@ view PersonRow(person: Person, is_admin: Bool) {
         on.click={
           if person.is_disabled {
             await Server.people.set_disabled(person.id, false)
-          } else if await is_confirmed(person, :disable) {
-            await Server.people.set_disabled(person.id, true)
+          } else {
+            await ask_then_do(person, :disable)
           }
         }
       >
