@@ -13,10 +13,10 @@ import server/http
 import server/private_rows
 import server/saved_state
 import ./access
+import ./endpoints
 import ./pairing
 import ./partners
 import ./people
-import ./routes
 import ./secrecy  // so that its claims are proved
 import ./state { database }
 
@@ -30,7 +30,7 @@ fn main() {
   system.private_file_modes()  // so that this machine's other users can't read what it saves
   host = settings.host("HOST") else "127.0.0.1"
   port = settings.port("PORT") else 8080
-  routes.config().validate(host)  // so that a bad setting stops it before it upgrades the data
+  endpoints.config().validate(host)  // so that a bad setting stops it before it upgrades the data
   var page = built_page.load()
   with saved_state.Store = database.open(state.store_options) {
     // After a deploy, a returning visitor then downloads only what has changed in the scripts.
@@ -43,12 +43,12 @@ fn main() {
       http.serve(
         host,
         port,
-        routes.config(),
-        routes.identify,
+        endpoints.config(),
+        endpoints.identify,
         backend.error_response,
         store: database.upkeep(),
         router => {
-          routes.add(edit router)
+          endpoints.add(edit router)
 
           router.public_page("GET /*", page)
           router.health("/healthz", () => true)

@@ -7,11 +7,9 @@
 import server/backend { After, Staff, Tx }
 import server/members { Member }
 import server/password_reset
-import ./account
 import ./account { UserName }
 import ./account_mail
 import ./loads
-import ./roles
 import ./roles { Role }
 import ./state { database, State }
 
@@ -77,7 +75,8 @@ export mutation withdraw(staff: Staff, edit db: State, edit tx: Tx, id: Text) {
 
 export mutation set_role(staff: Staff, edit db: State, edit tx: Tx, id: Text, role: Role) {
   roles.check_at_least(staff.role, :admin)
-  demotes_admin = role is not :admin and tx.members.get(id) is some(was) and is_admin(was)
+  demotes_admin =
+    role is not :admin and tx.members.get(id) is some(was) and has_joined_as_admin(was)
   members.set_role(edit tx, id, role.rank(), members.as_staff(staff), database)
   if role is not :seller { loads.withdraw_all(edit db, edit tx, id) }
   if demotes_admin { withdraw_staff_invitations(staff, edit db, edit tx) }
@@ -92,7 +91,8 @@ export mutation set_disabled(
   is_disabled: Bool,
 ) {
   if is_disabled {
-    disables_admin = tx.members.get(id) is some(was) and is_admin(was) and not was.disabled
+    disables_admin =
+      tx.members.get(id) is some(was) and has_joined_as_admin(was) and not was.disabled
     members.disable(edit tx, id, members.as_staff(staff), database)
     loads.withdraw_all(edit db, edit tx, id)
     if disables_admin { withdraw_staff_invitations(staff, edit db, edit tx) }
@@ -102,7 +102,9 @@ export mutation set_disabled(
 }
 
 // Someone who hasn't used their own invitation can't have invited anyone.
-fn is_admin(member: Member) -> Bool { member.role >= Role.admin.rank() and not member.invited }
+fn has_joined_as_admin(member: Member) -> Bool {
+  member.role >= Role.admin.rank() and not member.invited
+}
 
 // Any of these could be a way back for an admin who is leaving, since they may have sent it, or
 // raised the role of one that someone else sent.

@@ -1,10 +1,9 @@
-// The server's routes.
+// The calls that the server answers, and the jobs that it runs in the background.
 import server/backend
 import server/http
 import server/jobs
 import ./account
 import ./account_mail
-import ./rates
 import ./board
 import ./desk
 import ./loads
@@ -13,13 +12,13 @@ import ./offer_mail
 import ./pairing
 import ./partners
 import ./people
+import ./rates
 import ./reset
 import ./shipments
 import ./state { database }
 import ./updates
 import ./weighings
 
-// To keep one user from filling the server, add `calls_per_tenant` (`stet doc OVERLOAD`).
 pub fn config() -> http.Config {
   http.Config {
     logged_params: ["id"],  // The log shows each mutation's id, so it mustn't be a secret.
